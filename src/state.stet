@@ -1,0 +1,41 @@
+// The stored data, and the rules that every change to it follows.
+import error
+import server/saved_state { Tx }
+import server/store
+import ./values { Label, Name }
+
+pub type Role = site_manager | analyst | auditor
+
+// What a bearer token allows. Only the token's hash is kept.
+pub data ApiKey { holder: Label, role: Role, sites: List<Name>, hash: Text }
+
+pub data KeyIndexes { hash: store.Index<Text> }
+
+KeyIndexes is store.Indexes<Text, ApiKey> {
+  fn add_keys(edit self, _id: Text, key: ApiKey) { @hash.add_unique(key.hash) }
+}
+
+pub type State { pub keys: store.Table<Text, ApiKey, store.InMemory, KeyIndexes> = store.Table() }
+
+pub State is store.Tables
+
+pub const database = saved_state.Database<State>.new()
+
+// The library's role for an administrator. Everyone who signs in with a key has 0.
+pub const admin_role = 1
+
+pub State is saved_state.Stored {
+  // A key may be revoked while a request that used it is still running.
+  fn check_caller(self, user: saved_state.AppUser, _now: Moment) {
+    if user.key_hash is not none and not @keys.has(user.id) {
+      fail error.new(401, code: "key_revoked")
+    }
+  }
+
+  fn rules(before: State, after: State, edit tx: Tx) {
+    State { keys } = after
+
+    by_admin = keys.all_changes(before.keys, (_, _, _) => tx.role == admin_role)
+    tx.guard_rule("only an administrator issues or revokes a key", by_admin)
+  }
+}
