@@ -2,7 +2,8 @@
 import error
 import server/saved_state { Tx }
 import server/store
-import ./values { Label, Name }
+import ./facts { Fact }
+import ./values { Label, Name, RecordId }
 
 pub type Role = site_manager | analyst | auditor
 
@@ -15,7 +16,21 @@ KeyIndexes is store.Indexes<Text, ApiKey> {
   fn add_keys(edit self, _id: Text, key: ApiKey) { @hash.add_unique(key.hash) }
 }
 
-pub type State { pub keys: store.Table<Text, ApiKey, store.InMemory, KeyIndexes> = store.Table() }
+pub data Record { fact: Fact, posted_by: Label, posted_at: Moment }
+pub data RecordIndexes { topic: store.Index<(Text, Text)> }
+
+RecordIndexes is store.Indexes<RecordId, Record> {
+  fn add_keys(edit self, _id: RecordId, record: Record) {
+    (kind, subject) = record.fact.topic()
+    @topic.add((kind.name, subject))
+  }
+}
+
+pub type State {
+  pub keys: store.Table<Text, ApiKey, store.InMemory, KeyIndexes> = store.Table(),
+  pub records: store.Table<RecordId, Record, store.InMemory, RecordIndexes> = store.Table(),
+  pub revision: RecordId = 0,
+}
 
 pub State is store.Tables
 
@@ -33,9 +48,18 @@ pub State is saved_state.Stored {
   }
 
   fn rules(before: State, after: State, edit tx: Tx) {
-    State { keys } = after
+    State { keys, records, revision } = after
 
     by_admin = keys.all_changes(before.keys, (_, _, _) => tx.role == admin_role)
     tx.guard_rule("only an administrator issues or revokes a key", by_admin)
+
+    only_appended = before.revision <= revision
+      and records.all_changes(before.records, (id, old_record, _) => {
+        old_record is none and before.revision < id <= revision
+      })
+
+    history_is_kept =
+      tx.keeps_rule("records are only added, after every earlier revision", only_appended)
+    proved require history_is_kept
   }
 }

@@ -1,4 +1,5 @@
 // The names, dates and amounts that callers send, each with its limits.
+import time
 
 // The id of a site, a meter or a supply. It's safe in a path, and has only one spelling.
 pub type Name = Text where is_name(it), "must be 1 to 64 lower-case letters, digits, - or _"
@@ -11,3 +12,10 @@ expect is_name("uk-grid_2") and not is_name("") and not is_name("Leeds") and not
 
 // A short text for people to read.
 pub type Label = Text where not it.is_blank() and it.size <= 500, "must have 1 to 500 bytes"
+
+// 1990 is the earliest baseline in common use.
+pub type Year = Int where 1990 <= it <= 2099
+pub type Day = time.Date where 1990 <= it.year <= 2099, "must be a date from 1990 to 2099"
+
+// A record's place in the ledger, counted from 1. The latest id is also the ledger's revision.
+pub type RecordId = Int

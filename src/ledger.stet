@@ -1,0 +1,64 @@
+// The facts as they stood at one revision. Records are only ever added, so a revision always shows
+// the same facts, and that is what makes a report reproducible.
+import ./facts { Fact, Kind, Meter, Site, Sourced }
+import ./state { State }
+import ./values { RecordId }
+
+pub type Ledger { state: read State, pub readonly revision: RecordId, left_out: RecordId? = none }
+
+pub fn Ledger.current(state: State) -> Ledger { Ledger { state, revision: state.revision } }
+
+// Returns none for a revision that hasn't been reached, since what it shows could still change.
+pub fn Ledger.at(state: State, revision: RecordId) -> Ledger? {
+  if 0 <= revision <= state.revision { Ledger { state, revision } } else { none }
+}
+
+// What would stand if this record were withdrawn.
+pub fn Ledger.without(self, record: RecordId) -> Ledger { Ledger { ..self, left_out: record } }
+
+// The fact in a record, even a withdrawn one.
+pub fn Ledger.fact(self, record: RecordId) -> Fact? {
+  if record <= @revision { @state.records.get(record)?.fact } else { none }
+}
+
+pub fn Ledger.withdrawal_of(self, record: RecordId) -> RecordId? {
+  topic: (Text, Text) = (Kind.withdrawal.name, "{record}")
+  @state.records.all_with_key(it => it.topic, topic).through(@revision).keys().first()
+}
+
+// The facts on one topic that haven't been withdrawn, in the order that they were posted.
+fn Ledger.standing<T: Copy + Owned>(
+  self,
+  kind: Kind,
+  subject: Str,
+  unwrap: fn(Fact) -> T?,
+) -> List<Sourced<T>> {
+  var found = List<Sourced<T>>()
+  for row in @state.records.all_with_key(it => it.topic, (kind.name, subject)).through(@revision) {
+    if @left_out == row.key() or @withdrawal_of(row.key()) is not none { continue }
+    fact = unwrap(row.value().fact) else panic("a record is indexed under its own kind")
+    found.push(Sourced { record: row.key(), fact })
+  }
+
+  found
+}
+
+// What the facts of a kind are about, in order of name. Some may have none at this revision.
+fn Ledger.subjects(self, kind: Kind) -> List<Text> {
+  var names =
+    @state.records.all_by(it => it.topic).under(kind.name).map(row => row.value().fact.topic().1)
+  names.dedup()
+  names
+}
+
+pub fn Ledger.site(self, name: Str) -> Sourced<Site>? {
+  @standing<Site>(:site, name, fact => if fact is :site(site) { site } else { none }).last()
+}
+
+pub fn Ledger.meter(self, name: Str) -> Sourced<Meter>? {
+  @standing<Meter>(:meter, name, fact => if fact is :meter(meter) { meter } else { none }).last()
+}
+
+pub fn Ledger.meters(self) -> List<Sourced<Meter>> {
+  @subjects(:meter).filter_map(name => @meter(name))
+}

@@ -1,0 +1,19 @@
+import ./samples { meter, site, state_with, withdrawal }
+
+test "a revision shows what stood then, whatever came later" {
+  state = state_with([
+    site("leeds"),
+    meter("m", "leeds"),
+    meter("m", "leeds"),
+    withdrawal(3),
+    withdrawal(2),
+  ])
+  expected: List<Int?> = [none, none, 2, 3, 2, none]
+  for revision, record in expected {
+    ledger = Ledger.at(state, revision) else panic("it has been reached")
+    expect ledger.meter("m")?.record == record
+    expect ledger.meters().size == if record is none { 0 } else { 1 }
+  }
+
+  expect Ledger.at(state, 6) is none and Ledger.at(state, -1) is none
+}

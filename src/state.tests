@@ -1,0 +1,27 @@
+// These tests break each rule on purpose, since no route does.
+import ./samples { add, site, state_with }
+
+fn is_allowed(make_edit: fn(edit State)) -> Bool {
+  before = state_with([site("leeds")])
+  var after = copy before, tx = saved_state.fake_tx("ann", Moment.epoch())
+  make_edit(edit after)
+  saved_state.run_rules(before, after, edit tx)
+  tx.broken_rule is none
+}
+
+test "records are only added, after every earlier revision" {
+  york = Record { fact: site("york"), posted_by: "ann", posted_at: Moment.epoch() }
+  expect is_allowed(state => {
+    state.revision = 2
+    state.records.put(2, york)
+  })
+
+  expect not is_allowed(state => state.records.put(each(0, 1, 2), york))
+  expect not is_allowed(state => state.records.remove(1))
+  expect not is_allowed(state => { state.revision = 0 })
+}
+
+test "only an administrator issues a key" {
+  key = ApiKey { holder: "ann", role: :analyst, sites: [], hash: "00" }
+  expect not is_allowed(state => state.keys.put("k", key))
+}
