@@ -1,9 +1,13 @@
 // Who is calling, and what they may do.
 import codec
+import error
 import server/auth
 import server/config
 import server/http
-import ./state { admin_role, database }
+import ./facts { Fact, Kind }
+import ./ledger { Ledger }
+import ./state { admin_role, ApiKey, database, Role, State }
+import ./values { Label, Name }
 
 // An administrator's token comes from the settings. Anyone else is known by the id of their key.
 pub fn sign_in(admins: config.Tokens, request: http.SignInRequest) -> auth.SignIn<Text> {
@@ -15,4 +19,51 @@ pub fn sign_in(admins: config.Tokens, request: http.SignInRequest) -> auth.SignI
     (id, _) = database.state().keys.find(it => it.hash, codec.hex(hash)) else return :unknown
     :found(id, 0)
   })
+}
+
+// The holder of a key. The field is private, so that handlers can't test a role themselves.
+pub check Person { key: ApiKey }
+
+// An administrator has no key, and so can neither read nor post facts.
+pub fn person(state: State, caller: http.SignedIn<Text>) -> Person {
+  Person { key: state.keys.get(caller.id) else fail not_allowed() }
+}
+
+fn not_allowed() -> error.Error {
+  error.forbidden("Your key's role or sites don't allow that.", code: "not_allowed")
+}
+
+pub fn Person.name(self) -> Label { @key.holder }
+
+// Who posts each kind of fact. A withdrawal is for whoever could have posted what it withdraws.
+table posts(role: Role, kind: Kind) -> Bool {
+  :analyst | :site or :meter => true
+  _        | _               => false
+}
+
+claim every kind: Kind { not posts(:auditor, kind) }
+
+pub fn Person.permit_posting(self, ledger: Ledger, fact: Fact) {
+  original = behind_withdrawals(ledger, fact) else fail not_allowed()
+  if not (posts(@key.role, original.topic().0) and @sees(ledger, original)) { fail not_allowed() }
+}
+
+pub fn Person.sees(self, ledger: Ledger, fact: Fact) -> Bool {
+  @sees_company() or (site_of(ledger, fact) is some(site) and @key.sites.has(site))
+}
+
+fn Person.sees_company(self) -> Bool { @key.role is :analyst | :auditor }
+
+// The fact itself, or for a withdrawal the fact that it's about.
+fn behind_withdrawals(ledger: Ledger, fact: Fact) -> Fact? {
+  :withdrawal(withdrawal) = fact else return fact
+  behind_withdrawals(ledger, try ledger.fact(withdrawal.record))
+}
+
+fn site_of(ledger: Ledger, fact: Fact) -> Name? {
+  match fact {
+    :site(site) => site.site
+    :meter(meter) => meter.site
+    :withdrawal(withdrawal) => site_of(ledger, try ledger.fact(withdrawal.record))
+  }
 }

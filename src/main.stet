@@ -7,10 +7,12 @@ import server/http
 import server/saved_state
 import ./access
 import ./routes/keys
+import ./routes/records
 import ./state { admin_role, database }
 
 fn add_routes(edit router: http.Router<Text>) {
   keys.add_routes(edit router)
+  records.add_routes(edit router)
   router.health("/healthz", () => true)
 }
 

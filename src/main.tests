@@ -44,3 +44,67 @@ test "a site manager's key has sites, and no other does" {
     expect issue_key("aud", "auditor", ["leeds"]).status() == 400
   })
 }
+
+fn person(name: Str, role: Str, sites: List<Text> = []) -> TestClient {
+  as_user(name).with_login(issue_key(name, role, sites))
+}
+
+// Posts something that has to be accepted, and returns its id.
+fn add(client: TestClient, path: Str, body: Str) -> Int {
+  reply = client.post(path, body)
+  expect reply.status() == 201
+  reply.int_at("id")
+}
+
+data Office { analyst: TestClient, auditor: TestClient, leeds: TestClient, york: TestClient }
+
+// Two sites, each with a manager and a meter. They're records 1 to 4.
+fn open_office() -> Office {
+  analyst = person("ann", "analyst")
+  _ = add(analyst, "/sites", `{"site":"leeds","name":"Leeds depot"}`)
+  _ = add(analyst, "/sites", `{"site":"york","name":"York office"}`)
+  _ = add(analyst, "/meters", `{"meter":"leeds-1","site":"leeds","supply":"grid"}`)
+  _ = add(analyst, "/meters", `{"meter":"york-1","site":"york","supply":"grid"}`)
+  Office {
+    analyst,
+    auditor: person("aud", "auditor"),
+    leeds: person("lee", "site_manager", ["leeds"]),
+    york: person("yan", "site_manager", ["york"]),
+  }
+}
+
+test "a withdrawn record can still be read, with who withdrew it and why" {
+  with_server(() => {
+    Office { analyst, auditor, .. } = open_office()
+    id = add(analyst, "/withdrawals", `{"record":4,"reason":"not ours"}`)
+    expect auditor.get("/records/4").text_at("meter") == "york-1"
+    expect auditor.get("/records/4").int_at("withdrawal") == id
+    expect auditor.get("/records/{id}").text_at("posted_by") == "ann"
+    expect auditor.get("/records/{id}").text_at("reason") == "not ours"
+  })
+}
+
+test "records are listed by type and subject, in pages" {
+  with_server(() => {
+    Office { analyst, auditor, .. } = open_office()
+    _ = add(analyst, "/meters", `{"meter":"york-10","site":"york","supply":"grid"}`)
+    expect auditor.get("/records?type=meter").int_at("records.size") == 3
+    expect auditor.get("/records?type=meter&about=york-1").int_at("records.size") == 1
+    expect auditor.get("/records?about=york-1").status() == 400
+    next = auditor.get("/records?limit=3").text_at("next")
+    expect auditor.get("/records?cursor={next}").int_at("records.size") == 2
+  })
+}
+
+test "a site manager sees only their own sites, and only an analyst sets one up" {
+  with_server(() => {
+    Office { auditor, leeds, .. } = open_office()
+    expect leeds.get("/records").int_at("records.size") == 2
+    expect not leeds.get("/records").contains("york")
+    expect leeds.get("/records/3").status() == 200 and leeds.get("/records/4").status() == 404
+    for other in [auditor, leeds, admin()] {
+      expect other.post("/sites", `{"site":"leeds","name":"Mine"}`).status() == 403
+      expect other.post("/withdrawals", `{"record":3,"reason":"no"}`).status() == 403
+    }
+  })
+}

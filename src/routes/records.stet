@@ -1,0 +1,91 @@
+// The routes that post facts, and read them back with who posted each and when.
+import error
+import format { Flat }
+import json { Json }
+import server/http { Request, Response, SignedIn }
+import server/verbs { Verbs }
+import /src/access
+import /src/facts { Fact, Kind, Meter, Site, Withdrawal }
+import /src/ledger { Ledger }
+import /src/posting
+import /src/state { database, Record }
+import /src/values { Label, Name, RecordId }
+
+pub fn add_routes(edit router: http.Router<Text>) {
+  router.write("POST /sites", post_site)
+  router.write("POST /meters", post_meter)
+  router.write("POST /withdrawals", post_withdrawal)
+  router.read("GET /records", list)
+  router.read("GET /records/:id", show)
+}
+
+data RecordReply is Json {
+  id: RecordId,
+  fact: Flat<Fact>,
+  posted_by: Label,
+  posted_at: Moment,
+  withdrawal: RecordId?,
+}
+
+fn reply_for(ledger: Ledger, id: RecordId, record: Record) -> RecordReply {
+  Record { fact, posted_by, posted_at } = record
+  RecordReply { id, fact: Flat(fact), posted_by, posted_at, withdrawal: ledger.withdrawal_of(id) }
+}
+
+fn post_site(caller: SignedIn<Text>, request: Request, site: Site) -> Response {
+  post(caller, request, :site(site))
+}
+
+fn post_meter(caller: SignedIn<Text>, request: Request, meter: Meter) -> Response {
+  post(caller, request, :meter(meter))
+}
+
+fn post_withdrawal(caller: SignedIn<Text>, request: Request, withdrawal: Withdrawal) -> Response {
+  post(caller, request, :withdrawal(withdrawal))
+}
+
+fn post(caller: SignedIn<Text>, request: Request, fact: Fact) -> Response {
+  database.write(request, caller, (state, tx) => {
+    person = access.person(state, caller)
+    person.permit_posting(Ledger.current(state), fact)
+    record = Record { fact, posted_by: person.name(), posted_at: tx.now }
+    id = posting.post(edit state, record)
+    http.json_of(201, reply_for(Ledger.current(state), id, record))
+  })
+}
+
+type PageSize = Int where 1 <= it <= 1_000
+data Wanted { kind: Kind?, about: Name?, cursor: Text = "", limit: PageSize = 100 }
+Wanted is http.Query { kind as "type" }
+
+data RecordList is Json { records: List<RecordReply>, next: Text? }
+
+fn list(caller: SignedIn<Text>, request: Request, wanted: Wanted) -> RecordList {
+  database.read(request, state => {
+    person = access.person(state, caller)
+    ledger = Ledger.current(state)
+    by_topic = state.records.all_by(it => it.topic)
+    rows = match (wanted.kind, wanted.about) {
+      (none, none) => by_topic
+      (some(kind), none) => by_topic.under(kind.name)
+      (some(kind), some(subject)) => by_topic.under((kind.name, subject))
+      (none, some(_)) => fail error.bad_request("`about` needs a `type`.")
+    }
+
+    page = rows.page(wanted.cursor, wanted.limit, (id, record) => {
+      if person.sees(ledger, record.fact) { some(reply_for(ledger, id, record)) } else { none }
+    })
+
+    RecordList { records: page.items, next: page.next }
+  })
+}
+
+fn show(caller: SignedIn<Text>, request: Request, id: RecordId) -> RecordReply {
+  database.read(request, state => {
+    person = access.person(state, caller)
+    ledger = Ledger.current(state)
+    record = error.found(state.records.get(id))
+    if not person.sees(ledger, record.fact) { fail error.not_found() }
+    reply_for(ledger, id, record)
+  })
+}
