@@ -37,8 +37,9 @@ pub fn Person.name(self) -> Label { @key.holder }
 
 // Who posts each kind of fact. A withdrawal is for whoever could have posted what it withdraws.
 table posts(role: Role, kind: Kind) -> Bool {
-  :analyst | :site or :meter => true
-  _        | _               => false
+  :analyst      | :site or :meter   => true
+  :site_manager | :bill or :reading => true
+  _             | _                 => false
 }
 
 claim every kind: Kind { not posts(:auditor, kind) }
@@ -64,6 +65,8 @@ fn site_of(ledger: Ledger, fact: Fact) -> Name? {
   match fact {
     :site(site) => site.site
     :meter(meter) => meter.site
+    :bill(bill) => ledger.meter(bill.meter)?.fact.site
+    :reading(reading) => ledger.meter(reading.meter)?.fact.site
     :withdrawal(withdrawal) => site_of(ledger, try ledger.fact(withdrawal.record))
   }
 }

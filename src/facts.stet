@@ -1,8 +1,8 @@
 // What people post. Every figure that the service gives is worked out from these facts.
 import json { Json }
-import ./values { Day, Label, Name, RecordId }
+import ./values { Day, Kwh, Label, Name, PostedKwh, RecordId }
 
-pub type Fact = site(Site) | meter(Meter) | withdrawal(Withdrawal)
+pub type Fact = site(Site) | meter(Meter) | bill(Bill) | reading(Reading) | withdrawal(Withdrawal)
 pub Fact is Json { tag = :member("type") }
 
 pub data Site is Json { site: Name, name: Label }
@@ -17,16 +17,40 @@ pub data Meter is Json {
   last_day: Day? = none,
 }
 
+// Both of a bill's days are included. `is_estimate` means that the supplier didn't read the meter.
+pub data Bill is Json {
+  meter: Name,
+  first_day: Day,
+  last_day: Day,
+  kwh: PostedKwh,
+  is_estimate: Bool = false,
+  reference: Label? = none,
+}
+
+// What the register showed at the start of `date`. If the meter was then replaced or reset,
+// `restarts_at_kwh` is what it counts on from.
+pub data Reading is Json {
+  meter: Name,
+  date: Day,
+  kwh: PostedKwh,
+  restarts_at_kwh: PostedKwh? = none,
+}
+
+// The energy used between two consecutive readings.
+pub fn Reading.used_until(self, next: Reading) -> Kwh { next.kwh - (@restarts_at_kwh else @kwh) }
+
 // Takes a mistaken record out of the current view. Earlier revisions still have it.
 pub data Withdrawal is Json { record: RecordId, reason: Label }
 
-pub type Kind = site | meter | withdrawal
+pub type Kind = site | meter | bill | reading | withdrawal
 
 // A fact's kind and what it's about, which is how it's looked up.
 pub fn Fact.topic(self) -> (Kind, Text) {
   match self {
     :site(site) => (:site, site.site)
     :meter(meter) => (:meter, meter.meter)
+    :bill(bill) => (:bill, bill.meter)
+    :reading(reading) => (:reading, reading.meter)
     :withdrawal(withdrawal) => (:withdrawal, "{withdrawal.record}")
   }
 }

@@ -1,8 +1,8 @@
 // The facts as they stood at one revision. Records are only ever added, so a revision always shows
 // the same facts, and that is what makes a report reproducible.
-import ./facts { Fact, Kind, Meter, Site, Sourced }
+import ./facts { Bill, Fact, Kind, Meter, Reading, Site, Sourced }
 import ./state { State }
-import ./values { RecordId }
+import ./values { Day, RecordId }
 
 pub type Ledger { state: read State, pub readonly revision: RecordId, left_out: RecordId? = none }
 
@@ -61,4 +61,28 @@ pub fn Ledger.meter(self, name: Str) -> Sourced<Meter>? {
 
 pub fn Ledger.meters(self) -> List<Sourced<Meter>> {
   @subjects(:meter).filter_map(name => @meter(name))
+}
+
+pub fn Ledger.bills(self, meter: Str) -> List<Sourced<Bill>> {
+  @standing<Bill>(:bill, meter, fact => if fact is :bill(bill) { bill } else { none })
+}
+
+pub fn Ledger.readings(self, meter: Str) -> List<Sourced<Reading>> {
+  posted = @standing<Reading>(:reading, meter, fact => if fact is :reading(reading) {
+    reading
+  } else {
+    none
+  })
+
+  latest_for_each_day(posted, reading => reading.date)
+}
+
+// Puts dated facts in order of date. A later record for the same date corrects an earlier one.
+fn latest_for_each_day<T: Copy + Owned>(
+  take posted: List<Sourced<T>>,
+  date: fn(T) -> Day,
+) -> List<Sourced<T>> {
+  posted.sort_by(each => (date(each.fact), -each.record))
+  posted.dedup_by(each => date(each.fact))
+  posted
 }

@@ -1,5 +1,6 @@
 // These tests run the real server on a simulated network, disk and clock. Today is 2027-03-01.
 import json
+import tasks
 import server/scenarios { Reply, TestClient, anonymous, as_user, kill, start }
 
 with scenarios
@@ -106,5 +107,53 @@ test "a site manager sees only their own sites, and only an analyst sets one up"
       expect other.post("/sites", `{"site":"leeds","name":"Mine"}`).status() == 403
       expect other.post("/withdrawals", `{"record":3,"reason":"no"}`).status() == 403
     }
+  })
+}
+
+const january_bill =
+  `{"meter":"leeds-1","first_day":"2025-01-01","last_day":"2025-01-31","kwh":310}`
+
+test "only a site's own manager posts or withdraws its evidence" {
+  with_server(() => {
+    Office { analyst, auditor, leeds, york } = open_office()
+    expect add(leeds, "/bills", january_bill) == 5
+    for other in [analyst, auditor, york] {
+      expect other.post("/bills", january_bill).status() == 403
+      expect other.post("/readings", `{"meter":"leeds-1","date":"2025-01-01","kwh":1}`).status()
+        == 403
+      expect other.post("/withdrawals", `{"record":5,"reason":"no"}`).status() == 403
+    }
+
+    _ = add(leeds, "/withdrawals", `{"record":5,"reason":"a typing error"}`)
+    expect york.get("/records").int_at("records.size") == 2
+  })
+}
+
+test "an amount or a date that's out of range is refused" {
+  with_server(() => {
+    leeds = open_office().leeds
+    for kwh in ["-1", "0.0001", "1000000000.001", "1e30"] {
+      expect leeds.post("/bills", january_bill.replace("310", kwh)).text_at("field") == "kwh"
+    }
+
+    for date in ["1989-12-31", "2023-02-29"] {
+      expect leeds.post("/bills", january_bill.replace("2025-01-01", date)).status() == 400
+    }
+  })
+}
+
+test "of two readings at once that contradict each other, only one is kept" {
+  with_server(() => {
+    leeds = open_office().leeds
+    bodies = [
+      `{"meter":"leeds-1","date":"2025-01-01","kwh":200}`,
+      `{"meter":"leeds-1","date":"2025-02-01","kwh":100}`,
+    ]
+
+    statuses = simulate(
+      only: [],
+      () => tasks.map_index(2, at => leeds.post("/readings", bodies[at]).status()),
+    )
+    expect statuses.sorted() == [201, 409]
   })
 }

@@ -1,4 +1,4 @@
-import ./samples { add, day, meter, site, state_with, withdrawal }
+import ./samples { add, bill, day, meter, reading, site, state_with, withdrawal }
 
 // The code with which `fact` is refused after a site (record 1), its meter (2) and `earlier`.
 fn outcome(earlier: [Fact], fact: Fact) -> Text {
@@ -32,4 +32,29 @@ test "a record is withdrawn once, and only if nothing depends on it" {
   expect outcome([withdrawal(2)], withdrawal(1)) == "accepted"
   expect outcome([withdrawal(2)], withdrawal(2)) == "already_withdrawn"
   expect outcome([withdrawal(2)], withdrawal(3)) == "is_a_withdrawal"
+}
+
+test "a bill is for a known meter, and for days that have begun" {
+  expect outcome([], bill("2027-03-01", "2027-03-01", 0)) == "accepted"
+  expect outcome([], bill("2027-03-01", "2027-03-02", 5)) == "in_the_future"
+  expect outcome([], bill("2025-01-02", "2025-01-01", 5)) == "ends_before_start"
+  expect outcome([], bill("2015-01-01", "2025-01-31", 5)) == "too_long"
+  expect outcome([], bill("2025-01-01", "2025-01-31", 5, on: "n")) == "unknown_meter"
+  expect outcome([], reading("2027-03-02", 5)) == "in_the_future"
+}
+
+test "a meter never runs backward, unless it's restarted" {
+  two = [reading("2025-01-01", 100), reading("2025-03-01", 300)]
+  expect outcome(two, reading("2025-02-01", each(100, 300))) == "accepted"
+  expect outcome(two, reading("2025-02-01", each(99.999, 300.001))) == "runs_backward"
+  expect outcome(two, reading("2025-03-01", 200)) == "accepted"
+
+  replaced = [reading("2025-01-01", 100), reading("2025-02-01", 200, 0), reading("2025-03-01", 50)]
+  expect outcome(replaced, withdrawal(4)) == "runs_backward"
+  expect outcome(replaced, withdrawal(5)) == "accepted"
+}
+
+test "a meter that has evidence can't be withdrawn" {
+  evidence = each(reading("2025-01-01", 1), bill("2025-01-01", "2025-01-31", 5))
+  expect outcome([evidence], withdrawal(2)) == "in_use"
 }

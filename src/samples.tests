@@ -1,9 +1,9 @@
 // Short ways to write facts in a test.
 import time
-import ./facts { Fact, Meter, Site, Withdrawal }
+import ./facts { Bill, Fact, Meter, Reading, Site, Withdrawal }
 import ./posting
 import ./state { Record, State }
-import ./values { Day, RecordId }
+import ./values { Day, PostedKwh, RecordId }
 
 pub fn day(text: Str) -> Day { time.Date.read(text) else panic("that isn't a date") }
 
@@ -13,12 +13,24 @@ pub fn meter(name: Str, at_site: Str) -> Fact {
   :meter(Meter { meter: name, site: at_site, supply: "grid" })
 }
 
+pub fn bill(first: Str, last: Str, kwh: PostedKwh, on: Str = "m") -> Fact {
+  :bill(Bill { meter: on, first_day: day(first), last_day: day(last), kwh })
+}
+
+pub fn reading(date: Str, kwh: PostedKwh, restarts_at_kwh: PostedKwh? = none) -> Fact {
+  :reading(Reading { meter: "m", date: day(date), kwh, restarts_at_kwh })
+}
+
 pub fn withdrawal(record: RecordId) -> Fact {
   :withdrawal(Withdrawal { record, reason: "a mistake" })
 }
 
 pub fn add(edit state: State, fact: Fact) -> RecordId {
-  posting.post(edit state, Record { fact, posted_by: "ann", posted_at: Moment.epoch() })
+  posting.post(edit state, Record {
+    fact,
+    posted_by: "ann",
+    posted_at: day("2027-03-01").start_of_day(),
+  })
 }
 
 // The facts get the ids 1, 2, 3 and so on.

@@ -19,3 +19,8 @@ pub type Day = time.Date where 1990 <= it.year <= 2099, "must be a date from 199
 
 // A record's place in the ledger, counted from 1. The latest id is also the ledger's revision.
 pub type RecordId = Int
+
+pub type Kwh = Decimal(3)
+
+// What a bill or a meter's register may show.
+pub type PostedKwh = Kwh where 0 <= it <= 1_000_000_000

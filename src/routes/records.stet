@@ -5,7 +5,7 @@ import json { Json }
 import server/http { Request, Response, SignedIn }
 import server/verbs { Verbs }
 import /src/access
-import /src/facts { Fact, Kind, Meter, Site, Withdrawal }
+import /src/facts { Bill, Fact, Kind, Meter, Reading, Site, Withdrawal }
 import /src/ledger { Ledger }
 import /src/posting
 import /src/state { database, Record }
@@ -14,6 +14,8 @@ import /src/values { Label, Name, RecordId }
 pub fn add_routes(edit router: http.Router<Text>) {
   router.write("POST /sites", post_site)
   router.write("POST /meters", post_meter)
+  router.write("POST /bills", post_bill)
+  router.write("POST /readings", post_reading)
   router.write("POST /withdrawals", post_withdrawal)
   router.read("GET /records", list)
   router.read("GET /records/:id", show)
@@ -38,6 +40,14 @@ fn post_site(caller: SignedIn<Text>, request: Request, site: Site) -> Response {
 
 fn post_meter(caller: SignedIn<Text>, request: Request, meter: Meter) -> Response {
   post(caller, request, :meter(meter))
+}
+
+fn post_bill(caller: SignedIn<Text>, request: Request, bill: Bill) -> Response {
+  post(caller, request, :bill(bill))
+}
+
+fn post_reading(caller: SignedIn<Text>, request: Request, reading: Reading) -> Response {
+  post(caller, request, :reading(reading))
 }
 
 fn post_withdrawal(caller: SignedIn<Text>, request: Request, withdrawal: Withdrawal) -> Response {
