@@ -37,7 +37,7 @@ pub fn Person.name(self) -> Label { @key.holder }
 
 // Who posts each kind of fact. A withdrawal is for whoever could have posted what it withdraws.
 table posts(role: Role, kind: Kind) -> Bool {
-  :analyst      | :site or :meter   => true
+  :analyst      | :site or :meter or :share or :factor or :baseline => true
   :site_manager | :bill or :reading => true
   _             | _                 => false
 }
@@ -65,6 +65,8 @@ fn site_of(ledger: Ledger, fact: Fact) -> Name? {
   match fact {
     :site(site) => site.site
     :meter(meter) => meter.site
+    :share(share) => share.site
+    :factor(_) | :baseline(_) => none
     :bill(bill) => ledger.meter(bill.meter)?.fact.site
     :reading(reading) => ledger.meter(reading.meter)?.fact.site
     :withdrawal(withdrawal) => site_of(ledger, try ledger.fact(withdrawal.record))

@@ -1,8 +1,17 @@
 // What people post. Every figure that the service gives is worked out from these facts.
 import json { Json }
-import ./values { Day, Kwh, Label, Name, PostedKwh, RecordId }
+import ./values { Day, KgPerKwh, Kwh, Label, Name, OwnedPercent, PostedKwh, RecordId, Year }
 
-pub type Fact = site(Site) | meter(Meter) | bill(Bill) | reading(Reading) | withdrawal(Withdrawal)
+pub type Fact =
+  | site(Site)
+  | meter(Meter)
+  | bill(Bill)
+  | reading(Reading)
+  | share(Share)
+  | factor(Factor)
+  | baseline(Baseline)
+  | withdrawal(Withdrawal)
+
 pub Fact is Json { tag = :member("type") }
 
 pub data Site is Json { site: Name, name: Label }
@@ -39,10 +48,19 @@ pub data Reading is Json {
 // The energy used between two consecutive readings.
 pub fn Reading.used_until(self, next: Reading) -> Kwh { next.kwh - (@restarts_at_kwh else @kwh) }
 
+// How much of a site the company owns, until the next share. Before the first, it owns none.
+pub data Share is Json { site: Name, from: Day, percent: OwnedPercent }
+
+// What a supply emits, until its next factor.
+pub data Factor is Json { supply: Name, from: Day, kg_per_kwh: KgPerKwh, reference: Label? = none }
+
+// The year that the others are compared with.
+pub data Baseline is Json { year: Year }
+
 // Takes a mistaken record out of the current view. Earlier revisions still have it.
 pub data Withdrawal is Json { record: RecordId, reason: Label }
 
-pub type Kind = site | meter | bill | reading | withdrawal
+pub type Kind = site | meter | bill | reading | share | factor | baseline | withdrawal
 
 // A fact's kind and what it's about, which is how it's looked up.
 pub fn Fact.topic(self) -> (Kind, Text) {
@@ -51,6 +69,9 @@ pub fn Fact.topic(self) -> (Kind, Text) {
     :meter(meter) => (:meter, meter.meter)
     :bill(bill) => (:bill, bill.meter)
     :reading(reading) => (:reading, reading.meter)
+    :share(share) => (:share, share.site)
+    :factor(factor) => (:factor, factor.supply)
+    :baseline(_) => (:baseline, "")
     :withdrawal(withdrawal) => (:withdrawal, "{withdrawal.record}")
   }
 }

@@ -1,6 +1,6 @@
 // The facts as they stood at one revision. Records are only ever added, so a revision always shows
 // the same facts, and that is what makes a report reproducible.
-import ./facts { Bill, Fact, Kind, Meter, Reading, Site, Sourced }
+import ./facts { Baseline, Bill, Fact, Factor, Kind, Meter, Reading, Share, Site, Sourced }
 import ./state { State }
 import ./values { Day, RecordId }
 
@@ -75,6 +75,22 @@ pub fn Ledger.readings(self, meter: Str) -> List<Sourced<Reading>> {
   })
 
   latest_for_each_day(posted, reading => reading.date)
+}
+
+pub fn Ledger.shares(self, site: Str) -> List<Sourced<Share>> {
+  posted = @standing<Share>(:share, site, fact => if fact is :share(share) { share } else { none })
+  latest_for_each_day(posted, share => share.from)
+}
+
+pub fn Ledger.factors(self, supply: Str) -> List<Sourced<Factor>> {
+  posted =
+    @standing<Factor>(:factor, supply, fact => if fact is :factor(factor) { factor } else { none })
+  latest_for_each_day(posted, factor => factor.from)
+}
+
+pub fn Ledger.baseline(self) -> Sourced<Baseline>? {
+  @standing<Baseline>(:baseline, "", fact => if fact is :baseline(year) { year } else { none })
+    .last()
 }
 
 // Puts dated facts in order of date. A later record for the same date corrects an earlier one.

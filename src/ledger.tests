@@ -1,4 +1,4 @@
-import ./samples { meter, site, state_with, withdrawal }
+import ./samples { factor, meter, site, state_with, withdrawal }
 
 test "a revision shows what stood then, whatever came later" {
   state = state_with([
@@ -16,4 +16,11 @@ test "a revision shows what stood then, whatever came later" {
   }
 
   expect Ledger.at(state, 6) is none and Ledger.at(state, -1) is none
+}
+
+test "dated facts come in order, and a later record corrects one for the same day" {
+  state =
+    state_with([factor("2025-01-01", 2), factor("2024-01-01", 0.3), factor("2025-01-01", 0.2)])
+  expect Ledger.current(state).factors("grid").map(found => found.record) == [2, 3]
+  expect Ledger.current(state).without(3).factors("grid").map(found => found.record) == [2, 1]
 }

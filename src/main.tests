@@ -157,3 +157,19 @@ test "of two readings at once that contradict each other, only one is kept" {
     expect statuses.sorted() == [201, 409]
   })
 }
+
+test "only an analyst posts shares, factors and the baseline" {
+  with_server(() => {
+    Office { analyst, auditor, leeds, .. } = open_office()
+    posts: List<(Text, Text)> = [
+      ("/shares", `{"site":"leeds","from":"2020-01-01","percent":33.33}`),
+      ("/factors", `{"supply":"grid","from":"2020-01-01","kg_per_kwh":0.233}`),
+      ("/baseline", `{"year":2020}`),
+    ]
+
+    for (path, body) in posts {
+      expect auditor.post(path, body).status() == 403 and leeds.post(path, body).status() == 403
+      expect analyst.post(path, body).status() == 201
+    }
+  })
+}

@@ -36,7 +36,8 @@ fn check_room(state: State, fact: Fact) {
 
 fn check_fact(ledger: Ledger, fact: Fact, now: Moment) {
   match fact {
-    :site(_) => {}
+    :site(_) | :factor(_) | :baseline(_) => {}
+    :share(share) => check_site_exists(ledger, share.site)
     :meter(meter) => check_meter(ledger, meter)
     :bill(bill) => check_bill(ledger, bill, now)
     :reading(reading) => check_reading(ledger, reading, now)
@@ -111,16 +112,15 @@ fn check_withdrawal(ledger: Ledger, record: RecordId) {
   rest = ledger.without(record)
   match fact {
     :site(Site { site, .. }) => {
-      if rest.site(site) is none and rest.meters().any(meter => meter.fact.site == site) {
-        fail in_use()
-      }
+      is_used = rest.meters().any(meter => meter.fact.site == site) or rest.shares(site).size > 0
+      if rest.site(site) is none and is_used { fail in_use() }
     }
     :meter(Meter { meter, .. }) => {
       has_evidence = not (rest.bills(meter).is_empty() and rest.readings(meter).is_empty())
       if rest.meter(meter) is none and has_evidence { fail in_use() }
     }
     :reading(reading) => check_runs_forward(rest.readings(reading.meter).map(each => each.fact))
-    :bill(_) => {}
+    :bill(_) | :share(_) | :factor(_) | :baseline(_) => {}
     :withdrawal(_) => fail error.conflict("Post the fact again instead.", code: "is_a_withdrawal")
   }
 }

@@ -1,4 +1,4 @@
-import ./samples { add, bill, day, meter, reading, site, state_with, withdrawal }
+import ./samples { add, bill, day, meter, reading, share, site, state_with, withdrawal }
 
 // The code with which `fact` is refused after a site (record 1), its meter (2) and `earlier`.
 fn outcome(earlier: [Fact], fact: Fact) -> Text {
@@ -57,4 +57,9 @@ test "a meter never runs backward, unless it's restarted" {
 test "a meter that has evidence can't be withdrawn" {
   evidence = each(reading("2025-01-01", 1), bill("2025-01-01", "2025-01-31", 5))
   expect outcome([evidence], withdrawal(2)) == "in_use"
+}
+
+test "a share needs its site" {
+  expect outcome([], share("york", "2025-01-01", 50)) == "unknown_site"
+  expect outcome([site("york"), share("york", "2025-01-01", 50)], withdrawal(3)) == "in_use"
 }

@@ -1,9 +1,9 @@
 // Short ways to write facts in a test.
 import time
-import ./facts { Bill, Fact, Meter, Reading, Site, Withdrawal }
+import ./facts { Bill, Fact, Factor, Meter, Reading, Share, Site, Withdrawal }
 import ./posting
 import ./state { Record, State }
-import ./values { Day, PostedKwh, RecordId }
+import ./values { Day, KgPerKwh, OwnedPercent, PostedKwh, RecordId }
 
 pub fn day(text: Str) -> Day { time.Date.read(text) else panic("that isn't a date") }
 
@@ -19,6 +19,14 @@ pub fn bill(first: Str, last: Str, kwh: PostedKwh, on: Str = "m") -> Fact {
 
 pub fn reading(date: Str, kwh: PostedKwh, restarts_at_kwh: PostedKwh? = none) -> Fact {
   :reading(Reading { meter: "m", date: day(date), kwh, restarts_at_kwh })
+}
+
+pub fn share(of_site: Str, from: Str, percent: OwnedPercent) -> Fact {
+  :share(Share { site: of_site, from: day(from), percent })
+}
+
+pub fn factor(from: Str, kg_per_kwh: KgPerKwh) -> Fact {
+  :factor(Factor { supply: "grid", from: day(from), kg_per_kwh })
 }
 
 pub fn withdrawal(record: RecordId) -> Fact {

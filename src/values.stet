@@ -24,3 +24,11 @@ pub type Kwh = Decimal(3)
 
 // What a bill or a meter's register may show.
 pub type PostedKwh = Kwh where 0 <= it <= 1_000_000_000
+
+// Kilograms of CO2 equivalent for each kWh. The dirtiest grids are near 1, so the limit also
+// catches most factors that were typed in grams.
+pub type KgPerKwh = Rate where 0 <= it <= 5
+pub type Rate = Decimal(6)
+
+pub type Percent = Decimal(2)
+pub type OwnedPercent = Percent where 0 <= it <= 100

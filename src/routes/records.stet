@@ -5,7 +5,7 @@ import json { Json }
 import server/http { Request, Response, SignedIn }
 import server/verbs { Verbs }
 import /src/access
-import /src/facts { Bill, Fact, Kind, Meter, Reading, Site, Withdrawal }
+import /src/facts { Baseline, Bill, Fact, Factor, Kind, Meter, Reading, Share, Site, Withdrawal }
 import /src/ledger { Ledger }
 import /src/posting
 import /src/state { database, Record }
@@ -16,6 +16,9 @@ pub fn add_routes(edit router: http.Router<Text>) {
   router.write("POST /meters", post_meter)
   router.write("POST /bills", post_bill)
   router.write("POST /readings", post_reading)
+  router.write("POST /shares", post_share)
+  router.write("POST /factors", post_factor)
+  router.write("POST /baseline", post_baseline)
   router.write("POST /withdrawals", post_withdrawal)
   router.read("GET /records", list)
   router.read("GET /records/:id", show)
@@ -48,6 +51,18 @@ fn post_bill(caller: SignedIn<Text>, request: Request, bill: Bill) -> Response {
 
 fn post_reading(caller: SignedIn<Text>, request: Request, reading: Reading) -> Response {
   post(caller, request, :reading(reading))
+}
+
+fn post_share(caller: SignedIn<Text>, request: Request, share: Share) -> Response {
+  post(caller, request, :share(share))
+}
+
+fn post_factor(caller: SignedIn<Text>, request: Request, factor: Factor) -> Response {
+  post(caller, request, :factor(factor))
+}
+
+fn post_baseline(caller: SignedIn<Text>, request: Request, baseline: Baseline) -> Response {
+  post(caller, request, :baseline(baseline))
 }
 
 fn post_withdrawal(caller: SignedIn<Text>, request: Request, withdrawal: Withdrawal) -> Response {
