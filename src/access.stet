@@ -45,7 +45,7 @@ table posts(role: Role, kind: Kind) -> Bool {
 claim every kind: Kind { not posts(:auditor, kind) }
 
 pub fn Person.permit_posting(self, ledger: Ledger, fact: Fact) {
-  original = behind_withdrawals(ledger, fact) else fail not_allowed()
+  original = original_of(ledger, fact) else fail not_allowed()
   if not (posts(@key.role, original.topic().0) and @sees(ledger, original)) { fail not_allowed() }
 }
 
@@ -56,19 +56,18 @@ pub fn Person.sees(self, ledger: Ledger, fact: Fact) -> Bool {
 fn Person.sees_company(self) -> Bool { @key.role is :analyst | :auditor }
 
 // The fact itself, or for a withdrawal the fact that it's about.
-fn behind_withdrawals(ledger: Ledger, fact: Fact) -> Fact? {
+fn original_of(ledger: Ledger, fact: Fact) -> Fact? {
   :withdrawal(withdrawal) = fact else return fact
-  behind_withdrawals(ledger, try ledger.fact(withdrawal.record))
+  ledger.fact(withdrawal.record)
 }
 
 fn site_of(ledger: Ledger, fact: Fact) -> Name? {
-  match fact {
+  match try original_of(ledger, fact) {
     :site(site) => site.site
     :meter(meter) => meter.site
     :share(share) => share.site
-    :factor(_) | :baseline(_) => none
     :bill(bill) => ledger.meter(bill.meter)?.fact.site
     :reading(reading) => ledger.meter(reading.meter)?.fact.site
-    :withdrawal(withdrawal) => site_of(ledger, try ledger.fact(withdrawal.record))
+    :factor(_) | :baseline(_) | :withdrawal(_) => none
   }
 }
