@@ -1,0 +1,99 @@
+import ./facts { Fact }
+import ./ledger { Ledger }
+import ./samples { bill, day, estimated_bill, meter, reading, site, state_with }
+
+// The evidence gets the ids 3, 4, 5 and so on.
+fn timeline_of(evidence: List<Fact>) -> Timeline {
+  state = state_with([site("leeds"), meter("m", "leeds")] + evidence)
+  Timeline(Ledger.current(state).bills("m"), Ledger.current(state).readings("m"))
+}
+
+fn Timeline.total(self, first: Str, last: Str) -> Kwh {
+  day(first).through(day(last)).sum(date => @usage_on(date.day_number())?.kwh else 0)
+}
+
+fn Timeline.records_on(self, date: Str) -> List<RecordId> {
+  @usage_on(day(date).day_number())?.evidence.records else []
+}
+
+test "a bill across the new year is split by days, and keeps its total" {
+  timeline = timeline_of([bill("2024-12-31", "2025-01-02", 100)])
+  expect timeline.total("2024-01-01", "2024-12-31") == 33.334
+  expect timeline.total("2025-01-01", "2025-12-31") == 66.666
+}
+
+test "readings inside a bill shape it" {
+  timeline = timeline_of([
+    bill("2025-01-01", "2025-01-31", 3100),
+    reading("2025-01-01", 0),
+    reading("2025-01-11", 2000),
+  ])
+  expect timeline.records_on("2025-01-10") == [4, 5] and timeline.records_on("2025-01-11") == [3]
+  expect timeline.total("2025-01-11", "2025-01-31") == 1100
+}
+
+test "the day that two bills share is counted once" {
+  timeline =
+    timeline_of([bill("2025-01-31", "2025-02-28", 290), bill("2025-01-01", "2025-01-31", 310)])
+  expect timeline.records_on("2025-01-31") == [3]
+  expect timeline.total("2025-01-01", "2025-02-28") == 590
+}
+
+test "a reissued bill replaces the first, which is then a discrepancy" {
+  timeline =
+    timeline_of([bill("2025-01-01", "2025-01-31", 900), bill("2025-01-01", "2025-01-31", 310)])
+  expect timeline.discrepancies(timeline.start, timeline.end())
+    == [Discrepancy { records: [3], stated_kwh: 900, counted_kwh: 310 }]
+  expect timeline.discrepancies(0, timeline.start).is_empty()
+}
+
+test "readings a year apart displace a later, shorter estimate" {
+  timeline = timeline_of([
+    reading("2025-01-01", 0),
+    reading("2026-01-01", 365),
+    estimated_bill("2025-06-01", "2025-06-30", 999),
+  ])
+  expect timeline.total("2025-06-01", "2025-06-30") == 30
+}
+
+test "a replaced meter counts on from its new register" {
+  timeline = timeline_of([
+    reading("2025-01-01", 900),
+    reading("2025-02-01", 950, 5),
+    reading("2025-03-01", 25),
+  ])
+  expect timeline.total("2025-01-01", "2025-12-31") == 70
+}
+
+test "one reading says nothing about any day" {
+  expect timeline_of([reading("2025-01-01", 900)]).slots.is_empty()
+}
+
+data TrueDay { kwh: u16, is_read: Bool, ends_bill: Bool, guess: u16? }
+
+test "consecutive bills keep their totals among any true readings and wrong estimates" (
+  days: List<TrueDay>,
+) {
+  var evidence = List<Fact>(), register = 0, unbilled = 0, bill_start = 0
+  date = day("2024-12-20").through(day("2027-01-01")).map(each => "{each}")
+  for at, today in days {
+    if today.is_read { evidence.push(reading(date[at], Kwh(register))) }
+    if today.guess is some(kwh) {
+      evidence.push(estimated_bill(date[at], date[at + 2], Kwh(kwh)))
+    }
+
+    register += today.kwh
+    unbilled += today.kwh
+    if today.ends_bill {
+      evidence.push(bill(date[bill_start], date[at], Kwh(unbilled)))
+      (unbilled, bill_start) = (0, at + 1)
+    }
+  }
+
+  timeline = timeline_of(evidence)
+  for fact in evidence {
+    if fact is :bill(sent) and not sent.is_estimate {
+      expect timeline.total("{sent.first_day}", "{sent.last_day}") == sent.kwh
+    }
+  }
+}
