@@ -1,8 +1,10 @@
 // Short ways to write facts in a test.
 import time
 import ./facts { Bill, Fact, Factor, Meter, Reading, Share, Site, Withdrawal }
+import ./ledger { Ledger }
 import ./posting
 import ./state { Record, State }
+import ./timeline { Timeline }
 import ./values { Day, KgPerKwh, OwnedPercent, PostedKwh, RecordId }
 
 pub fn day(text: Str) -> Day { time.Date.read(text) else panic("that isn't a date") }
@@ -50,4 +52,10 @@ pub fn state_with(posted: [Fact]) -> State {
   var state = State {}
   for fact in posted { _ = add(edit state, fact) }
   state
+}
+
+// The evidence gets the ids 3, 4, 5 and so on.
+pub fn timeline_of(evidence: List<Fact>) -> Timeline {
+  state = state_with([site("leeds"), meter("m", "leeds")] + evidence)
+  Timeline(Ledger.current(state).bills("m"), Ledger.current(state).readings("m"))
 }

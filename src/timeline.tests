@@ -1,12 +1,5 @@
 import ./facts { Fact }
-import ./ledger { Ledger }
-import ./samples { bill, day, estimated_bill, meter, reading, site, state_with }
-
-// The evidence gets the ids 3, 4, 5 and so on.
-fn timeline_of(evidence: List<Fact>) -> Timeline {
-  state = state_with([site("leeds"), meter("m", "leeds")] + evidence)
-  Timeline(Ledger.current(state).bills("m"), Ledger.current(state).readings("m"))
-}
+import ./samples { bill, day, estimated_bill, reading, timeline_of }
 
 fn Timeline.total(self, first: Str, last: Str) -> Kwh {
   day(first).through(day(last)).sum(date => @usage_on(date.day_number())?.kwh else 0)
