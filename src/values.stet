@@ -32,3 +32,6 @@ pub type Rate = Decimal(6)
 
 pub type Percent = Decimal(2)
 pub type OwnedPercent = Percent where 0 <= it <= 100
+
+// Kilograms of CO2 equivalent.
+pub type Kg = Decimal(3)
