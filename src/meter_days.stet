@@ -1,0 +1,161 @@
+// A meter's year, day by day, with the records behind each figure.
+import json { Json }
+import time { Date, YearMonth }
+import ./emissions { Terms }
+import ./estimates { Estimate }
+import ./facts { Factor, Meter, Share, Sourced }
+import ./ledger { Ledger }
+import ./timeline { EvidenceKind, Timeline }
+import ./values { Day, Kg, KgPerKwh, Kwh, OwnedPercent, Percent, PostedKwh, RecordId, Year }
+
+// Where a day's energy comes from.
+pub table Source    | is_estimate: Bool {
+  readings          | false
+  bill              | false
+  estimated_bill    | true
+  seasonal_estimate | true
+  no_evidence       | false
+  out_of_service    | false
+}
+
+// `kwh` is all that the meter used, and `kg` is the company's part of the emissions. A day with no
+// factor has none, and one with no share isn't owned.
+pub data MeterDay is Json {
+  date: Date,
+  kwh: PostedKwh,
+  source: Source,
+  records: List<RecordId>,
+  kg_per_kwh: KgPerKwh,
+  factor_record: RecordId?,
+  percent: OwnedPercent,
+  share_record: RecordId?,
+  kg: Kg,
+}
+
+pub fn MeterDay.terms(self) -> Terms {
+  Terms { kwh: @kwh, kg_per_kwh: @kg_per_kwh, percent: @percent }
+}
+
+// `estimate` is what filled the month's gaps, if it has any.
+pub data MeterMonth { month: YearMonth, estimate: Estimate?, days: List<MeterDay> }
+
+// All that's known of a meter. Its site's shares and its supply's factors are in order of date.
+pub type History {
+  pub readonly meter: Meter,
+  pub readonly timeline: Timeline,
+  pub readonly shares: [Sourced<Share>],
+  factors: [Sourced<Factor>],
+}
+
+pub fn History.new(
+  ledger: Ledger,
+  meter: Meter,
+  shares: [Sourced<Share>],
+  factors: [Sourced<Factor>],
+) -> History {
+  timeline = Timeline(ledger.bills(meter.meter), ledger.readings(meter.meter))
+  History { meter, timeline, shares, factors }
+}
+
+pub fn History.days(self, year: Year) -> List<MeterDay> {
+  var days = List<MeterDay>()
+  for month in take @months(year) { days.append(take month.days) }
+  days
+}
+
+pub fn History.months(self, year: Year) -> List<MeterMonth> {
+  List.filled_by(12, at => @month(YearMonth { year, month: at + 1 }))
+}
+
+fn History.month(self, month: YearMonth) -> MeterMonth {
+  dates = month.first_day().through(month.last_day())
+  has_gap =
+    dates.any(date => @is_in_service(date) and @timeline.usage_on(date.day_number()) is none)
+  estimate = if has_gap { estimates.for_month(@timeline, month) } else { none }
+  days = dates.map(date => @day(date, estimate?.daily_kwh))
+  MeterMonth { month, estimate, days }
+}
+
+fn History.day(self, date: Date, estimate: Kwh?) -> MeterDay {
+  (kwh, source, records) = @energy_on(date, estimate)
+  factor = in_force(@factors, date, factor => factor.from)
+  share = in_force(@shares, date, share => share.from)
+  kg_per_kwh = factor?.fact.kg_per_kwh else 0
+  percent = share?.fact.percent else 0
+  MeterDay {
+    date,
+    kwh,
+    source,
+    records,
+    kg_per_kwh,
+    factor_record: factor?.record,
+    percent,
+    share_record: share?.record,
+    kg: Terms { kwh, kg_per_kwh, percent }.kg(),
+  }
+}
+
+// Evidence counts even outside the meter's service, so that a bill never loses part of its total.
+fn History.energy_on(self, date: Date, estimate: Kwh?) -> (Kwh, Source, List<RecordId>) {
+  if @timeline.usage_on(date.day_number()) is some(usage) {
+    return (usage.kwh, source_of(usage.evidence.kind), usage.evidence.records)
+  }
+
+  if not @is_in_service(date) { return (0, :out_of_service, []) }
+  if estimate is some(kwh) { (kwh, :seasonal_estimate, []) } else { (0, :no_evidence, []) }
+}
+
+table source_of(kind: EvidenceKind) -> Source {
+  :readings       => :readings
+  :bill           => :bill
+  :estimated_bill => :estimated_bill
+}
+
+fn History.is_in_service(self, date: Date) -> Bool {
+  is_early = @meter.first_day is some(first) and date < first
+  is_late = @meter.last_day is some(last) and date > last
+  not (is_early or is_late)
+}
+
+fn in_force<T>(dated: [Sourced<T>], date: Date, start: fn(T) -> Day) -> read Sourced<T>? {
+  dated.get(dated.partition_point(item => start(item.fact) <= date) - 1)
+}
+
+// The company's part of some days' energy and emissions. `estimated_percent` is of the emissions.
+pub data Totals is Json {
+  kwh: Kwh = 0,
+  estimated_kwh: Kwh = 0,
+  kg: Kg = 0,
+  estimated_kg: Kg = 0,
+  estimated_percent: Percent = 0,
+}
+
+pub fn Totals.of(days: [MeterDay]) -> Totals {
+  var sums = Totals {}
+  for day in days {
+    kwh = day.terms().owned_kwh()
+    sums.kwh += kwh
+    sums.kg += day.kg
+    if day.source.is_estimate {
+      sums.estimated_kwh += kwh
+      sums.estimated_kg += day.kg
+    }
+  }
+
+  sums.update_percent()
+  sums
+}
+
+pub fn Totals.add(edit self, other: Totals) {
+  @kwh += other.kwh
+  @estimated_kwh += other.estimated_kwh
+  @kg += other.kg
+  @estimated_kg += other.estimated_kg
+  @update_percent()
+}
+
+fn Totals.update_percent(edit self) {
+  if @kg == 0 { return }
+  @estimated_percent = Percent(100).mul_div(@estimated_kg.units, @kg.units, :half_even)
+    else panic("a part is no more than the whole")
+}
