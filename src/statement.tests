@@ -1,0 +1,40 @@
+import ./facts { Fact }
+import ./samples { bill, factor, meter, share, site, state_with }
+
+fn statement_of(year: Year, posted: List<Fact>) -> Statement {
+  state = state_with([site("leeds"), meter("m", "leeds")] + posted)
+  Statement(Ledger.current(state), year)
+}
+
+test "meters add up to their sites, and sites to the company" {
+  emissions = statement_of(2025, [
+    site("york"),
+    meter("a", "york"),
+    meter("z", "york"),
+    factor("2025-01-01", 0.2),
+    share("leeds", "2025-01-01", 100),
+    share("york", "2025-01-01", 50),
+    bill("2025-01-01", "2025-12-31", 3650),
+    bill("2025-01-01", "2025-12-31", 3650, on: "a"),
+    bill("2023-01-01", "2023-12-31", 3650, on: "z"),
+  ]).emissions
+
+  expect emissions.total
+    == Totals { kwh: 7300, estimated_kwh: 1825, kg: 1460, estimated_kg: 365, estimated_percent: 25 }
+  expect emissions.sites.map(part => part.site) == ["leeds", "york"]
+  expect emissions.sites.map(part => part.figures.value.estimated_percent) == [0, 50]
+  expect emissions.sites[1].meters.map(part => part.figures.value.kg) == [365, 365]
+}
+
+fn missing_from(posted: List<Fact>) -> List<company.Missing> {
+  statement_of(2025, posted).omissions.map(omission => omission.missing)
+}
+
+test "what can't be counted is listed, unless the site isn't owned" {
+  (owned, january) = (share("leeds", "2025-01-01", 100), bill("2025-01-01", "2025-01-31", 31))
+  expect missing_from([january]) == [:share]
+  expect missing_from([owned]) == [:evidence]
+  expect missing_from([owned, january, factor("2025-01-02", 1)]) == [:factor]
+  expect missing_from([owned, january, factor("2025-01-01", 1)]) == []
+  expect missing_from([share("leeds", "2026-01-01", 100)]) == []
+}
