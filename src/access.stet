@@ -53,6 +53,10 @@ pub fn Person.sees(self, ledger: Ledger, fact: Fact) -> Bool {
   @sees_company() or (site_of(ledger, fact) is some(site) and @key.sites.has(site))
 }
 
+pub fn Person.permit_company_figures(self) {
+  if not @sees_company() { fail not_allowed() }
+}
+
 fn Person.sees_company(self) -> Bool { @key.role is :analyst | :auditor }
 
 // The fact itself, or for a withdrawal the fact that it's about.

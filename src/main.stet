@@ -8,11 +8,13 @@ import server/saved_state
 import ./access
 import ./routes/keys
 import ./routes/records
+import ./routes/years
 import ./state { admin_role, database }
 
 fn add_routes(edit router: http.Router<Text>) {
   keys.add_routes(edit router)
   records.add_routes(edit router)
+  years.add_routes(edit router)
   router.health("/healthz", () => true)
 }
 

@@ -173,3 +173,67 @@ test "only an analyst posts shares, factors and the baseline" {
     }
   })
 }
+
+// Both sites are owned, and at 0.5 kg a kWh. Leeds has January's bill, and York one for all of
+// 2025. Each uses 10 kWh a day. These are records 5 to 9.
+fn office_with_figures() -> Office {
+  office = open_office()
+  _ = add(office.analyst, "/factors", `{"supply":"grid","from":"2020-01-01","kg_per_kwh":0.5}`)
+  _ = add(office.analyst, "/shares", `{"site":"leeds","from":"2020-01-01","percent":100}`)
+  _ = add(office.analyst, "/shares", `{"site":"york","from":"2020-01-01","percent":100}`)
+  _ = add(office.leeds, "/bills", january_bill)
+  _ = add(
+    office.york,
+    "/bills",
+    `{"meter":"york-1","first_day":"2025-01-01","last_day":"2025-12-31","kwh":3650}`,
+  )
+  office
+}
+
+// These show that Leeds used 2,000 kWh in 2025, and not the 3,650 that was estimated.
+fn add_real_readings(leeds: TestClient) {
+  _ = add(leeds, "/readings", `{"meter":"leeds-1","date":"2025-01-01","kwh":1000}`)
+  _ = add(leeds, "/readings", `{"meter":"leeds-1","date":"2026-01-01","kwh":3000}`)
+}
+
+test "readings displace estimates in the current view, and an earlier revision stays as it was" {
+  with_server(() => {
+    Office { auditor, leeds, .. } = office_with_figures()
+    before = auditor.get("/years/2025")
+    expect before.json_at("emissions.total.kg") == "3650.000"
+    expect before.json_at("emissions.total.estimated_percent") == "45.75"
+
+    add_real_readings(leeds)
+    after = auditor.get("/years/2025")
+    expect after.json_at("emissions.total.kwh") == "5650.000"
+
+    // Each day is rounded to a gram, and 40 of Leeds's days come to 2,529.5.
+    expect after.json_at("emissions.total.kg") == "2825.020"
+    expect after.json_at("emissions.total.estimated_percent") == "0.00"
+    expect auditor.get("/years/2025?revision=9").body == before.body
+    expect auditor.get("/years/2025?revision=12").status() == 404
+  })
+}
+
+test "an auditor follows a figure back to its records" {
+  with_server(() => {
+    detail = office_with_figures().auditor.get("/years/2025/meters/leeds-1")
+    expect detail.json_at("months.0.days.0")
+      == `{"date":"2025-01-01","kwh":10.000,"source":"bill",`
+        + `"records":[8],"kg_per_kwh":0.500000,"factor_record":5,`
+        + `"percent":100.00,"share_record":6,"kg":5.000}`
+    expect detail.json_at("months.0.metered_kwh") == "310.000"
+    expect detail.text_at("months.1.days.0.source") == "seasonal_estimate"
+    expect detail.text_at("months.1.estimate.basis") == "same_season"
+    expect detail.json_at("months.1.estimate.records") == "[8]"
+  })
+}
+
+test "a site manager sees the figures of their own meters alone" {
+  with_server(() => {
+    leeds = office_with_figures().leeds
+    expect leeds.get("/years/2025/meters/leeds-1").status() == 200
+    expect leeds.get("/years/2025/meters/york-1").status() == 404
+    expect leeds.get("/years/2025").status() == 403
+  })
+}

@@ -5,7 +5,7 @@ import ./emissions { Terms }
 import ./estimates { Estimate }
 import ./facts { Factor, Meter, Share, Sourced }
 import ./ledger { Ledger }
-import ./timeline { EvidenceKind, Timeline }
+import ./timeline { Discrepancy, EvidenceKind, Timeline }
 import ./values { Day, Kg, KgPerKwh, Kwh, OwnedPercent, Percent, PostedKwh, RecordId, Year }
 
 // Where a day's energy comes from.
@@ -65,6 +65,11 @@ pub fn History.days(self, year: Year) -> List<MeterDay> {
 
 pub fn History.months(self, year: Year) -> List<MeterMonth> {
   List.filled_by(12, at => @month(YearMonth { year, month: at + 1 }))
+}
+
+pub fn History.discrepancies(self, year: Year) -> List<Discrepancy> {
+  (january, december) = (YearMonth { year, month: 1 }, YearMonth { year, month: 12 })
+  @timeline.discrepancies(january.first_day().day_number(), december.last_day().day_number() + 1)
 }
 
 fn History.month(self, month: YearMonth) -> MeterMonth {

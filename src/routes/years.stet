@@ -1,0 +1,86 @@
+// The routes that show a year's figures. Each gives the current view, or with `?revision=` an
+// earlier one.
+import error
+import json { Json }
+import time { YearMonth }
+import server/http { Request, SignedIn }
+import server/verbs { Verbs }
+import /src/access
+import /src/estimates { Estimate }
+import /src/ledger { Ledger }
+import /src/meter_days { History, MeterDay, Totals }
+import /src/state { database, State }
+import /src/statement { Statement }
+import /src/timeline { Discrepancy }
+import /src/values { Kwh, Name, RecordId, Year }
+
+pub fn add_routes(edit router: http.Router<Text>) {
+  router.read("GET /years/:year", show_year)
+  router.read("GET /years/:year/meters/:meter", show_meter)
+}
+
+data AsOf is http.Query { revision: RecordId? }
+
+fn AsOf.ledger(self, state: State) -> Ledger {
+  Ledger.at(state, @revision else state.revision)
+    else fail error.not_found("There's no such revision.")
+}
+
+fn show_year(caller: SignedIn<Text>, request: Request, year: Year, as_of: AsOf) -> Statement {
+  database.read(request, state => {
+    access.person(state, caller).permit_company_figures()
+    Statement(as_of.ledger(state), year)
+  })
+}
+
+data MeterReply is Json {
+  meter: Name,
+  meter_record: RecordId,
+  year: Year,
+  revision: RecordId,
+  total: Totals,
+  discrepancies: List<Discrepancy>,
+  months: List<MonthReply>,
+}
+
+// `metered_kwh` is all that the meter used, and `total` is the company's part.
+data MonthReply is Json {
+  month: YearMonth,
+  metered_kwh: Kwh,
+  total: Totals,
+  estimate: Estimate?,
+  days: List<MeterDay>,
+}
+
+fn show_meter(
+  caller: SignedIn<Text>,
+  request: Request,
+  year: Year,
+  meter: Str,
+  as_of: AsOf,
+) -> MeterReply {
+  database.read(request, state => {
+    person = access.person(state, caller)
+    ledger = as_of.ledger(state)
+    found = error.found(ledger.meter(meter))
+    if not person.sees(ledger, :meter(found.fact)) { fail error.not_found() }
+
+    (shares, factors) = (ledger.shares(found.fact.site), ledger.factors(found.fact.supply))
+    history = History(ledger, found.fact, shares, factors)
+    MeterReply {
+      meter,
+      meter_record: found.record,
+      year,
+      revision: ledger.revision,
+      total: Totals.of(history.days(year)),
+      discrepancies: history.discrepancies(year),
+      months: history.months(year).map(part => MonthReply {
+        month: part.month,
+        metered_kwh: part.days.sum(day => day.kwh),
+        total: Totals.of(part.days),
+        estimate: part.estimate,
+        days: part.days,
+      }),
+    }
+  })
+}
