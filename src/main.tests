@@ -237,3 +237,20 @@ test "a site manager sees the figures of their own meters alone" {
     expect leeds.get("/years/2025").status() == 403
   })
 }
+
+test "a sale recalculates the baseline" {
+  with_server(() => {
+    Office { analyst, auditor, leeds, .. } = office_with_figures()
+    _ = add(analyst, "/baseline", `{"year":2023}`)
+    _ = add(analyst, "/shares", `{"site":"york","from":"2025-01-01","percent":0}`)
+    change = auditor.get("/years/2025").json_at("baseline.change.total")
+    expect change
+      == `{"from_kg":3650.000,"recalculated_kg":1825.000,"to_kg":1825.000,"causes":`
+        + `{"bought_kg":0.000,"sold_kg":-1825.000,"energy_use_kg":0.000,"factors_kg":0.000}}`
+    expect not auditor.get("/years/2023").contains("baseline")
+
+    expect auditor.get("/years/2025/since/2023").json_at("change.total") == change
+    expect auditor.get("/years/2023/since/2025").status() == 400
+    expect leeds.get("/years/2025/since/2023").status() == 403
+  })
+}

@@ -6,6 +6,8 @@ import time { YearMonth }
 import server/http { Request, SignedIn }
 import server/verbs { Verbs }
 import /src/access
+import /src/changes { Change }
+import /src/company { Breakdown, Omission }
 import /src/estimates { Estimate }
 import /src/ledger { Ledger }
 import /src/meter_days { History, MeterDay, Totals }
@@ -16,6 +18,7 @@ import /src/values { Kwh, Name, RecordId, Year }
 
 pub fn add_routes(edit router: http.Router<Text>) {
   router.read("GET /years/:year", show_year)
+  router.read("GET /years/:year/since/:from", show_change)
   router.read("GET /years/:year/meters/:meter", show_meter)
 }
 
@@ -30,6 +33,31 @@ fn show_year(caller: SignedIn<Text>, request: Request, year: Year, as_of: AsOf) 
   database.read(request, state => {
     access.person(state, caller).permit_company_figures()
     Statement(as_of.ledger(state), year)
+  })
+}
+
+data ChangeReply is Json {
+  year: Year,
+  from: Year,
+  revision: RecordId,
+  change: Breakdown<Change>,
+  omissions: List<Omission>,
+}
+
+fn show_change(
+  caller: SignedIn<Text>,
+  request: Request,
+  year: Year,
+  from: Year,
+  as_of: AsOf,
+) -> ChangeReply {
+  database.read(request, state => {
+    access.person(state, caller).permit_company_figures()
+    error.check(from < year, "A year is compared with an earlier one.", code: "ends_before_start")
+    ledger = as_of.ledger(state)
+    var omissions = Set<Omission>()
+    change = changes.between(ledger, from, year, edit omissions)
+    ChangeReply { year, from, revision: ledger.revision, change, omissions: omissions.keys() }
   })
 }
 

@@ -1,0 +1,84 @@
+import ./facts { Fact, Meter }
+import ./samples { bill, day, factor, meter, share, site, state_with }
+import ./values { OwnedPercent }
+
+fn change_of(from: Year, to: Year, posted: List<Fact>) -> Change {
+  state = state_with([site("leeds"), meter("m", "leeds")] + posted)
+  var omissions = Set<Omission>()
+  change = between(Ledger.current(state), from, to, edit omissions)
+  expect omissions.is_empty()
+  change.total
+}
+
+// 10 kWh a day until June, and then 20. That's 1,810 and 3,680 in a short year.
+fn seasonal_bills(year: Year) -> List<Fact> {
+  [bill("{year}-01-01", "{year}-06-30", 1810), bill("{year}-07-01", "{year}-12-31", 3680)]
+}
+
+fn owned_since_2020() -> List<Fact> { [share("leeds", "2020-01-01", 100), factor("2020-01-01", 1)] }
+
+test "a sale takes the same months out of the baseline" {
+  sale: List<Fact> = [
+    share("leeds", "2025-07-01", 0),
+    bill("2025-01-01", "2025-06-30", 1810),
+    bill("2025-07-01", "2025-12-31", 0),
+  ]
+
+  expect change_of(2023, 2025, owned_since_2020() + seasonal_bills(2023) + sale) == Change {
+    from_kg: 5490,
+    recalculated_kg: 1810,
+    to_kg: 1810,
+    causes: Causes { sold_kg: -3680 },
+  }
+}
+
+test "a purchase is added to the baseline, estimated from the seasons since" {
+  purchase: List<Fact> = [share("leeds", "2025-01-01", 50), factor("2020-01-01", 1)]
+  expect change_of(2023, 2025, purchase + seasonal_bills(2025))
+    == Change { from_kg: 0, recalculated_kg: 2745, to_kg: 2745, causes: Causes { bought_kg: 2745 } }
+}
+
+test "a new building on a new supply is growth in energy use" {
+  built: List<Fact> = [
+    :meter(Meter { meter: "m", site: "leeds", supply: "grid", first_day: day("2025-01-01") }),
+    share("leeds", "2025-01-01", 100),
+    factor("2025-01-01", 1),
+  ]
+
+  expect change_of(2023, 2025, built + seasonal_bills(2025)).causes
+    == Causes { energy_use_kg: 5490 }
+}
+
+test "a saving and a cleaner grid are told apart" {
+  later: List<Fact> = [bill("2025-01-01", "2025-12-31", 3650), factor("2025-01-01", 0.8)]
+  expect change_of(2023, 2025, owned_since_2020() + seasonal_bills(2023) + later).causes
+    == Causes { energy_use_kg: -1840, factors_kg: -730 }
+}
+
+test "a leap day is one more day of use, and the dates after it still line up" {
+  posted = owned_since_2020() + seasonal_bills(2023)
+  expect change_of(2023, 2024, posted).causes == Causes { energy_use_kg: 10 }
+  expect change_of(2024, 2025, posted + [share("leeds", "2025-07-01", 0)]).causes
+    == Causes { energy_use_kg: -10, sold_kg: -3680 }
+}
+
+type DayOfYear = Int where 0 <= it < 365
+
+test "no dealing in a building whose use is unchanged shows as a gain" (
+  deals: List<(DayOfYear, OwnedPercent)>,
+) {
+  dates = day("2025-01-01").through(day("2025-12-31"))
+  shares = deals.map(((at, percent)) => share("leeds", "{dates[at]}", percent))
+  causes = change_of(2023, 2025, owned_since_2020() + seasonal_bills(2023) + shares).causes
+  expect causes.energy_use_kg == 0 and causes.factors_kg == 0
+}
+
+test "a bought site needs a factor for the baseline year" {
+  state = state_with(
+    [site("leeds"), meter("m", "leeds"), share("leeds", "2025-01-01", 100), factor("2025-01-01", 1)]
+      + seasonal_bills(2025)
+  )
+  var omissions = Set<Omission>()
+  _ = between(Ledger.current(state), 2023, 2025, edit omissions)
+  expect omissions.keys() == [Omission { meter: "m", year: 2023, missing: :factor }]
+}
