@@ -57,6 +57,10 @@ pub fn Person.permit_company_figures(self) {
   if not @sees_company() { fail not_allowed() }
 }
 
+pub fn Person.permit_publishing(self) {
+  if @key.role is not :analyst { fail not_allowed() }
+}
+
 fn Person.sees_company(self) -> Bool { @key.role is :analyst | :auditor }
 
 // The fact itself, or for a withdrawal the fact that it's about.

@@ -8,6 +8,7 @@ import server/saved_state
 import ./access
 import ./routes/keys
 import ./routes/records
+import ./routes/reports
 import ./routes/years
 import ./state { admin_role, database }
 
@@ -15,6 +16,7 @@ fn add_routes(edit router: http.Router<Text>) {
   keys.add_routes(edit router)
   records.add_routes(edit router)
   years.add_routes(edit router)
+  reports.add_routes(edit router)
   router.health("/healthz", () => true)
 }
 

@@ -3,7 +3,7 @@ import error
 import server/saved_state { Tx }
 import server/store
 import ./facts { Fact }
-import ./values { Label, Name, RecordId }
+import ./values { Label, Name, RecordId, Year }
 
 pub type Role = site_manager | analyst | auditor
 
@@ -26,10 +26,20 @@ RecordIndexes is store.Indexes<RecordId, Record> {
   }
 }
 
+// `statement` is the JSON as it was published, so that no later release can alter it.
+pub data Report {
+  year: Year,
+  revision: RecordId,
+  published_by: Label,
+  published_at: Moment,
+  statement: Text,
+}
+
 pub type State {
   pub keys: store.Table<Text, ApiKey, store.InMemory, KeyIndexes> = store.Table(),
   pub records: store.Table<RecordId, Record, store.InMemory, RecordIndexes> = store.Table(),
   pub revision: RecordId = 0,
+  pub reports: store.Table<Int, Report> = store.Table(),
 }
 
 pub State is store.Tables
@@ -48,7 +58,7 @@ pub State is saved_state.Stored {
   }
 
   fn rules(before: State, after: State, edit tx: Tx) {
-    State { keys, records, revision } = after
+    State { keys, records, revision, reports } = after
 
     by_admin = keys.all_changes(before.keys, (_, _, _) => tx.role == admin_role)
     tx.guard_rule("only an administrator issues or revokes a key", by_admin)
@@ -61,5 +71,9 @@ pub State is saved_state.Stored {
     history_is_kept =
       tx.keeps_rule("records are only added, after every earlier revision", only_appended)
     proved require history_is_kept
+
+    only_new = reports.all_old_rows(before.reports, _ => false)
+    reports_are_kept = tx.keeps_rule("a published report is never changed or removed", only_new)
+    proved require reports_are_kept
   }
 }
