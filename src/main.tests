@@ -1,6 +1,8 @@
 // These tests run the real server on a simulated network, disk and clock. Today is 2027-03-01.
 import json
 import tasks
+import server/access_test { Customer }
+import server/request_search
 import server/scenarios { Reply, TestClient, anonymous, as_user, kill, power_loss, start }
 
 with scenarios
@@ -334,4 +336,62 @@ type Post = (TestClient, Text, Text)
 fn send_with_key(post: Post) -> Reply {
   (client, path, body) = post
   client.with_header("idempotency-key", path).post(path, body)
+}
+
+// What the server keeps apart is a site and its manager. The office sees them all.
+fn set_up_site(name: Str) -> Customer {
+  (analyst, auditor) = (person("analyst", "analyst"), person("auditor", "auditor"))
+  manager = person(name, "site_manager", [name])
+  spare_key = issue_key("{name}-spare", "site_manager", [name])
+  posts: List<Post> = [
+    (analyst, "/sites", `{"site":"NAME","name":"NAME's depot"}`),
+    (analyst, "/meters", `{"meter":"NAME-1","site":"NAME","supply":"grid"}`),
+    (analyst, "/shares", `{"site":"NAME","from":"2020-01-01","percent":100}`),
+    (analyst, "/factors", `{"supply":"grid","from":"2020-01-01","kg_per_kwh":0.5}`),
+    (analyst, "/baseline", `{"year":2023}`),
+    (manager, "/bills", january_bill.replace("leeds", "NAME")),
+    (analyst, "/reports", `{"year":2025}`),
+  ]
+
+  for (client, path, body) in posts { _ = add(client, path, body.replace("NAME", name)) }
+  reading = add(
+    manager,
+    "/readings",
+    `{"meter":"NAME-1","date":"2025-01-09","kwh":5}`.replace("NAME", name),
+  )
+  _ = add(
+    manager,
+    "/withdrawals",
+    json.object().put("record", reading).put("reason", name).finish(),
+  )
+  expect manager.get("/years/2025/meters/{name}-1").status() == 200
+  for path in ["/years/2025", "/years/2025/since/2023"] { expect auditor.get(path).status() == 200 }
+
+  Customer {
+    people: [manager],
+    staff: [analyst, auditor, admin()],
+    staff_only: [
+      "/keys/*", "/sites", "/meters", "/shares", "/factors", "/baseline", "/reports/*",
+      "/years/:year", "/years/:year/since/:from",
+    ],
+    refused: [(auditor, "POST DELETE /*")],
+    leavers: [
+      (
+        as_user("{name}-spare").with_login(spare_key),
+        admin().new_request("DELETE", "/keys/{spare_key.text_at("id")}", ""),
+      ),
+    ],
+  }
+}
+
+test "each route keeps sites apart" {
+  set_time_limit(5m)
+
+  // This reply has the revision, which counts the whole company's records. A scene above tests that
+  // the route refuses another site's meter.
+  access_test.run(with_server, set_up_site, [:shared_reply("GET /years/:year/meters/:meter")])
+}
+
+test "no sequence of requests breaks a rule or panics" (seed: request_search.Seed) {
+  request_search.run(with_server, seed, set_up_site)
 }
