@@ -26,7 +26,9 @@ fn check_room(state: State, fact: Fact) {
   earlier = state.records.count_by(it => it.topic, (kind.name, subject))
   if earlier >= max_records_on_a_topic { fail error.conflict(code: "too_many_records") }
 
-  if kind is :meter {
+  // Counting records is much cheaper than listing the meters that stand.
+  if kind is :meter
+      and state.records.all_by(it => it.topic).under(kind.name).count() >= max_meters {
     ledger = Ledger.current(state)
     if ledger.meter(subject) is none and ledger.meters().size >= max_meters {
       fail error.conflict(code: "too_many_meters")

@@ -1,0 +1,91 @@
+// Runs the built server on the most meters that it takes, each using the most that it can on every
+// day of a leap year. The report has to add up, and to survive a kill.
+import exec
+import json
+import settings
+import tasks
+import web
+
+const admin_token = "a-long-token-for-this-script"
+const most_meters = 5_000
+const senders = 16
+
+// 5,000 meters, 366 days, a billion kWh a day and 5 kg a kWh.
+const largest_total = "9150000000000000.000"
+
+// Starts the server, and waits until it says that it's ready.
+fn start() -> exec.Child {
+  program = settings.program("PROGRAM") else panic("PROGRAM isn't set")
+  options = exec.Start {
+    output: :pipe,
+    env: [exec.Variable { name: "ADMIN_TOKENS", value: "root:{admin_token}" }],
+    overrides: exec.any_environment(),
+  }
+
+  :started(server) = exec.start(program, options) else panic("the server didn't start")
+  if Exec.stream(server, :output)?.next() is none { panic("the server didn't start") }
+  server
+}
+
+fn client(token: Str) -> web.Client {
+  url = settings.url("URL") else panic("URL isn't set")
+  web.Client { site: web.site(url), auth: web.bearer_from_secret(copy token, url), timeout: 5m }
+}
+
+fn person(key: json.Whole) -> web.Client {
+  client(client(admin_token).post_json<json.Tree>("/keys", key).at("token").text())
+}
+
+fn post(by: web.Client, path: Url, body: json.Whole) { _ = by.post_json<json.Tree>(path, body) }
+
+fn post_meter(analyst: web.Client, number: Int) {
+  post(
+    analyst,
+    "/meters",
+    json.object().put("meter", "m{number}").put("site", "works").put("supply", "coal").finish(),
+  )
+}
+
+fn post_bill(manager: web.Client, number: Int) {
+  bill = json.object().put("meter", "m{number}").put("kwh", 1_000_000_000)
+  post(
+    manager,
+    "/bills",
+    bill.put("first_day", "2024-06-01").put("last_day", "2024-06-01").finish(),
+  )
+}
+
+fn main() {
+  var server = start()
+  analyst = person(`{"holder":"Ann","role":"analyst"}`)
+  manager = person(`{"holder":"Max","role":"site_manager","sites":["works"]}`)
+  post(analyst, "/sites", `{"site":"works","name":"The works"}`)
+  post(analyst, "/shares", `{"site":"works","from":"2024-01-01","percent":100}`)
+  post(analyst, "/factors", `{"supply":"coal","from":"1990-01-01","kg_per_kwh":5}`)
+  post(analyst, "/baseline", `{"year":2020}`)
+  _ = tasks.map_index(
+    senders,
+    sender => for number in sender..most_meters by senders {
+      post_meter(analyst, number)
+      post_bill(manager, number)
+    },
+  )
+
+  one_more = `{"meter":"extra","site":"works","supply":"coal"}`
+  refusal = analyst.send("/meters", web.Request { method: "POST", body: :json(one_more) })
+  if refusal.status() != 409 { panic("one meter too many wasn't refused") }
+
+  post(analyst, "/reports", `{"year":2024}`)
+  _ = exec.stop(server, :kill, 0s)
+  server = start()
+
+  report = analyst.get_json<json.Tree>("/reports/1")
+  statement = report.at("statement")
+  total = statement.at("emissions").at("total").at("kg").json()
+  bought = statement.at("baseline").at("change").at("total").at("causes").at("bought_kg").json()
+  if total != largest_total or bought != largest_total { panic("the report doesn't add up") }
+
+  verification = analyst.get_json<json.Tree>("/reports/1/verification")
+  if not verification.at("is_reproduced").bool() { panic("the report wasn't reproduced") }
+  if exec.stop(server, :term, 10s) is not :exited(0) { panic("the server didn't stop cleanly") }
+}
