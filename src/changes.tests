@@ -82,3 +82,9 @@ test "a bought site needs a factor for the baseline year" {
   _ = between(Ledger.current(state), 2023, 2025, edit omissions)
   expect omissions.keys() == [Omission { meter: "m", year: 2023, missing: :factor }]
 }
+
+test "an empty building's bills after its sale don't fill a gap before it" {
+  sale: List<Fact> = [share("leeds", "2025-07-10", 0), bill("2025-07-10", "2026-06-30", 0)]
+  expect change_of(2023, 2025, owned_since_2020() + seasonal_bills(2023) + sale).causes
+    == Causes { sold_kg: -3500 }
+}

@@ -13,7 +13,8 @@ pub table Basis   | reach: Int | min_days: Int | uses_estimates: Bool {
   estimated_bills | 6          | 1             | true
 }
 
-// `daily_kwh` is the average of the days from `first_day` to `last_day` that have evidence.
+// `daily_kwh` is the average of the comparable days from `first_day` to `last_day` that have
+// evidence.
 pub data Estimate is Json {
   basis: Basis,
   first_day: Date,
@@ -25,8 +26,12 @@ pub data Estimate is Json {
 }
 
 // Uses the best basis that any year offers, from the nearest such year, or the earlier of two.
-// Returns none only if the meter has no evidence at all.
-pub fn for_month(timeline: Timeline, month: YearMonth) -> Estimate? {
+// Returns none only if no comparable day has evidence.
+pub fn for_month(
+  timeline: Timeline,
+  month: YearMonth,
+  is_comparable: fn(Date) -> Bool,
+) -> Estimate? {
   first_year = Date.from_day_number(timeline.start).year - 1
   last_year = Date.from_day_number(timeline.end()).year + 1
   var years = List.filled_by(last_year - first_year + 1, at => first_year + at)
@@ -34,20 +39,28 @@ pub fn for_month(timeline: Timeline, month: YearMonth) -> Estimate? {
 
   for basis in Basis.all {
     for year in years {
-      if sample(timeline, YearMonth { ..month, year }, basis) is some(estimate) { return estimate }
+      if sample(timeline, YearMonth { ..month, year }, basis, is_comparable) is some(estimate) {
+        return estimate
+      }
     }
   }
 
   none
 }
 
-fn sample(timeline: Timeline, middle: YearMonth, basis: Basis) -> Estimate? {
+fn sample(
+  timeline: Timeline,
+  middle: YearMonth,
+  basis: Basis,
+  is_comparable: fn(Date) -> Bool,
+) -> Estimate? {
   first_day = months_from(middle, -basis.reach).first_day()
   last_day = months_from(middle, basis.reach).last_day()
   var sampled_days = 0, sampled_kwh = Kwh(0), records = Set<RecordId>()
   for day in first_day.day_number()..=last_day.day_number() {
     usage = timeline.usage_on(day) else continue
     if not (usage.evidence.is_measured() or basis.uses_estimates) { continue }
+    if not is_comparable(Date.from_day_number(day)) { continue }
     sampled_days += 1
     sampled_kwh += usage.kwh
     records.extend(usage.evidence.records)

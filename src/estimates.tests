@@ -3,7 +3,7 @@ import ./samples { bill, day, estimated_bill, timeline_of }
 import ./values { Year }
 
 fn january_2025(evidence: List<Fact>) -> (Basis, Kwh, List<RecordId>)? {
-  estimate = try for_month(timeline_of(evidence), YearMonth { year: 2025, month: 1 })
+  estimate = try for_month(timeline_of(evidence), YearMonth { year: 2025, month: 1 }, _ => true)
   (estimate.basis, estimate.daily_kwh, estimate.records)
 }
 
@@ -40,5 +40,9 @@ test "one day of evidence gives an estimate for any month" (
   month: time.Month,
 ) {
   date = "{Date.from_day_number(day("1990-01-01").day_number() + offset % 13_000)}"
-  expect for_month(timeline_of([bill(date, date, 7)]), YearMonth { year, month })?.daily_kwh == 7
+  expect for_month(
+    timeline_of([bill(date, date, 7)]),
+    YearMonth { year, month },
+    _ => true,
+  )?.daily_kwh == 7
 }

@@ -76,9 +76,21 @@ fn History.month(self, month: YearMonth) -> MeterMonth {
   dates = month.first_day().through(month.last_day())
   has_gap =
     dates.any(date => @is_in_service(date) and @timeline.usage_on(date.day_number()) is none)
-  estimate = if has_gap { estimates.for_month(@timeline, month) } else { none }
+  estimate = if has_gap { @estimate(month) } else { none }
   days = dates.map(date => @day(date, estimate?.daily_kwh))
   MeterMonth { month, estimate, days }
+}
+
+// A building may stand empty once it's sold or closed. Filling earlier gaps from that time would
+// show the sale as a saving, so it's sampled only if there's nothing else.
+fn History.estimate(self, month: YearMonth) -> Estimate? {
+  estimates.for_month(@timeline, month, date => @is_in_service(date) and not @is_sold(date))
+    else estimates.for_month(@timeline, month, _ => true)
+}
+
+fn History.is_sold(self, date: Date) -> Bool {
+  in_force(@shares, date, share => share.from)?.fact.percent == 0
+    and @shares.any(share => share.fact.from < date and share.fact.percent > 0)
 }
 
 fn History.day(self, date: Date, estimate: Kwh?) -> MeterDay {

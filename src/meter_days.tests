@@ -55,3 +55,13 @@ test "outside its service a meter has no gaps, but its bills still count" {
   expect days[..5].map(line => line.kwh) == [7, 0, 7, 7, 0]
   expect days[4].source is :out_of_service
 }
+
+test "a closed meter's bills don't fill the gaps in its service" {
+  days = days_of(2025, [
+    :meter(Meter { meter: "m", site: "leeds", supply: "grid", last_day: day("2025-01-04") }),
+    bill("2024-01-01", "2024-01-31", 310),
+    bill("2025-01-05", "2025-01-31", 0),
+  ])
+
+  expect days[0].kwh == 10
+}
