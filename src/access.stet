@@ -6,8 +6,8 @@ import server/config
 import server/http
 import ./facts { Fact, Kind }
 import ./ledger { Ledger }
-import ./state { admin_role, ApiKey, database, Role, State }
-import ./values { Label, Name }
+import ./state { admin_role, ApiKey, database, Record, Role, State }
+import ./values { Label, Name, RecordId }
 
 // An administrator's token comes from the settings. Anyone else is known by the id of their key.
 pub fn sign_in(admins: config.Tokens, request: http.SignInRequest) -> auth.SignIn<Text> {
@@ -51,6 +51,11 @@ pub fn Person.permit_posting(self, ledger: Ledger, fact: Fact) {
 
 pub fn Person.sees(self, ledger: Ledger, fact: Fact) -> Bool {
   @sees_company() or (site_of(ledger, fact) is some(site) and @key.sites.has(site))
+}
+
+// A record belongs to the site that it was posted for, even if its meter's name is later reused.
+pub fn Person.sees_record(self, state: State, id: RecordId, record: Record) -> Bool {
+  @sees(Ledger.at(state, id) else panic("a record's id is a revision"), record.fact)
 }
 
 pub fn Person.permit_company_figures(self) {

@@ -131,6 +131,17 @@ test "only a site's own manager posts or withdraws its evidence" {
   })
 }
 
+test "a meter's old bills stay with their site if its name is used at another" {
+  with_server(() => {
+    Office { analyst, leeds, york, .. } = open_office()
+    expect add(leeds, "/bills", january_bill) == 5
+    _ = add(leeds, "/withdrawals", `{"record":5,"reason":"the wrong meter"}`)
+    _ = add(analyst, "/withdrawals", `{"record":3,"reason":"the wrong site"}`)
+    _ = add(analyst, "/meters", `{"meter":"leeds-1","site":"york","supply":"grid"}`)
+    expect leeds.get("/records/5").status() == 200 and york.get("/records/5").status() == 404
+  })
+}
+
 test "an amount or a date that's out of range is refused" {
   with_server(() => {
     leeds = open_office().leeds
@@ -364,6 +375,7 @@ fn set_up_site(name: Str) -> Customer {
     "/withdrawals",
     json.object().put("record", reading).put("reason", name).finish(),
   )
+  expect manager.get("/records?type=bill&about={name}-1").int_at("records.size") == 1
   expect manager.get("/years/2025/meters/{name}-1").status() == 200
   for path in ["/years/2025", "/years/2025/since/2023"] { expect auditor.get(path).status() == 200 }
 

@@ -98,7 +98,7 @@ fn list(caller: SignedIn<Text>, request: Request, wanted: Wanted) -> RecordList 
     }
 
     page = rows.page(wanted.cursor, wanted.limit, (id, record) => {
-      if person.sees(ledger, record.fact) { some(reply_for(ledger, id, record)) } else { none }
+      if person.sees_record(state, id, record) { some(reply_for(ledger, id, record)) } else { none }
     })
 
     RecordList { records: page.items, next: page.next }
@@ -110,7 +110,7 @@ fn show(caller: SignedIn<Text>, request: Request, id: RecordId) -> RecordReply {
     person = access.person(state, caller)
     ledger = Ledger.current(state)
     record = error.found(state.records.get(id))
-    if not person.sees(ledger, record.fact) { fail error.not_found() }
+    if not person.sees_record(state, id, record) { fail error.not_found() }
     reply_for(ledger, id, record)
   })
 }
