@@ -3,8 +3,8 @@ import format { Flat }
 import json { Json }
 import ./facts { Factor, Sourced }
 import ./ledger { Ledger }
-import ./meter_days { History, MeterDay, Totals }
-import ./values { Label, Name, Year }
+import ./meter_days { History, MeterDay }
+import ./values { Label, Name }
 
 pub data Breakdown<T> { total: T, sites: List<SitePart<T>> }
 
@@ -54,17 +54,4 @@ pub fn note_omissions(edit omissions: Set<Omission>, meter: Name, day: MeterDay)
   if day.kwh > 0 and day.factor_record is none {
     omissions.add(Omission { meter, year, missing: :factor })
   }
-}
-
-pub fn totals(ledger: Ledger, year: Year, edit omissions: Set<Omission>) -> Breakdown<Totals> {
-  add_up(ledger, Totals {}, Totals.add, history => {
-    meter = history.meter.meter
-    if history.shares.is_empty() { omissions.add(Omission { meter, year, missing: :share }) }
-    days = history.days(year)
-    for day in days {
-      if day.percent > 0 { note_omissions(edit omissions, meter, day) }
-    }
-
-    Totals.of(days)
-  })
 }

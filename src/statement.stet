@@ -3,25 +3,53 @@ import json { Json }
 import ./changes { Change }
 import ./company { Breakdown, Omission }
 import ./ledger { Ledger }
-import ./meter_days { Totals }
+import ./meter_days { History, Totals }
 import ./values { RecordId, Year }
 
+// `overruled_bills` are the actual bills whose days don't add up to them, because of better
+// evidence.
 pub data Statement is Json {
   year: Year,
   revision: RecordId,
   emissions: Breakdown<Totals>,
   baseline: SinceBaseline?,
   omissions: List<Omission>,
+  overruled_bills: List<RecordId>,
 }
 
 // `record` is the one that chose the baseline year.
 pub data SinceBaseline is Json { year: Year, record: RecordId, change: Breakdown<Change> }
 
 pub fn Statement.new(ledger: Ledger, year: Year) -> Statement {
-  var omissions = Set<Omission>()
-  emissions = company.totals(ledger, year, edit omissions)
+  var omissions = Set<Omission>(), overruled_bills = List<RecordId>()
+  emissions = company.add_up(ledger, Totals {}, Totals.add, history => {
+    for found in history.discrepancies(year) {
+      if found.kind is :bill { overruled_bills.extend(found.records) }
+    }
+
+    meter_totals(history, year, edit omissions)
+  })
+
   baseline = since_baseline(ledger, year, edit omissions)
-  Statement { year, revision: ledger.revision, emissions, baseline, omissions: omissions.keys() }
+  Statement {
+    year,
+    revision: ledger.revision,
+    emissions,
+    baseline,
+    omissions: omissions.keys(),
+    overruled_bills,
+  }
+}
+
+fn meter_totals(history: History, year: Year, edit omissions: Set<Omission>) -> Totals {
+  meter = history.meter.meter
+  if history.shares.is_empty() { omissions.add(Omission { meter, year, missing: :share }) }
+  days = history.days(year)
+  for day in days {
+    if day.percent > 0 { company.note_omissions(edit omissions, meter, day) }
+  }
+
+  Totals.of(days)
 }
 
 // Returns none unless the year comes after a baseline.

@@ -1,5 +1,5 @@
 import ./facts { Fact }
-import ./samples { bill, factor, meter, share, site, state_with }
+import ./samples { bill, factor, meter, reading, share, site, state_with }
 
 fn statement_of(year: Year, posted: List<Fact>) -> Statement {
   state = state_with([site("leeds"), meter("m", "leeds")] + posted)
@@ -37,4 +37,10 @@ test "what can't be counted is listed, unless the site isn't owned" {
   expect missing_from([owned, january, factor("2025-01-02", 1)]) == [:factor]
   expect missing_from([owned, january, factor("2025-01-01", 1)]) == []
   expect missing_from([share("leeds", "2026-01-01", 100)]) == []
+}
+
+test "a bill is listed if readings inside it come to more than its total" {
+  (january, opening) = (bill("2025-01-01", "2025-01-31", 310), reading("2025-01-01", 0))
+  expect statement_of(2025, [january, opening, reading("2025-01-20", 310)]).overruled_bills == []
+  expect statement_of(2025, [january, opening, reading("2025-01-20", 311)]).overruled_bills == [3]
 }

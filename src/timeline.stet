@@ -99,7 +99,12 @@ pub fn Timeline.usage_on(self, day: Int) -> Usage? {
 }
 
 // A measurement whose days don't add up to it, because better evidence says otherwise.
-pub data Discrepancy is Json { records: List<RecordId>, stated_kwh: Kwh, counted_kwh: Kwh }
+pub data Discrepancy is Json {
+  kind: EvidenceKind,
+  records: List<RecordId>,
+  stated_kwh: Kwh,
+  counted_kwh: Kwh,
+}
 
 // Those that touch any of the days `start..end`.
 pub fn Timeline.discrepancies(self, start: Int, end: Int) -> List<Discrepancy> {
@@ -108,7 +113,12 @@ pub fn Timeline.discrepancies(self, start: Int, end: Int) -> List<Discrepancy> {
     if not (item.is_measured() and item.start < end and start < item.end) { continue }
     counted_kwh = Kwh.units(@slots[item.start - @start..item.end - @start].sum(slot => slot.wh))
     if counted_kwh != item.kwh {
-      found.push(Discrepancy { records: item.records, stated_kwh: item.kwh, counted_kwh })
+      found.push(Discrepancy {
+        kind: item.kind,
+        records: item.records,
+        stated_kwh: item.kwh,
+        counted_kwh,
+      })
     }
   }
 
