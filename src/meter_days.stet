@@ -45,6 +45,7 @@ pub type History {
   pub readonly timeline: Timeline,
   pub readonly shares: [Sourced<Share>],
   factors: [Sourced<Factor>],
+  first_owned: Date?,
 }
 
 pub fn History.new(
@@ -54,7 +55,8 @@ pub fn History.new(
   factors: [Sourced<Factor>],
 ) -> History {
   timeline = Timeline(ledger.bills(meter.meter), ledger.readings(meter.meter))
-  History { meter, timeline, shares, factors }
+  first_owned = shares.first_where(share => share.fact.percent > 0)?.fact.from
+  History { meter, timeline, shares, factors, first_owned }
 }
 
 pub fn History.days(self, year: Year) -> List<MeterDay> {
@@ -89,8 +91,8 @@ fn History.estimate(self, month: YearMonth) -> Estimate? {
 }
 
 fn History.is_sold(self, date: Date) -> Bool {
-  in_force(@shares, date, share => share.from)?.fact.percent == 0
-    and @shares.any(share => share.fact.from < date and share.fact.percent > 0)
+  was_owned = @first_owned is some(first) and first < date
+  was_owned and in_force(@shares, date, share => share.from)?.fact.percent == 0
 }
 
 fn History.day(self, date: Date, estimate: Kwh?) -> MeterDay {
