@@ -33,16 +33,20 @@ pub fn between(
     meter = history.meter.meter
     if history.shares.is_empty() { omissions.add(Omission { meter, year: to, missing: :share }) }
 
-    var change = Change {}
-    later_days = with_leap_day(history.days(to))
-    for at, before in with_leap_day(history.days(from)) {
-      after = later_days[at]
+    (earlier, later) = (with_leap_day(history.days(from)), with_leap_day(history.days(to)))
+    var change = Change {}, next_unowned: Size? = none
+    for at, before in reverse earlier {
+      after = later[at]
       if before.percent > 0 or after.percent > 0 {
         company.note_omissions(edit omissions, meter, before)
       }
 
       if after.percent > 0 { company.note_omissions(edit omissions, meter, after) }
-      change.add(compare(before, after))
+
+      if after.percent == 0 { next_unowned = at }
+      spans_sale = next_unowned is some(sale)
+        and (share_evidence(before, earlier[sale]) or share_evidence(after, later[sale]))
+      change.add(compare(before, after, spans_sale))
     }
 
     change
@@ -60,12 +64,36 @@ fn with_leap_day(take days: List<MeterDay>) -> List<MeterDay> {
   days
 }
 
-fn compare(before: MeterDay, after: MeterDay) -> Change {
+fn share_evidence(one: MeterDay, other: MeterDay) -> Bool {
+  not one.records.is_empty() and one.records == other.records
+}
+
+// `spans_sale` says that either day's evidence runs on past the date on which the site was sold.
+fn compare(before: MeterDay, after: MeterDay, spans_sale: Bool) -> Change {
+  claim result.from_kg == before.terms().kg() and result.to_kg == after.terms().kg()
+  claim result.from_kg + result.causes.bought_kg + result.causes.sold_kg == result.recalculated_kg
+  claim result.recalculated_kg + result.causes.energy_use_kg + result.causes.factors_kg
+    == result.to_kg
+
+  // A gain is shown only where less was used in a building that's still owned.
+  claim if result.causes.energy_use_kg < 0 {
+    after.kwh < before.kwh and after.percent > 0 and not spans_sale
+  }
+
   // A supply that wasn't used before needs no factor for that time, and its factor hasn't changed.
   var old_terms = before.terms()
   if before.kwh == 0 and before.factor_record is none { old_terms.kg_per_kwh = after.kg_per_kwh }
 
-  causes = emissions.explain(old_terms, after.terms())
-  recalculated_kg = before.kg + causes.bought_kg + causes.sold_kg
-  Change { from_kg: before.kg, recalculated_kg, to_kg: after.kg, causes }
+  var causes = emissions.explain(old_terms, after.terms())
+
+  // Such evidence doesn't say how much was used before the sale, so a fall may only come from
+  // spreading it evenly.
+  if spans_sale and causes.energy_use_kg < 0 {
+    causes.sold_kg += causes.energy_use_kg
+    causes.energy_use_kg = 0
+  }
+
+  from_kg = before.terms().kg()
+  recalculated_kg = from_kg + causes.bought_kg + causes.sold_kg
+  Change { from_kg, recalculated_kg, to_kg: after.terms().kg(), causes }
 }

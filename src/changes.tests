@@ -88,3 +88,28 @@ test "an empty building's bills after its sale don't fill a gap before it" {
   expect change_of(2023, 2025, owned_since_2020() + seasonal_bills(2023) + sale).causes
     == Causes { sold_kg: -3500 }
 }
+
+test "a bill that runs on after the building is sold and emptied shows no gain" {
+  sale: List<Fact> = [share("leeds", "2025-07-10", 0), bill("2025-07-01", "2025-07-31", 180)]
+  expect change_of(
+    2023,
+    2025,
+    owned_since_2020() + seasonal_bills(2023) + sale,
+  ).causes.energy_use_kg == 0
+}
+
+test "a sale before the busy season shows no gain against a baseline of one yearly bill" {
+  posted: List<Fact> = [
+    bill("2023-01-01", "2023-12-31", 5490),
+    bill("2025-01-01", "2025-06-30", 1810),
+    share("leeds", "2025-07-01", 0),
+  ]
+
+  expect change_of(2023, 2025, owned_since_2020() + posted).causes == Causes { sold_kg: -3680 }
+}
+
+test "a measured saving before a sale is still a saving" {
+  sale: List<Fact> = [bill("2025-01-01", "2025-06-30", 905), share("leeds", "2025-07-01", 0)]
+  expect change_of(2023, 2025, owned_since_2020() + seasonal_bills(2023) + sale).causes
+    == Causes { sold_kg: -3680, energy_use_kg: -905 }
+}
