@@ -104,6 +104,7 @@ test "a site manager sees only their own sites, and only an analyst sets one up"
     Office { auditor, leeds, .. } = open_office()
     expect leeds.get("/records").int_at("records.size") == 2
     expect not leeds.get("/records").contains("york")
+    expect leeds.get("/records?type=meter&about=york-1").int_at("records.size") == 0
     expect leeds.get("/records/3").status() == 200 and leeds.get("/records/4").status() == 404
     for other in [auditor, leeds, admin()] {
       expect other.post("/sites", `{"site":"leeds","name":"Mine"}`).status() == 403

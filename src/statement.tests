@@ -1,5 +1,7 @@
-import ./facts { Fact }
-import ./samples { bill, factor, meter, reading, share, site, state_with }
+import codec
+import sha256
+import ./facts { Baseline, Fact }
+import ./samples { bill, estimated_bill, factor, meter, reading, share, site, state_with }
 
 fn statement_of(year: Year, posted: List<Fact>) -> Statement {
   state = state_with([site("leeds"), meter("m", "leeds")] + posted)
@@ -43,4 +45,27 @@ test "a bill is listed if readings inside it come to more than its total" {
   (january, opening) = (bill("2025-01-01", "2025-01-31", 310), reading("2025-01-01", 0))
   expect statement_of(2025, [january, opening, reading("2025-01-20", 310)]).overruled_bills == []
   expect statement_of(2025, [january, opening, reading("2025-01-20", 311)]).overruled_bills == [3]
+}
+
+// The hash is of what the first release gives. If it changes, reports that are already published
+// stop being reproducible, so keep the old method for them instead of updating it.
+test "the same records give the same statement in every release" {
+  statement = statement_of(2025, [
+    :baseline(Baseline { year: 2020 }),
+    share("leeds", "2020-04-01", 60),
+    share("leeds", "2025-03-15", 33.33),
+    share("leeds", "2025-11-10", 0),
+    factor("2019-01-01", 0.233141),
+    factor("2025-06-01", 0.177),
+    bill("2020-01-20", "2020-04-19", 9001.5),
+    bill("2024-12-15", "2025-02-14", 5000),
+    bill("2025-02-10", "2025-03-09", 2100),
+    estimated_bill("2025-03-10", "2025-06-09", 7000),
+    reading("2025-03-01", 100),
+    reading("2025-04-11", 2900),
+    bill("2025-10-01", "2025-12-31", 1234),
+  ])
+
+  expect codec.hex(sha256.sha256(json.encode(statement)))
+    == "b514212dc9e3588aaf97d016225616afb02e1859c33a083d00e3f7872c197e04"
 }
