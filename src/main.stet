@@ -1,4 +1,12 @@
-// A service that turns energy bills and meter readings into yearly emissions.
+// A service that turns energy bills and meter readings into yearly emissions. NOTES.md lists the
+// rules that must always hold.
+//
+// People post `facts`, which `posting` checks and adds to a `ledger` that never forgets. Every
+// figure is a pure function of the ledger at one revision:
+// - `timeline` ranks a meter's evidence, `spreading` shares it among days and `estimates` fills
+//   gaps.
+// - `meter_days` gives each day its factor and share, and `emissions` does the arithmetic.
+// - `changes` compares two years, `company` adds up meters and `statement` is what gets published.
 import cores
 import settings
 import system
