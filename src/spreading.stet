@@ -41,18 +41,14 @@ pub fn resolve(spans: [Span], day_count: Size) -> List<Slot> {
     }
 
     if not span.is_measured { continue }
-    spec before = days
     place(edit days[span.start..span.end], span, position)
-    proof stay_settled(before, days, spans, position)
   }
 
   for position, span in spans {
     invariant days.size == day_count and are_settled(days, spans, spans.size)
 
     if span.is_measured { continue }
-    spec before = days
     place(edit days[span.start..span.end], span, position)
-    proof stay_settled(before, days, spans, spans.size)
   }
 
   days
@@ -87,18 +83,6 @@ spec fn is_settled(days: [Slot], span: Span, position: Int) -> Bool {
   span.end <= days.size
     and (every at in span.start..span.end { days[at].span is not none })
     and keeps_total(days[span.start..span.end], span, position)
-}
-
-proof fn stay_settled(before: [Slot], after: [Slot], spans: [Span], count: Int) {
-  require are_settled(before, spans, count), before.size == after.size
-  require every at, was in before { was.span is none or after[at] == was }
-  claim are_settled(after, spans, count)
-
-  prove every position, span in spans {
-    if is_settled(before, span, position) {
-      after[span.start..span.end] == before[span.start..span.end]
-    }
-  }
 }
 
 // Fills those of a span's days that better evidence has left open.
