@@ -302,6 +302,34 @@ test "a published report outlasts every kind of correction, and a power cut" {
   })
 }
 
+// The first release saved these, after publishing 2025 against a baseline of 2023. In one, half of
+// a site was sold and the baseline has a yearly bill. In the other, all of it was, and both years
+// have seasonal bills.
+const unmeasured_sale = embed "old_data/unmeasured_sale/"
+const measured_sale = embed "old_data/measured_sale/"
+
+fn with_old_data(saved: [(Str, [u8])], scene: fn()) {
+  settings = ["ADMIN_TOKENS=root:{admin_token}", "DATA=."]
+  scenarios.run(main, settings: settings, files: saved, scene)
+}
+
+test "the first release's report of an unmeasured sale keeps its figures, and is reproduced" {
+  with_old_data(unmeasured_sale, () => {
+    analyst = person("ann", "analyst")
+    expect analyst.get("/reports/1").json_at("statement.baseline.change.total")
+      == `{"from_kg":7300.000,"recalculated_kg":6380.000,"to_kg":5690.000,"causes":`
+        + `{"bought_kg":0.000,"sold_kg":-920.000,"energy_use_kg":-690.000,"factors_kg":0.000}}`
+    expect analyst.get("/reports/1/verification").json_at("is_reproduced") == "true"
+  })
+}
+
+test "the first release's report of a measured sale is reproduced, and is current" {
+  with_old_data(measured_sale, () => {
+    expect person("aud", "auditor").get("/reports/1/verification").body
+      == `{"is_reproduced":true,"is_current":true}`
+  })
+}
+
 test "only an analyst publishes, and only a year that's over, complete and as they reviewed it" {
   with_server(() => {
     Office { analyst, auditor, leeds, .. } = office_with_figures()

@@ -1,0 +1,2 @@
+
+1923727832 4642 18 2 2124
