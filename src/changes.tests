@@ -1,6 +1,6 @@
 import ./facts { Fact, Meter }
 import ./samples { bill, day, factor, meter, share, site, state_with }
-import ./values { OwnedPercent }
+import ./values { OwnedPercent, PostedKwh }
 
 fn change_of(from: Year, to: Year, posted: List<Fact>) -> Change {
   state = state_with([site("leeds"), meter("m", "leeds")] + posted)
@@ -112,4 +112,64 @@ test "a measured saving before a sale is still a saving" {
   sale: List<Fact> = [bill("2025-01-01", "2025-06-30", 905), share("leeds", "2025-07-01", 0)]
   expect change_of(2023, 2025, owned_since_2020() + seasonal_bills(2023) + sale).causes
     == Causes { sold_kg: -3680, energy_use_kg: -905 }
+}
+
+// Bills for January to March, April to September and October to December, or the first of those.
+fn by_season(year: Year, amounts: List<PostedKwh>) -> List<Fact> {
+  seasons = [("01-01", "03-31"), ("04-01", "09-30"), ("10-01", "12-31")]
+  List.filled_by(amounts.size, at => {
+    (first, last) = seasons[at]
+    bill("{year}-{first}", "{year}-{last}", amounts[at])
+  })
+}
+
+fn yearly(year: Year, kwh: PostedKwh) -> List<Fact> { [bill("{year}-01-01", "{year}-12-31", kwh)] }
+
+// The change from 2023 to 2025, if the company's share falls from 100 to `percent`.
+fn after_sale(date: Str, percent: OwnedPercent, evidence: List<Fact>) -> Change {
+  change_of(2023, 2025, owned_since_2020() + evidence + [share("leeds", date, percent)])
+}
+
+fn from_7300(recalculated_kg: Kg, to_kg: Kg, causes: Causes) -> Change {
+  Change { from_kg: 7300, recalculated_kg, to_kg, causes }
+}
+
+test "selling half of a building whose use is unchanged saves nothing" {
+  evidence = yearly(2023, 7300) + by_season(2025, [2250, 1830, 3220])
+  expect after_sale("2025-10-01", 50, evidence) == from_7300(5690, 5690, Causes { sold_kg: -1610 })
+}
+
+test "a sale on 31 December doesn't turn a saving into a rise" {
+  evidence = yearly(2023, 7300) + by_season(2025, [2025, 1647, 2898])
+  expect after_sale("2025-12-31", 0, evidence)
+    == from_7300(6538.5, 6538.5, Causes { sold_kg: -761.5 })
+}
+
+test "selling a building whose last bills never came saves nothing" {
+  evidence = by_season(2023, [2250, 1830, 3220]) + yearly(2024, 7320)
+  expect after_sale("2025-04-01", 0, evidence) == from_7300(1800, 1800, Causes { sold_kg: -5500 })
+}
+
+test "a bill that runs on past a sale on 1 January saves nothing in the year before" {
+  evidence = by_season(2023, [2250, 1830, 3220])
+    + by_season(2025, [2250, 1830])
+    + [bill("2025-10-01", "2026-03-31", 3276)]
+  expect after_sale("2026-01-01", 0, evidence) == from_7300(5736, 5736, Causes { sold_kg: -1564 })
+}
+
+test "the part that's kept still shows its saving" {
+  posted = yearly(2023, 7300) + by_season(2025, [2025, 1647, 2898]) + [factor("2025-01-01", 0.5)]
+  expect after_sale("2025-10-01", 50, posted)
+    == from_7300(5486, 2560.5, Causes { sold_kg: -1814, energy_use_kg: -365, factors_kg: -2560.5 })
+}
+
+test "a measured sale shows the whole saving before it" {
+  evidence = by_season(2023, [2250, 1830, 3220]) + by_season(2025, [2025, 1647])
+  expect after_sale("2025-10-01", 0, evidence)
+    == from_7300(4080, 3672, Causes { sold_kg: -3220, energy_use_kg: -408 })
+}
+
+test "a sale never raises the baseline" {
+  expect after_sale("2025-12-31", 0, yearly(2023, 7300) + yearly(2025, 14_600))
+    == from_7300(7300, 14_560, Causes { energy_use_kg: 7260 })
 }

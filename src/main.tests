@@ -323,6 +323,28 @@ test "the first release's report of an unmeasured sale keeps its figures, and is
   })
 }
 
+test "today's rule for a sale is used at every revision, and in a new report" {
+  with_old_data(unmeasured_sale, () => {
+    analyst = person("ann", "analyst")
+    expect analyst.get("/reports/1/verification").body
+      == `{"is_reproduced":true,"is_current":false}`
+    expect add(analyst, "/reports", `{"year":2025}`) == 2
+    kill()
+    start([])
+
+    change = `{"from_kg":7300.000,"recalculated_kg":5690.000,"to_kg":5690.000,"causes":`
+      + `{"bought_kg":0.000,"sold_kg":-1610.000,"energy_use_kg":0.000,"factors_kg":0.000}}`
+    expect analyst.get("/reports/2").json_at("statement.baseline.change.total") == change
+    expect analyst.get("/reports/2/verification").body == `{"is_reproduced":true,"is_current":true}`
+
+    _ = add(analyst, "/sites", `{"site":"york","name":"York office"}`)
+    for query in ["", "?revision=10"] {
+      expect analyst.get("/years/2025{query}").json_at("baseline.change.total") == change
+      expect analyst.get("/years/2025/since/2023{query}").json_at("change.total") == change
+    }
+  })
+}
+
 test "the first release's report of a measured sale is reproduced, and is current" {
   with_old_data(measured_sale, () => {
     expect person("aud", "auditor").get("/reports/1/verification").body
