@@ -1,6 +1,7 @@
+import time { Date }
 import ./facts { Fact, Meter }
-import ./samples { bill, day, factor, meter, share, site, state_with }
-import ./values { OwnedPercent, PostedKwh }
+import ./samples { bill, day, estimated_bill, factor, meter, reading, share, site, state_with }
+import ./values { Kwh, OwnedPercent, Percent, PostedKwh }
 
 fn change_of(from: Year, to: Year, posted: List<Fact>) -> Change {
   state = state_with([site("leeds"), meter("m", "leeds")] + posted)
@@ -172,4 +173,79 @@ test "a measured sale shows the whole saving before it" {
 test "a sale never raises the baseline" {
   expect after_sale("2025-12-31", 0, yearly(2023, 7300) + yearly(2025, 14_600))
     == from_7300(7300, 14_560, Causes { energy_use_kg: 7260 })
+}
+
+type Billing = actual | estimated | read | lost
+type MonthCount = Int where 1 <= it <= 12
+type Periods = List<(MonthCount, Billing)> where 1 <= it.size <= 8
+
+// The dates from 2023 to 2026, cut into `periods` over and over.
+fn billing_periods(periods: Periods) -> List<(List<Date>, Billing)> {
+  dates = day("2023-01-01").through(day("2026-12-31"))
+  var found = List<(List<Date>, Billing)>(), first = dates[0]
+  while first.year <= 2026 {
+    (months, billing) = periods[found.size % periods.size]
+    next = first.plus_months(months) else panic("that's far from the end of the calendar")
+    found.push((dates.filter(date => first <= date < next), billing))
+    first = next
+  }
+
+  found
+}
+
+// Every bill and reading states what was really used. The first bill leaves no gap unfilled.
+fn true_evidence(periods: Periods, kwh_on: fn(Date) -> Int) -> List<Fact> {
+  var evidence = yearly(2021, 3650), register = Kwh(0)
+  for (dates, billing) in billing_periods(periods) {
+    (first, last, kwh) = (dates[0], dates[dates.size - 1], Kwh(dates.sum(kwh_on)))
+    next = Date.from_day_number(last.day_number() + 1)
+    match billing {
+      :actual => evidence.push(bill("{first}", "{last}", kwh))
+      :estimated => evidence.push(estimated_bill("{first}", "{last}", kwh))
+      :read => evidence.extend([reading("{first}", register), reading("{next}", register + kwh)])
+      :lost => {}
+    }
+
+    register += kwh
+  }
+
+  evidence
+}
+
+type MonthsToSale = Int where 0 <= it <= 14
+type DayOfMonth = Int where 1 <= it <= 31
+type QuartersKept = Int where 0 <= it <= 3
+
+// The building uses the same on each date of every year, and stands empty once it's wholly sold. So
+// any gain comes from how it was billed, and the part that's sold mustn't add to it.
+test "however a building is billed, selling it gains no more than owning only what's kept" (
+  daily_kwh: [u8; 12],
+  periods: Periods,
+  months: MonthsToSale,
+  day_of_month: DayOfMonth,
+  quarters: QuartersKept,
+) {
+  month = day("2025-01-01").plus_months(months) else panic("that's a date")
+  sale = month.with_day(day_of_month)
+  kept: OwnedPercent = if sale.year == 2025 { Percent(25 * quarters) } else { 0 }
+
+  // A sale in the next year matters to this one only if some evidence runs on into it.
+  runs_on = billing_periods(periods)
+    .any(((dates, billing)) => billing is not :lost and dates[0].year <= 2025 and dates.has(sale))
+  if sale.year > 2025 and not runs_on { return }
+
+  // At this factor, no quarter of a watt-hour is rounded.
+  posted = [factor("2020-01-01", 4)] + true_evidence(periods, date => {
+    if kept == 0 and date >= sale { 0 } else { Int(daily_kwh[date.month - 1]) }
+  })
+
+  deals: List<Fact> = [share("leeds", "2020-01-01", 100), share("leeds", "{sale}", kept)]
+  sold = change_of(2023, 2025, posted + deals)
+  only_kept = change_of(2023, 2025, posted + [share("leeds", "2020-01-01", kept)])
+  expect sold.causes.energy_use_kg >= only_kept.causes.energy_use_kg
+
+  // Nor does it show a rise, except to keep the sale from raising the baseline.
+  expect sold.causes.energy_use_kg == only_kept.causes.energy_use_kg or sold.causes.sold_kg == 0
+  expect sold.recalculated_kg <= sold.from_kg
+  expect sold.from_kg + sold.causes.sold_kg + sold.causes.energy_use_kg == sold.to_kg
 }
