@@ -1,35 +1,35 @@
 # Notes
 
 ## Open questions
-SPEC.md is a brief, so these were decided without the owner.
-- **Which evidence is best where real bills and readings disagree?** Readings inside a bill's period
-  win, then actual bills (the shorter first), then readings that cross a bill's edge. A reissued bill
-  replaces one for the same days, but not shorter ones: those have to be withdrawn.
-- **How is the baseline recalculated for a sale in mid-year?** Day by day: a site sold on 1 July
-  stays in the baseline for January to June. Every change of share counts, with no threshold.
-- **Should a long bill be shaped by season?** It's spread evenly. So if part of a site is sold in
-  mid-year, or a sold site's gaps are filled from a yearly bill, some of the seasons' effect can
-  show as energy use. Monthly evidence avoids that.
-- **Is a leap day a change in energy use?** Here it is. Nothing is adjusted for it, or for weather.
-- **Are other units or financial years needed?** Energy is posted in kWh, so gas volumes have to be
-  converted first. Years are calendar years, and one server holds one company.
+- **Should an estimate that's drawn from a bill across a later sale count as running across it?** It
+  doesn't: only days that are taken from that bill do. So if January 2025 has no evidence, and is
+  filled from a 2026 bill that runs on into the empty months, 2025 can still show a saving.
+- **Should the limit on `sold_kg` apply to each sale?** It applies to the meter's year. So if half of
+  a site was sold earlier and its use has risen, an unmeasured sale of the rest can leave the baseline
+  higher than it was before that sale, though never higher than with no sale at all.
 
 ## Rules that must always hold
 1. A bill spread across months keeps its exact total.
 2. No meter's day is counted twice.
 3. Real readings always displace estimates in the current view.
-4. A published report never changes, and can be worked out again from its sources.
-5. Selling a building never appears as an efficiency gain.
-6. The causes given for a change add up to exactly that change.
+4. A published report never changes, and can be worked out again from its sources, even if an earlier
+   release published it.
+5. Selling a building never appears as an efficiency gain. The part that's sold shows one only if a
+   saving before the sale was measured.
+6. The causes given for a change add up to exactly that change, and a sale never raises the baseline.
 7. People post only what their role allows, and a site manager reaches only their own sites.
 
 ## Other rules
 Evidence
+- Energy is in kWh, years are calendar years, and a server holds one company.
+- Readings inside a bill's period rank first, then actual bills (the shorter first), then readings
+  that cross a bill's edge. A reissued bill replaces one for the same days, but not shorter ones.
 - Bills and readings give the whole meter's use, whoever owns the site. They can't be in the future.
 - Where better evidence has some of an actual bill's days, the rest share what's left of its total,
   or get 0 if nothing is. The same goes for the days between two readings.
 - Estimated bills rank last, and keep their daily rate on the days that are left to them.
-- Energy is spread evenly in whole watt-hours, and the earliest days get the remainder.
+- Energy is spread evenly in whole watt-hours, however long the bill, and the earliest days get the
+  remainder.
 - Evidence whose days don't add up to it is a discrepancy in the meter's view. That doesn't stop a
   report.
 - A reading, or a withdrawal, that would make a meter run backward is refused.
@@ -49,11 +49,24 @@ Figures
   its energy times its factor by up to 183 g. `estimated_percent` is a share of the emissions.
 - A share or a factor holds until the next one. Before its first share, a site isn't owned.
 - A change is split by ownership first, then energy use at the old factors, then factors. A switch of
-  fuel is energy use.
-- Where one bill or pair of readings, in either year, runs across the date on which a site is wholly
-  sold, a fall on its days is put down to the sale.
+  fuel is energy use, and so is a leap day. Nothing is adjusted for weather.
+- The baseline is recalculated day by day, for every change of share: a site sold on 1 July stays in
+  it for January to June.
 - A site with no share, an owned meter with no evidence and energy with no factor count as 0, and are
   listed as omissions. So are those that the recalculated baseline needs.
+
+Sales, for each meter, wherever two years are compared
+- A *sale* is any fall in the site's share dated from 2 January to 31 December of the later year.
+- It's *measured* if, in both years, each day from 1 January to the day before it is out of service,
+  or is taken from an actual bill or a pair of readings that lies wholly within those dates. A day
+  that has evidence goes by that evidence, even outside the meter's service.
+- In a leap year, the day before a sale on 1 March is 29 February, whichever year the sale is in.
+- If any sale isn't measured, each day's energy use is judged only on the share that's *kept*: the
+  lowest from that day to the end of the later year. The rest of the change in use, up or down, goes
+  into `sold_kg` and `recalculated_kg`.
+- A fall to 0 after the later year is an unmeasured sale with nothing kept, if a day of that year is
+  taken from a bill (actual or estimated) or a pair of readings that covers the date of the fall.
+- If a meter's `sold_kg` for the year would be above 0, it's 0, and the excess is energy use.
 
 Records and reports
 - Posting a site, a meter or the baseline again corrects it for all dates, but can't move a meter to
@@ -61,7 +74,8 @@ Records and reports
 - Withdrawing a correction brings back what it corrected. A withdrawal can't be withdrawn, and nor
   can a site or a meter that other records need.
 - A year is published once it's over (in UTC) and has no omissions. Publishing it again adds a report.
-- A release that changes the method or a statement's fields leaves old reports as they are, but they
-  then fail verification, unless it keeps the old method for them.
+- The `/years` routes, at every revision, and new reports use today's method. A report is reproduced
+  by the method that it was published with, and is current just when today's records and method give
+  the same statement, apart from its revision.
 - Limits: dates from 1990 to 2099, a billion kWh, 5 kg a kWh, 2,000 days in a bill, 5,000 meters, and
   20,000 records of one type about one thing.

@@ -3,12 +3,14 @@
 // it.
 import json { Json }
 import ./company { Breakdown, Omission }
-import ./emissions { Causes }
+import ./emissions { Causes, Terms }
 import ./ledger { Ledger }
 import ./meter_days { MeterDay }
-import ./values { Kg, Year }
+import ./sales
+import ./values { current_method, Kg, Method, OwnedPercent, Year }
 
 // `recalculated_kg` is the first year's emissions, had the company owned what it did in the second.
+// After an unmeasured sale, it also has the change in use of the part that was sold.
 pub data Change is Json {
   from_kg: Kg = 0,
   recalculated_kg: Kg = 0,
@@ -28,13 +30,13 @@ pub fn between(
   from: Year,
   to: Year,
   edit omissions: Set<Omission>,
+  method: Method = current_method,
 ) -> Breakdown<Change> {
   company.add_up(ledger, Change {}, Change.add, history => {
     meter = history.meter.meter
     if history.shares.is_empty() { omissions.add(Omission { meter, year: to, missing: :share }) }
 
     (earlier, later) = (with_leap_day(history.days(from)), with_leap_day(history.days(to)))
-    var change = Change {}, next_unowned: Size? = none
     for at, before in reverse earlier {
       after = later[at]
       if before.percent > 0 or after.percent > 0 {
@@ -42,14 +44,9 @@ pub fn between(
       }
 
       if after.percent > 0 { company.note_omissions(edit omissions, meter, after) }
-
-      if after.percent == 0 { next_unowned = at }
-      spans_sale = next_unowned is some(sale)
-        and (share_evidence(before, earlier[sale]) or share_evidence(after, later[sale]))
-      change.add(compare(before, after, spans_sale))
     }
 
-    change
+    compare_years(earlier, later, sales.judged_shares(history, earlier, later, method))
   })
 }
 
@@ -64,12 +61,20 @@ fn with_leap_day(take days: List<MeterDay>) -> List<MeterDay> {
   days
 }
 
-fn share_evidence(one: MeterDay, other: MeterDay) -> Bool {
-  not one.records.is_empty() and one.records == other.records
+fn compare_years(earlier: [MeterDay], later: [MeterDay], judged: [OwnedPercent]) -> Change {
+  var change = Change {}
+  for at, before in earlier { change.add(compare(before, later[at], judged[at])) }
+
+  // A sale never raises the baseline.
+  excess = max(change.causes.sold_kg, 0)
+  change.causes.sold_kg -= excess
+  change.recalculated_kg -= excess
+  change.causes.energy_use_kg += excess
+  change
 }
 
-// `spans_sale` says that either day's evidence runs on past the date on which the site was sold.
-fn compare(before: MeterDay, after: MeterDay, spans_sale: Bool) -> Change {
+// Energy use is judged on the share `judged`, and the rest of its change is put down to a sale.
+fn compare(before: MeterDay, after: MeterDay, judged: OwnedPercent) -> Change {
   claim result.from_kg == before.terms().kg() and result.to_kg == after.terms().kg()
   claim result.from_kg + result.causes.bought_kg + result.causes.sold_kg == result.recalculated_kg
   claim result.recalculated_kg + result.causes.energy_use_kg + result.causes.factors_kg
@@ -77,7 +82,7 @@ fn compare(before: MeterDay, after: MeterDay, spans_sale: Bool) -> Change {
 
   // A gain is shown only where less was used in a building that's still owned.
   claim if result.causes.energy_use_kg < 0 {
-    after.kwh < before.kwh and after.percent > 0 and not spans_sale
+    after.kwh < before.kwh and after.percent > 0 and judged > 0
   }
 
   // A supply that wasn't used before needs no factor for that time, and its factor hasn't changed.
@@ -85,12 +90,10 @@ fn compare(before: MeterDay, after: MeterDay, spans_sale: Bool) -> Change {
   if before.kwh == 0 and before.factor_record is none { old_terms.kg_per_kwh = after.kg_per_kwh }
 
   var causes = emissions.explain(old_terms, after.terms())
-
-  // Such evidence doesn't say how much was used before the sale, so a fall may only come from
-  // spreading it evenly.
-  if spans_sale and causes.energy_use_kg < 0 {
-    causes.sold_kg += causes.energy_use_kg
-    causes.energy_use_kg = 0
+  if judged < after.percent {
+    on_judged = emissions.explain(old_terms, Terms { ..after.terms(), percent: judged })
+    causes.sold_kg += causes.energy_use_kg - on_judged.energy_use_kg
+    causes.energy_use_kg = on_judged.energy_use_kg
   }
 
   from_kg = before.terms().kg()

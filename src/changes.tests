@@ -59,8 +59,12 @@ test "a saving and a cleaner grid are told apart" {
 test "a leap day is one more day of use, and the dates after it still line up" {
   posted = owned_since_2020() + seasonal_bills(2023)
   expect change_of(2023, 2024, posted).causes == Causes { energy_use_kg: 10 }
-  expect change_of(2024, 2025, posted + [share("leeds", "2025-07-01", 0)]).causes
+
+  sold = posted + [share("leeds", "2025-07-01", 0)]
+  measured = [bill("2024-01-01", "2024-06-30", 1820), bill("2025-01-01", "2025-06-30", 1810)]
+  expect change_of(2024, 2025, sold + measured).causes
     == Causes { energy_use_kg: -10, sold_kg: -3680 }
+  expect change_of(2024, 2025, sold).causes == Causes { sold_kg: -3690 }
 }
 
 type DayOfYear = Int where 0 <= it < 365

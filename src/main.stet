@@ -6,7 +6,8 @@
 // - `timeline` ranks a meter's evidence, `spreading` shares it among days and `estimates` fills
 //   gaps.
 // - `meter_days` gives each day its factor and share, and `emissions` does the arithmetic.
-// - `changes` compares two years, `company` adds up meters and `statement` is what gets published.
+// - `changes` compares two years, on the share of a building that `sales` says can be judged.
+// - `company` adds up meters, and `statement` is what gets published.
 import cores
 import settings
 import system

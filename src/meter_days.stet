@@ -95,6 +95,17 @@ fn History.is_sold(self, date: Date) -> Bool {
   was_owned and in_force(@shares, date, share => share.from)?.fact.percent == 0
 }
 
+// The first date after this one on which the site's share falls to 0.
+pub fn History.next_whole_sale(self, after: Date) -> Date? {
+  next = @shares.partition_point(share => share.fact.from <= after)
+  for at in max(next, 1)..@shares.size {
+    share = @shares[at].fact
+    if share.percent == 0 and @shares[at - 1].fact.percent > 0 { return share.from }
+  }
+
+  none
+}
+
 fn History.day(self, date: Date, estimate: Kwh?) -> MeterDay {
   (kwh, source, records) = @energy_on(date, estimate)
   factor = in_force(@factors, date, factor => factor.from)

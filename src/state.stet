@@ -3,7 +3,7 @@ import error
 import server/saved_state { Tx }
 import server/store
 import ./facts { Fact }
-import ./values { Label, Name, RecordId, Year }
+import ./values { Label, Method, Name, RecordId, Year }
 
 pub type Role = site_manager | analyst | auditor
 
@@ -26,13 +26,15 @@ RecordIndexes is store.Indexes<RecordId, Record> {
   }
 }
 
-// `statement` is the JSON as it was published, so that no later release can alter it.
+// `statement` is the JSON as it was published, so that no later release can alter it. The first
+// release saved no `method`.
 pub data Report {
   year: Year,
   revision: RecordId,
   published_by: Label,
   published_at: Moment,
   statement: Text,
+  method: Method = :first_release,
 }
 
 pub type State {

@@ -4,7 +4,7 @@ import ./changes { Change }
 import ./company { Breakdown, Omission }
 import ./ledger { Ledger }
 import ./meter_days { History, Totals }
-import ./values { RecordId, Year }
+import ./values { current_method, Method, RecordId, Year }
 
 // `overruled_bills` are the actual bills whose days don't add up to them, because of better
 // evidence.
@@ -20,7 +20,7 @@ pub data Statement is Json {
 // `record` is the one that chose the baseline year.
 pub data SinceBaseline is Json { year: Year, record: RecordId, change: Breakdown<Change> }
 
-pub fn Statement.new(ledger: Ledger, year: Year) -> Statement {
+pub fn Statement.new(ledger: Ledger, year: Year, method: Method = current_method) -> Statement {
   var omissions = Set<Omission>(), overruled_bills = List<RecordId>()
   emissions = company.add_up(ledger, Totals {}, Totals.add, history => {
     for found in history.discrepancies(year) {
@@ -30,7 +30,7 @@ pub fn Statement.new(ledger: Ledger, year: Year) -> Statement {
     meter_totals(history, year, edit omissions)
   })
 
-  baseline = since_baseline(ledger, year, edit omissions)
+  baseline = since_baseline(ledger, year, method, edit omissions)
   Statement {
     year,
     revision: ledger.revision,
@@ -53,9 +53,14 @@ fn meter_totals(history: History, year: Year, edit omissions: Set<Omission>) -> 
 }
 
 // Returns none unless the year comes after a baseline.
-fn since_baseline(ledger: Ledger, year: Year, edit omissions: Set<Omission>) -> SinceBaseline? {
+fn since_baseline(
+  ledger: Ledger,
+  year: Year,
+  method: Method,
+  edit omissions: Set<Omission>,
+) -> SinceBaseline? {
   baseline = try ledger.baseline()
   if year <= baseline.fact.year { return none }
-  change = changes.between(ledger, baseline.fact.year, year, edit omissions)
+  change = changes.between(ledger, baseline.fact.year, year, edit omissions, method)
   SinceBaseline { year: baseline.fact.year, record: baseline.record, change }
 }

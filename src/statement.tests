@@ -3,9 +3,9 @@ import sha256
 import ./facts { Baseline, Fact }
 import ./samples { bill, estimated_bill, factor, meter, reading, share, site, state_with }
 
-fn statement_of(year: Year, posted: List<Fact>) -> Statement {
+fn statement_of(year: Year, posted: List<Fact>, method: Method = current_method) -> Statement {
   state = state_with([site("leeds"), meter("m", "leeds")] + posted)
-  Statement(Ledger.current(state), year)
+  Statement(Ledger.current(state), year, method)
 }
 
 test "meters add up to their sites, and sites to the company" {
@@ -47,25 +47,32 @@ test "a bill is listed if readings inside it come to more than its total" {
   expect statement_of(2025, [january, opening, reading("2025-01-20", 311)]).overruled_bills == [3]
 }
 
-// The hash is of what the first release gives. If it changes, reports that are already published
-// stop being reproducible, so keep the old method for them instead of updating it.
-test "the same records give the same statement in every release" {
-  statement = statement_of(2025, [
-    :baseline(Baseline { year: 2020 }),
-    share("leeds", "2020-04-01", 60),
-    share("leeds", "2025-03-15", 33.33),
-    share("leeds", "2025-11-10", 0),
-    factor("2019-01-01", 0.233141),
-    factor("2025-06-01", 0.177),
-    bill("2020-01-20", "2020-04-19", 9001.5),
-    bill("2024-12-15", "2025-02-14", 5000),
-    bill("2025-02-10", "2025-03-09", 2100),
-    estimated_bill("2025-03-10", "2025-06-09", 7000),
-    reading("2025-03-01", 100),
-    reading("2025-04-11", 2900),
-    bill("2025-10-01", "2025-12-31", 1234),
-  ])
+// Each hash is of what its method gave when it was released. If one changes, reports that are
+// already published stop being reproducible, so add a method instead of updating it.
+test "the same records and method give the same statement in every release" {
+  method = each(Method.all)
+  statement = statement_of(
+    2025,
+    [
+      :baseline(Baseline { year: 2020 }),
+      share("leeds", "2020-04-01", 60),
+      share("leeds", "2025-03-15", 33.33),
+      share("leeds", "2025-11-10", 0),
+      factor("2019-01-01", 0.233141),
+      factor("2025-06-01", 0.177),
+      bill("2020-01-20", "2020-04-19", 9001.5),
+      bill("2024-12-15", "2025-02-14", 5000),
+      bill("2025-02-10", "2025-03-09", 2100),
+      estimated_bill("2025-03-10", "2025-06-09", 7000),
+      reading("2025-03-01", 100),
+      reading("2025-04-11", 2900),
+      bill("2025-10-01", "2025-12-31", 1234),
+    ],
+    method,
+  )
 
-  expect codec.hex(sha256.sha256(json.encode(statement)))
-    == "b514212dc9e3588aaf97d016225616afb02e1859c33a083d00e3f7872c197e04"
+  expect codec.hex(sha256.sha256(json.encode(statement))) == match method {
+    :first_release => "b514212dc9e3588aaf97d016225616afb02e1859c33a083d00e3f7872c197e04"
+    :kept_share => "9a8befb0c0f2da93e25c495213673d108becb43c9eee767ceb2122c65c71cbbe"
+  }
 }

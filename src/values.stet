@@ -20,6 +20,11 @@ pub type Day = time.Date where 1990 <= it.year <= 2099, "must be a date from 199
 // A record's place in the ledger, counted from 1. The latest id is also the ledger's revision.
 pub type RecordId = Int
 
+// How a statement is worked out. A report is verified by the method that it was published with, so
+// a change that alters any statement needs a new case.
+pub type Method = first_release | kept_share
+pub const current_method = Method.kept_share
+
 pub type Kwh = Decimal(3)
 
 // What a bill or a meter's register may show.

@@ -9,7 +9,7 @@ import /src/access
 import /src/ledger { Ledger }
 import /src/state { database, Report }
 import /src/statement { Statement }
-import /src/values { Label, RecordId, Year }
+import /src/values { current_method, Label, RecordId, Year }
 
 pub fn add_routes(edit router: http.Router<Text>) {
   router.write("POST /reports", publish)
@@ -60,7 +60,15 @@ fn publish(caller: SignedIn<Text>, request: Request, new: NewReport) -> Response
     }
 
     published_by = access.person(state, caller).name()
-    report = Report { year: new.year, revision, published_by, published_at: tx.now, statement }
+    report = Report {
+      year: new.year,
+      revision,
+      published_by,
+      published_at: tx.now,
+      statement,
+      method: current_method,
+    }
+
     id = state.reports.size() + 1
     state.reports.insert(id, report)
     http.json_of(201, heading(id, report))
@@ -87,8 +95,8 @@ fn show(caller: SignedIn<Text>, request: Request, id: Int) -> ReportReply {
   })
 }
 
-// `is_reproduced` says that the report's revision still gives the same bytes, and `is_current` that
-// today's records give the same figures.
+// `is_reproduced` says that the report's revision and method still give the same bytes, and
+// `is_current` that today's records and method give the same figures.
 data Verification is Json { is_reproduced: Bool, is_current: Bool }
 
 fn verify(caller: SignedIn<Text>, request: Request, id: Int) -> Verification {
@@ -102,7 +110,7 @@ fn verify(caller: SignedIn<Text>, request: Request, id: Int) -> Verification {
     }
 
     Verification {
-      is_reproduced: json.encode(Statement(then, report.year)) == report.statement,
+      is_reproduced: json.encode(Statement(then, report.year, report.method)) == report.statement,
       is_current: json.encode(current) == report.statement,
     }
   })

@@ -1,0 +1,83 @@
+// Decides how much of a building each day's energy use is judged on. A long bill or an estimate
+// can't say how much was used before a sale, so what seems a saving in the part that's sold may
+// only come from spreading it evenly.
+import ./meter_days { History, MeterDay }
+import ./timeline { Timeline }
+import ./values { Method, OwnedPercent }
+
+// Gives a share for each of the later year's days. The two years' dates are lined up.
+pub fn judged_shares(
+  history: History,
+  earlier: [MeterDay],
+  later: [MeterDay],
+  method: Method,
+) -> List<OwnedPercent> {
+  match method {
+    :first_release => as_in_first_release(earlier, later)
+    :kept_share => if runs_into_later_sale(history, later) {
+      later.map(_ => 0)
+    } else if has_unmeasured_sale(history.timeline, earlier, later) {
+      kept_shares(later)
+    } else {
+      later.map(day => day.percent)
+    }
+  }
+}
+
+// The lowest share that's held from each day to the last.
+fn kept_shares(days: [MeterDay]) -> List<OwnedPercent> {
+  var kept = days.map(day => day.percent)
+  for at in reverse 1..kept.size { kept[at - 1] = min(kept[at - 1], kept[at]) }
+  kept
+}
+
+fn has_unmeasured_sale(timeline: Timeline, earlier: [MeterDay], later: [MeterDay]) -> Bool {
+  for at in 1..later.size {
+    if later[at].percent >= later[at - 1].percent { continue }
+    if not (are_measured(timeline, earlier[..at]) and are_measured(timeline, later[..at])) {
+      return true
+    }
+  }
+
+  false
+}
+
+// Whether the total of these consecutive days is known, without spreading or estimating anything.
+fn are_measured(timeline: Timeline, days: [MeterDay]) -> Bool {
+  (start, end) = (days[0].date.day_number(), days[days.size - 1].date.day_number() + 1)
+  days.all(day => {
+    if day.source is :out_of_service { return true }
+    evidence = timeline.usage_on(day.date.day_number())?.evidence else return false
+    evidence.is_measured() and start <= evidence.start and evidence.end <= end
+  })
+}
+
+// Whether any of a year's days is taken from evidence that covers a fall to 0 after that year.
+// Evidence that reaches any such fall covers the first.
+fn runs_into_later_sale(history: History, days: [MeterDay]) -> Bool {
+  sale = history.next_whole_sale(after: days[days.size - 1].date) else return false
+  days.any(day => {
+    history.timeline.usage_on(day.date.day_number()) is some(usage)
+      and sale.day_number() < usage.evidence.end
+  })
+}
+
+// Reports that the first release published are verified by this, so it mustn't change. It
+// disregards a fall in use on a day whose evidence, in either year, runs on to a day that isn't
+// owned.
+fn as_in_first_release(earlier: [MeterDay], later: [MeterDay]) -> List<OwnedPercent> {
+  var judged = later.map(day => day.percent), next_unowned: Size? = none
+  for at, after in reverse later {
+    before = earlier[at]
+    if after.percent == 0 { next_unowned = at }
+    spans_sale = next_unowned is some(sale)
+      and (share_evidence(before, earlier[sale]) or share_evidence(after, later[sale]))
+    if spans_sale and after.kwh < before.kwh { judged[at] = 0 }
+  }
+
+  judged
+}
+
+fn share_evidence(one: MeterDay, other: MeterDay) -> Bool {
+  not one.records.is_empty() and one.records == other.records
+}
