@@ -1,0 +1,230 @@
+// Compares the causes of a change with a slow model of the rule for sales in NOTES.md. The model
+// works from dates and posted facts, and takes only each day's energy and records from the program.
+import time { Date }
+import ./changes { Change }
+import ./company { Omission }
+import ./emissions { Causes, Terms }
+import ./facts { Fact, Meter }
+import ./ledger { Ledger }
+import ./samples { bill, day, estimated_bill, factor, reading, share, site, state_with }
+import ./values { Kg, Kwh, Percent, Year }
+
+fn day_before(date: Date) -> Date { Date.from_day_number(date.day_number() - 1) }
+
+// The first and last dates of the bill or the pair of readings that a day is taken from.
+fn period_of(ledger: Ledger, of_day: MeterDay) -> (Date, Date)? {
+  match of_day.records.filter_map(record => ledger.fact(record)) {
+    [:bill(billed)] => (billed.first_day, billed.last_day)
+    [:reading(opening), :reading(closing)] => (opening.date, day_before(closing.date))
+    else => none
+  }
+}
+
+fn is_measured_in(ledger: Ledger, days: [MeterDay], sale: Date) -> Bool {
+  dates =
+    days.map(each => each.date).filter(date => (date.month, date.day) < (sale.month, sale.day))
+  days.filter(each => dates.has(each.date)).all(each => match each.source {
+    :out_of_service => true
+    :bill | :readings =>
+      period_of(ledger, each) is some((first, last)) and dates.has(first) and dates.has(last)
+    :estimated_bill | :seasonal_estimate | :no_evidence => false
+  })
+}
+
+fn share_on(history: History, date: Date) -> OwnedPercent {
+  history.shares.last_where(each => each.fact.from <= date)?.fact.percent else 0
+}
+
+// The terms of a date, where a year with no 29 February uses nothing on it.
+fn terms_on(days: [MeterDay], date: Date) -> Terms {
+  latest = days.last_where(each => (each.date.month, each.date.day) <= (date.month, date.day))
+    else panic("every year has a 1 January")
+  Terms { ..latest.terms(), kwh: if latest.date.day == date.day { latest.kwh } else { 0 } }
+}
+
+fn model(ledger: Ledger, history: History, from: Year, to: Year) -> Causes {
+  (earlier, later) = (history.days(from), history.days(to))
+  falls = history.shares
+    .map(each => each.fact.from)
+    .filter(date => share_on(history, date) < share_on(history, day_before(date)))
+  sales = falls.filter(date => day("{to}-01-02") <= date <= day("{to}-12-31"))
+  are_all_measured =
+    sales.all(sale => is_measured_in(ledger, earlier, sale) and is_measured_in(ledger, later, sale))
+  keeps_nothing = falls.any(fall => {
+    fall.year > to and share_on(history, fall) == 0 and later.any(each => {
+      period_of(ledger, each) is some((first, last)) and first <= fall <= last
+    })
+  })
+
+  var causes = Causes {}
+  for date in day("2020-01-01").through(day("2020-12-31")) {
+    (before, after) = (terms_on(earlier, date), terms_on(later, date))
+    var kept = if keeps_nothing { Percent(0) } else { after.percent }
+    for sale in sales {
+      if not are_all_measured and (date.month, date.day) < (sale.month, sale.day) {
+        kept = min(kept, share_on(history, sale))
+      }
+    }
+
+    ownership = Terms { ..before, percent: after.percent }.kg() - before.kg()
+    at_old_factor = Terms { ..after, kg_per_kwh: before.kg_per_kwh }.kg()
+    causes.bought_kg += max(ownership, 0)
+    causes.factors_kg += after.kg() - at_old_factor
+    causes.energy_use_kg += Terms { ..before, kwh: after.kwh, percent: kept }.kg()
+      - Terms { ..before, percent: kept }.kg()
+  }
+
+  rest =
+    later.sum(each => each.kg) - earlier.sum(each => each.kg) - causes.bought_kg - causes.factors_kg
+  causes.sold_kg = min(rest - causes.energy_use_kg, 0)
+  causes.energy_use_kg = rest - causes.sold_kg
+  causes
+}
+
+// With so few dates, evidence often starts or ends on a sale, or a day away from it.
+table Edge     | month: Int | day: Int {
+  new_year     | 1          | 1
+  january_2    | 1          | 2
+  february_end | 2          | 29
+  march_1      | 3          | 1
+  october_1    | 10         | 1
+  year_end     | 12         | 31
+}
+
+type EvidenceYear = Int where 2022 <= it <= 2026
+type When = (EvidenceYear, Edge)
+type Thirds = Int where 0 <= it <= 3
+
+fn date_of(when: When) -> Date {
+  (year, edge) = when
+  (Date.of(year, edge.month, 1) else panic("that's a month")).with_day(edge.day)
+}
+
+type Post =
+  | bill(When, When, u16)
+  | estimate(When, When, u16)
+  | reading(When)
+  | share(When, Thirds)
+  | read_at_sale(Edge, Thirds)
+
+type Posts = List<Post> where it.size <= 10
+
+// The register rises faster every day, so no two years are alike.
+fn reading_on(date: Date) -> Fact {
+  days = date.day_number() - day("2022-01-01").day_number()
+  reading("{date}", Kwh.units(7 * days * days))
+}
+
+fn facts_of(post: Post, from: Year, to: Year) -> List<Fact> {
+  match post {
+    :bill(one, other, kwh) | :estimate(one, other, kwh) => {
+      (start, end) = (min(date_of(one), date_of(other)), max(date_of(one), date_of(other)))
+      (first, last) = ("{start}", "{max(start, day_before(end))}")
+      [
+        if post is :bill(..) {
+          bill(first, last, Kwh(kwh))
+        } else {
+          estimated_bill(first, last, Kwh(kwh))
+        },
+      ]
+    }
+    :reading(when) => [reading_on(date_of(when))]
+    :share(when, thirds) => [share("leeds", "{date_of(when)}", Percent.units(3333 * thirds))]
+    :read_at_sale(edge, thirds) => {
+      dates: List<When> = [(from, :new_year), (from, edge), (to, :new_year), (to, edge)]
+      dates.map(when => reading_on(date_of(when))) + facts_of(:share((to, edge), thirds), from, to)
+    }
+  }
+}
+
+type Years = short_to_short | short_to_leap | leap_to_short
+
+table years_of(years: Years) -> (Year, Year) {
+  :short_to_short => (2023, 2025)
+  :short_to_leap  => (2023, 2024)
+  :leap_to_short  => (2024, 2025)
+}
+
+fn agrees_with_model(from: Year, to: Year, first_day: Date?, posted: List<Fact>) -> Causes {
+  meter = Meter { meter: "m", site: "leeds", supply: "grid", first_day }
+  setup: List<Fact> = [
+    site("leeds"),
+    :meter(meter),
+    share("leeds", "2020-01-01", 100),
+    factor("2020-01-01", 0.233141),
+    factor("2024-06-01", 0.177),
+  ]
+
+  state = state_with(setup + posted)
+  ledger = Ledger.current(state)
+  (shares, factors) = (ledger.shares("leeds"), ledger.factors("grid"))
+  var omissions = Set<Omission>()
+  causes = changes.between(ledger, from, to, edit omissions).total.causes
+  expect causes == model(ledger, History(ledger, meter, shares, factors), from, to)
+  causes
+}
+
+test "the causes agree with the model" (years: Years, in_service_from: When?, posts: Posts) {
+  (from, to) = years_of(years)
+  posted = posts.flat_map(post => facts_of(post, from, to))
+  _ = agrees_with_model(from, to, in_service_from.map(when => date_of(when)), posted)
+}
+
+// The next three tests are of edges that drawn cases may miss.
+fn shows_use(from: Year, to: Year, posted: List<Fact>, first_day: Date? = none) -> Bool {
+  agrees_with_model(from, to, first_day, posted).energy_use_kg != 0
+}
+
+test "readings on 1 January and on the date of a sale measure it, in any two years" {
+  (from, to) = years_of(each(Years.all))
+  edge = each(Edge.january_2, :march_1, :october_1, :year_end)
+  expect shows_use(from, to, facts_of(:read_at_sale(edge, 0), from, to))
+}
+
+test "a sale is measured only by actual evidence within the dates before it" {
+  sold: List<Fact> = [share("leeds", "2025-03-01", 0), bill("2025-01-01", "2025-02-28", 1)]
+  expect shows_use(2023, 2025, sold + [bill("2023-01-01", "2023-02-28", 59)])
+  expect not shows_use(2023, 2025, sold + [bill("2022-12-31", "2023-02-28", 59)])
+  expect not shows_use(2023, 2025, sold + [bill("2023-01-01", "2023-03-01", 59)])
+  expect not shows_use(2023, 2025, sold + [bill("2023-01-02", "2023-02-28", 59)])
+  expect not shows_use(2023, 2025, sold + [estimated_bill("2023-01-01", "2023-02-28", 59)])
+
+  // A day that's out of service needs no evidence.
+  expect shows_use(2023, 2025, sold + [bill("2023-01-02", "2023-02-28", 59)], day("2023-01-02"))
+
+  // 29 February comes before 1 March, and a year without it is measured up to the 28th.
+  expect shows_use(2024, 2025, sold + [bill("2024-01-01", "2024-02-29", 59)])
+  expect not shows_use(2024, 2025, sold + [bill("2024-01-01", "2024-02-28", 59)])
+  expect shows_use(2023, 2024, [
+    share("leeds", "2024-02-29", 0),
+    bill("2023-01-01", "2023-02-28", 59),
+    bill("2024-01-01", "2024-02-28", 1),
+  ])
+}
+
+test "a later fall counts only if it's to 0, and evidence that the year uses covers its date" {
+  baseline: List<Fact> = [bill("2023-01-01", "2023-12-31", 7300)]
+  billed = baseline
+    + [estimated_bill("2025-10-01", "2026-03-31", 182)]
+    + [bill("2025-01-01", "2025-09-30", 273)]
+  expect not shows_use(2023, 2025, billed + [share("leeds", "2026-03-31", 0)])
+  expect shows_use(2023, 2025, billed + [share("leeds", "2026-04-01", 0)])
+  expect shows_use(2023, 2025, billed + [share("leeds", "2026-03-31", 50)])
+  expect shows_use(
+    2023,
+    2025,
+    billed + [share("leeds", "2026-03-31", 0), bill("2025-10-01", "2025-12-31", 92)],
+  )
+
+  metered = baseline + [reading("2025-01-01", 0), reading("2026-02-01", 396)]
+  expect not shows_use(2023, 2025, metered + [share("leeds", "2026-01-31", 0)])
+  expect shows_use(2023, 2025, metered + [share("leeds", "2026-02-01", 0)])
+
+  // Posting 0 again, after a measured sale, isn't another fall.
+  expect shows_use(
+    2023,
+    2025,
+    facts_of(:read_at_sale(:october_1, 0), 2023, 2025)
+      + [reading_on(day("2026-02-01")), share("leeds", "2026-01-01", 0)],
+  )
+}
