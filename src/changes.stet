@@ -62,10 +62,32 @@ fn with_leap_day(take days: List<MeterDay>) -> List<MeterDay> {
 }
 
 fn compare_years(earlier: [MeterDay], later: [MeterDay], judged: [OwnedPercent]) -> Change {
-  var change = Change {}
-  for at, before in earlier { change.add(compare(before, later[at], judged[at])) }
+  require earlier.size == later.size and later.size == judged.size
+  claim result.from_kg.units == earlier.sum(day => day.terms().kg().units)
+  claim result.to_kg.units == later.sum(day => day.terms().kg().units)
+  claim result.from_kg + result.causes.bought_kg + result.causes.sold_kg == result.recalculated_kg
+  claim result.recalculated_kg + result.causes.energy_use_kg + result.causes.factors_kg
+    == result.to_kg
 
   // A sale never raises the baseline.
+  claim result.causes.sold_kg <= 0
+
+  // Energy use shows no more gain than the judged shares made, and differs from theirs only where
+  // that keeps `sold_kg` at 0.
+  spec on_judged = range_list(0, earlier.size).sum(at => use_on(earlier[at], later[at], judged[at]))
+  claim result.causes.energy_use_kg.units >= on_judged
+  claim result.causes.energy_use_kg.units == on_judged or result.causes.sold_kg == 0
+
+  var change = Change {}
+  for at, before in earlier {
+    invariant change.from_kg.units == earlier[..at].sum(day => day.terms().kg().units)
+    invariant change.to_kg.units == later[..at].sum(day => day.terms().kg().units)
+    invariant change.causes.energy_use_kg.units
+      == range_list(0, at).sum(done => use_on(earlier[done], later[done], judged[done]))
+
+    change.add(compare(before, later[at], judged[at]))
+  }
+
   excess = max(change.causes.sold_kg, 0)
   change.causes.sold_kg -= excess
   change.recalculated_kg -= excess
@@ -79,6 +101,8 @@ fn compare(before: MeterDay, after: MeterDay, judged: OwnedPercent) -> Change {
   claim result.from_kg + result.causes.bought_kg + result.causes.sold_kg == result.recalculated_kg
   claim result.recalculated_kg + result.causes.energy_use_kg + result.causes.factors_kg
     == result.to_kg
+
+  claim result.causes.energy_use_kg.units == use_on(before, after, judged)
 
   // A gain is shown only where less was used in a building that's still owned.
   claim if result.causes.energy_use_kg < 0 {
@@ -99,4 +123,13 @@ fn compare(before: MeterDay, after: MeterDay, judged: OwnedPercent) -> Change {
   from_kg = before.terms().kg()
   recalculated_kg = from_kg + causes.bought_kg + causes.sold_kg
   Change { from_kg, recalculated_kg, to_kg: after.terms().kg(), causes }
+}
+
+// The grams that a day's change in use adds at its old factor, on no more than the share `judged`.
+spec fn use_on(before: MeterDay, after: MeterDay, judged: OwnedPercent) -> Int {
+  is_new_supply = before.kwh == 0 and before.factor_record is none
+  kg_per_kwh = if is_new_supply { after.kg_per_kwh } else { before.kg_per_kwh }
+  percent = min(judged, after.percent)
+  Terms { kwh: after.kwh, kg_per_kwh, percent }.kg().units
+    - Terms { kwh: before.kwh, kg_per_kwh, percent }.kg().units
 }

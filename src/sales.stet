@@ -26,9 +26,23 @@ pub fn judged_shares(
 
 // The lowest share that's held from each day to the last.
 fn kept_shares(days: [MeterDay]) -> List<OwnedPercent> {
+  claim result.size == days.size
+  claim every at in 0..days.size { is_lowest(result[at], days[at..]) }
+
   var kept = days.map(day => day.percent)
-  for at in reverse 1..kept.size { kept[at - 1] = min(kept[at - 1], kept[at]) }
+  for at in reverse 1..kept.size {
+    invariant kept.size == days.size
+    invariant every done in max(at - 1, 0)..days.size { is_lowest(kept[done], days[done..]) }
+    invariant every left in 0..at - 1 { kept[left] == days[left].percent }
+
+    kept[at - 1] = min(kept[at - 1], kept[at])
+  }
+
   kept
+}
+
+spec fn is_lowest(share: OwnedPercent, days: [MeterDay]) -> Bool {
+  days.all(day => share <= day.percent) and days.any(day => share == day.percent)
 }
 
 fn has_unmeasured_sale(timeline: Timeline, earlier: [MeterDay], later: [MeterDay]) -> Bool {
