@@ -80,8 +80,6 @@ fn compare_years(earlier: [MeterDay], later: [MeterDay], judged: [OwnedPercent])
 
   var change = Change {}
   for at, before in earlier {
-    invariant change.from_kg.units == earlier[..at].sum(day => day.terms().kg().units)
-    invariant change.to_kg.units == later[..at].sum(day => day.terms().kg().units)
     invariant change.causes.energy_use_kg.units
       == range_list(0, at).sum(done => use_on(earlier[done], later[done], judged[done]))
 

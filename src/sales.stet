@@ -31,7 +31,6 @@ fn kept_shares(days: [MeterDay]) -> List<OwnedPercent> {
 
   var kept = days.map(day => day.percent)
   for at in reverse 1..kept.size {
-    invariant kept.size == days.size
     invariant every done in max(at - 1, 0)..days.size { is_lowest(kept[done], days[done..]) }
     invariant every left in 0..at - 1 { kept[left] == days[left].percent }
 
