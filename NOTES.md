@@ -3,7 +3,8 @@
 ## Open questions
 - **Should an estimate that's drawn from a bill across a later sale count as running across it?** It
   doesn't: only days that are taken from that bill do. So if January 2025 has no evidence, and is
-  filled from a 2026 bill that runs on into the empty months, 2025 can still show a saving.
+  filled from a 2026 bill that runs on into the empty months, 2025 can still show a saving. That's
+  the rule for sales as it was given, but it falls short of rule 5.
 - **Should the limit on `sold_kg` apply to each sale?** It applies to the meter's year. So if half of
   a site was sold earlier and its use has risen, an unmeasured sale of the rest can leave the baseline
   higher than it was before that sale, though never higher than with no sale at all.

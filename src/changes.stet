@@ -102,7 +102,7 @@ fn compare(before: MeterDay, after: MeterDay, judged: OwnedPercent) -> Change {
 
   claim result.causes.energy_use_kg.units == use_on(before, after, judged)
 
-  // A gain is shown only where less was used in a building that's still owned.
+  // A gain is shown only where less was used, in a part of a building that's owned and judged.
   claim if result.causes.energy_use_kg < 0 {
     after.kwh < before.kwh and after.percent > 0 and judged > 0
   }
