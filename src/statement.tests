@@ -1,6 +1,8 @@
 import codec
 import sha256
+import ./companies
 import ./facts { Baseline, Fact }
+import ./values { Kwh, Percent }
 import ./samples { bill, estimated_bill, factor, meter, reading, share, site, state_with }
 
 fn statement_of(year: Year, posted: List<Fact>, method: Method = current_method) -> Statement {
@@ -75,4 +77,33 @@ test "the same records and method give the same statement in every release" {
     :first_release => "b514212dc9e3588aaf97d016225616afb02e1859c33a083d00e3f7872c197e04"
     :kept_share => "9a8befb0c0f2da93e25c495213673d108becb43c9eee767ceb2122c65c71cbbe"
   }
+}
+
+// These reach the parts of the ranking, the estimates and the rounding that one meter can't. As
+// above, each hash came from the release that brought in its method, and mustn't be updated.
+test "drawn companies give the same statements in every release" {
+  method = each(Method.all)
+  var hashes = List<u8>()
+  for seed in 0..500 {
+    state = state_with(companies.drawn(seed))
+    statement = Statement(Ledger.current(state), 2024 + seed % 3, method)
+    hashes.extend(sha256.sha256(json.encode(statement)))
+  }
+
+  expect codec.hex(sha256.sha256(hashes)) == match method {
+    :first_release => "2306fd7e347bc175c0fc62fee78125789d5c35a32ec1846f8f5080574dbee26b"
+    :kept_share => "9810cb4e534a73c33b594e6f51dadcde002cb86f26603302f3dd39b4ede5e149"
+  }
+}
+
+// Reports depend on this too, and no drawn company meets it.
+test "a tie in the estimated share goes to the even hundredth" {
+  (estimated_kwh, percent) = each((1, Percent(0.12)), (3, Percent(0.38)))
+  total = statement_of(2025, [
+    share("leeds", "2025-01-01", 100),
+    factor("2025-01-01", 1),
+    estimated_bill("2025-01-01", "2025-01-01", Kwh(estimated_kwh)),
+    bill("2025-01-02", "2025-12-31", Kwh(800 - estimated_kwh)),
+  ]).emissions.total
+  expect total.estimated_percent == percent
 }
