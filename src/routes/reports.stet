@@ -7,7 +7,7 @@ import server/http { Request, Response, SignedIn }
 import server/verbs { Verbs }
 import /src/access
 import /src/ledger { Ledger }
-import /src/state { database, Report }
+import /src/state { database, Report, State }
 import /src/statement { Statement }
 import /src/values { current_method, Label, RecordId, Year }
 
@@ -102,16 +102,15 @@ data Verification is Json { is_reproduced: Bool, is_current: Bool }
 fn verify(caller: SignedIn<Text>, request: Request, id: Int) -> Verification {
   database.read(request, state => {
     access.person(state, caller).permit_company_figures()
-    report = error.found(state.reports.get(id))
-    then = Ledger.at(state, report.revision) else panic("the revision never goes back")
-    current = Statement {
-      ..Statement(Ledger.current(state), report.year),
-      revision: report.revision,
-    }
-
-    Verification {
-      is_reproduced: json.encode(Statement(then, report.year, report.method)) == report.statement,
-      is_current: json.encode(current) == report.statement,
-    }
+    verification_of(state, error.found(state.reports.get(id)))
   })
+}
+
+fn verification_of(state: State, report: Report) -> Verification {
+  then = Ledger.at(state, report.revision) else panic("the revision never goes back")
+  current = Statement { ..Statement(Ledger.current(state), report.year), revision: report.revision }
+  Verification {
+    is_reproduced: json.encode(Statement(then, report.year, report.method)) == report.statement,
+    is_current: json.encode(current) == report.statement,
+  }
 }

@@ -9,6 +9,7 @@ import /src/access
 import /src/changes { Change }
 import /src/company { Breakdown, Omission }
 import /src/estimates { Estimate }
+import /src/facts { Meter, Sourced }
 import /src/ledger { Ledger }
 import /src/meter_days { History, MeterDay, Totals }
 import /src/state { database, State }
@@ -92,23 +93,26 @@ fn show_meter(
     ledger = as_of.ledger(state)
     found = error.found(ledger.meter(meter))
     if not person.sees(ledger, :meter(found.fact)) { fail error.not_found() }
-
-    (shares, factors) = (ledger.shares(found.fact.site), ledger.factors(found.fact.supply))
-    history = History(ledger, found.fact, shares, factors)
-    MeterReply {
-      meter,
-      meter_record: found.record,
-      year,
-      revision: ledger.revision,
-      total: Totals.of(history.days(year)),
-      discrepancies: history.discrepancies(year),
-      months: history.months(year).map(part => MonthReply {
-        month: part.month,
-        metered_kwh: part.days.sum(day => day.kwh),
-        total: Totals.of(part.days),
-        estimate: part.estimate,
-        days: part.days,
-      }),
-    }
+    meter_reply(ledger, found, year)
   })
+}
+
+fn meter_reply(ledger: Ledger, found: Sourced<Meter>, year: Year) -> MeterReply {
+  (shares, factors) = (ledger.shares(found.fact.site), ledger.factors(found.fact.supply))
+  history = History(ledger, found.fact, shares, factors)
+  MeterReply {
+    meter: found.fact.meter,
+    meter_record: found.record,
+    year,
+    revision: ledger.revision,
+    total: Totals.of(history.days(year)),
+    discrepancies: history.discrepancies(year),
+    months: history.months(year).map(part => MonthReply {
+      month: part.month,
+      metered_kwh: part.days.sum(day => day.kwh),
+      total: Totals.of(part.days),
+      estimate: part.estimate,
+      days: part.days,
+    }),
+  }
 }
