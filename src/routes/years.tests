@@ -1,5 +1,9 @@
 import /src/companies
-import /src/samples { add, state_with, withdrawal }
+import /src/facts { Fact }
+import /src/model
+import /src/samples {
+  add, bill, day, estimated_bill, factor, meter, reading, share, site, state_with, withdrawal,
+}
 import /src/values { Method }
 
 // All that the routes show of 2025, and what each method would publish.
@@ -30,4 +34,175 @@ test "a revision gives the same figures whatever is posted, corrected or withdra
 
   expect Ledger.current(state).meters().is_empty()
   expect figures(Ledger.at(state, revision) else panic("it has been reached")) == at_the_time
+}
+
+// Watt-hours and grams that the company owns: all of each, and then the part that's estimated.
+type Sums = (Int, Int, Int, Int)
+
+fn sums_in(totals: Totals) -> Sums {
+  (totals.kwh.units, totals.kg.units, totals.estimated_kwh.units, totals.estimated_kg.units)
+}
+
+fn added(parts: [Sums]) -> Sums {
+  (parts.sum(it => it.0), parts.sum(it => it.1), parts.sum(it => it.2), parts.sum(it => it.3))
+}
+
+// Compares each day, month and the year with the model, and returns what the year should come to.
+// Only the energy that fills a gap is taken from the program.
+fn check_meter(posted: [Fact], meter: Meter, reply: MeterReply) -> Sums {
+  (facts, used) = (model.standing(posted), model.usage(model.periods_of(posted, meter.meter)))
+  dates = day("{reply.year}-01-01").through(day("{reply.year}-12-31"))
+  expect reply.months.flat_map(month => month.days.map(line => line.date)) == dates
+
+  var months = List<Sums>()
+  for month in reply.months {
+    var days = List<Sums>(), metered_wh = 0
+    for line in month.days {
+      in_service = (meter.first_day else line.date) <= line.date <= (meter.last_day else line.date)
+      expected = used.get(line.date.day_number()) else model.Used {
+        source: if not in_service {
+          :out_of_service
+        } else if used.is_empty() {
+          :no_evidence
+        } else {
+          :seasonal_estimate
+        },
+        records: [],
+        wh: if in_service { month.estimate?.daily_kwh.units else 0 } else { 0 },
+      }
+
+      expect line.date.year_month() == month.month
+      expect model.Used { source: line.source, records: line.records, wh: line.kwh.units }
+        == expected
+
+      (share, factor) = model.share_and_factor(facts, meter, line.date)
+      wh = (expected.wh * share + 5_000) / 10_000
+      grams = Int((i128(expected.wh) * share * factor + 5_000_000_000) / 10_000_000_000)
+      is_estimate = expected.source is :estimated_bill | :seasonal_estimate
+      days.push(if is_estimate { (wh, grams, wh, grams) } else { (wh, grams, 0, 0) })
+      metered_wh += expected.wh
+    }
+
+    expect month.metered_kwh.units == metered_wh and sums_in(month.total) == added(days)
+    months.push(added(days))
+  }
+
+  expect sums_in(reply.total) == added(months)
+  added(months)
+}
+
+fn reply_for(ledger: Ledger, meter: Str, year: Year) -> MeterReply {
+  meter_reply(ledger, ledger.meter(meter) else panic("the meter stands"), year)
+}
+
+fn check_year(posted: [Fact], year: Year) {
+  state = state_with(posted)
+  ledger = Ledger.current(state)
+  meters = model.meters(posted).sorted_by(meter => (meter.site, meter.meter))
+  expected = meters.map(meter => {
+    (meter.site, meter.meter, check_meter(posted, meter, reply_for(ledger, meter.meter, year)))
+  })
+
+  emissions = Statement(ledger, year).emissions
+  expect emissions.sites.flat_map(at_site => {
+    at_site.meters.map(part => (at_site.site, part.meter, sums_in(part.figures.value)))
+  }) == expected
+
+  for at_site in emissions.sites {
+    expect sums_in(at_site.figures.value)
+      == added(expected.filter(it => it.0 == at_site.site).map(it => it.2))
+  }
+
+  expect sums_in(emissions.total) == added(expected.map(it => it.2))
+}
+
+type DrawnYear = Int where 2023 <= it <= 2026
+
+test "a company's days, months and year agree with the model" (seed: u32, year: DrawnYear) {
+  check_year(companies.drawn(seed), year)
+}
+
+// With so few dates, evidence often overlaps, shares an edge or misses one by a day.
+const winter: List<Text> = [
+  "2023-11-20", "2023-12-30", "2023-12-31", "2024-01-01", "2024-01-02", "2024-01-31", "2024-02-01",
+  "2024-02-29", "2024-03-10",
+]
+
+type When = Int where 0 <= it <= 8
+
+// A reissue or a withdrawal counts back from the latest record.
+type Post =
+  | bill(When, When, u32)
+  | estimate(When, When, u32)
+  | reading(When)
+  | reissue(u8, u32)
+  | withdraw(u8)
+
+type Posts = List<Post> where it.size <= 14
+
+fn winter_records(posts: Posts) -> List<Fact> {
+  var posted: List<Fact> = [
+    site("leeds"),
+    meter("m", "leeds"),
+    share("leeds", "2020-01-01", 100),
+    factor("2020-01-01", 1),
+  ]
+  for post in posts {
+    evidence =
+      model.standing(posted).filter(((_, fact)) => fact is :bill(_) | :reading(_)).reversed()
+    match post {
+      :bill(one, other, wh) =>
+        posted.push(bill(winter[min(one, other)], winter[max(one, other)], Kwh.units(wh)))
+      :estimate(one, other, wh) =>
+        posted.push(estimated_bill(winter[min(one, other)], winter[max(one, other)], Kwh.units(wh)))
+      :reading(when) => posted.push(reading(winter[when], Kwh.units(1_001 * when * when)))
+      :reissue(back, wh) => if evidence.get(back % 3) is some((_, :bill(sent))) {
+        posted.push(bill("{sent.first_day}", "{sent.last_day}", Kwh.units(wh)))
+      }
+      :withdraw(back) => if evidence.get(back % 3) is some((record, _)) {
+        posted.push(withdrawal(record))
+      }
+    }
+  }
+
+  posted
+}
+
+test "crowded bills and readings agree with the model on both sides of the new year" (
+  posts: Posts,
+) {
+  for year in [2023, 2024] { check_year(winter_records(posts), year) }
+}
+
+// This one knows nothing of the ranking, so it would notice a mistake that the model shares.
+test "a bill keeps its total or is reported, and nothing measured is estimated" (posts: Posts) {
+  posted = winter_records(posts)
+  state = state_with(posted)
+  ledger = Ledger.current(state)
+  lines = [2023, 2024].flat_map(year => reply_for(ledger, "m", year).months.flat_map(it => it.days))
+  periods = model.periods_of(posted, "m")
+
+  for period in periods {
+    own = lines.filter(line => period.first <= line.date.day_number() <= period.last)
+    expect own.size == period.last - period.first + 1
+    if period.source is :estimated_bill { continue }
+    expect own.all(line => line.source is :bill | :readings)
+
+    keeps_total = own.sum(line => line.kwh.units) == period.wh
+    expect keeps_total or own.any(line => line.records != period.records)
+    for year in own.map(line => line.date.year).chunks_by(year => year).map(run => run[0]) {
+      expect reply_for(ledger, "m", year).discrepancies.any(it => it.records == period.records)
+        != keeps_total
+      if period.source is :bill {
+        expect Statement(ledger, year).overruled_bills.has(period.records[0]) != keeps_total
+      }
+    }
+  }
+
+  // Nothing that's withdrawn is counted, and nothing that stands is counted for more than it says.
+  expect lines.all(line => line.records.is_empty() or periods.any(it => it.records == line.records))
+  for period in periods {
+    expect lines.filter(line => line.records == period.records).sum(line => line.kwh.units)
+      <= period.wh
+  }
 }

@@ -1,0 +1,111 @@
+// A slow model of how records become a meter's days, written from NOTES.md. It shares no code with
+// the program, and has to stay that way. Days are numbered as by `Date.day_number`.
+import time { Date }
+import ./facts { Bill, Fact, Meter, Reading }
+import ./meter_days { Source }
+import ./values { RecordId }
+
+// The facts that haven't been withdrawn, where the first one posted is record 1.
+pub fn standing(posted: [Fact]) -> List<(RecordId, Fact)> {
+  withdrawn = posted.filter_map(fact => if fact is :withdrawal(it) { it.record } else { none })
+  List
+    .filled_by(posted.size, at => (at + 1, copy posted[at]))
+    .filter(((record, _)) => not withdrawn.has(record))
+}
+
+// A bill, or the time between two readings.
+pub data Period { source: Source, records: List<RecordId>, first: Int, last: Int, wh: Int }
+
+pub fn periods_of(posted: [Fact], meter: Str) -> List<Period> {
+  var periods = List<Period>(), readings = Map<Int, (RecordId, Reading)>()
+  for (record, fact) in standing(posted) {
+    if fact is :reading(it) and it.meter == meter { readings[it.date.day_number()] = (record, it) }
+    if fact is :bill(it) and it.meter == meter { periods.push(billed(record, it)) }
+  }
+
+  for first, (record, opening) in readings {
+    next = readings.keys().filter(day => day > first).min() else continue
+    (next_record, closing) = readings.get(next) else panic("that's one of the keys")
+    wh = closing.kwh.units - (opening.restarts_at_kwh else opening.kwh).units
+    periods.push(Period {
+      source: :readings,
+      records: [record, next_record],
+      first,
+      last: next - 1,
+      wh,
+    })
+  }
+
+  periods
+}
+
+fn billed(record: RecordId, bill: Bill) -> Period {
+  Period {
+    source: if bill.is_estimate { :estimated_bill } else { :bill },
+    records: [record],
+    first: bill.first_day.day_number(),
+    last: bill.last_day.day_number(),
+    wh: bill.kwh.units,
+  }
+}
+
+fn rank(period: Period, all: [Period]) -> Int {
+  if period.source is :estimated_bill { return 4 }
+  if period.source is :bill { return 2 }
+  crosses_a_bill = all.any(bill => {
+    starts_inside = period.first < bill.first <= period.last
+    ends_inside = period.first <= bill.last < period.last
+    bill.source is :bill and (starts_inside or ends_inside)
+  })
+
+  if crosses_a_bill { 3 } else { 1 }
+}
+
+pub data Used { source: Source, records: List<RecordId>, wh: Int }
+
+// What each day that has evidence used.
+pub fn usage(periods: [Period]) -> Map<Int, Used> {
+  var used = Map<Int, Used>()
+  for period in periods.sorted_by(it => (rank(it, periods), it.last - it.first, -it.records[0])) {
+    days = List.filled_by(period.last - period.first + 1, at => period.first + at)
+    open = days.filter(day => not used.has(day))
+    left = if period.source is :estimated_bill {
+      period.wh * open.size / days.size
+    } else {
+      max(period.wh - days.sum(day => used.get(day)?.wh else 0), 0)
+    }
+
+    for at, day in open {
+      wh = left / open.size + if at < left % open.size { 1 } else { 0 }
+      used[day] = Used { source: period.source, records: period.records, wh }
+    }
+  }
+
+  used
+}
+
+// The meters that stand, as they were last corrected.
+pub fn meters(posted: [Fact]) -> List<Meter> {
+  var latest = Map<Text, Meter>()
+  for (_, fact) in standing(posted) {
+    if fact is :meter(it) { latest[it.meter] = it }
+  }
+
+  latest.values()
+}
+
+// The meter's share in hundredths of a percent, and its factor in milligrams a kWh.
+pub fn share_and_factor(facts: [(RecordId, Fact)], meter: Meter, date: Date) -> (Int, Int) {
+  var shares = List<(Date, RecordId, Int)>(), factors = List<(Date, RecordId, Int)>()
+  for (record, fact) in facts {
+    if fact is :share(it) and it.site == meter.site and it.from <= date {
+      shares.push((it.from, record, it.percent.units))
+    }
+
+    if fact is :factor(it) and it.supply == meter.supply and it.from <= date {
+      factors.push((it.from, record, it.kg_per_kwh.units))
+    }
+  }
+
+  (shares.max()?.2 else 0, factors.max()?.2 else 0)
+}
