@@ -5,7 +5,7 @@ import ./emissions { Terms }
 import ./estimates { Estimate }
 import ./facts { Factor, Meter, Share, Sourced }
 import ./ledger { Ledger }
-import ./timeline { Discrepancy, EvidenceKind, Timeline }
+import ./timeline { Discrepancy, EvidenceKind, Timeline, was_measured }
 import ./values { Day, Kg, KgPerKwh, Kwh, OwnedPercent, Percent, PostedKwh, RecordId, Year }
 
 // Where a day's energy comes from.
@@ -54,18 +54,41 @@ pub fn History.new(
   shares: [Sourced<Share>],
   factors: [Sourced<Factor>],
 ) -> History {
+  claim every day: Int {
+    if was_measured(day, ledger.bills(meter.meter), ledger.readings(meter.meter)) {
+      result.timeline.measures(day)
+    }
+  }
+
   timeline = Timeline(ledger.bills(meter.meter), ledger.readings(meter.meter))
   first_owned = shares.first_where(share => share.fact.percent > 0)?.fact.from
   History { meter, timeline, shares, factors, first_owned }
 }
 
 pub fn History.days(self, year: Year) -> List<MeterDay> {
+  claim @accounts_for_each(result, start_of(year, 1), start_of(year, 13))
+
+  // A day that was measured is never an estimate or a gap.
+  claim every day in result {
+    if @timeline.measures(day.date.day_number()) { day.source is :bill | :readings }
+  }
+
   var days = List<MeterDay>()
-  for month in take @months(year) { days.append(take month.days) }
+  for at, month in take @months(year) {
+    invariant @accounts_for_each(days, start_of(year, 1), start_of(year, at + 1))
+
+    days.append(take month.days)
+  }
+
   days
 }
 
 pub fn History.months(self, year: Year) -> List<MeterMonth> {
+  claim result.size == 12
+  claim every at, part in result {
+    @accounts_for_each(part.days, start_of(year, at + 1), start_of(year, at + 2))
+  }
+
   List.filled_by(12, at => @month(YearMonth { year, month: at + 1 }))
 }
 
@@ -74,7 +97,44 @@ pub fn History.discrepancies(self, year: Year) -> List<Discrepancy> {
   @timeline.discrepancies(january.first_day().day_number(), december.last_day().day_number() + 1)
 }
 
+// A day that has evidence shows exactly what that gives it, and only a gap has a seasonal estimate.
+spec fn History.accounts_for(self, day: MeterDay) -> Bool {
+  day.kg == day.terms().kg() and match @timeline.usage_on(day.date.day_number()) {
+    some(usage) => day.kwh == usage.kwh
+      and day.records == usage.evidence.records
+      and match usage.evidence.kind {
+        :readings => day.source is :readings
+        :bill => day.source is :bill
+        :estimated_bill => day.source is :estimated_bill
+      }
+    none => day.records.is_empty()
+      and (day.source is :seasonal_estimate
+        or (day.kwh == 0 and day.source is :no_evidence | :out_of_service))
+  }
+}
+
+// `days` has each of the days `start..end` once, in order.
+spec fn History.accounts_for_each(self, days: [MeterDay], start: Int, end: Int) -> Bool {
+  days.size == end - start
+    and every at, day in days { day.date.day_number() == start + at and @accounts_for(day) }
+}
+
+// The number of a month's first day, where month 13 is the next January.
+spec fn start_of(year: time.Year, month: Int) -> Int {
+  if 1 <= month <= 12 {
+    Date { year, month, day: 1 }.day_number()
+  } else {
+    Date { year, month: 12, day: 31 }.day_number() + 1
+  }
+}
+
 fn History.month(self, month: YearMonth) -> MeterMonth {
+  claim @accounts_for_each(
+    result.days,
+    start_of(month.year, month.month),
+    start_of(month.year, month.month + 1),
+  )
+
   dates = month.first_day().through(month.last_day())
   has_gap =
     dates.any(date => @is_in_service(date) and @timeline.usage_on(date.day_number()) is none)
@@ -107,6 +167,8 @@ pub fn History.next_whole_sale(self, after: Date) -> Date? {
 }
 
 fn History.day(self, date: Date, estimate: Kwh?) -> MeterDay {
+  claim result.date == date and @accounts_for(result)
+
   (kwh, source, records) = @energy_on(date, estimate)
   factor = in_force(@factors, date, factor => factor.from)
   share = in_force(@shares, date, share => share.from)
@@ -161,6 +223,15 @@ pub data Totals is Json {
 }
 
 pub fn Totals.of(days: [MeterDay]) -> Totals {
+  claim result.kg.units == days.sum(day => day.kg.units)
+  claim result.kwh.units == days.sum(day => day.terms().owned_kwh().units)
+  claim result.estimated_kg.units
+    == days.sum(day => if day.source is :estimated_bill | :seasonal_estimate {
+      day.kg.units
+    } else {
+      0
+    })
+
   var sums = Totals {}
   for day in days {
     kwh = day.terms().owned_kwh()

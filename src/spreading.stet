@@ -30,7 +30,7 @@ pub fn resolve(spans: [Span], day_count: Size) -> List<Slot> {
 
   // A measurement keeps its total, whatever is placed after it.
   claim every position, span in spans {
-    if span.is_measured { keeps_total(result[span.start..span.end], span, position) }
+    if span.is_measured { keeps_total(result[span.start..span.end], span.wh, position) }
   }
 
   var days = List.filled(day_count, Slot {})
@@ -66,9 +66,9 @@ spec fn is_measured(day: Slot, spans: [Span]) -> Bool {
 
 // A span's days add up to exactly its total, unless better evidence has all of them, or by itself
 // comes to more.
-spec fn keeps_total(days: [Slot], span: Span, position: Int) -> Bool {
+pub spec fn keeps_total(days: [Slot], wh: Int, position: Int) -> Bool {
   from_others = days.sum(day => if day.span == position { 0 } else { day.wh })
-  days.all(day => day.span != position) or days.sum(day => day.wh) == max(span.wh, from_others)
+  days.all(day => day.span != position) or days.sum(day => day.wh) == max(wh, from_others)
 }
 
 // Each measurement among the first `count` spans has its total, and no open day that could add to
@@ -82,7 +82,7 @@ spec fn are_settled(days: [Slot], spans: [Span], count: Int) -> Bool {
 spec fn is_settled(days: [Slot], span: Span, position: Int) -> Bool {
   span.end <= days.size
     and (every at in span.start..span.end { days[at].span is not none })
-    and keeps_total(days[span.start..span.end], span, position)
+    and keeps_total(days[span.start..span.end], span.wh, position)
 }
 
 // Fills those of a span's days that better evidence has left open.
@@ -92,7 +92,7 @@ fn place(edit days: [Slot], span: Span, position: Size) {
   }
 
   claim if span.is_measured and (old days).all(day => day.span != position) {
-    keeps_total(days, span, position)
+    keeps_total(days, span.wh, position)
   }
 
   open = days.count(day => day.span is none)

@@ -17,9 +17,52 @@ pub type Timeline {
   evidence: List<Evidence>,  // best first
   slots: List<Slot>,         // one for each day from `start`
 }
+  claim every item in @evidence { @start <= item.start < item.end <= @start + @slots.size }
+
+  // A day is taken from one piece of evidence that covers it.
+  claim every at, slot in @slots {
+    if slot.span is some(own) {
+      own < @evidence.size and @evidence[own].start <= @start + at < @evidence[own].end
+    }
+  }
+
+  // A day that has evidence is never a gap, and one that was measured is never estimated.
+  claim every item in @evidence {
+    every at in item.start - @start..item.end - @start {
+      @slots[at].span is some(own)
+        and (@evidence[own].kind is not :estimated_bill or item.kind is :estimated_bill)
+    }
+  }
+
+  // An actual bill, or a pair of readings, keeps its total.
+  claim every position, item in @evidence {
+    item.kind is :estimated_bill
+      or spreading.keeps_total(
+        @slots[item.start - @start..item.end - @start],
+        item.kwh.units,
+        position,
+      )
+  }
 
 // `readings` are in order of date, and never run backward.
 pub fn Timeline.new(bills: [Sourced<Bill>], readings: [Sourced<Reading>]) -> Timeline {
+  // Nothing is counted but the bills and the consecutive readings that were given.
+  claim every item in result.evidence { is_posted(item, bills, readings) }
+
+  // None of those is left out.
+  claim every bill in bills {
+    any item in result.evidence { is_bill(item, bill) }
+  }
+
+  claim every at in 1..readings.size {
+    any item in result.evidence { is_between(item, readings[at - 1], readings[at]) }
+  }
+
+  // So a day in an actual bill, or between two readings, is taken from a measurement.
+  claim every day: Int {
+    if was_measured(day, bills, readings) { result.measures(day) }
+  }
+
   var evidence = bills.map(from_bill)
   for at in 1..readings.size { evidence.push(from_readings(readings[at - 1], readings[at])) }
   put_best_first(edit evidence)
@@ -35,6 +78,45 @@ pub fn Timeline.new(bills: [Sourced<Bill>], readings: [Sourced<Reading>]) -> Tim
   })
 
   Timeline { start, evidence, slots: spreading.resolve(spans, end - start) }
+}
+
+pub spec fn was_measured(day: Int, bills: [Sourced<Bill>], readings: [Sourced<Reading>]) -> Bool {
+  is_billed = any bill in bills {
+    not bill.fact.is_estimate
+      and bill.fact.first_day.day_number() <= day <= bill.fact.last_day.day_number()
+  }
+
+  is_billed or any at in 1..readings.size {
+    readings[at - 1].fact.date.day_number() <= day < readings[at].fact.date.day_number()
+  }
+}
+
+pub spec fn Timeline.measures(self, day: Int) -> Bool {
+  any item in @evidence {
+    item.kind is not :estimated_bill and item.start <= day < item.end
+  }
+}
+
+spec fn is_posted(item: Evidence, bills: [Sourced<Bill>], readings: [Sourced<Reading>]) -> Bool {
+  (any bill in bills { is_bill(item, bill) })
+    or (any at in 1..readings.size { is_between(item, readings[at - 1], readings[at]) })
+}
+
+spec fn is_bill(item: Evidence, bill: Sourced<Bill>) -> Bool {
+  (if bill.fact.is_estimate { item.kind is :estimated_bill } else { item.kind is :bill })
+    and item.records == [bill.record]
+    and item.start == bill.fact.first_day.day_number()
+    and item.end - 1 == bill.fact.last_day.day_number()
+    and item.kwh == bill.fact.kwh
+}
+
+spec fn is_between(item: Evidence, opening: Sourced<Reading>, closing: Sourced<Reading>) -> Bool {
+  item.kind is :readings
+    and item.records == [opening.record, closing.record]
+    and item.start == opening.fact.date.day_number()
+    and item.end == closing.fact.date.day_number()
+    and item.kwh.units + (opening.fact.restarts_at_kwh else opening.fact.kwh).units
+      == closing.fact.kwh.units
 }
 
 fn from_bill(bill: Sourced<Bill>) -> Evidence {
@@ -61,6 +143,8 @@ fn from_readings(opening: Sourced<Reading>, closing: Sourced<Reading>) -> Eviden
 // its edge can't say how much fell on each side, so they'd spoil that total if they came first.
 // Within a rank, the shorter period is the more precise, and then the later record corrects.
 fn put_best_first(edit evidence: List<Evidence>) {
+  claim is_permutation(evidence, old evidence)
+
   var bill_edges = Set<Int>()
   for item in evidence {
     if item.kind is :bill { bill_edges.extend([item.start, item.end]) }
@@ -94,6 +178,17 @@ pub data Usage { kwh: Kwh, evidence: read Evidence }
 
 // Returns none in a gap.
 pub fn Timeline.usage_on(self, day: Int) -> Usage? {
+  claim (result is none) == @evidence.all(item => not (item.start <= day < item.end))
+  claim if result is some(usage) {
+    @evidence.has(usage.evidence)
+      and usage.evidence.start <= day < usage.evidence.end
+      and usage.kwh.units == @slots[day - @start].wh
+  }
+
+  claim if @measures(day) {
+    result is some(usage) and usage.evidence.kind is not :estimated_bill
+  }
+
   slot = try @slots.get(day - @start)
   Usage { kwh: Kwh.units(slot.wh), evidence: @evidence[try slot.span] }
 }
@@ -108,6 +203,14 @@ pub data Discrepancy is Json {
 
 // Those that touch any of the days `start..end`.
 pub fn Timeline.discrepancies(self, start: Int, end: Int) -> List<Discrepancy> {
+  // No measurement loses or gains energy without being listed.
+  claim every item in @evidence {
+    if item.kind is not :estimated_bill and item.start < end and start < item.end {
+      @slots[item.start - @start..item.end - @start].sum(slot => slot.wh) == item.kwh.units
+        or result.any(found => found.kind == item.kind and found.records == item.records)
+    }
+  }
+
   var found = List<Discrepancy>()
   for item in @evidence {
     if not (item.is_measured() and item.start < end and start < item.end) { continue }
