@@ -22,8 +22,65 @@ pub fn Ledger.fact(self, record: RecordId) -> Fact? {
 }
 
 pub fn Ledger.withdrawal_of(self, record: RecordId) -> RecordId? {
+  claim (result is not none) == @is_withdrawn(record)
+
   topic: (Text, Text) = (Kind.withdrawal.name, "{record}")
-  @state.records.all_with_key(it => it.topic, topic).through(@revision).keys().first()
+  found = @state.records.all_with_key(it => it.topic, topic).through(@revision).keys().first()
+  prove if found is some(id) { id <= @revision }
+  prove if found is some(id) {
+    @state.records.row(id) is some(row) and row.fact.topic().0.name == "withdrawal"
+  }
+
+  prove if found is some(id) {
+    @state.records.row(id)?.fact is some(:withdrawal(it))
+      and signed_decimal(it.record) == signed_decimal(record)
+  }
+
+  prove if found is some(id) {
+    @state.records.row(id)?.fact is some(:withdrawal(it)) and it.record == record
+  }
+
+  prove every id: RecordId {
+    if @state.records.row(id)?.fact is some(:withdrawal(w)) and w.record == record {
+      @state.records.rows_with(it => it.topic, topic).get(id) is not none
+    }
+  }
+
+  prove every id: RecordId {
+    if id <= @revision and @state.records.rows_with(it => it.topic, topic).get(id) is not none {
+      found is not none
+    }
+  }
+
+  found
+}
+
+spec fn Ledger.is_withdrawn(self, record: Int) -> Bool {
+  any id: RecordId {
+    id <= @revision
+      and @state.records.row(id)?.fact is some(:withdrawal(it))
+      and it.record == record
+  }
+}
+
+// The fact in a record, if it had been posted by this revision and not withdrawn by then.
+spec fn Ledger.stands(self, record: RecordId) -> Fact? {
+  if record > @revision or @left_out == record or @is_withdrawn(record) { return none }
+  @state.records.row(record)?.fact
+}
+
+// `State.rules` keeps a revision's records as they are, and nothing else decides what stands in it.
+pub proof fn later_records_change_nothing(then: Ledger, later: Ledger, record: RecordId) {
+  require then.revision == later.revision and then.left_out == later.left_out
+  require every id: RecordId {
+    if id <= then.revision { then.state.records.row(id) == later.state.records.row(id) }
+  }
+
+  claim then.stands(record) == later.stands(record)
+}
+
+spec fn is_about(fact: Fact, kind: Kind, subject: Str) -> Bool {
+  fact.topic().0 == kind and fact.topic().1 == subject
 }
 
 // The facts on one topic that haven't been withdrawn, in the order that they were posted.
@@ -33,8 +90,26 @@ fn Ledger.standing<T: Copy + Owned>(
   subject: Str,
   unwrap: fn(Fact) -> T?,
 ) -> List<Sourced<T>> {
+  claim every found in result {
+    @stands(found.record) is some(fact)
+      and is_about(fact, kind, subject)
+      and identical(unwrap(fact), some(found.fact))
+  }
+
+  claim every id: RecordId {
+    if @stands(id) is some(fact) and is_about(fact, kind, subject) {
+      result.any(found => found.record == id)
+    }
+  }
+
   var found = List<Sourced<T>>()
   for row in @state.records.all_with_key(it => it.topic, (kind.name, subject)).through(@revision) {
+    invariant every id: RecordId {
+      if @stands(id) is some(fact) and is_about(fact, kind, subject) {
+        _rest.rows_left().get(id) is not none or found.any(each => each.record == id)
+      }
+    }
+
     if @left_out == row.key() or @withdrawal_of(row.key()) is not none { continue }
     fact = unwrap(row.value().fact) else panic("a record is indexed under its own kind")
     found.push(Sourced { record: row.key(), fact })
@@ -64,10 +139,33 @@ pub fn Ledger.meters(self) -> List<Sourced<Meter>> {
 }
 
 pub fn Ledger.bills(self, meter: Str) -> List<Sourced<Bill>> {
+  claim every found in result {
+    @stands(found.record) is some(:bill(bill)) and bill == found.fact and bill.meter == meter
+  }
+
+  claim every id: RecordId {
+    if @stands(id) is some(:bill(bill)) and bill.meter == meter {
+      result.any(found => found.record == id)
+    }
+  }
+
   @standing<Bill>(:bill, meter, fact => if fact is :bill(bill) { bill } else { none })
 }
 
 pub fn Ledger.readings(self, meter: Str) -> List<Sourced<Reading>> {
+  claim every found in result {
+    @stands(found.record) is some(:reading(reading))
+      and reading == found.fact
+      and reading.meter == meter
+  }
+
+  // A reading is left out only for a later one of the same date.
+  claim every id: RecordId {
+    if @stands(id) is some(:reading(reading)) and reading.meter == meter {
+      result.any(found => found.fact.date == reading.date and found.record >= id)
+    }
+  }
+
   posted = @standing<Reading>(:reading, meter, fact => if fact is :reading(reading) {
     reading
   } else {
@@ -98,6 +196,17 @@ fn latest_for_each_day<T: Copy + Owned>(
   take posted: List<Sourced<T>>,
   date: fn(T) -> Day,
 ) -> List<Sourced<T>> {
+  claim every kept in result {
+    any each in old posted { identical(each, kept) }
+  }
+
+  claim every at in 1..result.size { date(result[at - 1].fact) < date(result[at].fact) }
+  claim every each in old posted {
+    any kept in result {
+      date(kept.fact) == date(each.fact) and kept.record >= each.record
+    }
+  }
+
   posted.sort_by(each => (date(each.fact), -each.record))
   posted.dedup_by(each => date(each.fact))
   posted
