@@ -5,7 +5,7 @@ import json { Json }
 import ./company { Breakdown, Omission }
 import ./emissions { Causes, Terms }
 import ./ledger { Ledger }
-import ./meter_days { MeterDay }
+import ./meter_days { History, MeterDay }
 import ./sales
 import ./values { current_method, Kg, Method, OwnedPercent, Year }
 
@@ -46,7 +46,7 @@ pub fn between(
       if after.percent > 0 { company.note_omissions(edit omissions, meter, after) }
     }
 
-    compare_years(earlier, later, sales.judged_shares(history, earlier, later, method))
+    compare_meter(history, earlier, later, method)
   })
 }
 
@@ -59,6 +59,46 @@ fn with_leap_day(take days: List<MeterDay>) -> List<MeterDay> {
   }
 
   days
+}
+
+fn compare_meter(
+  history: History,
+  earlier: [MeterDay],
+  later: [MeterDay],
+  method: Method,
+) -> Change {
+  require earlier.size == later.size and later.size > 0
+
+  // Energy use is the change on the shares that the rule for sales gives, and is above that only to
+  // keep `sold_kg` at 0.
+  spec by_rule = use_over(earlier, later, sales.shares_to_judge(history, earlier, later))
+  spec use = result.causes.energy_use_kg.units
+  claim if method is not :first_release {
+    use == by_rule or (use > by_rule and result.causes.sold_kg == 0)
+  }
+
+  // A building that's gone by the year's end shows no saving, unless its sales were measured.
+  claim if method is not :first_release and later[later.size - 1].percent == 0 and use < 0 {
+    sales.are_sales_measured(history.timeline, earlier, later)
+  }
+
+  // No dealing shows a saving in a building that used no less on any day.
+  claim if use < 0 {
+    any at in 0..later.size { later[at].kwh < earlier[at].kwh }
+  }
+
+  judged = sales.judged_shares(history, earlier, later, method)
+  spec on_judged = use_over(earlier, later, judged)
+  prove if method is not :first_release
+      and later[later.size - 1].percent == 0
+      and not sales.are_sales_measured(history.timeline, earlier, later) {
+    on_judged == 0
+  } by {
+    prove every at in 0..later.size { judged[at] == 0 }
+    prove every at in 0..later.size { use_on(earlier[at], later[at], judged[at]) == 0 }
+  }
+
+  compare_years(earlier, later, judged)
 }
 
 fn compare_years(earlier: [MeterDay], later: [MeterDay], judged: [OwnedPercent]) -> Change {
@@ -74,7 +114,7 @@ fn compare_years(earlier: [MeterDay], later: [MeterDay], judged: [OwnedPercent])
 
   // Energy use shows no more gain than the judged shares made, and differs from theirs only where
   // that keeps `sold_kg` at 0.
-  spec on_judged = range_list(0, earlier.size).sum(at => use_on(earlier[at], later[at], judged[at]))
+  spec on_judged = use_over(earlier, later, judged)
   claim result.causes.energy_use_kg.units >= on_judged
   claim result.causes.energy_use_kg.units == on_judged or result.causes.sold_kg == 0
 
@@ -121,6 +161,12 @@ fn compare(before: MeterDay, after: MeterDay, judged: OwnedPercent) -> Change {
   from_kg = before.terms().kg()
   recalculated_kg = from_kg + causes.bought_kg + causes.sold_kg
   Change { from_kg, recalculated_kg, to_kg: after.terms().kg(), causes }
+}
+
+spec fn use_over(earlier: [MeterDay], later: [MeterDay], judged: [OwnedPercent]) -> Int {
+  require earlier.size == later.size and later.size == judged.size
+
+  range_list(0, earlier.size).sum(at => use_on(earlier[at], later[at], judged[at]))
 }
 
 // The grams that a day's change in use adds at its old factor, on no more than the share `judged`.

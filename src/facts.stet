@@ -51,6 +51,12 @@ pub fn Reading.used_until(self, next: Reading) -> Kwh { next.kwh - (@restarts_at
 // How much of a site the company owns, until the next share. Before the first, it owns none.
 pub data Share is Json { site: Name, from: Day, percent: OwnedPercent }
 
+pub spec fn are_in_order(shares: [Sourced<Share>]) -> Bool {
+  every later in 0..shares.size {
+    every earlier in 0..later { shares[earlier].fact.from < shares[later].fact.from }
+  }
+}
+
 // What a supply emits, until its next factor.
 pub data Factor is Json { supply: Name, from: Day, kg_per_kwh: KgPerKwh, reference: Label? = none }
 

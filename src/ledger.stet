@@ -1,6 +1,8 @@
 // The facts as they stood at one revision. Records are only ever added, so a revision always shows
 // the same facts, and that is what makes a report reproducible.
-import ./facts { Baseline, Bill, Fact, Factor, Kind, Meter, Reading, Share, Site, Sourced }
+import ./facts {
+  are_in_order, Baseline, Bill, Fact, Factor, Kind, Meter, Reading, Share, Site, Sourced,
+}
 import ./state { State }
 import ./values { Day, RecordId }
 
@@ -176,6 +178,8 @@ pub fn Ledger.readings(self, meter: Str) -> List<Sourced<Reading>> {
 }
 
 pub fn Ledger.shares(self, site: Str) -> List<Sourced<Share>> {
+  claim are_in_order(result)
+
   posted = @standing<Share>(:share, site, fact => if fact is :share(share) { share } else { none })
   latest_for_each_day(posted, share => share.from)
 }
@@ -200,7 +204,10 @@ fn latest_for_each_day<T: Copy + Owned>(
     any each in old posted { identical(each, kept) }
   }
 
-  claim every at in 1..result.size { date(result[at - 1].fact) < date(result[at].fact) }
+  claim every later in 0..result.size {
+    every earlier in 0..later { date(result[earlier].fact) < date(result[later].fact) }
+  }
+
   claim every each in old posted {
     any kept in result {
       date(kept.fact) == date(each.fact) and kept.record >= each.record

@@ -3,7 +3,7 @@ import json { Json }
 import time { Date, YearMonth }
 import ./emissions { Terms }
 import ./estimates { Estimate }
-import ./facts { Factor, Meter, Share, Sourced }
+import ./facts { are_in_order, Factor, Meter, Share, Sourced }
 import ./ledger { Ledger }
 import ./timeline { Discrepancy, EvidenceKind, Timeline, was_measured }
 import ./values { Day, Kg, KgPerKwh, Kwh, OwnedPercent, Percent, PostedKwh, RecordId, Year }
@@ -47,6 +47,7 @@ pub type History {
   factors: [Sourced<Factor>],
   first_owned: Date?,
 }
+  claim are_in_order(@shares)
 
 pub fn History.new(
   ledger: Ledger,
@@ -54,6 +55,7 @@ pub fn History.new(
   shares: [Sourced<Share>],
   factors: [Sourced<Factor>],
 ) -> History {
+  proved require are_in_order(shares)
   claim every day: Int {
     if was_measured(day, ledger.bills(meter.meter), ledger.readings(meter.meter)) {
       result.timeline.measures(day)
@@ -99,18 +101,24 @@ pub fn History.discrepancies(self, year: Year) -> List<Discrepancy> {
 
 // A day that has evidence shows exactly what that gives it, and only a gap has a seasonal estimate.
 spec fn History.accounts_for(self, day: MeterDay) -> Bool {
-  day.kg == day.terms().kg() and match @timeline.usage_on(day.date.day_number()) {
-    some(usage) => day.kwh == usage.kwh
-      and day.records == usage.evidence.records
-      and match usage.evidence.kind {
-        :readings => day.source is :readings
-        :bill => day.source is :bill
-        :estimated_bill => day.source is :estimated_bill
-      }
-    none => day.records.is_empty()
-      and (day.source is :seasonal_estimate
-        or (day.kwh == 0 and day.source is :no_evidence | :out_of_service))
-  }
+  day.percent == @share_on(day.date)
+    and day.kg == day.terms().kg()
+    and match @timeline.usage_on(day.date.day_number()) {
+      some(usage) => day.kwh == usage.kwh
+        and day.records == usage.evidence.records
+        and match usage.evidence.kind {
+          :readings => day.source is :readings
+          :bill => day.source is :bill
+          :estimated_bill => day.source is :estimated_bill
+        }
+      none => day.records.is_empty()
+        and (day.source is :seasonal_estimate
+          or (day.kwh == 0 and day.source is :no_evidence | :out_of_service))
+    }
+}
+
+spec fn History.share_on(self, date: Date) -> OwnedPercent {
+  @shares.last_where(share => share.fact.from <= date)?.fact.percent else 0
 }
 
 // `days` has each of the days `start..end` once, in order.
@@ -157,6 +165,17 @@ fn History.is_sold(self, date: Date) -> Bool {
 
 // The first date after this one on which the site's share falls to 0.
 pub fn History.next_whole_sale(self, after: Date) -> Date? {
+  claim if result is some(date) {
+    after < date
+      and any at in 1..@shares.size { @is_whole_sale(at) and @shares[at].fact.from == date }
+  }
+
+  claim every at in 1..@shares.size {
+    if @is_whole_sale(at) and after < @shares[at].fact.from {
+      result is some(date) and date <= @shares[at].fact.from
+    }
+  }
+
   next = @shares.partition_point(share => share.fact.from <= after)
   for at in max(next, 1)..@shares.size {
     share = @shares[at].fact
@@ -164,6 +183,10 @@ pub fn History.next_whole_sale(self, after: Date) -> Date? {
   }
 
   none
+}
+
+pub spec fn History.is_whole_sale(self, at: Int) -> Bool {
+  1 <= at < @shares.size and @shares[at - 1].fact.percent > 0 and @shares[at].fact.percent == 0
 }
 
 fn History.day(self, date: Date, estimate: Kwh?) -> MeterDay {

@@ -3,7 +3,7 @@
 // only come from spreading it evenly.
 import ./meter_days { History, MeterDay }
 import ./timeline { Timeline }
-import ./values { Method, OwnedPercent }
+import ./values { Method, OwnedPercent, Percent }
 
 // Gives a share for each of the later year's days. The two years' dates are lined up.
 pub fn judged_shares(
@@ -12,6 +12,10 @@ pub fn judged_shares(
   later: [MeterDay],
   method: Method,
 ) -> List<OwnedPercent> {
+  require earlier.size == later.size and later.size > 0
+  claim result.size == later.size
+  claim if method is not :first_release { result == shares_to_judge(history, earlier, later) }
+
   match method {
     :first_release => as_in_first_release(earlier, later)
     :kept_share => if runs_into_later_sale(history, later) {
@@ -22,6 +26,57 @@ pub fn judged_shares(
       later.map(day => day.percent)
     }
   }
+}
+
+// The rule for sales in NOTES.md.
+pub spec fn shares_to_judge(
+  history: History,
+  earlier: [MeterDay],
+  later: [MeterDay],
+) -> [OwnedPercent] {
+  claim result.size == later.size
+
+  if is_billed_past_a_sale(history, later) { return later.map(_ => Percent(0)) }
+  if are_sales_measured(history.timeline, earlier, later) { return later.map(day => day.percent) }
+  range_list(0, later.size).map(at => lowest(later[at..]))
+}
+
+pub spec fn are_sales_measured(timeline: Timeline, earlier: [MeterDay], later: [MeterDay]) -> Bool {
+  every at in 1..min(earlier.size, later.size) {
+    if later[at].percent < later[at - 1].percent {
+      is_total_known(timeline, earlier[..at]) and is_total_known(timeline, later[..at])
+    }
+  }
+}
+
+// Each day is out of service, or is taken from a measurement that lies wholly within these days.
+spec fn is_total_known(timeline: Timeline, days: [MeterDay]) -> Bool {
+  every day in days {
+    day.source is :out_of_service
+      or (timeline.usage_on(day.date.day_number()) is some(usage)
+        and usage.evidence.kind is :bill | :readings
+        and days[0].date.day_number() <= usage.evidence.start
+        and usage.evidence.end - 1 <= days[days.size - 1].date.day_number())
+  }
+}
+
+// One of the days is taken from evidence that reaches a fall to 0 after the last of them.
+spec fn is_billed_past_a_sale(history: History, days: [MeterDay]) -> Bool {
+  any day in days {
+    history.timeline.usage_on(day.date.day_number()) is some(usage)
+      and any at in 1..history.shares.size {
+        history.is_whole_sale(at)
+          and days[days.size - 1].date.day_number()
+            < history.shares[at].fact.from.day_number()
+            < usage.evidence.end
+      }
+  }
+}
+
+spec fn lowest(days: [MeterDay]) -> OwnedPercent {
+  claim days.size == 0 or is_lowest(result, days)
+
+  if days.size == 0 { 100 } else { min(days[0].percent, lowest(days[1..])) }
 }
 
 // The lowest share that's held from each day to the last.
@@ -45,6 +100,9 @@ spec fn is_lowest(share: OwnedPercent, days: [MeterDay]) -> Bool {
 }
 
 fn has_unmeasured_sale(timeline: Timeline, earlier: [MeterDay], later: [MeterDay]) -> Bool {
+  require earlier.size == later.size
+  claim result == not are_sales_measured(timeline, earlier, later)
+
   for at in 1..later.size {
     if later[at].percent >= later[at - 1].percent { continue }
     if not (are_measured(timeline, earlier[..at]) and are_measured(timeline, later[..at])) {
@@ -57,6 +115,8 @@ fn has_unmeasured_sale(timeline: Timeline, earlier: [MeterDay], later: [MeterDay
 
 // Whether the total of these consecutive days is known, without spreading or estimating anything.
 fn are_measured(timeline: Timeline, days: [MeterDay]) -> Bool {
+  claim result == is_total_known(timeline, days)
+
   (start, end) = (days[0].date.day_number(), days[days.size - 1].date.day_number() + 1)
   days.all(day => {
     if day.source is :out_of_service { return true }
@@ -68,6 +128,8 @@ fn are_measured(timeline: Timeline, days: [MeterDay]) -> Bool {
 // Whether any of a year's days is taken from evidence that covers a fall to 0 after that year.
 // Evidence that reaches any such fall covers the first.
 fn runs_into_later_sale(history: History, days: [MeterDay]) -> Bool {
+  claim result == is_billed_past_a_sale(history, days)
+
   sale = history.next_whole_sale(after: days[days.size - 1].date) else return false
   days.any(day => {
     history.timeline.usage_on(day.date.day_number()) is some(usage)

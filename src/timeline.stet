@@ -1,6 +1,7 @@
 // Ranks a meter's bills and readings, and gives each day to the best of them. Days are numbered as
 // by `Date.day_number`.
 import json { Json }
+import time { DayNumber }
 import ./facts { Bill, Reading, Sourced }
 import ./spreading { Slot, Span }
 import ./values { Kwh, RecordId }
@@ -13,9 +14,9 @@ pub data Evidence { kind: EvidenceKind, records: List<RecordId>, start: Int, end
 pub fn Evidence.is_measured(self) -> Bool { @kind is :readings | :bill }
 
 pub type Timeline {
-  pub readonly start: Int,   // the first day that has evidence
-  evidence: List<Evidence>,  // best first
-  slots: List<Slot>,         // one for each day from `start`
+  pub readonly start: DayNumber,  // the first day that has evidence
+  evidence: List<Evidence>,       // best first
+  slots: List<Slot>,              // one for each day from `start`
 }
   claim every item in @evidence { @start <= item.start < item.end <= @start + @slots.size }
 

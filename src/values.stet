@@ -24,6 +24,7 @@ pub type RecordId = Int
 // a change that alters any statement needs a new case.
 pub type Method = first_release | kept_share
 pub const current_method = Method.kept_share
+claim current_method is not :first_release
 
 pub type Kwh = Decimal(3)
 
