@@ -11,11 +11,32 @@ import ./values { current_method, Kg, Method, OwnedPercent, Year }
 
 // `recalculated_kg` is the first year's emissions, had the company owned what it did in the second.
 // After an unmeasured sale, it also has the change in use of the part that was sold.
-pub data Change is Json {
-  from_kg: Kg = 0,
-  recalculated_kg: Kg = 0,
-  to_kg: Kg = 0,
-  causes: Causes = Causes {},
+pub type Change {
+  pub readonly from_kg: Kg = 0,
+  pub readonly recalculated_kg: Kg = 0,
+  pub readonly to_kg: Kg = 0,
+  pub readonly causes: Causes = Causes {},
+}
+  // Whether it's a meter's, a site's or the company's, its causes add up to exactly the change.
+  claim @from_kg.units + @causes.bought_kg.units + @causes.sold_kg.units == @recalculated_kg.units
+  claim @recalculated_kg.units + @causes.energy_use_kg.units + @causes.factors_kg.units
+    == @to_kg.units
+
+  // A sale never raises the baseline.
+  claim @causes.sold_kg <= 0
+
+pub Change is Json
+
+fn Change.sum(parts: [Change]) -> Change {
+  claim result.from_kg.units == parts.sum(part => part.from_kg.units)
+  claim result.to_kg.units == parts.sum(part => part.to_kg.units)
+  claim result.causes.bought_kg.units == parts.sum(part => part.causes.bought_kg.units)
+  claim result.causes.sold_kg.units == parts.sum(part => part.causes.sold_kg.units)
+  claim result.causes.energy_use_kg.units == parts.sum(part => part.causes.energy_use_kg.units)
+
+  var total = Change {}
+  for part in parts { total.add(part) }
+  total
 }
 
 fn Change.add(edit self, other: Change) {
@@ -32,27 +53,46 @@ pub fn between(
   edit omissions: Set<Omission>,
   method: Method = current_method,
 ) -> Breakdown<Change> {
-  company.add_up(ledger, Change {}, Change.add, history => {
-    meter = history.meter.meter
-    if history.shares.is_empty() { omissions.add(Omission { meter, year: to, missing: :share }) }
+  claim result.total == Change.sum(result.sites.map(site => site.figures.value))
+  claim every site in result.sites {
+    site.figures.value == Change.sum(site.meters.map(part => part.figures.value))
+  }
 
-    (earlier, later) = (with_leap_day(history.days(from)), with_leap_day(history.days(to)))
-    for at, before in reverse earlier {
-      after = later[at]
-      if before.percent > 0 or after.percent > 0 {
-        company.note_omissions(edit omissions, meter, before)
-      }
+  company.add_up(ledger, Change.sum, history => of_meter(history, from, to, edit omissions, method))
+}
 
-      if after.percent > 0 { company.note_omissions(edit omissions, meter, after) }
+fn of_meter(
+  history: History,
+  from: Year,
+  to: Year,
+  edit omissions: Set<Omission>,
+  method: Method,
+) -> Change {
+  // These are the totals that each year's own statement gives the meter.
+  claim result.from_kg.units == history.days(from).sum(day => day.kg.units)
+  claim result.to_kg.units == history.days(to).sum(day => day.kg.units)
+
+  meter = history.meter.meter
+  if history.shares.is_empty() { omissions.add(Omission { meter, year: to, missing: :share }) }
+
+  (earlier, later) = (with_leap_day(history.days(from)), with_leap_day(history.days(to)))
+  for at, before in reverse earlier {
+    after = later[at]
+    if before.percent > 0 or after.percent > 0 {
+      company.note_omissions(edit omissions, meter, before)
     }
 
-    compare_meter(history, earlier, later, method)
-  })
+    if after.percent > 0 { company.note_omissions(edit omissions, meter, after) }
+  }
+
+  compare_meter(history, earlier, later, method)
 }
 
 // Lines up the dates of any two years, by giving a short one a 29 February on which nothing is
 // used.
 fn with_leap_day(take days: List<MeterDay>) -> List<MeterDay> {
+  claim result.sum(day => day.terms().kg().units) == (old days).sum(day => day.terms().kg().units)
+
   february_28 = 58
   if days.size == 365 {
     days.insert(february_28 + 1, MeterDay { ..days[february_28], kwh: 0, kg: 0 })
@@ -68,6 +108,8 @@ fn compare_meter(
   method: Method,
 ) -> Change {
   require earlier.size == later.size and later.size > 0
+  claim result.from_kg.units == earlier.sum(day => day.terms().kg().units)
+  claim result.to_kg.units == later.sum(day => day.terms().kg().units)
 
   // Energy use is the change on the shares that the rule for sales gives, and is above that only to
   // keep `sold_kg` at 0.
@@ -105,12 +147,6 @@ fn compare_years(earlier: [MeterDay], later: [MeterDay], judged: [OwnedPercent])
   require earlier.size == later.size and later.size == judged.size
   claim result.from_kg.units == earlier.sum(day => day.terms().kg().units)
   claim result.to_kg.units == later.sum(day => day.terms().kg().units)
-  claim result.from_kg + result.causes.bought_kg + result.causes.sold_kg == result.recalculated_kg
-  claim result.recalculated_kg + result.causes.energy_use_kg + result.causes.factors_kg
-    == result.to_kg
-
-  // A sale never raises the baseline.
-  claim result.causes.sold_kg <= 0
 
   // Energy use shows no more gain than the judged shares made, and differs from theirs only where
   // that keeps `sold_kg` at 0.
@@ -118,34 +154,30 @@ fn compare_years(earlier: [MeterDay], later: [MeterDay], judged: [OwnedPercent])
   claim result.causes.energy_use_kg.units >= on_judged
   claim result.causes.energy_use_kg.units == on_judged or result.causes.sold_kg == 0
 
-  var change = Change {}
+  var from_kg = Kg(0), to_kg = Kg(0), causes = Causes {}
   for at, before in earlier {
-    invariant change.causes.energy_use_kg.units
+    invariant causes.energy_use_kg.units
       == range_list(0, at).sum(done => use_on(earlier[done], later[done], judged[done]))
 
-    change.add(compare(before, later[at], judged[at]))
+    from_kg += before.terms().kg()
+    to_kg += later[at].terms().kg()
+    causes.add(compare(before, later[at], judged[at]))
   }
 
-  excess = max(change.causes.sold_kg, 0)
-  change.causes.sold_kg -= excess
-  change.recalculated_kg -= excess
-  change.causes.energy_use_kg += excess
-  change
+  excess = max(causes.sold_kg, 0)
+  causes.sold_kg -= excess
+  causes.energy_use_kg += excess
+  Change { from_kg, recalculated_kg: from_kg + causes.bought_kg + causes.sold_kg, to_kg, causes }
 }
 
 // Energy use is judged on the share `judged`, and the rest of its change is put down to a sale.
-fn compare(before: MeterDay, after: MeterDay, judged: OwnedPercent) -> Change {
-  claim result.from_kg == before.terms().kg() and result.to_kg == after.terms().kg()
-  claim result.from_kg + result.causes.bought_kg + result.causes.sold_kg == result.recalculated_kg
-  claim result.recalculated_kg + result.causes.energy_use_kg + result.causes.factors_kg
-    == result.to_kg
-
-  claim result.causes.energy_use_kg.units == use_on(before, after, judged)
+fn compare(before: MeterDay, after: MeterDay, judged: OwnedPercent) -> Causes {
+  claim result.bought_kg + result.sold_kg + result.energy_use_kg + result.factors_kg
+    == after.terms().kg() - before.terms().kg()
+  claim result.energy_use_kg.units == use_on(before, after, judged)
 
   // A gain is shown only where less was used, in a part of a building that's owned and judged.
-  claim if result.causes.energy_use_kg < 0 {
-    after.kwh < before.kwh and after.percent > 0 and judged > 0
-  }
+  claim if result.energy_use_kg < 0 { after.kwh < before.kwh and after.percent > 0 and judged > 0 }
 
   // A supply that wasn't used before needs no factor for that time, and its factor hasn't changed.
   var old_terms = before.terms()
@@ -158,9 +190,7 @@ fn compare(before: MeterDay, after: MeterDay, judged: OwnedPercent) -> Change {
     causes.energy_use_kg = on_judged.energy_use_kg
   }
 
-  from_kg = before.terms().kg()
-  recalculated_kg = from_kg + causes.bought_kg + causes.sold_kg
-  Change { from_kg, recalculated_kg, to_kg: after.terms().kg(), causes }
+  causes
 }
 
 spec fn use_over(earlier: [MeterDay], later: [MeterDay], judged: [OwnedPercent]) -> Int {

@@ -18,29 +18,32 @@ pub MeterPart<T: Json> is Json
 
 pub fn add_up<T: Copy + Owned>(
   ledger: Ledger,
-  zero: T,
-  add: fn(edit T, T),
+  sum: fn([T]) -> T,
   figures_of: fn(History) -> T,
 ) -> Breakdown<T> {
-  var company = Breakdown<T> { total: zero, sites: [] }
+  claim identical(result.total, sum(result.sites.map(site => site.figures.value)))
+  claim every site in result.sites {
+    identical(site.figures.value, sum(site.meters.map(part => part.figures.value)))
+  }
+
+  var sites = List<SitePart<T>>()
   var factors_by_supply = Map<Text, List<Sourced<Factor>>>()
   all_meters = ledger.meters().map(found => found.fact).sorted_by(meter => meter.site)
   for site, meters in all_meters.group_by(meter => meter.site) {
     shares = ledger.shares(site)
-    var site_total = zero, parts = List<MeterPart<T>>()
+    var parts = List<MeterPart<T>>()
     for meter in meters {
       factors = factors_by_supply.get_or_insert_by(meter.supply, () => ledger.factors(meter.supply))
       figures = figures_of(History(ledger, meter, shares, factors))
-      add(edit site_total, figures)
       parts.push(MeterPart { meter: meter.meter, figures: Flat(figures) })
     }
 
     name = ledger.site(site)?.fact.name else panic("a site that has meters can't be withdrawn")
-    add(edit company.total, site_total)
-    company.sites.push(SitePart { site, name, figures: Flat(site_total), meters: parts })
+    site_total = sum(parts.map(part => part.figures.value))
+    sites.push(SitePart { site, name, figures: Flat(site_total), meters: parts })
   }
 
-  company
+  Breakdown { total: sum(sites.map(site => site.figures.value)), sites }
 }
 
 // Something that a total needs and nobody has posted, so that it was counted as zero.

@@ -270,12 +270,21 @@ pub fn Totals.of(days: [MeterDay]) -> Totals {
   sums
 }
 
-pub fn Totals.add(edit self, other: Totals) {
-  @kwh += other.kwh
-  @estimated_kwh += other.estimated_kwh
-  @kg += other.kg
-  @estimated_kg += other.estimated_kg
-  @update_percent()
+pub fn Totals.sum(parts: [Totals]) -> Totals {
+  claim result.kg.units == parts.sum(part => part.kg.units)
+  claim result.kwh.units == parts.sum(part => part.kwh.units)
+  claim result.estimated_kg.units == parts.sum(part => part.estimated_kg.units)
+
+  var sums = Totals {}
+  for part in parts {
+    sums.kwh += part.kwh
+    sums.estimated_kwh += part.estimated_kwh
+    sums.kg += part.kg
+    sums.estimated_kg += part.estimated_kg
+  }
+
+  sums.update_percent()
+  sums
 }
 
 fn Totals.update_percent(edit self) {

@@ -21,8 +21,14 @@ pub data Statement is Json {
 pub data SinceBaseline is Json { year: Year, record: RecordId, change: Breakdown<Change> }
 
 pub fn Statement.new(ledger: Ledger, year: Year, method: Method = current_method) -> Statement {
+  claim result.emissions.total.kg.units
+    == result.emissions.sites.sum(site => site.figures.value.kg.units)
+  claim every site in result.emissions.sites {
+    site.figures.value.kg.units == site.meters.sum(part => part.figures.value.kg.units)
+  }
+
   var omissions = Set<Omission>(), overruled_bills = List<RecordId>()
-  emissions = company.add_up(ledger, Totals {}, Totals.add, history => {
+  emissions = company.add_up(ledger, Totals.sum, history => {
     for found in history.discrepancies(year) {
       if found.kind is :bill { overruled_bills.extend(found.records) }
     }
@@ -42,6 +48,8 @@ pub fn Statement.new(ledger: Ledger, year: Year, method: Method = current_method
 }
 
 fn meter_totals(history: History, year: Year, edit omissions: Set<Omission>) -> Totals {
+  claim result.kg.units == history.days(year).sum(day => day.kg.units)
+
   meter = history.meter.meter
   if history.shares.is_empty() { omissions.add(Omission { meter, year, missing: :share }) }
   days = history.days(year)

@@ -2,7 +2,7 @@ import codec
 import sha256
 import ./companies
 import ./facts { Baseline, Fact }
-import ./values { Kwh, Percent }
+import ./values { Kg, Kwh, Percent }
 import ./samples { bill, estimated_bill, factor, meter, reading, share, site, state_with }
 
 fn statement_of(year: Year, posted: List<Fact>, method: Method = current_method) -> Statement {
@@ -106,4 +106,34 @@ test "a tie in the estimated share goes to the even hundredth" {
     bill("2025-01-02", "2025-12-31", Kwh(800 - estimated_kwh)),
   ]).emissions.total
   expect total.estimated_percent == percent
+}
+
+fn by_part<T>(breakdown: Breakdown<T>, kg: fn(T) -> Kg) -> List<(Text, Kg)> {
+  var parts: List<(Text, Kg)> = [("", kg(breakdown.total))]
+  for at_site in breakdown.sites {
+    parts.push((at_site.site, kg(at_site.figures.value)))
+    for part in at_site.meters { parts.push((part.meter, kg(part.figures.value))) }
+  }
+
+  parts
+}
+
+type LaterYear = Int where 2024 <= it <= 2026
+
+test "a change runs from the baseline year's own totals to the later year's, at every level" (
+  seed: u32,
+  year: LaterYear,
+  method: Method,
+) {
+  state = state_with(companies.drawn(seed))
+  ledger = Ledger.current(state)
+  later = Statement(ledger, year, method)
+  expect (later.baseline is not none)
+    == (ledger.baseline() is some(chosen) and chosen.fact.year < year)
+  since = later.baseline else return
+  expect since.year == ledger.baseline()?.fact.year
+
+  earlier = Statement(ledger, since.year, method)
+  expect by_part(since.change, it => it.from_kg) == by_part(earlier.emissions, it => it.kg)
+  expect by_part(since.change, it => it.to_kg) == by_part(later.emissions, it => it.kg)
 }
