@@ -44,9 +44,18 @@ table posts(role: Role, kind: Kind) -> Bool {
 
 claim every kind: Kind { not posts(:auditor, kind) }
 
-pub fn Person.permit_posting(self, ledger: Ledger, fact: Fact) {
-  original = original_of(ledger, fact) else fail not_allowed()
-  if not (posts(@key.role, original.topic().0) and @sees(ledger, original)) { fail not_allowed() }
+pub fn Person.permit_posting(self, state: State, fact: Fact) {
+  if not @may_post(state, fact) { fail not_allowed() }
+}
+
+fn Person.may_post(self, state: State, fact: Fact) -> Bool {
+  if fact is :withdrawal(withdrawal) {
+    record = state.records.get(withdrawal.record) else return false
+    return posts(@key.role, record.fact.topic().0)
+      and @sees_record(state, withdrawal.record, record)
+  }
+
+  posts(@key.role, fact.topic().0) and @sees(Ledger.current(state), fact)
 }
 
 pub fn Person.sees(self, ledger: Ledger, fact: Fact) -> Bool {

@@ -140,6 +140,10 @@ test "a meter's old bills stay with their site if its name is used at another" {
     _ = add(analyst, "/withdrawals", `{"record":3,"reason":"the wrong site"}`)
     _ = add(analyst, "/meters", `{"meter":"leeds-1","site":"york","supply":"grid"}`)
     expect leeds.get("/records/5").status() == 200 and york.get("/records/5").status() == 404
+
+    again = `{"record":5,"reason":"again"}`
+    expect york.post("/withdrawals", again).status() == 403
+    expect leeds.post("/withdrawals", again).text_at("error") == "already_withdrawn"
   })
 }
 
