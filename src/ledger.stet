@@ -133,6 +133,10 @@ pub fn Ledger.site(self, name: Str) -> Sourced<Site>? {
 }
 
 pub fn Ledger.meter(self, name: Str) -> Sourced<Meter>? {
+  claim if result is some(found) {
+    @stands(found.record) is some(:meter(meter)) and meter == found.fact and meter.meter == name
+  }
+
   @standing<Meter>(:meter, name, fact => if fact is :meter(meter) { meter } else { none }).last()
 }
 

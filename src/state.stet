@@ -2,6 +2,7 @@
 import error
 import server/saved_state { Tx }
 import server/store
+import ./access
 import ./facts { Fact }
 import ./values { Label, Method, Name, RecordId, Year }
 
@@ -73,6 +74,21 @@ pub State is saved_state.Stored {
     history_is_kept =
       tx.keeps_rule("records are only added, after every earlier revision", only_appended)
     proved require history_is_kept
+
+    by_right_person = records.all_changes(before.records, (_, _, new_record) => {
+      new_record is some(record) and access.key_may_post(before, tx.user_id, record.fact)
+    })
+
+    posts_are_allowed =
+      tx.keeps_rule("a record is posted by a key whose role and sites allow it", by_right_person)
+    proved require posts_are_allowed
+
+    by_analyst = reports.all_changes(
+      before.reports,
+      (_, _, _) => before.keys.get(tx.user_id)?.role == :analyst,
+    )
+    analysts_publish = tx.keeps_rule("only an analyst publishes a report", by_analyst)
+    proved require analysts_publish
 
     only_new = reports.all_old_rows(before.reports, _ => false)
     reports_are_kept = tx.keeps_rule("a published report is never changed or removed", only_new)

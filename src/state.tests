@@ -1,14 +1,27 @@
 // These tests break each rule on purpose, since no route does.
-import ./samples { site, state_with }
+import ./samples { bill, meter, site, state_with, withdrawal }
 
 fn report(statement: Str) -> Report {
   Report { year: 2025, revision: 1, published_by: "ann", published_at: Moment.epoch(), statement }
 }
 
-fn is_allowed(make_edit: fn(edit State)) -> Bool {
-  var before = state_with([site("leeds")])
+// Each key's id is its holder's name. Ann is an analyst, Aud an auditor, and the others manage
+// sites.
+fn is_allowed(make_edit: fn(edit State), by: Str = "ann") -> Bool {
+  var before = state_with([site("leeds"), meter("m", "leeds"), bill("2025-01-01", "2025-01-31", 1)])
+  keys: List<(Text, Role, List<Name>)> = [
+    ("ann", :analyst, []),
+    ("aud", :auditor, []),
+    ("lee", :site_manager, ["leeds"]),
+    ("yan", :site_manager, ["york"]),
+  ]
+
+  for (holder, role, sites) in keys {
+    before.keys.put(holder, ApiKey { holder, role, sites, hash: holder })
+  }
+
   before.reports.insert(1, report("first"))
-  var after = copy before, tx = saved_state.fake_tx("ann", Moment.epoch())
+  var after = copy before, tx = saved_state.fake_tx(by, Moment.epoch())
   make_edit(edit after)
   saved_state.run_rules(before, after, edit tx)
   tx.broken_rule is none
@@ -17,11 +30,11 @@ fn is_allowed(make_edit: fn(edit State)) -> Bool {
 test "records are only added, after every earlier revision" {
   york = Record { fact: site("york"), posted_by: "ann", posted_at: Moment.epoch() }
   expect is_allowed(state => {
-    state.revision = 2
-    state.records.put(2, york)
+    state.revision = 4
+    state.records.put(4, york)
   })
 
-  expect not is_allowed(state => state.records.put(each(0, 1, 2), york))
+  expect not is_allowed(state => state.records.put(each(0, 1, 4), york))
   expect not is_allowed(state => state.records.remove(1))
   expect not is_allowed(state => { state.revision = 0 })
 }
@@ -35,4 +48,26 @@ test "a published report is never changed or removed" {
   expect is_allowed(state => state.reports.put(2, report("restated")))
   expect not is_allowed(state => state.reports.put(1, report("restated")))
   expect not is_allowed(state => state.reports.remove(1))
+}
+
+const callers: List<Text> = ["ann", "aud", "lee", "yan", "root", ""]
+
+fn who_may_post(fact: Fact) -> List<Text> {
+  record = Record { fact, posted_by: "ann", posted_at: Moment.epoch() }
+  callers.filter(
+    by => is_allowed(state => {
+      state.revision = 4
+      state.records.put(4, record)
+    }, by)
+  )
+}
+
+test "a record is posted by a key whose role and sites allow it" {
+  expect who_may_post(each(site("york"), withdrawal(2))) == ["ann"]
+  expect who_may_post(each(bill("2025-02-01", "2025-02-28", 1), withdrawal(3))) == ["lee"]
+}
+
+test "only an analyst publishes a report" {
+  expect callers.filter(by => is_allowed(state => state.reports.put(2, report("new")), by))
+    == ["ann"]
 }

@@ -71,7 +71,7 @@ fn post_withdrawal(caller: SignedIn<Text>, request: Request, withdrawal: Withdra
 
 fn post(caller: SignedIn<Text>, request: Request, fact: Fact) -> Response {
   database.write(request, caller, (state, tx) => {
-    person = access.person(state, caller)
+    person = access.writer(state, tx)
     person.permit_posting(state, fact)
     record = Record { fact, posted_by: person.name(), posted_at: tx.now }
     id = posting.post(edit state, record)

@@ -59,11 +59,12 @@ fn publish(caller: SignedIn<Text>, request: Request, new: NewReport) -> Response
       fail error.conflict("Post what the year's omissions list.", code: "incomplete")
     }
 
-    published_by = access.person(state, caller).name()
+    publisher = access.writer(state, tx)
+    publisher.permit_publishing()
     report = Report {
       year: new.year,
       revision,
-      published_by,
+      published_by: publisher.name(),
       published_at: tx.now,
       statement,
       method: current_method,
