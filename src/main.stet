@@ -15,11 +15,17 @@ import server/config
 import server/http
 import server/saved_state
 import ./access
+import ./company
 import ./routes/keys
 import ./routes/records
 import ./routes/reports
 import ./routes/years
 import ./state { admin_role, database }
+
+// No route works out the company's figures without testing the caller's role.
+claim before company.add_up(_, _, _) inside saved_state.Database.read {
+  access.Person.permit_company_figures returned _ or access.Person.permit_publishing returned _
+}
 
 fn add_routes(edit router: http.Router<Text>) {
   keys.add_routes(edit router)

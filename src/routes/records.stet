@@ -86,6 +86,10 @@ Wanted is http.Query { kind as "type" }
 data RecordList is Json { records: List<RecordReply>, next: Text? }
 
 fn list(caller: SignedIn<Text>, request: Request, wanted: Wanted) -> RecordList {
+  claim before reply_for(_, id, record) {
+    access.Person.sees_record(_, _, id, record) returned true
+  }
+
   database.read(request, state => {
     person = access.person(state, caller)
     ledger = Ledger.current(state)
@@ -106,6 +110,10 @@ fn list(caller: SignedIn<Text>, request: Request, wanted: Wanted) -> RecordList 
 }
 
 fn show(caller: SignedIn<Text>, request: Request, id: RecordId) -> RecordReply {
+  claim before reply_for(_, shown, record) {
+    access.Person.sees_record(_, _, shown, record) returned true
+  }
+
   database.read(request, state => {
     person = access.person(state, caller)
     ledger = Ledger.current(state)

@@ -79,6 +79,8 @@ fn publish(caller: SignedIn<Text>, request: Request, new: NewReport) -> Response
 data ReportList is Json { reports: List<Heading> }
 
 fn list(caller: SignedIn<Text>, request: Request) -> ReportList {
+  claim if succeeds { access.Person.permit_company_figures returned _ }
+
   database.read(request, state => {
     access.person(state, caller).permit_company_figures()
     ReportList { reports: state.reports.all().map(row => heading(row.key(), row.value())) }
@@ -88,6 +90,8 @@ fn list(caller: SignedIn<Text>, request: Request) -> ReportList {
 data ReportReply is Json { heading: Flat<Heading>, statement: RawJson }
 
 fn show(caller: SignedIn<Text>, request: Request, id: Int) -> ReportReply {
+  claim if succeeds { access.Person.permit_company_figures returned _ }
+
   database.read(request, state => {
     access.person(state, caller).permit_company_figures()
     report = error.found(state.reports.get(id))
@@ -101,6 +105,8 @@ fn show(caller: SignedIn<Text>, request: Request, id: Int) -> ReportReply {
 data Verification is Json { is_reproduced: Bool, is_current: Bool }
 
 fn verify(caller: SignedIn<Text>, request: Request, id: Int) -> Verification {
+  claim if succeeds { access.Person.permit_company_figures returned _ }
+
   database.read(request, state => {
     access.person(state, caller).permit_company_figures()
     verification_of(state, error.found(state.reports.get(id)))

@@ -88,6 +88,10 @@ fn show_meter(
   meter: Str,
   as_of: AsOf,
 ) -> MeterReply {
+  claim before meter_reply(ledger, found, _) {
+    access.Person.sees(_, ledger, :meter(found.fact)) returned true
+  }
+
   database.read(request, state => {
     person = access.person(state, caller)
     ledger = as_of.ledger(state)
