@@ -4,6 +4,8 @@ import tasks
 import server/access_test { Customer }
 import server/request_search
 import server/scenarios { Reply, TestClient, anonymous, as_user, kill, power_loss, start }
+import server/two_worlds
+import ./facts { Kind }
 
 with scenarios
 
@@ -454,9 +456,132 @@ fn set_up_site(name: Str) -> Customer {
 test "each route keeps sites apart" {
   set_time_limit(5m)
 
-  // This reply has the revision, which counts the whole company's records. A scene above tests that
-  // the route refuses another site's meter.
+  // This reply has the revision, which counts the whole company's records. The two tests below
+  // cover the rest of it, and also `about`, which this one can't send because it needs a `type`.
   access_test.run(with_server, set_up_site, [:shared_reply("GET /years/:year/meters/:meter")])
+}
+
+// Two things that might be posted about York. Each is one record, since ids are counted.
+type Secret = bill | reading | sale | meter | withdrawal
+
+fn posts_of(secret: Secret) -> (Text, Text, Text) {
+  york_bill = january_bill.replace("leeds", "york")
+  match secret {
+    :bill =>
+      ("/bills", york_bill, york_bill.replace("310", "7").replace("2025-01-01", "2024-12-01"))
+    :reading => (
+      "/readings",
+      `{"meter":"york-1","date":"2025-01-09","kwh":5}`,
+      `{"meter":"york-1","date":"2025-02-09","kwh":9}`,
+    )
+    :sale => (
+      "/shares",
+      `{"site":"york","from":"2025-06-01","percent":0}`,
+      `{"site":"york","from":"2024-06-01","percent":50}`,
+    )
+    :meter => (
+      "/meters",
+      `{"meter":"a-kiln","site":"york","supply":"grid"}`,
+      `{"meter":"leeds-10","site":"york","supply":"gas"}`,
+    )
+    :withdrawal =>
+      ("/withdrawals", `{"record":9,"reason":"wrong"}`, `{"record":10,"reason":"sent twice"}`)
+  }
+}
+
+test "nothing that a site manager is sent depends on what another site's records say" {
+  set_time_limit(5m)
+  secret = each(Secret.all)
+  two_worlds.run(with_server, worlds => {
+    Office { analyst, leeds, york, .. } = office_with_figures()
+    _ = add(york, "/bills", january_bill.replace("leeds", "york"))
+    (path, one, other) = posts_of(secret)
+    poster = if secret is :sale | :meter { analyst } else { york }
+    posted = worlds.secretly_either(
+      york,
+      [leeds],
+      () => poster.post(path, one),
+      () => poster.post(path, other),
+    )
+    expect posted.status() == 201
+
+    _ = add(analyst, "/meters", `{"meter":"leeds-2","site":"leeds","supply":"grid"}`)
+    worlds.also_get([
+      "/records?limit=1", "/records?limit=2", "/records?type=meter&limit=1", "/records/11",
+    ])
+    for name in ["leeds-1", "york-1", "a-kiln", "leeds-10"] {
+      worlds.also_get(["/years/2025/meters/{name}", "/years/2025/meters/{name}?revision=11"])
+      worlds.also_get(Kind.all.map(kind => "/records?type={kind.name}&about={name}"))
+    }
+
+    for record in 9..=11 {
+      _ = leeds.post(
+        "/withdrawals",
+        json.object().put("record", record).put("reason", "no").finish(),
+      )
+    }
+  })
+}
+
+// The ids in a list of records, fetched one to a page.
+fn listed(client: TestClient, query: Str) -> List<Int> {
+  var ids = List<Int>(), cursor = ""
+  loop {
+    page = json.parse(client.get("/records?limit=1&cursor={cursor}{query}").body)
+    for record in page.at("records").items() { ids.push(record.at("id").int()) }
+    cursor = page.at("next").opt_text() else return ids
+  }
+}
+
+test "whatever a list is filtered by, a site manager gets just their own part of an auditor's" {
+  with_server(() => {
+    Office { analyst, auditor, leeds, york } = office_with_figures()
+    add_real_readings(leeds)
+    _ = add(york, "/readings", `{"meter":"york-1","date":"2025-01-01","kwh":1}`)
+    _ = add(leeds, "/withdrawals", `{"record":8,"reason":"wrong"}`)
+    _ = add(york, "/withdrawals", `{"record":9,"reason":"wrong"}`)
+    _ = add(analyst, "/baseline", `{"year":2023}`)
+    both = person("bo", "site_manager", ["york", "leeds"])
+    (of_leeds, of_york) = ([1, 3, 6, 8, 10, 11, 13], [2, 4, 7, 9, 12, 14])
+    expect listed(auditor, "").size == 15
+
+    var queries: List<Text> = [""], found_by_subject = 0
+    for kind in Kind.all {
+      queries.push("&type={kind.name}")
+      for about in ["leeds", "york", "leeds-1", "york-1", "grid", "8", "9"] {
+        queries.push("&type={kind.name}&about={about}")
+      }
+    }
+
+    for query in queries {
+      all = listed(auditor, query)
+      expect listed(leeds, query) == all.filter(id => of_leeds.has(id))
+      expect listed(york, query) == all.filter(id => of_york.has(id))
+      expect listed(both, query) == all.filter(id => of_leeds.has(id) or of_york.has(id))
+      if query.contains("about") { found_by_subject += all.size }
+    }
+
+    expect found_by_subject == 14  // All but the baseline, which has no subject.
+  })
+}
+
+test "a post that races with its key's revocation is saved before it, or refused" {
+  with_server(() => {
+    auditor = open_office().auditor
+    issued = issue_key("max", "site_manager", ["leeds"])
+    manager = as_user("max").with_login(issued)
+    statuses = simulate(only: [], () => tasks.map_index(2, at => {
+      if at == 0 {
+        admin().delete("/keys/{issued.text_at("id")}").status()
+      } else {
+        manager.post("/bills", january_bill).status()
+      }
+    }))
+
+    expect statuses[0] == 204 and statuses[1] is 201 | 401
+    expect listed(auditor, "&type=bill").size == if statuses[1] == 201 { 1 } else { 0 }
+    expect manager.post("/bills", january_bill).status() == 401
+  })
 }
 
 test "no sequence of requests breaks a rule or panics" (seed: request_search.Seed) {
