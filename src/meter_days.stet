@@ -56,6 +56,11 @@ pub fn History.new(
   factors: [Sourced<Factor>],
 ) -> History {
   proved require are_in_order(shares)
+  claim identical(
+    result.timeline,
+    Timeline(ledger.bills(meter.meter), ledger.readings(meter.meter)),
+  )
+  claim result.meter == meter and result.shares == shares
   claim every day: Int {
     if was_measured(day, ledger.bills(meter.meter), ledger.readings(meter.meter)) {
       result.timeline.measures(day)
