@@ -130,6 +130,8 @@ fn compare_meter(
   }
 
   judged = sales.judged_shares(history, earlier, later, method)
+
+  // Nothing is kept of a building that's gone, so none of its days is judged.
   spec on_judged = use_over(earlier, later, judged)
   prove if method is not :first_release
       and later[later.size - 1].percent == 0

@@ -28,6 +28,8 @@ pub fn Ledger.withdrawal_of(self, record: RecordId) -> RecordId? {
 
   topic: (Text, Text) = (Kind.withdrawal.name, "{record}")
   found = @state.records.all_with_key(it => it.topic, topic).through(@revision).keys().first()
+
+  // The index knows a record by its id's text, and no two ids have the same.
   prove if found is some(id) { id <= @revision }
   prove if found is some(id) {
     @state.records.row(id) is some(row) and row.fact.topic().0.name == "withdrawal"
@@ -42,8 +44,9 @@ pub fn Ledger.withdrawal_of(self, record: RecordId) -> RecordId? {
     @state.records.row(id)?.fact is some(:withdrawal(it)) and it.record == record
   }
 
+  // Each of its withdrawals is in the index, so none is missed.
   prove every id: RecordId {
-    if @state.records.row(id)?.fact is some(:withdrawal(w)) and w.record == record {
+    if @state.records.row(id)?.fact is some(:withdrawal(each)) and each.record == record {
       @state.records.rows_with(it => it.topic, topic).get(id) is not none
     }
   }

@@ -35,6 +35,7 @@ pub fn resolve(spans: [Span], day_count: Size) -> List<Slot> {
 
   var days = List.filled(day_count, Slot {})
   for position, span in spans {
+    // Once a measurement is placed it has no open day, so nothing later can change its total.
     invariant days.size == day_count and are_settled(days, spans, position)
     invariant every day in days {
       if day.span is some(own) { own < position }
@@ -45,6 +46,7 @@ pub fn resolve(spans: [Span], day_count: Size) -> List<Slot> {
   }
 
   for position, span in spans {
+    // Every measurement is placed by now, so an estimate only gets days that none of them covers.
     invariant days.size == day_count and are_settled(days, spans, spans.size)
 
     if span.is_measured { continue }
