@@ -72,6 +72,8 @@ Sales, for each meter, wherever two years are compared
 Records and reports
 - Posting a site, a meter or the baseline again corrects it for all dates, but can't move a meter to
   another site. A reading, a share or a factor corrects one for the same date.
+- A record belongs to the site that it was posted for, even if its meter's name is later used at
+  another. No other site's manager can read it or ask to withdraw it.
 - Withdrawing a correction brings back what it corrected. A withdrawal can't be withdrawn, and nor
   can a site or a meter that other records need.
 - A year is published once it's over (in UTC) and has no omissions. Publishing it again adds a report.
