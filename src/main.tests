@@ -358,6 +358,20 @@ test "the first release's report of a measured sale is reproduced, and is curren
   })
 }
 
+// The second release saved this, after publishing 2025. January has no bill, and was filled from
+// one that runs on past a sale in February 2026.
+const later_sale = embed "old_data/later_sale/"
+
+test "the second release's report keeps its figures, and is reproduced" {
+  with_old_data(later_sale, () => {
+    auditor = person("aud", "auditor")
+    expect auditor.get("/reports/1").json_at("statement.baseline.change.total")
+      == `{"from_kg":3650.000,"recalculated_kg":3650.000,"to_kg":3495.000,"causes":`
+        + `{"bought_kg":0.000,"sold_kg":0.000,"energy_use_kg":-155.000,"factors_kg":0.000}}`
+    expect auditor.get("/reports/1/verification").json_at("is_reproduced") == "true"
+  })
+}
+
 test "only an analyst publishes, and only a year that's over, complete and as they reviewed it" {
   with_server(() => {
     Office { analyst, auditor, leeds, .. } = office_with_figures()

@@ -1,0 +1,2 @@
+
+696996893 4557 16 2 2226
