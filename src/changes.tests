@@ -162,6 +162,30 @@ test "a bill that runs on past a sale on 1 January saves nothing in the year bef
   expect after_sale("2026-01-01", 0, evidence) == from_7300(5736, 5736, Causes { sold_kg: -1564 })
 }
 
+// In the next three, the building uses 20 kWh a day for as long as the company owns it.
+test "a gap that's filled from a bill across a later sale saves nothing" {
+  evidence = yearly(2023, 7300)
+    + [bill("2025-02-01", "2025-12-31", 6680), bill("2026-01-01", "2026-03-31", 900)]
+  expect after_sale("2026-02-15", 0, evidence) == from_7300(6990, 6990, Causes { sold_kg: -310 })
+}
+
+test "a gap in the baseline that's filled from the buyer's use saves nothing" {
+  evidence: List<Fact> = [
+    bill("2023-02-01", "2023-12-31", 6680),
+    estimated_bill("2025-01-01", "2025-12-31", 7300),
+    bill("2026-01-01", "2026-03-31", 2700),
+  ]
+
+  expect after_sale("2026-02-15", 0, evidence).causes == Causes { sold_kg: -310 }
+}
+
+test "readings that share their total with a bill across a later sale save nothing" {
+  evidence = yearly(2023, 7300)
+    + [reading("2025-01-01", 0), reading("2026-02-15", 8200)]
+    + [bill("2026-01-01", "2026-03-31", 2700)]
+  expect after_sale("2026-02-15", 0, evidence) == from_7300(6850, 6850, Causes { sold_kg: -450 })
+}
+
 test "the part that's kept still shows its saving" {
   posted = yearly(2023, 7300) + by_season(2025, [2025, 1647, 2898]) + [factor("2025-01-01", 0.5)]
   expect after_sale("2025-10-01", 50, posted)
