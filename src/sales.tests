@@ -6,7 +6,7 @@ import ./company { Omission }
 import ./emissions { Causes, Terms }
 import ./facts { Fact, Meter }
 import ./ledger { Ledger }
-import ./samples { bill, day, estimated_bill, factor, reading, share, site, state_with }
+import ./samples { bill, day, estimated_bill, factor, meter, reading, share, site, state_with }
 import ./values { Kg, Kwh, Percent, Year }
 
 fn day_before(date: Date) -> Date { Date.from_day_number(date.day_number() - 1) }
@@ -227,4 +227,57 @@ test "a later fall counts only if it's to 0, and evidence that the year uses cov
     facts_of(:read_at_sale(:october_1, 0), 2023, 2025)
       + [reading_on(day("2026-02-01")), share("leeds", "2026-01-01", 0)],
   )
+}
+
+type Stated = actual | estimated | read
+type Billing = List<(Stated, When, When)> where it.size <= 8
+
+// What was used from 2022 until `date`. The company's use has seasons and falls each year, so there
+// is a real saving for the buyer's use to spoil.
+fn used_before(date: Date, sale: Date, buyers_daily_kwh: Int) -> Kwh {
+  Kwh(day("2021-12-31").through(day_before(date)).sum(each => {
+    if each < sale { 10 * (2027 - each.year) + each.month } else { buyers_daily_kwh }
+  }))
+}
+
+// Every bill and reading is true, though they may overlap and leave gaps.
+fn saving_shown(from: Year, to: Year, billing: Billing, sale: Date, buyers_daily_kwh: Int) -> Kg {
+  var posted: List<Fact> = [
+    site("leeds"),
+    meter("m", "leeds"),
+    factor("2020-01-01", 1),
+    share("leeds", "2020-01-01", 100),
+    share("leeds", "{sale}", 0),
+  ]
+
+  for (stated, one, other) in billing {
+    (start, end) = (min(date_of(one), date_of(other)), max(date_of(one), date_of(other)))
+    if start == end { continue }
+    opening = used_before(start, sale, buyers_daily_kwh)
+    closing = used_before(end, sale, buyers_daily_kwh)
+    match stated {
+      :actual => posted.push(bill("{start}", "{day_before(end)}", closing - opening))
+      :estimated => posted.push(estimated_bill("{start}", "{day_before(end)}", closing - opening))
+      :read => posted.extend([reading("{start}", opening), reading("{end}", closing)])
+    }
+  }
+
+  state = state_with(posted)
+  var omissions = Set<Omission>()
+  change = changes.between(Ledger.current(state), from, to, edit omissions).total
+  max(-change.causes.energy_use_kg, 0)
+}
+
+// This one knows nothing of the rule, so it would notice a mistake that the model shares.
+test "a saving is the same whether a sold building is left empty or worked hard" (
+  years: Years,
+  billing: Billing,
+) {
+  (from, to) = years_of(years)
+  for sale_year in to..=2026 {
+    for edge in Edge.all {
+      sale = date_of((sale_year, edge))
+      expect saving_shown(from, to, billing, sale, 0) == saving_shown(from, to, billing, sale, 500)
+    }
+  }
 }
