@@ -1,10 +1,10 @@
 # Notes
 
 ## Open questions
-- **Should an estimate that's drawn from a bill across a later sale count as running across it?** It
-  doesn't: only days that are taken from that bill do. So if January 2025 has no evidence, and is
-  filled from a 2026 bill that runs on into the empty months, 2025 can still show a saving. That's
-  the rule for sales as it was given, but it falls short of rule 5.
+- **Is it right that a later sale counts whenever use after it can affect either year?** The rule as
+  it was given counts only evidence that the later year's days are taken from, which falls short of
+  rule 5. The wider rule (under Sales) puts more real savings into `sold_kg`: an overlap of one day
+  is enough, and a run of equally long bills that each share a day carries it back for years.
 - **Should the limit on `sold_kg` apply to each sale?** It applies to the meter's year. So if half of
   a site was sold earlier and its use has risen, an unmeasured sale of the rest can leave the baseline
   higher than it was before that sale, though never higher than with no sale at all.
@@ -65,8 +65,10 @@ Sales, for each meter, wherever two years are compared
 - If any sale isn't measured, each day's energy use is judged only on the share that's *kept*: the
   lowest from that day to the end of the later year. The rest of the change in use, up or down, goes
   into `sold_kg` and `recalculated_kg`.
-- A fall to 0 after the later year is an unmeasured sale with nothing kept, if a day of that year is
-  taken from a bill (actual or estimated) or a pair of readings that covers the date of the fall.
+- A fall to 0 after the later year is an unmeasured sale with nothing kept, if a day of either year
+  *depends on* a bill (actual or estimated) or a pair of readings that reaches the date of the fall,
+  or comes after it. A day depends on the evidence that it's taken or estimated from. An actual bill
+  or a pair of readings depends in turn on any evidence that has some of its days.
 - If a meter's `sold_kg` for the year would be above 0, it's 0, and the excess is energy use.
 
 Records and reports

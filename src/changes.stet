@@ -113,7 +113,7 @@ fn compare_meter(
 
   // Energy use is the change on the shares that the rule for sales gives, and is above that only to
   // keep `sold_kg` at 0.
-  spec by_rule = use_over(earlier, later, sales.shares_to_judge(history, earlier, later))
+  spec by_rule = use_over(earlier, later, sales.shares_to_judge(history, earlier, later, method))
   spec use = result.causes.energy_use_kg.units
   claim if method is not :first_release {
     use == by_rule or (use > by_rule and result.causes.sold_kg == 0)

@@ -14,8 +14,8 @@ pub table Basis   | reach: Int | min_days: Int | uses_estimates: Bool {
 }
 
 // `daily_kwh` is the average of the comparable days from `first_day` to `last_day` that have
-// evidence.
-pub data Estimate is Json {
+// evidence, and `horizon` is the latest of theirs (see timeline.stet).
+pub data Estimate {
   basis: Basis,
   first_day: Date,
   last_day: Date,
@@ -23,7 +23,10 @@ pub data Estimate is Json {
   sampled_kwh: Kwh,
   daily_kwh: Kwh,
   records: List<RecordId>,
+  horizon: Int = 0,
 }
+
+pub Estimate is Json { skip horizon }
 
 // Uses the best basis that any year offers, from the nearest such year, or the earlier of two.
 // Returns none only if no comparable day has evidence.
@@ -56,7 +59,7 @@ fn sample(
 ) -> Estimate? {
   first_day = months_from(middle, -basis.reach).first_day()
   last_day = months_from(middle, basis.reach).last_day()
-  var sampled_days = 0, sampled_kwh = Kwh(0), records = Set<RecordId>()
+  var sampled_days = 0, sampled_kwh = Kwh(0), records = Set<RecordId>(), horizon = 0
   for day in first_day.day_number()..=last_day.day_number() {
     usage = timeline.usage_on(day) else continue
     if not (usage.evidence.is_measured() or basis.uses_estimates) { continue }
@@ -64,6 +67,7 @@ fn sample(
     sampled_days += 1
     sampled_kwh += usage.kwh
     records.extend(usage.evidence.records)
+    horizon = max(horizon, usage.horizon)
   }
 
   if sampled_days < basis.min_days { return none }
@@ -76,6 +80,7 @@ fn sample(
     sampled_kwh,
     daily_kwh,
     records: records.keys(),
+    horizon,
   }
 }
 

@@ -372,6 +372,21 @@ test "the second release's report keeps its figures, and is reproduced" {
   })
 }
 
+test "the second release's report isn't current if it has a saving from use after a sale" {
+  with_old_data(later_sale, () => {
+    analyst = person("ann", "analyst")
+    expect analyst.get("/reports/1/verification").json_at("is_current") == "false"
+    expect add(analyst, "/reports", `{"year":2025}`) == 2
+    kill()
+    start([])
+
+    expect analyst.get("/reports/2").json_at("statement.baseline.change.total")
+      == `{"from_kg":3650.000,"recalculated_kg":3495.000,"to_kg":3495.000,"causes":`
+        + `{"bought_kg":0.000,"sold_kg":-155.000,"energy_use_kg":0.000,"factors_kg":0.000}}`
+    expect analyst.get("/reports/2/verification").body == `{"is_reproduced":true,"is_current":true}`
+  })
+}
+
 test "only an analyst publishes, and only a year that's over, complete and as they reviewed it" {
   with_server(() => {
     Office { analyst, auditor, leeds, .. } = office_with_figures()

@@ -19,8 +19,9 @@ pub table Source    | is_estimate: Bool {
 }
 
 // `kwh` is all that the meter used, and `kg` is the company's part of the emissions. A day with no
-// factor has none, and one with no share isn't owned.
-pub data MeterDay is Json {
+// factor has none, and one with no share isn't owned. `horizon` is that of its evidence or its
+// estimate, if it has either (see timeline.stet).
+pub data MeterDay {
   date: Date,
   kwh: PostedKwh,
   source: Source,
@@ -30,10 +31,18 @@ pub data MeterDay is Json {
   percent: OwnedPercent,
   share_record: RecordId?,
   kg: Kg,
+  horizon: Int? = none,
 }
+
+pub MeterDay is Json { skip horizon }
 
 pub fn MeterDay.terms(self) -> Terms {
   Terms { kwh: @kwh, kg_per_kwh: @kg_per_kwh, percent: @percent }
+}
+
+// Whether what was used from this date on can affect the day's energy.
+pub fn MeterDay.depends_on(self, date: Date) -> Bool {
+  @horizon is some(horizon) and date.day_number() < horizon
 }
 
 // `estimate` is what filled the month's gaps, if it has any.
@@ -111,6 +120,7 @@ spec fn History.accounts_for(self, day: MeterDay) -> Bool {
     and match @timeline.usage_on(day.date.day_number()) {
       some(usage) => day.kwh == usage.kwh
         and day.records == usage.evidence.records
+        and day.horizon == usage.horizon
         and match usage.evidence.kind {
           :readings => day.source is :readings
           :bill => day.source is :bill
@@ -152,7 +162,7 @@ fn History.month(self, month: YearMonth) -> MeterMonth {
   has_gap =
     dates.any(date => @is_in_service(date) and @timeline.usage_on(date.day_number()) is none)
   estimate = if has_gap { @estimate(month) } else { none }
-  days = dates.map(date => @day(date, estimate?.daily_kwh))
+  days = dates.map(date => @day(date, estimate))
   MeterMonth { month, estimate, days }
 }
 
@@ -194,10 +204,10 @@ pub spec fn History.is_whole_sale(self, at: Int) -> Bool {
   1 <= at < @shares.size and @shares[at - 1].fact.percent > 0 and @shares[at].fact.percent == 0
 }
 
-fn History.day(self, date: Date, estimate: Kwh?) -> MeterDay {
+fn History.day(self, date: Date, estimate: Estimate?) -> MeterDay {
   claim result.date == date and @accounts_for(result)
 
-  (kwh, source, records) = @energy_on(date, estimate)
+  (kwh, source, records, horizon) = @energy_on(date, estimate)
   factor = in_force(@factors, date, factor => factor.from)
   share = in_force(@shares, date, share => share.from)
   kg_per_kwh = factor?.fact.kg_per_kwh else 0
@@ -212,17 +222,19 @@ fn History.day(self, date: Date, estimate: Kwh?) -> MeterDay {
     percent,
     share_record: share?.record,
     kg: Terms { kwh, kg_per_kwh, percent }.kg(),
+    horizon,
   }
 }
 
 // Evidence counts even outside the meter's service, so that a bill never loses part of its total.
-fn History.energy_on(self, date: Date, estimate: Kwh?) -> (Kwh, Source, List<RecordId>) {
+fn History.energy_on(self, date: Date, estimate: Estimate?) -> (Kwh, Source, List<RecordId>, Int?) {
   if @timeline.usage_on(date.day_number()) is some(usage) {
-    return (usage.kwh, source_of(usage.evidence.kind), usage.evidence.records)
+    return (usage.kwh, source_of(usage.evidence.kind), usage.evidence.records, usage.horizon)
   }
 
-  if not @is_in_service(date) { return (0, :out_of_service, []) }
-  if estimate is some(kwh) { (kwh, :seasonal_estimate, []) } else { (0, :no_evidence, []) }
+  if not @is_in_service(date) { return (0, :out_of_service, [], none) }
+  found = estimate else return (0, :no_evidence, [], none)
+  (found.daily_kwh, :seasonal_estimate, [], found.horizon)
 }
 
 table source_of(kind: EvidenceKind) -> Source {

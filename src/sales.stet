@@ -1,6 +1,7 @@
 // Decides how much of a building each day's energy use is judged on. A long bill or an estimate
 // can't say how much was used before a sale, so what seems a saving in the part that's sold may
 // only come from spreading it evenly.
+import time { Date }
 import ./meter_days { History, MeterDay }
 import ./timeline { Timeline }
 import ./values { Method, OwnedPercent, Percent }
@@ -14,29 +15,41 @@ pub fn judged_shares(
 ) -> List<OwnedPercent> {
   require earlier.size == later.size and later.size > 0
   claim result.size == later.size
-  claim if method is not :first_release { result == shares_to_judge(history, earlier, later) }
+  claim if method is not :first_release {
+    result == shares_to_judge(history, earlier, later, method)
+  }
 
-  match method {
-    :first_release => as_in_first_release(earlier, later)
-    :kept_share => if runs_into_later_sale(history, later) {
-      later.map(_ => 0)
-    } else if has_unmeasured_sale(history.timeline, earlier, later) {
-      kept_shares(later)
-    } else {
-      later.map(day => day.percent)
-    }
+  keeps_nothing = match method {
+    :first_release => return as_in_first_release(earlier, later)
+    :kept_share => runs_into_later_sale(history, later)
+    :horizons => depends_on_later_sale(history, earlier, later)
+  }
+
+  if keeps_nothing {
+    later.map(_ => 0)
+  } else if has_unmeasured_sale(history.timeline, earlier, later) {
+    kept_shares(later)
+  } else {
+    later.map(day => day.percent)
   }
 }
 
-// The rule for sales in NOTES.md.
+// The rule for sales in NOTES.md, or as the second release had it.
 pub spec fn shares_to_judge(
   history: History,
   earlier: [MeterDay],
   later: [MeterDay],
+  method: Method,
 ) -> [OwnedPercent] {
   claim result.size == later.size
 
-  if is_billed_past_a_sale(history, later) { return later.map(_ => Percent(0)) }
+  keeps_nothing = if method is :kept_share {
+    is_billed_past_a_sale(history, later)
+  } else {
+    sees_past_a_sale(history, earlier, later)
+  }
+
+  if keeps_nothing { return later.map(_ => Percent(0)) }
   if are_sales_measured(history.timeline, earlier, later) { return later.map(day => day.percent) }
   range_list(0, later.size).map(at => lowest(later[at..]))
 }
@@ -58,6 +71,21 @@ spec fn is_total_known(timeline: Timeline, days: [MeterDay]) -> Bool {
         and days[0].date.day_number() <= usage.evidence.start
         and usage.evidence.end - 1 <= days[days.size - 1].date.day_number())
   }
+}
+
+// A day of either year has a horizon beyond a fall to 0 that comes after both.
+spec fn sees_past_a_sale(history: History, earlier: [MeterDay], later: [MeterDay]) -> Bool {
+  later.last() is some(last) and any at in 1..history.shares.size {
+    sale = history.shares[at].fact.from
+    history.is_whole_sale(at)
+      and last.date < sale
+      and (earlier.any(day => is_beyond(day.horizon, sale))
+        or later.any(day => is_beyond(day.horizon, sale)))
+  }
+}
+
+spec fn is_beyond(horizon: Int?, date: Date) -> Bool {
+  horizon is some(day) and day > date.day_number()
 }
 
 // One of the days is taken from evidence that reaches a fall to 0 after the last of them.
@@ -125,8 +153,17 @@ fn are_measured(timeline: Timeline, days: [MeterDay]) -> Bool {
   })
 }
 
-// Whether any of a year's days is taken from evidence that covers a fall to 0 after that year.
-// Evidence that reaches any such fall covers the first.
+// Whether either year's energy can be affected by what was used after a fall to 0 that comes after
+// both. A horizon that's beyond any such fall is beyond the first.
+fn depends_on_later_sale(history: History, earlier: [MeterDay], later: [MeterDay]) -> Bool {
+  claim result == sees_past_a_sale(history, earlier, later)
+
+  sale = history.next_whole_sale(after: later[later.size - 1].date) else return false
+  earlier.any(day => day.depends_on(sale)) or later.any(day => day.depends_on(sale))
+}
+
+// Reports that the second release published are verified by this, so it mustn't change. It says
+// whether any of a year's days is taken from evidence that covers a fall to 0 after that year.
 fn runs_into_later_sale(history: History, days: [MeterDay]) -> Bool {
   claim result == is_billed_past_a_sale(history, days)
 

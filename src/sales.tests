@@ -6,8 +6,9 @@ import ./company { Omission }
 import ./emissions { Causes, Terms }
 import ./facts { Fact, Meter }
 import ./ledger { Ledger }
+import ./model as slow { Period }
 import ./samples { bill, day, estimated_bill, factor, meter, reading, share, site, state_with }
-import ./values { Kg, Kwh, Percent, Year }
+import ./values { current_method, Kg, Kwh, Percent, RecordId, Year }
 
 fn day_before(date: Date) -> Date { Date.from_day_number(date.day_number() - 1) }
 
@@ -42,7 +43,51 @@ fn terms_on(days: [MeterDay], date: Date) -> Terms {
   Terms { ..latest.terms(), kwh: if latest.date.day == date.day { latest.kwh } else { 0 } }
 }
 
-fn model(ledger: Ledger, history: History, from: Year, to: Year) -> Causes {
+fn is_comparable(history: History, date: Date) -> Bool {
+  was_owned = history.shares.any(each => each.fact.from < date and each.fact.percent > 0)
+  (history.meter.first_day else date) <= date and not (was_owned and share_on(history, date) == 0)
+}
+
+// The bills and pairs of readings that the two years' days are taken or estimated from, and all
+// that take a day from one of those that's actual.
+fn periods_behind(posted: [Fact], history: History, from: Year, to: Year) -> List<Period> {
+  periods = slow.periods_of(posted, "m")
+  used = slow.usage(periods)
+  var behind = Set<List<RecordId>>()
+  for month in history.months(from) + history.months(to) {
+    for each in month.days { behind.add(each.records) }
+    estimate = month.estimate else continue
+    usable = estimate.first_day.through(estimate.last_day).filter(date => {
+      used.get(date.day_number()) is some(found)
+        and (found.source is not :estimated_bill or estimate.basis is :estimated_bills)
+    })
+
+    comparable = usable.filter(date => is_comparable(history, date))
+    sampled = if comparable.is_empty() { usable } else { comparable }
+    expect sampled.size == estimate.sampled_days
+    behind.extend(sampled.filter_map(date => used.get(date.day_number())?.records))
+  }
+
+  loop {
+    (found, count) = (periods.filter(period => behind.has(period.records)), behind.size)
+    for period in found.filter(period => period.source is not :estimated_bill) {
+      for number in period.first..=period.last {
+        behind.add(used.get(number)?.records else panic("the period covers it"))
+      }
+    }
+
+    if behind.size == count { return found }
+  }
+}
+
+fn model(
+  posted: [Fact],
+  ledger: Ledger,
+  history: History,
+  from: Year,
+  to: Year,
+  method: Method,
+) -> Causes {
   (earlier, later) = (history.days(from), history.days(to))
   falls = history.shares
     .map(each => each.fact.from)
@@ -51,9 +96,12 @@ fn model(ledger: Ledger, history: History, from: Year, to: Year) -> Causes {
   are_all_measured =
     sales.all(sale => is_measured_in(ledger, earlier, sale) and is_measured_in(ledger, later, sale))
   keeps_nothing = falls.any(fall => {
-    fall.year > to and share_on(history, fall) == 0 and later.any(each => {
-      period_of(ledger, each) is some((first, last)) and first <= fall <= last
-    })
+    if fall.year <= to or share_on(history, fall) > 0 { return false }
+    if method is :kept_share {
+      later.any(each => period_of(ledger, each) is some((first, last)) and first <= fall <= last)
+    } else {
+      periods_behind(posted, history, from, to).any(period => fall.day_number() <= period.last)
+    }
   })
 
   var causes = Causes {}
@@ -159,9 +207,13 @@ fn agrees_with_model(from: Year, to: Year, first_day: Date?, posted: List<Fact>)
   ledger = Ledger.current(state)
   (shares, factors) = (ledger.shares("leeds"), ledger.factors("grid"))
   var omissions = Set<Omission>()
-  causes = changes.between(ledger, from, to, edit omissions).total.causes
-  expect causes == model(ledger, History(ledger, meter, shares, factors), from, to)
-  causes
+  history = History(ledger, meter, shares, factors)
+  for method in [Method.kept_share, current_method] {
+    expect changes.between(ledger, from, to, edit omissions, method).total.causes
+      == model(setup + posted, ledger, history, from, to, method)
+  }
+
+  changes.between(ledger, from, to, edit omissions).total.causes
 }
 
 test "the causes agree with the model" (years: Years, in_service_from: When?, posts: Posts) {
@@ -170,7 +222,7 @@ test "the causes agree with the model" (years: Years, in_service_from: When?, po
   _ = agrees_with_model(from, to, in_service_from.map(when => date_of(when)), posted)
 }
 
-// The next three tests are of edges that drawn cases may miss.
+// The next five tests are of edges that drawn cases may miss.
 fn shows_use(from: Year, to: Year, posted: List<Fact>, first_day: Date? = none) -> Bool {
   agrees_with_model(from, to, first_day, posted).energy_use_kg != 0
 }
@@ -229,8 +281,39 @@ test "a later fall counts only if it's to 0, and evidence that the year uses cov
   )
 }
 
+test "an estimate depends on a later sale only if evidence that it samples reaches that date" {
+  gap: List<Fact> = [bill("2023-01-01", "2023-12-31", 7300), bill("2025-02-01", "2025-12-31", 334)]
+  sampled = gap + [bill("2026-01-01", "2026-03-31", 90)]
+  expect not shows_use(2023, 2025, sampled + [share("leeds", "2026-03-31", 0)])
+  expect shows_use(2023, 2025, sampled + [share("leeds", "2026-04-01", 0)])
+  expect shows_use(2023, 2025, sampled + [share("leeds", "2026-03-31", 50)])
+
+  // With a bill of its own, January 2026 needs nothing of the quarter's.
+  expect shows_use(
+    2023,
+    2025,
+    sampled + [share("leeds", "2026-03-31", 0), bill("2026-01-01", "2026-01-31", 31)],
+  )
+}
+
+test "a later sale reaches a year through any chain of actual bills that take each other's days" {
+  billed: List<Fact> = [
+    bill("2023-01-01", "2023-12-31", 7300),
+    bill("2025-01-01", "2026-01-01", 366),
+  ]
+  sold: List<Fact> = [bill("2026-04-01", "2026-04-30", 30), share("leeds", "2026-04-30", 0)]
+  expect not shows_use(2023, 2025, billed + sold + [bill("2026-01-01", "2026-04-01", 91)])
+  expect shows_use(2023, 2025, billed + sold + [bill("2026-01-01", "2026-03-31", 90)])
+  expect shows_use(2023, 2025, billed + sold + [bill("2026-01-02", "2026-04-01", 90)])
+
+  // An estimated bill keeps its rate, whatever takes its other days.
+  guessed = [billed[0], estimated_bill("2025-01-01", "2026-04-01", 456)]
+  expect shows_use(2023, 2025, guessed + sold)
+}
+
 type Stated = actual | estimated | read
-type Billing = List<(Stated, When, When)> where it.size <= 8
+type Billed = (Stated, When, When)
+type Billing = List<Billed> where it.size <= 8
 
 // What was used from 2022 until `date`. The company's use has seasons and falls each year, so there
 // is a real saving for the buyer's use to spoil.
@@ -241,15 +324,8 @@ fn used_before(date: Date, sale: Date, buyers_daily_kwh: Int) -> Kwh {
 }
 
 // Every bill and reading is true, though they may overlap and leave gaps.
-fn saving_shown(from: Year, to: Year, billing: Billing, sale: Date, buyers_daily_kwh: Int) -> Kg {
-  var posted: List<Fact> = [
-    site("leeds"),
-    meter("m", "leeds"),
-    factor("2020-01-01", 1),
-    share("leeds", "2020-01-01", 100),
-    share("leeds", "{sale}", 0),
-  ]
-
+fn sold_with(billing: [Billed], sale: Date, buyers_daily_kwh: Int) -> List<Fact> {
+  var posted: List<Fact> = [share("leeds", "{sale}", 0)]
   for (stated, one, other) in billing {
     (start, end) = (min(date_of(one), date_of(other)), max(date_of(one), date_of(other)))
     if start == end { continue }
@@ -262,10 +338,30 @@ fn saving_shown(from: Year, to: Year, billing: Billing, sale: Date, buyers_daily
     }
   }
 
-  state = state_with(posted)
+  posted
+}
+
+fn saving_shown(from: Year, to: Year, posted: List<Fact>) -> Kg {
+  setup: List<Fact> = [
+    site("leeds"),
+    meter("m", "leeds"),
+    share("leeds", "2020-01-01", 100),
+    factor("2020-01-01", 1),
+  ]
+  state = state_with(setup + posted)
   var omissions = Set<Omission>()
   change = changes.between(Ledger.current(state), from, to, edit omissions).total
   max(-change.causes.energy_use_kg, 0)
+}
+
+fn ignores_the_buyer(from: Year, to: Year, billing: [Billed]) {
+  for sale_year in to..=2026 {
+    for edge in Edge.all {
+      sale = date_of((sale_year, edge))
+      expect saving_shown(from, to, sold_with(billing, sale, 0))
+        == saving_shown(from, to, sold_with(billing, sale, 500))
+    }
+  }
 }
 
 // This one knows nothing of the rule, so it would notice a mistake that the model shares.
@@ -274,10 +370,25 @@ test "a saving is the same whether a sold building is left empty or worked hard"
   billing: Billing,
 ) {
   (from, to) = years_of(years)
-  for sale_year in to..=2026 {
-    for edge in Edge.all {
-      sale = date_of((sale_year, edge))
-      expect saving_shown(from, to, billing, sale, 0) == saving_shown(from, to, billing, sale, 500)
-    }
-  }
+  ignores_the_buyer(from, to, billing)
+}
+
+type Crowd = List<(Stated, Edge, Edge)> where it.size <= 4
+
+// Each year has one piece of evidence, which may leave it a gap. The later year's runs on into the
+// next, among a crowd of others.
+test "evidence that crowds around a later sale agrees with the model, and ignores the buyer" (
+  baseline: (Stated, Edge),
+  later: (Stated, Edge, Edge),
+  crowd: Crowd,
+  sold_on: Edge,
+) {
+  var billing: List<Billed> = [
+    (baseline.0, (2023, baseline.1), (2024, :new_year)),
+    (later.0, (2025, later.1), (2026, later.2)),
+  ]
+
+  for (stated, one, other) in crowd { billing.push((stated, (2026, one), (2026, other))) }
+  ignores_the_buyer(2023, 2025, billing)
+  _ = agrees_with_model(2023, 2025, none, sold_with(billing, date_of((2026, sold_on)), 0))
 }

@@ -17,7 +17,10 @@ pub type Timeline {
   pub readonly start: DayNumber,  // the first day that has evidence
   evidence: List<Evidence>,       // best first
   slots: List<Slot>,              // one for each day from `start`
+  horizons: List<Int>,            // one for each piece of evidence
 }
+  claim @horizons.size == @evidence.size
+  claim every at, item in @evidence { item.end <= @horizons[at] }
   claim every item in @evidence { @start <= item.start < item.end <= @start + @slots.size }
 
   // A day is taken from one piece of evidence that covers it.
@@ -69,7 +72,7 @@ pub fn Timeline.new(bills: [Sourced<Bill>], readings: [Sourced<Reading>]) -> Tim
   put_best_first(edit evidence)
 
   start = evidence.map(item => item.start).min()
-    else return Timeline { start: 0, evidence, slots: [] }
+    else return Timeline { start: 0, evidence, slots: [], horizons: [] }
   end = evidence.map(item => item.end).max() else panic("there is evidence")
   spans = evidence.map(item => Span {
     start: item.start - start,
@@ -78,7 +81,26 @@ pub fn Timeline.new(bills: [Sourced<Bill>], readings: [Sourced<Reading>]) -> Tim
     is_measured: item.is_measured(),
   })
 
-  Timeline { start, evidence, slots: spreading.resolve(spans, end - start) }
+  slots = spreading.resolve(spans, end - start)
+  horizons = horizons_of(evidence, slots, start)
+  Timeline { start, evidence, slots, horizons }
+}
+
+// The *horizon* of a figure is the first day from which no use can affect it. A measurement's days
+// share what better evidence leaves of its total, so they depend on all that that does.
+fn horizons_of(best_first: [Evidence], slots: [Slot], start: Int) -> List<Int> {
+  claim result.size == best_first.size
+  claim every at, item in best_first { item.end <= result[at] }
+
+  var horizons = best_first.map(item => item.end)
+  for at, item in best_first {
+    if not item.is_measured() { continue }
+    for slot in slots[item.start - start..item.end - start] {
+      if slot.span is some(own) { horizons[at] = max(horizons[at], horizons[own]) }
+    }
+  }
+
+  horizons
 }
 
 pub spec fn was_measured(day: Int, bills: [Sourced<Bill>], readings: [Sourced<Reading>]) -> Bool {
@@ -175,14 +197,14 @@ fn crosses(item: Evidence, edges: Set<Int>) -> Bool {
 // The day after the last that has evidence.
 pub fn Timeline.end(self) -> Int { @start + @slots.size }
 
-pub data Usage { kwh: Kwh, evidence: read Evidence }
+pub data Usage { kwh: Kwh, evidence: read Evidence, horizon: Int }
 
 // Returns none in a gap.
 pub fn Timeline.usage_on(self, day: Int) -> Usage? {
   claim (result is none) == @evidence.all(item => not (item.start <= day < item.end))
   claim if result is some(usage) {
     @evidence.has(usage.evidence)
-      and usage.evidence.start <= day < usage.evidence.end
+      and usage.evidence.start <= day < usage.evidence.end <= usage.horizon
       and usage.kwh.units == @slots[day - @start].wh
   }
 
@@ -191,7 +213,8 @@ pub fn Timeline.usage_on(self, day: Int) -> Usage? {
   }
 
   slot = try @slots.get(day - @start)
-  Usage { kwh: Kwh.units(slot.wh), evidence: @evidence[try slot.span] }
+  own = try slot.span
+  Usage { kwh: Kwh.units(slot.wh), evidence: @evidence[own], horizon: @horizons[own] }
 }
 
 // A measurement whose days don't add up to it, because better evidence says otherwise.

@@ -22,9 +22,9 @@ pub type RecordId = Int
 
 // How a statement is worked out. A report is verified by the method that it was published with, so
 // a change that alters any statement needs a new case.
-pub type Method = first_release | kept_share
-pub const current_method = Method.kept_share
-claim current_method is not :first_release
+pub type Method = first_release | kept_share | horizons
+pub const current_method = Method.horizons
+claim current_method is not :first_release | :kept_share
 
 pub type Kwh = Decimal(3)
 
