@@ -83,4 +83,4 @@ Records and reports
   by the method that it was published with, and is current just when today's records and method give
   the same statement, apart from its revision.
 - Limits: dates from 1990 to 2099, a billion kWh, 5 kg a kWh, 2,000 days in a bill, 5,000 meters, and
-  20,000 records of one type about one thing.
+  20,000 records of one type about one thing, withdrawn or not.

@@ -63,3 +63,19 @@ test "a share needs its site" {
   expect outcome([], share("york", "2025-01-01", 50)) == "unknown_site"
   expect outcome([site("york"), share("york", "2025-01-01", 50)], withdrawal(3)) == "in_use"
 }
+
+test "a meter takes 20,000 bills, withdrawn or not, and that stops nothing else" {
+  january = bill("2025-01-01", "2025-01-31", 5)
+  var state = state_with([site("leeds"), meter("m", "leeds"), meter("n", "leeds")])
+  for _ in 0..20_000 { _ = add(edit state, january) }
+  _ = add(edit state, withdrawal(4))
+  _ = add(edit state, reading("2025-01-01", 5))
+  _ = add(edit state, bill("2025-01-01", "2025-01-31", 5, on: "n"))
+
+  _ = add(edit state, january) catch e {
+    expect e.client_code() == "too_many_records"
+    return
+  }
+
+  panic("one bill too many wasn't refused")
+}
