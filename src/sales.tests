@@ -222,7 +222,7 @@ test "the causes agree with the model" (years: Years, in_service_from: When?, po
   _ = agrees_with_model(from, to, in_service_from.map(when => date_of(when)), posted)
 }
 
-// The next five tests are of edges that drawn cases may miss.
+// The next six tests are of edges that drawn cases may miss.
 fn shows_use(from: Year, to: Year, posted: List<Fact>, first_day: Date? = none) -> Bool {
   agrees_with_model(from, to, first_day, posted).energy_use_kg != 0
 }
@@ -231,6 +231,25 @@ test "readings on 1 January and on the date of a sale measure it, in any two yea
   (from, to) = years_of(each(Years.all))
   edge = each(Edge.january_2, :march_1, :october_1, :year_end)
   expect shows_use(from, to, facts_of(:read_at_sale(edge, 0), from, to))
+}
+
+test "where a bill runs across a sale or the new year, its edge needs a reading too" {
+  halved: List<Fact> = [
+    reading("2023-01-01", 0),
+    reading("2023-10-01", 2730),
+    reading("2025-01-01", 7310),
+    reading("2025-10-01", 8675),
+    share("leeds", "2025-10-01", 0),
+  ]
+
+  (across, at_edge) = each(
+    (bill("2025-09-15", "2025-10-14", 80), reading("2025-09-15", 8595)),
+    (bill("2022-12-15", "2023-01-14", 310), reading("2023-01-15", 140)),
+  )
+
+  expect shows_use(2023, 2025, halved)
+  expect not shows_use(2023, 2025, halved + [across])
+  expect shows_use(2023, 2025, halved + [across, at_edge])
 }
 
 test "a sale is measured only by actual evidence within the dates before it" {
