@@ -8,6 +8,20 @@
 - **Should the limit on `sold_kg` apply to each sale?** It applies to the meter's year. So if half of
   a site was sold earlier and its use has risen, an unmeasured sale of the rest can leave the baseline
   higher than it was before that sale, though never higher than with no sale at all.
+- **Should one unmeasured meter make a sale unmeasured for its whole site?** Each meter is judged
+  alone. So if use moved from a measured meter to an unmeasured one, the fall is energy use and the
+  rise goes into `sold_kg`: selling a site whose total never changed can show a saving.
+- **Should a site that's sold and bought back keep anything?** It keeps its share from the purchase
+  on. So a bill that also covers the empty months in between shows a saving on those later days.
+- **Should a sale just after the year's end be unmeasured if the year's last bills never came?** It
+  isn't. A winter that's then filled from a yearly bill shows a saving, as it would with no sale.
+- **Should an owned site with no meters stop a report?** It doesn't, and isn't listed at all. Only
+  meters have omissions.
+- **Should the year's statement list readings that bills overrule?** Only the meter's view does, so
+  a report can count far less than the register shows and not say so.
+- **Should a bill that starts on the last one's `last_day` be refused?** It's taken as an overlap, so
+  both bills count that day in their totals. If the supplier meant the day to be in just one, monthly
+  bills come out about 3% low, and nothing is listed.
 
 ## Rules that must always hold
 1. A bill spread across months keeps its exact total.
