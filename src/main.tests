@@ -1,5 +1,7 @@
 // These tests run the real server on a simulated network, disk and clock. Today is 2027-03-01.
+import codec
 import json
+import sha256
 import tasks
 import server/access_test { Customer }
 import server/request_search
@@ -384,6 +386,34 @@ test "the second release's report isn't current if it has a saving from use afte
       == `{"from_kg":3650.000,"recalculated_kg":3495.000,"to_kg":3495.000,"causes":`
         + `{"bought_kg":0.000,"sold_kg":-155.000,"energy_use_kg":0.000,"factors_kg":0.000}}`
     expect analyst.get("/reports/2/verification").body == `{"is_reproduced":true,"is_current":true}`
+  })
+}
+
+// The third release saved these, after publishing 2025 against a baseline of 2023. Each has the
+// site leeds and its meter x, and is named after what else it has.
+const moved_use = embed "old_data/moved_use/"
+const bought_back = embed "old_data/bought_back/"
+const unmeasured_purchase = embed "old_data/unmeasured_purchase/"
+const measured_purchase = embed "old_data/measured_purchase/"
+const touching_bills = embed "old_data/touching_bills/"
+const site_without_meters = embed "old_data/site_without_meters/"
+const overruled_readings = embed "old_data/overruled_readings/"
+
+test "the third release's reports read as they did, and are reproduced" {
+  (saved, hash) = each(
+    (moved_use, "3603074d1d38ef94710606d9af4aab8ed7d5a7554cf357b4f8c81760fee0ab6c"),
+    (bought_back, "d456c88aa9c0ccc6c2e797d278bad2db6ff1c123d049be9bc1897069fa6b48ae"),
+    (unmeasured_purchase, "a4c1dbc0e75217dc2a52c3c582cda912b37b62d852474180e7ffaaed21554ab1"),
+    (measured_purchase, "b839640253a7ea3bc662413961a48d14fe8bfb968ed4a1bea81771fe8fe64046"),
+    (touching_bills, "17322af00d72b26aeaabd5afee5d04714a55312d74ab5f4c530e8dbe47289d9e"),
+    (site_without_meters, "1d0c32072c24b80d9c153013bc7d6bdd4580d597c80f7495ce8766a9a72ae89f"),
+    (overruled_readings, "9beb47062cf8b477946e07b42547fd6c0a487220b1263cc4d6b76f688ffa7fff"),
+  )
+
+  with_old_data(saved, () => {
+    auditor = person("aud", "auditor")
+    expect codec.hex(sha256.sha256(auditor.get("/reports/1").json_at("statement"))) == hash
+    expect auditor.get("/reports/1/verification").json_at("is_reproduced") == "true"
   })
 }
 
