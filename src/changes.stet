@@ -2,7 +2,7 @@
 // date of the other year, so a building that's sold before the winter takes only the winter with
 // it.
 import json { Json }
-import ./company { Breakdown, Omission }
+import ./company { Breakdown, MeteredSite, Omission }
 import ./emissions { Causes, Terms }
 import ./ledger { Ledger }
 import ./meter_days { History, MeterDay }
@@ -58,7 +58,17 @@ pub fn between(
     site.figures.value == Change.sum(site.meters.map(part => part.figures.value))
   }
 
-  company.add_up(ledger, Change.sum, history => of_meter(history, from, to, edit omissions, method))
+  company.add_up(ledger, Change.sum, site => of_site(site, from, to, edit omissions, method))
+}
+
+fn of_site(
+  site: MeteredSite,
+  from: Year,
+  to: Year,
+  edit omissions: Set<Omission>,
+  method: Method,
+) -> List<Change> {
+  site.meters.map(meter => of_meter(site.history(meter), from, to, edit omissions, method))
 }
 
 fn of_meter(

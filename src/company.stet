@@ -1,7 +1,7 @@
 // Adds up figures over all of the company's meters, site by site.
 import format { Flat }
 import json { Json }
-import ./facts { Factor, Sourced }
+import ./facts { are_in_order, Factor, Meter, Share, Sourced }
 import ./ledger { Ledger }
 import ./meter_days { History, MeterDay }
 import ./values { Label, Name }
@@ -16,27 +16,46 @@ pub data MeterPart<T> { meter: Name, figures: Flat<T> }
 
 pub MeterPart<T: Json> is Json
 
+// A site that has meters. Each history is made when it's asked for, since those of a large site
+// wouldn't all fit in memory.
+pub type MeteredSite {
+  ledger: Ledger,
+  pub readonly meters: [Meter],
+  pub readonly shares: [Sourced<Share>],
+  factors_by_supply: read Map<Text, List<Sourced<Factor>>>,
+}
+  claim are_in_order(@shares)
+
+pub fn MeteredSite.history(self, meter: Meter) -> History {
+  factors = @factors_by_supply.get(meter.supply) else panic("the meter is one of the company's")
+  History(@ledger, meter, @shares, factors)
+}
+
+// `figures_of` gives a figure for each of a site's meters, in their order.
 pub fn add_up<T: Copy + Owned>(
   ledger: Ledger,
   sum: fn([T]) -> T,
-  figures_of: fn(History) -> T,
+  figures_of: fn(MeteredSite) -> List<T>,
 ) -> Breakdown<T> {
   claim identical(result.total, sum(result.sites.map(site => site.figures.value)))
   claim every site in result.sites {
     identical(site.figures.value, sum(site.meters.map(part => part.figures.value)))
   }
 
-  var sites = List<SitePart<T>>()
-  var factors_by_supply = Map<Text, List<Sourced<Factor>>>()
   all_meters = ledger.meters().map(found => found.fact).sorted_by(meter => meter.site)
+  var factors_by_supply = Map<Text, List<Sourced<Factor>>>()
+  for meter in all_meters {
+    _ = factors_by_supply.get_or_insert_by(meter.supply, () => ledger.factors(meter.supply))
+  }
+
+  var sites = List<SitePart<T>>()
   for site, meters in all_meters.group_by(meter => meter.site) {
     shares = ledger.shares(site)
-    var parts = List<MeterPart<T>>()
-    for meter in meters {
-      factors = factors_by_supply.get_or_insert_by(meter.supply, () => ledger.factors(meter.supply))
-      figures = figures_of(History(ledger, meter, shares, factors))
-      parts.push(MeterPart { meter: meter.meter, figures: Flat(figures) })
-    }
+    figures = figures_of(MeteredSite { ledger, meters, shares, factors_by_supply })
+    parts = List.filled_by(meters.size, at => MeterPart {
+      meter: meters[at].meter,
+      figures: Flat(figures[at]),
+    })
 
     name = ledger.site(site)?.fact.name else panic("a site that has meters can't be withdrawn")
     site_total = sum(parts.map(part => part.figures.value))
