@@ -203,6 +203,58 @@ test "a sale never raises the baseline" {
     == from_7300(7300, 14_560, Causes { energy_use_kg: 7260 })
 }
 
+test "use that moves between a sold site's meters saves nothing" {
+  evidence: List<Fact> = [
+    meter("y", "leeds"),
+    bill("2023-01-01", "2023-06-30", 3620),
+    bill("2023-07-01", "2023-12-31", 3680),
+    bill("2023-01-01", "2023-12-31", 7300, on: "y"),
+    bill("2025-01-01", "2025-06-30", 1810),
+    bill("2025-01-01", "2025-06-30", 5430, on: "y"),
+  ]
+
+  expect after_sale("2025-07-01", 0, evidence) == Change {
+    from_kg: 14_600,
+    recalculated_kg: 7240,
+    to_kg: 7240,
+    causes: Causes { sold_kg: -7360 },
+  }
+}
+
+// The site uses 40 kWh a day until it's sold, and then stands empty.
+test "use that moves to a meter whose bill runs across a later sale saves nothing" {
+  evidence = yearly(2023, 7300) + yearly(2025, 3650) + [
+    meter("y", "leeds"),
+    bill("2023-01-01", "2023-12-31", 7300, on: "y"),
+    bill("2025-01-01", "2026-12-31", 10_950, on: "y"),
+  ]
+
+  expect after_sale("2026-01-01", 0, evidence).causes == Causes { sold_kg: -5475 }
+}
+
+test "a site that's sold and bought back under one bill saves nothing" {
+  posted = yearly(2023, 7300) + yearly(2025, 5840) + [share("leeds", "2025-06-13", 100)]
+  expect after_sale("2025-04-01", 0, posted) == from_7300(4672, 4672, Causes { sold_kg: -2628 })
+}
+
+// The change from 2023 to 2025, if the site's first share is 100 from 1 April 2025.
+fn after_purchase(evidence: List<Fact>) -> Change {
+  change_of(2023, 2025, evidence + [factor("2020-01-01", 1), share("leeds", "2025-04-01", 100)])
+}
+
+test "a purchase in mid-year saves nothing against a baseline of one yearly bill" {
+  expect after_purchase(yearly(2023, 7300) + [bill("2025-04-01", "2025-12-31", 5050)])
+    == Change { recalculated_kg: 5050, to_kg: 5050, causes: Causes { bought_kg: 5050 } }
+}
+
+test "a measured purchase shows the whole saving after it" {
+  expect after_purchase([
+    bill("2023-01-01", "2023-03-31", 2250),
+    bill("2023-04-01", "2023-12-31", 5050),
+    bill("2025-04-01", "2025-12-31", 4545),
+  ]).causes == Causes { bought_kg: 5050, energy_use_kg: -505 }
+}
+
 type Billing = actual | estimated | read | lost
 type MonthCount = Int where 1 <= it <= 12
 type Periods = List<(MonthCount, Billing)> where 1 <= it.size <= 8
