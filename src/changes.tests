@@ -274,15 +274,18 @@ fn billing_periods(periods: Periods) -> List<(List<Date>, Billing)> {
 }
 
 // Every bill and reading states what was really used. The first bill leaves no gap unfilled.
-fn true_evidence(periods: Periods, kwh_on: fn(Date) -> Int) -> List<Fact> {
-  var evidence = yearly(2021, 3650), register = Kwh(0)
+fn true_evidence(periods: Periods, on: Str, kwh_on: fn(Date) -> Int) -> List<Fact> {
+  var evidence: List<Fact> = [bill("2021-01-01", "2021-12-31", 3650, on)], register = Kwh(0)
   for (dates, billing) in billing_periods(periods) {
     (first, last, kwh) = (dates[0], dates[dates.size - 1], Kwh(dates.sum(kwh_on)))
     next = Date.from_day_number(last.day_number() + 1)
     match billing {
-      :actual => evidence.push(bill("{first}", "{last}", kwh))
-      :estimated => evidence.push(estimated_bill("{first}", "{last}", kwh))
-      :read => evidence.extend([reading("{first}", register), reading("{next}", register + kwh)])
+      :actual => evidence.push(bill("{first}", "{last}", kwh, on))
+      :estimated => evidence.push(estimated_bill("{first}", "{last}", kwh, on))
+      :read => evidence.extend([
+        reading("{first}", register, on: on),
+        reading("{next}", register + kwh, on: on),
+      ])
       :lost => {}
     }
 
@@ -315,7 +318,7 @@ test "however a building is billed, selling it gains no more than owning only wh
   if sale.year > 2025 and not runs_on { return }
 
   // At this factor, no quarter of a watt-hour is rounded.
-  posted = [factor("2020-01-01", 4)] + true_evidence(periods, date => {
+  posted = [factor("2020-01-01", 4)] + true_evidence(periods, "m", date => {
     if kept == 0 and date >= sale { 0 } else { Int(daily_kwh[date.month - 1]) }
   })
 
@@ -328,4 +331,48 @@ test "however a building is billed, selling it gains no more than owning only wh
   expect sold.causes.energy_use_kg == only_kept.causes.energy_use_kg or sold.causes.sold_kg == 0
   expect sold.recalculated_kg <= sold.from_kg
   expect sold.from_kg + sold.causes.sold_kg + sold.causes.energy_use_kg == sold.to_kg
+}
+
+type Quarters = Int where 0 <= it <= 4
+type Deals = List<(time.Month, Quarters)> where it.size <= 4
+
+// The site as a whole uses the same on each date of every year, though from 2025 one meter has
+// taken over some of the other's use, and it stands empty while none of it is owned. So any gain
+// comes from how it was billed, and no deal may add to it.
+test "however a site's meters are billed, no dealing gains more than owning its lowest share" (
+  daily_kwh: [u8; 12],
+  moved_kwh: u8,
+  billing: (Periods, Periods),
+  at_first: Quarters,
+  deals: Deals,
+) {
+  var shares: List<Fact> = [share("leeds", "2020-01-01", Percent(25 * at_first))]
+  var by_month = List.filled(12, at_first)
+  for (month, quarters) in deals.sorted() {
+    shares.push(share("leeds", "2025-{month.zero_pad(2)}-01", Percent(25 * quarters)))
+    for at in month - 1..12 { by_month[at] = quarters }
+  }
+
+  // At this factor, no quarter of a watt-hour is rounded.
+  var posted: List<Fact> = [factor("2020-01-01", 4), meter("y", "leeds")]
+  for (name, periods, gained) in [
+    ("m", billing.0, -Int(moved_kwh)),
+    ("y", billing.1, Int(moved_kwh)),
+  ] {
+    posted.extend(true_evidence(periods, name, date => {
+      if date.year == 2025 and by_month[date.month - 1] == 0 { return 0 }
+      Int(daily_kwh[date.month - 1]) + moved_kwh + if date.year >= 2025 { gained } else { 0 }
+    }))
+  }
+
+  lowest = Percent(25 * (by_month.min() else panic("a year has months")))
+  dealt = change_of(2023, 2025, posted + shares)
+  only_lowest = change_of(2023, 2025, posted + [share("leeds", "2020-01-01", lowest)])
+  expect dealt.causes.energy_use_kg >= only_lowest.causes.energy_use_kg
+
+  // With no sale, it shows no rise either, and the rest of the change was bought.
+  if ([at_first] + by_month).is_sorted() {
+    expect dealt.causes.energy_use_kg == only_lowest.causes.energy_use_kg
+    expect dealt.causes.sold_kg == 0 and dealt.causes.bought_kg >= 0
+  }
 }

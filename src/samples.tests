@@ -19,12 +19,12 @@ pub fn bill(first: Str, last: Str, kwh: PostedKwh, on: Str = "m") -> Fact {
   :bill(Bill { meter: on, first_day: day(first), last_day: day(last), kwh })
 }
 
-pub fn estimated_bill(first: Str, last: Str, kwh: PostedKwh) -> Fact {
-  :bill(Bill { meter: "m", first_day: day(first), last_day: day(last), kwh, is_estimate: true })
+pub fn estimated_bill(first: Str, last: Str, kwh: PostedKwh, on: Str = "m") -> Fact {
+  :bill(Bill { meter: on, first_day: day(first), last_day: day(last), kwh, is_estimate: true })
 }
 
-pub fn reading(date: Str, kwh: PostedKwh, restarts_at_kwh: PostedKwh? = none) -> Fact {
-  :reading(Reading { meter: "m", date: day(date), kwh, restarts_at_kwh })
+pub fn reading(date: Str, kwh: PostedKwh, restarts_at_kwh: PostedKwh? = none, on: Str = "m") -> Fact {
+  :reading(Reading { meter: on, date: day(date), kwh, restarts_at_kwh })
 }
 
 pub fn share(of_site: Str, from: Str, percent: OwnedPercent) -> Fact {
