@@ -1,20 +1,6 @@
 # Notes
 
 ## Open questions
-- **Is it right that a later sale counts whenever use after it can affect either year?** The rule as
-  it was given counts only evidence that the later year's days are taken from, which falls short of
-  rule 5. The wider rule (under Sales) puts more real savings into `sold_kg`: an overlap of one day
-  is enough, and a run of equally long bills that each share a day carries it back for years.
-- **Should the limit on `sold_kg` apply to each sale?** It applies to the meter's year. So if half of
-  a site was sold earlier and its use has risen, an unmeasured sale of the rest can leave the baseline
-  higher than it was before that sale, though never higher than with no sale at all.
-- **Should one unmeasured meter make a sale unmeasured for its whole site?** Each meter is judged
-  alone. So if use moved from a measured meter to an unmeasured one, the fall is energy use and the
-  rise goes into `sold_kg`: selling a site whose total never changed can show a saving.
-- **Should a site that's sold and bought back keep anything?** It keeps its share from the purchase
-  on. So a bill that also covers the empty months in between shows a saving on those later days.
-- **Should a sale just after the year's end be unmeasured if the year's last bills never came?** It
-  isn't. A winter that's then filled from a yearly bill shows a saving, as it would with no sale.
 - **Should an owned site with no meters stop a report?** It doesn't, and isn't listed at all. Only
   meters have omissions.
 - **Should the year's statement list readings that bills overrule?** Only the meter's view does, so
@@ -30,7 +16,8 @@
 4. A published report never changes, and can be worked out again from its sources, even if an earlier
    release published it.
 5. Selling a building never appears as an efficiency gain. The part that's sold shows one only if a
-   saving before the sale was measured.
+   saving before the sale was measured. A site that's gone by the year's end shows no saving on any
+   meter, unless all of its meters measured its sales and purchases.
 6. The causes given for a change add up to exactly that change, and a sale never raises the baseline.
 7. People post only what their role allows, and a site manager reaches only their own sites.
 
@@ -70,19 +57,25 @@ Figures
 - A site with no share, an owned meter with no evidence and energy with no factor count as 0, and are
   listed as omissions. So are those that the recalculated baseline needs.
 
-Sales, for each meter, wherever two years are compared
-- A *sale* is any fall in the site's share dated from 2 January to 31 December of the later year.
-- It's *measured* if, in both years, each day from 1 January to the day before it is out of service,
-  or is taken from an actual bill or a pair of readings that lies wholly within those dates. A day
-  that has evidence goes by that evidence, even outside the meter's service.
-- In a leap year, the day before a sale on 1 March is 29 February, whichever year the sale is in.
-- If any sale isn't measured, each day's energy use is judged only on the share that's *kept*: the
-  lowest from that day to the end of the later year. The rest of the change in use, up or down, goes
-  into `sold_kg` and `recalculated_kg`.
-- A fall to 0 after the later year is an unmeasured sale with nothing kept, if a day of either year
-  *depends on* a bill (actual or estimated) or a pair of readings that reaches the date of the fall,
-  or comes after it. A day depends on the evidence that it's taken or estimated from. An actual bill
-  or a pair of readings depends in turn on any evidence that has some of its days.
+Sales and purchases, wherever two years are compared
+- A *sale* is any fall in the site's share dated from 2 January to 31 December of the later year, and
+  a *purchase* is any such rise.
+- A meter *measures* a sale if, in both years, each day from 1 January to the day before it is out of
+  service, or is taken from an actual bill or a pair of readings that lies wholly within those dates.
+  For a purchase, the dates run from its own to 31 December. A day that has evidence goes by that
+  evidence, even outside the meter's service.
+- In a leap year, the day before 1 March is 29 February, whichever year the deal is in. In any other,
+  a purchase on 29 February is measured from 1 March.
+- Unless every meter of the site measures every sale and purchase, each meter's energy use is judged,
+  on every day, only on the site's lowest share in the later year.
+- A fall to 0 after the later year leaves none of the site's energy use to be judged, if a day of
+  either year, on any of its meters, *depends on* a bill (actual or estimated) or a pair of readings
+  that reaches the date of the fall, or comes after it. A day depends on the evidence that it's taken
+  or estimated from. An actual bill or a pair of readings depends in turn on any evidence that has
+  some of its days.
+- The rest of the change in use, up or down, goes into `recalculated_kg`. It's in `sold_kg` if such a
+  later fall counts, or if the share fell on any date from 2 January of the earlier year to
+  31 December of the later. Otherwise it's in `bought_kg`.
 - If a meter's `sold_kg` for the year would be above 0, it's 0, and the excess is energy use.
 
 Records and reports

@@ -3,14 +3,16 @@
 // it.
 import json { Json }
 import ./company { Breakdown, MeteredSite, Omission }
+import ./deals { Judgement }
 import ./emissions { Causes, Terms }
 import ./ledger { Ledger }
 import ./meter_days { History, MeterDay }
+import ./ownership { DealKind }
 import ./sales
 import ./values { current_method, Kg, Method, OwnedPercent, Year }
 
 // `recalculated_kg` is the first year's emissions, had the company owned what it did in the second.
-// After an unmeasured sale, it also has the change in use of the part that was sold.
+// After an unmeasured deal, it also has the change in use of the part that wasn't judged.
 pub type Change {
   pub readonly from_kg: Kg = 0,
   pub readonly recalculated_kg: Kg = 0,
@@ -61,6 +63,9 @@ pub fn between(
   company.add_up(ledger, Change.sum, site => of_site(site, from, to, edit omissions, method))
 }
 
+// The first three releases judged each meter alone.
+type Rule = by_site(Judgement) | by_meter(Method)
+
 fn of_site(
   site: MeteredSite,
   from: Year,
@@ -68,7 +73,13 @@ fn of_site(
   edit omissions: Set<Omission>,
   method: Method,
 ) -> List<Change> {
-  site.meters.map(meter => of_meter(site.history(meter), from, to, edit omissions, method))
+  rule: Rule = if method.is_before(:fourth_release) {
+    :by_meter(method)
+  } else {
+    :by_site(deals.judge(site, from, to))
+  }
+
+  site.meters.map(meter => of_meter(site.history(meter), from, to, edit omissions, rule))
 }
 
 fn of_meter(
@@ -76,7 +87,7 @@ fn of_meter(
   from: Year,
   to: Year,
   edit omissions: Set<Omission>,
-  method: Method,
+  rule: Rule,
 ) -> Change {
   // These are the totals that each year's own statement gives the meter.
   claim result.from_kg.units == history.days(from).sum(day => day.kg.units)
@@ -95,7 +106,11 @@ fn of_meter(
     if after.percent > 0 { company.note_omissions(edit omissions, meter, after) }
   }
 
-  compare_meter(history, earlier, later, method)
+  match rule {
+    :by_site(judgement) =>
+      compare_years(earlier, later, later.map(_ => judgement.percent), judgement.rest)
+    :by_meter(method) => compare_meter(history, earlier, later, method)
+  }
 }
 
 // Lines up the dates of any two years, by giving a short one a 29 February on which nothing is
@@ -152,10 +167,15 @@ fn compare_meter(
     prove every at in 0..later.size { use_on(earlier[at], later[at], judged[at]) == 0 }
   }
 
-  compare_years(earlier, later, judged)
+  compare_years(earlier, later, judged, :sale)
 }
 
-fn compare_years(earlier: [MeterDay], later: [MeterDay], judged: [OwnedPercent]) -> Change {
+fn compare_years(
+  earlier: [MeterDay],
+  later: [MeterDay],
+  judged: [OwnedPercent],
+  rest: DealKind,
+) -> Change {
   require earlier.size == later.size and later.size == judged.size
   claim result.from_kg.units == earlier.sum(day => day.terms().kg().units)
   claim result.to_kg.units == later.sum(day => day.terms().kg().units)
@@ -173,7 +193,7 @@ fn compare_years(earlier: [MeterDay], later: [MeterDay], judged: [OwnedPercent])
 
     from_kg += before.terms().kg()
     to_kg += later[at].terms().kg()
-    causes.add(compare(before, later[at], judged[at]))
+    causes.add(compare(before, later[at], judged[at], rest))
   }
 
   excess = max(causes.sold_kg, 0)
@@ -182,8 +202,8 @@ fn compare_years(earlier: [MeterDay], later: [MeterDay], judged: [OwnedPercent])
   Change { from_kg, recalculated_kg: from_kg + causes.bought_kg + causes.sold_kg, to_kg, causes }
 }
 
-// Energy use is judged on the share `judged`, and the rest of its change is put down to a sale.
-fn compare(before: MeterDay, after: MeterDay, judged: OwnedPercent) -> Causes {
+// Energy use is judged on the share `judged`, and the rest of its change is put down to `rest`.
+fn compare(before: MeterDay, after: MeterDay, judged: OwnedPercent, rest: DealKind) -> Causes {
   claim result.bought_kg + result.sold_kg + result.energy_use_kg + result.factors_kg
     == after.terms().kg() - before.terms().kg()
   claim result.energy_use_kg.units == use_on(before, after, judged)
@@ -198,7 +218,12 @@ fn compare(before: MeterDay, after: MeterDay, judged: OwnedPercent) -> Causes {
   var causes = emissions.explain(old_terms, after.terms())
   if judged < after.percent {
     on_judged = emissions.explain(old_terms, Terms { ..after.terms(), percent: judged })
-    causes.sold_kg += causes.energy_use_kg - on_judged.energy_use_kg
+    unjudged = causes.energy_use_kg - on_judged.energy_use_kg
+    match rest {
+      :sale => causes.sold_kg += unjudged
+      :purchase => causes.bought_kg += unjudged
+    }
+
     causes.energy_use_kg = on_judged.energy_use_kg
   }
 

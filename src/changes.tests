@@ -333,6 +333,18 @@ test "however a building is billed, selling it gains no more than owning only wh
   expect sold.from_kg + sold.causes.sold_kg + sold.causes.energy_use_kg == sold.to_kg
 }
 
+test "an unmeasured sale of one site leaves another's saving alone" {
+  posted = yearly(2023, 7300) + yearly(2025, 3650) + [
+    site("york"),
+    meter("y", "york"),
+    share("york", "2020-01-01", 100),
+    bill("2023-01-01", "2023-12-31", 7300, on: "y"),
+    bill("2025-01-01", "2025-12-31", 7200, on: "y"),
+  ]
+
+  expect after_sale("2025-07-01", 0, posted).causes.energy_use_kg == -100
+}
+
 type Quarters = Int where 0 <= it <= 4
 type Deals = List<(time.Month, Quarters)> where it.size <= 4
 

@@ -6,7 +6,7 @@
 // - `timeline` ranks a meter's evidence, `spreading` shares it among days and `estimates` fills
 //   gaps.
 // - `meter_days` gives each day its factor and share, and `emissions` does the arithmetic.
-// - `changes` compares two years, on the share of a building that `sales` says can be judged.
+// - `changes` compares two years, on the share of a site that `deals` says can be judged.
 // - `company` adds up meters, and `statement` is what gets published.
 import cores
 import settings

@@ -1,6 +1,6 @@
-// Decides how much of a building each day's energy use is judged on. A long bill or an estimate
-// can't say how much was used before a sale, so what seems a saving in the part that's sold may
-// only come from spreading it evenly.
+// What one meter's evidence says of a sale, and how the first three releases judged each meter
+// alone by that. Their reports are verified by this, so its answers mustn't change. deals.stet has
+// today's rule.
 import time { Date }
 import ./meter_days { History, MeterDay }
 import ./timeline { Timeline }
@@ -13,7 +13,7 @@ pub fn judged_shares(
   later: [MeterDay],
   method: Method,
 ) -> List<OwnedPercent> {
-  require earlier.size == later.size and later.size > 0
+  require earlier.size == later.size and later.size > 0 and method.is_before(:fourth_release)
   claim result.size == later.size
   claim if method is not :first_release {
     result == shares_to_judge(history, earlier, later, method)
@@ -22,7 +22,7 @@ pub fn judged_shares(
   keeps_nothing = match method {
     :first_release => return as_in_first_release(earlier, later)
     :kept_share => runs_into_later_sale(history, later)
-    :horizons => depends_on_later_sale(history, earlier, later)
+    else => depends_on_later_sale(history, earlier, later)
   }
 
   if keeps_nothing {
@@ -34,7 +34,7 @@ pub fn judged_shares(
   }
 }
 
-// The rule for sales in NOTES.md, or as the second release had it.
+// The rule for sales as the second and third releases had it.
 pub spec fn shares_to_judge(
   history: History,
   earlier: [MeterDay],
@@ -142,7 +142,7 @@ fn has_unmeasured_sale(timeline: Timeline, earlier: [MeterDay], later: [MeterDay
 }
 
 // Whether the total of these consecutive days is known, without spreading or estimating anything.
-fn are_measured(timeline: Timeline, days: [MeterDay]) -> Bool {
+pub fn are_measured(timeline: Timeline, days: [MeterDay]) -> Bool {
   claim result == is_total_known(timeline, days)
 
   (start, end) = (days[0].date.day_number(), days[days.size - 1].date.day_number() + 1)
@@ -155,7 +155,7 @@ fn are_measured(timeline: Timeline, days: [MeterDay]) -> Bool {
 
 // Whether either year's energy can be affected by what was used after a fall to 0 that comes after
 // both. A horizon that's beyond any such fall is beyond the first.
-fn depends_on_later_sale(history: History, earlier: [MeterDay], later: [MeterDay]) -> Bool {
+pub fn depends_on_later_sale(history: History, earlier: [MeterDay], later: [MeterDay]) -> Bool {
   claim result == sees_past_a_sale(history, earlier, later)
 
   sale = history.next_whole_sale(after: later[later.size - 1].date) else return false

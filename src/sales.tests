@@ -4,7 +4,7 @@ import time { Date }
 import ./changes { Change }
 import ./company { Omission }
 import ./emissions { Causes, Terms }
-import ./facts { Fact, Meter }
+import ./facts { Bill, Fact, Meter, Reading }
 import ./ledger { Ledger }
 import ./model as slow { Period }
 import ./samples { bill, day, estimated_bill, factor, meter, reading, share, site, state_with }
@@ -21,9 +21,11 @@ fn period_of(ledger: Ledger, of_day: MeterDay) -> (Date, Date)? {
   }
 }
 
-fn is_measured_in(ledger: Ledger, days: [MeterDay], sale: Date) -> Bool {
-  dates =
-    days.map(each => each.date).filter(date => (date.month, date.day) < (sale.month, sale.day))
+// A sale is measured over the dates before it, and a purchase over the others.
+fn is_measured_in(ledger: Ledger, days: [MeterDay], deal: Date, is_sale: Bool) -> Bool {
+  dates = days
+    .map(each => each.date)
+    .filter(date => ((date.month, date.day) < (deal.month, deal.day)) == is_sale)
   days.filter(each => dates.has(each.date)).all(each => match each.source {
     :out_of_service => true
     :bill | :readings =>
@@ -51,7 +53,7 @@ fn is_comparable(history: History, date: Date) -> Bool {
 // The bills and pairs of readings that the two years' days are taken or estimated from, and all
 // that take a day from one of those that's actual.
 fn periods_behind(posted: [Fact], history: History, from: Year, to: Year) -> List<Period> {
-  periods = slow.periods_of(posted, "m")
+  periods = slow.periods_of(posted, history.meter.meter)
   used = slow.usage(periods)
   var behind = Set<List<RecordId>>()
   for month in history.months(from) + history.months(to) {
@@ -84,30 +86,42 @@ fn model(
   posted: [Fact],
   ledger: Ledger,
   history: History,
+  whole_site: [History],
   from: Year,
   to: Year,
   method: Method,
 ) -> Causes {
+  // The second and third releases judged each meter alone, and only by its sales.
+  is_by_site = method is not :kept_share | :horizons
+  witnesses = whole_site.filter(each => is_by_site or each.meter == history.meter)
+
   (earlier, later) = (history.days(from), history.days(to))
-  falls = history.shares
-    .map(each => each.fact.from)
-    .filter(date => share_on(history, date) < share_on(history, day_before(date)))
+  dated = history.shares.map(each => each.fact.from)
+  falls = dated.filter(date => share_on(history, date) < share_on(history, day_before(date)))
+  rises = dated.filter(date => share_on(history, date) > share_on(history, day_before(date)))
   sales = falls.filter(date => day("{to}-01-02") <= date <= day("{to}-12-31"))
-  are_all_measured =
-    sales.all(sale => is_measured_in(ledger, earlier, sale) and is_measured_in(ledger, later, sale))
+  purchases = rises.filter(date => is_by_site and day("{to}-01-02") <= date <= day("{to}-12-31"))
+  are_all_measured = (sales + purchases).all(deal => witnesses.all(witness => {
+    [from, to].all(year => is_measured_in(ledger, witness.days(year), deal, sales.has(deal)))
+  }))
+
   keeps_nothing = falls.any(fall => {
     if fall.year <= to or share_on(history, fall) > 0 { return false }
     if method is :kept_share {
       later.any(each => period_of(ledger, each) is some((first, last)) and first <= fall <= last)
     } else {
-      periods_behind(posted, history, from, to).any(period => fall.day_number() <= period.last)
+      witnesses.any(witness => {
+        periods_behind(posted, witness, from, to).any(period => fall.day_number() <= period.last)
+      })
     }
   })
 
+  lowest = later.map(each => share_on(history, each.date)).min() else panic("a year has days")
   var causes = Causes {}
   for date in day("2020-01-01").through(day("2020-12-31")) {
     (before, after) = (terms_on(earlier, date), terms_on(later, date))
     var kept = if keeps_nothing { Percent(0) } else { after.percent }
+    if is_by_site and not are_all_measured { kept = min(kept, lowest) }
     for sale in sales {
       if not are_all_measured and (date.month, date.day) < (sale.month, sale.day) {
         kept = min(kept, share_on(history, sale))
@@ -124,8 +138,14 @@ fn model(
 
   rest =
     later.sum(each => each.kg) - earlier.sum(each => each.kg) - causes.bought_kg - causes.factors_kg
-  causes.sold_kg = min(rest - causes.energy_use_kg, 0)
-  causes.energy_use_kg = rest - causes.sold_kg
+  has_fallen = falls.any(date => day("{from}-01-02") <= date <= day("{to}-12-31"))
+  if is_by_site and not keeps_nothing and not has_fallen {
+    causes.bought_kg += rest - causes.energy_use_kg
+  } else {
+    causes.sold_kg = min(rest - causes.energy_use_kg, 0)
+    causes.energy_use_kg = rest - causes.sold_kg
+  }
+
   causes
 }
 
@@ -154,6 +174,7 @@ type Post =
   | reading(When)
   | share(When, Thirds)
   | read_at_sale(Edge, Thirds)
+  | read_at_purchase(Edge, Thirds)
 
 type Posts = List<Post> where it.size <= 10
 
@@ -182,6 +203,12 @@ fn facts_of(post: Post, from: Year, to: Year) -> List<Fact> {
       dates: List<When> = [(from, :new_year), (from, edge), (to, :new_year), (to, edge)]
       dates.map(when => reading_on(date_of(when))) + facts_of(:share((to, edge), thirds), from, to)
     }
+    :read_at_purchase(edge, thirds) => {
+      dates: List<When> = [(from, edge), (from + 1, :new_year), (to, edge), (to + 1, :new_year)]
+      dates.map(when => reading_on(date_of(when)))
+        + facts_of(:share((to, :new_year), thirds), from, to)
+        + facts_of(:share((to, edge), 3), from, to)
+    }
   }
 }
 
@@ -207,10 +234,12 @@ fn agrees_with_model(from: Year, to: Year, first_day: Date?, posted: List<Fact>)
   ledger = Ledger.current(state)
   (shares, factors) = (ledger.shares("leeds"), ledger.factors("grid"))
   var omissions = Set<Omission>()
-  history = History(ledger, meter, shares, factors)
-  for method in [Method.kept_share, current_method] {
-    expect changes.between(ledger, from, to, edit omissions, method).total.causes
-      == model(setup + posted, ledger, history, from, to, method)
+  whole_site = ledger.meters().map(found => History(ledger, found.fact, shares, factors))
+  for method in [Method.kept_share, :horizons, current_method] {
+    parts = changes.between(ledger, from, to, edit omissions, method).sites[0].meters
+    expect parts.map(part => part.figures.value.causes) == whole_site.map(
+      history => model(setup + posted, ledger, history, whole_site, from, to, method)
+    )
   }
 
   changes.between(ledger, from, to, edit omissions).total.causes
@@ -222,7 +251,29 @@ test "the causes agree with the model" (years: Years, in_service_from: When?, po
   _ = agrees_with_model(from, to, in_service_from.map(when => date_of(when)), posted)
 }
 
-// The next six tests are of edges that drawn cases may miss.
+// The same evidence, for the site's second meter.
+fn on_y(posted: [Fact]) -> List<Fact> {
+  posted.map(fact => match fact {
+    :bill(billed) => :bill(Bill { ..billed, meter: "y" })
+    :reading(taken) => :reading(Reading { ..taken, meter: "y" })
+    else => fact
+  })
+}
+
+type FewPosts = List<Post> where it.size <= 3
+
+test "the causes at a site with two meters agree with the model" (
+  years: Years,
+  for_both: FewPosts,
+  for_each: (FewPosts, FewPosts),
+) {
+  (from, to) = years_of(years)
+  of_m = (for_both + for_each.0).flat_map(post => facts_of(post, from, to))
+  of_y = (for_both + for_each.1).flat_map(post => facts_of(post, from, to))
+  _ = agrees_with_model(from, to, none, of_m + [meter("y", "leeds")] + on_y(of_y))
+}
+
+// The tests from here to `Stated` are of edges that drawn cases may miss.
 fn shows_use(from: Year, to: Year, posted: List<Fact>, first_day: Date? = none) -> Bool {
   agrees_with_model(from, to, first_day, posted).energy_use_kg != 0
 }
@@ -328,6 +379,58 @@ test "a later sale reaches a year through any chain of actual bills that take ea
   // An estimated bill keeps its rate, whatever takes its other days.
   guessed = [billed[0], estimated_bill("2025-01-01", "2026-04-01", 456)]
   expect shows_use(2023, 2025, guessed + sold)
+}
+
+test "a purchase is measured only by actual evidence from its date to the year's end" {
+  unowned: List<Fact> = [share("leeds", "2020-01-01", 0)]
+  bought = unowned + [share("leeds", "2025-03-01", 100), bill("2025-03-01", "2025-12-31", 1)]
+  expect shows_use(2023, 2025, bought + [bill("2023-03-01", "2023-12-31", 306)])
+  expect not shows_use(2023, 2025, bought + [bill("2023-02-28", "2023-12-31", 306)])
+  expect not shows_use(2023, 2025, bought + [bill("2023-03-01", "2024-01-01", 306)])
+  expect not shows_use(2023, 2025, bought + [bill("2023-03-01", "2023-12-30", 306)])
+  expect not shows_use(2023, 2025, bought + [estimated_bill("2023-03-01", "2023-12-31", 306)])
+  expect not shows_use(2024, 2025, bought + [bill("2024-02-29", "2024-12-31", 306)])
+
+  // A year with no 29 February is measured from 1 March.
+  leap = unowned + [share("leeds", "2024-02-29", 100), bill("2024-02-29", "2024-12-31", 1)]
+  expect shows_use(2023, 2024, leap + [bill("2023-03-01", "2023-12-31", 306)])
+  expect not shows_use(2023, 2024, leap + [bill("2023-02-28", "2023-12-31", 306)])
+
+  // One on 1 January needs no measuring.
+  yearly = unowned
+    + [estimated_bill("2023-01-01", "2023-12-31", 730), bill("2025-01-01", "2025-12-31", 365)]
+  expect shows_use(2023, 2025, yearly + [share("leeds", "2025-01-01", 100)])
+  expect not shows_use(2023, 2025, yearly + [share("leeds", "2025-01-02", 100)])
+  expect not shows_use(2023, 2025, yearly + [share("leeds", "2025-12-31", 100)])
+}
+
+test "a deal is measured only if each meter measures it, or is out of service" {
+  (before, after) = each((Percent(100), Percent(0)), (Percent(0), Percent(100)))
+  halves: List<Fact> = [
+    bill("2023-01-01", "2023-06-30", 3620),
+    bill("2023-07-01", "2023-12-31", 3680),
+    bill("2025-01-01", "2025-06-30", 1810),
+    bill("2025-07-01", "2025-12-31", 1840),
+  ]
+
+  dealt = halves + [share("leeds", "2020-01-01", before), share("leeds", "2025-07-01", after)]
+  closed = Meter { meter: "y", site: "leeds", supply: "grid", last_day: day("2022-12-31") }
+  expect shows_use(2023, 2025, dealt + [meter("y", "leeds")] + on_y(halves))
+  expect shows_use(2023, 2025, dealt + [:meter(closed)])
+  expect not shows_use(2023, 2025, dealt + [meter("y", "leeds")] + on_y(halves[2..]))
+}
+
+test "what isn't judged is put down to a sale if the share fell after the earlier year began" {
+  (fell_on, is_sold) =
+    each(("2023-01-01", false), ("2023-01-02", true), ("2024-06-01", true), ("2025-01-01", true))
+  causes = agrees_with_model(2023, 2025, none, [
+    bill("2023-01-01", "2023-12-31", 7300),
+    bill("2025-01-01", "2025-12-31", 3650),
+    share("leeds", fell_on, 0),
+    share("leeds", "2025-04-01", 100),
+  ])
+
+  expect causes.energy_use_kg == 0 and (causes.sold_kg < 0) == is_sold
 }
 
 type Stated = actual | estimated | read

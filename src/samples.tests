@@ -23,7 +23,12 @@ pub fn estimated_bill(first: Str, last: Str, kwh: PostedKwh, on: Str = "m") -> F
   :bill(Bill { meter: on, first_day: day(first), last_day: day(last), kwh, is_estimate: true })
 }
 
-pub fn reading(date: Str, kwh: PostedKwh, restarts_at_kwh: PostedKwh? = none, on: Str = "m") -> Fact {
+pub fn reading(
+  date: Str,
+  kwh: PostedKwh,
+  restarts_at_kwh: PostedKwh? = none,
+  on: Str = "m",
+) -> Fact {
   :reading(Reading { meter: on, date: day(date), kwh, restarts_at_kwh })
 }
 

@@ -1,0 +1,52 @@
+// Decides how much of a site its energy use is judged on. A long bill or an estimate can't say how
+// much was used on each side of a sale or a purchase, so what seems a saving in the part that
+// changed hands may only come from spreading it evenly. Use can also move from one meter to
+// another, so all of a site's meters are judged alike.
+import ./company { MeteredSite }
+import ./meter_days { MeterDay }
+import ./ownership { Deal, DealKind }
+import ./sales
+import ./timeline { Timeline }
+import ./values { OwnedPercent, Year }
+
+// Energy use is judged on no more than `percent`, and the rest of its change is put down to `rest`.
+pub data Judgement { percent: OwnedPercent, rest: DealKind }
+
+pub fn judge(site: MeteredSite, from: Year, to: Year) -> Judgement {
+  if depends_on_later_sale(site, from, to) { return Judgement { percent: 0, rest: :sale } }
+
+  lowest = ownership.held_in(site.shares, to).min() else panic("a year has a 1 January")
+  has_fallen = ownership.deals(site.shares, from, to).any(deal => deal.kind is :sale)
+  Judgement {
+    percent: if measures_its_deals(site, from, to) { 100 } else { lowest },
+    rest: if has_fallen { :sale } else { :purchase },
+  }
+}
+
+// This and the next function look at the shares first, which spares most sites a pass over their
+// meters' days.
+fn depends_on_later_sale(site: MeteredSite, from: Year, to: Year) -> Bool {
+  site.shares.any(share => share.fact.from.year > to and share.fact.percent == 0)
+    and site.meters.any(meter => {
+      history = site.history(meter)
+      sales.depends_on_later_sale(history, history.days(from), history.days(to))
+    })
+}
+
+fn measures_its_deals(site: MeteredSite, from: Year, to: Year) -> Bool {
+  deals = ownership.deals(site.shares, to, to)
+  deals.is_empty() or site.meters.all(meter => {
+    history = site.history(meter)
+    measures(history.timeline, history.days(from), deals)
+      and measures(history.timeline, history.days(to), deals)
+  })
+}
+
+// A sale is measured over the year's days before its date, and a purchase over the rest. A year
+// with no 29 February is cut at 1 March instead.
+fn measures(timeline: Timeline, days: [MeterDay], deals: [Deal]) -> Bool {
+  deals.all(deal => {
+    cut = days.count(day => (day.date.month, day.date.day) < (deal.date.month, deal.date.day))
+    sales.are_measured(timeline, if deal.kind is :sale { days[..cut] } else { days[cut..] })
+  })
+}
