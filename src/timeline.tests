@@ -1,5 +1,5 @@
 import ./facts { Fact }
-import ./samples { bill, day, estimated_bill, reading, timeline_of }
+import ./samples { bill, day, estimated_bill, reading, timeline_of, withdrawal }
 
 fn Timeline.total(self, first: Str, last: Str) -> Kwh {
   day(first).through(day(last)).sum(date => @usage_on(date.day_number())?.kwh else 0)
@@ -30,6 +30,39 @@ test "the day that two bills share is counted once" {
     timeline_of([bill("2025-01-31", "2025-02-28", 290), bill("2025-01-01", "2025-01-31", 310)])
   expect timeline.records_on("2025-01-31") == [3]
   expect timeline.total("2025-01-01", "2025-02-28") == 590
+}
+
+// Each starts on the day that the last one ended. They're records 3 to 5.
+fn read_to_read() -> List<Fact> {
+  [
+    bill("2025-01-01", "2025-02-01", 992),
+    bill("2025-02-01", "2025-03-01", 756),
+    bill("2025-03-01", "2025-04-01", 960),
+  ]
+}
+
+// January, February, March and 1 April.
+fn Timeline.by_month(self) -> List<Kwh> {
+  [("01-01", "01-31"), ("02-01", "02-28"), ("03-01", "03-31"), ("04-01", "04-01")].map(
+    ((first, last)) => @total("2025-{first}", "2025-{last}")
+  )
+}
+
+test "a bill that the next one touches ends the day before" {
+  timeline = timeline_of(read_to_read())
+  expect timeline.by_month() == [992, 756, 930, 30]
+  expect timeline.discrepancies(timeline.start, timeline.end()).is_empty()
+}
+
+test "an estimated bill that touches an actual one starts the day after" {
+  var bills = read_to_read()
+  bills[1] = estimated_bill("2025-02-01", "2025-03-01", 756)
+  expect timeline_of(bills).by_month() == [961, 787, 930, 30]
+}
+
+test "a withdrawn bill touches nothing" {
+  timeline = timeline_of(read_to_read() + [withdrawal(4)])
+  expect timeline.by_month() == [961, 31, 930, 30] and timeline.records_on("2025-02-01") == [3]
 }
 
 test "a reissued bill replaces the first, which is then a discrepancy" {
