@@ -123,3 +123,37 @@ test "consecutive bills keep their totals among any true readings and wrong esti
     }
   }
 }
+
+type DaysApart = Int where 2 <= it <= 62
+data ChainedBill { days_apart: DaysApart, wh: u32, is_estimate: Bool, is_posted_early: Bool }
+type Chain = List<ChainedBill> where it.size <= 12
+
+// This one doesn't know which bill gets the day that two share.
+test "bills that only touch each keep their total, and leave no day out" (chain: Chain) {
+  dates = day("2023-12-20").through(day("2027-01-01"))
+  var bills = List<Bill>(), last = 0
+  for link in chain {
+    (first_day, last_day) = (dates[last], dates[last + link.days_apart])
+    sent = Bill {
+      meter: "m",
+      first_day,
+      last_day,
+      kwh: Kwh.units(link.wh),
+      is_estimate: link.is_estimate,
+    }
+
+    bills.insert(if link.is_posted_early { 0 } else { bills.size }, sent)
+    last += link.days_apart
+  }
+
+  if bills.is_empty() { return }
+  timeline = timeline_of(bills.map(sent => :bill(sent)))
+  expect timeline.total("2023-01-01", "2027-01-01") == bills.sum(sent => sent.kwh)
+  expect dates[..last + 1].all(date => timeline.records_on("{date}").size == 1)
+  expect timeline.discrepancies(timeline.start, timeline.end()).is_empty()
+  for at, sent in bills {
+    own = sent.first_day.through(sent.last_day)
+      .filter(date => timeline.records_on("{date}") == [at + 3])
+    expect own.sum(date => timeline.total("{date}", "{date}")) == sent.kwh
+  }
+}
