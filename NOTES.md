@@ -5,12 +5,10 @@
   meters have omissions.
 - **Should the year's statement list readings that bills overrule?** Only the meter's view does, so
   a report can count far less than the register shows and not say so.
-- **Should a bill that starts on the last one's `last_day` be refused?** It's taken as an overlap, so
-  both bills count that day in their totals. If the supplier meant the day to be in just one, monthly
-  bills come out about 3% low, and nothing is listed.
 
 ## Rules that must always hold
-1. A bill spread across months keeps its exact total.
+1. A bill spread across months keeps its exact total. Bills that only touch, with no other evidence on
+   their days, each keep theirs, and none of their days is left out.
 2. No meter's day is counted twice.
 3. Real readings always displace estimates in the current view.
 4. A published report never changes, and can be worked out again from its sources, even if an earlier
@@ -24,6 +22,10 @@
 ## Other rules
 Evidence
 - Energy is in kWh, years are calendar years, and a server holds one company.
+- Two of a meter's bills *touch* if neither is withdrawn, each is posted for three days or more, and
+  one's `last_day` is the other's `first_day`. The earlier is then taken to end the day before. But if
+  it's actual and the later is estimated, the later is taken to start the day after instead. Each
+  keeps its whole total, every other rule uses its shortened dates, and its record stays as posted.
 - Readings inside a bill's period rank first, then actual bills (the shorter first), then readings
   that cross a bill's edge. A reissued bill replaces one for the same days, but not shorter ones.
 - Bills and readings give the whole meter's use, whoever owns the site. They can't be in the future.

@@ -60,7 +60,12 @@ pub fn between(
     site.figures.value == Change.sum(site.meters.map(part => part.figures.value))
   }
 
-  company.add_up(ledger, Change.sum, site => of_site(site, from, to, edit omissions, method))
+  company.add_up(
+    ledger,
+    method,
+    Change.sum,
+    site => of_site(site, from, to, edit omissions, method),
+  )
 }
 
 // The first three releases judged each meter alone.

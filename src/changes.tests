@@ -186,6 +186,15 @@ test "readings that share their total with a bill across a later sale save nothi
   expect after_sale("2026-02-15", 0, evidence) == from_7300(6850, 6850, Causes { sold_kg: -450 })
 }
 
+// The building's use has halved, and its last bill is dated up to the read on the day of the sale.
+test "a bill that touches the buyer's first one doesn't run past the sale" {
+  evidence = yearly(2023, 7300) + [bill("2025-01-01", "2026-01-01", 3650)]
+  expect after_sale("2026-01-01", 0, evidence).causes.energy_use_kg == 0
+
+  buyers = bill("2026-01-01", "2026-04-01", each(0, 45_000))
+  expect after_sale("2026-01-01", 0, evidence + [buyers]).causes == Causes { energy_use_kg: -3650 }
+}
+
 test "the part that's kept still shows its saving" {
   posted = yearly(2023, 7300) + by_season(2025, [2025, 1647, 2898]) + [factor("2025-01-01", 0.5)]
   expect after_sale("2025-10-01", 50, posted)

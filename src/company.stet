@@ -4,7 +4,7 @@ import json { Json }
 import ./facts { are_in_order, Factor, Meter, Share, Sourced }
 import ./ledger { Ledger }
 import ./meter_days { History, MeterDay }
-import ./values { Label, Name }
+import ./values { Label, Method, Name }
 
 pub data Breakdown<T> { total: T, sites: List<SitePart<T>> }
 
@@ -20,6 +20,7 @@ pub MeterPart<T: Json> is Json
 // wouldn't all fit in memory.
 pub type MeteredSite {
   ledger: Ledger,
+  method: Method,
   pub readonly meters: [Meter],
   pub readonly shares: [Sourced<Share>],
   factors_by_supply: read Map<Text, List<Sourced<Factor>>>,
@@ -28,12 +29,13 @@ pub type MeteredSite {
 
 pub fn MeteredSite.history(self, meter: Meter) -> History {
   factors = @factors_by_supply.get(meter.supply) else panic("the meter is one of the company's")
-  History(@ledger, meter, @shares, factors)
+  History(@ledger, meter, @shares, factors, @method)
 }
 
 // `figures_of` gives a figure for each of a site's meters, in their order.
 pub fn add_up<T: Copy + Owned>(
   ledger: Ledger,
+  method: Method,
   sum: fn([T]) -> T,
   figures_of: fn(MeteredSite) -> List<T>,
 ) -> Breakdown<T> {
@@ -51,7 +53,7 @@ pub fn add_up<T: Copy + Owned>(
   var sites = List<SitePart<T>>()
   for site, meters in all_meters.group_by(meter => meter.site) {
     shares = ledger.shares(site)
-    figures = figures_of(MeteredSite { ledger, meters, shares, factors_by_supply })
+    figures = figures_of(MeteredSite { ledger, method, meters, shares, factors_by_supply })
     parts = List.filled_by(meters.size, at => MeterPart {
       meter: meters[at].meter,
       figures: Flat(figures[at]),

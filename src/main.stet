@@ -3,8 +3,8 @@
 //
 // People post `facts`, which `posting` checks and adds to a `ledger` that never forgets. Every
 // figure is a pure function of the ledger at one revision:
-// - `timeline` ranks a meter's evidence, `spreading` shares it among days and `estimates` fills
-//   gaps.
+// - `touching` shortens bills that share a day, `timeline` ranks a meter's evidence, `spreading`
+//   shares it among days and `estimates` fills gaps.
 // - `meter_days` gives each day its factor and share, and `emissions` does the arithmetic.
 // - `changes` compares two years, on the share of a site that `deals` says can be judged.
 // - `company` adds up meters, and `statement` is what gets published.
@@ -23,7 +23,7 @@ import ./routes/years
 import ./state { admin_role, database }
 
 // No route works out the company's figures without testing the caller's role.
-claim before company.add_up(_, _, _) inside saved_state.Database.read {
+claim before company.add_up(_, _, _, _) inside saved_state.Database.read {
   access.Person.permit_company_figures returned _ or access.Person.permit_publishing returned _
 }
 

@@ -3,10 +3,13 @@ import json { Json }
 import time { Date, YearMonth }
 import ./emissions { Terms }
 import ./estimates { Estimate }
-import ./facts { are_in_order, Factor, Meter, Share, Sourced }
+import ./facts { are_in_order, Bill, Factor, Meter, Share, Sourced }
 import ./ledger { Ledger }
 import ./timeline { Discrepancy, EvidenceKind, Timeline, was_measured }
-import ./values { Day, Kg, KgPerKwh, Kwh, OwnedPercent, Percent, PostedKwh, RecordId, Year }
+import ./touching
+import ./values {
+  current_method, Day, Kg, KgPerKwh, Kwh, Method, OwnedPercent, Percent, PostedKwh, RecordId, Year,
+}
 
 // Where a day's energy comes from.
 pub table Source    | is_estimate: Bool {
@@ -63,11 +66,12 @@ pub fn History.new(
   meter: Meter,
   shares: [Sourced<Share>],
   factors: [Sourced<Factor>],
+  method: Method = current_method,
 ) -> History {
   proved require are_in_order(shares)
   claim identical(
     result.timeline,
-    Timeline(ledger.bills(meter.meter), ledger.readings(meter.meter)),
+    Timeline(as_counted(ledger.bills(meter.meter), method), ledger.readings(meter.meter)),
   )
   claim result.meter == meter and result.shares == shares
   claim every day: Int {
@@ -76,9 +80,13 @@ pub fn History.new(
     }
   }
 
-  timeline = Timeline(ledger.bills(meter.meter), ledger.readings(meter.meter))
+  timeline = Timeline(as_counted(ledger.bills(meter.meter), method), ledger.readings(meter.meter))
   first_owned = shares.first_where(share => share.fact.percent > 0)?.fact.from
   History { meter, timeline, shares, factors, first_owned }
+}
+
+fn as_counted(take bills: List<Sourced<Bill>>, method: Method) -> List<Sourced<Bill>> {
+  if method.is_before(:fourth_release) { bills } else { touching.shortened(bills) }
 }
 
 pub fn History.days(self, year: Year) -> List<MeterDay> {

@@ -3,7 +3,7 @@
 import time { Date }
 import ./facts { Bill, Fact, Meter, Reading }
 import ./meter_days { Source }
-import ./values { RecordId }
+import ./values { current_method, Method, RecordId }
 
 // The facts that haven't been withdrawn, where the first one posted is record 1.
 pub fn standing(posted: [Fact]) -> List<(RecordId, Fact)> {
@@ -16,12 +16,14 @@ pub fn standing(posted: [Fact]) -> List<(RecordId, Fact)> {
 // A bill, or the time between two readings.
 pub data Period { source: Source, records: List<RecordId>, first: Int, last: Int, wh: Int }
 
-pub fn periods_of(posted: [Fact], meter: Str) -> List<Period> {
+pub fn periods_of(posted: [Fact], meter: Str, method: Method = current_method) -> List<Period> {
   var periods = List<Period>(), readings = Map<Int, (RecordId, Reading)>()
   for (record, fact) in standing(posted) {
     if fact is :reading(it) and it.meter == meter { readings[it.date.day_number()] = (record, it) }
     if fact is :bill(it) and it.meter == meter { periods.push(billed(record, it)) }
   }
+
+  if method is not :first_release | :kept_share | :horizons { periods = shortened(periods) }
 
   for first, (record, opening) in readings {
     next = readings.keys().filter(day => day > first).min() else continue
@@ -47,6 +49,23 @@ fn billed(record: RecordId, bill: Bill) -> Period {
     last: bill.last_day.day_number(),
     wh: bill.kwh.units,
   }
+}
+
+fn shortened(as_posted: [Period]) -> List<Period> {
+  var bills = copy as_posted
+  for one, earlier in as_posted {
+    for other, later in as_posted {
+      are_long_enough = [earlier, later].all(bill => bill.last - bill.first + 1 >= 3)
+      if not (are_long_enough and earlier.last == later.first) { continue }
+      if earlier.source is :bill and later.source is :estimated_bill {
+        bills[other].first = later.first + 1
+      } else {
+        bills[one].last = earlier.last - 1
+      }
+    }
+  }
+
+  bills
 }
 
 fn rank(period: Period, all: [Period]) -> Int {

@@ -13,23 +13,20 @@ import ./values { current_method, Kg, Kwh, Percent, RecordId, Year }
 fn day_before(date: Date) -> Date { Date.from_day_number(date.day_number() - 1) }
 
 // The first and last dates of the bill or the pair of readings that a day is taken from.
-fn period_of(ledger: Ledger, of_day: MeterDay) -> (Date, Date)? {
-  match of_day.records.filter_map(record => ledger.fact(record)) {
-    [:bill(billed)] => (billed.first_day, billed.last_day)
-    [:reading(opening), :reading(closing)] => (opening.date, day_before(closing.date))
-    else => none
-  }
+fn period_of(periods: [Period], of_day: MeterDay) -> (Date, Date)? {
+  period = try periods.first_where(period => period.records == of_day.records)
+  (Date.from_day_number(period.first), Date.from_day_number(period.last))
 }
 
 // A sale is measured over the dates before it, and a purchase over the others.
-fn is_measured_in(ledger: Ledger, days: [MeterDay], deal: Date, is_sale: Bool) -> Bool {
+fn is_measured_in(periods: [Period], days: [MeterDay], deal: Date, is_sale: Bool) -> Bool {
   dates = days
     .map(each => each.date)
     .filter(date => ((date.month, date.day) < (deal.month, deal.day)) == is_sale)
   days.filter(each => dates.has(each.date)).all(each => match each.source {
     :out_of_service => true
     :bill | :readings =>
-      period_of(ledger, each) is some((first, last)) and dates.has(first) and dates.has(last)
+      period_of(periods, each) is some((first, last)) and dates.has(first) and dates.has(last)
     :estimated_bill | :seasonal_estimate | :no_evidence => false
   })
 }
@@ -52,8 +49,7 @@ fn is_comparable(history: History, date: Date) -> Bool {
 
 // The bills and pairs of readings that the two years' days are taken or estimated from, and all
 // that take a day from one of those that's actual.
-fn periods_behind(posted: [Fact], history: History, from: Year, to: Year) -> List<Period> {
-  periods = slow.periods_of(posted, history.meter.meter)
+fn periods_behind(periods: [Period], history: History, from: Year, to: Year) -> List<Period> {
   used = slow.usage(periods)
   var behind = Set<List<RecordId>>()
   for month in history.months(from) + history.months(to) {
@@ -84,7 +80,6 @@ fn periods_behind(posted: [Fact], history: History, from: Year, to: Year) -> Lis
 
 fn model(
   posted: [Fact],
-  ledger: Ledger,
   history: History,
   whole_site: [History],
   from: Year,
@@ -102,18 +97,20 @@ fn model(
   sales = falls.filter(date => day("{to}-01-02") <= date <= day("{to}-12-31"))
   purchases = rises.filter(date => is_by_site and day("{to}-01-02") <= date <= day("{to}-12-31"))
   are_all_measured = (sales + purchases).all(deal => witnesses.all(witness => {
-    [from, to].all(year => is_measured_in(ledger, witness.days(year), deal, sales.has(deal)))
+    periods = slow.periods_of(posted, witness.meter.meter, method)
+    [from, to].all(year => is_measured_in(periods, witness.days(year), deal, sales.has(deal)))
   }))
 
   keeps_nothing = falls.any(fall => {
     if fall.year <= to or share_on(history, fall) > 0 { return false }
-    if method is :kept_share {
-      later.any(each => period_of(ledger, each) is some((first, last)) and first <= fall <= last)
-    } else {
-      witnesses.any(witness => {
-        periods_behind(posted, witness, from, to).any(period => fall.day_number() <= period.last)
-      })
-    }
+    witnesses.any(witness => {
+      periods = slow.periods_of(posted, witness.meter.meter, method)
+      if method is :kept_share {
+        later.any(each => period_of(periods, each) is some((first, last)) and first <= fall <= last)
+      } else {
+        periods_behind(periods, witness, from, to).any(period => fall.day_number() <= period.last)
+      }
+    })
   })
 
   lowest = later.map(each => share_on(history, each.date)).min() else panic("a year has days")
@@ -234,12 +231,11 @@ fn agrees_with_model(from: Year, to: Year, first_day: Date?, posted: List<Fact>)
   ledger = Ledger.current(state)
   (shares, factors) = (ledger.shares("leeds"), ledger.factors("grid"))
   var omissions = Set<Omission>()
-  whole_site = ledger.meters().map(found => History(ledger, found.fact, shares, factors))
   for method in [Method.kept_share, :horizons, current_method] {
+    whole_site = ledger.meters().map(found => History(ledger, found.fact, shares, factors, method))
     parts = changes.between(ledger, from, to, edit omissions, method).sites[0].meters
-    expect parts.map(part => part.figures.value.causes) == whole_site.map(
-      history => model(setup + posted, ledger, history, whole_site, from, to, method)
-    )
+    expect parts.map(part => part.figures.value.causes)
+      == whole_site.map(history => model(setup + posted, history, whole_site, from, to, method))
   }
 
   changes.between(ledger, from, to, edit omissions).total.causes
@@ -324,6 +320,22 @@ test "a sale is measured only by actual evidence within the dates before it" {
   ])
 }
 
+test "bills dated from read to read measure a deal on one of their dates" {
+  (before, after) = each((Percent(100), Percent(0)), (Percent(0), Percent(100)))
+  posted: List<Fact> = [
+    share("leeds", "2020-01-01", before),
+    share("leeds", "2025-07-01", after),
+    bill("2023-01-01", "2023-07-01", 3620),
+    bill("2023-07-01", "2024-01-01", 3680),
+    bill("2024-01-01", "2025-01-01", 7320),
+    bill("2025-01-01", "2025-07-01", 1810),
+    bill("2025-07-01", "2026-01-01", 1840),
+    bill("2026-01-01", "2026-07-01", 1810),
+  ]
+
+  expect shows_use(2023, 2025, posted)
+}
+
 test "a later fall counts only if it's to 0, and evidence that the year uses covers its date" {
   baseline: List<Fact> = [bill("2023-01-01", "2023-12-31", 7300)]
   billed = baseline
@@ -369,12 +381,16 @@ test "an estimate depends on a later sale only if evidence that it samples reach
 test "a later sale reaches a year through any chain of actual bills that take each other's days" {
   billed: List<Fact> = [
     bill("2023-01-01", "2023-12-31", 7300),
-    bill("2025-01-01", "2026-01-01", 366),
+    bill("2025-01-01", "2026-01-02", 367),
   ]
   sold: List<Fact> = [bill("2026-04-01", "2026-04-30", 30), share("leeds", "2026-04-30", 0)]
-  expect not shows_use(2023, 2025, billed + sold + [bill("2026-01-01", "2026-04-01", 91)])
+  expect not shows_use(2023, 2025, billed + sold + [bill("2026-01-01", "2026-04-02", 92)])
   expect shows_use(2023, 2025, billed + sold + [bill("2026-01-01", "2026-03-31", 90)])
-  expect shows_use(2023, 2025, billed + sold + [bill("2026-01-02", "2026-04-01", 90)])
+  expect shows_use(2023, 2025, billed + sold + [bill("2026-01-03", "2026-04-02", 90)])
+
+  // Bills that only touch take nothing from each other.
+  expect shows_use(2023, 2025, billed + sold + [bill("2026-01-01", "2026-04-01", 91)])
+  expect shows_use(2023, 2025, billed + sold + [bill("2026-01-02", "2026-04-02", 91)])
 
   // An estimated bill keeps its rate, whatever takes its other days.
   guessed = [billed[0], estimated_bill("2025-01-01", "2026-04-01", 456)]
@@ -445,18 +461,26 @@ fn used_before(date: Date, sale: Date, buyers_daily_kwh: Int) -> Kwh {
   }))
 }
 
-// Every bill and reading is true, though they may overlap and leave gaps.
+// Every bill and reading is true, though they may overlap and leave gaps. Of two bills that touch,
+// only one charges for the day that they share.
 fn sold_with(billing: [Billed], sale: Date, buyers_daily_kwh: Int) -> List<Fact> {
   var posted: List<Fact> = [share("leeds", "{sale}", 0)]
   for (stated, one, other) in billing {
     (start, end) = (min(date_of(one), date_of(other)), max(date_of(one), date_of(other)))
     if start == end { continue }
-    opening = used_before(start, sale, buyers_daily_kwh)
-    closing = used_before(end, sale, buyers_daily_kwh)
     match stated {
-      :actual => posted.push(bill("{start}", "{day_before(end)}", closing - opening))
-      :estimated => posted.push(estimated_bill("{start}", "{day_before(end)}", closing - opening))
-      :read => posted.extend([reading("{start}", opening), reading("{end}", closing)])
+      :actual => posted.push(bill("{start}", "{day_before(end)}", 0))
+      :estimated => posted.push(estimated_bill("{start}", "{day_before(end)}", 0))
+      :read => for date in [start, end] {
+        posted.push(reading("{date}", used_before(date, sale, buyers_daily_kwh)))
+      }
+    }
+  }
+
+  for period in slow.periods_of(posted, "m") {
+    if edit posted[period.records[0] - 1] is :bill(billed) {
+      billed.kwh = used_before(Date.from_day_number(period.last + 1), sale, buyers_daily_kwh)
+        - used_before(Date.from_day_number(period.first), sale, buyers_daily_kwh)
     }
   }
 

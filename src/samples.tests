@@ -2,6 +2,7 @@
 import time
 import ./facts { Bill, Fact, Factor, Meter, Reading, Share, Site, Withdrawal }
 import ./ledger { Ledger }
+import ./meter_days { History }
 import ./posting
 import ./state { Record, State }
 import ./timeline { Timeline }
@@ -62,5 +63,7 @@ pub fn state_with(posted: [Fact]) -> State {
 // The evidence gets the ids 3, 4, 5 and so on.
 pub fn timeline_of(evidence: List<Fact>) -> Timeline {
   state = state_with([site("leeds"), meter("m", "leeds")] + evidence)
-  Timeline(Ledger.current(state).bills("m"), Ledger.current(state).readings("m"))
+  ledger = Ledger.current(state)
+  found = ledger.meter("m") else panic("it was posted")
+  History(ledger, found.fact, [], []).timeline
 }

@@ -28,7 +28,7 @@ pub fn Statement.new(ledger: Ledger, year: Year, method: Method = current_method
   }
 
   var omissions = Set<Omission>(), overruled_bills = List<RecordId>()
-  emissions = company.add_up(ledger, Totals.sum, site => site.meters.map(meter => {
+  emissions = company.add_up(ledger, method, Totals.sum, site => site.meters.map(meter => {
     history = site.history(meter)
     for found in history.discrepancies(year) {
       if found.kind is :bill { overruled_bills.extend(found.records) }

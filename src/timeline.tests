@@ -29,7 +29,20 @@ test "the day that two bills share is counted once" {
   timeline =
     timeline_of([bill("2025-01-31", "2025-02-28", 290), bill("2025-01-01", "2025-01-31", 310)])
   expect timeline.records_on("2025-01-31") == [3]
-  expect timeline.total("2025-01-01", "2025-02-28") == 590
+  expect timeline.total("2025-01-01", "2025-02-28") == 600
+}
+
+test "bills overlap, and don't touch, if they share two days or either has under three" {
+  january = bill("2025-01-01", "2025-01-31", 310)
+  (other, total) = each(
+    (bill("2025-01-30", "2025-02-28", 300), Kwh(590)),
+    (bill("2025-01-31", "2025-02-01", 20), Kwh(320)),
+    (bill("2024-12-31", "2025-01-01", 20), Kwh(320)),
+    (bill("2025-01-31", "2025-02-02", 30), Kwh(340)),
+    (bill("2024-12-30", "2025-01-01", 30), Kwh(340)),
+  )
+
+  expect timeline_of([january, other]).total("2024-12-01", "2025-02-28") == total
 }
 
 // Each starts on the day that the last one ended. They're records 3 to 5.
@@ -58,6 +71,20 @@ test "an estimated bill that touches an actual one starts the day after" {
   var bills = read_to_read()
   bills[1] = estimated_bill("2025-02-01", "2025-03-01", 756)
   expect timeline_of(bills).by_month() == [961, 787, 930, 30]
+}
+
+test "an actual bill that replaces a touching estimate takes all of its days" {
+  timeline = timeline_of([estimated_bill("2025-02-01", "2025-03-01", 5000)] + read_to_read())
+  expect timeline.by_month() == [992, 756, 930, 30]
+}
+
+test "readings on the dates of touching bills agree with them" {
+  timeline = timeline_of(
+    read_to_read()
+      + [reading("2025-01-01", 0), reading("2025-02-01", 992), reading("2025-03-01", 1748)]
+  )
+  expect timeline.by_month() == [992, 756, 930, 30]
+  expect timeline.discrepancies(timeline.start, timeline.end()).is_empty()
 }
 
 test "a withdrawn bill touches nothing" {
