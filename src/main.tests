@@ -417,6 +417,24 @@ test "the third release's reports read as they did, and are reproduced" {
   })
 }
 
+test "an owned site with no meters is an omission, and stops a report" {
+  with_old_data(site_without_meters, () => {
+    analyst = person("ann", "analyst")
+    expect analyst.post("/reports", `{"year":2025}`).status() == 409
+    for path in ["/years/2025", "/years/2025/since/2023"] {
+      expect analyst.get(path).json_at("omissions")
+        == `[{"site":"york","year":2025,"missing":"meter"}]`
+    }
+
+    _ = add(analyst, "/shares", `{"site":"york","from":"2023-01-01","percent":0}`)
+    for path in ["/years/2025", "/years/2025/since/2023"] {
+      expect analyst.get(path).json_at("omissions") == "[]"
+    }
+
+    expect add(analyst, "/reports", `{"year":2025}`) == 2
+  })
+}
+
 test "only an analyst publishes, and only a year that's over, complete and as they reviewed it" {
   with_server(() => {
     Office { analyst, auditor, leeds, .. } = office_with_figures()
