@@ -1,9 +1,12 @@
 import codec
 import sha256
 import ./companies
-import ./facts { Baseline, Fact }
+import ./facts { Baseline, Fact, Meter }
+import ./model
 import ./values { Kg, Kwh, Percent }
-import ./samples { bill, estimated_bill, factor, meter, reading, share, site, state_with }
+import ./samples {
+  bill, day, estimated_bill, factor, meter, reading, share, site, state_with, withdrawal,
+}
 
 fn statement_of(year: Year, posted: List<Fact>, method: Method = current_method) -> Statement {
   state = state_with([site("leeds"), meter("m", "leeds")] + posted)
@@ -137,4 +140,82 @@ test "a change runs from the baseline year's own totals to the later year's, at 
   earlier = Statement(ledger, since.year, method)
   expect by_part(since.change, it => it.from_kg) == by_part(earlier.emissions, it => it.kg)
   expect by_part(since.change, it => it.to_kg) == by_part(later.emissions, it => it.kg)
+}
+
+type DealYear = Int where 2021 <= it <= 2026
+type DealDay = january_1 | january_2 | december_31
+type FewDeals = List<(DealYear, DealDay, Bool)> where it.size <= 3
+type Fate = stands | is_renamed | is_withdrawn | loses_its_meter
+
+// A drawn company, with two more sites that have no meters.
+fn with_bare_sites(seed: Int, bare: [(Fate, FewDeals); 2]) -> List<Fact> {
+  var posted = companies.drawn(seed)
+  for at, (fate, deals) in bare {
+    name = ["wells", "derby"][at]
+    posted.push(site(name))
+    match fate {
+      :stands => {}
+      :is_renamed => posted.push(site(name))
+      :is_withdrawn => {
+        posted.push(withdrawal(posted.size))
+        continue
+      }
+      :loses_its_meter => posted.extend([meter(name, name), withdrawal(posted.size + 1)])
+    }
+
+    for (year, on, is_owned) in deals {
+      date = match on {
+        :january_1 => "01-01"
+        :january_2 => "01-02"
+        :december_31 => "12-31"
+      }
+
+      posted.push(share(name, "{year}-{date}", if is_owned { 0.01 } else { 0 }))
+    }
+  }
+
+  posted
+}
+
+// The sites that stand, in order, but for those whose shares say that they weren't owned.
+fn sites_to_account_for(posted: [Fact], years: [Year]) -> List<Text> {
+  facts = model.standing(posted)
+  names = Set<Text>.of(facts.filter_map(((_, fact)) => if fact is :site(it) {
+    copy it.site
+  } else {
+    none
+  }))
+
+  dates = years.flat_map(year => day("{year}-01-01").through(day("{year}-12-31")))
+  names.keys().sorted().filter(name => {
+    probe = Meter { meter: "probe", site: name, supply: "none" }
+    not facts.any(((_, fact)) => fact is :share(it) and it.site == name)
+      or dates.any(date => model.share_and_factor(facts, probe, date).0 > 0)
+  })
+}
+
+fn check_sites<T>(sites: [Text], year: Year, counted: Breakdown<T>, omissions: List<Omission>) {
+  left_out = sites.filter(name => not counted.sites.any(part => part.site == name))
+  listed = omissions.map(omission => json.encode(omission))
+  expect listed
+    == listed.filter(text => text.starts_with(`{"meter":`)) + left_out.map(name => {
+      json.object().put("site", name).put("year", year).put("missing", "meter").finish().text()
+    })
+}
+
+test "each site that may be owned is counted, or is listed after the other omissions" (
+  seed: u32,
+  bare: [(Fate, FewDeals); 2],
+  year: LaterYear,
+) {
+  posted = with_bare_sites(seed, bare)
+  state = state_with(posted)
+  ledger = Ledger.current(state)
+  statement = Statement(ledger, year)
+  sites = sites_to_account_for(posted, [statement.baseline?.year else year, year])
+  check_sites(sites, year, statement.emissions, statement.omissions)
+
+  var omissions = Set<Omission>()
+  change = changes.between(ledger, 2023, year, edit omissions)
+  check_sites(sites_to_account_for(posted, [2023, year]), year, change, omissions.keys())
 }
