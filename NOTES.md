@@ -1,8 +1,6 @@
 # Notes
 
 ## Open questions
-- **Should an owned site with no meters stop a report?** It doesn't, and isn't listed at all. Only
-  meters have omissions.
 - **Should the year's statement list readings that bills overrule?** Only the meter's view does, so
   a report can count far less than the register shows and not say so.
 
@@ -58,6 +56,9 @@ Figures
   it for January to June.
 - A site with no share, an owned meter with no evidence and energy with no factor count as 0, and are
   listed as omissions. So are those that the recalculated baseline needs.
+- A site with no meters is an omission if it has no share, or is owned on any day of the year or of
+  the earlier year that it's compared with. Such sites come last, once each and in order of site, with
+  the year that was asked for.
 
 Sales and purchases, wherever two years are compared
 - A *sale* is any fall in the site's share dated from 2 January to 31 December of the later year, and

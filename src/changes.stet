@@ -60,12 +60,15 @@ pub fn between(
     site.figures.value == Change.sum(site.meters.map(part => part.figures.value))
   }
 
-  company.add_up(
+  change = company.add_up(
     ledger,
     method,
     Change.sum,
     site => of_site(site, from, to, edit omissions, method),
   )
+
+  company.note_sites_without_meters(edit omissions, ledger, method, change, to, since: from)
+  change
 }
 
 // The first three releases judged each meter alone.

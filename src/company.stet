@@ -4,7 +4,8 @@ import json { Json }
 import ./facts { are_in_order, Factor, Meter, Share, Sourced }
 import ./ledger { Ledger }
 import ./meter_days { History, MeterDay }
-import ./values { Label, Method, Name }
+import ./ownership
+import ./values { Label, Method, Name, Year }
 
 pub data Breakdown<T> { total: T, sites: List<SitePart<T>> }
 
@@ -67,9 +68,34 @@ pub fn add_up<T: Copy + Owned>(
   Breakdown { total: sum(sites.map(site => site.figures.value)), sites }
 }
 
-// Something that a total needs and nobody has posted, so that it was counted as zero.
-pub data Omission is Json { meter: Name, year: Int, missing: Missing }
-pub type Missing = share | factor | evidence
+// Something that a total needs and nobody has posted, so that it was counted as zero. It names the
+// site if that has no meter, and otherwise the meter.
+pub data Omission is Json { meter: Name? = none, site: Name? = none, year: Int, missing: Missing }
+pub type Missing = share | factor | evidence | meter
+
+// Notes the sites that aren't in `counted`, because they have no meters, unless their shares say
+// that they weren't owned in this year or in the one that it's compared with.
+pub fn note_sites_without_meters<T>(
+  edit omissions: Set<Omission>,
+  ledger: Ledger,
+  method: Method,
+  counted: Breakdown<T>,
+  year: Year,
+  since: Year? = none,
+) {
+  if method.is_before(:fourth_release) { return }
+
+  metered = Set.of(counted.sites.map(part => part.site))
+  for found in ledger.sites() {
+    site = found.fact.site
+    if metered.has(site) { continue }
+    shares = ledger.shares(site)
+    held = ownership.held_in(shares, year) + ownership.held_in(shares, since else year)
+    if shares.is_empty() or held.any(percent => percent > 0) {
+      omissions.add(Omission { site, year, missing: :meter })
+    }
+  }
+}
 
 // Notes what a day lacks, if its emissions are to be counted.
 pub fn note_omissions(edit omissions: Set<Omission>, meter: Name, day: MeterDay) {

@@ -135,6 +135,10 @@ pub fn Ledger.site(self, name: Str) -> Sourced<Site>? {
   @standing<Site>(:site, name, fact => if fact is :site(site) { site } else { none }).last()
 }
 
+pub fn Ledger.sites(self) -> List<Sourced<Site>> {
+  @subjects(:site).filter_map(name => @site(name))
+}
+
 pub fn Ledger.meter(self, name: Str) -> Sourced<Meter>? {
   claim if result is some(found) {
     @stands(found.record) is some(:meter(meter)) and meter == found.fact and meter.meter == name

@@ -495,10 +495,19 @@ fn set_up_site(name: Str) -> Customer {
     (analyst, "/factors", `{"supply":"grid","from":"2020-01-01","kg_per_kwh":0.5}`),
     (analyst, "/baseline", `{"year":2023}`),
     (manager, "/bills", january_bill.replace("leeds", "NAME")),
-    (analyst, "/reports", `{"year":2025}`),
   ]
 
   for (client, path, body) in posts { _ = add(client, path, body.replace("NAME", name)) }
+
+  // The access test posts sites of its own, which have no meters and would stop the report.
+  draft = analyst.get("/years/2025")
+  for at in 0..draft.int_at("omissions.size") {
+    unowned =
+      json.object().put("site", draft.text_at("omissions.{at}.site")).put("from", "2020-01-01")
+    _ = add(analyst, "/shares", unowned.put("percent", 0).finish())
+  }
+
+  _ = add(analyst, "/reports", `{"year":2025}`)
   reading = add(
     manager,
     "/readings",

@@ -37,7 +37,12 @@ pub fn Statement.new(ledger: Ledger, year: Year, method: Method = current_method
     meter_totals(history, year, edit omissions)
   }))
 
+  // A comparison lists the sites without meters for both of its years.
   baseline = since_baseline(ledger, year, method, edit omissions)
+  if baseline is none {
+    company.note_sites_without_meters(edit omissions, ledger, method, emissions, year)
+  }
+
   Statement {
     year,
     revision: ledger.revision,
