@@ -435,6 +435,17 @@ test "an owned site with no meters is an omission, and stops a report" {
   })
 }
 
+test "a statement lists readings that bills overrule, and is still published" {
+  with_old_data(overruled_readings, () => {
+    analyst = person("ann", "analyst")
+    listed = `[{"meter":"x","records":[8,9],"stated_kwh":5000.000,"counted_kwh":310.000}]`
+    expect analyst.get("/years/2025").json_at("overruled_readings") == listed
+    expect analyst.get("/years/2024").json_at("overruled_readings") == "[]"
+    expect add(analyst, "/reports", `{"year":2025}`) == 2
+    expect analyst.get("/reports/2").json_at("statement.overruled_readings") == listed
+  })
+}
+
 test "only an analyst publishes, and only a year that's over, complete and as they reviewed it" {
   with_server(() => {
     Office { analyst, auditor, leeds, .. } = office_with_figures()
