@@ -206,3 +206,46 @@ test "a bill keeps its total or is reported, and nothing measured is estimated" 
       <= period.wh
   }
 }
+
+data Overruled is Json { meter: Text, records: List<RecordId>, stated_kwh: Kwh, counted_kwh: Kwh }
+data Disclosed is Json { overruled_bills: List<RecordId>, overruled_readings: List<Overruled> = [] }
+
+fn check_disclosed(posted: [Fact], year: Year) {
+  (first, last) = (day("{year}-01-01").day_number(), day("{year}-12-31").day_number())
+  var expected = Disclosed { overruled_bills: [] }
+  for meter in model.meters(posted).sorted_by(meter => (meter.site, meter.meter)) {
+    periods = model.periods_of(posted, meter.meter).sorted_by(period => period.first)
+    used = model.usage(periods)
+    for period in periods.filter(period => period.first <= last and first <= period.last) {
+      var wh = 0
+      for number in period.first..=period.last {
+        wh += used.get(number)?.wh else panic("the period covers it")
+      }
+
+      if wh == period.wh { continue }
+      if period.source is :bill { expected.overruled_bills.extend(period.records) }
+      if period.source is :readings {
+        expected.overruled_readings.push(Overruled {
+          meter: meter.meter,
+          records: period.records,
+          stated_kwh: Kwh.units(period.wh),
+          counted_kwh: Kwh.units(wh),
+        })
+      }
+    }
+  }
+
+  state = state_with(posted)
+  disclosed = json.decode<Disclosed>(json.encode(Statement(Ledger.current(state), year)))
+  expect disclosed.overruled_bills.sorted() == expected.overruled_bills.sorted()
+  expect disclosed.overruled_readings == expected.overruled_readings
+}
+
+test "a statement lists just the measurements whose days don't add up to them" (
+  seed: u32,
+  year: DrawnYear,
+  posts: Posts,
+) {
+  check_disclosed(companies.drawn(seed), year)
+  for winter_year in [2023, 2024] { check_disclosed(winter_records(posts), winter_year) }
+}
