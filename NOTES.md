@@ -1,8 +1,7 @@
 # Notes
 
 ## Open questions
-- **Should the year's statement list readings that bills overrule?** Only the meter's view does, so
-  a report can count far less than the register shows and not say so.
+None.
 
 ## Rules that must always hold
 1. A bill spread across months keeps its exact total. Bills that only touch, with no other evidence on
@@ -32,8 +31,9 @@ Evidence
 - Estimated bills rank last, and keep their daily rate on the days that are left to them.
 - Energy is spread evenly in whole watt-hours, however long the bill, and the earliest days get the
   remainder.
-- Evidence whose days don't add up to it is a discrepancy in the meter's view. That doesn't stop a
-  report.
+- Evidence whose days don't add up to it is a discrepancy in the meter's view. The year's statement
+  lists those of actual bills and of readings, the readings by meter and then by date. They don't stop
+  a report.
 - A reading, or a withdrawal, that would make a meter run backward is refused.
 
 Gaps
@@ -91,6 +91,7 @@ Records and reports
 - A year is published once it's over (in UTC) and has no omissions. Publishing it again adds a report.
 - The `/years` routes, at every revision, and new reports use today's method. A report is reproduced
   by the method that it was published with, and is current just when today's records and method give
-  the same statement, apart from its revision.
+  the same statement, apart from its revision and from an empty `overruled_readings` that an earlier
+  release didn't have.
 - Limits: dates from 1990 to 2099, a billion kWh, 5 kg a kWh, 2,000 days in a bill, 5,000 meters, and
   20,000 records of one type about one thing, withdrawn or not.

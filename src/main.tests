@@ -417,6 +417,35 @@ test "the third release's reports read as they did, and are reproduced" {
   })
 }
 
+test "a report of the third release is current only if today's rules change nothing in it" {
+  (saved, is_current) = each(
+    (moved_use, false),
+    (bought_back, false),
+    (unmeasured_purchase, false),
+    (measured_purchase, true),
+    (touching_bills, false),
+    (site_without_meters, false),
+    (overruled_readings, false),
+  )
+
+  with_old_data(saved, () => {
+    expect person("aud", "auditor").get("/reports/1/verification").json_at("is_current")
+      == "{is_current}"
+  })
+}
+
+test "a meter's view shortens bills that touch, and their records stay as posted" {
+  with_old_data(touching_bills, () => {
+    auditor = person("aud", "auditor")
+    detail = auditor.get("/years/2025/meters/x")
+    expect [0, 1, 2].map(at => detail.json_at("months.{at}.metered_kwh"))
+      == ["992.000", "756.000", "930.000"]
+    expect detail.json_at("months.3.days.0.kwh") == "30.000"
+    expect detail.json_at("discrepancies") == "[]"
+    expect auditor.get("/records/6").text_at("last_day") == "2025-02-01"
+  })
+}
+
 test "an owned site with no meters is an omission, and stops a report" {
   with_old_data(site_without_meters, () => {
     analyst = person("ann", "analyst")
@@ -443,6 +472,9 @@ test "a statement lists readings that bills overrule, and is still published" {
     expect analyst.get("/years/2024").json_at("overruled_readings") == "[]"
     expect add(analyst, "/reports", `{"year":2025}`) == 2
     expect analyst.get("/reports/2").json_at("statement.overruled_readings") == listed
+    expect analyst.get("/reports/2/verification").body == `{"is_reproduced":true,"is_current":true}`
+    expect analyst.get("/years/2025/meters/x").json_at("discrepancies")
+      == listed.replace(`"meter":"x"`, `"kind":"readings"`)
   })
 }
 

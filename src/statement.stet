@@ -4,10 +4,12 @@ import ./changes { Change }
 import ./company { Breakdown, Omission }
 import ./ledger { Ledger }
 import ./meter_days { History, Totals }
-import ./values { current_method, Method, RecordId, Year }
+import ./timeline { Discrepancy }
+import ./values { current_method, Kwh, Method, Name, RecordId, Year }
 
 // `overruled_bills` are the actual bills whose days don't add up to them, because of better
-// evidence.
+// evidence, and `overruled_readings` are such pairs of readings. The first three releases had no
+// list of those.
 pub data Statement is Json {
   year: Year,
   revision: RecordId,
@@ -15,6 +17,14 @@ pub data Statement is Json {
   baseline: SinceBaseline?,
   omissions: List<Omission>,
   overruled_bills: List<RecordId>,
+  overruled_readings: List<OverruledReadings>?,
+}
+
+pub data OverruledReadings is Json {
+  meter: Name,
+  records: List<RecordId>,
+  stated_kwh: Kwh,
+  counted_kwh: Kwh,
 }
 
 // `record` is the one that chose the baseline year.
@@ -28,12 +38,15 @@ pub fn Statement.new(ledger: Ledger, year: Year, method: Method = current_method
   }
 
   var omissions = Set<Omission>(), overruled_bills = List<RecordId>()
+  var overruled_readings = List<OverruledReadings>()
   emissions = company.add_up(ledger, method, Totals.sum, site => site.meters.map(meter => {
     history = site.history(meter)
-    for found in history.discrepancies(year) {
+    discrepancies = history.discrepancies(year)
+    for found in discrepancies {
       if found.kind is :bill { overruled_bills.extend(found.records) }
     }
 
+    overruled_readings.append(readings_among(discrepancies, meter.meter))
     meter_totals(history, year, edit omissions)
   }))
 
@@ -50,7 +63,18 @@ pub fn Statement.new(ledger: Ledger, year: Year, method: Method = current_method
     baseline,
     omissions: omissions.keys(),
     overruled_bills,
+    overruled_readings: if method.is_before(:fourth_release) { none } else { overruled_readings },
   }
+}
+
+fn readings_among(discrepancies: [Discrepancy], meter: Name) -> List<OverruledReadings> {
+  discrepancies
+    .filter(found => found.kind is :readings)
+    .sorted_by(found => found.start)
+    .map(found => {
+      Discrepancy { records, stated_kwh, counted_kwh, .. } = found
+      OverruledReadings { meter, records, stated_kwh, counted_kwh }
+    })
 }
 
 fn meter_totals(history: History, year: Year, edit omissions: Set<Omission>) -> Totals {

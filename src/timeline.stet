@@ -217,13 +217,17 @@ pub fn Timeline.usage_on(self, day: Int) -> Usage? {
   Usage { kwh: Kwh.units(slot.wh), evidence: @evidence[own], horizon: @horizons[own] }
 }
 
-// A measurement whose days don't add up to it, because better evidence says otherwise.
-pub data Discrepancy is Json {
+// A measurement whose days don't add up to it, because better evidence says otherwise. `start`
+// is its first day.
+pub data Discrepancy {
   kind: EvidenceKind,
   records: List<RecordId>,
   stated_kwh: Kwh,
   counted_kwh: Kwh,
+  start: Int = 0,
 }
+
+pub Discrepancy is Json { skip start }
 
 // Those that touch any of the days `start..end`.
 pub fn Timeline.discrepancies(self, start: Int, end: Int) -> List<Discrepancy> {
@@ -245,6 +249,7 @@ pub fn Timeline.discrepancies(self, start: Int, end: Int) -> List<Discrepancy> {
         records: item.records,
         stated_kwh: item.kwh,
         counted_kwh,
+        start: item.start,
       })
     }
   }

@@ -95,8 +95,15 @@ test "a withdrawn bill touches nothing" {
 test "a reissued bill replaces the first, which is then a discrepancy" {
   timeline =
     timeline_of([bill("2025-01-01", "2025-01-31", 900), bill("2025-01-01", "2025-01-31", 310)])
-  expect timeline.discrepancies(timeline.start, timeline.end())
-    == [Discrepancy { kind: :bill, records: [3], stated_kwh: 900, counted_kwh: 310 }]
+  expect timeline.discrepancies(timeline.start, timeline.end()) == [
+    Discrepancy {
+      kind: :bill,
+      records: [3],
+      stated_kwh: 900,
+      counted_kwh: 310,
+      start: timeline.start,
+    },
+  ]
   expect timeline.discrepancies(0, timeline.start).is_empty()
 }
 

@@ -115,7 +115,14 @@ fn verify(caller: SignedIn<Text>, request: Request, id: Int) -> Verification {
 
 fn verification_of(state: State, report: Report) -> Verification {
   then = Ledger.at(state, report.revision) else panic("the revision never goes back")
-  current = Statement { ..Statement(Ledger.current(state), report.year), revision: report.revision }
+  var current = Statement(Ledger.current(state), report.year)
+  current.revision = report.revision
+
+  // An earlier release's report lacks this list, which hides nothing if it's empty.
+  if report.method.is_before(:fourth_release) and current.overruled_readings is some([]) {
+    current.overruled_readings = none
+  }
+
   Verification {
     is_reproduced: json.encode(Statement(then, report.year, report.method)) == report.statement,
     is_current: json.encode(current) == report.statement,
