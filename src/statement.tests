@@ -55,7 +55,7 @@ test "a bill is listed if readings inside it come to more than its total" {
 // Each hash is of what its method gave when it was released. If one changes, reports that are
 // already published stop being reproducible, so add a method instead of updating it.
 test "the same records and method give the same statement in every release" {
-  method = each(Method.first_release, :kept_share, :horizons)
+  method = each(Method.all)
   statement = statement_of(
     2025,
     [
@@ -78,14 +78,15 @@ test "the same records and method give the same statement in every release" {
 
   expect codec.hex(sha256.sha256(json.encode(statement))) == match method {
     :first_release => "b514212dc9e3588aaf97d016225616afb02e1859c33a083d00e3f7872c197e04"
-    else => "9a8befb0c0f2da93e25c495213673d108becb43c9eee767ceb2122c65c71cbbe"
+    :kept_share | :horizons => "9a8befb0c0f2da93e25c495213673d108becb43c9eee767ceb2122c65c71cbbe"
+    :fourth_release => "c40ada07ef540bf9ba90789e4c4aba0663c8b6ae38c1318f0c1981387b822a09"
   }
 }
 
 // These reach the parts of the ranking, the estimates and the rounding that one meter can't. As
 // above, each hash came from the release that brought in its method, and mustn't be updated.
 test "drawn companies give the same statements in every release" {
-  method = each(Method.first_release, :kept_share, :horizons)
+  method = each(Method.all)
   var hashes = List<u8>()
   for seed in 0..500 {
     state = state_with(companies.drawn(seed))
@@ -96,7 +97,8 @@ test "drawn companies give the same statements in every release" {
   expect codec.hex(sha256.sha256(hashes)) == match method {
     :first_release => "2306fd7e347bc175c0fc62fee78125789d5c35a32ec1846f8f5080574dbee26b"
     :kept_share => "9810cb4e534a73c33b594e6f51dadcde002cb86f26603302f3dd39b4ede5e149"
-    else => "02af6e376d3c8d0ae487ea4da842e66da02b158ca2f4ad36bfa33586c608ec4f"
+    :horizons => "02af6e376d3c8d0ae487ea4da842e66da02b158ca2f4ad36bfa33586c608ec4f"
+    :fourth_release => "be9b4274504baea11198e607ad73abedce5526cc6ef6731517932ae5d6384da4"
   }
 }
 
