@@ -86,6 +86,12 @@ pub fn History.new(
 }
 
 fn as_counted(take bills: List<Sourced<Bill>>, method: Method) -> List<Sourced<Bill>> {
+  claim if method is :first_release | :kept_share | :horizons {
+    result == old bills
+  } else {
+    result == touching.shortened(old bills)
+  }
+
   if method.is_before(:fourth_release) { bills } else { touching.shortened(bills) }
 }
 
