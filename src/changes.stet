@@ -2,6 +2,7 @@
 // date of the other year, so a building that's sold before the winter takes only the winter with
 // it.
 import json { Json }
+import time { Date }
 import ./company { Breakdown, MeteredSite, Omission }
 import ./deals { Judgement }
 import ./emissions { Causes, Terms }
@@ -81,6 +82,29 @@ fn of_site(
   edit omissions: Set<Omission>,
   method: Method,
 ) -> List<Change> {
+  claim result.size == site.meters.size
+
+  // Every meter is compared by the one judgement of its site.
+  spec is_by_site = method is not :first_release | :kept_share | :horizons
+  claim if is_by_site {
+    every at, meter in site.meters {
+      history = site.history(meter)
+      follows(
+        result[at],
+        with_leap_day(history.days(from)),
+        with_leap_day(history.days(to)),
+        deals.judge(site, from, to),
+      )
+    }
+  }
+
+  // A site that's gone by the year's end shows no saving on any meter, unless all of its meters
+  // measured its sales and purchases.
+  spec is_gone = ownership.share_on(site.shares, Date { year: to, month: 12, day: 31 }) == 0
+  claim if is_by_site and is_gone and result.any(change => change.causes.energy_use_kg < 0) {
+    deals.measures_its_deals(site, from, to)
+  }
+
   rule: Rule = if method.is_before(:fourth_release) {
     :by_meter(method)
   } else {
@@ -100,6 +124,9 @@ fn of_meter(
   // These are the totals that each year's own statement gives the meter.
   claim result.from_kg.units == history.days(from).sum(day => day.kg.units)
   claim result.to_kg.units == history.days(to).sum(day => day.kg.units)
+  claim if rule is :by_site(judgement) {
+    follows(result, with_leap_day(history.days(from)), with_leap_day(history.days(to)), judgement)
+  }
 
   meter = history.meter.meter
   if history.shares.is_empty() { omissions.add(Omission { meter, year: to, missing: :share }) }
@@ -115,8 +142,7 @@ fn of_meter(
   }
 
   match rule {
-    :by_site(judgement) =>
-      compare_years(earlier, later, later.map(_ => judgement.percent), judgement.rest)
+    :by_site(judgement) => compare_by(judgement, earlier, later)
     :by_meter(method) => compare_meter(history, earlier, later, method)
   }
 }
@@ -134,6 +160,33 @@ fn with_leap_day(take days: List<MeterDay>) -> List<MeterDay> {
   days
 }
 
+fn compare_by(judgement: Judgement, earlier: [MeterDay], later: [MeterDay]) -> Change {
+  require earlier.size == later.size
+  claim result.from_kg.units == earlier.sum(day => day.terms().kg().units)
+  claim result.to_kg.units == later.sum(day => day.terms().kg().units)
+  claim follows(result, earlier, later, judgement)
+
+  compare_years(earlier, later, later.map(_ => judgement.percent), judgement.rest)
+}
+
+// Energy use is the change on the judged share, and is above that only to keep `sold_kg` at 0. So
+// it shows no saving where nothing is judged, or where no day used less.
+spec fn follows(
+  change: Change,
+  earlier: [MeterDay],
+  later: [MeterDay],
+  judgement: Judgement,
+) -> Bool {
+  if earlier.size != later.size { return false }
+  by_rule = use_over(earlier, later, later.map(_ => judgement.percent))
+  use = change.causes.energy_use_kg.units
+  (use == by_rule or (use > by_rule and change.causes.sold_kg == 0))
+    and if use < 0 {
+      judgement.percent > 0 and any at in 0..later.size { later[at].kwh < earlier[at].kwh }
+    }
+}
+
+// Reports that the first three releases published are verified by this.
 fn compare_meter(
   history: History,
   earlier: [MeterDay],

@@ -5,6 +5,7 @@ import ./emissions { Terms }
 import ./estimates { Estimate }
 import ./facts { are_in_order, Bill, Factor, Meter, Share, Sourced }
 import ./ledger { Ledger }
+import ./ownership
 import ./timeline { Discrepancy, EvidenceKind, Timeline, was_measured }
 import ./touching
 import ./values {
@@ -129,7 +130,7 @@ pub fn History.discrepancies(self, year: Year) -> List<Discrepancy> {
 
 // A day that has evidence shows exactly what that gives it, and only a gap has a seasonal estimate.
 spec fn History.accounts_for(self, day: MeterDay) -> Bool {
-  day.percent == @share_on(day.date)
+  day.percent == ownership.share_on(@shares, day.date)
     and day.kg == day.terms().kg()
     and match @timeline.usage_on(day.date.day_number()) {
       some(usage) => day.kwh == usage.kwh
@@ -144,10 +145,6 @@ spec fn History.accounts_for(self, day: MeterDay) -> Bool {
         and (day.source is :seasonal_estimate
           or (day.kwh == 0 and day.source is :no_evidence | :out_of_service))
     }
-}
-
-spec fn History.share_on(self, date: Date) -> OwnedPercent {
-  @shares.last_where(share => share.fact.from <= date)?.fact.percent else 0
 }
 
 // `days` has each of the days `start..end` once, in order.

@@ -63,7 +63,7 @@ pub spec fn are_sales_measured(timeline: Timeline, earlier: [MeterDay], later: [
 }
 
 // Each day is out of service, or is taken from a measurement that lies wholly within these days.
-spec fn is_total_known(timeline: Timeline, days: [MeterDay]) -> Bool {
+pub spec fn is_total_known(timeline: Timeline, days: [MeterDay]) -> Bool {
   every day in days {
     day.source is :out_of_service
       or (timeline.usage_on(day.date.day_number()) is some(usage)
@@ -74,7 +74,7 @@ spec fn is_total_known(timeline: Timeline, days: [MeterDay]) -> Bool {
 }
 
 // A day of either year has a horizon beyond a fall to 0 that comes after both.
-spec fn sees_past_a_sale(history: History, earlier: [MeterDay], later: [MeterDay]) -> Bool {
+pub spec fn sees_past_a_sale(history: History, earlier: [MeterDay], later: [MeterDay]) -> Bool {
   later.last() is some(last) and any at in 1..history.shares.size {
     sale = history.shares[at].fact.from
     history.is_whole_sale(at)
