@@ -225,7 +225,6 @@ fn compare_meter(
     on_judged == 0
   } by {
     prove every at in 0..later.size { judged[at] == 0 }
-    prove every at in 0..later.size { use_on(earlier[at], later[at], judged[at]) == 0 }
   }
 
   compare_years(earlier, later, judged, :sale)
