@@ -85,7 +85,10 @@ fn main() {
   bought = statement.at("baseline").at("change").at("total").at("causes").at("bought_kg").json()
   if total != largest_total or bought != largest_total { panic("the report doesn't add up") }
 
+  // A later sale has every meter's days looked at once more, and changes nothing here.
+  post(analyst, "/shares", `{"site":"works","from":"2025-07-01","percent":0}`)
   verification = analyst.get_json<json.Tree>("/reports/1/verification")
   if not verification.at("is_reproduced").bool() { panic("the report wasn't reproduced") }
+  if not verification.at("is_current").bool() { panic("the later sale changed the report") }
   if exec.stop(server, :term, 10s) is not :exited(0) { panic("the server didn't stop cleanly") }
 }
