@@ -1,7 +1,11 @@
 # Notes
 
 ## Open questions
-None.
+- **Is `sold_kg` all that rule 6 limits?** It's taken so. But after an unmeasured purchase, a sale
+  moves the change in use from `bought_kg` to `sold_kg` and lowers the share that's judged, so the
+  baseline can end higher than with no sale. A half-owned site uses 7,300 kWh in 2023, and 7,240 and
+  1,840 in the halves of 2025, and the rest of it is bought on 1 July. At 1 kg a kWh, selling it all on
+  31 December takes `recalculated_kg` from 4,570 to 5,450, and hides a rise of 890.
 
 ## Rules that must always hold
 1. A bill spread across months keeps its exact total. Bills that only touch, with no other evidence on
