@@ -1,11 +1,11 @@
 # Notes
 
 ## Open questions
-- **Is `sold_kg` all that rule 6 limits?** It's taken so. But after an unmeasured purchase, a sale
-  moves the change in use from `bought_kg` to `sold_kg` and lowers the share that's judged, so the
-  baseline can end higher than with no sale. A half-owned site uses 7,300 kWh in 2023, and 7,240 and
-  1,840 in the halves of 2025, and the rest of it is bought on 1 July. At 1 kg a kWh, selling it all on
-  31 December takes `recalculated_kg` from 4,570 to 5,450, and hides a rise of 890.
+- **Should a larger share be recalculated at the baseline's rate after certificates?** It is, since
+  each year has its own market rates, so rule 8 is taken to limit a year's emissions and not
+  `recalculated_kg`. A half-owned site uses 3,650 kWh a year, with certificates for its 1,825 in 2023
+  and none later. If the rest is bought on 1 January 2025, then at a residual of 0.4 `bought_kg` is 0
+  and `factors_kg` is 1,460. Had none of it been owned in 2023, all 1,460 would be `bought_kg`.
 
 ## Rules that must always hold
 1. A bill spread across months keeps its exact total. Bills that only touch, with no other evidence on
@@ -17,8 +17,12 @@
 5. Selling a building never appears as an efficiency gain. The part that's sold shows one only if a
    saving before the sale was measured. A site that's gone by the year's end shows no saving on any
    meter, unless all of its meters measured its sales and purchases.
-6. The causes given for a change add up to exactly that change, and a sale never raises the baseline.
+6. The causes given for a change add up to exactly that change, and `sold_kg` is never above 0.
 7. People post only what their role allows, and a site manager reaches only their own sites.
+8. Certificates never cover more energy than they're for, nor any that a tariff covers.
+9. When every meter has a scope, scope 1 and location-based scope 2 add up to exactly the company's kg,
+   and to each cause of its change.
+10. Where no day's use changed, no tariff, certificate or sale shows as energy use.
 
 ## Other rules
 Evidence
@@ -85,9 +89,32 @@ Sales and purchases, wherever two years are compared
   31 December of the later. Otherwise it's in `bought_kg`.
 - If a meter's `sold_kg` for the year would be above 0, it's 0, and the excess is energy use.
 
+Scopes
+- A meter has its supply's scope. A statement or a comparison has `scopes` just while some supply has
+  one, even a supply with no meters. Every figure outside `scopes` is location-based.
+- While it does, each meter whose supply has no scope is an omission, owned or not, with the year that
+  was asked for. These come after all others, in the statement's order of meters.
+- A scope's figures have only its own meters and their sites. A sale or a purchase is still judged on
+  all of a site's meters.
+- A scope 2 meter's *market rate* on a day is that of the latest posted tariff that covers it.
+  Otherwise it's the residual of the day's factor, or the factor itself if it has none. A tariff doesn't
+  make up for a missing factor, which is still an omission.
+- A day of a scope 2 meter is *eligible* if it has no tariff and the site is owned on it. E is the
+  company's part of the energy on a supply's eligible days in a year, over all sites, counted as a
+  statement's `kwh` is. C is that supply's certificates for that year. Each eligible day's rate is
+  multiplied by (E − C) / E and rounded up to six decimals. It's unchanged if E is 0, and otherwise 0
+  if C exceeds E. Unused certificates never carry over.
+- Outside scope 2, tariffs and residuals do nothing, and certificates are listed as wholly unused.
+- Market-based figures follow all the other rules, with each year's own market rates in place of its
+  factors. So a new tariff or certificate shows in `factors_kg`.
+
 Records and reports
-- Posting a site, a meter or the baseline again corrects it for all dates, but can't move a meter to
-  another site. A reading, a share or a factor corrects one for the same date.
+- Posting a site, a meter, a supply or the baseline again corrects it for all dates, but can't move a
+  meter to another site. A reading, a share or a factor corrects one for the same date. A certificate
+  corrects one of the same name, whatever its supply or year.
+- Tariffs and certificates may be in the future, and a tariff may be of any length. It needs its meter,
+  as a bill does. Of supplies, tariffs and certificates, a site manager reads only their own sites'
+  tariffs.
 - A record belongs to the site that it was posted for, even if its meter's name is later used at
   another. No other site's manager can read it or ask to withdraw it.
 - Withdrawing a correction brings back what it corrected. A withdrawal can't be withdrawn, and nor

@@ -25,7 +25,7 @@ pub type Change {
   claim @recalculated_kg.units + @causes.energy_use_kg.units + @causes.factors_kg.units
     == @to_kg.units
 
-  // A sale never raises the baseline.
+  // What is put down to sales is never a rise.
   claim @causes.sold_kg <= 0
 
 pub Change is Json

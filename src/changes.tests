@@ -207,7 +207,7 @@ test "a measured sale shows the whole saving before it" {
     == from_7300(4080, 3672, Causes { sold_kg: -3220, energy_use_kg: -408 })
 }
 
-test "a sale never raises the baseline" {
+test "a rise in use before a sale never takes sold_kg above 0" {
   expect after_sale("2025-12-31", 0, yearly(2023, 7300) + yearly(2025, 14_600))
     == from_7300(7300, 14_560, Causes { energy_use_kg: 7260 })
 }
