@@ -478,6 +478,20 @@ test "a statement lists readings that bills overrule, and is still published" {
   })
 }
 
+// The fourth release saved this, after publishing 2025 against a baseline of 2023. The site a has
+// the meters e on grid and g on gas, and each used 3,650 kWh in both years. They're records 1
+// to 11.
+const no_scopes = embed "old_data/no_scopes/"
+
+test "the fourth release's report reads as it did, and is reproduced and current" {
+  with_old_data(no_scopes, () => {
+    auditor = person("aud", "auditor")
+    expect codec.hex(sha256.sha256(auditor.get("/reports/1").json_at("statement")))
+      == "9d248d97ae5a2c3bbc619456afbc39c4603e395cc19e13ff64b456fbdb58b151"
+    expect auditor.get("/reports/1/verification").body == `{"is_reproduced":true,"is_current":true}`
+  })
+}
+
 test "only an analyst publishes, and only a year that's over, complete and as they reviewed it" {
   with_server(() => {
     Office { analyst, auditor, leeds, .. } = office_with_figures()

@@ -1,0 +1,2 @@
+
+1521729579 5062 18 2 2310
