@@ -5,7 +5,7 @@ import server/auth
 import server/config
 import server/http
 import server/saved_state { Tx }
-import ./facts { Bill, Fact, Kind, Meter, Reading, Share, Site }
+import ./facts { Bill, Fact, Kind, Meter, Reading, Share, Site, Tariff }
 import ./ledger { Ledger }
 import ./state { admin_role, ApiKey, database, Record, Role, State }
 import ./values { Label, Name, RecordId }
@@ -47,8 +47,9 @@ pub fn Person.name(self) -> Label { @key.holder }
 // Who posts each kind of fact. A withdrawal is for whoever could have posted what it withdraws.
 table posts(role: Role, kind: Kind) -> Bool {
   :analyst      | :site or :meter or :share or :factor or :baseline => true
-  :site_manager | :bill or :reading => true
-  _             | _                 => false
+  :analyst      | :supply or :tariff or :certificate => true
+  :site_manager | :bill or :reading                  => true
+  _             | _                                  => false
 }
 
 claim every kind: Kind { not posts(:auditor, kind) }
@@ -84,6 +85,7 @@ fn Person.may_post(self, state: State, fact: Fact) -> Bool {
 spec fn is_theirs_to_post(key: ApiKey, ledger: Ledger, fact: Fact) -> Bool {
   match fact {
     :site(_) | :meter(_) | :share(_) | :factor(_) | :baseline(_) => key.role is :analyst
+    :supply(_) | :tariff(_) | :certificate(_) => key.role is :analyst
     :bill(_) | :reading(_) => key.role is :site_manager and is_at_their_site(key, ledger, fact)
     :withdrawal(_) => false
   }
@@ -93,9 +95,9 @@ spec fn is_at_their_site(key: ApiKey, ledger: Ledger, fact: Fact) -> Bool {
   match fact {
     :site(Site { site, .. }) | :meter(Meter { site, .. }) | :share(Share { site, .. }) =>
       key.sites.has(site)
-    :bill(Bill { meter, .. }) | :reading(Reading { meter, .. }) =>
+    :bill(Bill { meter, .. }) | :reading(Reading { meter, .. }) | :tariff(Tariff { meter, .. }) =>
       ledger.meter(meter) is some(found) and key.sites.has(found.fact.site)
-    :factor(_) | :baseline(_) | :withdrawal(_) => false
+    :factor(_) | :baseline(_) | :withdrawal(_) | :supply(_) | :certificate(_) => false
   }
 }
 
@@ -144,6 +146,7 @@ fn site_of(ledger: Ledger, fact: Fact) -> Name? {
     :share(share) => share.site
     :bill(bill) => ledger.meter(bill.meter)?.fact.site
     :reading(reading) => ledger.meter(reading.meter)?.fact.site
-    :factor(_) | :baseline(_) | :withdrawal(_) => none
+    :tariff(tariff) => ledger.meter(tariff.meter)?.fact.site
+    :factor(_) | :baseline(_) | :withdrawal(_) | :supply(_) | :certificate(_) => none
   }
 }

@@ -1,6 +1,6 @@
 // What people post. Every figure that the service gives is worked out from these facts.
 import json { Json }
-import ./values { Day, KgPerKwh, Kwh, Label, Name, OwnedPercent, PostedKwh, RecordId, Year }
+import ./values { Day, KgPerKwh, Kwh, Label, Name, OwnedPercent, PostedKwh, RecordId, Scope, Year }
 
 pub type Fact =
   | site(Site)
@@ -11,6 +11,9 @@ pub type Fact =
   | factor(Factor)
   | baseline(Baseline)
   | withdrawal(Withdrawal)
+  | supply(Supply)
+  | tariff(Tariff)
+  | certificate(Certificate)
 
 pub Fact is Json { tag = :member("type") }
 
@@ -57,8 +60,36 @@ pub spec fn are_in_order(shares: [Sourced<Share>]) -> Bool {
   }
 }
 
-// What a supply emits, until its next factor.
-pub data Factor is Json { supply: Name, from: Day, kg_per_kwh: KgPerKwh, reference: Label? = none }
+// What a supply emits, until its next factor. The residual is for what's left of it once everyone's
+// tariffs and certificates are taken out.
+pub data Factor is Json {
+  supply: Name,
+  from: Day,
+  kg_per_kwh: KgPerKwh,
+  residual_kg_per_kwh: KgPerKwh? = none,
+  reference: Label? = none,
+}
+
+// The scope in which a supply's meters are reported.
+pub data Supply is Json { supply: Name, scope: Scope }
+
+// What a meter's energy emits by contract. Both of its days are included.
+pub data Tariff is Json {
+  meter: Name,
+  first_day: Day,
+  last_day: Day,
+  kg_per_kwh: KgPerKwh,
+  reference: Label? = none,
+}
+
+// Some of a supply's energy in one year that counts as emitting nothing.
+pub data Certificate is Json {
+  certificate: Name,
+  supply: Name,
+  year: Year,
+  kwh: PostedKwh,
+  reference: Label? = none,
+}
 
 // The year that the others are compared with.
 pub data Baseline is Json { year: Year }
@@ -66,7 +97,18 @@ pub data Baseline is Json { year: Year }
 // Takes a mistaken record out of the current view. Earlier revisions still have it.
 pub data Withdrawal is Json { record: RecordId, reason: Label }
 
-pub type Kind = site | meter | bill | reading | share | factor | baseline | withdrawal
+pub type Kind =
+  | site
+  | meter
+  | bill
+  | reading
+  | share
+  | factor
+  | baseline
+  | withdrawal
+  | supply
+  | tariff
+  | certificate
 
 // A fact's kind and what it's about, which is how it's looked up.
 pub fn Fact.topic(self) -> (Kind, Text) {
@@ -79,6 +121,9 @@ pub fn Fact.topic(self) -> (Kind, Text) {
     :factor(factor) => (:factor, factor.supply)
     :baseline(_) => (:baseline, "")
     :withdrawal(withdrawal) => (:withdrawal, "{withdrawal.record}")
+    :supply(supply) => (:supply, supply.supply)
+    :tariff(tariff) => (:tariff, tariff.meter)
+    :certificate(certificate) => (:certificate, certificate.certificate)
   }
 }
 

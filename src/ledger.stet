@@ -1,7 +1,7 @@
 // The facts as they stood at one revision. Records are only ever added, so a revision always shows
 // the same facts, and that is what makes a report reproducible.
 import ./facts {
-  are_in_order, Baseline, Bill, Fact, Factor, Kind, Meter, Reading, Share, Site, Sourced,
+  are_in_order, Baseline, Bill, Fact, Factor, Kind, Meter, Reading, Share, Site, Sourced, Tariff,
 }
 import ./state { State }
 import ./values { Day, RecordId }
@@ -199,6 +199,11 @@ pub fn Ledger.factors(self, supply: Str) -> List<Sourced<Factor>> {
   posted =
     @standing<Factor>(:factor, supply, fact => if fact is :factor(factor) { factor } else { none })
   latest_for_each_day(posted, factor => factor.from)
+}
+
+// In the order that they were posted.
+pub fn Ledger.tariffs(self, meter: Str) -> List<Sourced<Tariff>> {
+  @standing<Tariff>(:tariff, meter, fact => if fact is :tariff(tariff) { tariff } else { none })
 }
 
 pub fn Ledger.baseline(self) -> Sourced<Baseline>? {

@@ -196,6 +196,62 @@ test "only an analyst posts shares, factors and the baseline" {
   })
 }
 
+const grid_scope = `{"supply":"grid","scope":2}`
+
+const green_tariff =
+  `{"meter":"leeds-1","first_day":"2025-01-01","last_day":"2025-06-30","kg_per_kwh":0}`
+
+const grid_certificate = `{"certificate":"c1","supply":"grid","year":2025,"kwh":460}`
+
+test "only an analyst posts or withdraws a supply, a tariff or a certificate" {
+  (path, body, query) = each(
+    ("/supplies", grid_scope, "type=supply&about=grid"),
+    ("/tariffs", green_tariff, "type=tariff&about=leeds-1"),
+    ("/certificates", grid_certificate, "type=certificate&about=c1"),
+  )
+
+  with_server(() => {
+    Office { analyst, auditor, leeds, york } = open_office()
+    expect add(analyst, path, body) == 5
+    withdrawal = `{"record":5,"reason":"wrong"}`
+    for other in [auditor, leeds, york, admin()] {
+      expect other.post(path, body).status() == 403
+      expect other.post("/withdrawals", withdrawal).status() == 403
+    }
+
+    _ = add(analyst, "/withdrawals", withdrawal)
+    expect auditor.get("/records?{query}").int_at("records.0.withdrawal") == 6
+
+    // A site manager reads only their own sites' tariffs.
+    for record in ["/records/5", "/records/6"] {
+      expect leeds.get(record).status() == if path == "/tariffs" { 200 } else { 404 }
+      expect york.get(record).status() == 404
+    }
+  })
+}
+
+test "a scope, a rate or a certificate that's out of range is refused" {
+  with_server(() => {
+    analyst = open_office().analyst
+    residual = `{"supply":"grid","from":"2020-01-01","kg_per_kwh":1,"residual_kg_per_kwh":5}`
+    expect analyst.post("/factors", residual).json_at("residual_kg_per_kwh") == "5.000000"
+    refusals: List<(Text, Text, Text)> = [
+      ("/factors", residual.replace(":5", ":5.000001"), "residual_kg_per_kwh"),
+      ("/supplies", grid_scope.replace("2", "0"), "scope"),
+      ("/supplies", grid_scope.replace("2", "3"), "scope"),
+      ("/tariffs", green_tariff.replace(":0", ":-0.1"), "kg_per_kwh"),
+      ("/tariffs", green_tariff.replace("2025-06", "2100-06"), "last_day"),
+      ("/certificates", grid_certificate.replace("460", "1000000000.001"), "kwh"),
+      ("/certificates", grid_certificate.replace("2025", "2100"), "year"),
+      ("/certificates", grid_certificate.replace("c1", "C 1"), "certificate"),
+    ]
+
+    for (path, body, field) in refusals {
+      expect analyst.post(path, body).text_at("field") == field
+    }
+  })
+}
+
 // Both sites are owned, and at 0.5 kg a kWh. Leeds has January's bill, and York one for all of
 // 2025. Each uses 10 kWh a day. These are records 5 to 9.
 fn office_with_figures() -> Office {
@@ -551,6 +607,9 @@ fn set_up_site(name: Str) -> Customer {
     (analyst, "/shares", `{"site":"NAME","from":"2020-01-01","percent":100}`),
     (analyst, "/factors", `{"supply":"grid","from":"2020-01-01","kg_per_kwh":0.5}`),
     (analyst, "/baseline", `{"year":2023}`),
+    (analyst, "/supplies", grid_scope),
+    (analyst, "/tariffs", green_tariff.replace("leeds", "NAME")),
+    (analyst, "/certificates", grid_certificate.replace("c1", "NAME-c")),
     (manager, "/bills", january_bill.replace("leeds", "NAME")),
   ]
 
@@ -584,7 +643,7 @@ fn set_up_site(name: Str) -> Customer {
     staff: [analyst, auditor, admin()],
     staff_only: [
       "/keys/*", "/sites", "/meters", "/shares", "/factors", "/baseline", "/reports/*",
-      "/years/:year", "/years/:year/since/:from",
+      "/years/:year", "/years/:year/since/:from", "/supplies", "/tariffs", "/certificates",
     ],
     refused: [(auditor, "POST DELETE /*")],
     leavers: [
@@ -605,7 +664,7 @@ test "each route keeps sites apart" {
 }
 
 // Two things that might be posted about York. Each is one record, since ids are counted.
-type Secret = bill | reading | sale | meter | withdrawal
+type Secret = bill | reading | sale | meter | tariff | withdrawal
 
 fn posts_of(secret: Secret) -> (Text, Text, Text) {
   york_bill = january_bill.replace("leeds", "york")
@@ -627,6 +686,11 @@ fn posts_of(secret: Secret) -> (Text, Text, Text) {
       `{"meter":"a-kiln","site":"york","supply":"grid"}`,
       `{"meter":"leeds-10","site":"york","supply":"gas"}`,
     )
+    :tariff => (
+      "/tariffs",
+      green_tariff.replace("leeds", "york"),
+      green_tariff.replace("leeds", "york").replace("06-30", "12-31"),
+    )
     :withdrawal =>
       ("/withdrawals", `{"record":9,"reason":"wrong"}`, `{"record":10,"reason":"sent twice"}`)
   }
@@ -639,7 +703,7 @@ test "nothing that a site manager is sent depends on what another site's records
     Office { analyst, leeds, york, .. } = office_with_figures()
     _ = add(york, "/bills", january_bill.replace("leeds", "york"))
     (path, one, other) = posts_of(secret)
-    poster = if secret is :sale | :meter { analyst } else { york }
+    poster = if secret is :sale | :meter | :tariff { analyst } else { york }
     posted = worlds.secretly_either(
       york,
       [leeds],
@@ -684,14 +748,18 @@ test "whatever a list is filtered by, a site manager gets just their own part of
     _ = add(leeds, "/withdrawals", `{"record":8,"reason":"wrong"}`)
     _ = add(york, "/withdrawals", `{"record":9,"reason":"wrong"}`)
     _ = add(analyst, "/baseline", `{"year":2023}`)
+    _ = add(analyst, "/supplies", grid_scope)
+    _ = add(analyst, "/tariffs", green_tariff)
+    _ = add(analyst, "/tariffs", green_tariff.replace("leeds", "york"))
+    _ = add(analyst, "/certificates", grid_certificate)
     both = person("bo", "site_manager", ["york", "leeds"])
-    (of_leeds, of_york) = ([1, 3, 6, 8, 10, 11, 13], [2, 4, 7, 9, 12, 14])
-    expect listed(auditor, "").size == 15
+    (of_leeds, of_york) = ([1, 3, 6, 8, 10, 11, 13, 17], [2, 4, 7, 9, 12, 14, 18])
+    expect listed(auditor, "").size == 19
 
     var queries: List<Text> = [""], found_by_subject = 0
     for kind in Kind.all {
       queries.push("&type={kind.name}")
-      for about in ["leeds", "york", "leeds-1", "york-1", "grid", "8", "9"] {
+      for about in ["leeds", "york", "leeds-1", "york-1", "grid", "c1", "8", "9"] {
         queries.push("&type={kind.name}&about={about}")
       }
     }
@@ -704,7 +772,7 @@ test "whatever a list is filtered by, a site manager gets just their own part of
       if query.contains("about") { found_by_subject += all.size }
     }
 
-    expect found_by_subject == 14  // All but the baseline, which has no subject.
+    expect found_by_subject == 18  // All but the baseline, which has no subject.
   })
 }
 

@@ -1,7 +1,7 @@
 // Adds facts to the ledger, and refuses those that would leave it inconsistent.
 import error
 import time
-import ./facts { Bill, Fact, Meter, Reading, Site }
+import ./facts { Bill, Fact, Meter, Reading, Site, Tariff }
 import ./ledger { Ledger }
 import ./state { Record, State }
 import ./values { Day, RecordId }
@@ -38,11 +38,12 @@ fn check_room(state: State, fact: Fact) {
 
 fn check_fact(ledger: Ledger, fact: Fact, now: Moment) {
   match fact {
-    :site(_) | :factor(_) | :baseline(_) => {}
+    :site(_) | :factor(_) | :baseline(_) | :supply(_) | :certificate(_) => {}
     :share(share) => check_site_exists(ledger, share.site)
     :meter(meter) => check_meter(ledger, meter)
     :bill(bill) => check_bill(ledger, bill, now)
     :reading(reading) => check_reading(ledger, reading, now)
+    :tariff(tariff) => check_tariff(ledger, tariff)
     :withdrawal(withdrawal) => check_withdrawal(ledger, withdrawal.record)
   }
 }
@@ -84,6 +85,11 @@ fn check_reading(ledger: Ledger, reading: Reading, now: Moment) {
   check_runs_forward(readings)
 }
 
+fn check_tariff(ledger: Ledger, tariff: Tariff) {
+  check_in_order(tariff.first_day, tariff.last_day)
+  check_meter_exists(ledger, tariff.meter)
+}
+
 fn check_meter_exists(ledger: Ledger, meter: Str) {
   if ledger.meter(meter) is none {
     fail error.new(422, "Post the meter first.", code: "unknown_meter")
@@ -119,10 +125,12 @@ fn check_withdrawal(ledger: Ledger, record: RecordId) {
     }
     :meter(Meter { meter, .. }) => {
       has_evidence = not (rest.bills(meter).is_empty() and rest.readings(meter).is_empty())
-      if rest.meter(meter) is none and has_evidence { fail in_use() }
+      is_used = has_evidence or not rest.tariffs(meter).is_empty()
+      if rest.meter(meter) is none and is_used { fail in_use() }
     }
     :reading(reading) => check_runs_forward(rest.readings(reading.meter).map(each => each.fact))
     :bill(_) | :share(_) | :factor(_) | :baseline(_) => {}
+    :supply(_) | :tariff(_) | :certificate(_) => {}
     :withdrawal(_) => fail error.conflict("Post the fact again instead.", code: "is_a_withdrawal")
   }
 }

@@ -1,4 +1,6 @@
-import ./samples { add, bill, day, meter, reading, share, site, state_with, withdrawal }
+import ./samples {
+  add, bill, certificate, day, meter, reading, share, site, state_with, tariff, withdrawal,
+}
 
 // The code with which `fact` is refused after a site (record 1), its meter (2) and `earlier`.
 fn outcome(earlier: [Fact], fact: Fact) -> Text {
@@ -57,6 +59,20 @@ test "a meter never runs backward, unless it's restarted" {
 test "a meter that has evidence can't be withdrawn" {
   evidence = each(reading("2025-01-01", 1), bill("2025-01-01", "2025-01-31", 5))
   expect outcome([evidence], withdrawal(2)) == "in_use"
+}
+
+test "a tariff is for a known meter and for days in order, which may be far in the future" {
+  expect outcome([], tariff("1990-01-01", "2099-12-31", 0)) == "accepted"
+  expect outcome([], tariff("2030-01-01", "2030-01-01", 0)) == "accepted"
+  expect outcome([], tariff("2025-01-02", "2025-01-01", 0)) == "ends_before_start"
+  expect outcome([], tariff("2025-01-01", "2025-01-31", 0, on: "n")) == "unknown_meter"
+  expect outcome([], certificate("c1", 2099, 5)) == "accepted"
+}
+
+test "a meter that has a tariff can't be withdrawn" {
+  green = tariff("2025-01-01", "2025-12-31", 0)
+  expect outcome([green], withdrawal(2)) == "in_use"
+  expect outcome([green, withdrawal(3)], withdrawal(2)) == "accepted"
 }
 
 test "a share needs its site" {

@@ -1,12 +1,14 @@
 // Short ways to write facts in a test.
 import time
-import ./facts { Bill, Fact, Factor, Meter, Reading, Share, Site, Withdrawal }
+import ./facts {
+  Bill, Certificate, Fact, Factor, Meter, Reading, Share, Site, Supply, Tariff, Withdrawal,
+}
 import ./ledger { Ledger }
 import ./meter_days { History }
 import ./posting
 import ./state { Record, State }
 import ./timeline { Timeline }
-import ./values { Day, KgPerKwh, OwnedPercent, PostedKwh, RecordId }
+import ./values { Day, KgPerKwh, OwnedPercent, PostedKwh, RecordId, Scope, Year }
 
 pub fn day(text: Str) -> Day { time.Date.read(text) else panic("that isn't a date") }
 
@@ -39,6 +41,16 @@ pub fn share(of_site: Str, from: Str, percent: OwnedPercent) -> Fact {
 
 pub fn factor(from: Str, kg_per_kwh: KgPerKwh) -> Fact {
   :factor(Factor { supply: "grid", from: day(from), kg_per_kwh })
+}
+
+pub fn supply(name: Str, scope: Scope) -> Fact { :supply(Supply { supply: name, scope }) }
+
+pub fn tariff(first: Str, last: Str, kg_per_kwh: KgPerKwh, on: Str = "m") -> Fact {
+  :tariff(Tariff { meter: on, first_day: day(first), last_day: day(last), kg_per_kwh })
+}
+
+pub fn certificate(name: Str, year: Year, kwh: PostedKwh, of_supply: Str = "grid") -> Fact {
+  :certificate(Certificate { certificate: name, supply: of_supply, year, kwh })
 }
 
 pub fn withdrawal(record: RecordId) -> Fact {

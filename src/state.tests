@@ -1,5 +1,5 @@
 // These tests break each rule on purpose, since no route does.
-import ./samples { bill, meter, site, state_with, withdrawal }
+import ./samples { bill, certificate, meter, site, state_with, supply, tariff, withdrawal }
 
 fn report(statement: Str) -> Report {
   Report { year: 2025, revision: 1, published_by: "ann", published_at: Moment.epoch(), statement }
@@ -65,6 +65,8 @@ fn who_may_post(fact: Fact) -> List<Text> {
 test "a record is posted by a key whose role and sites allow it" {
   expect who_may_post(each(site("york"), withdrawal(2))) == ["ann"]
   expect who_may_post(each(bill("2025-02-01", "2025-02-28", 1), withdrawal(3))) == ["lee"]
+  green = tariff("2025-01-01", "2025-12-31", 0)
+  expect who_may_post(each(supply("grid", 2), green, certificate("c1", 2025, 1))) == ["ann"]
 }
 
 test "only an analyst publishes a report" {

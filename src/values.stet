@@ -38,6 +38,9 @@ pub type PostedKwh = Kwh where 0 <= it <= 1_000_000_000
 pub type KgPerKwh = Rate where 0 <= it <= 5
 pub type Rate = Decimal(6)
 
+// Scope 1 is fuel that the company burns, and scope 2 is energy that it buys.
+pub type Scope = Int where 1 <= it <= 2
+
 pub type Percent = Decimal(2)
 pub type OwnedPercent = Percent where 0 <= it <= 100
 

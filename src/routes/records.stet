@@ -5,7 +5,10 @@ import json { Json }
 import server/http { Request, Response, SignedIn }
 import server/verbs { Verbs }
 import /src/access
-import /src/facts { Baseline, Bill, Fact, Factor, Kind, Meter, Reading, Share, Site, Withdrawal }
+import /src/facts {
+  Baseline, Bill, Certificate, Fact, Factor, Kind, Meter, Reading, Share, Site, Supply, Tariff,
+  Withdrawal,
+}
 import /src/ledger { Ledger }
 import /src/posting
 import /src/state { database, Record }
@@ -18,6 +21,9 @@ pub fn add_routes(edit router: http.Router<Text>) {
   router.write("POST /readings", post_reading)
   router.write("POST /shares", post_share)
   router.write("POST /factors", post_factor)
+  router.write("POST /supplies", post_supply)
+  router.write("POST /tariffs", post_tariff)
+  router.write("POST /certificates", post_certificate)
   router.write("POST /baseline", post_baseline)
   router.write("POST /withdrawals", post_withdrawal)
   router.read("GET /records", list)
@@ -59,6 +65,22 @@ fn post_share(caller: SignedIn<Text>, request: Request, share: Share) -> Respons
 
 fn post_factor(caller: SignedIn<Text>, request: Request, factor: Factor) -> Response {
   post(caller, request, :factor(factor))
+}
+
+fn post_supply(caller: SignedIn<Text>, request: Request, supply: Supply) -> Response {
+  post(caller, request, :supply(supply))
+}
+
+fn post_tariff(caller: SignedIn<Text>, request: Request, tariff: Tariff) -> Response {
+  post(caller, request, :tariff(tariff))
+}
+
+fn post_certificate(
+  caller: SignedIn<Text>,
+  request: Request,
+  certificate: Certificate,
+) -> Response {
+  post(caller, request, :certificate(certificate))
 }
 
 fn post_baseline(caller: SignedIn<Text>, request: Request, baseline: Baseline) -> Response {
