@@ -30,7 +30,7 @@ pub type Change {
 
 pub Change is Json
 
-fn Change.sum(parts: [Change]) -> Change {
+pub fn Change.sum(parts: [Change]) -> Change {
   claim result.from_kg.units == parts.sum(part => part.from_kg.units)
   claim result.to_kg.units == parts.sum(part => part.to_kg.units)
   claim result.causes.bought_kg.units == parts.sum(part => part.causes.bought_kg.units)

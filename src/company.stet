@@ -13,9 +13,26 @@ pub Breakdown<T: Json> is Json
 pub data SitePart<T> { site: Name, name: Label, figures: Flat<T>, meters: List<MeterPart<T>> }
 
 pub SitePart<T: Json> is Json
-pub data MeterPart<T> { meter: Name, figures: Flat<T> }
+pub data MeterPart<T> { meter: Name, supply: Text = "", figures: Flat<T> }
 
-pub MeterPart<T: Json> is Json
+pub MeterPart<T: Json> is Json { skip supply }
+
+// The figures of just the meters that `keep` picks, and of their sites.
+pub fn Breakdown.only<T: Copy + Owned>(
+  self,
+  keep: fn(MeterPart<T>) -> Bool,
+  sum: fn([T]) -> T,
+) -> Breakdown<T> {
+  var sites = List<SitePart<T>>()
+  for site in @sites {
+    meters = site.meters.filter(keep)
+    if meters.is_empty() { continue }
+    site_total = sum(meters.map(part => part.figures.value))
+    sites.push(SitePart { site: site.site, name: site.name, figures: Flat(site_total), meters })
+  }
+
+  Breakdown { total: sum(sites.map(site => site.figures.value)), sites }
+}
 
 // A site that has meters. Each history is made when it's asked for, since those of a large site
 // wouldn't all fit in memory.
@@ -57,6 +74,7 @@ pub fn add_up<T: Copy + Owned>(
     figures = figures_of(MeteredSite { ledger, method, meters, shares, factors_by_supply })
     parts = List.filled_by(meters.size, at => MeterPart {
       meter: meters[at].meter,
+      supply: meters[at].supply,
       figures: Flat(figures[at]),
     })
 
@@ -68,10 +86,10 @@ pub fn add_up<T: Copy + Owned>(
   Breakdown { total: sum(sites.map(site => site.figures.value)), sites }
 }
 
-// Something that a total needs and nobody has posted, so that it was counted as zero. It names the
-// site if that has no meter, and otherwise the meter.
+// Something that a total needs and nobody has posted, so that it was counted as zero, or in no
+// scope. It names the site if that has no meter, and otherwise the meter.
 pub data Omission is Json { meter: Name? = none, site: Name? = none, year: Int, missing: Missing }
-pub type Missing = share | factor | evidence | meter
+pub type Missing = share | factor | evidence | meter | scope
 
 // Notes the sites that aren't in `counted`, because they have no meters, unless their shares say
 // that they weren't owned in this year or in the one that it's compared with.

@@ -1,10 +1,11 @@
 // The facts as they stood at one revision. Records are only ever added, so a revision always shows
 // the same facts, and that is what makes a report reproducible.
 import ./facts {
-  are_in_order, Baseline, Bill, Fact, Factor, Kind, Meter, Reading, Share, Site, Sourced, Tariff,
+  are_in_order, Baseline, Bill, Fact, Factor, Kind, Meter, Reading, Share, Site, Sourced, Supply,
+  Tariff,
 }
 import ./state { State }
-import ./values { Day, RecordId }
+import ./values { Day, RecordId, Scope }
 
 pub type Ledger { state: read State, pub readonly revision: RecordId, left_out: RecordId? = none }
 
@@ -199,6 +200,15 @@ pub fn Ledger.factors(self, supply: Str) -> List<Sourced<Factor>> {
   posted =
     @standing<Factor>(:factor, supply, fact => if fact is :factor(factor) { factor } else { none })
   latest_for_each_day(posted, factor => factor.from)
+}
+
+// The scope of each supply that has one.
+pub fn Ledger.scopes(self) -> Map<Text, Scope> {
+  supplies = @subjects(:supply).filter_map(name => {
+    @standing<Supply>(:supply, name, fact => if fact is :supply(it) { it } else { none }).last()
+  })
+
+  Map.of(supplies, found => (found.fact.supply, found.fact.scope))
 }
 
 // In the order that they were posted.

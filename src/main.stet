@@ -7,7 +7,8 @@
 //   shares it among days and `estimates` fills gaps.
 // - `meter_days` gives each day its factor and share, and `emissions` does the arithmetic.
 // - `changes` compares two years, on the share of a site that `deals` says can be judged.
-// - `company` adds up meters, and `statement` is what gets published.
+// - `company` adds up meters, `scopes` splits their figures, and `statement` is what gets
+//   published.
 import cores
 import settings
 import system

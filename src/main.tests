@@ -548,6 +548,32 @@ test "the fourth release's report reads as it did, and is reproduced and current
   })
 }
 
+const gas_scope = `{"supply":"gas","scope":1}`
+
+test "once any supply has a scope, a meter without one is an omission, and stops a report" {
+  with_old_data(no_scopes, () => {
+    analyst = person("ann", "analyst")
+    paths = ["/years/2025", "/years/2025/since/2023"]
+    for path in paths { expect not analyst.get(path).contains("scope") }
+
+    _ = add(analyst, "/supplies", grid_scope)
+    expect analyst.post("/reports", `{"year":2025}`).text_at("error") == "incomplete"
+    for path in paths {
+      expect analyst.get(path).json_at("omissions")
+        == `[{"meter":"g","year":2025,"missing":"scope"}]`
+      expect not analyst.get("{path}?revision=11").contains("scope")
+    }
+
+    _ = add(analyst, "/supplies", gas_scope)
+    for path in paths {
+      expect analyst.get(path).json_at("scopes.scope_1.change.total.to_kg") == "657.000"
+    }
+
+    expect not analyst.get(paths[1]).contains("emissions")
+    expect add(analyst, "/reports", `{"year":2025}`) == 2
+  })
+}
+
 test "only an analyst publishes, and only a year that's over, complete and as they reviewed it" {
   with_server(() => {
     Office { analyst, auditor, leeds, .. } = office_with_figures()

@@ -4,12 +4,13 @@ import ./changes { Change }
 import ./company { Breakdown, Omission }
 import ./ledger { Ledger }
 import ./meter_days { History, Totals }
+import ./scopes { Scopes }
 import ./timeline { Discrepancy }
 import ./values { current_method, Kwh, Method, Name, RecordId, Year }
 
 // `overruled_bills` are the actual bills whose days don't add up to them, because of better
 // evidence, and `overruled_readings` are such pairs of readings. The first three releases had no
-// list of those.
+// list of those. It has `scopes` only while some supply has one.
 pub data Statement is Json {
   year: Year,
   revision: RecordId,
@@ -18,6 +19,7 @@ pub data Statement is Json {
   omissions: List<Omission>,
   overruled_bills: List<RecordId>,
   overruled_readings: List<OverruledReadings>?,
+  scopes: Scopes?,
 }
 
 pub data OverruledReadings is Json {
@@ -56,6 +58,8 @@ pub fn Statement.new(ledger: Ledger, year: Year, method: Method = current_method
     company.note_sites_without_meters(edit omissions, ledger, method, emissions, year)
   }
 
+  scopes.note_meters_without_scope(edit omissions, ledger, emissions, year)
+  by_scope = scopes.of_year(ledger, emissions, baseline?.change)
   Statement {
     year,
     revision: ledger.revision,
@@ -64,6 +68,7 @@ pub fn Statement.new(ledger: Ledger, year: Year, method: Method = current_method
     omissions: omissions.keys(),
     overruled_bills,
     overruled_readings: if method.is_before(:fourth_release) { none } else { overruled_readings },
+    scopes: by_scope,
   }
 }
 

@@ -12,6 +12,7 @@ import /src/estimates { Estimate }
 import /src/facts { Meter, Sourced }
 import /src/ledger { Ledger }
 import /src/meter_days { History, MeterDay, Totals }
+import /src/scopes { ScopeChanges }
 import /src/state { database, State }
 import /src/statement { Statement }
 import /src/timeline { Discrepancy }
@@ -43,6 +44,7 @@ data ChangeReply is Json {
   revision: RecordId,
   change: Breakdown<Change>,
   omissions: List<Omission>,
+  scopes: ScopeChanges?,
 }
 
 fn show_change(
@@ -58,7 +60,16 @@ fn show_change(
     ledger = as_of.ledger(state)
     var omissions = Set<Omission>()
     change = changes.between(ledger, from, year, edit omissions)
-    ChangeReply { year, from, revision: ledger.revision, change, omissions: omissions.keys() }
+    scopes.note_meters_without_scope(edit omissions, ledger, change, year)
+    by_scope = scopes.of_change(ledger, change)
+    ChangeReply {
+      year,
+      from,
+      revision: ledger.revision,
+      change,
+      omissions: omissions.keys(),
+      scopes: by_scope,
+    }
   })
 }
 
