@@ -7,6 +7,7 @@ import ./company { Breakdown, MeteredSite, Omission }
 import ./deals { Judgement }
 import ./emissions { Causes, Terms }
 import ./ledger { Ledger }
+import ./market { Market }
 import ./meter_days { History, MeterDay }
 import ./ownership { DealKind }
 import ./sales
@@ -55,6 +56,7 @@ pub fn between(
   to: Year,
   edit omissions: Set<Omission>,
   method: Method = current_method,
+  market: read Market? = none,
 ) -> Breakdown<Change> {
   claim result.total == Change.sum(result.sites.map(site => site.figures.value))
   claim every site in result.sites {
@@ -66,6 +68,7 @@ pub fn between(
     method,
     Change.sum,
     site => of_site(site, from, to, edit omissions, method),
+    market,
   )
 
   company.note_sites_without_meters(edit omissions, ledger, method, change, to, since: from)

@@ -3,6 +3,7 @@ import format { Flat }
 import json { Json }
 import ./facts { are_in_order, Factor, Meter, Share, Sourced }
 import ./ledger { Ledger }
+import ./market { Market }
 import ./meter_days { History, MeterDay }
 import ./ownership
 import ./values { Label, Method, Name, Year }
@@ -39,6 +40,7 @@ pub fn Breakdown.only<T: Copy + Owned>(
 pub type MeteredSite {
   ledger: Ledger,
   method: Method,
+  market: read Market?,
   pub readonly meters: [Meter],
   pub readonly shares: [Sourced<Share>],
   factors_by_supply: read Map<Text, List<Sourced<Factor>>>,
@@ -47,15 +49,17 @@ pub type MeteredSite {
 
 pub fn MeteredSite.history(self, meter: Meter) -> History {
   factors = @factors_by_supply.get(meter.supply) else panic("the meter is one of the company's")
-  History(@ledger, meter, @shares, factors, @method)
+  History(@ledger, meter, @shares, factors, @method, @market)
 }
 
-// `figures_of` gives a figure for each of a site's meters, in their order.
+// `figures_of` gives a figure for each of a site's meters, in their order. With a `market`, the
+// histories are market-based.
 pub fn add_up<T: Copy + Owned>(
   ledger: Ledger,
   method: Method,
   sum: fn([T]) -> T,
   figures_of: fn(MeteredSite) -> List<T>,
+  market: read Market? = none,
 ) -> Breakdown<T> {
   claim identical(result.total, sum(result.sites.map(site => site.figures.value)))
   claim every site in result.sites {
@@ -71,7 +75,7 @@ pub fn add_up<T: Copy + Owned>(
   var sites = List<SitePart<T>>()
   for site, meters in all_meters.group_by(meter => meter.site) {
     shares = ledger.shares(site)
-    figures = figures_of(MeteredSite { ledger, method, meters, shares, factors_by_supply })
+    figures = figures_of(MeteredSite { ledger, method, market, meters, shares, factors_by_supply })
     parts = List.filled_by(meters.size, at => MeterPart {
       meter: meters[at].meter,
       supply: meters[at].supply,

@@ -6,6 +6,7 @@
 // - `touching` shortens bills that share a day, `timeline` ranks a meter's evidence, `spreading`
 //   shares it among days and `estimates` fills gaps.
 // - `meter_days` gives each day its factor and share, and `emissions` does the arithmetic.
+// - `market` has the rates that stand in for factors in market-based figures.
 // - `changes` compares two years, on the share of a site that `deals` says can be judged.
 // - `company` adds up meters, `scopes` splits their figures, and `statement` is what gets
 //   published.
@@ -24,7 +25,7 @@ import ./routes/years
 import ./state { admin_role, database }
 
 // No route works out the company's figures without testing the caller's role.
-claim before company.add_up(_, _, _, _) inside saved_state.Database.read {
+claim before company.add_up(_, _, _, _, _) inside saved_state.Database.read {
   access.Person.permit_company_figures returned _ or access.Person.permit_publishing returned _
 }
 

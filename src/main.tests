@@ -574,6 +574,55 @@ test "once any supply has a scope, a meter without one is an omission, and stops
   })
 }
 
+// Gives the fourth release's company its scopes and a residual of 0.4. They're records 12 to 14.
+fn add_scopes(analyst: TestClient) {
+  for body in [grid_scope, gas_scope] { _ = add(analyst, "/supplies", body) }
+  _ = add(
+    analyst,
+    "/factors",
+    `{"supply":"grid","from":"2020-01-01","kg_per_kwh":0.2,"residual_kg_per_kwh":0.4}`,
+  )
+}
+
+test "a meter's market view has its market rates, and names the tariff that applies" {
+  with_old_data(no_scopes, () => {
+    analyst = person("ann", "analyst")
+    add_scopes(analyst)
+    located = analyst.get("/years/2025/meters/e").body
+    whole_year = `{"meter":"e","first_day":"2025-01-01","last_day":"2025-12-31","kg_per_kwh":0}`
+    _ = add(analyst, "/tariffs", whole_year)
+    december = add(analyst, "/tariffs", whole_year.replace("01-01", "12-01").replace(":0", ":0.1"))
+
+    view = analyst.get("/years/2025/meters/e?basis=market")
+    expect view.json_at("total.kg") == "31.000"
+    expect view.json_at("months.11.days.30.kg_per_kwh") == "0.100000"
+    expect view.json_at("months.11.days.30.kg") == "1.000"
+    expect view.int_at("months.11.days.30.factor_record") == december
+    expect analyst.get("/years/2025/meters/e?basis=location").body
+      == located.replace(`"revision":14`, `"revision":16`)
+
+    _ = add(analyst, "/withdrawals", `{"record":16,"reason":"never signed"}`)
+    expect analyst.get("/years/2025").json_at("scopes.scope_2_market.emissions.total.kg") == "0.000"
+    expect analyst.get("/years/2025/meters/e?basis=market&revision=16").body == view.body
+  })
+}
+
+test "a site manager gets no market view, and there's no third basis" {
+  with_server(() => {
+    Office { auditor, leeds, .. } = office_with_figures()
+    for name in ["leeds-1", "york-1", "nobody"] {
+      expect leeds.get("/years/2025/meters/{name}?basis=market").status() == 403
+    }
+
+    path = "/years/2025/meters/leeds-1"
+    expect leeds.get("{path}?basis=location").status() == 200
+    expect auditor.get("{path}?basis=market").body == auditor.get(path).body
+    for basis in ["", "Market", "both"] {
+      expect auditor.get("{path}?basis={basis}").status() == 400
+    }
+  })
+}
+
 test "only an analyst publishes, and only a year that's over, complete and as they reviewed it" {
   with_server(() => {
     Office { analyst, auditor, leeds, .. } = office_with_figures()
@@ -662,6 +711,8 @@ fn set_up_site(name: Str) -> Customer {
   )
   expect manager.get("/records?type=bill&about={name}-1").int_at("records.size") == 1
   expect manager.get("/years/2025/meters/{name}-1").status() == 200
+  expect manager.get("/years/2025/meters/{name}-1?basis=location").status() == 200
+  expect auditor.get("/years/2025/meters/{name}-1?basis=market").status() == 200
   for path in ["/years/2025", "/years/2025/since/2023"] { expect auditor.get(path).status() == 200 }
 
   Customer {

@@ -5,6 +5,7 @@ import ./emissions { Terms }
 import ./estimates { Estimate }
 import ./facts { are_in_order, Bill, Factor, Meter, Share, Sourced }
 import ./ledger { Ledger }
+import ./market { Contracts, Market }
 import ./ownership
 import ./timeline { Discrepancy, EvidenceKind, Timeline, was_measured }
 import ./touching
@@ -53,11 +54,13 @@ pub fn MeterDay.depends_on(self, date: Date) -> Bool {
 pub data MeterMonth { month: YearMonth, estimate: Estimate?, days: List<MeterDay> }
 
 // All that's known of a meter. Its site's shares and its supply's factors are in order of date.
+// If it has `contracts`, its days have their market rates in place of those factors.
 pub type History {
   pub readonly meter: Meter,
   pub readonly timeline: Timeline,
   pub readonly shares: [Sourced<Share>],
   factors: [Sourced<Factor>],
+  contracts: Contracts?,
   first_owned: Date?,
 }
   claim are_in_order(@shares)
@@ -68,6 +71,7 @@ pub fn History.new(
   shares: [Sourced<Share>],
   factors: [Sourced<Factor>],
   method: Method = current_method,
+  market: read Market? = none,
 ) -> History {
   proved require are_in_order(shares)
   claim identical(
@@ -83,7 +87,8 @@ pub fn History.new(
 
   timeline = Timeline(as_counted(ledger.bills(meter.meter), method), ledger.readings(meter.meter))
   first_owned = shares.first_where(share => share.fact.percent > 0)?.fact.from
-  History { meter, timeline, shares, factors, first_owned }
+  contracts = market?.contracts(ledger, meter)
+  History { meter, timeline, shares, factors, contracts, first_owned }
 }
 
 fn as_counted(take bills: List<Sourced<Bill>>, method: Method) -> List<Sourced<Bill>> {
@@ -219,22 +224,27 @@ fn History.day(self, date: Date, estimate: Estimate?) -> MeterDay {
   claim result.date == date and @accounts_for(result)
 
   (kwh, source, records, horizon) = @energy_on(date, estimate)
-  factor = in_force(@factors, date, factor => factor.from)
   share = in_force(@shares, date, share => share.from)
-  kg_per_kwh = factor?.fact.kg_per_kwh else 0
   percent = share?.fact.percent else 0
+  (kg_per_kwh, factor_record) = @rate_on(date)
   MeterDay {
     date,
     kwh,
     source,
     records,
     kg_per_kwh,
-    factor_record: factor?.record,
+    factor_record,
     percent,
     share_record: share?.record,
     kg: Terms { kwh, kg_per_kwh, percent }.kg(),
     horizon,
   }
+}
+
+fn History.rate_on(self, date: Date) -> (KgPerKwh, RecordId?) {
+  factor = in_force(@factors, date, factor => factor.from)
+  if @contracts is some(contracts) { return contracts.rate_on(date, factor) }
+  (factor?.fact.kg_per_kwh else 0, factor?.record)
 }
 
 // Evidence counts even outside the meter's service, so that a bill never loses part of its total.

@@ -3,27 +3,50 @@ import json { Json }
 import ./changes { Change }
 import ./company { Breakdown, Omission }
 import ./ledger { Ledger }
+import ./market { Market }
 import ./meter_days { Totals }
-import ./values { Scope, Year }
+import ./statement { SinceBaseline }
+import ./values { current_method, Method, Scope, Year }
 
 // A year's figures. Each scope has a `change` if the year follows a baseline.
-pub data Scopes is Json { scope_1: ScopeFigures, scope_2_location: ScopeFigures }
+pub data Scopes is Json {
+  scope_1: ScopeFigures,
+  scope_2_location: ScopeFigures,
+  scope_2_market: ScopeFigures,
+}
 
 pub data ScopeFigures is Json { emissions: Breakdown<Totals>, change: Breakdown<Change>? }
 
-pub data ScopeChanges is Json { scope_1: ScopeChange, scope_2_location: ScopeChange }
+pub data ScopeChanges is Json {
+  scope_1: ScopeChange,
+  scope_2_location: ScopeChange,
+  scope_2_market: ScopeChange,
+}
+
 pub data ScopeChange is Json { change: Breakdown<Change> }
 
-// `emissions` and `change` are the whole company's. Returns none while no supply has a scope.
+// `emissions` and `baseline` are the whole company's. Returns none while no supply has a scope.
 pub fn of_year(
   ledger: Ledger,
+  year: Year,
+  method: Method,
   emissions: Breakdown<Totals>,
-  change: Breakdown<Change>?,
+  baseline: SinceBaseline?,
 ) -> Scopes? {
   scopes = ledger.scopes()
   if scopes.is_empty() { return none }
 
-  changed = if change is some(whole) { of_change(ledger, whole) } else { none }
+  market = Market(ledger)
+  market_based = company.add_up(
+    ledger,
+    method,
+    Totals.sum,
+    site => site.meters.map(meter => Totals.of(site.history(meter).days(year))),
+    market,
+  )
+
+  changed =
+    baseline.map(since => changes_in(ledger, since.year, year, method, market, since.change))
   Scopes {
     scope_1: ScopeFigures {
       emissions: part_in(1, scopes, emissions, Totals.sum),
@@ -33,18 +56,38 @@ pub fn of_year(
       emissions: part_in(2, scopes, emissions, Totals.sum),
       change: changed?.scope_2_location.change,
     },
+    scope_2_market: ScopeFigures {
+      emissions: part_in(2, scopes, market_based, Totals.sum),
+      change: changed?.scope_2_market.change,
+    },
   }
 }
 
-// Each scope's part is picked out of the whole company's change, so a sale or a purchase is still
-// judged on all of a site's meters.
-pub fn of_change(ledger: Ledger, change: Breakdown<Change>) -> ScopeChanges? {
-  scopes = ledger.scopes()
-  if scopes.is_empty() { return none }
+// `change` is the whole company's. Returns none while no supply has a scope.
+pub fn of_change(ledger: Ledger, from: Year, to: Year, change: Breakdown<Change>) -> ScopeChanges? {
+  if ledger.scopes().is_empty() { return none }
+  changes_in(ledger, from, to, current_method, Market(ledger), change)
+}
 
+// Each scope's part is picked out of a change for the whole company, so a sale or a purchase is
+// still judged on all of a site's meters.
+fn changes_in(
+  ledger: Ledger,
+  from: Year,
+  to: Year,
+  method: Method,
+  market: Market,
+  change: Breakdown<Change>,
+) -> ScopeChanges {
+  // A day that has a factor has a market rate, so `change` has led to all of these already.
+  var omissions = Set<Omission>()
+  market_based = changes.between(ledger, from, to, edit omissions, method, market)
+
+  scopes = ledger.scopes()
   ScopeChanges {
     scope_1: ScopeChange { change: part_in(1, scopes, change, Change.sum) },
     scope_2_location: ScopeChange { change: part_in(2, scopes, change, Change.sum) },
+    scope_2_market: ScopeChange { change: part_in(2, scopes, market_based, Change.sum) },
   }
 }
 

@@ -1,5 +1,6 @@
+import ./emissions { Causes }
 import ./facts { Baseline, Fact, Factor, Meter }
-import ./samples { bill, day, meter, share, site, state_with, supply, withdrawal }
+import ./samples { bill, day, factor, meter, share, site, state_with, supply, tariff, withdrawal }
 import ./statement { Statement }
 import ./values { Kg }
 
@@ -86,6 +87,39 @@ fn sold_in_july() -> List<Fact> {
 }
 
 test "a sale is judged on all of a site's meters, whatever their scopes" {
-  causes = scopes_with(sold_in_july()).scope_2_location.changed().causes
-  expect causes.energy_use_kg == 0 and causes.sold_kg == -404.2
+  scopes = scopes_with(sold_in_july())
+  expect scopes.scope_2_location.changed().causes == Causes { sold_kg: -404.2 }
+  expect scopes.scope_2_market.changed().causes == Causes { sold_kg: -808.4 }
+}
+
+test "a day with no tariff has its factor's residual, or else the factor" {
+  expect scopes_with([]).scope_2_market.kg() == 1460
+  expect scopes_with([factor("2020-01-01", 0.2)]).scope_2_market.kg() == 730
+
+  // An earlier factor's residual doesn't outlast it.
+  expect scopes_with([factor("2025-12-01", 0.2)]).scope_2_market.kg() == 1398
+}
+
+test "the latest posted tariff sets a day's rate, and shows as a change of factors" {
+  tariffs = [
+    tariff("2025-01-01", "2025-12-31", 0, on: "e"),
+    tariff("2025-12-01", "2025-12-31", 0.1, on: "e"),
+  ]
+
+  Scopes { scope_2_location, scope_2_market, .. } = scopes_with(copy tariffs)
+  expect scope_2_market.changed().from_kg == 1460 and scope_2_market.kg() == 31
+  expect scope_2_market.changed().causes == Causes { factors_kg: -1429 }
+  expect scope_2_location.kg() == 730
+  expect scopes_with(tariffs.reversed()).scope_2_market.kg() == 0
+}
+
+test "a tariff does nothing in scope 1" {
+  expect scopes_with([tariff("2025-01-01", "2025-12-31", 0, on: "g")]) == scopes_with([])
+}
+
+test "a tariff doesn't make up for a missing factor" {
+  green = tariff("2020-01-01", "2025-12-31", 0.1, on: "e")
+  statement = statement_with([supply("grid", 2), supply("gas", 1), withdrawal(5), green])
+  expect statement.scopes?.scope_2_market.kg() == 365
+  expect statement.omissions.map(omission => omission.missing) == [:factor, :factor]
 }

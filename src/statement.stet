@@ -59,7 +59,7 @@ pub fn Statement.new(ledger: Ledger, year: Year, method: Method = current_method
   }
 
   scopes.note_meters_without_scope(edit omissions, ledger, emissions, year)
-  by_scope = scopes.of_year(ledger, emissions, baseline?.change)
+  by_scope = scopes.of_year(ledger, year, method, emissions, baseline)
   Statement {
     year,
     revision: ledger.revision,

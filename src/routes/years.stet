@@ -11,6 +11,7 @@ import /src/company { Breakdown, Omission }
 import /src/estimates { Estimate }
 import /src/facts { Meter, Sourced }
 import /src/ledger { Ledger }
+import /src/market { Market }
 import /src/meter_days { History, MeterDay, Totals }
 import /src/scopes { ScopeChanges }
 import /src/state { database, State }
@@ -61,7 +62,7 @@ fn show_change(
     var omissions = Set<Omission>()
     change = changes.between(ledger, from, year, edit omissions)
     scopes.note_meters_without_scope(edit omissions, ledger, change, year)
-    by_scope = scopes.of_change(ledger, change)
+    by_scope = scopes.of_change(ledger, from, year, change)
     ChangeReply {
       year,
       from,
@@ -92,29 +93,40 @@ data MonthReply is Json {
   days: List<MeterDay>,
 }
 
+type Basis = location | market
+data OnBasis is http.Query { basis: Basis = :location }
+
 fn show_meter(
   caller: SignedIn<Text>,
   request: Request,
   year: Year,
   meter: Str,
   as_of: AsOf,
+  on: OnBasis,
 ) -> MeterReply {
-  claim before meter_reply(ledger, found, _) {
+  claim before meter_reply(ledger, found, _, _) {
     access.Person.sees(_, ledger, :meter(found.fact)) returned true
   }
 
   database.read(request, state => {
     person = access.person(state, caller)
+    if on.basis is :market { person.permit_company_figures() }
     ledger = as_of.ledger(state)
     found = error.found(ledger.meter(meter))
     if not person.sees(ledger, :meter(found.fact)) { fail error.not_found() }
-    meter_reply(ledger, found, year)
+    meter_reply(ledger, found, year, on.basis)
   })
 }
 
-fn meter_reply(ledger: Ledger, found: Sourced<Meter>, year: Year) -> MeterReply {
+fn meter_reply(
+  ledger: Ledger,
+  found: Sourced<Meter>,
+  year: Year,
+  basis: Basis = :location,
+) -> MeterReply {
   (shares, factors) = (ledger.shares(found.fact.site), ledger.factors(found.fact.supply))
-  history = History(ledger, found.fact, shares, factors)
+  market = if basis is :market { Market(ledger) } else { none }
+  history = History(ledger, found.fact, shares, factors, market: market)
   MeterReply {
     meter: found.fact.meter,
     meter_record: found.record,
