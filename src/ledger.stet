@@ -1,8 +1,8 @@
 // The facts as they stood at one revision. Records are only ever added, so a revision always shows
 // the same facts, and that is what makes a report reproducible.
 import ./facts {
-  are_in_order, Baseline, Bill, Fact, Factor, Kind, Meter, Reading, Share, Site, Sourced, Supply,
-  Tariff,
+  are_in_order, Baseline, Bill, Certificate, Fact, Factor, Kind, Meter, Reading, Share, Site,
+  Sourced, Supply, Tariff,
 }
 import ./state { State }
 import ./values { Day, RecordId, Scope }
@@ -214,6 +214,17 @@ pub fn Ledger.scopes(self) -> Map<Text, Scope> {
 // In the order that they were posted.
 pub fn Ledger.tariffs(self, meter: Str) -> List<Sourced<Tariff>> {
   @standing<Tariff>(:tariff, meter, fact => if fact is :tariff(tariff) { tariff } else { none })
+}
+
+// Each as it was last corrected, in order of name.
+pub fn Ledger.certificates(self) -> List<Sourced<Certificate>> {
+  @subjects(:certificate).filter_map(name => {
+    @standing<Certificate>(:certificate, name, fact => if fact is :certificate(it) {
+      it
+    } else {
+      none
+    }).last()
+  })
 }
 
 pub fn Ledger.baseline(self) -> Sourced<Baseline>? {

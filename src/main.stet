@@ -6,7 +6,8 @@
 // - `touching` shortens bills that share a day, `timeline` ranks a meter's evidence, `spreading`
 //   shares it among days and `estimates` fills gaps.
 // - `meter_days` gives each day its factor and share, and `emissions` does the arithmetic.
-// - `market` has the rates that stand in for factors in market-based figures.
+// - `market` has the rates that stand in for factors in market-based figures, and `certificates`
+//   finds how much of a supply is covered.
 // - `changes` compares two years, on the share of a site that `deals` says can be judged.
 // - `company` adds up meters, `scopes` splits their figures, and `statement` is what gets
 //   published.

@@ -607,6 +607,48 @@ test "a meter's market view has its market rates, and names the tariff that appl
   })
 }
 
+const first_half_tariff = green_tariff.replace("leeds-1", "e")
+
+test "a meter's market view has its rates after certificates" {
+  with_old_data(no_scopes, () => {
+    analyst = person("ann", "analyst")
+    add_scopes(analyst)
+    _ = add(analyst, "/tariffs", first_half_tariff)
+    _ = add(analyst, "/certificates", grid_certificate)
+    july = analyst.get("/years/2025/meters/e?basis=market")
+    expect july.json_at("months.6.days.0.kg_per_kwh") == "0.300000"
+    expect july.int_at("months.6.days.0.factor_record") == 14
+
+    _ = add(analyst, "/withdrawals", `{"record":15,"reason":"never signed"}`)
+    _ = add(analyst, "/shares", `{"site":"a","from":"2020-01-01","percent":50}`)
+    _ = add(analyst, "/certificates", grid_certificate.replace("460", "700"))
+    expect analyst.get("/years/2025/meters/e?basis=market").json_at("months.0.days.0.kg_per_kwh")
+      == "0.246576"
+  })
+}
+
+test "reports from before and after the scopes are reproduced, whatever is posted later" {
+  with_old_data(no_scopes, () => {
+    analyst = person("ann", "analyst")
+    outdated = `{"is_reproduced":true,"is_current":false}`
+    add_scopes(analyst)
+    expect analyst.get("/reports/1/verification").body == outdated
+
+    _ = add(analyst, "/tariffs", first_half_tariff)
+    expect add(analyst, "/certificates", grid_certificate) == 16
+    expect add(analyst, "/reports", `{"year":2025}`) == 2
+    expect analyst.get("/reports/2/verification").body == `{"is_reproduced":true,"is_current":true}`
+
+    _ = add(analyst, "/withdrawals", `{"record":16,"reason":"sold on"}`)
+    kill()
+    start([])
+    report = analyst.get("/reports/2")
+    expect report.json_at("statement.scopes.scope_2_market.emissions.total.kg") == "552.000"
+    expect report.json_at("statement.scopes.certificates.0.records") == "[16]"
+    expect analyst.get("/reports/2/verification").body == outdated
+  })
+}
+
 test "a site manager gets no market view, and there's no third basis" {
   with_server(() => {
     Office { auditor, leeds, .. } = office_with_figures()

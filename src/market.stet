@@ -1,35 +1,78 @@
 // The market rates of scope 2 meters, which stand in for their factors in market-based figures.
+import json { Json }
 import time { Date }
 import ./facts { Factor, Meter, Sourced, Tariff }
 import ./ledger { Ledger }
-import ./values { KgPerKwh, RecordId }
+import ./values { KgPerKwh, Kwh, Name, OwnedPercent, RecordId }
 
-// The supplies in scope 2.
-pub type Market { supplies: Set<Text> }
+// A supply's certificates for one year. `kwh` is what they're for, and `eligible_kwh` is the
+// company's part of the energy on that year's eligible days.
+pub data Cover {
+  supply: Name,
+  year: Int = 0,
+  records: List<RecordId>,
+  kwh: Kwh,
+  eligible_kwh: Kwh,
+  unused_kwh: Kwh,
+}
 
-pub fn Market.new(ledger: Ledger) -> Market {
-  var supplies = Set<Text>()
+pub Cover is Json { skip year }
+
+// Rounding up keeps certificates from covering more than they're for.
+fn Cover.applied_to(self, rate: KgPerKwh) -> KgPerKwh {
+  if @eligible_kwh == 0 { return rate }
+  if @kwh > @eligible_kwh { return 0 }
+  rate.mul_div((@eligible_kwh - @kwh).units, @eligible_kwh.units, :ceiling)
+    else panic("a part is no more than the whole")
+}
+
+// Each supply in scope 2, with its covers.
+pub type Market { covers_by_supply: Map<Text, List<Cover>> }
+
+// `covers` has to have those of every year whose rates will be asked for.
+pub fn Market.new(ledger: Ledger, covers: [Cover]) -> Market {
+  var covers_by_supply = Map<Text, List<Cover>>()
   for supply, scope in ledger.scopes() {
-    if scope == 2 { supplies.add(supply) }
+    if scope == 2 { covers_by_supply[supply] = [] }
   }
 
-  Market { supplies }
+  for cover in covers {
+    if edit covers_by_supply.get(cover.supply) is some(own) { own.push(cover) }
+  }
+
+  Market { covers_by_supply }
 }
 
 // Returns none outside scope 2, where a meter keeps its factors.
 pub fn Market.contracts(self, ledger: Ledger, meter: Meter) -> Contracts? {
-  if not @supplies.has(meter.supply) { return none }
-  Contracts { tariffs: ledger.tariffs(meter.meter) }
+  covers = try @covers_by_supply.get(meter.supply)
+  Contracts { tariffs: ledger.tariffs(meter.meter), covers }
 }
 
 // What sets one meter's market rates. Its tariffs are in the order that they were posted.
-pub type Contracts { tariffs: List<Sourced<Tariff>> }
+pub type Contracts { tariffs: List<Sourced<Tariff>>, covers: [Cover] }
 
-// A day's market rate, and the tariff or factor that it comes from.
-pub fn Contracts.rate_on(self, date: Date, factor: read Sourced<Factor>?) -> (KgPerKwh, RecordId?) {
+// A day's market rate, and the tariff or factor that it comes from. `percent` is the day's share.
+pub fn Contracts.rate_on(
+  self,
+  date: Date,
+  percent: OwnedPercent,
+  factor: read Sourced<Factor>?,
+) -> (KgPerKwh, RecordId?) {
   if @tariff_on(date) is some(tariff) { return (tariff.fact.kg_per_kwh, tariff.record) }
   found = factor else return (0, none)
-  (found.fact.residual_kg_per_kwh else found.fact.kg_per_kwh, found.record)
+  rate = found.fact.residual_kg_per_kwh else found.fact.kg_per_kwh
+  if @covers.first_where(each => each.year == date.year) is some(cover)
+      and @is_eligible(date, percent) {
+    return (cover.applied_to(rate), found.record)
+  }
+
+  (rate, found.record)
+}
+
+// Whether certificates may cover a day's energy.
+pub fn Contracts.is_eligible(self, date: Date, percent: OwnedPercent) -> Bool {
+  percent > 0 and @tariff_on(date) is none
 }
 
 fn Contracts.tariff_on(self, date: Date) -> read Sourced<Tariff>? {

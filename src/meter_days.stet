@@ -128,6 +128,12 @@ pub fn History.months(self, year: Year) -> List<MeterMonth> {
   List.filled_by(12, at => @month(YearMonth { year, month: at + 1 }))
 }
 
+// The company's part of the energy that certificates may cover. Outside scope 2 there's none.
+pub fn History.eligible_kwh(self, year: Year) -> Kwh {
+  contracts = @contracts else return 0
+  Totals.of(@days(year).filter(day => contracts.is_eligible(day.date, day.percent))).kwh
+}
+
 pub fn History.discrepancies(self, year: Year) -> List<Discrepancy> {
   (january, december) = (YearMonth { year, month: 1 }, YearMonth { year, month: 12 })
   @timeline.discrepancies(january.first_day().day_number(), december.last_day().day_number() + 1)
@@ -226,7 +232,7 @@ fn History.day(self, date: Date, estimate: Estimate?) -> MeterDay {
   (kwh, source, records, horizon) = @energy_on(date, estimate)
   share = in_force(@shares, date, share => share.from)
   percent = share?.fact.percent else 0
-  (kg_per_kwh, factor_record) = @rate_on(date)
+  (kg_per_kwh, factor_record) = @rate_on(date, percent)
   MeterDay {
     date,
     kwh,
@@ -241,9 +247,9 @@ fn History.day(self, date: Date, estimate: Estimate?) -> MeterDay {
   }
 }
 
-fn History.rate_on(self, date: Date) -> (KgPerKwh, RecordId?) {
+fn History.rate_on(self, date: Date, percent: OwnedPercent) -> (KgPerKwh, RecordId?) {
   factor = in_force(@factors, date, factor => factor.from)
-  if @contracts is some(contracts) { return contracts.rate_on(date, factor) }
+  if @contracts is some(contracts) { return contracts.rate_on(date, percent, factor) }
   (factor?.fact.kg_per_kwh else 0, factor?.record)
 }
 

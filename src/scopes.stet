@@ -1,9 +1,10 @@
 // Splits the company's figures by the scopes of its meters' supplies.
 import json { Json }
+import ./certificates
 import ./changes { Change }
 import ./company { Breakdown, Omission }
 import ./ledger { Ledger }
-import ./market { Market }
+import ./market { Cover, Market }
 import ./meter_days { Totals }
 import ./statement { SinceBaseline }
 import ./values { current_method, Method, Scope, Year }
@@ -13,6 +14,7 @@ pub data Scopes is Json {
   scope_1: ScopeFigures,
   scope_2_location: ScopeFigures,
   scope_2_market: ScopeFigures,
+  certificates: List<Cover>,
 }
 
 pub data ScopeFigures is Json { emissions: Breakdown<Totals>, change: Breakdown<Change>? }
@@ -36,7 +38,9 @@ pub fn of_year(
   scopes = ledger.scopes()
   if scopes.is_empty() { return none }
 
-  market = Market(ledger)
+  covers = certificates.covers(ledger, year, method)
+  earlier_covers = baseline.map(since => certificates.covers(ledger, since.year, method)) else []
+  market = Market(ledger, earlier_covers + covers)
   market_based = company.add_up(
     ledger,
     method,
@@ -60,13 +64,15 @@ pub fn of_year(
       emissions: part_in(2, scopes, market_based, Totals.sum),
       change: changed?.scope_2_market.change,
     },
+    certificates: covers,
   }
 }
 
 // `change` is the whole company's. Returns none while no supply has a scope.
 pub fn of_change(ledger: Ledger, from: Year, to: Year, change: Breakdown<Change>) -> ScopeChanges? {
   if ledger.scopes().is_empty() { return none }
-  changes_in(ledger, from, to, current_method, Market(ledger), change)
+  covers = [from, to].flat_map(year => certificates.covers(ledger, year, current_method))
+  changes_in(ledger, from, to, current_method, Market(ledger, covers), change)
 }
 
 // Each scope's part is picked out of a change for the whole company, so a sale or a purchase is

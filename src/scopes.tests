@@ -1,6 +1,8 @@
 import ./emissions { Causes }
 import ./facts { Baseline, Fact, Factor, Meter }
-import ./samples { bill, day, factor, meter, share, site, state_with, supply, tariff, withdrawal }
+import ./samples {
+  bill, certificate, day, factor, meter, share, site, state_with, supply, tariff, withdrawal,
+}
 import ./statement { Statement }
 import ./values { Kg }
 
@@ -122,4 +124,65 @@ test "a tariff doesn't make up for a missing factor" {
   statement = statement_with([supply("grid", 2), supply("gas", 1), withdrawal(5), green])
   expect statement.scopes?.scope_2_market.kg() == 365
   expect statement.omissions.map(omission => omission.missing) == [:factor, :factor]
+}
+
+test "certificates cover the days with no tariff, and a name that's posted again is corrected" {
+  posted = [tariff("2025-01-01", "2025-06-30", 0, on: "e"), certificate("c1", 2025, 460)]
+  first = scopes_with(copy posted)
+  expect first.scope_2_market.kg() == 552
+  expect json.encode(first.certificates)
+    == `[{"supply":"grid","records":[15],"kwh":460.000,"eligible_kwh":1840.000,"unused_kwh":0.000}]`
+
+  larger = scopes_with(posted + [certificate("c1", 2025, 2000)])
+  expect larger.scope_2_market.kg() == 0
+  expect larger.certificates.map(cover => (cover.records, cover.unused_kwh)) == [([16], 160)]
+
+  earlier = scopes_with(posted + [certificate("c1", 2025, 2000), certificate("c1", 2024, 9000)])
+  expect earlier.scope_2_market.kg() == 736 and earlier.certificates.is_empty()
+}
+
+test "certificates are set against the company's part, and the rate is rounded up" {
+  scopes = scopes_with([share("a", "2020-01-01", 50), certificate("c1", 2025, 700)])
+  expect scopes.certificates[0].eligible_kwh == 1825 and scopes.scope_2_market.kg() == 450.045
+}
+
+// The site b has the meter f, which is like e. There are certificates for one of them in each year.
+fn with_site_b(shares: List<Fact>) -> Change {
+  posted = [
+    site("b"),
+    meter("f", "b"),
+    certificate("c1", 2023, 3650),
+    certificate("c2", 2025, 3650),
+  ]
+  scopes_with(posted + billed_alike("f") + shares).scope_2_market.changed()
+}
+
+test "certificates that a sale frees for another site show as a change of factors" {
+  change = with_site_b([share("b", "2020-01-01", 100), share("b", "2025-01-01", 0)])
+  expect change.from_kg == 1460 and change.to_kg == 0
+  expect change.causes == Causes { sold_kg: -730, factors_kg: -730 }
+}
+
+test "a bought site joins the baseline with none of that year's certificates" {
+  change = with_site_b([share("b", "2025-01-01", 100)])
+  expect change.from_kg == 0 and change.recalculated_kg == 1460 and change.to_kg == 1460
+  expect change.causes == Causes { bought_kg: 1460 }
+}
+
+test "certificates are listed by supply, and outside scope 2 are all unused" {
+  scopes = scopes_with([
+    certificate("z", 2025, 1),
+    certificate("y", 2025, 5, "steam"),
+    certificate("x", 2025, 2),
+    certificate("w", 2025, 7, "gas"),
+  ])
+
+  expect scopes.certificates.map(it => (it.supply, it.records, it.eligible_kwh, it.unused_kwh))
+    == [("gas", [17], 0, 7), ("grid", [14, 16], 3650, 0), ("steam", [15], 0, 5)]
+  expect scopes.scope_1 == scopes_with([]).scope_1
+}
+
+test "certificates change no rate in a year with no eligible energy" {
+  posted = [bill("2023-01-01", "2023-12-31", 0, on: "e"), certificate("c1", 2023, 100)]
+  expect scopes_with(posted).scope_2_market.changed().causes == Causes { energy_use_kg: 1460 }
 }

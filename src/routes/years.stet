@@ -6,6 +6,7 @@ import time { YearMonth }
 import server/http { Request, SignedIn }
 import server/verbs { Verbs }
 import /src/access
+import /src/certificates
 import /src/changes { Change }
 import /src/company { Breakdown, Omission }
 import /src/estimates { Estimate }
@@ -17,7 +18,7 @@ import /src/scopes { ScopeChanges }
 import /src/state { database, State }
 import /src/statement { Statement }
 import /src/timeline { Discrepancy }
-import /src/values { Kwh, Name, RecordId, Year }
+import /src/values { current_method, Kwh, Name, RecordId, Year }
 
 pub fn add_routes(edit router: http.Router<Text>) {
   router.read("GET /years/:year", show_year)
@@ -125,7 +126,12 @@ fn meter_reply(
   basis: Basis = :location,
 ) -> MeterReply {
   (shares, factors) = (ledger.shares(found.fact.site), ledger.factors(found.fact.supply))
-  market = if basis is :market { Market(ledger) } else { none }
+  market = if basis is :market {
+    Market(ledger, certificates.covers(ledger, year, current_method))
+  } else {
+    none
+  }
+
   history = History(ledger, found.fact, shares, factors, market: market)
   MeterReply {
     meter: found.fact.meter,

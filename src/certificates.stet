@@ -1,0 +1,39 @@
+// Sets each supply's certificates against the energy that they may cover, over all of its sites.
+import ./company
+import ./ledger { Ledger }
+import ./market { Cover, Market }
+import ./values { Kwh, Method, Year }
+
+// One for each supply that has certificates for the year, in order of name.
+pub fn covers(ledger: Ledger, year: Year, method: Method) -> List<Cover> {
+  by_supply = ledger.certificates()
+    .filter(found => found.fact.year == year)
+    .sorted_by(found => (found.fact.supply, found.record))
+    .group_by(found => found.fact.supply)
+  if by_supply.is_empty() { return [] }
+
+  // Which days are eligible doesn't depend on certificates, so this market needs none.
+  eligible = company.add_up<Kwh>(
+    ledger,
+    method,
+    parts => parts.sum(),
+    site => site.meters.map(meter => {
+      if by_supply.has(meter.supply) { site.history(meter).eligible_kwh(year) } else { 0 }
+    }),
+    Market(ledger, []),
+  )
+
+  meters_by_supply = eligible.sites.flat_map(site => site.meters).group_by(part => part.supply)
+  by_supply.map((supply, held) => {
+    kwh = held.sum(found => found.fact.kwh)
+    eligible_kwh = meters_by_supply.get(supply)?.sum(part => part.figures.value) else 0
+    Cover {
+      supply,
+      year,
+      records: held.map(found => found.record),
+      kwh,
+      eligible_kwh,
+      unused_kwh: max(kwh - eligible_kwh, 0),
+    }
+  })
+}
