@@ -3,8 +3,8 @@
 // the same records. To draw something new, write another function.
 import random { Rng }
 import time { Date }
-import ./facts { Baseline, Bill, Fact, Factor, Meter, Reading, Share, Site }
-import ./samples { day, share, site, withdrawal }
+import ./facts { Baseline, Bill, Fact, Factor, Meter, Reading, Share, Site, Supply, Tariff }
+import ./samples { certificate, day, share, site, withdrawal }
 import ./values { Kwh, Percent, Rate, RecordId }
 
 const sites: List<Text> = ["york", "leeds", "bath"]
@@ -148,6 +148,43 @@ fn Draft.post_anything(edit self) {
     13 => @post(:meter(@with_service(Meter { ..meter, supply: @pick(supplies) })))
     14 => @post(:site(Site { site: meter.site, name: "Name {@facts.size}" }))
     15 => @post(:baseline(Baseline { year: @rng.between(2022, 2025) }))
+    else => if not @spare.is_empty() {
+      record = @spare.remove(@rng.below(@spare.size))
+      @facts.push(withdrawal(record))
+    }
+  }
+}
+
+// A drawn company, and then its scopes, tariffs, residuals and certificates, some of them corrected
+// or withdrawn. Statements are pinned by these seeds too.
+pub fn with_contracts(seed: Int) -> List<Fact> {
+  var draft = Draft { rng: random.new(seed + 1), facts: drawn(seed) }
+  draft.meters = draft.facts.filter_map(fact => if fact is :meter(it) { copy it } else { none })
+  draft.post(:supply(Supply { supply: "grid", scope: 2 }))
+  draft.post(:supply(Supply { supply: "gas", scope: draft.pick([1, 1, 2]) }))
+  for _ in 0..draft.rng.below(30) { draft.post_contract() }
+  draft.facts
+}
+
+fn Draft.rate(edit self) -> Rate { Rate.units(@rng.below(@pick([1, 900_000, 900_000]))) }
+
+fn Draft.post_contract(edit self) {
+  (meter, one, other) = (@pick(@meters), @date(), @date())
+  supply = @pick([meter.supply, meter.supply, meter.supply, "steam"])
+  match @rng.below(16) {
+    0..=2 => {
+      (first_day, last_day) = (min(one, other), max(one, other))
+      @post(:tariff(Tariff { meter: meter.meter, first_day, last_day, kg_per_kwh: @rate() }))
+    }
+    3..=5 => {
+      (kg_per_kwh, residual_kg_per_kwh) = (@rate(), @rate())
+      @post(:factor(Factor { supply, from: one, kg_per_kwh, residual_kg_per_kwh }))
+    }
+    6..=12 => {
+      kwh = Kwh.units(@rng.below(@pick([1, 1_000_000, 1_000_000, 20_000_000])))
+      @post(certificate("c{@rng.below(9)}", one.year, kwh, supply))
+    }
+    13 => @post(:supply(Supply { supply, scope: @pick([1, 2]) }))
     else => if not @spare.is_empty() {
       record = @spare.remove(@rng.below(@spare.size))
       @facts.push(withdrawal(record))

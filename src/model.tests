@@ -1,7 +1,7 @@
 // A slow model of how records become a meter's days, written from NOTES.md. It shares no code with
 // the program, and has to stay that way. Days are numbered as by `Date.day_number`.
 import time { Date }
-import ./facts { Bill, Fact, Meter, Reading }
+import ./facts { Bill, Certificate, Fact, Factor, Meter, Reading }
 import ./meter_days { Source }
 import ./values { current_method, Method, RecordId }
 
@@ -127,4 +127,54 @@ pub fn share_and_factor(facts: [(RecordId, Fact)], meter: Meter, date: Date) -> 
   }
 
   (shares.max()?.2 else 0, factors.max()?.2 else 0)
+}
+
+// A supply's scope, or 0 if it has none.
+pub fn scope(facts: [(RecordId, Fact)], supply: Str) -> Int {
+  var latest = 0
+  for (_, fact) in facts {
+    if fact is :supply(it) and it.supply == supply { latest = it.scope }
+  }
+
+  latest
+}
+
+// The ids of a supply's certificates for a year, and their watt-hours.
+pub fn certified(facts: [(RecordId, Fact)], supply: Str, year: Int) -> (List<RecordId>, Int) {
+  var latest = Map<Text, (RecordId, Certificate)>()
+  for (record, fact) in facts {
+    if fact is :certificate(it) { latest[it.certificate] = (record, it) }
+  }
+
+  held = latest.values().filter(((_, it)) => it.supply == supply and it.year == year)
+  (held.map(((record, _)) => record).sorted(), held.sum(((_, it)) => it.kwh.units))
+}
+
+// A day's market rate before certificates, in milligrams a kWh.
+pub data Priced { rate: Int = 0, record: RecordId? = none, is_eligible: Bool = false }
+
+pub fn priced(facts: [(RecordId, Fact)], meter: Meter, date: Date) -> Priced {
+  is_scope_2 = scope(facts, meter.supply) == 2
+  var by_tariff: Priced? = none, factor: (RecordId, Factor)? = none
+  for (record, fact) in facts {
+    if fact is :tariff(it) and it.meter == meter.meter and it.first_day <= date <= it.last_day {
+      by_tariff = Priced { rate: it.kg_per_kwh.units, record }
+    }
+
+    if fact is :factor(it) and it.supply == meter.supply and it.from <= date {
+      if (factor?.1.from else it.from) <= it.from { factor = (record, it) }
+    }
+  }
+
+  if is_scope_2 and by_tariff is some(found) { return found }
+  is_eligible = is_scope_2 and share_and_factor(facts, meter, date).0 > 0
+  (record, in_force) = factor else return Priced { is_eligible }
+  residual = if is_scope_2 { in_force.residual_kg_per_kwh } else { none }
+  Priced { rate: (residual else in_force.kg_per_kwh).units, record, is_eligible }
+}
+
+pub fn after_certificates(day: Priced, certified_wh: Int, eligible_wh: Int) -> Int {
+  if not day.is_eligible or eligible_wh == 0 { return day.rate }
+  uncovered = i128(max(eligible_wh - certified_wh, 0))
+  Int((uncovered * day.rate + eligible_wh - 1) / eligible_wh)
 }
