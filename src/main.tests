@@ -706,6 +706,37 @@ test "whatever fails while people post and publish at once, each is saved once a
   })
 }
 
+test "a report that races with a tariff and a certificate has the figures of its own revision" {
+  with_old_data(no_scopes, () => {
+    analyst = person("ann", "analyst")
+    add_scopes(analyst)
+    posts: List<Post> = [
+      (analyst, "/reports", `{"year":2025}`),
+      (analyst, "/tariffs", first_half_tariff),
+      (analyst, "/certificates", grid_certificate),
+    ]
+
+    statuses = simulate(only: [], () => tasks.map_index(3, at => send_with_key(posts[at]).status()))
+    expect statuses == [201, 201, 201]
+    report = analyst.get("/reports/2")
+    expect report.json_at("statement")
+      == analyst.get("/years/2025?revision={report.int_at("revision")}").body
+  })
+}
+
+test "of a tariff and its meter's withdrawal at once, only one is kept" {
+  with_server(() => {
+    analyst = open_office().analyst
+    posts: List<Post> = [
+      (analyst, "/tariffs", green_tariff),
+      (analyst, "/withdrawals", `{"record":3,"reason":"not ours"}`),
+    ]
+
+    statuses = simulate(only: [], () => tasks.map_index(2, at => send_with_key(posts[at]).status()))
+    expect statuses == [201, 409] or statuses == [422, 201]
+  })
+}
+
 type Post = (TestClient, Text, Text)
 
 fn send_with_key(post: Post) -> Reply {

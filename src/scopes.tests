@@ -1,10 +1,12 @@
+import ./companies
 import ./emissions { Causes }
 import ./facts { Baseline, Fact, Factor, Meter }
+import ./model
 import ./samples {
   bill, certificate, day, factor, meter, share, site, state_with, supply, tariff, withdrawal,
 }
 import ./statement { Statement }
-import ./values { Kg }
+import ./values { Kg, Kwh }
 
 fn billed_alike(name: Str) -> List<Fact> {
   [2023, 2025].map(year => bill("{year}-01-01", "{year}-12-31", 3650, on: name))
@@ -186,3 +188,53 @@ test "certificates change no rate in a year with no eligible energy" {
   posted = [bill("2023-01-01", "2023-12-31", 0, on: "e"), certificate("c1", 2023, 100)]
   expect scopes_with(posted).scope_2_market.changed().causes == Causes { energy_use_kg: 1460 }
 }
+
+type LaterYear = Int where 2024 <= it <= 2026
+
+test "when every meter has a scope, scopes 1 and 2 add up to the company's figures" (
+  seed: u32,
+  year: LaterYear,
+  of_gas: Scope,
+) {
+  state = state_with(companies.with_contracts(seed) + [supply("grid", 2), supply("gas", of_gas)])
+  Statement { emissions, baseline, scopes, .. } = Statement(Ledger.current(state), year)
+  Scopes { scope_1, scope_2_location, .. } = scopes else panic("the supplies have scopes")
+  expect Totals.sum([scope_1.emissions.total, scope_2_location.emissions.total]) == emissions.total
+  since = baseline else return
+  expect Change.sum([scope_1.changed(), scope_2_location.changed()]) == since.change.total
+}
+
+// A drawn company's evidence is withdrawn, and replaced by the same monthly bills in both years.
+test "where no day's use changed, no tariff, certificate or deal shows as energy use" (
+  seed: u32,
+  monthly_kwh: [u16; 12],
+) {
+  var posted = companies.with_contracts(seed)
+  for (record, fact) in model.standing(copy posted) {
+    if fact is :bill(_) { posted.push(withdrawal(record)) }
+  }
+
+  for (record, fact) in model.standing(copy posted).sorted_by(((_, fact)) => restarts(fact)) {
+    if fact is :reading(_) { posted.push(withdrawal(record)) }
+  }
+
+  for found in model.meters(copy posted) {
+    for at, kwh in monthly_kwh {
+      for year in [2023, 2025] {
+        month = day("{year}-{(at + 1).zero_pad(2)}-01").year_month()
+        posted.push(bill("{month.first_day()}", "{month.last_day()}", Kwh(kwh), on: found.meter))
+      }
+    }
+  }
+
+  state = state_with(posted + [:baseline(Baseline { year: 2023 }), supply("grid", 2)])
+  scopes = Statement(Ledger.current(state), 2025).scopes else panic("grid has a scope")
+  for figures in [scopes.scope_1, scopes.scope_2_location, scopes.scope_2_market] {
+    for at_site in figures.change?.sites else panic("there's a baseline") {
+      expect at_site.meters.all(part => part.figures.value.causes.energy_use_kg == 0)
+    }
+  }
+}
+
+// Such a reading is withdrawn last, or its meter would run backward.
+fn restarts(fact: Fact) -> Bool { fact is :reading(it) and it.restarts_at_kwh is not none }

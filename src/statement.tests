@@ -102,6 +102,20 @@ test "drawn companies give the same statements in every release" {
   }
 }
 
+// Scopes came in with no new method, since no earlier release could save a record that they use.
+// Reports depend on this hash from then on, so it mustn't be updated either.
+test "drawn companies with scopes give the same statements in every release" {
+  var hashes = List<u8>()
+  for seed in 0..500 {
+    state = state_with(companies.with_contracts(seed))
+    statement = Statement(Ledger.current(state), 2024 + seed % 3, :fourth_release)
+    hashes.extend(sha256.sha256(json.encode(statement)))
+  }
+
+  expect codec.hex(sha256.sha256(hashes))
+    == "c05dfb1e9f6e303885e966996ecc427ee8c0c0e69dc808b08fa05bb3721e8a95"
+}
+
 // Reports depend on this too, and no drawn company meets it.
 test "a tie in the estimated share goes to the even hundredth" {
   (estimated_kwh, percent) = each((1, Percent(0.12)), (3, Percent(0.38)))

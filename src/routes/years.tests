@@ -12,6 +12,8 @@ fn figures(ledger: Ledger) -> List<Text> {
   change = changes.between(ledger, 2024, 2025, edit omissions)
   Method.all.map(method => json.encode(Statement(ledger, 2025, method)))
     + ledger.meters().map(found => json.encode(meter_reply(ledger, found, 2025)))
+    + ledger.meters().map(found => json.encode(meter_reply(ledger, found, 2025, :market)))
+    + [json.encode(scopes.of_change(ledger, 2024, 2025, change))]
     + [json.encode(change), json.encode(omissions.keys())]
 }
 
@@ -19,7 +21,7 @@ test "a revision gives the same figures whatever is posted, corrected or withdra
   seed: u32,
   cut: u16,
 ) {
-  posted = companies.drawn(seed)
+  posted = each(companies.drawn(seed), companies.with_contracts(seed))
   revision = cut % posted.size
   var state = state_with(posted[..revision])
   at_the_time = figures(Ledger.current(state))
