@@ -173,7 +173,8 @@ fn compare_by(judgement: Judgement, earlier: [MeterDay], later: [MeterDay]) -> C
 }
 
 // Energy use is the change on the judged share, and is above that only to keep `sold_kg` at 0. So
-// it shows no saving where nothing is judged, or where no day used less.
+// it shows no saving where nothing is judged, or where no day used less. Whatever the rates and
+// shares, it's 0 if no day's use changed.
 spec fn follows(
   change: Change,
   earlier: [MeterDay],
@@ -187,6 +188,11 @@ spec fn follows(
     and if use < 0 {
       judgement.percent > 0 and any at in 0..later.size { later[at].kwh < earlier[at].kwh }
     }
+    and if is_use_unchanged(earlier, later) { use == 0 }
+}
+
+spec fn is_use_unchanged(earlier: [MeterDay], later: [MeterDay]) -> Bool {
+  earlier.size == later.size and every at in 0..later.size { later[at].kwh == earlier[at].kwh }
 }
 
 // Reports that the first three releases published are verified by this.
@@ -248,11 +254,15 @@ fn compare_years(
   spec on_judged = use_over(earlier, later, judged)
   claim result.causes.energy_use_kg.units >= on_judged
   claim result.causes.energy_use_kg.units == on_judged or result.causes.sold_kg == 0
+  claim if is_use_unchanged(earlier, later) { result.causes.energy_use_kg == 0 }
 
   var from_kg = Kg(0), to_kg = Kg(0), causes = Causes {}
   for at, before in earlier {
     invariant causes.energy_use_kg.units
       == range_list(0, at).sum(done => use_on(earlier[done], later[done], judged[done]))
+    invariant if is_use_unchanged(earlier, later) {
+      causes.energy_use_kg == 0 and causes.sold_kg <= 0
+    }
 
     from_kg += before.terms().kg()
     to_kg += later[at].terms().kg()

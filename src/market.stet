@@ -14,16 +14,29 @@ pub data Cover {
   kwh: Kwh,
   eligible_kwh: Kwh,
   unused_kwh: Kwh,
-}
+} where kwh >= 0 and eligible_kwh >= 0
 
 pub Cover is Json { skip year }
 
 // Rounding up keeps certificates from covering more than they're for.
 fn Cover.applied_to(self, rate: KgPerKwh) -> KgPerKwh {
+  claim @leaves(result, rate)
+
+  // No more than C / E of a day's emissions is taken off, so no more than C of all E is covered.
+  claim result <= rate
+  claim (rate.units - result.units) * @eligible_kwh.units <= rate.units * @kwh.units
+
   if @eligible_kwh == 0 { return rate }
   if @kwh > @eligible_kwh { return 0 }
   rate.mul_div((@eligible_kwh - @kwh).units, @eligible_kwh.units, :ceiling)
     else panic("a part is no more than the whole")
+}
+
+// `left` is `rate` times (E - C) / E, rounded up.
+spec fn Cover.leaves(self, left: KgPerKwh, rate: KgPerKwh) -> Bool {
+  (certified, eligible) = (@kwh.units, @eligible_kwh.units)
+  if eligible == 0 { return left == rate }
+  (left.units - 1) * eligible < rate.units * max(eligible - certified, 0) <= left.units * eligible
 }
 
 // Each supply in scope 2, with its covers.
@@ -59,6 +72,24 @@ pub fn Contracts.rate_on(
   percent: OwnedPercent,
   factor: read Sourced<Factor>?,
 ) -> (KgPerKwh, RecordId?) {
+  // The last tariff that covers the day sets its rate, whatever the certificates.
+  claim every at, tariff in @tariffs {
+    if is_in(date, tariff.fact) and not @tariffs[at + 1..].any(later => is_in(date, later.fact)) {
+      result.0 == tariff.fact.kg_per_kwh and result.1 == tariff.record
+    }
+  }
+
+  // Otherwise its factor does, less that year's certificates if the site is owned.
+  claim if not @tariffs.any(tariff => is_in(date, tariff.fact)) {
+    full = factor?.fact.residual_kg_per_kwh else factor?.fact.kg_per_kwh else 0
+    result.1 == factor?.record
+      and if percent > 0 and @covers.first_where(each => each.year == date.year) is some(cover) {
+        cover.leaves(result.0, full)
+      } else {
+        result.0 == full
+      }
+  }
+
   if @tariff_on(date) is some(tariff) { return (tariff.fact.kg_per_kwh, tariff.record) }
   found = factor else return (0, none)
   rate = found.fact.residual_kg_per_kwh else found.fact.kg_per_kwh
@@ -72,7 +103,13 @@ pub fn Contracts.rate_on(
 
 // Whether certificates may cover a day's energy.
 pub fn Contracts.is_eligible(self, date: Date, percent: OwnedPercent) -> Bool {
+  claim result == (percent > 0 and not @tariffs.any(tariff => is_in(date, tariff.fact)))
+
   percent > 0 and @tariff_on(date) is none
+}
+
+spec fn is_in(date: Date, tariff: Tariff) -> Bool {
+  not (date < tariff.first_day or tariff.last_day < date)
 }
 
 fn Contracts.tariff_on(self, date: Date) -> read Sourced<Tariff>? {
