@@ -23,7 +23,7 @@ pub fn covers(ledger: Ledger, year: Year, method: Method) -> List<Cover> {
     Market(ledger, []),
   )
 
-  meters_by_supply = eligible.sites.flat_map(site => site.meters).group_by(part => part.supply)
+  meters_by_supply = eligible.meters().group_by(part => part.supply)
   by_supply.map((supply, held) => {
     kwh = held.sum(found => found.fact.kwh)
     eligible_kwh = meters_by_supply.get(supply)?.sum(part => part.figures.value) else 0

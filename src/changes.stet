@@ -37,6 +37,7 @@ pub fn Change.sum(parts: [Change]) -> Change {
   claim result.causes.bought_kg.units == parts.sum(part => part.causes.bought_kg.units)
   claim result.causes.sold_kg.units == parts.sum(part => part.causes.sold_kg.units)
   claim result.causes.energy_use_kg.units == parts.sum(part => part.causes.energy_use_kg.units)
+  claim result.causes.factors_kg.units == parts.sum(part => part.causes.factors_kg.units)
 
   var total = Change {}
   for part in parts { total.add(part) }

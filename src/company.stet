@@ -18,14 +18,52 @@ pub data MeterPart<T> { meter: Name, supply: Text = "", figures: Flat<T> }
 
 pub MeterPart<T: Json> is Json { skip supply }
 
+// Every site's meters, in the statement's order.
+pub fn Breakdown.meters<T: Copy + Owned>(self) -> List<MeterPart<T>> {
+  @sites.flat_map(site => site.meters)
+}
+
+pub spec fn Breakdown.parts<T>(self) -> [MeterPart<T>] { @sites.flat_map(site => site.meters) }
+
+pub spec fn Breakdown.over_meters<T>(self, amount: fn(T) -> Int) -> Int {
+  @parts().sum(part => amount(part.figures.value))
+}
+
+pub proof fn total_is_of_meters<T>(whole: Breakdown<T>, amount: fn(T) -> Int) {
+  require amount(whole.total) == whole.sites.sum(site => amount(site.figures.value))
+  require every site in whole.sites {
+    amount(site.figures.value) == site.meters.sum(part => amount(part.figures.value))
+  }
+
+  claim amount(whole.total) == whole.over_meters(amount)
+
+  by_site(whole.sites, part => amount(part.figures.value))
+}
+
+proof fn by_site<T>(sites: [SitePart<T>], amount: fn(MeterPart<T>) -> Int) {
+  claim sites.flat_map(site => site.meters).sum(amount)
+    == sites.sum(site => site.meters.sum(amount))
+}
+
 // The figures of just the meters that `keep` picks, and of their sites.
 pub fn Breakdown.only<T: Copy + Owned>(
   self,
   keep: fn(MeterPart<T>) -> Bool,
   sum: fn([T]) -> T,
 ) -> Breakdown<T> {
+  claim identical(result.parts(), @parts().filter(keep))
+  claim identical(result.total, sum(result.sites.map(site => site.figures.value)))
+  claim every site in result.sites {
+    identical(site.figures.value, sum(site.meters.map(part => part.figures.value)))
+  }
+
   var sites = List<SitePart<T>>()
-  for site in @sites {
+  for at, site in @sites {
+    invariant identical(
+      sites.flat_map(each => each.meters),
+      @sites[..at].flat_map(each => each.meters).filter(keep),
+    )
+
     meters = site.meters.filter(keep)
     if meters.is_empty() { continue }
     site_total = sum(meters.map(part => part.figures.value))

@@ -2,7 +2,7 @@
 import json { Json }
 import ./certificates
 import ./changes { Change }
-import ./company { Breakdown, Omission }
+import ./company { Breakdown, MeterPart, Omission }
 import ./ledger { Ledger }
 import ./market { Cover, Market }
 import ./meter_days { Totals }
@@ -35,9 +35,24 @@ pub fn of_year(
   emissions: Breakdown<Totals>,
   baseline: SinceBaseline?,
 ) -> Scopes? {
+  claim (result is none) == ledger.scopes().is_empty()
+  claim if result is some(found) and are_all_known(ledger.scopes(), emissions) {
+    found.scope_1.emissions.total.kg.units + found.scope_2_location.emissions.total.kg.units
+      == emissions.over_meters(it => it.kg.units)
+  }
+
+  claim if result is some(found)
+      and baseline is some(since)
+      and are_all_known(ledger.scopes(), since.change) {
+    found.scope_1.change is some(one)
+      and found.scope_2_location.change is some(other)
+      and is_split(since.change, one, other)
+  }
+
   scopes = ledger.scopes()
   if scopes.is_empty() { return none }
 
+  proof scopes_add_up(scopes, emissions, it => it.kg.units)
   covers = certificates.covers(ledger, year, method)
   earlier_covers = baseline.map(since => certificates.covers(ledger, since.year, method)) else []
   market = Market(ledger, earlier_covers + covers)
@@ -53,15 +68,15 @@ pub fn of_year(
     baseline.map(since => changes_in(ledger, since.year, year, method, market, since.change))
   Scopes {
     scope_1: ScopeFigures {
-      emissions: part_in(1, scopes, emissions, Totals.sum),
+      emissions: totals_in(1, scopes, emissions),
       change: changed?.scope_1.change,
     },
     scope_2_location: ScopeFigures {
-      emissions: part_in(2, scopes, emissions, Totals.sum),
+      emissions: totals_in(2, scopes, emissions),
       change: changed?.scope_2_location.change,
     },
     scope_2_market: ScopeFigures {
-      emissions: part_in(2, scopes, market_based, Totals.sum),
+      emissions: totals_in(2, scopes, market_based),
       change: changed?.scope_2_market.change,
     },
     certificates: covers,
@@ -70,6 +85,11 @@ pub fn of_year(
 
 // `change` is the whole company's. Returns none while no supply has a scope.
 pub fn of_change(ledger: Ledger, from: Year, to: Year, change: Breakdown<Change>) -> ScopeChanges? {
+  claim (result is none) == ledger.scopes().is_empty()
+  claim if result is some(found) and are_all_known(ledger.scopes(), change) {
+    is_split(change, found.scope_1.change, found.scope_2_location.change)
+  }
+
   if ledger.scopes().is_empty() { return none }
   covers = [from, to].flat_map(year => certificates.covers(ledger, year, current_method))
   changes_in(ledger, from, to, current_method, Market(ledger, covers), change)
@@ -85,28 +105,114 @@ fn changes_in(
   market: Market,
   change: Breakdown<Change>,
 ) -> ScopeChanges {
-  // A day that has a factor has a market rate, so `change` has led to all of these already.
+  claim if are_all_known(ledger.scopes(), change) {
+    is_split(change, result.scope_1.change, result.scope_2_location.change)
+  }
+
+  // A day that has a factor has a market rate, so these are all among the omissions of `change`.
   var omissions = Set<Omission>()
   market_based = changes.between(ledger, from, to, edit omissions, method, market)
 
   scopes = ledger.scopes()
+  proof scopes_add_up(scopes, change, it => it.causes.bought_kg.units)
+  proof scopes_add_up(scopes, change, it => it.causes.sold_kg.units)
+  proof scopes_add_up(scopes, change, it => it.causes.energy_use_kg.units)
+  proof scopes_add_up(scopes, change, it => it.causes.factors_kg.units)
   ScopeChanges {
-    scope_1: ScopeChange { change: part_in(1, scopes, change, Change.sum) },
-    scope_2_location: ScopeChange { change: part_in(2, scopes, change, Change.sum) },
-    scope_2_market: ScopeChange { change: part_in(2, scopes, market_based, Change.sum) },
+    scope_1: ScopeChange { change: change_in(1, scopes, change) },
+    scope_2_location: ScopeChange { change: change_in(2, scopes, change) },
+    scope_2_market: ScopeChange { change: change_in(2, scopes, market_based) },
   }
 }
 
-fn part_in<T: Copy + Owned>(
+fn totals_in(
+  scope: Scope,
+  scopes: Map<Text, Scope>,
+  whole: Breakdown<Totals>,
+) -> Breakdown<Totals> {
+  claim result.total.kg.units == amount_in(scope, scopes, whole, it => it.kg.units)
+
+  own = whole.only(part => scopes.get(part.supply) == scope, Totals.sum)
+  proof company.total_is_of_meters(own, it => it.kg.units)
+  own
+}
+
+fn change_in(
+  scope: Scope,
+  scopes: Map<Text, Scope>,
+  whole: Breakdown<Change>,
+) -> Breakdown<Change> {
+  claim result.total.causes.bought_kg.units
+    == amount_in(scope, scopes, whole, it => it.causes.bought_kg.units)
+  claim result.total.causes.sold_kg.units
+    == amount_in(scope, scopes, whole, it => it.causes.sold_kg.units)
+  claim result.total.causes.energy_use_kg.units
+    == amount_in(scope, scopes, whole, it => it.causes.energy_use_kg.units)
+  claim result.total.causes.factors_kg.units
+    == amount_in(scope, scopes, whole, it => it.causes.factors_kg.units)
+
+  own = whole.only(part => scopes.get(part.supply) == scope, Change.sum)
+  proof company.total_is_of_meters(own, it => it.causes.bought_kg.units)
+  proof company.total_is_of_meters(own, it => it.causes.sold_kg.units)
+  proof company.total_is_of_meters(own, it => it.causes.energy_use_kg.units)
+  proof company.total_is_of_meters(own, it => it.causes.factors_kg.units)
+  own
+}
+
+spec fn amount_in<T>(
   scope: Scope,
   scopes: Map<Text, Scope>,
   whole: Breakdown<T>,
-  sum: fn([T]) -> T,
-) -> Breakdown<T> {
-  whole.only(part => scopes.get(part.supply) == scope, sum)
+  amount: fn(T) -> Int,
+) -> Int {
+  whole.parts()
+    .filter(part => scopes.get(part.supply) == scope)
+    .sum(part => amount(part.figures.value))
 }
 
-pub fn note_meters_without_scope<T>(
+pub spec fn are_all_known<T>(scopes: Map<Text, Scope>, whole: Breakdown<T>) -> Bool {
+  whole.parts().all(part => scopes.has(part.supply))
+}
+
+// Each cause of the two scopes' changes adds up to that of all the meters in `whole`.
+pub spec fn is_split(
+  whole: Breakdown<Change>,
+  one: Breakdown<Change>,
+  other: Breakdown<Change>,
+) -> Bool {
+  (first, second) = (one.total.causes, other.total.causes)
+  first.bought_kg.units + second.bought_kg.units
+      == whole.over_meters(it => it.causes.bought_kg.units)
+    and first.sold_kg.units + second.sold_kg.units
+      == whole.over_meters(it => it.causes.sold_kg.units)
+    and first.energy_use_kg.units + second.energy_use_kg.units
+      == whole.over_meters(it => it.causes.energy_use_kg.units)
+    and first.factors_kg.units + second.factors_kg.units
+      == whole.over_meters(it => it.causes.factors_kg.units)
+}
+
+proof fn scopes_add_up<T>(scopes: Map<Text, Scope>, whole: Breakdown<T>, amount: fn(T) -> Int) {
+  claim if are_all_known(scopes, whole) {
+    amount_in(1, scopes, whole, amount) + amount_in(2, scopes, whole, amount)
+      == whole.over_meters(amount)
+  }
+
+  each_is_in_one(scopes, whole.parts(), part => amount(part.figures.value))
+}
+
+proof fn each_is_in_one<T>(
+  scopes: Map<Text, Scope>,
+  parts: [MeterPart<T>],
+  amount: fn(MeterPart<T>) -> Int,
+) {
+  claim if parts.all(part => scopes.has(part.supply)) {
+    parts.filter(part => scopes.get(part.supply) == 1).sum(amount)
+        + parts.filter(part => scopes.get(part.supply) == 2).sum(amount)
+      == parts.sum(amount)
+  }
+}
+
+pub fn note_meters_without_scope<T: Copy + Owned>(
   edit omissions: Set<Omission>,
   ledger: Ledger,
   counted: Breakdown<T>,
@@ -115,11 +221,9 @@ pub fn note_meters_without_scope<T>(
   scopes = ledger.scopes()
   if scopes.is_empty() { return }
 
-  for site in counted.sites {
-    for part in site.meters {
-      if not scopes.has(part.supply) {
-        omissions.add(Omission { meter: part.meter, year, missing: :scope })
-      }
+  for part in counted.meters() {
+    if not scopes.has(part.supply) {
+      omissions.add(Omission { meter: part.meter, year, missing: :scope })
     }
   }
 }

@@ -39,6 +39,21 @@ pub fn Statement.new(ledger: Ledger, year: Year, method: Method = current_method
     site.figures.value.kg.units == site.meters.sum(part => part.figures.value.kg.units)
   }
 
+  // When every meter has a scope, the two scopes add up to the company's kg and to each cause.
+  claim if result.scopes is some(found)
+      and scopes.are_all_known(ledger.scopes(), result.emissions) {
+    found.scope_1.emissions.total.kg.units + found.scope_2_location.emissions.total.kg.units
+      == result.emissions.total.kg.units
+  }
+
+  claim if result.scopes is some(found)
+      and result.baseline is some(since)
+      and scopes.are_all_known(ledger.scopes(), since.change) {
+    found.scope_1.change is some(one)
+      and found.scope_2_location.change is some(other)
+      and scopes.is_split(since.change, one, other)
+  }
+
   var omissions = Set<Omission>(), overruled_bills = List<RecordId>()
   var overruled_readings = List<OverruledReadings>()
   emissions = company.add_up(ledger, method, Totals.sum, site => site.meters.map(meter => {
@@ -51,6 +66,13 @@ pub fn Statement.new(ledger: Ledger, year: Year, method: Method = current_method
     overruled_readings.append(readings_among(discrepancies, meter.meter))
     meter_totals(history, year, edit omissions)
   }))
+
+  prove emissions.total.kg.units == emissions.sites.sum(site => site.figures.value.kg.units)
+  prove every site in emissions.sites {
+    site.figures.value.kg.units == site.meters.sum(part => part.figures.value.kg.units)
+  }
+
+  proof company.total_is_of_meters(emissions, it => it.kg.units)
 
   // A comparison lists the sites without meters for both of its years.
   baseline = since_baseline(ledger, year, method, edit omissions)
