@@ -13,6 +13,9 @@ const senders = 16
 // 5,000 meters, 366 days, a billion kWh a day and 5 kg a kWh.
 const largest_total = "9150000000000000.000"
 
+// A certificate for a billion kWh takes the 335 days with no tariff down to 4.999998 kg a kWh.
+const market_total = "9149996650000000.000"
+
 // Starts the server, and waits until it says that it's ready.
 fn start() -> exec.Child {
   program = settings.program("PROGRAM") else panic("PROGRAM isn't set")
@@ -42,7 +45,7 @@ fn post_meter(analyst: web.Client, number: Int) {
   post(
     analyst,
     "/meters",
-    json.object().put("meter", "m{number}").put("site", "works").put("supply", "coal").finish(),
+    json.object().put("meter", "m{number}").put("site", "works").put("supply", "grid").finish(),
   )
 }
 
@@ -55,23 +58,39 @@ fn post_bill(manager: web.Client, number: Int) {
   )
 }
 
+fn post_tariff(analyst: web.Client, number: Int) {
+  tariff = json.object().put("meter", "m{number}").put("kg_per_kwh", 5)
+  post(
+    analyst,
+    "/tariffs",
+    tariff.put("first_day", "1990-01-01").put("last_day", "2024-01-31").finish(),
+  )
+}
+
 fn main() {
   var server = start()
   analyst = person(`{"holder":"Ann","role":"analyst"}`)
   manager = person(`{"holder":"Max","role":"site_manager","sites":["works"]}`)
   post(analyst, "/sites", `{"site":"works","name":"The works"}`)
   post(analyst, "/shares", `{"site":"works","from":"2024-01-01","percent":100}`)
-  post(analyst, "/factors", `{"supply":"coal","from":"1990-01-01","kg_per_kwh":5}`)
+  post(analyst, "/factors", `{"supply":"grid","from":"1990-01-01","kg_per_kwh":5}`)
   post(analyst, "/baseline", `{"year":2020}`)
+  post(analyst, "/supplies", `{"supply":"grid","scope":2}`)
+  post(
+    analyst,
+    "/certificates",
+    `{"certificate":"c1","supply":"grid","year":2024,"kwh":1000000000}`,
+  )
   _ = tasks.map_index(
     senders,
     sender => for number in sender..most_meters by senders {
       post_meter(analyst, number)
       post_bill(manager, number)
+      post_tariff(analyst, number)
     },
   )
 
-  one_more = `{"meter":"extra","site":"works","supply":"coal"}`
+  one_more = `{"meter":"extra","site":"works","supply":"grid"}`
   refusal = analyst.send("/meters", web.Request { method: "POST", body: :json(one_more) })
   if refusal.status() != 409 { panic("one meter too many wasn't refused") }
 
@@ -84,6 +103,8 @@ fn main() {
   total = statement.at("emissions").at("total").at("kg").json()
   bought = statement.at("baseline").at("change").at("total").at("causes").at("bought_kg").json()
   if total != largest_total or bought != largest_total { panic("the report doesn't add up") }
+  market_based = statement.at("scopes").at("scope_2_market").at("emissions").at("total")
+  if market_based.at("kg").json() != market_total { panic("the market-based total is wrong") }
 
   // A later sale has every meter's days looked at once more, and changes nothing here.
   post(analyst, "/shares", `{"site":"works","from":"2025-07-01","percent":0}`)
