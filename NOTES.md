@@ -1,11 +1,13 @@
 # Notes
 
 ## Open questions
-- **Should a larger share be recalculated at the baseline's rate after certificates?** It is, since
-  each year has its own market rates, so rule 8 is taken to limit a year's emissions and not
-  `recalculated_kg`. A half-owned site uses 3,650 kWh a year, with certificates for its 1,825 in 2023
-  and none later. If the rest is bought on 1 January 2025, then at a residual of 0.4 `bought_kg` is 0
-  and `factors_kg` is 1,460. Had none of it been owned in 2023, all 1,460 would be `bought_kg`.
+- **May a site manager see a market rate that certificates lower?** Not unless their key has every
+  site, since rule 7 outranks the ticket that gave them the market view. That rate depends on E, and
+  so gives away other sites' use. A meter uses 3,650 kWh at a residual of 0.4, with certificates for
+  1,825. If its rate goes from 0.2 to 0.354361 between two revisions, another site's bill was for
+  12,345 kWh. Rule 11 rules out any other figure, so the view is 403. One certificate can thus close a
+  year's view for all of a supply's meters. To open it, either rule 7 needs an exception, or rule 11
+  has to allow a view before certificates.
 
 ## Rules that must always hold
 1. A bill spread across months keeps its exact total. Bills that only touch, with no other evidence on
@@ -19,10 +21,13 @@
    meter, unless all of its meters measured its sales and purchases.
 6. The causes given for a change add up to exactly that change, and `sold_kg` is never above 0.
 7. People post only what their role allows, and a site manager reaches only their own sites.
-8. Certificates never cover more energy than they're for, nor any that a tariff covers.
+8. In a year's emissions, certificates never cover more energy than they're for, nor any that a tariff
+   covers. This doesn't limit `recalculated_kg`.
 9. When every meter has a scope, scope 1 and location-based scope 2 add up to exactly the company's kg,
    and to each cause of its change.
 10. Where no day's use changed, no tariff, certificate or sale shows as energy use.
+11. Any figure that a site manager is shown is the one that an analyst is shown for the same meter,
+    year, basis and revision.
 
 ## Other rules
 Evidence
@@ -106,7 +111,12 @@ Scopes
   if C exceeds E. Unused certificates never carry over.
 - Outside scope 2, tariffs and residuals do nothing, and certificates are listed as wholly unused.
 - Market-based figures follow all the other rules, with each year's own market rates in place of its
-  factors. So a new tariff or certificate shows in `factors_kg`.
+  factors. So a new tariff or certificate shows in `factors_kg`, and a larger share is recalculated at
+  the baseline's rate after certificates.
+- A site manager gets the market view of their own meters, and 404 for any other. But it's 403 if, at
+  that revision, the supply's C for the year is above 0, the meter has an eligible day in it whose rate
+  before certificates is above 0, and the company has a site that isn't on their key. That's so even if
+  no other site uses the supply, or the refusal would tell them whether one does.
 
 Records and reports
 - Posting a site, a meter, a supply or the baseline again corrects it for all dates, but can't move a
