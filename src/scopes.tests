@@ -171,6 +171,15 @@ test "a bought site joins the baseline with none of that year's certificates" {
   expect change.causes == Causes { bought_kg: 1460 }
 }
 
+test "a larger share is recalculated at the baseline's rate after certificates" {
+  bought = [certificate("c1", 2023, 1825), share("a", "2025-01-01", 100)]
+  change = scopes_with(bought + [share("a", "2020-01-01", 50)]).scope_2_market.changed()
+  expect change.recalculated_kg == 0 and change.causes == Causes { factors_kg: 1460 }
+
+  never_owned = scopes_with(bought + [share("a", "2020-01-01", 0)]).scope_2_market.changed()
+  expect never_owned.causes == Causes { bought_kg: 1460 }
+}
+
 test "certificates are listed by supply, and outside scope 2 are all unused" {
   scopes = scopes_with([
     certificate("z", 2025, 1),
