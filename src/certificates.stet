@@ -1,7 +1,9 @@
 // Sets each supply's certificates against the energy that they may cover, over all of its sites.
 import ./company
+import ./facts { Meter }
 import ./ledger { Ledger }
 import ./market { Cover, Market }
+import ./meter_days { History }
 import ./values { Kwh, Method, Year }
 
 // One for each supply that has certificates for the year, in order of name.
@@ -36,4 +38,17 @@ pub fn covers(ledger: Ledger, year: Year, method: Method) -> List<Cover> {
       unused_kwh: max(kwh - eligible_kwh, 0),
     }
   })
+}
+
+// If this is false, the meter's market rates for the year are the same without `covers`. It looks
+// at no other site's records, so the answer can't give them away.
+pub fn may_lower_rates(ledger: Ledger, meter: Meter, year: Year) -> Bool {
+  is_certified = ledger.certificates().any(found => {
+    found.fact.supply == meter.supply and found.fact.year == year and found.fact.kwh > 0
+  })
+
+  if not is_certified { return false }
+
+  (shares, factors) = (ledger.shares(meter.site), ledger.factors(meter.supply))
+  History(ledger, meter, shares, factors, market: Market(ledger, [])).has_rate_to_lower(year)
 }

@@ -162,3 +162,23 @@ test "certificates cover no more energy than they're for, and none that a tariff
       <= model.certified(model.standing(posted), supply, year).1 * 1_000_000
   }
 }
+
+test "certificates may lower just the rates that the model says, and change no other meter's" (
+  seed: u32,
+) {
+  posted = companies.with_contracts(seed)
+  (facts, state) = (model.standing(posted), state_with(posted))
+  ledger = Ledger.current(state)
+  for meter in model.meters(posted) {
+    for year in 2023..=2026 {
+      uncovered = days_of(ledger, meter, year, Market(ledger, []))
+      may_lower = model.certified(facts, meter.supply, year).1 > 0 and uncovered.any(line => {
+        priced = model.priced(facts, meter, line.date)
+        priced.is_eligible and priced.rate > 0
+      })
+
+      expect certificates.may_lower_rates(ledger, meter, year) == may_lower
+      expect may_lower or days_of(ledger, meter, year, market_of(ledger, year)) == uncovered
+    }
+  }
+}

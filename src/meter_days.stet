@@ -134,6 +134,13 @@ pub fn History.eligible_kwh(self, year: Year) -> Kwh {
   Totals.of(@days(year).filter(day => contracts.is_eligible(day.date, day.percent))).kwh
 }
 
+// Whether any eligible day has a rate above 0. A day with no energy counts, since it shows its
+// rate.
+pub fn History.has_rate_to_lower(self, year: Year) -> Bool {
+  contracts = @contracts else return false
+  @days(year).any(day => day.kg_per_kwh > 0 and contracts.is_eligible(day.date, day.percent))
+}
+
 pub fn History.discrepancies(self, year: Year) -> List<Discrepancy> {
   (january, december) = (YearMonth { year, month: 1 }, YearMonth { year, month: 12 })
   @timeline.discrepancies(january.first_day().day_number(), december.last_day().day_number() + 1)
