@@ -119,6 +119,15 @@ pub fn Person.sees_record(self, state: State, id: RecordId, record: Record) -> B
   @sees(Ledger.at(state, id) else panic("a record's id is a revision"), record.fact)
 }
 
+// Whether a figure that depends on every site's records may be shown.
+pub fn Person.sees_every_site(self, ledger: Ledger) -> Bool {
+  claim result
+    == (@key.role is :analyst | :auditor
+      or every found in ledger.sites() { @key.sites.has(found.fact.site) })
+
+  @sees_company() or ledger.sites().all(found => @key.sites.has(found.fact.site))
+}
+
 pub fn Person.permit_company_figures(self) {
   claim succeeds == (@key.role is :analyst | :auditor)
 

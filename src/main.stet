@@ -25,9 +25,12 @@ import ./routes/reports
 import ./routes/years
 import ./state { admin_role, database }
 
-// No route works out the company's figures without testing the caller's role.
-claim before company.add_up(_, _, _, _, _) inside saved_state.Database.read {
-  access.Person.permit_company_figures returned _ or access.Person.permit_publishing returned _
+// No route works out the company's figures unless the caller's role allows it, or they may see
+// every site that's added up.
+claim before company.add_up(ledger, _, _, _, _) inside saved_state.Database.read {
+  access.Person.permit_company_figures returned _
+    or access.Person.permit_publishing returned _
+    or access.Person.sees_every_site(_, ledger) returned true
 }
 
 fn add_routes(edit router: http.Router<Text>) {

@@ -649,19 +649,158 @@ test "reports from before and after the scopes are reproduced, whatever is poste
   })
 }
 
-test "a site manager gets no market view, and there's no third basis" {
+test "a site manager gets the market view of their own meters alone, and there's no third basis" {
   with_server(() => {
     Office { auditor, leeds, .. } = office_with_figures()
-    for name in ["leeds-1", "york-1", "nobody"] {
-      expect leeds.get("/years/2025/meters/{name}?basis=market").status() == 403
+    for name in ["york-1", "nobody"] {
+      expect leeds.get("/years/2025/meters/{name}?basis=market").status() == 404
     }
 
     path = "/years/2025/meters/leeds-1"
     expect leeds.get("{path}?basis=location").status() == 200
-    expect auditor.get("{path}?basis=market").body == auditor.get(path).body
-    for basis in ["", "Market", "both"] {
-      expect auditor.get("{path}?basis={basis}").status() == 400
+    for client in [auditor, leeds] {
+      expect client.get("{path}?basis=market").body == auditor.get(path).body
+      expect client.get("{path}?basis=market&revision=10").status() == 404
+      for basis in ["", "Market", "both"] {
+        expect client.get("{path}?basis={basis}").status() == 400
+      }
     }
+
+    expect leeds.get("/years/2025").status() == 403
+    expect admin().get("{path}?basis=market").status() == 403
+  })
+}
+
+const whole_year_bill = `{"meter":"e","first_day":"2025-01-01","last_day":"2025-12-31","kwh":3650}`
+const market_view = "/years/2025/meters/e?basis=market"
+
+// Returns an analyst and the manager of the site a. Its meters e on grid and g on gas each used
+// 3,650 kWh in 2025. These are records 1 to 10, and grid's scope and factor are 5 and 7.
+fn open_site_a() -> (TestClient, TestClient) {
+  (analyst, manager) = (person("ann", "analyst"), person("max", "site_manager", ["a"]))
+  _ = add(analyst, "/sites", `{"site":"a","name":"Site a"}`)
+  _ = add(analyst, "/shares", `{"site":"a","from":"2020-01-01","percent":100}`)
+  _ = add(analyst, "/meters", `{"meter":"e","site":"a","supply":"grid"}`)
+  _ = add(analyst, "/meters", `{"meter":"g","site":"a","supply":"gas"}`)
+  add_scopes(analyst)
+  _ = add(analyst, "/factors", `{"supply":"gas","from":"2020-01-01","kg_per_kwh":0.18}`)
+  for name in [`"e"`, `"g"`] {
+    _ = add(manager, "/bills", whole_year_bill.replace(`"e"`, name))
+  }
+
+  (analyst, manager)
+}
+
+test "a site manager's market view has the residual, and the default is still location" {
+  with_server(() => {
+    (_, manager) = open_site_a()
+    view = manager.get(market_view)
+    expect view.json_at("total.kg") == "1460.000"
+    var days = 0
+    for month in json.parse(view.body).at("months").items() {
+      for day in month.at("days").items() {
+        expect day.at("kg_per_kwh").json() == "0.400000" and day.at("factor_record").int() == 7
+        days += 1
+      }
+    }
+
+    expect days == 365
+    for query in ["", "?basis=location"] {
+      expect manager.get("/years/2025/meters/e{query}").json_at("total.kg") == "730.000"
+    }
+  })
+}
+
+test "a site manager sees what a tariff does, as an analyst does, and on the company's share" {
+  with_server(() => {
+    (analyst, manager) = open_site_a()
+    tariff = add(analyst, "/tariffs", first_half_tariff)
+    view = manager.get(market_view)
+    expect view.json_at("total.kg") == "736.000"
+    expect view.json_at("months.5.days.29.kg_per_kwh") == "0.000000"
+    expect view.int_at("months.5.days.29.factor_record") == tariff
+    expect view.json_at("months.6.days.0.kg_per_kwh") == "0.400000"
+    expect view.json_at("months.6.days.0.kg") == "4.000"
+    expect view.body == analyst.get(market_view).body
+
+    _ = add(analyst, "/shares", `{"site":"a","from":"2020-01-01","percent":50}`)
+    expect manager.get(market_view).json_at("total.kg") == "368.000"
+  })
+}
+
+test "a site manager's market view follows a later tariff, at each revision" {
+  with_server(() => {
+    (analyst, manager) = open_site_a()
+    expect add(analyst, "/tariffs", first_half_tariff) == 11
+    _ = add(analyst, "/tariffs", first_half_tariff.replace("01-01", "06-01").replace(":0", ":0.1"))
+    expect manager.get(market_view).json_at("months.5.total.kg") == "30.000"
+    expect manager.get(market_view).json_at("total.kg") == "766.000"
+    expect manager.get("{market_view}&revision=11").json_at("total.kg") == "736.000"
+
+    _ = add(analyst, "/withdrawals", `{"record":12,"reason":"never signed"}`)
+    expect manager.get(market_view).json_at("total.kg") == "736.000"
+  })
+}
+
+test "outside scope 2, a site manager's market view is the location view" {
+  with_server(() => {
+    (analyst, manager) = open_site_a()
+    gas = manager.get("/years/2025/meters/g?basis=market")
+    expect gas.json_at("total.kg") == "657.000"
+    expect gas.body == manager.get("/years/2025/meters/g").body
+
+    _ = add(analyst, "/withdrawals", `{"record":5,"reason":"not settled"}`)
+    expect manager.get(market_view).json_at("total.kg") == "730.000"
+    expect manager.get(market_view).body == manager.get("/years/2025/meters/e").body
+  })
+}
+
+test "rates that certificates lower are shown only to a site manager who has every site" {
+  with_server(() => {
+    (analyst, manager) = open_site_a()
+    _ = add(analyst, "/certificates", grid_certificate.replace("460", "1825"))
+    alone = analyst.get(market_view).body
+    expect manager.get(market_view).body == alone
+
+    // It's refused before b has a meter, or the refusal would show when it got one.
+    _ = add(analyst, "/sites", `{"site":"b","name":"Site b"}`)
+    expect manager.get(market_view).status() == 403
+    expect manager.get(market_view).text_at("error") == "not_allowed"
+    expect manager.get("{market_view}&revision=11").body == alone
+
+    // From this rate, a's manager could work out b's bill.
+    both = person("bo", "site_manager", ["a", "b"])
+    _ = add(analyst, "/shares", `{"site":"b","from":"2020-01-01","percent":100}`)
+    _ = add(analyst, "/meters", `{"meter":"f","site":"b","supply":"grid"}`)
+    _ = add(both, "/bills", whole_year_bill.replace(`"e"`, `"f"`).replace("3650", "12345"))
+    expect both.get(market_view).json_at("months.0.days.0.kg_per_kwh") == "0.354361"
+    expect both.get(market_view).body == analyst.get(market_view).body
+    expect manager.get(market_view).status() == 403
+    expect manager.get("/years/2025/meters/f?basis=market").status() == 404
+    expect manager.get("/years/2025/meters/e").status() == 200
+  })
+}
+
+test "certificates that can't lower a meter's rates don't close its market view" {
+  (path, body) = each(
+    ("/withdrawals", `{"record":12,"reason":"sold on"}`),
+    ("/certificates", grid_certificate.replace("2025", "2024")),
+    ("/certificates", grid_certificate.replace("grid", "gas")),
+    ("/certificates", grid_certificate.replace("460", "0")),
+    ("/supplies", grid_scope.replace("2", "1")),
+    ("/tariffs", first_half_tariff.replace("06-30", "12-31").replace(":0", ":0.1")),
+    ("/shares", `{"site":"a","from":"2025-01-01","percent":0}`),
+    ("/factors", `{"supply":"grid","from":"2025-01-01","kg_per_kwh":0}`),
+  )
+
+  with_server(() => {
+    (analyst, manager) = open_site_a()
+    _ = add(analyst, "/sites", `{"site":"b","name":"Site b"}`)
+    expect add(analyst, "/certificates", grid_certificate) == 12
+    _ = add(analyst, path, body)
+    expect manager.get(market_view).status() == 200
+    expect manager.get(market_view).body == analyst.get(market_view).body
+    expect manager.get("{market_view}&revision=12").status() == 403
   })
 }
 
@@ -750,6 +889,9 @@ fn set_up_site(name: Str) -> Customer {
   manager = person(name, "site_manager", [name])
   spare_key = issue_key("{name}-spare", "site_manager", [name])
   posts: List<Post> = [
+    // So that the first manager doesn't have every site, and lose a view when the second comes.
+    (analyst, "/sites", `{"site":"head-office","name":"Head office"}`),
+    (analyst, "/shares", `{"site":"head-office","from":"2020-01-01","percent":0}`),
     (analyst, "/sites", `{"site":"NAME","name":"NAME's depot"}`),
     (analyst, "/meters", `{"meter":"NAME-1","site":"NAME","supply":"grid"}`),
     (analyst, "/shares", `{"site":"NAME","from":"2020-01-01","percent":100}`),
@@ -785,6 +927,7 @@ fn set_up_site(name: Str) -> Customer {
   expect manager.get("/records?type=bill&about={name}-1").int_at("records.size") == 1
   expect manager.get("/years/2025/meters/{name}-1").status() == 200
   expect manager.get("/years/2025/meters/{name}-1?basis=location").status() == 200
+  expect manager.get("/years/2024/meters/{name}-1?basis=market").status() == 200
   expect auditor.get("/years/2025/meters/{name}-1?basis=market").status() == 200
   for path in ["/years/2025", "/years/2025/since/2023"] { expect auditor.get(path).status() == 200 }
 

@@ -5,7 +5,7 @@ import json { Json }
 import time { YearMonth }
 import server/http { Request, SignedIn }
 import server/verbs { Verbs }
-import /src/access
+import /src/access { Person }
 import /src/certificates
 import /src/changes { Change }
 import /src/company { Breakdown, Omission }
@@ -111,27 +111,38 @@ fn show_meter(
 
   database.read(request, state => {
     person = access.person(state, caller)
-    if on.basis is :market { person.permit_company_figures() }
     ledger = as_of.ledger(state)
     found = error.found(ledger.meter(meter))
     if not person.sees(ledger, :meter(found.fact)) { fail error.not_found() }
-    meter_reply(ledger, found, year, on.basis)
+    market = if on.basis is :market { market_for(person, ledger, found.fact, year) } else { none }
+    meter_reply(ledger, found, year, market)
   })
+}
+
+// A rate that certificates lower depends on what every site used, and would give that away. So
+// anyone who can't see them all gets a meter's rates only where certificates make no difference.
+fn market_for(person: Person, ledger: Ledger, meter: Meter, year: Year) -> Market {
+  if person.sees_every_site(ledger) {
+    return Market(ledger, certificates.covers(ledger, year, current_method))
+  }
+
+  if certificates.may_lower_rates(ledger, meter, year) {
+    fail error.forbidden(
+      "Certificates make this year's market rates depend on sites that your key doesn't have.",
+      code: "not_allowed",
+    )
+  }
+
+  Market(ledger, [])
 }
 
 fn meter_reply(
   ledger: Ledger,
   found: Sourced<Meter>,
   year: Year,
-  basis: Basis = :location,
+  market: read Market? = none,
 ) -> MeterReply {
   (shares, factors) = (ledger.shares(found.fact.site), ledger.factors(found.fact.supply))
-  market = if basis is :market {
-    Market(ledger, certificates.covers(ledger, year, current_method))
-  } else {
-    none
-  }
-
   history = History(ledger, found.fact, shares, factors, market: market)
   MeterReply {
     meter: found.fact.meter,

@@ -10,9 +10,10 @@ import /src/values { Method }
 fn figures(ledger: Ledger) -> List<Text> {
   var omissions = Set<Omission>()
   change = changes.between(ledger, 2024, 2025, edit omissions)
+  market = Market(ledger, certificates.covers(ledger, 2025, current_method))
   Method.all.map(method => json.encode(Statement(ledger, 2025, method)))
     + ledger.meters().map(found => json.encode(meter_reply(ledger, found, 2025)))
-    + ledger.meters().map(found => json.encode(meter_reply(ledger, found, 2025, :market)))
+    + ledger.meters().map(found => json.encode(meter_reply(ledger, found, 2025, market)))
     + [json.encode(scopes.of_change(ledger, 2024, 2025, change))]
     + [json.encode(change), json.encode(omissions.keys())]
 }
