@@ -863,6 +863,24 @@ test "a report that races with a tariff and a certificate has the figures of its
   })
 }
 
+test "a site manager's market view that races with a new site is from before it, or refused" {
+  with_server(() => {
+    (analyst, manager) = open_site_a()
+    _ = add(analyst, "/certificates", grid_certificate)
+    before = analyst.get(market_view).body
+    replies = simulate(only: [], () => tasks.map_index(2, at => {
+      if at == 0 {
+        analyst.post("/sites", `{"site":"b","name":"B"}`)
+      } else {
+        manager.get(market_view)
+      }
+    }))
+
+    expect replies[0].status() == 201
+    expect replies[1].status() == 403 or replies[1].body == before
+  })
+}
+
 test "of a tariff and its meter's withdrawal at once, only one is kept" {
   with_server(() => {
     analyst = open_office().analyst
@@ -1006,6 +1024,12 @@ test "nothing that a site manager is sent depends on what another site's records
     expect posted.status() == 201
 
     _ = add(analyst, "/meters", `{"meter":"leeds-2","site":"leeds","supply":"grid"}`)
+    _ = add(analyst, "/supplies", grid_scope)
+    _ = add(analyst, "/certificates", grid_certificate)
+    for query in ["basis=market", "basis=market&revision=13"] {
+      worlds.also_get(["/years/2025/meters/leeds-1?{query}", "/years/2025/meters/a-kiln?{query}"])
+    }
+
     worlds.also_get([
       "/records?limit=1", "/records?limit=2", "/records?type=meter&limit=1", "/records/11",
     ])

@@ -252,3 +252,54 @@ test "a statement lists just the measurements whose days don't add up to them" (
   check_disclosed(companies.drawn(seed), year)
   for winter_year in [2023, 2024] { check_disclosed(winter_records(posts), winter_year) }
 }
+
+// A meter's market view as the route gives it, or none if that's refused.
+fn market_reply(person: Person, ledger: Ledger, meter: Str, year: Year) -> MeterReply? {
+  found = ledger.meter(meter) else panic("the meter stands")
+  market = market_for(person, ledger, found.fact, year) catch error.Error { status: 403, .. } {
+    return none
+  }
+
+  meter_reply(ledger, found, year, market)
+}
+
+test "any market view that a site manager is shown is an analyst's" (seed: u32, year: DrawnYear) {
+  state = state_with(companies.with_contracts(seed))
+  ledger = Ledger.current(state)
+  of_all = access.person_with(:site_manager, ledger.sites().map(found => found.fact.site))
+  for found in ledger.meters() {
+    Meter { meter: name, site: own, .. } = found.fact
+    expected = market_reply(access.person_with(:analyst), ledger, name, year)
+    expect expected is not none and market_reply(of_all, ledger, name, year) == expected
+    shown = market_reply(access.person_with(:site_manager, [own]), ledger, name, year)
+    expect shown is none or shown == expected
+  }
+}
+
+// This one knows nothing of when a view is refused, so it would notice a gap in that rule.
+test "what other sites use changes neither a site manager's market view nor its refusal" (
+  seed: u32,
+  year: DrawnYear,
+) {
+  posted = companies.with_contracts(seed)
+  for own in model.meters(posted) {
+    // In the first company no other site uses any supply. In the second, a new one uses a lot.
+    others = model.meters(posted).filter(other => other.site != own.site)
+    idle = posted + others.map(other => Fact.meter(Meter { ..other, supply: "none" }))
+    busy = posted + [
+      site("hull"),
+      share("hull", "2020-01-01", 100),
+      :meter(Meter { meter: "kiln", site: "hull", supply: own.supply }),
+      bill("{year}-01-01", "{year}-12-31", 1_000_000_000, on: "kiln"),
+    ]
+
+    manager = access.person_with(:site_manager, [own.site])
+    views = [idle, busy].map(facts => {
+      state = state_with(facts)
+      market_reply(manager, Ledger.current(state), own.meter, year)
+        .map(reply => MeterReply { ..reply, revision: 0 })
+    })
+
+    expect views[0] == views[1]
+  }
+}
