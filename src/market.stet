@@ -101,6 +101,23 @@ pub fn Contracts.rate_on(
   (rate, found.record)
 }
 
+// Unless a day is eligible, has a rate and is in a year with certificates, its rate is the same
+// without `covers`, and so whatever other sites use.
+pub proof fn covers_change_no_other_day(
+  covered: Contracts,
+  bare: Contracts,
+  date: Date,
+  percent: OwnedPercent,
+  factor: read Sourced<Factor>?,
+) {
+  require bare.tariffs == covered.tariffs and bare.covers.is_empty()
+  require not bare.is_eligible(date, percent)
+    or bare.rate_on(date, percent, factor).0 == 0
+    or covered.covers.all(cover => cover.year != date.year or cover.kwh == 0)
+
+  claim covered.rate_on(date, percent, factor) == bare.rate_on(date, percent, factor)
+}
+
 // Whether certificates may cover a day's energy.
 pub fn Contracts.is_eligible(self, date: Date, percent: OwnedPercent) -> Bool {
   claim result == (percent > 0 and not @tariffs.any(tariff => is_in(date, tariff.fact)))

@@ -122,6 +122,9 @@ fn show_meter(
 // A rate that certificates lower depends on what every site used, and would give that away. So
 // anyone who can't see them all gets a meter's rates only where certificates make no difference.
 fn market_for(person: Person, ledger: Ledger, meter: Meter, year: Year) -> Market {
+  claim fails
+    == (not person.sees_every_site(ledger) and certificates.may_lower_rates(ledger, meter, year))
+
   if person.sees_every_site(ledger) {
     return Market(ledger, certificates.covers(ledger, year, current_method))
   }
