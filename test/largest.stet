@@ -15,6 +15,7 @@ const largest_total = "9150000000000000.000"
 
 // A certificate for a billion kWh takes the 335 days with no tariff down to 4.999998 kg a kWh.
 const market_total = "9149996650000000.000"
+const meter_total = "1829999330000.000"
 
 // Starts the server, and waits until it says that it's ready.
 fn start() -> exec.Child {
@@ -106,10 +107,18 @@ fn main() {
   market_based = statement.at("scopes").at("scope_2_market").at("emissions").at("total")
   if market_based.at("kg").json() != market_total { panic("the market-based total is wrong") }
 
+  // The manager has the only site, and so sees rates after certificates until there's another.
+  market_view: Url = "/years/2024/meters/m0?basis=market"
+  view = manager.get_json<json.Tree>(market_view)
+  if view.at("total").at("kg").json() != meter_total { panic("the manager's market view is wrong") }
+
   // A later sale has every meter's days looked at once more, and changes nothing here.
   post(analyst, "/shares", `{"site":"works","from":"2025-07-01","percent":0}`)
   verification = analyst.get_json<json.Tree>("/reports/1/verification")
   if not verification.at("is_reproduced").bool() { panic("the report wasn't reproduced") }
   if not verification.at("is_current").bool() { panic("the later sale changed the report") }
+
+  post(analyst, "/sites", `{"site":"depot","name":"The depot"}`)
+  if manager.send(market_view, web.Request {}).status() != 403 { panic("the view wasn't refused") }
   if exec.stop(server, :term, 10s) is not :exited(0) { panic("the server didn't stop cleanly") }
 }
