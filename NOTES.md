@@ -1,13 +1,7 @@
 # Notes
 
 ## Open questions
-- **May a site manager see a market rate that certificates lower?** Not unless their key has every
-  site, since rule 7 outranks the ticket that gave them the market view. That rate depends on E, and
-  so gives away other sites' use. A meter uses 3,650 kWh at a residual of 0.4, with certificates for
-  1,825. If its rate goes from 0.2 to 0.354361 between two revisions, another site's bill was for
-  12,345 kWh. Rule 11 rules out any other figure, so the view is 403. One certificate can thus close a
-  year's view for all of a supply's meters. To open it, either rule 7 needs an exception, or rule 11
-  has to allow a view before certificates.
+None.
 
 ## Rules that must always hold
 1. A bill spread across months keeps its exact total. Bills that only touch, with no other evidence on
@@ -116,7 +110,8 @@ Scopes
 - A site manager gets the market view of their own meters, and 404 for any other. But it's 403 if, at
   that revision, the supply's C for the year is above 0, the meter has an eligible day in it whose rate
   before certificates is above 0, and the company has a site that isn't on their key. That's so even if
-  no other site uses the supply, or the refusal would tell them whether one does.
+  no other site uses the supply, or the refusal would tell them whether one does. Rules 7 and 11 have no
+  exception for it.
 
 Records and reports
 - Posting a site, a meter, a supply or the baseline again corrects it for all dates, but can't move a
