@@ -548,6 +548,32 @@ test "the fourth release's report reads as it did, and is reproduced and current
   })
 }
 
+// The fourth method published 2025 in each of these, against a baseline of 2023. Each has the site
+// a and its meter x, and is named after what else it has.
+const gap_before_partial_sale = embed "old_data/gap_before_partial_sale/"
+const gap_in_baseline = embed "old_data/gap_in_baseline/"
+const bill_across_partial_sale = embed "old_data/bill_across_partial_sale/"
+const gap_measured_after_sale = embed "old_data/gap_measured_after_sale/"
+const ended_meter = embed "old_data/ended_meter/"
+const catch_up_bill = embed "old_data/catch_up_bill/"
+
+test "the fourth method's reports read as they did, and are reproduced" {
+  (saved, hash) = each(
+    (gap_before_partial_sale, "d96f29097c1a50bacee2be05bbca03f12ac6e0ed6a5d005950bb88371b108a71"),
+    (gap_in_baseline, "deff9ef8df2dc6fc88b61d6bb2682812ef60a923997d6eb1e9de86feae47cde5"),
+    (bill_across_partial_sale, "7e88a45289ce9edd0f99dcf78f6b62d1285966f9ec4110f6abf16f1d2d73e6cd"),
+    (gap_measured_after_sale, "7923356fc664533dee9711724842fbd6200848f536e172552bd2deb7e74b8b5a"),
+    (ended_meter, "50af957b2cfc4b395fbe172327c52af754bdc44e227ad3f5a38555de1756fe87"),
+    (catch_up_bill, "d34c59d31c7ca70f6834875d959d65202e0dc4fdfdcdcf6a138bdf0a90e4e8eb"),
+  )
+
+  with_old_data(saved, () => {
+    auditor = person("aud", "auditor")
+    expect codec.hex(sha256.sha256(auditor.get("/reports/1").json_at("statement"))) == hash
+    expect auditor.get("/reports/1/verification").json_at("is_reproduced") == "true"
+  })
+}
+
 const gas_scope = `{"supply":"gas","scope":1}`
 
 test "once any supply has a scope, a meter without one is an omission, and stops a report" {

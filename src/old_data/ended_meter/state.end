@@ -1,0 +1,2 @@
+
+3365621895 4543 14 2 2448

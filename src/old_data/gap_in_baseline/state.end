@@ -1,0 +1,2 @@
+
+1979890238 5139 20 2 2448

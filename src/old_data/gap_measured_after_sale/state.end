@@ -1,0 +1,2 @@
+
+3636398550 4861 17 2 2449
