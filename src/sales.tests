@@ -231,7 +231,7 @@ fn agrees_with_model(from: Year, to: Year, first_day: Date?, posted: List<Fact>)
   ledger = Ledger.current(state)
   (shares, factors) = (ledger.shares("leeds"), ledger.factors("grid"))
   var omissions = Set<Omission>()
-  for method in [Method.kept_share, :horizons, current_method] {
+  for method in [Method.kept_share, :horizons, :fourth_release, current_method] {
     whole_site = ledger.meters().map(found => History(ledger, found.fact, shares, factors, method))
     parts = changes.between(ledger, from, to, edit omissions, method).sites[0].meters
     expect parts.map(part => part.figures.value.causes)

@@ -22,9 +22,9 @@ pub type RecordId = Int
 
 // How a statement is worked out. A report is verified by the method that it was published with, so
 // a change that alters any statement needs a new case.
-pub type Method = first_release | kept_share | horizons | fourth_release
-pub const current_method = Method.fourth_release
-claim current_method is not :first_release | :kept_share | :horizons
+pub type Method = first_release | kept_share | horizons | fourth_release | fifth_release
+pub const current_method = Method.fifth_release
+claim current_method is not :first_release | :kept_share | :horizons | :fourth_release
 
 pub fn Method.is_before(self, other: Method) -> Bool { Int(self) < Int(other) }
 
