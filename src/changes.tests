@@ -186,6 +186,25 @@ test "readings that share their total with a bill across a later sale save nothi
   expect after_sale("2026-02-15", 0, evidence) == from_7300(6850, 6850, Causes { sold_kg: -450 })
 }
 
+// The building stands almost empty once it's sold, and 2025's last quarter has no bill.
+fn emptied_in_2026(until_september: PostedKwh) -> List<Fact> {
+  [bill("2025-01-01", "2025-09-30", until_september)] + yearly(2026, 365)
+}
+
+test "a gap before a partial sale is filled from the time before it" {
+  expect after_sale("2026-01-01", 10, yearly(2023, 7300) + emptied_in_2026(5460))
+    == from_7300(7300, 7300, Causes {})
+  expect after_sale("2026-01-01", 10, yearly(2023, 7300) + emptied_in_2026(4914))
+    == from_7300(7300, 6754, Causes { energy_use_kg: -546 })
+}
+
+test "a gap is filled from its own season after a partial sale, and not from another before it" {
+  evidence = [bill("2023-10-01", "2023-12-31", 3220)]
+    + by_season(2024, [2275, 1830, 3220])
+    + by_season(2025, [2250, 1830, 3220])
+  expect after_sale("2024-01-01", 50, evidence) == from_7300(3650, 3650, Causes { sold_kg: -3650 })
+}
+
 // The building's use has halved, and its last bill is dated up to the read on the day of the sale.
 test "a bill that touches the buyer's first one doesn't run past the sale" {
   evidence = yearly(2023, 7300) + [bill("2025-01-01", "2026-01-01", 3650)]

@@ -574,6 +574,19 @@ test "the fourth method's reports read as they did, and are reproduced" {
   })
 }
 
+test "a quarter with no bill before a partial sale is estimated from the baseline year" {
+  with_old_data(gap_before_partial_sale, () => {
+    auditor = person("aud", "auditor")
+    total = auditor.get("/years/2025")
+    expect total.json_at("emissions.total.kg") == "7300.000"
+    expect total.json_at("emissions.total.estimated_percent") == "25.21"
+
+    detail = auditor.get("/years/2025/meters/x")
+    expect detail.text_at("months.9.estimate.first_day") == "2023-10-01"
+    expect detail.json_at("months.9.estimate.daily_kwh") == "20.000"
+  })
+}
+
 const gas_scope = `{"supply":"gas","scope":1}`
 
 test "once any supply has a scope, a meter without one is an omission, and stops a report" {
