@@ -361,6 +361,33 @@ test "however a building is billed, selling it gains no more than owning only wh
   expect sold.from_kg + sold.causes.sold_kg + sold.causes.energy_use_kg == sold.to_kg
 }
 
+type MonthsFrom2024 = Int where 0 <= it < 36
+
+// This one knows nothing of how a gap is filled. Every month was measured in 2021, and no evidence
+// runs across the sale.
+test "what's used after any sale changes no day before it, if an earlier year has every month" (
+  periods: Periods,
+  months: MonthsFrom2024,
+  quarters: QuartersKept,
+) {
+  earliest = day("2024-01-01").plus_months(months) else panic("that's a date")
+  sale = billing_periods(periods).map(((dates, _)) => dates[0]).last_where(it => it <= earliest)
+    else panic("the first period starts in 2023")
+  deals = [share("leeds", "2020-01-01", 100), share("leeds", "{sale}", Percent(25 * quarters))]
+  before_sale = [0, 500].map(later_kwh => {
+    evidence = true_evidence(periods, "m", date => if date < sale { 20 } else { later_kwh })
+    state = state_with([site("leeds"), meter("m", "leeds")] + deals + evidence)
+    ledger = Ledger.current(state)
+    history = History(ledger, ledger.meters()[0].fact, ledger.shares("leeds"), [])
+    [2023, 2024, 2025, 2026]
+      .flat_map(year => history.days(year))
+      .filter(line => line.date < sale)
+      .map(line => line.kwh)
+  })
+
+  expect before_sale[0] == before_sale[1]
+}
+
 test "an unmeasured sale of one site leaves another's saving alone" {
   posted = yearly(2023, 7300) + yearly(2025, 3650) + [
     site("york"),

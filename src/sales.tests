@@ -42,28 +42,24 @@ fn terms_on(days: [MeterDay], date: Date) -> Terms {
   Terms { ..latest.terms(), kwh: if latest.date.day == date.day { latest.kwh } else { 0 } }
 }
 
-fn is_comparable(history: History, date: Date) -> Bool {
-  was_owned = history.shares.any(each => each.fact.from < date and each.fact.percent > 0)
-  (history.meter.first_day else date) <= date and not (was_owned and share_on(history, date) == 0)
-}
-
 // The bills and pairs of readings that the two years' days are taken or estimated from, and all
 // that take a day from one of those that's actual.
-fn periods_behind(periods: [Period], history: History, from: Year, to: Year) -> List<Period> {
-  used = slow.usage(periods)
+fn periods_behind(
+  posted: [Fact],
+  history: History,
+  from: Year,
+  to: Year,
+  method: Method,
+) -> List<Period> {
+  periods = slow.periods_of(posted, history.meter.meter, method)
+  (used, samples) = (slow.usage(periods), slow.samples(posted, history.meter, method))
   var behind = Set<List<RecordId>>()
   for month in history.months(from) + history.months(to) {
     for each in month.days { behind.add(each.records) }
     estimate = month.estimate else continue
-    usable = estimate.first_day.through(estimate.last_day).filter(date => {
-      used.get(date.day_number()) is some(found)
-        and (found.source is not :estimated_bill or estimate.basis is :estimated_bills)
-    })
-
-    comparable = usable.filter(date => is_comparable(history, date))
-    sampled = if comparable.is_empty() { usable } else { comparable }
+    sampled = samples.for_gap_in(month.month)
     expect sampled.size == estimate.sampled_days
-    behind.extend(sampled.filter_map(date => used.get(date.day_number())?.records))
+    behind.extend(sampled.filter_map(number => used.get(number)?.records))
   }
 
   loop {
@@ -104,11 +100,12 @@ fn model(
   keeps_nothing = falls.any(fall => {
     if fall.year <= to or share_on(history, fall) > 0 { return false }
     witnesses.any(witness => {
-      periods = slow.periods_of(posted, witness.meter.meter, method)
       if method is :kept_share {
+        periods = slow.periods_of(posted, witness.meter.meter, method)
         later.any(each => period_of(periods, each) is some((first, last)) and first <= fall <= last)
       } else {
-        periods_behind(periods, witness, from, to).any(period => fall.day_number() <= period.last)
+        periods_behind(posted, witness, from, to, method)
+          .any(period => fall.day_number() <= period.last)
       }
     })
   })

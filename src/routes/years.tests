@@ -51,14 +51,17 @@ fn added(parts: [Sums]) -> Sums {
 }
 
 // Compares each day, month and the year with the model, and returns what the year should come to.
-// Only the energy that fills a gap is taken from the program.
 fn check_meter(posted: [Fact], meter: Meter, reply: MeterReply) -> Sums {
   (facts, used) = (model.standing(posted), model.usage(model.periods_of(posted, meter.meter)))
   dates = day("{reply.year}-01-01").through(day("{reply.year}-12-31"))
   expect reply.months.flat_map(month => month.days.map(line => line.date)) == dates
 
+  samples = model.samples(posted, meter)
   var months = List<Sums>()
   for month in reply.months {
+    sampled = samples.for_gap_in(month.month)
+    gap_kwh = Kwh.units(sampled.sum(number => used.get(number)?.wh else panic("it has evidence")))
+      .div(max(sampled.size, 1), :half_even)
     var days = List<Sums>(), metered_wh = 0
     for line in month.days {
       in_service = (meter.first_day else line.date) <= line.date <= (meter.last_day else line.date)
@@ -71,7 +74,7 @@ fn check_meter(posted: [Fact], meter: Meter, reply: MeterReply) -> Sums {
           :seasonal_estimate
         },
         records: [],
-        wh: if in_service { month.estimate?.daily_kwh.units else 0 } else { 0 },
+        wh: if in_service { gap_kwh.units } else { 0 },
       }
 
       expect line.date.year_month() == month.month
