@@ -48,7 +48,11 @@ Gaps
   its neighbors. Either needs 14 measured days, from the nearest year, or the earlier of two.
 - Failing those, any measured days within six months are used, again from the nearest year, and last
   of all estimated bills.
-- Days after a sale, or outside the meter's service, are sampled only if there are no others.
+- Each of those four steps is first tried, over all years, without the days from the site's next fall
+  in share on. That's its first fall dated after the first day of the gap's month. Failing that, the
+  step is tried with those days, before going to the next.
+- Days after a whole sale, or outside the meter's service, are sampled only if there are no others, and
+  then without regard to the next fall.
 - Gaps are filled only in a meter's service, which by default is all time. A bought building's meter
   should have no `first_day`, or it counts as newly built, and so as growth in energy use.
 - The days still to come in a year are gaps, so its view is a projection.

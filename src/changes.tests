@@ -323,6 +323,19 @@ fn true_evidence(periods: Periods, on: Str, kwh_on: fn(Date) -> Int) -> List<Fac
   evidence
 }
 
+// The change in use from 2023 to 2025, on `percent` of the site and at a factor of 4. A sale
+// decides what fills a gap, so this has the same days as the change that it's compared with.
+fn use_on_only(percent: OwnedPercent, posted: List<Fact>) -> Kg {
+  state = state_with([site("leeds"), meter("m", "leeds")] + posted)
+  ledger = Ledger.current(state)
+  wh = ledger.meters().sum(found => {
+    history = History(ledger, found.fact, ledger.shares("leeds"), [])
+    history.days(2025).sum(line => line.kwh.units) - history.days(2023).sum(line => line.kwh.units)
+  })
+
+  Kg.units(wh * 4 * percent.units / 10_000)
+}
+
 type MonthsToSale = Int where 0 <= it <= 14
 type DayOfMonth = Int where 1 <= it <= 31
 type QuartersKept = Int where 0 <= it <= 3
@@ -352,11 +365,11 @@ test "however a building is billed, selling it gains no more than owning only wh
 
   deals: List<Fact> = [share("leeds", "2020-01-01", 100), share("leeds", "{sale}", kept)]
   sold = change_of(2023, 2025, posted + deals)
-  only_kept = change_of(2023, 2025, posted + [share("leeds", "2020-01-01", kept)])
-  expect sold.causes.energy_use_kg >= only_kept.causes.energy_use_kg
+  only_kept = use_on_only(kept, posted + deals)
+  expect sold.causes.energy_use_kg >= only_kept
 
   // Nor does it show a rise, except to keep the sale from raising the baseline.
-  expect sold.causes.energy_use_kg == only_kept.causes.energy_use_kg or sold.causes.sold_kg == 0
+  expect sold.causes.energy_use_kg == only_kept or sold.causes.sold_kg == 0
   expect sold.recalculated_kg <= sold.from_kg
   expect sold.from_kg + sold.causes.sold_kg + sold.causes.energy_use_kg == sold.to_kg
 }
@@ -364,7 +377,7 @@ test "however a building is billed, selling it gains no more than owning only wh
 type MonthsFrom2024 = Int where 0 <= it < 36
 
 // This one knows nothing of how a gap is filled. Every month was measured in 2021, and no evidence
-// runs across the sale.
+// runs across the sale, since a bill starts then and the meter is read.
 test "what's used after any sale changes no day before it, if an earlier year has every month" (
   periods: Periods,
   months: MonthsFrom2024,
@@ -374,8 +387,10 @@ test "what's used after any sale changes no day before it, if an earlier year ha
   sale = billing_periods(periods).map(((dates, _)) => dates[0]).last_where(it => it <= earliest)
     else panic("the first period starts in 2023")
   deals = [share("leeds", "2020-01-01", 100), share("leeds", "{sale}", Percent(25 * quarters))]
+  at_sale = reading("{sale}", Kwh(20 * time.days_between(day("2023-01-01"), sale)))
   before_sale = [0, 500].map(later_kwh => {
-    evidence = true_evidence(periods, "m", date => if date < sale { 20 } else { later_kwh })
+    evidence =
+      true_evidence(periods, "m", date => if date < sale { 20 } else { later_kwh }) + [at_sale]
     state = state_with([site("leeds"), meter("m", "leeds")] + deals + evidence)
     ledger = Ledger.current(state)
     history = History(ledger, ledger.meters()[0].fact, ledger.shares("leeds"), [])
@@ -434,12 +449,12 @@ test "however a site's meters are billed, no dealing gains more than owning its 
 
   lowest = Percent(25 * (by_month.min() else panic("a year has months")))
   dealt = change_of(2023, 2025, posted + shares)
-  only_lowest = change_of(2023, 2025, posted + [share("leeds", "2020-01-01", lowest)])
-  expect dealt.causes.energy_use_kg >= only_lowest.causes.energy_use_kg
+  only_lowest = use_on_only(lowest, posted + shares)
+  expect dealt.causes.energy_use_kg >= only_lowest
 
   // With no sale, it shows no rise either, and the rest of the change was bought.
   if ([at_first] + by_month).is_sorted() {
-    expect dealt.causes.energy_use_kg == only_lowest.causes.energy_use_kg
+    expect dealt.causes.energy_use_kg == only_lowest
     expect dealt.causes.sold_kg == 0 and dealt.causes.bought_kg >= 0
   }
 }

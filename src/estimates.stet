@@ -29,23 +29,41 @@ pub data Estimate {
 pub Estimate is Json { skip horizon }
 
 // Uses the best basis that any year offers, from the nearest such year, or the earlier of two.
-// Returns none only if no comparable day has evidence.
+// Each basis is first tried without the days from `next_sale` on. Returns none only if no
+// comparable day has evidence.
 pub fn for_month(
   timeline: Timeline,
   month: YearMonth,
   is_comparable: fn(Date) -> Bool,
+  next_sale: Date? = none,
 ) -> Estimate? {
   first_year = Date.from_day_number(timeline.start).year - 1
   last_year = Date.from_day_number(timeline.end()).year + 1
   var years = List.filled_by(last_year - first_year + 1, at => first_year + at)
   years.sort_by(year => ((year - month.year).abs(), year))
 
+  months = years.map(year => YearMonth { ..month, year })
   for basis in Basis.all {
-    for year in years {
-      if sample(timeline, YearMonth { ..month, year }, basis, is_comparable) is some(estimate) {
-        return estimate
-      }
+    before_sale = if next_sale is some(sale) {
+      first_sample(timeline, months, basis, date => date < sale and is_comparable(date))
+    } else {
+      none
     }
+
+    return before_sale else first_sample(timeline, months, basis, is_comparable) else continue
+  }
+
+  none
+}
+
+fn first_sample(
+  timeline: Timeline,
+  months: [YearMonth],
+  basis: Basis,
+  is_comparable: fn(Date) -> Bool,
+) -> Estimate? {
+  for month in months {
+    if sample(timeline, month, basis, is_comparable) is some(estimate) { return estimate }
   }
 
   none

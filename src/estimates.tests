@@ -46,3 +46,25 @@ test "one day of evidence gives an estimate for any month" (
     _ => true,
   )?.daily_kwh == 7
 }
+
+fn before_sale(evidence: List<Fact>, sale: Str) -> (Basis, Kwh)? {
+  january = YearMonth { year: 2025, month: 1 }
+  estimate = try for_month(timeline_of(evidence), january, _ => true, day(sale))
+  (estimate.basis, estimate.daily_kwh)
+}
+
+test "each step is tried without the days from a sale on, and then with them" {
+  next_january = [bill("2026-01-01", "2026-01-14", 14), bill("2026-01-15", "2026-01-31", 0)]
+  old_january = bill("2021-01-01", "2021-01-31", 62)
+  expect before_sale(next_january + [old_january], "2026-01-15") == (:same_month, 1)
+  expect before_sale(next_january + [old_january], "2026-01-14") == (:same_month, 2)
+
+  december = bill("2024-12-01", "2024-12-31", 310)
+  expect before_sale(next_january + [december], "2026-01-01") == (:same_month, 0.452)
+
+  guesses = [
+    estimated_bill("2021-01-01", "2021-01-31", 62),
+    estimated_bill("2026-01-01", "2026-01-31", 0),
+  ]
+  expect before_sale(copy guesses, "2026-01-01") == (:estimated_bills, 2)
+}

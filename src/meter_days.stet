@@ -62,6 +62,7 @@ pub type History {
   factors: [Sourced<Factor>],
   contracts: Contracts?,
   first_owned: Date?,
+  method: Method,
 }
   claim are_in_order(@shares)
 
@@ -88,7 +89,7 @@ pub fn History.new(
   timeline = Timeline(as_counted(ledger.bills(meter.meter), method), ledger.readings(meter.meter))
   first_owned = shares.first_where(share => share.fact.percent > 0)?.fact.from
   contracts = market?.contracts(ledger, meter)
-  History { meter, timeline, shares, factors, contracts, first_owned }
+  History { meter, timeline, shares, factors, contracts, first_owned, method }
 }
 
 fn as_counted(take bills: List<Sourced<Bill>>, method: Method) -> List<Sourced<Bill>> {
@@ -196,10 +197,21 @@ fn History.month(self, month: YearMonth) -> MeterMonth {
 }
 
 // A building may stand empty once it's sold or closed. Filling earlier gaps from that time would
-// show the sale as a saving, so it's sampled only if there's nothing else.
+// show the sale as a saving, so it's sampled only if there's nothing else. The time after a partial
+// sale is sampled only if it's a better match for the month than any before.
 fn History.estimate(self, month: YearMonth) -> Estimate? {
-  estimates.for_month(@timeline, month, date => @is_in_service(date) and not @is_sold(date))
-    else estimates.for_month(@timeline, month, _ => true)
+  next_sale = if @method.is_before(:fifth_release) {
+    none
+  } else {
+    ownership.falls_after(@shares, month.first_day()).first()?.from
+  }
+
+  estimates.for_month(
+    @timeline,
+    month,
+    date => @is_in_service(date) and not @is_sold(date),
+    next_sale,
+  ) else estimates.for_month(@timeline, month, _ => true)
 }
 
 fn History.is_sold(self, date: Date) -> Bool {

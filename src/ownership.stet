@@ -32,6 +32,17 @@ pub spec fn is_deal(deal: Deal, shares: [Sourced<Share>], first: Year, last: Yea
     and if deal.kind is :sale { after < before } else { after > before }
 }
 
+// The shares that follow this date and are lower than the one before, in order.
+pub fn falls_after(shares: [Sourced<Share>], date: Date) -> List<Share> {
+  var falls = List<Share>()
+  for at in 1..shares.size {
+    share = shares[at].fact
+    if date < share.from and share.percent < shares[at - 1].fact.percent { falls.push(share) }
+  }
+
+  falls
+}
+
 pub spec fn share_on(shares: [Sourced<Share>], date: Date) -> OwnedPercent {
   shares.last_where(share => share.fact.from <= date)?.fact.percent else 0
 }
