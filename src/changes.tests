@@ -205,6 +205,26 @@ test "a gap is filled from its own season after a partial sale, and not from ano
   expect after_sale("2024-01-01", 50, evidence) == from_7300(3650, 3650, Causes { sold_kg: -3650 })
 }
 
+test "a bill that runs on past a partial sale shows a saving only in the part that's kept" {
+  evidence = by_season(2023, [2250, 1830, 3220])
+    + by_season(2025, [2250, 1830])
+    + [bill("2025-10-01", "2026-03-31", 3276)]
+  tenth_kept = from_7300(5892.4, 5736, Causes { sold_kg: -1407.6, energy_use_kg: -156.4 })
+  expect after_sale("2026-01-01", 10, evidence) == tenth_kept
+  expect after_sale("2026-01-01", 10, evidence + [share("leeds", "2026-04-01", 0)]) == tenth_kept
+  expect after_sale("2026-01-01", 10, evidence + [share("leeds", "2026-03-31", 0)])
+    == from_7300(5736, 5736, Causes { sold_kg: -1564 })
+}
+
+test "a gap that's filled from after a partial sale shows a saving only in the part that's kept" {
+  baseline = [
+    bill("2023-01-01", "2023-09-30", 5460),
+    estimated_bill("2023-10-01", "2023-12-31", 1840),
+  ]
+  expect after_sale("2026-01-01", 10, baseline + emptied_in_2026(5460))
+    == from_7300(5726.8, 5552, Causes { sold_kg: -1573.2, energy_use_kg: -174.8 })
+}
+
 // The building's use has halved, and its last bill is dated up to the read on the day of the sale.
 test "a bill that touches the buyer's first one doesn't run past the sale" {
   evidence = yearly(2023, 7300) + [bill("2025-01-01", "2026-01-01", 3650)]
