@@ -371,7 +371,7 @@ test "however a building is billed, selling it gains no more than owning only wh
 ) {
   month = day("2025-01-01").plus_months(months) else panic("that's a date")
   sale = month.with_day(day_of_month)
-  kept: OwnedPercent = if sale.year == 2025 { Percent(25 * quarters) } else { 0 }
+  kept: OwnedPercent = Percent(25 * quarters)
 
   // A sale in the next year matters to this one only if some evidence runs on into it.
   runs_on = billing_periods(periods)

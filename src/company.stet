@@ -77,7 +77,7 @@ pub fn Breakdown.only<T: Copy + Owned>(
 // wouldn't all fit in memory.
 pub type MeteredSite {
   ledger: Ledger,
-  method: Method,
+  pub readonly method: Method,
   market: read Market?,
   pub readonly meters: [Meter],
   pub readonly shares: [Sourced<Share>],

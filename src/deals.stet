@@ -14,6 +14,13 @@ import ./values { Day, OwnedPercent, Year }
 pub data Judgement { percent: OwnedPercent, rest: DealKind }
 
 pub fn judge(site: MeteredSite, from: Year, to: Year) -> Judgement {
+  // No part of the site is judged that's sold later, if either year depends on the time after that.
+  claim every at in 1..site.shares.size {
+    if is_later_sale(at, site, from, to) {
+      result.percent <= site.shares[at].fact.percent and result.rest is :sale
+    }
+  }
+
   spec keeps_nothing = depends_on_later_sale(site, from, to)
   claim if keeps_nothing {
     result.percent == 0
@@ -35,6 +42,21 @@ pub fn judge(site: MeteredSite, from: Year, to: Year) -> Judgement {
     percent: if measures_its_deals(site, from, to) { 100 } else { lowest },
     rest: if has_fallen { :sale } else { :purchase },
   }
+}
+
+// The share at this position is a fall after both years, and a day of one of them depends on what's
+// used from then on. The fourth method counted only a fall to 0.
+spec fn is_later_sale(at: Int, site: MeteredSite, from: Year, to: Year) -> Bool {
+  if not (1 <= at < site.shares.size) { return false }
+  share = site.shares[at].fact
+  share.percent < site.shares[at - 1].fact.percent
+    and share.from.year > to
+    and (share.percent == 0 or site.method is not :fourth_release)
+    and any meter in site.meters {
+      history = site.history(meter)
+      history.days(from).any(day => sales.is_beyond(day.horizon, share.from))
+        or history.days(to).any(day => sales.is_beyond(day.horizon, share.from))
+    }
 }
 
 spec fn is_lowest(percent: OwnedPercent, site: MeteredSite, year: Year) -> Bool {

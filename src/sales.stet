@@ -84,7 +84,7 @@ pub spec fn sees_past_a_sale(history: History, earlier: [MeterDay], later: [Mete
   }
 }
 
-spec fn is_beyond(horizon: Int?, date: Date) -> Bool {
+pub spec fn is_beyond(horizon: Int?, date: Date) -> Bool {
   horizon is some(day) and day > date.day_number()
 }
 

@@ -8,7 +8,7 @@ import ./facts { Bill, Fact, Meter, Reading }
 import ./ledger { Ledger }
 import ./model as slow { Period }
 import ./samples { bill, day, estimated_bill, factor, meter, reading, share, site, state_with }
-import ./values { current_method, Kg, Kwh, Percent, RecordId, Year }
+import ./values { current_method, Kg, KgPerKwh, Kwh, Percent, RecordId, Year }
 
 fn day_before(date: Date) -> Date { Date.from_day_number(date.day_number() - 1) }
 
@@ -97,8 +97,9 @@ fn model(
     [from, to].all(year => is_measured_in(periods, witness.days(year), deal, sales.has(deal)))
   }))
 
-  keeps_nothing = falls.any(fall => {
-    if fall.year <= to or share_on(history, fall) > 0 { return false }
+  counts_any_fall = method is not :kept_share | :horizons | :fourth_release
+  later_sales = falls.filter(fall => {
+    if fall.year <= to or (share_on(history, fall) > 0 and not counts_any_fall) { return false }
     witnesses.any(witness => {
       if method is :kept_share {
         periods = slow.periods_of(posted, witness.meter.meter, method)
@@ -114,7 +115,8 @@ fn model(
   var causes = Causes {}
   for date in day("2020-01-01").through(day("2020-12-31")) {
     (before, after) = (terms_on(earlier, date), terms_on(later, date))
-    var kept = if keeps_nothing { Percent(0) } else { after.percent }
+    var kept = after.percent
+    for sale in later_sales { kept = min(kept, share_on(history, sale)) }
     if is_by_site and not are_all_measured { kept = min(kept, lowest) }
     for sale in sales {
       if not are_all_measured and (date.month, date.day) < (sale.month, sale.day) {
@@ -133,7 +135,7 @@ fn model(
   rest =
     later.sum(each => each.kg) - earlier.sum(each => each.kg) - causes.bought_kg - causes.factors_kg
   has_fallen = falls.any(date => day("{from}-01-02") <= date <= day("{to}-12-31"))
-  if is_by_site and not keeps_nothing and not has_fallen {
+  if is_by_site and later_sales.is_empty() and not has_fallen {
     causes.bought_kg += rest - causes.energy_use_kg
   } else {
     causes.sold_kg = min(rest - causes.energy_use_kg, 0)
@@ -460,8 +462,13 @@ fn used_before(date: Date, sale: Date, buyers_daily_kwh: Int) -> Kwh {
 
 // Every bill and reading is true, though they may overlap and leave gaps. Of two bills that touch,
 // only one charges for the day that they share.
-fn sold_with(billing: [Billed], sale: Date, buyers_daily_kwh: Int) -> List<Fact> {
-  var posted: List<Fact> = [share("leeds", "{sale}", 0)]
+fn sold_with(
+  billing: [Billed],
+  sale: Date,
+  buyers_daily_kwh: Int,
+  kept: OwnedPercent = 0,
+) -> List<Fact> {
+  var posted: List<Fact> = [share("leeds", "{sale}", kept)]
   for (stated, one, other) in billing {
     (start, end) = (min(date_of(one), date_of(other)), max(date_of(one), date_of(other)))
     if start == end { continue }
@@ -484,17 +491,20 @@ fn sold_with(billing: [Billed], sale: Date, buyers_daily_kwh: Int) -> List<Fact>
   posted
 }
 
-fn saving_shown(from: Year, to: Year, posted: List<Fact>) -> Kg {
+fn change_shown(from: Year, to: Year, posted: List<Fact>, kg_per_kwh: KgPerKwh = 1) -> Change {
   setup: List<Fact> = [
     site("leeds"),
     meter("m", "leeds"),
     share("leeds", "2020-01-01", 100),
-    factor("2020-01-01", 1),
+    factor("2020-01-01", kg_per_kwh),
   ]
   state = state_with(setup + posted)
   var omissions = Set<Omission>()
-  change = changes.between(Ledger.current(state), from, to, edit omissions).total
-  max(-change.causes.energy_use_kg, 0)
+  changes.between(Ledger.current(state), from, to, edit omissions).total
+}
+
+fn saving_shown(from: Year, to: Year, posted: List<Fact>) -> Kg {
+  max(-change_shown(from, to, posted).causes.energy_use_kg, 0)
 }
 
 fn ignores_the_buyer(from: Year, to: Year, billing: [Billed]) {
@@ -516,7 +526,31 @@ test "a saving is the same whether a sold building is left empty or worked hard"
   ignores_the_buyer(from, to, billing)
 }
 
+type QuartersKept = Int where 0 <= it <= 3
+
+// Nor does this one know the rule. A year depends on the buyer if its total changes with their use.
+test "where a year depends on use after a later sale, the part that's sold shows no saving" (
+  years: Years,
+  billing: Billing,
+  quarters: QuartersKept,
+) {
+  (from, to) = years_of(years)
+  for edge in Edge.all {
+    // At this factor, no quarter of a watt-hour is rounded.
+    shown = [0, 500].map(kwh => {
+      posted = sold_with(billing, date_of((to + 1, edge)), kwh, Percent(25 * quarters))
+      change_shown(from, to, posted, 4)
+    })
+
+    if (shown[0].from_kg, shown[0].to_kg) == (shown[1].from_kg, shown[1].to_kg) { continue }
+    for change in shown {
+      expect change.causes.energy_use_kg * 4 >= (change.to_kg - change.from_kg) * quarters
+    }
+  }
+}
+
 type Crowd = List<(Stated, Edge, Edge)> where it.size <= 4
+type LaterShares = List<(Edge, Thirds)> where it.size <= 3
 
 // Each year has one piece of evidence, which may leave it a gap. The later year's runs on into the
 // next, among a crowd of others.
@@ -525,6 +559,7 @@ test "evidence that crowds around a later sale agrees with the model, and ignore
   later: (Stated, Edge, Edge),
   crowd: Crowd,
   sold_on: Edge,
+  later_shares: LaterShares,
 ) {
   var billing: List<Billed> = [
     (baseline.0, (2023, baseline.1), (2024, :new_year)),
@@ -533,5 +568,10 @@ test "evidence that crowds around a later sale agrees with the model, and ignore
 
   for (stated, one, other) in crowd { billing.push((stated, (2026, one), (2026, other))) }
   ignores_the_buyer(2023, 2025, billing)
-  _ = agrees_with_model(2023, 2025, none, sold_with(billing, date_of((2026, sold_on)), 0))
+  sold = sold_with(billing, date_of((2026, sold_on)), 0)
+  _ = agrees_with_model(2023, 2025, none, copy sold)
+
+  dealt =
+    later_shares.flat_map(((edge, thirds)) => facts_of(:share((2026, edge), thirds), 2023, 2025))
+  _ = agrees_with_model(2023, 2025, none, sold + dealt)
 }
