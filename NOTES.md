@@ -12,7 +12,8 @@ None.
    release published it.
 5. Selling a building never appears as an efficiency gain. The part that's sold shows one only if a
    saving before the sale was measured. A site that's gone by the year's end shows no saving on any
-   meter, unless all of its meters measured its sales and purchases.
+   meter, unless all of its meters measured its sales and purchases. Where a year depends on use after a
+   later sale, whole or partial, the part that's sold shows no saving.
 6. The causes given for a change add up to exactly that change, and `sold_kg` is never above 0.
 7. People post only what their role allows, and a site manager reaches only their own sites.
 8. In a year's emissions, certificates never cover more energy than they're for, nor any that a tariff
@@ -82,11 +83,11 @@ Sales and purchases, wherever two years are compared
   a purchase on 29 February is measured from 1 March.
 - Unless every meter of the site measures every sale and purchase, each meter's energy use is judged,
   on every day, only on the site's lowest share in the later year.
-- A fall to 0 after the later year leaves none of the site's energy use to be judged, if a day of
-  either year, on any of its meters, *depends on* a bill (actual or estimated) or a pair of readings
-  that reaches the date of the fall, or comes after it. A day depends on the evidence that it's taken
-  or estimated from. An actual bill or a pair of readings depends in turn on any evidence that has
-  some of its days.
+- A fall in share after the later year *counts* if a day of either year, on any of the site's meters,
+  *depends on* a bill (actual or estimated) or a pair of readings that reaches the date of the fall, or
+  comes after it. Energy use is then judged on no more than the lowest share that such a fall leaves.
+- A day depends on the evidence that it's taken or estimated from. An actual bill or a pair of readings
+  depends in turn on any evidence that has some of its days.
 - The rest of the change in use, up or down, goes into `recalculated_kg`. It's in `sold_kg` if such a
   later fall counts, or if the share fell on any date from 2 January of the earlier year to
   31 December of the later. Otherwise it's in `bought_kg`.

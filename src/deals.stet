@@ -21,27 +21,29 @@ pub fn judge(site: MeteredSite, from: Year, to: Year) -> Judgement {
     }
   }
 
-  spec keeps_nothing = depends_on_later_sale(site, from, to)
-  claim if keeps_nothing {
-    result.percent == 0
-  } else if measures_its_deals(site, from, to) {
-    result.percent == 100
-  } else {
-    is_lowest(result.percent, site, to)
+  // Nor is more than its lowest share judged after an unmeasured deal. Nothing else holds it down.
+  spec is_measured = measures_its_deals(site, from, to)
+  claim is_measured or every date: Date {
+    if date.year == to { result.percent <= share_on(site.shares, date) }
   }
+
+  claim (if is_measured { result.percent == 100 } else { is_lowest(result.percent, site, to) })
+    or any at in 1..site.shares.size {
+      is_later_sale(at, site, from, to) and result.percent == site.shares[at].fact.percent
+    }
 
   claim (result.rest is :sale)
-    == (keeps_nothing
+    == ((any at in 1..site.shares.size { is_later_sale(at, site, from, to) })
       or any date: Day { is_deal(Deal { kind: :sale, date }, site.shares, from, to) })
 
-  if depends_on_later_sale(site, from, to) { return Judgement { percent: 0, rest: :sale } }
-
   lowest = ownership.held_in(site.shares, to).min() else panic("a year has a 1 January")
-  has_fallen = ownership.deals(site.shares, from, to).any(deal => deal.kind is :sale)
-  Judgement {
-    percent: if measures_its_deals(site, from, to) { 100 } else { lowest },
-    rest: if has_fallen { :sale } else { :purchase },
+  percent = if measures_its_deals(site, from, to) { 100 } else { lowest }
+  if kept_after_later_sales(site, from, to) is some(kept) {
+    return Judgement { percent: min(percent, kept), rest: :sale }
   }
+
+  has_fallen = ownership.deals(site.shares, from, to).any(deal => deal.kind is :sale)
+  Judgement { percent, rest: if has_fallen { :sale } else { :purchase } }
 }
 
 // The share at this position is a fall after both years, and a day of one of them depends on what's
@@ -65,24 +67,32 @@ spec fn is_lowest(percent: OwnedPercent, site: MeteredSite, year: Year) -> Bool 
   }) and (any date: Date { date.year == year and percent == share_on(site.shares, date) })
 }
 
-// This and the next function look at the shares first, which spares most sites a pass over their
-// meters' days.
-fn depends_on_later_sale(site: MeteredSite, from: Year, to: Year) -> Bool {
-  spec is_sold_later = any share in site.shares {
-    share.fact.from.year > to and share.fact.percent == 0
+// The lowest share that's left by a later sale on which either year depends. This and the next
+// function look at the shares first, which spares most sites a pass over their meters' days.
+fn kept_after_later_sales(site: MeteredSite, from: Year, to: Year) -> OwnedPercent? {
+  claim every at in 1..site.shares.size {
+    if is_later_sale(at, site, from, to) {
+      result is some(kept) and kept <= site.shares[at].fact.percent
+    }
   }
 
-  claim result
-    == (is_sold_later and any meter in site.meters {
-      history = site.history(meter)
-      sales.sees_past_a_sale(history, history.days(from), history.days(to))
-    })
+  claim if result is some(kept) {
+    any at in 1..site.shares.size {
+      is_later_sale(at, site, from, to) and kept == site.shares[at].fact.percent
+    }
+  }
 
-  site.shares.any(share => share.fact.from.year > to and share.fact.percent == 0)
-    and site.meters.any(meter => {
-      history = site.history(meter)
-      sales.depends_on_later_sale(history, history.days(from), history.days(to))
-    })
+  falls = ownership.falls_after(site.shares, Date { year: to, month: 12, day: 31 })
+    .filter(fall => fall.percent == 0 or site.method is not :fourth_release)
+  if falls.is_empty() { return none }
+
+  horizons = site.meters.flat_map(meter => {
+    history = site.history(meter)
+    [from, to].filter_map(year => history.horizon(year))
+  })
+
+  horizon = try horizons.max()
+  falls.filter(fall => fall.from.day_number() < horizon).map(fall => fall.percent).min()
 }
 
 pub fn measures_its_deals(site: MeteredSite, from: Year, to: Year) -> Bool {

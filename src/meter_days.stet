@@ -142,6 +142,11 @@ pub fn History.has_rate_to_lower(self, year: Year) -> Bool {
   @days(year).any(day => day.kg_per_kwh > 0 and contracts.is_eligible(day.date, day.percent))
 }
 
+// The latest horizon of any of the year's days.
+pub fn History.horizon(self, year: Year) -> Int? {
+  @days(year).filter_map(day => day.horizon).max()
+}
+
 pub fn History.discrepancies(self, year: Year) -> List<Discrepancy> {
   (january, december) = (YearMonth { year, month: 1 }, YearMonth { year, month: 12 })
   @timeline.discrepancies(january.first_day().day_number(), december.last_day().day_number() + 1)

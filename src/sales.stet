@@ -74,7 +74,7 @@ pub spec fn is_total_known(timeline: Timeline, days: [MeterDay]) -> Bool {
 }
 
 // A day of either year has a horizon beyond a fall to 0 that comes after both.
-pub spec fn sees_past_a_sale(history: History, earlier: [MeterDay], later: [MeterDay]) -> Bool {
+spec fn sees_past_a_sale(history: History, earlier: [MeterDay], later: [MeterDay]) -> Bool {
   later.last() is some(last) and any at in 1..history.shares.size {
     sale = history.shares[at].fact.from
     history.is_whole_sale(at)
@@ -155,7 +155,7 @@ pub fn are_measured(timeline: Timeline, days: [MeterDay]) -> Bool {
 
 // Whether either year's energy can be affected by what was used after a fall to 0 that comes after
 // both. A horizon that's beyond any such fall is beyond the first.
-pub fn depends_on_later_sale(history: History, earlier: [MeterDay], later: [MeterDay]) -> Bool {
+fn depends_on_later_sale(history: History, earlier: [MeterDay], later: [MeterDay]) -> Bool {
   claim result == sees_past_a_sale(history, earlier, later)
 
   sale = history.next_whole_sale(after: later[later.size - 1].date) else return false

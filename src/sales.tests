@@ -335,7 +335,7 @@ test "bills dated from read to read measure a deal on one of their dates" {
   expect shows_use(2023, 2025, posted)
 }
 
-test "a later fall counts only if it's to 0, and evidence that the year uses covers its date" {
+test "a later fall counts only if evidence that the year uses covers its date" {
   baseline: List<Fact> = [bill("2023-01-01", "2023-12-31", 7300)]
   billed = baseline
     + [estimated_bill("2025-10-01", "2026-03-31", 182)]
@@ -375,6 +375,20 @@ test "an estimate depends on a later sale only if evidence that it samples reach
     2025,
     sampled + [share("leeds", "2026-03-31", 0), bill("2026-01-01", "2026-01-31", 31)],
   )
+}
+
+test "a later sale limits what's judged, and never raises it" {
+  billed: List<Fact> = [
+    bill("2023-01-01", "2023-12-31", 7300),
+    bill("2025-01-01", "2026-03-31", 4550),
+  ]
+  later = [share("leeds", "2026-01-01", 100), share("leeds", "2026-02-01", 60)]
+  kept_60 = agrees_with_model(2023, 2025, none, billed + later)
+
+  // The lowest share of a year with an unmeasured purchase is lower still. The rest is a sale's.
+  bought = [share("leeds", "2020-01-01", 30), share("leeds", "2025-12-31", 100)]
+  kept_30 = agrees_with_model(2023, 2025, none, billed + bought + later)
+  expect kept_60.energy_use_kg < kept_30.energy_use_kg < 0 and kept_30.sold_kg < 0
 }
 
 test "a later sale reaches a year through any chain of actual bills that take each other's days" {
