@@ -587,6 +587,51 @@ test "a quarter with no bill before a partial sale is estimated from the baselin
   })
 }
 
+const site_a_omitted = `[{"site":"a","year":2025,"missing":"meter"}]`
+
+fn expect_omissions(analyst: TestClient, expected: Str) {
+  for path in ["/years/2025", "/years/2025/since/2023"] {
+    expect analyst.get(path).json_at("omissions") == expected
+  }
+
+  expect analyst.post("/reports", `{"year":2025}`).status()
+    == if expected == "[]" { 201 } else { 409 }
+}
+
+test "an owned site whose meter has ended is an omission, until it's billed 0 or sold" {
+  is_sold = each(false, true)
+  with_old_data(ended_meter, () => {
+    (analyst, manager) = (person("ann", "analyst"), person("max", "site_manager", ["a"]))
+    expect_omissions(analyst, site_a_omitted)
+    if is_sold {
+      _ = add(analyst, "/shares", `{"site":"a","from":"2025-01-01","percent":0}`)
+    } else {
+      _ = add(
+        manager,
+        "/bills",
+        `{"meter":"x","first_day":"2025-01-01","last_day":"2025-12-31","kwh":0}`,
+      )
+    }
+
+    expect_omissions(analyst, "[]")
+  })
+}
+
+test "a new meter clears that omission only if it's in service from the next day" {
+  (first_day, omissions) = each(("2025-01-01", "[]"), ("2025-04-01", site_a_omitted))
+  with_old_data(ended_meter, () => {
+    (analyst, manager) = (person("ann", "analyst"), person("max", "site_manager", ["a"]))
+    new_meter = json.object().put("meter", "y").put("site", "a").put("supply", "grid")
+    _ = add(analyst, "/meters", new_meter.put("first_day", first_day).finish())
+    _ = add(
+      manager,
+      "/bills",
+      `{"meter":"y","first_day":"2025-04-01","last_day":"2025-12-31","kwh":5500}`,
+    )
+    expect_omissions(analyst, omissions)
+  })
+}
+
 const gas_scope = `{"supply":"gas","scope":1}`
 
 test "once any supply has a scope, a meter without one is an omission, and stops a report" {
