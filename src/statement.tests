@@ -1,5 +1,6 @@
 import codec
 import sha256
+import time { Date }
 import ./companies
 import ./facts { Baseline, Fact, Meter }
 import ./model
@@ -165,6 +166,21 @@ type DealDay = january_1 | january_2 | december_31
 type FewDeals = List<(DealYear, DealDay, Bool)> where it.size <= 3
 type Fate = stands | is_renamed | is_withdrawn | loses_its_meter
 
+fn date_of(when: (DealYear, DealDay)) -> Date {
+  (year, on) = when
+  day(match on {
+    :january_1 => "{year}-01-01"
+    :january_2 => "{year}-01-02"
+    :december_31 => "{year}-12-31"
+  })
+}
+
+fn shares_of(name: Str, deals: FewDeals) -> List<Fact> {
+  deals.map(
+    ((year, on, is_owned)) => share(name, "{date_of((year, on))}", if is_owned { 0.01 } else { 0 })
+  )
+}
+
 // A drawn company, with two more sites that have no meters.
 fn with_bare_sites(seed: Int, bare: [(Fate, FewDeals); 2]) -> List<Fact> {
   var posted = companies.drawn(seed)
@@ -181,15 +197,7 @@ fn with_bare_sites(seed: Int, bare: [(Fate, FewDeals); 2]) -> List<Fact> {
       :loses_its_meter => posted.extend([meter(name, name), withdrawal(posted.size + 1)])
     }
 
-    for (year, on, is_owned) in deals {
-      date = match on {
-        :january_1 => "01-01"
-        :january_2 => "01-02"
-        :december_31 => "12-31"
-      }
-
-      posted.push(share(name, "{year}-{date}", if is_owned { 0.01 } else { 0 }))
-    }
+    posted.extend(shares_of(name, deals))
   }
 
   posted
@@ -212,8 +220,31 @@ fn sites_to_account_for(posted: [Fact], years: [Year]) -> List<Text> {
   })
 }
 
-fn check_sites<T>(sites: [Text], year: Year, counted: Breakdown<T>, omissions: List<Omission>) {
-  left_out = sites.filter(name => not counted.sites.any(part => part.site == name))
+// The sites that are owned on a day after one of their meters ended, on which none of them is in
+// service or has evidence.
+fn sites_past_their_meters(posted: [Fact], years: [Year]) -> List<Text> {
+  facts = model.standing(posted)
+  dates = years.flat_map(year => day("{year}-01-01").through(day("{year}-12-31")))
+  var found = List<Text>()
+  for name, meters in model.meters(posted).group_by(it => it.site) {
+    periods = meters.flat_map(it => model.periods_of(posted, it.meter))
+    is_past = dates.any(date => {
+      meters.any(it => it.last_day is some(last) and last < date)
+        and not meters.any(it => (it.first_day else date) <= date <= (it.last_day else date))
+        and not periods.any(period => period.first <= date.day_number() <= period.last)
+        and model.share_and_factor(facts, meters[0], date).0 > 0
+    })
+
+    if is_past { found.push(name) }
+  }
+
+  found
+}
+
+fn check_sites<T>(posted: [Fact], years: [Year], counted: Breakdown<T>, omissions: List<Omission>) {
+  (year, past) = (years[years.size - 1], sites_past_their_meters(posted, years))
+  left_out = sites_to_account_for(posted, years)
+    .filter(name => past.has(name) or not counted.sites.any(part => part.site == name))
   listed = omissions.map(omission => json.encode(omission))
   expect listed
     == listed.filter(text => text.starts_with(`{"meter":`)) + left_out.map(name => {
@@ -230,10 +261,63 @@ test "each site that may be owned is counted, or is listed after the other omiss
   state = state_with(posted)
   ledger = Ledger.current(state)
   statement = Statement(ledger, year)
-  sites = sites_to_account_for(posted, [statement.baseline?.year else year, year])
-  check_sites(sites, year, statement.emissions, statement.omissions)
+  years: List<Year> = [statement.baseline?.year else year, year]
+  check_sites(posted, years, statement.emissions, statement.omissions)
 
   var omissions = Set<Omission>()
   change = changes.between(ledger, 2023, year, edit omissions)
-  check_sites(sites_to_account_for(posted, [2023, year]), year, change, omissions.keys())
+  check_sites(posted, [2023, year], change, omissions.keys())
+}
+
+// The days on which the site is owned, and every one of its meters counts as 0 for want of service.
+fn unmetered_days(posted: [Fact], years: [Year]) -> List<Date> {
+  state = state_with(posted)
+  ledger = Ledger.current(state)
+  by_meter = ledger.meters().map(found => {
+    history = History(ledger, found.fact, ledger.shares("leeds"), [])
+    years.flat_map(year => history.days(year))
+  })
+
+  var dates = List<Date>()
+  for at, line in by_meter[0] {
+    if line.percent > 0 and by_meter.all(days => days[at].source is :out_of_service) {
+      dates.push(line.date)
+    }
+  }
+
+  dates
+}
+
+type When = (DealYear, DealDay)
+data Service { first_day: When?, last_day: When?, billed_from: When? }
+type Services = List<Service> where 1 <= it.size <= 3
+
+// This one doesn't know the rule. It asks which days would have counted if no meter had ended.
+test "no complete year has an owned site that counts as 0 just because its meters have ended" (
+  services: Services,
+  deals: FewDeals,
+) {
+  var posted: List<Fact> = [
+    site("leeds"),
+    share("leeds", "2020-01-01", 100),
+    factor("2020-01-01", 1),
+    :baseline(Baseline { year: 2023 }),
+  ]
+
+  posted.extend(shares_of("leeds", deals))
+  var never_ended = List<Fact>()
+  for at, service in services {
+    last_day = service.last_day.map(when => date_of(when))
+    first_day = service.first_day.map(when => min(date_of(when), last_day else date_of(when)))
+    ended = Meter { meter: "m{at}", site: "leeds", supply: "grid", first_day, last_day }
+    never_ended.push(:meter(Meter { ..ended, last_day: none }))
+    posted.extend([Fact.meter(ended), bill("2020-01-01", "2020-12-31", 366, on: "m{at}")])
+    if service.billed_from is some(when) {
+      posted.push(bill("{date_of(when)}", "{when.0}-12-31", 0, on: "m{at}"))
+    }
+  }
+
+  state = state_with(posted)
+  expect Statement(Ledger.current(state), 2025).omissions.is_empty()
+    == (unmetered_days(posted, [2023, 2025]) == unmetered_days(posted + never_ended, [2023, 2025]))
 }
