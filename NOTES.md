@@ -23,6 +23,7 @@ None.
 10. Where no day's use changed, no tariff, certificate or sale shows as energy use.
 11. Any figure that a site manager is shown is the one that an analyst is shown for the same meter,
     year, basis and revision.
+12. No year is published in which an owned site counts as 0 just because its meters have ended.
 
 ## Other rules
 Evidence
@@ -69,8 +70,9 @@ Figures
 - A site with no share, an owned meter with no evidence and energy with no factor count as 0, and are
   listed as omissions. So are those that the recalculated baseline needs.
 - A site with no meters is an omission if it has no share, or is owned on any day of the year or of
-  the earlier year that it's compared with. Such sites come last, once each and in order of site, with
-  the year that was asked for.
+  the earlier year that it's compared with. So is a site that's owned on such a day, if that's after the
+  `last_day` of any of its meters, and none of them is in service or has evidence on it. All these sites
+  come last, once each and in order of site, with the year that was asked for.
 
 Sales and purchases, wherever two years are compared
 - A *sale* is any fall in the site's share dated from 2 January to 31 December of the later year, and

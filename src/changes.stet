@@ -72,7 +72,7 @@ pub fn between(
     market,
   )
 
-  company.note_sites_without_meters(edit omissions, ledger, method, change, to, since: from)
+  company.note_sites_without_meters(edit omissions, ledger, method, to, since: from)
   change
 }
 

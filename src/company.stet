@@ -1,6 +1,7 @@
 // Adds up figures over all of the company's meters, site by site.
 import format { Flat }
 import json { Json }
+import time { Date }
 import ./facts { are_in_order, Factor, Meter, Share, Sourced }
 import ./ledger { Ledger }
 import ./market { Market }
@@ -90,6 +91,22 @@ pub fn MeteredSite.history(self, meter: Meter) -> History {
   History(@ledger, meter, @shares, factors, @method, @market)
 }
 
+// Whether it's owned on a day of the year that's after one of its meters has ended, and on which
+// none of them is in service or has evidence.
+fn MeteredSite.outlasts_its_meters(self, year: Year) -> Bool {
+  first_end = @meters.filter_map(meter => meter.last_day).min() else return false
+  var idle_meters = Map<Date, Int>()
+  for meter in @meters {
+    for day in @history(meter).days(year) {
+      if day.source is :out_of_service and day.date > first_end and day.percent > 0 {
+        idle_meters.increment(day.date)
+      }
+    }
+  }
+
+  idle_meters.any((_, count) => count == @meters.size)
+}
+
 // `figures_of` gives a figure for each of a site's meters, in their order. With a `market`, the
 // histories are market-based.
 pub fn add_up<T: Copy + Owned>(
@@ -129,32 +146,46 @@ pub fn add_up<T: Copy + Owned>(
 }
 
 // Something that a total needs and nobody has posted, so that it was counted as zero, or in no
-// scope. It names the site if that has no meter, and otherwise the meter.
+// scope. It names the site if that lacks a meter, and otherwise the meter.
 pub data Omission is Json { meter: Name? = none, site: Name? = none, year: Int, missing: Missing }
 pub type Missing = share | factor | evidence | meter | scope
 
-// Notes the sites that aren't in `counted`, because they have no meters, unless their shares say
-// that they weren't owned in this year or in the one that it's compared with.
-pub fn note_sites_without_meters<T>(
+// Notes the sites that outlast their meters in this year, or in the one that it's compared with.
+// Those with no meters at all are noted too, unless their shares say that they weren't owned then.
+pub fn note_sites_without_meters(
   edit omissions: Set<Omission>,
   ledger: Ledger,
   method: Method,
-  counted: Breakdown<T>,
   year: Year,
   since: Year? = none,
 ) {
   if method.is_before(:fourth_release) { return }
 
-  metered = Set.of(counted.sites.map(part => part.site))
+  years: List<Year> = if since is some(earlier) { [earlier, year] } else { [year] }
+  metered = add_up<Bool>(
+    ledger,
+    method,
+    parts => parts.has(true),
+    site => {
+      outlasts = method is not :fourth_release and years.any(each => site.outlasts_its_meters(each))
+      site.meters.map(_ => outlasts)
+    },
+  )
+
+  outlasts_its_meters = Map.of(metered.sites, part => (part.site, part.figures.value))
   for found in ledger.sites() {
     site = found.fact.site
-    if metered.has(site) { continue }
-    shares = ledger.shares(site)
-    held = ownership.held_in(shares, year) + ownership.held_in(shares, since else year)
-    if shares.is_empty() or held.any(percent => percent > 0) {
+    if outlasts_its_meters.get(site) else may_be_owned(ledger.shares(site), years) {
       omissions.add(Omission { site, year, missing: :meter })
     }
   }
+}
+
+fn may_be_owned(shares: [Sourced<Share>], years: [Year]) -> Bool {
+  proved require are_in_order(shares)
+
+  shares.is_empty()
+    or years.any(year => ownership.held_in(shares, year).any(percent => percent > 0))
 }
 
 // Notes what a day lacks, if its emissions are to be counted.

@@ -77,7 +77,7 @@ pub fn Statement.new(ledger: Ledger, year: Year, method: Method = current_method
   // A comparison lists the sites without meters for both of its years.
   baseline = since_baseline(ledger, year, method, edit omissions)
   if baseline is none {
-    company.note_sites_without_meters(edit omissions, ledger, method, emissions, year)
+    company.note_sites_without_meters(edit omissions, ledger, method, year)
   }
 
   scopes.note_meters_without_scope(edit omissions, ledger, emissions, year)
