@@ -632,6 +632,22 @@ test "a new meter clears that omission only if it's in service from the next day
   })
 }
 
+// The estimated bill is record 7, and the one that makes up for it is 8.
+test "an estimated bill that readings displace is listed, and the year is still published" {
+  with_old_data(catch_up_bill, () => {
+    (analyst, manager) = (person("ann", "analyst"), person("max", "site_manager", ["a"]))
+    expect add(analyst, "/reports", `{"year":2025}`) == 2
+    expect analyst.get("/reports/2").json_at("statement.emissions.total.kg") == "9110.000"
+    expect analyst.get("/reports/2").json_at("statement.overruled_bills") == "[7]"
+    expect manager.get("/years/2025/meters/x").json_at("discrepancies")
+      == `[{"kind":"estimated_bill","records":[7],"stated_kwh":1810.000,"counted_kwh":3620.000}]`
+
+    _ = add(manager, "/readings", `{"meter":"x","date":"2026-01-01","kwh":7300}`)
+    expect analyst.get("/years/2025").json_at("emissions.total.kg") == "7300.000"
+    expect analyst.get("/years/2025").json_at("overruled_bills") == "[8,7]"
+  })
+}
+
 const gas_scope = `{"supply":"gas","scope":1}`
 
 test "once any supply has a scope, a meter without one is an omission, and stops a report" {

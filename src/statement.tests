@@ -53,6 +53,17 @@ test "a bill is listed if readings inside it come to more than its total" {
   expect statement_of(2025, [january, opening, reading("2025-01-20", 311)]).overruled_bills == [3]
 }
 
+test "an estimated bill isn't listed if readings agree with it, or an actual bill replaces it" {
+  billed: List<Fact> = [
+    estimated_bill("2025-01-01", "2025-06-30", 1810),
+    bill("2025-07-01", "2025-12-31", 5490),
+  ]
+
+  agreeing = [reading("2025-01-01", 0), reading("2025-07-01", 1810)]
+  expect statement_of(2025, billed + agreeing).overruled_bills == []
+  expect statement_of(2025, billed + [bill("2025-01-01", "2025-06-30", 3620)]).overruled_bills == []
+}
+
 // Each hash is of what its method gave when it was released. If one changes, reports that are
 // already published stop being reproducible, so add a method instead of updating it.
 test "the same records and method give the same statement in every release" {
