@@ -239,6 +239,16 @@ pub fn Timeline.discrepancies(self, start: Int, end: Int) -> List<Discrepancy> {
     }
   }
 
+  // Nor does an estimated bill, if readings have any of its days.
+  claim every item in @evidence {
+    days = @slots[item.start - @start..item.end - @start]
+    is_read = days.any(slot => slot.span is some(own) and @evidence[own].kind is :readings)
+    if is_read and item.start < end and start < item.end {
+      days.sum(slot => slot.wh) == item.kwh.units
+        or result.any(found => found.kind == item.kind and found.records == item.records)
+    }
+  }
+
   var found = List<Discrepancy>()
   for item in @evidence {
     if not (item.is_measured() and item.start < end and start < item.end) { continue }

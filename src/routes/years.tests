@@ -191,16 +191,17 @@ test "a bill keeps its total or is reported, and nothing measured is estimated" 
   for period in periods {
     own = lines.filter(line => period.first <= line.date.day_number() <= period.last)
     expect own.size == period.last - period.first + 1
-    if period.source is :estimated_bill { continue }
-    expect own.all(line => line.source is :bill | :readings)
+    is_estimate = period.source is :estimated_bill
+    expect is_estimate or own.all(line => line.source is :bill | :readings)
 
     keeps_total = own.sum(line => line.kwh.units) == period.wh
     expect keeps_total or own.any(line => line.records != period.records)
+    is_listed = not keeps_total and (not is_estimate or own.any(line => line.source is :readings))
     for year in own.map(line => line.date.year).chunks_by(year => year).map(run => run[0]) {
       expect reply_for(ledger, "m", year).discrepancies.any(it => it.records == period.records)
-        != keeps_total
-      if period.source is :bill {
-        expect Statement(ledger, year).overruled_bills.has(period.records[0]) != keeps_total
+        == is_listed
+      if period.source is not :readings {
+        expect Statement(ledger, year).overruled_bills.has(period.records[0]) == is_listed
       }
     }
   }
@@ -229,7 +230,12 @@ fn check_disclosed(posted: [Fact], year: Year) {
       }
 
       if wh == period.wh { continue }
-      if period.source is :bill { expected.overruled_bills.extend(period.records) }
+      is_read =
+        used.any((number, it) => period.first <= number <= period.last and it.source is :readings)
+      if period.source is :bill or (period.source is :estimated_bill and is_read) {
+        expected.overruled_bills.extend(period.records)
+      }
+
       if period.source is :readings {
         expected.overruled_readings.push(Overruled {
           meter: meter.meter,
@@ -247,7 +253,7 @@ fn check_disclosed(posted: [Fact], year: Year) {
   expect disclosed.overruled_readings == expected.overruled_readings
 }
 
-test "a statement lists just the measurements whose days don't add up to them" (
+test "a statement lists just the bills and readings that are overruled" (
   seed: u32,
   year: DrawnYear,
   posts: Posts,
