@@ -40,9 +40,10 @@ Evidence
 - Estimated bills rank last, and keep their daily rate on the days that are left to them.
 - Energy is spread evenly in whole watt-hours, however long the bill, and the earliest days get the
   remainder.
-- Evidence whose days don't add up to it is a discrepancy in the meter's view. The year's statement
-  lists those of actual bills and of readings, the readings by meter and then by date. They don't stop
-  a report.
+- Evidence whose days don't add up to it is a discrepancy in the meter's view, but an estimated bill is
+  one only if some day of it is taken from readings. The year's statement lists them all: a meter's
+  actual bills before its estimated ones, and the readings by meter and then by date. They don't stop a
+  report.
 - A reading, or a withdrawal, that would make a meter run backward is refused.
 
 Gaps

@@ -8,9 +8,9 @@ import ./scopes { Scopes }
 import ./timeline { Discrepancy }
 import ./values { current_method, Kwh, Method, Name, RecordId, Year }
 
-// `overruled_bills` are the actual bills whose days don't add up to them, because of better
-// evidence, and `overruled_readings` are such pairs of readings. The first three releases had no
-// list of those. It has `scopes` only while some supply has one.
+// `overruled_bills` are the bills whose days don't add up to them, because of better evidence, and
+// `overruled_readings` are such pairs of readings. The first three releases had no list of those,
+// and the first four listed no estimated bills. It has `scopes` only while some supply has one.
 pub data Statement is Json {
   year: Year,
   revision: RecordId,
@@ -60,7 +60,10 @@ pub fn Statement.new(ledger: Ledger, year: Year, method: Method = current_method
     history = site.history(meter)
     discrepancies = history.discrepancies(year)
     for found in discrepancies {
-      if found.kind is :bill { overruled_bills.extend(found.records) }
+      if found.kind is :bill
+          or (found.kind is :estimated_bill and not method.is_before(:fifth_release)) {
+        overruled_bills.extend(found.records)
+      }
     }
 
     overruled_readings.append(readings_among(discrepancies, meter.meter))

@@ -91,8 +91,8 @@ test "the same records and method give the same statement in every release" {
   expect codec.hex(sha256.sha256(json.encode(statement))) == match method {
     :first_release => "b514212dc9e3588aaf97d016225616afb02e1859c33a083d00e3f7872c197e04"
     :kept_share | :horizons => "9a8befb0c0f2da93e25c495213673d108becb43c9eee767ceb2122c65c71cbbe"
-    :fourth_release | :fifth_release =>
-      "c40ada07ef540bf9ba90789e4c4aba0663c8b6ae38c1318f0c1981387b822a09"
+    :fourth_release => "c40ada07ef540bf9ba90789e4c4aba0663c8b6ae38c1318f0c1981387b822a09"
+    :fifth_release => "f509184198bf2af86805cfb9a70e2eaa200fb9ef43c81bda1d23cb118c72d45e"
   }
 }
 

@@ -217,8 +217,8 @@ pub fn Timeline.usage_on(self, day: Int) -> Usage? {
   Usage { kwh: Kwh.units(slot.wh), evidence: @evidence[own], horizon: @horizons[own] }
 }
 
-// A measurement whose days don't add up to it, because better evidence says otherwise. `start`
-// is its first day.
+// Evidence whose days don't add up to it, because better evidence says otherwise. `start` is its
+// first day.
 pub data Discrepancy {
   kind: EvidenceKind,
   records: List<RecordId>,
@@ -251,8 +251,13 @@ pub fn Timeline.discrepancies(self, start: Int, end: Int) -> List<Discrepancy> {
 
   var found = List<Discrepancy>()
   for item in @evidence {
-    if not (item.is_measured() and item.start < end and start < item.end) { continue }
-    counted_kwh = Kwh.units(@slots[item.start - @start..item.end - @start].sum(slot => slot.wh))
+    if not (item.start < end and start < item.end) { continue }
+
+    // A bill that replaces an estimate settles it. After readings, the next bill may still make up
+    // for what the estimate missed, which would then count twice.
+    days = @slots[item.start - @start..item.end - @start]
+    if not (item.is_measured() or days.any(slot => @is_from_readings(slot))) { continue }
+    counted_kwh = Kwh.units(days.sum(slot => slot.wh))
     if counted_kwh != item.kwh {
       found.push(Discrepancy {
         kind: item.kind,
@@ -265,4 +270,8 @@ pub fn Timeline.discrepancies(self, start: Int, end: Int) -> List<Discrepancy> {
   }
 
   found
+}
+
+fn Timeline.is_from_readings(self, slot: Slot) -> Bool {
+  slot.span is some(own) and @evidence[own].kind is :readings
 }
