@@ -574,6 +574,22 @@ test "the fourth method's reports read as they did, and are reproduced" {
   })
 }
 
+test "a report of the fourth method is current only if today's rules change nothing in it" {
+  (saved, is_current) = each(
+    (gap_before_partial_sale, false),
+    (gap_in_baseline, true),
+    (bill_across_partial_sale, false),
+    (gap_measured_after_sale, false),
+    (ended_meter, false),
+    (catch_up_bill, false),
+  )
+
+  with_old_data(saved, () => {
+    expect person("aud", "auditor").get("/reports/1/verification").json_at("is_current")
+      == "{is_current}"
+  })
+}
+
 test "a quarter with no bill before a partial sale is estimated from the baseline year" {
   with_old_data(gap_before_partial_sale, () => {
     auditor = person("aud", "auditor")

@@ -112,22 +112,26 @@ test "drawn companies give the same statements in every release" {
     :kept_share => "9810cb4e534a73c33b594e6f51dadcde002cb86f26603302f3dd39b4ede5e149"
     :horizons => "02af6e376d3c8d0ae487ea4da842e66da02b158ca2f4ad36bfa33586c608ec4f"
     :fourth_release => "be9b4274504baea11198e607ad73abedce5526cc6ef6731517932ae5d6384da4"
-    :fifth_release => return  // It's pinned once its rules are all in.
+    :fifth_release => "438993f4d32e462475cf1c370e46647c7af4fd57672caf3a5ba31b921faf1eff"
   }
 }
 
 // Scopes came in with no new method, since no earlier release could save a record that they use.
-// Reports depend on this hash from then on, so it mustn't be updated either.
+// Reports depend on these hashes from then on, so they mustn't be updated either.
 test "drawn companies with scopes give the same statements in every release" {
+  (method, hash) = each(
+    (Method.fourth_release, "c05dfb1e9f6e303885e966996ecc427ee8c0c0e69dc808b08fa05bb3721e8a95"),
+    (Method.fifth_release, "09455f023d4aa37b024bce3bc111eeb88e27cdbe09d63336f86eb49a3941b80c"),
+  )
+
   var hashes = List<u8>()
   for seed in 0..500 {
     state = state_with(companies.with_contracts(seed))
-    statement = Statement(Ledger.current(state), 2024 + seed % 3, :fourth_release)
+    statement = Statement(Ledger.current(state), 2024 + seed % 3, method)
     hashes.extend(sha256.sha256(json.encode(statement)))
   }
 
-  expect codec.hex(sha256.sha256(hashes))
-    == "c05dfb1e9f6e303885e966996ecc427ee8c0c0e69dc808b08fa05bb3721e8a95"
+  expect codec.hex(sha256.sha256(hashes)) == hash
 }
 
 // Reports depend on this too, and no drawn company meets it.
