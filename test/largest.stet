@@ -2,11 +2,10 @@
 // day of a leap year. The report has to add up, and to survive a kill.
 import exec
 import json
-import settings
 import tasks
 import web
+import ./server { person, post, start }
 
-const admin_token = "a-long-token-for-this-script"
 const most_meters = 5_000
 const senders = 16
 
@@ -16,31 +15,6 @@ const largest_total = "9150000000000000.000"
 // A certificate for a billion kWh takes the 335 days with no tariff down to 4.999998 kg a kWh.
 const market_total = "9149996650000000.000"
 const meter_total = "1829999330000.000"
-
-// Starts the server, and waits until it says that it's ready.
-fn start() -> exec.Child {
-  program = settings.program("PROGRAM") else panic("PROGRAM isn't set")
-  options = exec.Start {
-    output: :pipe,
-    env: [exec.Variable { name: "ADMIN_TOKENS", value: "root:{admin_token}" }],
-    overrides: exec.any_environment(),
-  }
-
-  :started(server) = exec.start(program, options) else panic("the server didn't start")
-  if Exec.stream(server, :output)?.next() is none { panic("the server didn't start") }
-  server
-}
-
-fn client(token: Str) -> web.Client {
-  url = settings.url("URL") else panic("URL isn't set")
-  web.Client { site: web.site(url), auth: web.bearer_from_secret(copy token, url), timeout: 5m }
-}
-
-fn person(key: json.Whole) -> web.Client {
-  client(client(admin_token).post_json<json.Tree>("/keys", key).at("token").text())
-}
-
-fn post(by: web.Client, path: Url, body: json.Whole) { _ = by.post_json<json.Tree>(path, body) }
 
 fn post_meter(analyst: web.Client, number: Int) {
   post(
@@ -69,7 +43,7 @@ fn post_tariff(analyst: web.Client, number: Int) {
 }
 
 fn main() {
-  var server = start()
+  var running = start()
   analyst = person(`{"holder":"Ann","role":"analyst"}`)
   manager = person(`{"holder":"Max","role":"site_manager","sites":["works"]}`)
   post(analyst, "/sites", `{"site":"works","name":"The works"}`)
@@ -96,8 +70,8 @@ fn main() {
   if refusal.status() != 409 { panic("one meter too many wasn't refused") }
 
   post(analyst, "/reports", `{"year":2024}`)
-  _ = exec.stop(server, :kill, 0s)
-  server = start()
+  _ = exec.stop(running, :kill, 0s)
+  running = start()
 
   report = analyst.get_json<json.Tree>("/reports/1")
   statement = report.at("statement")
@@ -120,5 +94,5 @@ fn main() {
 
   post(analyst, "/sites", `{"site":"depot","name":"The depot"}`)
   if manager.send(market_view, web.Request {}).status() != 403 { panic("the view wasn't refused") }
-  if exec.stop(server, :term, 10s) is not :exited(0) { panic("the server didn't stop cleanly") }
+  if exec.stop(running, :term, 10s) is not :exited(0) { panic("the server didn't stop cleanly") }
 }
