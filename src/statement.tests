@@ -1,5 +1,6 @@
 import codec
 import sha256
+import sim
 import time { Date }
 import ./companies
 import ./facts { Baseline, Fact, Meter }
@@ -8,6 +9,7 @@ import ./values { Kg, Kwh, Percent }
 import ./samples {
   bill, day, estimated_bill, factor, meter, reading, share, site, state_with, withdrawal,
 }
+import ./state { State }
 
 fn statement_of(year: Year, posted: List<Fact>, method: Method = current_method) -> Statement {
   state = state_with([site("leeds"), meter("m", "leeds")] + posted)
@@ -335,4 +337,45 @@ test "no complete year has an owned site that counts as 0 just because its meter
   state = state_with(posted)
   expect Statement(Ledger.current(state), 2025).omissions.is_empty()
     == (unmetered_days(posted, [2023, 2025]) == unmetered_days(posted + never_ended, [2023, 2025]))
+}
+
+// A drawn company with scopes, and one more site whose meter was read on this many days of 2021.
+// A bill covers the later years, so the readings change none of their figures.
+fn with_daily_readings(seed: Int, days: Int, deals: FewDeals, last_day: When?) -> State {
+  smart = Meter {
+    meter: "smart",
+    site: "hull",
+    supply: "grid",
+    last_day: last_day.map(when => date_of(when)),
+  }
+
+  dates = day("2021-01-01").through(day("2021-12-31"))
+  state_with(
+    companies.with_contracts(seed)
+      + [site("hull"), share("hull", "2020-01-01", 100), :meter(smart)]
+      + shares_of("hull", deals)
+      + [bill("2022-01-01", "2026-12-31", 36_520, on: "smart")]
+      + List.filled_by(days, at => reading("{dates[at]}", Kwh(20 * at), on: "smart"))
+  )
+}
+
+// What's allocated stands in for time, since it's the same on any machine.
+test "a statement goes through a meter's records once, and twice more to measure that year's deals" (
+  seed: u32,
+  deals: FewDeals,
+  last_day: When?,
+) {
+  costs = [2, 200].map(days => {
+    state = with_daily_readings(seed, days, deals, last_day)
+    ledger = Ledger.current(state)
+    smart = ledger.meter("smart") else panic("it was posted")
+    (
+      sim.bytes_allocated(() => { _ = History(ledger, smart.fact, [], []) }),
+      sim.bytes_allocated(() => { _ = Statement(ledger, 2025) }),
+    )
+  })
+
+  has_deal = deals.any(((year, on, _)) => year == 2025 and on is not :january_1)
+  (once, in_statement) = (costs[1].0 - costs[0].0, costs[1].1 - costs[0].1)
+  expect (in_statement + once / 2) / once <= if has_deal { 3 } else { 1 }
 }
