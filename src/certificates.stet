@@ -4,11 +4,12 @@ import ./facts { Meter }
 import ./ledger { Ledger }
 import ./market { Cover, Market }
 import ./meter_days { History }
-import ./values { Kwh, Method, Year }
+import ./survey { Survey }
+import ./values { Kwh, Year }
 
 // One for each supply that has certificates for the year, in order of name.
-pub fn covers(ledger: Ledger, year: Year, method: Method) -> List<Cover> {
-  by_supply = ledger.certificates()
+pub fn covers(survey: Survey, year: Year) -> List<Cover> {
+  by_supply = survey.ledger.certificates()
     .filter(found => found.fact.year == year)
     .sorted_by(found => (found.fact.supply, found.record))
     .group_by(found => found.fact.supply)
@@ -16,13 +17,12 @@ pub fn covers(ledger: Ledger, year: Year, method: Method) -> List<Cover> {
 
   // Which days are eligible doesn't depend on certificates, so this market needs none.
   eligible = company.add_up<Kwh>(
-    ledger,
-    method,
+    survey,
     parts => parts.sum(),
     site => site.meters.map(meter => {
-      if by_supply.has(meter.supply) { site.history(meter).eligible_kwh(year) } else { 0 }
+      if by_supply.has(meter.supply) { site.eligible_kwh(meter, year) } else { 0 }
     }),
-    Market(ledger, []),
+    Market(survey.ledger, []),
   )
 
   meters_by_supply = eligible.meters().group_by(part => part.supply)

@@ -6,12 +6,13 @@ import time { Date }
 import ./company { Breakdown, MeteredSite, Omission }
 import ./deals { Judgement }
 import ./emissions { Causes, Terms }
-import ./ledger { Ledger }
+import ./facts { Meter }
 import ./market { Market }
 import ./meter_days { History, MeterDay }
 import ./ownership { DealKind }
 import ./sales
-import ./values { current_method, Kg, Method, OwnedPercent, Year }
+import ./survey { Survey }
+import ./values { Kg, Method, OwnedPercent, Year }
 
 // `recalculated_kg` is the first year's emissions, had the company owned what it did in the second.
 // After an unmeasured deal, it also has the change in use of the part that wasn't judged.
@@ -52,11 +53,10 @@ fn Change.add(edit self, other: Change) {
 }
 
 pub fn between(
-  ledger: Ledger,
+  survey: Survey,
   from: Year,
   to: Year,
   edit omissions: Set<Omission>,
-  method: Method = current_method,
   market: read Market? = none,
 ) -> Breakdown<Change> {
   claim result.total == Change.sum(result.sites.map(site => site.figures.value))
@@ -64,41 +64,27 @@ pub fn between(
     site.figures.value == Change.sum(site.meters.map(part => part.figures.value))
   }
 
-  change = company.add_up(
-    ledger,
-    method,
-    Change.sum,
-    site => of_site(site, from, to, edit omissions, method),
-    market,
-  )
-
-  company.note_sites_without_meters(edit omissions, ledger, method, to, since: from)
+  change =
+    company.add_up(survey, Change.sum, site => of_site(site, from, to, edit omissions), market)
+  company.note_sites_without_meters(edit omissions, survey, to, since: from)
   change
 }
 
 // The first three releases judged each meter alone.
-type Rule = by_site(Judgement) | by_meter(Method)
+type Rule = by_site(Judgement) | by_meter(read History, Method)
 
-fn of_site(
-  site: MeteredSite,
-  from: Year,
-  to: Year,
-  edit omissions: Set<Omission>,
-  method: Method,
-) -> List<Change> {
+fn of_site(site: MeteredSite, from: Year, to: Year, edit omissions: Set<Omission>) -> List<Change> {
   claim result.size == site.meters.size
 
-  // Every meter is compared by the one judgement of its site.
-  spec is_by_site = method is not :first_release | :kept_share | :horizons
+  // Every meter is compared by the one judgement of its site, and between the totals that each
+  // year's own statement gives it.
+  spec is_by_site = site.survey.method is not :first_release | :kept_share | :horizons
   claim if is_by_site {
     every at, meter in site.meters {
-      history = site.history(meter)
-      follows(
-        result[at],
-        with_leap_day(history.days(from)),
-        with_leap_day(history.days(to)),
-        deals.judge(site, from, to),
-      )
+      (earlier, later) = (site.days(meter, from), site.days(meter, to))
+      follows(result[at], with_leap_day(earlier), with_leap_day(later), deals.judge(site, from, to))
+        and result[at].from_kg.units == earlier.sum(day => day.kg.units)
+        and result[at].to_kg.units == later.sum(day => day.kg.units)
     }
   }
 
@@ -109,45 +95,68 @@ fn of_site(
     deals.measures_its_deals(site, from, to)
   }
 
-  rule: Rule = if method.is_before(:fourth_release) {
-    :by_meter(method)
-  } else {
-    :by_site(deals.judge(site, from, to))
+  method = site.survey.method
+  if method.is_before(:fourth_release) {
+    return site.meters.map(meter => {
+      history = site.history(meter)
+      of_meter(
+        site,
+        meter,
+        to,
+        history.days(from),
+        history.days(to),
+        edit omissions,
+        :by_meter(history, method),
+      )
+    })
   }
 
-  site.meters.map(meter => of_meter(site.history(meter), from, to, edit omissions, rule))
+  rule: Rule = :by_site(deals.judge(site, from, to))
+  site.meters.map(
+    meter => of_meter(
+      site,
+      meter,
+      to,
+      site.days(meter, from),
+      site.days(meter, to),
+      edit omissions,
+      rule,
+    )
+  )
 }
 
 fn of_meter(
-  history: History,
-  from: Year,
+  site: MeteredSite,
+  meter: Meter,
   to: Year,
+  take from_days: List<MeterDay>,
+  take to_days: List<MeterDay>,
   edit omissions: Set<Omission>,
   rule: Rule,
 ) -> Change {
-  // These are the totals that each year's own statement gives the meter.
-  claim result.from_kg.units == history.days(from).sum(day => day.kg.units)
-  claim result.to_kg.units == history.days(to).sum(day => day.kg.units)
+  claim result.from_kg.units == (old from_days).sum(day => day.terms().kg().units)
+  claim result.to_kg.units == (old to_days).sum(day => day.terms().kg().units)
   claim if rule is :by_site(judgement) {
-    follows(result, with_leap_day(history.days(from)), with_leap_day(history.days(to)), judgement)
+    follows(result, with_leap_day(old from_days), with_leap_day(old to_days), judgement)
   }
 
-  meter = history.meter.meter
-  if history.shares.is_empty() { omissions.add(Omission { meter, year: to, missing: :share }) }
+  if site.shares.is_empty() {
+    omissions.add(Omission { meter: meter.meter, year: to, missing: :share })
+  }
 
-  (earlier, later) = (with_leap_day(history.days(from)), with_leap_day(history.days(to)))
+  (earlier, later) = (with_leap_day(from_days), with_leap_day(to_days))
   for at, before in reverse earlier {
     after = later[at]
     if before.percent > 0 or after.percent > 0 {
-      company.note_omissions(edit omissions, meter, before)
+      company.note_omissions(edit omissions, meter.meter, before)
     }
 
-    if after.percent > 0 { company.note_omissions(edit omissions, meter, after) }
+    if after.percent > 0 { company.note_omissions(edit omissions, meter.meter, after) }
   }
 
   match rule {
     :by_site(judgement) => compare_by(judgement, earlier, later)
-    :by_meter(method) => compare_meter(history, earlier, later, method)
+    :by_meter(history, method) => compare_meter(history, earlier, later, method)
   }
 }
 

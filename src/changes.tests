@@ -1,12 +1,13 @@
 import time { Date }
-import ./facts { Fact, Meter }
+import ./facts { Fact }
+import ./ledger { Ledger }
 import ./samples { bill, day, estimated_bill, factor, meter, reading, share, site, state_with }
 import ./values { Kwh, OwnedPercent, Percent, PostedKwh }
 
 fn change_of(from: Year, to: Year, posted: List<Fact>) -> Change {
   state = state_with([site("leeds"), meter("m", "leeds")] + posted)
   var omissions = Set<Omission>()
-  change = between(Ledger.current(state), from, to, edit omissions)
+  change = between(Survey(Ledger.current(state)), from, to, edit omissions)
   expect omissions.is_empty()
   change.total
 }
@@ -84,7 +85,7 @@ test "a bought site needs a factor for the baseline year" {
       + seasonal_bills(2025)
   )
   var omissions = Set<Omission>()
-  _ = between(Ledger.current(state), 2023, 2025, edit omissions)
+  _ = between(Survey(Ledger.current(state)), 2023, 2025, edit omissions)
   expect omissions.keys() == [Omission { meter: "m", year: 2023, missing: :factor }]
 }
 

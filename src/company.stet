@@ -3,11 +3,11 @@ import format { Flat }
 import json { Json }
 import time { Date }
 import ./facts { are_in_order, Factor, Meter, Share, Sourced }
-import ./ledger { Ledger }
 import ./market { Market }
-import ./meter_days { History, MeterDay }
+import ./meter_days { History, MeterDay, Rates, Totals }
 import ./ownership
-import ./values { Label, Method, Name, Year }
+import ./survey { Survey }
+import ./values { Kwh, Label, Name, Year }
 
 pub data Breakdown<T> { total: T, sites: List<SitePart<T>> }
 
@@ -74,11 +74,9 @@ pub fn Breakdown.only<T: Copy + Owned>(
   Breakdown { total: sum(sites.map(site => site.figures.value)), sites }
 }
 
-// A site that has meters. Each history is made when it's asked for, since those of a large site
-// wouldn't all fit in memory.
+// A site that has meters.
 pub type MeteredSite {
-  ledger: Ledger,
-  pub readonly method: Method,
+  pub readonly survey: read Survey,
   market: read Market?,
   pub readonly meters: [Meter],
   pub readonly shares: [Sourced<Share>],
@@ -86,9 +84,25 @@ pub type MeteredSite {
 }
   claim are_in_order(@shares)
 
+// This goes through all of the meter's records again, so use `days` wherever that will do. It's
+// made when it's asked for, since the histories of a large site wouldn't all fit in memory.
 pub fn MeteredSite.history(self, meter: Meter) -> History {
-  factors = @factors_by_supply.get(meter.supply) else panic("the meter is one of the company's")
-  History(@ledger, meter, @shares, factors, @method, @market)
+  History(@survey.ledger, meter, @shares, @factors(meter), @survey.method, @market)
+}
+
+pub fn MeteredSite.days(self, meter: Meter, year: Year) -> List<MeterDay> {
+  rates = Rates { factors: @factors(meter), contracts: @market?.contracts(@survey.ledger, meter) }
+  @survey.days(meter, year, @shares, rates)
+}
+
+fn MeteredSite.factors(self, meter: Meter) -> [Sourced<Factor>] {
+  @factors_by_supply.get(meter.supply) else panic("the meter is one of the company's")
+}
+
+// The company's part of the energy that certificates may cover. Outside scope 2 there's none.
+pub fn MeteredSite.eligible_kwh(self, meter: Meter, year: Year) -> Kwh {
+  contracts = @market?.contracts(@survey.ledger, meter) else return 0
+  Totals.of(@days(meter, year).filter(day => contracts.is_eligible(day.date, day.percent))).kwh
 }
 
 // Whether it's owned on a day of the year that's after one of its meters has ended, and on which
@@ -97,7 +111,7 @@ fn MeteredSite.outlasts_its_meters(self, year: Year) -> Bool {
   first_end = @meters.filter_map(meter => meter.last_day).min() else return false
   var idle_meters = Map<Date, Int>()
   for meter in @meters {
-    for day in @history(meter).days(year) {
+    for day in @days(meter, year) {
       if day.source is :out_of_service and day.date > first_end and day.percent > 0 {
         idle_meters.increment(day.date)
       }
@@ -108,10 +122,9 @@ fn MeteredSite.outlasts_its_meters(self, year: Year) -> Bool {
 }
 
 // `figures_of` gives a figure for each of a site's meters, in their order. With a `market`, the
-// histories are market-based.
+// days are market-based.
 pub fn add_up<T: Copy + Owned>(
-  ledger: Ledger,
-  method: Method,
+  survey: Survey,
   sum: fn([T]) -> T,
   figures_of: fn(MeteredSite) -> List<T>,
   market: read Market? = none,
@@ -121,6 +134,7 @@ pub fn add_up<T: Copy + Owned>(
     identical(site.figures.value, sum(site.meters.map(part => part.figures.value)))
   }
 
+  ledger = survey.ledger
   all_meters = ledger.meters().map(found => found.fact).sorted_by(meter => meter.site)
   var factors_by_supply = Map<Text, List<Sourced<Factor>>>()
   for meter in all_meters {
@@ -130,7 +144,7 @@ pub fn add_up<T: Copy + Owned>(
   var sites = List<SitePart<T>>()
   for site, meters in all_meters.group_by(meter => meter.site) {
     shares = ledger.shares(site)
-    figures = figures_of(MeteredSite { ledger, method, market, meters, shares, factors_by_supply })
+    figures = figures_of(MeteredSite { survey, market, meters, shares, factors_by_supply })
     parts = List.filled_by(meters.size, at => MeterPart {
       meter: meters[at].meter,
       supply: meters[at].supply,
@@ -154,17 +168,16 @@ pub type Missing = share | factor | evidence | meter | scope
 // Those with no meters at all are noted too, unless their shares say that they weren't owned then.
 pub fn note_sites_without_meters(
   edit omissions: Set<Omission>,
-  ledger: Ledger,
-  method: Method,
+  survey: Survey,
   year: Year,
   since: Year? = none,
 ) {
+  (ledger, method) = (survey.ledger, survey.method)
   if method.is_before(:fourth_release) { return }
 
   years: List<Year> = if since is some(earlier) { [earlier, year] } else { [year] }
   metered = add_up<Bool>(
-    ledger,
-    method,
+    survey,
     parts => parts.has(true),
     site => {
       outlasts = method is not :fourth_release and years.any(each => site.outlasts_its_meters(each))

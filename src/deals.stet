@@ -4,9 +4,11 @@
 // another, so all of a site's meters are judged alike.
 import time { Date }
 import ./company { MeteredSite }
+import ./facts { Meter }
 import ./meter_days { MeterDay }
 import ./ownership { Deal, DealKind, is_deal, share_on }
 import ./sales
+import ./survey { Survey }
 import ./timeline { Timeline }
 import ./values { Day, OwnedPercent, Year }
 
@@ -53,12 +55,15 @@ spec fn is_later_sale(at: Int, site: MeteredSite, from: Year, to: Year) -> Bool 
   share = site.shares[at].fact
   share.percent < site.shares[at - 1].fact.percent
     and share.from.year > to
-    and (share.percent == 0 or site.method is not :fourth_release)
+    and (share.percent == 0 or site.survey.method is not :fourth_release)
     and any meter in site.meters {
-      history = site.history(meter)
-      history.days(from).any(day => sales.is_beyond(day.horizon, share.from))
-        or history.days(to).any(day => sales.is_beyond(day.horizon, share.from))
+      reaches(site.survey, meter, from, share.from) or reaches(site.survey, meter, to, share.from)
     }
+}
+
+spec fn reaches(of: Survey, meter: Meter, year: Year, date: Date) -> Bool {
+  survey.from_records(of.ledger, of.method, meter, year)
+    .any(day => sales.is_beyond(day.horizon, date))
 }
 
 spec fn is_lowest(percent: OwnedPercent, site: MeteredSite, year: Year) -> Bool {
@@ -67,8 +72,7 @@ spec fn is_lowest(percent: OwnedPercent, site: MeteredSite, year: Year) -> Bool 
   }) and (any date: Date { date.year == year and percent == share_on(site.shares, date) })
 }
 
-// The lowest share that's left by a later sale on which either year depends. This and the next
-// function look at the shares first, which spares most sites a pass over their meters' days.
+// The lowest share that's left by a later sale on which either year depends.
 fn kept_after_later_sales(site: MeteredSite, from: Year, to: Year) -> OwnedPercent? {
   claim every at in 1..site.shares.size {
     if is_later_sale(at, site, from, to) {
@@ -83,18 +87,14 @@ fn kept_after_later_sales(site: MeteredSite, from: Year, to: Year) -> OwnedPerce
   }
 
   falls = ownership.falls_after(site.shares, Date { year: to, month: 12, day: 31 })
-    .filter(fall => fall.percent == 0 or site.method is not :fourth_release)
-  if falls.is_empty() { return none }
-
-  horizons = site.meters.flat_map(meter => {
-    history = site.history(meter)
-    [from, to].filter_map(year => history.horizon(year))
-  })
-
+    .filter(fall => fall.percent == 0 or site.survey.method is not :fourth_release)
+  horizons =
+    site.meters.flat_map(meter => [from, to].filter_map(year => site.survey.horizon(meter, year)))
   horizon = try horizons.max()
   falls.filter(fall => fall.from.day_number() < horizon).map(fall => fall.percent).min()
 }
 
+// This looks at the shares first, which spares most sites a pass over their meters' records.
 pub fn measures_its_deals(site: MeteredSite, from: Year, to: Year) -> Bool {
   claim result == every meter in site.meters {
     history = site.history(meter)

@@ -6,6 +6,7 @@
 // - `touching` shortens bills that share a day, `timeline` ranks a meter's evidence, `spreading`
 //   shares it among days and `estimates` fills gaps.
 // - `meter_days` gives each day its factor and share, and `emissions` does the arithmetic.
+// - `survey` keeps what each meter used for the length of a request, so its records are read once.
 // - `market` has the rates that stand in for factors in market-based figures, and `certificates`
 //   finds how much of a supply is covered.
 // - `changes` compares two years, on the share of a site that `deals` says can be judged.
@@ -27,10 +28,10 @@ import ./state { admin_role, database }
 
 // No route works out the company's figures unless the caller's role allows it, or they may see
 // every site that's added up.
-claim before company.add_up(ledger, _, _, _, _) inside saved_state.Database.read {
+claim before company.add_up(survey, _, _, _) inside saved_state.Database.read {
   access.Person.permit_company_figures returned _
     or access.Person.permit_publishing returned _
-    or access.Person.sees_every_site(_, ledger) returned true
+    or access.Person.sees_every_site(_, survey.ledger) returned true
 }
 
 fn add_routes(edit router: http.Router<Text>) {

@@ -10,7 +10,8 @@ import ./model
 import ./samples { day, state_with }
 import ./scopes
 import ./statement { Statement }
-import ./values { current_method, Rate, Year }
+import ./survey { Survey }
+import ./values { Rate, Year }
 
 type DrawnYear = Int where 2023 <= it <= 2026
 
@@ -25,7 +26,7 @@ fn days_of(
 }
 
 fn market_of(ledger: Ledger, year: Year) -> Market {
-  Market(ledger, certificates.covers(ledger, year, current_method))
+  Market(ledger, certificates.covers(Survey(ledger), year))
 }
 
 fn eligible_wh(posted: [Fact], ledger: Ledger, supply: Str, year: Year) -> Int {
@@ -127,11 +128,13 @@ test "a market-based change is what the company's would be with market rates for
 
   twin = state_with(rates_as_factors(posted, ledger, [since.year, year]))
   var omissions = Set<Omission>()
-  expected = by_meter(changes.between(Ledger.current(twin), since.year, year, edit omissions))
-    .filter(((name, _)) => meters_in(2, posted).any(meter => meter.meter == name))
+  expected = by_meter(
+    changes.between(Survey(Ledger.current(twin)), since.year, year, edit omissions)
+  ).filter(((name, _)) => meters_in(2, posted).any(meter => meter.meter == name))
   expect found.scope_2_market.change.map(change => by_meter(change)) == expected
 
-  compared = scopes.of_change(ledger, since.year, year, since.change) else panic("it has scopes")
+  compared =
+    scopes.of_change(Survey(ledger), since.year, year, since.change) else panic("it has scopes")
   expect found.scope_1.change == compared.scope_1.change
   expect found.scope_2_location.change == compared.scope_2_location.change
   expect found.scope_2_market.change == compared.scope_2_market.change

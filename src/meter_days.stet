@@ -53,14 +53,50 @@ pub fn MeterDay.depends_on(self, date: Date) -> Bool {
 // `estimate` is what filled the month's gaps, if it has any.
 pub data MeterMonth { month: YearMonth, estimate: Estimate?, days: List<MeterDay> }
 
-// All that's known of a meter. Its site's shares and its supply's factors are in order of date.
-// If it has `contracts`, its days have their market rates in place of those factors.
+// What a meter's energy is converted at. Its supply's factors are in order of date. If it has
+// `contracts`, its days have their market rates in place of those factors.
+pub data Rates { factors: [Sourced<Factor>], contracts: Contracts? }
+
+fn Rates.on(self, date: Date, percent: OwnedPercent) -> (KgPerKwh, RecordId?) {
+  factor = in_force(@factors, date, factor => factor.from)
+  if @contracts is some(contracts) { return contracts.rate_on(date, percent, factor) }
+  (factor?.fact.kg_per_kwh else 0, factor?.record)
+}
+
+// Gives a day its share, its rate and its emissions, but no records or horizon.
+pub fn priced_day(
+  date: Date,
+  kwh: PostedKwh,
+  source: Source,
+  shares: [Sourced<Share>],
+  rates: Rates,
+) -> MeterDay {
+  proved require are_in_order(shares)
+  claim result.date == date and result.kwh == kwh and result.source == source
+  claim result.percent == ownership.share_on(shares, date) and result.kg == result.terms().kg()
+
+  share = in_force(shares, date, share => share.from)
+  percent = share?.fact.percent else 0
+  (kg_per_kwh, factor_record) = rates.on(date, percent)
+  MeterDay {
+    date,
+    kwh,
+    source,
+    records: [],
+    kg_per_kwh,
+    factor_record,
+    percent,
+    share_record: share?.record,
+    kg: Terms { kwh, kg_per_kwh, percent }.kg(),
+  }
+}
+
+// All that's known of a meter. Its site's shares are in order of date.
 pub type History {
   pub readonly meter: Meter,
   pub readonly timeline: Timeline,
   pub readonly shares: [Sourced<Share>],
-  factors: [Sourced<Factor>],
-  contracts: Contracts?,
+  rates: Rates,
   first_owned: Date?,
   method: Method,
 }
@@ -88,8 +124,8 @@ pub fn History.new(
 
   timeline = Timeline(as_counted(ledger.bills(meter.meter), method), ledger.readings(meter.meter))
   first_owned = shares.first_where(share => share.fact.percent > 0)?.fact.from
-  contracts = market?.contracts(ledger, meter)
-  History { meter, timeline, shares, factors, contracts, first_owned, method }
+  rates = Rates { factors, contracts: market?.contracts(ledger, meter) }
+  History { meter, timeline, shares, rates, first_owned, method }
 }
 
 fn as_counted(take bills: List<Sourced<Bill>>, method: Method) -> List<Sourced<Bill>> {
@@ -129,22 +165,11 @@ pub fn History.months(self, year: Year) -> List<MeterMonth> {
   List.filled_by(12, at => @month(YearMonth { year, month: at + 1 }))
 }
 
-// The company's part of the energy that certificates may cover. Outside scope 2 there's none.
-pub fn History.eligible_kwh(self, year: Year) -> Kwh {
-  contracts = @contracts else return 0
-  Totals.of(@days(year).filter(day => contracts.is_eligible(day.date, day.percent))).kwh
-}
-
 // Whether any eligible day has a rate above 0. A day with no energy counts, since it shows its
 // rate.
 pub fn History.has_rate_to_lower(self, year: Year) -> Bool {
-  contracts = @contracts else return false
+  contracts = @rates.contracts else return false
   @days(year).any(day => day.kg_per_kwh > 0 and contracts.is_eligible(day.date, day.percent))
-}
-
-// The latest horizon of any of the year's days.
-pub fn History.horizon(self, year: Year) -> Int? {
-  @days(year).filter_map(day => day.horizon).max()
 }
 
 pub fn History.discrepancies(self, year: Year) -> List<Discrepancy> {
@@ -254,27 +279,7 @@ fn History.day(self, date: Date, estimate: Estimate?) -> MeterDay {
   claim result.date == date and @accounts_for(result)
 
   (kwh, source, records, horizon) = @energy_on(date, estimate)
-  share = in_force(@shares, date, share => share.from)
-  percent = share?.fact.percent else 0
-  (kg_per_kwh, factor_record) = @rate_on(date, percent)
-  MeterDay {
-    date,
-    kwh,
-    source,
-    records,
-    kg_per_kwh,
-    factor_record,
-    percent,
-    share_record: share?.record,
-    kg: Terms { kwh, kg_per_kwh, percent }.kg(),
-    horizon,
-  }
-}
-
-fn History.rate_on(self, date: Date, percent: OwnedPercent) -> (KgPerKwh, RecordId?) {
-  factor = in_force(@factors, date, factor => factor.from)
-  if @contracts is some(contracts) { return contracts.rate_on(date, percent, factor) }
-  (factor?.fact.kg_per_kwh else 0, factor?.record)
+  MeterDay { ..priced_day(date, kwh, source, @shares, @rates), records, horizon }
 }
 
 // Evidence counts even outside the meter's service, so that a bill never loses part of its total.

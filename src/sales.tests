@@ -8,6 +8,7 @@ import ./facts { Bill, Fact, Meter, Reading }
 import ./ledger { Ledger }
 import ./model as slow { Period }
 import ./samples { bill, day, estimated_bill, factor, meter, reading, share, site, state_with }
+import ./survey { Survey }
 import ./values { current_method, Kg, KgPerKwh, Kwh, Percent, RecordId, Year }
 
 fn day_before(date: Date) -> Date { Date.from_day_number(date.day_number() - 1) }
@@ -232,12 +233,12 @@ fn agrees_with_model(from: Year, to: Year, first_day: Date?, posted: List<Fact>)
   var omissions = Set<Omission>()
   for method in [Method.kept_share, :horizons, :fourth_release, current_method] {
     whole_site = ledger.meters().map(found => History(ledger, found.fact, shares, factors, method))
-    parts = changes.between(ledger, from, to, edit omissions, method).sites[0].meters
+    parts = changes.between(Survey(ledger, method), from, to, edit omissions).sites[0].meters
     expect parts.map(part => part.figures.value.causes)
       == whole_site.map(history => model(setup + posted, history, whole_site, from, to, method))
   }
 
-  changes.between(ledger, from, to, edit omissions).total.causes
+  changes.between(Survey(ledger), from, to, edit omissions).total.causes
 }
 
 test "the causes agree with the model" (years: Years, in_service_from: When?, posts: Posts) {
@@ -514,7 +515,7 @@ fn change_shown(from: Year, to: Year, posted: List<Fact>, kg_per_kwh: KgPerKwh =
   ]
   state = state_with(setup + posted)
   var omissions = Set<Omission>()
-  changes.between(Ledger.current(state), from, to, edit omissions).total
+  changes.between(Survey(Ledger.current(state)), from, to, edit omissions).total
 }
 
 fn saving_shown(from: Year, to: Year, posted: List<Fact>) -> Kg {

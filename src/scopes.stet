@@ -7,7 +7,8 @@ import ./ledger { Ledger }
 import ./market { Cover, Market }
 import ./meter_days { Totals }
 import ./statement { SinceBaseline }
-import ./values { current_method, Method, Scope, Year }
+import ./survey { Survey }
+import ./values { Scope, Year }
 
 // A year's figures. Each scope has a `change` if the year follows a baseline.
 pub data Scopes is Json {
@@ -29,43 +30,40 @@ pub data ScopeChange is Json { change: Breakdown<Change> }
 
 // `emissions` and `baseline` are the whole company's. Returns none while no supply has a scope.
 pub fn of_year(
-  ledger: Ledger,
+  survey: Survey,
   year: Year,
-  method: Method,
   emissions: Breakdown<Totals>,
   baseline: SinceBaseline?,
 ) -> Scopes? {
-  claim (result is none) == ledger.scopes().is_empty()
-  claim if result is some(found) and are_all_known(ledger.scopes(), emissions) {
+  claim (result is none) == survey.ledger.scopes().is_empty()
+  claim if result is some(found) and are_all_known(survey.ledger.scopes(), emissions) {
     found.scope_1.emissions.total.kg.units + found.scope_2_location.emissions.total.kg.units
       == emissions.over_meters(it => it.kg.units)
   }
 
   claim if result is some(found)
       and baseline is some(since)
-      and are_all_known(ledger.scopes(), since.change) {
+      and are_all_known(survey.ledger.scopes(), since.change) {
     found.scope_1.change is some(one)
       and found.scope_2_location.change is some(other)
       and is_split(since.change, one, other)
   }
 
-  scopes = ledger.scopes()
+  scopes = survey.ledger.scopes()
   if scopes.is_empty() { return none }
 
   proof scopes_add_up(scopes, emissions, it => it.kg.units)
-  covers = certificates.covers(ledger, year, method)
-  earlier_covers = baseline.map(since => certificates.covers(ledger, since.year, method)) else []
-  market = Market(ledger, earlier_covers + covers)
+  covers = certificates.covers(survey, year)
+  earlier_covers = baseline.map(since => certificates.covers(survey, since.year)) else []
+  market = Market(survey.ledger, earlier_covers + covers)
   market_based = company.add_up(
-    ledger,
-    method,
+    survey,
     Totals.sum,
-    site => site.meters.map(meter => Totals.of(site.history(meter).days(year))),
+    site => site.meters.map(meter => Totals.of(site.days(meter, year))),
     market,
   )
 
-  changed =
-    baseline.map(since => changes_in(ledger, since.year, year, method, market, since.change))
+  changed = baseline.map(since => changes_in(survey, since.year, year, market, since.change))
   Scopes {
     scope_1: ScopeFigures {
       emissions: totals_in(1, scopes, emissions),
@@ -84,36 +82,35 @@ pub fn of_year(
 }
 
 // `change` is the whole company's. Returns none while no supply has a scope.
-pub fn of_change(ledger: Ledger, from: Year, to: Year, change: Breakdown<Change>) -> ScopeChanges? {
-  claim (result is none) == ledger.scopes().is_empty()
-  claim if result is some(found) and are_all_known(ledger.scopes(), change) {
+pub fn of_change(survey: Survey, from: Year, to: Year, change: Breakdown<Change>) -> ScopeChanges? {
+  claim (result is none) == survey.ledger.scopes().is_empty()
+  claim if result is some(found) and are_all_known(survey.ledger.scopes(), change) {
     is_split(change, found.scope_1.change, found.scope_2_location.change)
   }
 
-  if ledger.scopes().is_empty() { return none }
-  covers = [from, to].flat_map(year => certificates.covers(ledger, year, current_method))
-  changes_in(ledger, from, to, current_method, Market(ledger, covers), change)
+  if survey.ledger.scopes().is_empty() { return none }
+  covers = [from, to].flat_map(year => certificates.covers(survey, year))
+  changes_in(survey, from, to, Market(survey.ledger, covers), change)
 }
 
 // Each scope's part is picked out of a change for the whole company, so a sale or a purchase is
 // still judged on all of a site's meters.
 fn changes_in(
-  ledger: Ledger,
+  survey: Survey,
   from: Year,
   to: Year,
-  method: Method,
   market: Market,
   change: Breakdown<Change>,
 ) -> ScopeChanges {
-  claim if are_all_known(ledger.scopes(), change) {
+  claim if are_all_known(survey.ledger.scopes(), change) {
     is_split(change, result.scope_1.change, result.scope_2_location.change)
   }
 
   // A day that has a factor has a market rate, so these are all among the omissions of `change`.
   var omissions = Set<Omission>()
-  market_based = changes.between(ledger, from, to, edit omissions, method, market)
+  market_based = changes.between(survey, from, to, edit omissions, market)
 
-  scopes = ledger.scopes()
+  scopes = survey.ledger.scopes()
   proof scopes_add_up(scopes, change, it => it.causes.bought_kg.units)
   proof scopes_add_up(scopes, change, it => it.causes.sold_kg.units)
   proof scopes_add_up(scopes, change, it => it.causes.energy_use_kg.units)

@@ -1,10 +1,12 @@
 // A year's emissions, as one revision of the ledger gives them.
 import json { Json }
 import ./changes { Change }
-import ./company { Breakdown, Omission }
+import ./company { Breakdown, MeteredSite, Omission }
+import ./facts { Baseline, Meter, Sourced }
 import ./ledger { Ledger }
-import ./meter_days { History, Totals }
+import ./meter_days { Totals }
 import ./scopes { Scopes }
+import ./survey { Survey }
 import ./timeline { Discrepancy }
 import ./values { current_method, Kwh, Method, Name, RecordId, Year }
 
@@ -54,21 +56,22 @@ pub fn Statement.new(ledger: Ledger, year: Year, method: Method = current_method
       and scopes.is_split(since.change, one, other)
   }
 
-  var omissions = Set<Omission>(), overruled_bills = List<RecordId>()
-  var overruled_readings = List<OverruledReadings>()
-  emissions = company.add_up(ledger, method, Totals.sum, site => site.meters.map(meter => {
-    history = site.history(meter)
+  chosen = baseline_before(ledger, year)
+  years: List<Year> = if chosen is some(found) { [found.fact.year, year] } else { [year] }
+  var survey = Survey(ledger, method)
+  var overruled_bills = List<RecordId>(), overruled_readings = List<OverruledReadings>()
+  survey.take_in(years, history => {
     discrepancies = history.discrepancies(year)
-    for found in discrepancies {
-      if found.kind is :bill
-          or (found.kind is :estimated_bill and not method.is_before(:fifth_release)) {
-        overruled_bills.extend(found.records)
-      }
-    }
+    overruled_bills.append(bills_among(discrepancies, method))
+    overruled_readings.append(readings_among(discrepancies, history.meter.meter))
+  })
 
-    overruled_readings.append(readings_among(discrepancies, meter.meter))
-    meter_totals(history, year, edit omissions)
-  }))
+  var omissions = Set<Omission>()
+  emissions = company.add_up(
+    survey,
+    Totals.sum,
+    site => site.meters.map(meter => meter_totals(site, meter, year, edit omissions)),
+  )
 
   prove emissions.total.kg.units == emissions.sites.sum(site => site.figures.value.kg.units)
   prove every site in emissions.sites {
@@ -78,13 +81,18 @@ pub fn Statement.new(ledger: Ledger, year: Year, method: Method = current_method
   proof company.total_is_of_meters(emissions, it => it.kg.units)
 
   // A comparison lists the sites without meters for both of its years.
-  baseline = since_baseline(ledger, year, method, edit omissions)
+  baseline = chosen.map(found => SinceBaseline {
+    year: found.fact.year,
+    record: found.record,
+    change: changes.between(survey, found.fact.year, year, edit omissions),
+  })
+
   if baseline is none {
-    company.note_sites_without_meters(edit omissions, ledger, method, year)
+    company.note_sites_without_meters(edit omissions, survey, year)
   }
 
   scopes.note_meters_without_scope(edit omissions, ledger, emissions, year)
-  by_scope = scopes.of_year(ledger, year, method, emissions, baseline)
+  by_scope = scopes.of_year(survey, year, emissions, baseline)
   Statement {
     year,
     revision: ledger.revision,
@@ -97,6 +105,18 @@ pub fn Statement.new(ledger: Ledger, year: Year, method: Method = current_method
   }
 }
 
+fn baseline_before(ledger: Ledger, year: Year) -> Sourced<Baseline>? {
+  found = try ledger.baseline()
+  if found.fact.year < year { found } else { none }
+}
+
+fn bills_among(discrepancies: [Discrepancy], method: Method) -> List<RecordId> {
+  lists_estimates = not method.is_before(:fifth_release)
+  discrepancies
+    .filter(found => found.kind is :bill or (found.kind is :estimated_bill and lists_estimates))
+    .flat_map(found => found.records)
+}
+
 fn readings_among(discrepancies: [Discrepancy], meter: Name) -> List<OverruledReadings> {
   discrepancies
     .filter(found => found.kind is :readings)
@@ -107,28 +127,23 @@ fn readings_among(discrepancies: [Discrepancy], meter: Name) -> List<OverruledRe
     })
 }
 
-fn meter_totals(history: History, year: Year, edit omissions: Set<Omission>) -> Totals {
-  claim result.kg.units == history.days(year).sum(day => day.kg.units)
+fn meter_totals(
+  site: MeteredSite,
+  meter: Meter,
+  year: Year,
+  edit omissions: Set<Omission>,
+) -> Totals {
+  claim result.kg.units == site.days(meter, year).sum(day => day.kg.units)
 
-  meter = history.meter.meter
-  if history.shares.is_empty() { omissions.add(Omission { meter, year, missing: :share }) }
-  days = history.days(year)
+  name = meter.meter
+  if site.shares.is_empty() {
+    omissions.add(Omission { meter: name, year, missing: :share })
+  }
+
+  days = site.days(meter, year)
   for day in days {
-    if day.percent > 0 { company.note_omissions(edit omissions, meter, day) }
+    if day.percent > 0 { company.note_omissions(edit omissions, name, day) }
   }
 
   Totals.of(days)
-}
-
-// Returns none unless the year comes after a baseline.
-fn since_baseline(
-  ledger: Ledger,
-  year: Year,
-  method: Method,
-  edit omissions: Set<Omission>,
-) -> SinceBaseline? {
-  baseline = try ledger.baseline()
-  if year <= baseline.fact.year { return none }
-  change = changes.between(ledger, baseline.fact.year, year, edit omissions, method)
-  SinceBaseline { year: baseline.fact.year, record: baseline.record, change }
 }

@@ -3,7 +3,8 @@ import sha256
 import sim
 import time { Date }
 import ./companies
-import ./facts { Baseline, Fact, Meter }
+import ./facts { Fact }
+import ./meter_days { History }
 import ./model
 import ./values { Kg, Kwh, Percent }
 import ./samples {
@@ -282,7 +283,7 @@ test "each site that may be owned is counted, or is listed after the other omiss
   check_sites(posted, years, statement.emissions, statement.omissions)
 
   var omissions = Set<Omission>()
-  change = changes.between(ledger, 2023, year, edit omissions)
+  change = changes.between(Survey(ledger), 2023, year, edit omissions)
   check_sites(posted, [2023, year], change, omissions.keys())
 }
 

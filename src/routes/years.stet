@@ -17,8 +17,9 @@ import /src/meter_days { History, MeterDay, Totals }
 import /src/scopes { ScopeChanges }
 import /src/state { database, State }
 import /src/statement { Statement }
+import /src/survey { Survey }
 import /src/timeline { Discrepancy }
-import /src/values { current_method, Kwh, Name, RecordId, Year }
+import /src/values { Kwh, Name, RecordId, Year }
 
 pub fn add_routes(edit router: http.Router<Text>) {
   router.read("GET /years/:year", show_year)
@@ -60,10 +61,11 @@ fn show_change(
     access.person(state, caller).permit_company_figures()
     error.check(from < year, "A year is compared with an earlier one.", code: "ends_before_start")
     ledger = as_of.ledger(state)
-    var omissions = Set<Omission>()
-    change = changes.between(ledger, from, year, edit omissions)
+    var survey = Survey(ledger), omissions = Set<Omission>()
+    survey.take_in([from, year], _ => {})
+    change = changes.between(survey, from, year, edit omissions)
     scopes.note_meters_without_scope(edit omissions, ledger, change, year)
-    by_scope = scopes.of_change(ledger, from, year, change)
+    by_scope = scopes.of_change(survey, from, year, change)
     ChangeReply {
       year,
       from,
@@ -126,7 +128,7 @@ fn market_for(person: Person, ledger: Ledger, meter: Meter, year: Year) -> Marke
     == (not person.sees_every_site(ledger) and certificates.may_lower_rates(ledger, meter, year))
 
   if person.sees_every_site(ledger) {
-    return Market(ledger, certificates.covers(ledger, year, current_method))
+    return Market(ledger, certificates.covers(Survey(ledger), year))
   }
 
   if certificates.may_lower_rates(ledger, meter, year) {
