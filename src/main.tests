@@ -979,6 +979,26 @@ test "a report that races with a tariff and a certificate has the figures of its
   })
 }
 
+test "verifications that race with a correction are reproduced, and no longer current after it" {
+  with_server(() => {
+    Office { analyst, auditor, leeds, .. } = office_with_figures()
+    _ = add(analyst, "/reports", `{"year":2025}`)
+    path = "/reports/1/verification"
+    replies = simulate(only: [], () => tasks.map_index(3, at => {
+      if at == 0 {
+        leeds.post("/bills", january_bill.replace("310", "620"))
+      } else {
+        auditor.get(path)
+      }
+    }))
+
+    expect replies[0].status() == 201
+    expect replies[1..].all(reply => reply.json_at("is_reproduced") == "true")
+    expect auditor.get(path).body == `{"is_reproduced":true,"is_current":false}`
+    expect auditor.get("/reports/2/verification").status() == 404
+  })
+}
+
 test "a site manager's market view that races with a new site is from before it, or refused" {
   with_server(() => {
     (analyst, manager) = open_site_a()

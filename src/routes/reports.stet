@@ -2,6 +2,7 @@
 import error
 import format { Flat }
 import json { Json, RawJson }
+import tasks
 import time
 import server/http { Request, Response, SignedIn }
 import server/verbs { Verbs }
@@ -15,7 +16,11 @@ pub fn add_routes(edit router: http.Router<Text>) {
   router.write("POST /reports", publish)
   router.read("GET /reports", list)
   router.read("GET /reports/:id", show)
-  router.read("GET /reports/:id/verification", verify)
+
+  // This works out two statements at once, so it has twice a request's usual memory.
+  router.with(http.Options { memory: 512 << 20 }, group => {
+    group.read("GET /reports/:id/verification", verify)
+  })
 }
 
 data Heading is Json {
@@ -87,14 +92,18 @@ fn list(caller: SignedIn<Text>, request: Request) -> ReportList {
   })
 }
 
+fn report_for(caller: SignedIn<Text>, state: State, id: Int) -> Report {
+  access.person(state, caller).permit_company_figures()
+  error.found(state.reports.get(id))
+}
+
 data ReportReply is Json { heading: Flat<Heading>, statement: RawJson }
 
 fn show(caller: SignedIn<Text>, request: Request, id: Int) -> ReportReply {
   claim if succeeds { access.Person.permit_company_figures returned _ }
 
   database.read(request, state => {
-    access.person(state, caller).permit_company_figures()
-    report = error.found(state.reports.get(id))
+    report = report_for(caller, state, id)
     statement = RawJson.read_json(report.statement) else panic("a statement is saved as JSON")
     ReportReply { heading: Flat(heading(id, report)), statement }
   })
@@ -107,14 +116,21 @@ data Verification is Json { is_reproduced: Bool, is_current: Bool }
 fn verify(caller: SignedIn<Text>, request: Request, id: Int) -> Verification {
   claim if succeeds { access.Person.permit_company_figures returned _ }
 
-  database.read(request, state => {
-    access.person(state, caller).permit_company_figures()
-    verification_of(state, error.found(state.reports.get(id)))
-  })
+  // A report and its revision never change, so the two reads needn't see the same state.
+  (is_reproduced, is_current) = tasks.all(
+    () => database.read(request, state => reproduces(state, report_for(caller, state, id))),
+    () => database.read(request, state => agrees_today(state, report_for(caller, state, id))),
+  )
+
+  Verification { is_reproduced, is_current }
 }
 
-fn verification_of(state: State, report: Report) -> Verification {
+fn reproduces(state: State, report: Report) -> Bool {
   then = Ledger.at(state, report.revision) else panic("the revision never goes back")
+  json.encode(Statement(then, report.year, report.method)) == report.statement
+}
+
+fn agrees_today(state: State, report: Report) -> Bool {
   var current = Statement(Ledger.current(state), report.year)
   current.revision = report.revision
 
@@ -123,8 +139,5 @@ fn verification_of(state: State, report: Report) -> Verification {
     current.overruled_readings = none
   }
 
-  Verification {
-    is_reproduced: json.encode(Statement(then, report.year, report.method)) == report.statement,
-    is_current: json.encode(current) == report.statement,
-  }
+  json.encode(current) == report.statement
 }

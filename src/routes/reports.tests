@@ -26,12 +26,12 @@ test "a report is reproduced only by its own figures, year, revision and method"
     method: current_method,
   }
 
-  expect verification_of(state, report) == Verification { is_reproduced: true, is_current: true }
+  expect reproduces(state, report) and agrees_today(state, report)
   damaged = each(
     Report { ..report, statement: report.statement.replace("7300.000", "7300.001") },
     Report { ..report, year: 2024 },
     Report { ..report, revision: 7 },
     Report { ..report, method: :first_release },
   )
-  expect not verification_of(state, damaged).is_reproduced
+  expect not reproduces(state, damaged)
 }
