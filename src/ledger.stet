@@ -7,7 +7,15 @@ import ./facts {
 import ./state { State }
 import ./values { Day, RecordId, Scope }
 
-pub type Ledger { state: read State, pub readonly revision: RecordId, left_out: RecordId? = none }
+pub type Ledger {
+  state: read State,
+  pub readonly revision: RecordId,
+  left_out: RecordId? = none,
+  withdrawn: Frozen<Set<RecordId>>? = none,
+}
+  claim if @withdrawn is some(listed) {
+    every record: RecordId { listed.has(record) == @is_withdrawn(record) }
+  }
 
 pub fn Ledger.current(state: State) -> Ledger { Ledger { state, revision: state.revision } }
 
@@ -18,6 +26,19 @@ pub fn Ledger.at(state: State, revision: RecordId) -> Ledger? {
 
 // What would stand if this record were withdrawn.
 pub fn Ledger.without(self, record: RecordId) -> Ledger { Ledger { ..self, left_out: record } }
+
+// The same facts, for reading a whole company's. It lists the withdrawals once, and so needn't
+// search for one for every record.
+pub fn Ledger.in_bulk(self) -> Ledger {
+  claim every record: RecordId { result.stands(record) == @stands(record) }
+
+  var withdrawn = Set<RecordId>()
+  for row in @state.records.all_by(it => it.topic).under(Kind.withdrawal.name) {
+    if row.key() <= @revision and row.value().fact is :withdrawal(it) { withdrawn.add(it.record) }
+  }
+
+  Ledger { ..self, withdrawn: Frozen.of(withdrawn) }
+}
 
 // The fact in a record, even a withdrawn one.
 pub fn Ledger.fact(self, record: RecordId) -> Fact? {
@@ -59,6 +80,12 @@ pub fn Ledger.withdrawal_of(self, record: RecordId) -> RecordId? {
   }
 
   found
+}
+
+fn Ledger.has_withdrawal(self, record: RecordId) -> Bool {
+  claim result == @is_withdrawn(record)
+
+  if @withdrawn is some(listed) { listed.has(record) } else { @withdrawal_of(record) is not none }
 }
 
 spec fn Ledger.is_withdrawn(self, record: Int) -> Bool {
@@ -116,7 +143,7 @@ fn Ledger.standing<T: Copy + Owned>(
       }
     }
 
-    if @left_out == row.key() or @withdrawal_of(row.key()) is not none { continue }
+    if @left_out == row.key() or @has_withdrawal(row.key()) { continue }
     fact = unwrap(row.value().fact) else panic("a record is indexed under its own kind")
     found.push(Sourced { record: row.key(), fact })
   }

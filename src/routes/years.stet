@@ -37,7 +37,7 @@ fn AsOf.ledger(self, state: State) -> Ledger {
 fn show_year(caller: SignedIn<Text>, request: Request, year: Year, as_of: AsOf) -> Statement {
   database.read(request, state => {
     access.person(state, caller).permit_company_figures()
-    Statement(as_of.ledger(state), year)
+    Statement(as_of.ledger(state).in_bulk(), year)
   })
 }
 
@@ -60,7 +60,7 @@ fn show_change(
   database.read(request, state => {
     access.person(state, caller).permit_company_figures()
     error.check(from < year, "A year is compared with an earlier one.", code: "ends_before_start")
-    ledger = as_of.ledger(state)
+    ledger = as_of.ledger(state).in_bulk()
     var survey = Survey(ledger), omissions = Set<Omission>()
     survey.take_in([from, year], _ => {})
     change = changes.between(survey, from, year, edit omissions)

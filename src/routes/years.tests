@@ -36,7 +36,8 @@ test "a revision gives the same figures whatever is posted, corrected or withdra
   }
 
   expect Ledger.current(state).meters().is_empty()
-  expect figures(Ledger.at(state, revision) else panic("it has been reached")) == at_the_time
+  then = Ledger.at(state, revision) else panic("it has been reached")
+  expect figures(then) == at_the_time and figures(then.in_bulk()) == at_the_time
 }
 
 // Watt-hours and grams that the company owns: all of each, and then the part that's estimated.
