@@ -71,20 +71,21 @@ pub fn between(
 }
 
 // The first three releases judged each meter alone.
-type Rule = by_site(Judgement) | by_meter(read History, Method)
+type Rule = by_site(Judgement) | by_meter(Method)
 
 fn of_site(site: MeteredSite, from: Year, to: Year, edit omissions: Set<Omission>) -> List<Change> {
   claim result.size == site.meters.size
 
-  // Every meter is compared by the one judgement of its site, and between the totals that each
-  // year's own statement gives it.
+  // Every meter is compared by the one judgement of its site.
   spec is_by_site = site.survey.method is not :first_release | :kept_share | :horizons
   claim if is_by_site {
     every at, meter in site.meters {
-      (earlier, later) = (site.days(meter, from), site.days(meter, to))
-      follows(result[at], with_leap_day(earlier), with_leap_day(later), deals.judge(site, from, to))
-        and result[at].from_kg.units == earlier.sum(day => day.kg.units)
-        and result[at].to_kg.units == later.sum(day => day.kg.units)
+      follows(
+        result[at],
+        with_leap_day(site.days(meter, from)),
+        with_leap_day(site.days(meter, to)),
+        deals.judge(site, from, to),
+      )
     }
   }
 
@@ -95,68 +96,67 @@ fn of_site(site: MeteredSite, from: Year, to: Year, edit omissions: Set<Omission
     deals.measures_its_deals(site, from, to)
   }
 
-  method = site.survey.method
-  if method.is_before(:fourth_release) {
-    return site.meters.map(meter => {
-      history = site.history(meter)
-      of_meter(
-        site,
-        meter,
-        to,
-        history.days(from),
-        history.days(to),
-        edit omissions,
-        :by_meter(history, method),
-      )
-    })
+  rule: Rule = if site.survey.method.is_before(:fourth_release) {
+    :by_meter(site.survey.method)
+  } else {
+    :by_site(deals.judge(site, from, to))
   }
 
-  rule: Rule = :by_site(deals.judge(site, from, to))
-  site.meters.map(
-    meter => of_meter(
-      site,
-      meter,
-      to,
-      site.days(meter, from),
-      site.days(meter, to),
-      edit omissions,
-      rule,
-    )
-  )
+  site.meters.map(meter => of_meter(site, meter, from, to, edit omissions, rule))
 }
 
 fn of_meter(
   site: MeteredSite,
   meter: Meter,
+  from: Year,
   to: Year,
-  take from_days: List<MeterDay>,
-  take to_days: List<MeterDay>,
   edit omissions: Set<Omission>,
   rule: Rule,
 ) -> Change {
-  claim result.from_kg.units == (old from_days).sum(day => day.terms().kg().units)
-  claim result.to_kg.units == (old to_days).sum(day => day.terms().kg().units)
+  // These are the totals that each year's own statement gives the meter.
   claim if rule is :by_site(judgement) {
-    follows(result, with_leap_day(old from_days), with_leap_day(old to_days), judgement)
+    result.from_kg.units == site.days(meter, from).sum(day => day.kg.units)
+      and result.to_kg.units == site.days(meter, to).sum(day => day.kg.units)
+      and follows(
+        result,
+        with_leap_day(site.days(meter, from)),
+        with_leap_day(site.days(meter, to)),
+        judgement,
+      )
   }
 
+  claim if rule is :by_meter(_) {
+    result.from_kg.units == site.history(meter).days(from).sum(day => day.kg.units)
+      and result.to_kg.units == site.history(meter).days(to).sum(day => day.kg.units)
+  }
+
+  name = meter.meter
   if site.shares.is_empty() {
-    omissions.add(Omission { meter: meter.meter, year: to, missing: :share })
+    omissions.add(Omission { meter: name, year: to, missing: :share })
   }
 
-  (earlier, later) = (with_leap_day(from_days), with_leap_day(to_days))
+  (earlier, later) = (with_leap_day(site.days(meter, from)), with_leap_day(site.days(meter, to)))
   for at, before in reverse earlier {
     after = later[at]
     if before.percent > 0 or after.percent > 0 {
-      company.note_omissions(edit omissions, meter.meter, before)
+      company.note_omissions(edit omissions, name, before)
     }
 
-    if after.percent > 0 { company.note_omissions(edit omissions, meter.meter, after) }
+    if after.percent > 0 { company.note_omissions(edit omissions, name, after) }
   }
 
   match rule {
     :by_site(judgement) => compare_by(judgement, earlier, later)
-    :by_meter(history, method) => compare_meter(history, earlier, later, method)
+    :by_meter(method) => {
+      // These methods need each day's records and horizon, which a survey doesn't keep.
+      history = site.history(meter)
+      compare_meter(
+        history,
+        with_leap_day(history.days(from)),
+        with_leap_day(history.days(to)),
+        method,
+      )
+    }
   }
 }
 

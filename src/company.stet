@@ -91,6 +91,8 @@ pub fn MeteredSite.history(self, meter: Meter) -> History {
 }
 
 pub fn MeteredSite.days(self, meter: Meter, year: Year) -> List<MeterDay> {
+  claim every day in result { day.kg == day.terms().kg() }
+
   rates = Rates { factors: @factors(meter), contracts: @market?.contracts(@survey.ledger, meter) }
   @survey.days(meter, year, @shares, rates)
 }

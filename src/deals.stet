@@ -4,11 +4,9 @@
 // another, so all of a site's meters are judged alike.
 import time { Date }
 import ./company { MeteredSite }
-import ./facts { Meter }
 import ./meter_days { MeterDay }
 import ./ownership { Deal, DealKind, is_deal, share_on }
 import ./sales
-import ./survey { Survey }
 import ./timeline { Timeline }
 import ./values { Day, OwnedPercent, Year }
 
@@ -56,14 +54,13 @@ spec fn is_later_sale(at: Int, site: MeteredSite, from: Year, to: Year) -> Bool 
   share.percent < site.shares[at - 1].fact.percent
     and share.from.year > to
     and (share.percent == 0 or site.survey.method is not :fourth_release)
-    and any meter in site.meters {
-      reaches(site.survey, meter, from, share.from) or reaches(site.survey, meter, to, share.from)
-    }
+    and depends_on(site, from, to, share.from)
 }
 
-spec fn reaches(of: Survey, meter: Meter, year: Year, date: Date) -> Bool {
-  survey.from_records(of.ledger, of.method, meter, year)
-    .any(day => sales.is_beyond(day.horizon, date))
+spec fn depends_on(site: MeteredSite, from: Year, to: Year, date: Date) -> Bool {
+  any meter in site.meters {
+    site.survey.depends_on(meter, from, date) or site.survey.depends_on(meter, to, date)
+  }
 }
 
 spec fn is_lowest(percent: OwnedPercent, site: MeteredSite, year: Year) -> Bool {
@@ -88,10 +85,20 @@ fn kept_after_later_sales(site: MeteredSite, from: Year, to: Year) -> OwnedPerce
 
   falls = ownership.falls_after(site.shares, Date { year: to, month: 12, day: 31 })
     .filter(fall => fall.percent == 0 or site.survey.method is not :fourth_release)
-  horizons =
-    site.meters.flat_map(meter => [from, to].filter_map(year => site.survey.horizon(meter, year)))
-  horizon = try horizons.max()
+  horizon = horizon_of(site, from, to)
   falls.filter(fall => fall.from.day_number() < horizon).map(fall => fall.percent).min()
+}
+
+// The latest horizon of any of the site's days in either year.
+fn horizon_of(site: MeteredSite, from: Year, to: Year) -> Int {
+  claim every date: Date {
+    (date.day_number() < result) == depends_on(site, from, to, date)
+  }
+
+  site.meters
+      .map(meter => max(site.survey.horizon(meter, from), site.survey.horizon(meter, to)))
+      .max()
+    else panic("the site has meters")
 }
 
 // This looks at the shares first, which spares most sites a pass over their meters' records.

@@ -34,6 +34,12 @@ pub fn Ledger.in_bulk(self) -> Ledger {
 
   var withdrawn = Set<RecordId>()
   for row in @state.records.all_by(it => it.topic).under(Kind.withdrawal.name) {
+    invariant every id: RecordId {
+      if id <= @revision and @state.records.row(id)?.fact is some(:withdrawal(it)) {
+        _rest.rows_left().get(id) is not none or withdrawn.has(it.record)
+      }
+    }
+
     if row.key() <= @revision and row.value().fact is :withdrawal(it) { withdrawn.add(it.record) }
   }
 

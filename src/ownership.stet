@@ -34,6 +34,14 @@ pub spec fn is_deal(deal: Deal, shares: [Sourced<Share>], first: Year, last: Yea
 
 // The shares that follow this date and are lower than the one before, in order.
 pub fn falls_after(shares: [Sourced<Share>], date: Date) -> List<Share> {
+  claim every at in 1..shares.size {
+    if is_fall_after(date, shares, at) { result.has(shares[at].fact) }
+  }
+
+  claim every fall in result {
+    any at in 1..shares.size { is_fall_after(date, shares, at) and fall == shares[at].fact }
+  }
+
   var falls = List<Share>()
   for at in 1..shares.size {
     share = shares[at].fact
@@ -41,6 +49,12 @@ pub fn falls_after(shares: [Sourced<Share>], date: Date) -> List<Share> {
   }
 
   falls
+}
+
+pub spec fn is_fall_after(date: Date, shares: [Sourced<Share>], at: Int) -> Bool {
+  1 <= at < shares.size
+    and date < shares[at].fact.from
+    and shares[at].fact.percent < shares[at - 1].fact.percent
 }
 
 pub spec fn share_on(shares: [Sourced<Share>], date: Date) -> OwnedPercent {

@@ -84,7 +84,7 @@ spec fn sees_past_a_sale(history: History, earlier: [MeterDay], later: [MeterDay
   }
 }
 
-pub spec fn is_beyond(horizon: Int?, date: Date) -> Bool {
+spec fn is_beyond(horizon: Int?, date: Date) -> Bool {
   horizon is some(day) and day > date.day_number()
 }
 

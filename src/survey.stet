@@ -9,14 +9,19 @@ import ./ownership
 import ./values { current_method, Method, PostedKwh, Year }
 
 // A year of one meter. The lists are apart because that takes half the memory. `horizon` is the
-// latest of its days'.
-data YearOfUse { kwh: List<PostedKwh>, sources: List<Source>, horizon: Int? }
+// latest of its days', if any has one, and otherwise comes before every date.
+data YearOfUse { kwh: List<PostedKwh>, sources: List<Source>, horizon: Int }
 
 fn YearOfUse.of(days: [MeterDay]) -> YearOfUse {
+  claim result.kwh == days.map(day => day.kwh) and result.sources == days.map(day => day.source)
+  claim every date: Date {
+    (date.day_number() < result.horizon) == days.any(day => day.depends_on(date))
+  }
+
   YearOfUse {
     kwh: days.map(day => day.kwh),
     sources: days.map(day => day.source),
-    horizon: days.filter_map(day => day.horizon).max(),
+    horizon: days.filter_map(day => day.horizon).max() else Int.min_value(),
   }
 }
 
@@ -49,7 +54,7 @@ pub fn Survey.take_in(edit self, years: [Year], visit: fn(History)) {
 }
 
 // A meter's days with no factors, on which their energy doesn't depend.
-pub fn from_records(ledger: Ledger, method: Method, meter: Meter, year: Year) -> List<MeterDay> {
+fn from_records(ledger: Ledger, method: Method, meter: Meter, year: Year) -> List<MeterDay> {
   shares = ledger.shares(meter.site)
   History(ledger, meter, shares, [], method).days(year)
 }
@@ -88,12 +93,15 @@ pub fn Survey.days(
 }
 
 // The latest horizon of any of the year's days.
-pub fn Survey.horizon(self, meter: Meter, year: Year) -> Int? {
-  spec own = from_records(@ledger, @method, meter, year)
-  claim if result is not none { own.any(day => day.horizon == result) }
-  claim every day in own {
-    if day.horizon is some(its) { result is some(latest) and its <= latest }
+pub fn Survey.horizon(self, meter: Meter, year: Year) -> Int {
+  claim every date: Date {
+    (date.day_number() < result) == @depends_on(meter, year, date)
   }
 
   @use(meter, year).horizon
+}
+
+// What was used from this date on can affect one of the year's days.
+pub spec fn Survey.depends_on(self, meter: Meter, year: Year, date: Date) -> Bool {
+  from_records(@ledger, @method, meter, year).any(day => day.depends_on(date))
 }
