@@ -113,6 +113,8 @@ fn of_meter(
   edit omissions: Set<Omission>,
   rule: Rule,
 ) -> Change {
+  proved require site.meters.has(meter)
+
   // These are the totals that each year's own statement gives the meter.
   claim if rule is :by_site(judgement) {
     result.from_kg.units == site.days(meter, from).sum(day => day.kg.units)

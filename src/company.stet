@@ -83,6 +83,7 @@ pub type MeteredSite {
   factors_by_supply: read Map<Text, List<Sourced<Factor>>>,
 }
   claim are_in_order(@shares)
+  claim every meter in @meters { @shares == @survey.ledger.shares(meter.site) }
 
 // This goes through all of the meter's records again, so use `days` wherever that will do. It's
 // made when it's asked for, since the histories of a large site wouldn't all fit in memory.
@@ -91,6 +92,7 @@ pub fn MeteredSite.history(self, meter: Meter) -> History {
 }
 
 pub fn MeteredSite.days(self, meter: Meter, year: Year) -> List<MeterDay> {
+  proved require @meters.has(meter)
   claim every day in result { day.kg == day.terms().kg() }
 
   rates = Rates { factors: @factors(meter), contracts: @market?.contracts(@survey.ledger, meter) }
@@ -103,6 +105,8 @@ fn MeteredSite.factors(self, meter: Meter) -> [Sourced<Factor>] {
 
 // The company's part of the energy that certificates may cover. Outside scope 2 there's none.
 pub fn MeteredSite.eligible_kwh(self, meter: Meter, year: Year) -> Kwh {
+  proved require @meters.has(meter)
+
   contracts = @market?.contracts(@survey.ledger, meter) else return 0
   Totals.of(@days(meter, year).filter(day => contracts.is_eligible(day.date, day.percent))).kwh
 }

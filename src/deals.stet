@@ -49,10 +49,9 @@ pub fn judge(site: MeteredSite, from: Year, to: Year) -> Judgement {
 // The share at this position is a fall after both years, and a day of one of them depends on what's
 // used from then on. The fourth method counted only a fall to 0.
 spec fn is_later_sale(at: Int, site: MeteredSite, from: Year, to: Year) -> Bool {
-  if not (1 <= at < site.shares.size) { return false }
+  if not ownership.is_fall(site.shares, at) { return false }
   share = site.shares[at].fact
-  share.percent < site.shares[at - 1].fact.percent
-    and share.from.year > to
+  share.from.year > to
     and (share.percent == 0 or site.survey.method is not :fourth_release)
     and depends_on(site, from, to, share.from)
 }
@@ -83,10 +82,12 @@ fn kept_after_later_sales(site: MeteredSite, from: Year, to: Year) -> OwnedPerce
     }
   }
 
-  falls = ownership.falls_after(site.shares, Date { year: to, month: 12, day: 31 })
-    .filter(fall => fall.percent == 0 or site.survey.method is not :fourth_release)
   horizon = horizon_of(site, from, to)
-  falls.filter(fall => fall.from.day_number() < horizon).map(fall => fall.percent).min()
+  ownership.falls(site.shares)
+    .filter(fall => fall.date.year > to and fall.date.day_number() < horizon)
+    .filter(fall => fall.percent == 0 or site.survey.method is not :fourth_release)
+    .map(fall => fall.percent)
+    .min()
 }
 
 // The latest horizon of any of the site's days in either year.
@@ -96,7 +97,12 @@ fn horizon_of(site: MeteredSite, from: Year, to: Year) -> Int {
   }
 
   site.meters
-      .map(meter => max(site.survey.horizon(meter, from), site.survey.horizon(meter, to)))
+      .map(
+        meter => max(
+          site.survey.horizon(meter, from, site.shares),
+          site.survey.horizon(meter, to, site.shares),
+        )
+      )
       .max()
     else panic("the site has meters")
 }

@@ -6,7 +6,7 @@ import ./estimates { Estimate }
 import ./facts { are_in_order, Bill, Factor, Meter, Share, Sourced }
 import ./ledger { Ledger }
 import ./market { Contracts, Market }
-import ./ownership
+import ./ownership { Fall }
 import ./timeline { Discrepancy, EvidenceKind, Timeline, was_measured }
 import ./touching
 import ./values {
@@ -98,7 +98,7 @@ pub type History {
   pub readonly shares: [Sourced<Share>],
   rates: Rates,
   first_owned: Date?,
-  method: Method,
+  falls: List<Fall>,
 }
   claim are_in_order(@shares)
 
@@ -125,7 +125,10 @@ pub fn History.new(
   timeline = Timeline(as_counted(ledger.bills(meter.meter), method), ledger.readings(meter.meter))
   first_owned = shares.first_where(share => share.fact.percent > 0)?.fact.from
   rates = Rates { factors, contracts: market?.contracts(ledger, meter) }
-  History { meter, timeline, shares, rates, first_owned, method }
+
+  // The first four methods filled gaps without regard to partial sales.
+  falls = if method.is_before(:fifth_release) { [] } else { ownership.falls(shares) }
+  History { meter, timeline, shares, rates, first_owned, falls }
 }
 
 fn as_counted(take bills: List<Sourced<Bill>>, method: Method) -> List<Sourced<Bill>> {
@@ -230,12 +233,7 @@ fn History.month(self, month: YearMonth) -> MeterMonth {
 // show the sale as a saving, so it's sampled only if there's nothing else. The time after a partial
 // sale is sampled only if it's a better match for the month than any before.
 fn History.estimate(self, month: YearMonth) -> Estimate? {
-  next_sale = if @method.is_before(:fifth_release) {
-    none
-  } else {
-    ownership.falls_after(@shares, month.first_day()).first()?.from
-  }
-
+  next_sale = @falls.get(@falls.partition_point(fall => fall.date <= month.first_day()))?.date
   estimates.for_month(
     @timeline,
     month,

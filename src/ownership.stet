@@ -32,29 +32,32 @@ pub spec fn is_deal(deal: Deal, shares: [Sourced<Share>], first: Year, last: Yea
     and if deal.kind is :sale { after < before } else { after > before }
 }
 
-// The shares that follow this date and are lower than the one before, in order.
-pub fn falls_after(shares: [Sourced<Share>], date: Date) -> List<Share> {
+// A fall in the company's share, and what it leaves.
+pub data Fall { date: Day, percent: OwnedPercent }
+
+// In order of date.
+pub fn falls(shares: [Sourced<Share>]) -> List<Fall> {
   claim every at in 1..shares.size {
-    if is_fall_after(date, shares, at) { result.has(shares[at].fact) }
+    if is_fall(shares, at) { result.has(fall_at(shares[at].fact)) }
   }
 
   claim every fall in result {
-    any at in 1..shares.size { is_fall_after(date, shares, at) and fall == shares[at].fact }
+    any at in 1..shares.size { is_fall(shares, at) and fall == fall_at(shares[at].fact) }
   }
 
-  var falls = List<Share>()
+  var found = List<Fall>()
   for at in 1..shares.size {
     share = shares[at].fact
-    if date < share.from and share.percent < shares[at - 1].fact.percent { falls.push(share) }
+    if share.percent < shares[at - 1].fact.percent { found.push(fall_at(share)) }
   }
 
-  falls
+  found
 }
 
-pub spec fn is_fall_after(date: Date, shares: [Sourced<Share>], at: Int) -> Bool {
-  1 <= at < shares.size
-    and date < shares[at].fact.from
-    and shares[at].fact.percent < shares[at - 1].fact.percent
+fn fall_at(share: Share) -> Fall { Fall { date: share.from, percent: share.percent } }
+
+pub spec fn is_fall(shares: [Sourced<Share>], at: Int) -> Bool {
+  1 <= at < shares.size and shares[at].fact.percent < shares[at - 1].fact.percent
 }
 
 pub spec fn share_on(shares: [Sourced<Share>], date: Date) -> OwnedPercent {

@@ -67,17 +67,7 @@ pub fn Statement.new(ledger: Ledger, year: Year, method: Method = current_method
   })
 
   var omissions = Set<Omission>()
-  emissions = company.add_up(
-    survey,
-    Totals.sum,
-    site => site.meters.map(meter => meter_totals(site, meter, year, edit omissions)),
-  )
-
-  prove emissions.total.kg.units == emissions.sites.sum(site => site.figures.value.kg.units)
-  prove every site in emissions.sites {
-    site.figures.value.kg.units == site.meters.sum(part => part.figures.value.kg.units)
-  }
-
+  emissions = company_totals(survey, year, edit omissions)
   proof company.total_is_of_meters(emissions, it => it.kg.units)
 
   // A comparison lists the sites without meters for both of its years.
@@ -127,12 +117,26 @@ fn readings_among(discrepancies: [Discrepancy], meter: Name) -> List<OverruledRe
     })
 }
 
+fn company_totals(survey: Survey, year: Year, edit omissions: Set<Omission>) -> Breakdown<Totals> {
+  claim result.total.kg.units == result.sites.sum(site => site.figures.value.kg.units)
+  claim every site in result.sites {
+    site.figures.value.kg.units == site.meters.sum(part => part.figures.value.kg.units)
+  }
+
+  company.add_up(
+    survey,
+    Totals.sum,
+    site => site.meters.map(meter => meter_totals(site, meter, year, edit omissions)),
+  )
+}
+
 fn meter_totals(
   site: MeteredSite,
   meter: Meter,
   year: Year,
   edit omissions: Set<Omission>,
 ) -> Totals {
+  proved require site.meters.has(meter)
   claim result.kg.units == site.days(meter, year).sum(day => day.kg.units)
 
   name = meter.meter

@@ -32,7 +32,7 @@ pub type Survey {
 }
   // It has nothing but what the records give.
   claim every key, use in @known {
-    use == YearOfUse.of(from_records(@ledger, @method, key.0, key.1))
+    use == YearOfUse.of(from_records(@ledger, @method, key.0, key.1, @ledger.shares(key.0.site)))
   }
 
 pub fn Survey.new(ledger: Ledger, method: Method = current_method) -> Survey {
@@ -42,27 +42,35 @@ pub fn Survey.new(ledger: Ledger, method: Method = current_method) -> Survey {
 // Goes through each meter's records once, in the statement's order, and shows `visit` its history.
 // Any other year is worked out each time that it's asked for.
 pub fn Survey.take_in(edit self, years: [Year], visit: fn(History)) {
-  for found in @ledger.meters().sorted_by(found => found.fact.site) {
-    shares = @ledger.shares(found.fact.site)
-    history = History(@ledger, found.fact, shares, [], @method)
-    for year in years {
-      @known[(found.fact, year)] = YearOfUse.of(history.days(year))
+  all_meters = @ledger.meters().map(found => found.fact).sorted_by(meter => meter.site)
+  for site, meters in all_meters.group_by(meter => meter.site) {
+    shares = @ledger.shares(site)
+    for meter in meters {
+      history = History(@ledger, meter, shares, [], @method)
+      for year in years { @known[(meter, year)] = YearOfUse.of(history.days(year)) }
+      visit(history)
     }
-
-    visit(history)
   }
 }
 
 // A meter's days with no factors, on which their energy doesn't depend.
-fn from_records(ledger: Ledger, method: Method, meter: Meter, year: Year) -> List<MeterDay> {
-  shares = ledger.shares(meter.site)
+fn from_records(
+  ledger: Ledger,
+  method: Method,
+  meter: Meter,
+  year: Year,
+  shares: [Sourced<Share>],
+) -> List<MeterDay> {
+  proved require are_in_order(shares)
+
   History(ledger, meter, shares, [], method).days(year)
 }
 
-fn Survey.use(self, meter: Meter, year: Year) -> YearOfUse {
-  claim result == YearOfUse.of(from_records(@ledger, @method, meter, year))
+fn Survey.use(self, meter: Meter, year: Year, shares: [Sourced<Share>]) -> YearOfUse {
+  proved require shares == @ledger.shares(meter.site)
+  claim result == YearOfUse.of(from_records(@ledger, @method, meter, year, shares))
 
-  @known.get((meter, year)) else YearOfUse.of(from_records(@ledger, @method, meter, year))
+  @known.get((meter, year)) else YearOfUse.of(from_records(@ledger, @method, meter, year, shares))
 }
 
 // These name no records, and have no horizons.
@@ -73,8 +81,8 @@ pub fn Survey.days(
   shares: [Sourced<Share>],
   rates: Rates,
 ) -> List<MeterDay> {
-  proved require are_in_order(shares)
-  spec own = from_records(@ledger, @method, meter, year)
+  proved require shares == @ledger.shares(meter.site)
+  spec own = from_records(@ledger, @method, meter, year, shares)
   claim result.size == own.size
   claim every at, day in result {
     day.date == own[at].date
@@ -84,7 +92,7 @@ pub fn Survey.days(
       and day.kg == day.terms().kg()
   }
 
-  use = @use(meter, year)
+  use = @use(meter, year, shares)
   dates = Date { year, month: 1, day: 1 }.through(Date { year, month: 12, day: 31 })
   List.filled_by(
     dates.size,
@@ -93,15 +101,17 @@ pub fn Survey.days(
 }
 
 // The latest horizon of any of the year's days.
-pub fn Survey.horizon(self, meter: Meter, year: Year) -> Int {
+pub fn Survey.horizon(self, meter: Meter, year: Year, shares: [Sourced<Share>]) -> Int {
+  proved require shares == @ledger.shares(meter.site)
   claim every date: Date {
     (date.day_number() < result) == @depends_on(meter, year, date)
   }
 
-  @use(meter, year).horizon
+  @use(meter, year, shares).horizon
 }
 
 // What was used from this date on can affect one of the year's days.
 pub spec fn Survey.depends_on(self, meter: Meter, year: Year, date: Date) -> Bool {
-  from_records(@ledger, @method, meter, year).any(day => day.depends_on(date))
+  from_records(@ledger, @method, meter, year, @ledger.shares(meter.site))
+    .any(day => day.depends_on(date))
 }
