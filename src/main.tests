@@ -7,7 +7,12 @@ import server/access_test { Customer }
 import server/request_search
 import server/scenarios { Reply, TestClient, anonymous, as_user, kill, power_loss, start }
 import server/two_worlds
-import ./facts { Kind }
+import ./facts { Baseline, Fact, Kind, Meter }
+import ./samples {
+  bill, day, estimated_bill, factor, grid_and_gas, meter, reading, share, site, supply,
+}
+
+import ./values { PostedKwh }
 
 with scenarios
 
@@ -61,6 +66,50 @@ fn add(client: TestClient, path: Str, body: Str) -> Int {
   reply = client.post(path, body)
   expect reply.status() == 201
   reply.int_at("id")
+}
+
+// An analyst, and the manager of the site a.
+data Team { analyst: TestClient, manager: TestClient }
+
+// The facts get the ids 1, 2, 3 and so on.
+fn open_with(posted: [Fact]) -> Team {
+  team = Team { analyst: person("ann", "analyst"), manager: person("max", "site_manager", ["a"]) }
+  for fact in posted { team.post(fact) }
+  team
+}
+
+fn Team.post(self, fact: Fact) {
+  _ = match fact {
+    :site(it) => add(@analyst, "/sites", json.encode(it))
+    :meter(it) => add(@analyst, "/meters", json.encode(it))
+    :bill(it) => add(@manager, "/bills", json.encode(it))
+    :reading(it) => add(@manager, "/readings", json.encode(it))
+    :share(it) => add(@analyst, "/shares", json.encode(it))
+    :factor(it) => add(@analyst, "/factors", json.encode(it))
+    :baseline(it) => add(@analyst, "/baseline", json.encode(it))
+    :withdrawal(it) => add(@analyst, "/withdrawals", json.encode(it))
+    :supply(it) => add(@analyst, "/supplies", json.encode(it))
+    :tariff(it) => add(@analyst, "/tariffs", json.encode(it))
+    :certificate(it) => add(@analyst, "/certificates", json.encode(it))
+  }
+}
+
+// The site a is wholly owned, and its meter x is at 1 kg a kWh. The baseline is 2023. Those are
+// records 1 to 5, and `posted` follows them.
+fn open_site_a(posted: List<Fact>) -> Team {
+  set_up: List<Fact> = [
+    site("a"),
+    meter("x", "a"),
+    share("a", "2020-01-01", 100),
+    factor("2020-01-01", 1),
+    :baseline(Baseline { year: 2023 }),
+  ]
+
+  open_with(set_up + posted)
+}
+
+fn year_on_x(year: Int, kwh: PostedKwh) -> Fact {
+  bill("{year}-01-01", "{year}-12-31", kwh, on: "x")
 }
 
 data Office { analyst: TestClient, auditor: TestClient, leeds: TestClient, york: TestClient }
@@ -491,7 +540,13 @@ test "a report of the third release is current only if today's rules change noth
 }
 
 test "a meter's view shortens bills that touch, and their records stay as posted" {
-  with_old_data(touching_bills, () => {
+  with_server(() => {
+    _ = open_site_a([
+      bill("2025-01-01", "2025-02-01", 992, on: "x"),
+      bill("2025-02-01", "2025-03-01", 756, on: "x"),
+      bill("2025-03-01", "2025-04-01", 960, on: "x"),
+    ])
+
     auditor = person("aud", "auditor")
     detail = auditor.get("/years/2025/meters/x")
     expect [0, 1, 2].map(at => detail.json_at("months.{at}.metered_kwh"))
@@ -503,8 +558,9 @@ test "a meter's view shortens bills that touch, and their records stay as posted
 }
 
 test "an owned site with no meters is an omission, and stops a report" {
-  with_old_data(site_without_meters, () => {
-    analyst = person("ann", "analyst")
+  with_server(() => {
+    analyst =
+      open_site_a([year_on_x(2023, 7300), site("york"), share("york", "2020-01-01", 100)]).analyst
     expect analyst.post("/reports", `{"year":2025}`).status() == 409
     for path in ["/years/2025", "/years/2025/since/2023"] {
       expect analyst.get(path).json_at("omissions")
@@ -516,19 +572,25 @@ test "an owned site with no meters is an omission, and stops a report" {
       expect analyst.get(path).json_at("omissions") == "[]"
     }
 
-    expect add(analyst, "/reports", `{"year":2025}`) == 2
+    expect add(analyst, "/reports", `{"year":2025}`) == 1
   })
 }
 
 test "a statement lists readings that bills overrule, and is still published" {
-  with_old_data(overruled_readings, () => {
-    analyst = person("ann", "analyst")
+  with_server(() => {
+    Team { analyst, .. } = open_site_a([
+      bill("2025-01-01", "2025-01-31", 310, on: "x"),
+      bill("2025-02-01", "2025-02-28", 280, on: "x"),
+      reading("2025-01-15", 0, on: "x"),
+      reading("2025-02-15", 5000, on: "x"),
+    ])
+
     listed = `[{"meter":"x","records":[8,9],"stated_kwh":5000.000,"counted_kwh":310.000}]`
     expect analyst.get("/years/2025").json_at("overruled_readings") == listed
     expect analyst.get("/years/2024").json_at("overruled_readings") == "[]"
-    expect add(analyst, "/reports", `{"year":2025}`) == 2
-    expect analyst.get("/reports/2").json_at("statement.overruled_readings") == listed
-    expect analyst.get("/reports/2/verification").body == `{"is_reproduced":true,"is_current":true}`
+    expect add(analyst, "/reports", `{"year":2025}`) == 1
+    expect analyst.get("/reports/1").json_at("statement.overruled_readings") == listed
+    expect analyst.get("/reports/1/verification").body == `{"is_reproduced":true,"is_current":true}`
     expect analyst.get("/years/2025/meters/x").json_at("discrepancies")
       == listed.replace(`"meter":"x"`, `"kind":"readings"`)
   })
@@ -591,7 +653,14 @@ test "a report of the fourth method is current only if today's rules change noth
 }
 
 test "a quarter with no bill before a partial sale is estimated from the baseline year" {
-  with_old_data(gap_before_partial_sale, () => {
+  with_server(() => {
+    _ = open_site_a([
+      year_on_x(2023, 7300),
+      bill("2025-01-01", "2025-09-30", 5460, on: "x"),
+      year_on_x(2026, 365),
+      share("a", "2026-01-01", 10),
+    ])
+
     auditor = person("aud", "auditor")
     total = auditor.get("/years/2025")
     expect total.json_at("emissions.total.kg") == "7300.000"
@@ -601,6 +670,10 @@ test "a quarter with no bill before a partial sale is estimated from the baselin
     expect detail.text_at("months.9.estimate.first_day") == "2023-10-01"
     expect detail.json_at("months.9.estimate.daily_kwh") == "20.000"
   })
+}
+
+fn ended_in_2024(name: Str) -> Fact {
+  :meter(Meter { meter: name, site: "a", supply: "grid", last_day: day("2024-12-31") })
 }
 
 const site_a_omitted = `[{"site":"a","year":2025,"missing":"meter"}]`
@@ -615,46 +688,43 @@ fn expect_omissions(analyst: TestClient, expected: Str) {
 }
 
 test "an owned site whose meter has ended is an omission, until it's billed 0 or sold" {
-  is_sold = each(false, true)
-  with_old_data(ended_meter, () => {
-    (analyst, manager) = (person("ann", "analyst"), person("max", "site_manager", ["a"]))
-    expect_omissions(analyst, site_a_omitted)
-    if is_sold {
-      _ = add(analyst, "/shares", `{"site":"a","from":"2025-01-01","percent":0}`)
-    } else {
-      _ = add(
-        manager,
-        "/bills",
-        `{"meter":"x","first_day":"2025-01-01","last_day":"2025-12-31","kwh":0}`,
-      )
-    }
-
-    expect_omissions(analyst, "[]")
+  cure = each(year_on_x(2025, 0), share("a", "2025-01-01", 0))
+  with_server(() => {
+    team = open_site_a([year_on_x(2023, 7300), ended_in_2024("x")])
+    expect_omissions(team.analyst, site_a_omitted)
+    team.post(cure)
+    expect_omissions(team.analyst, "[]")
   })
 }
 
 test "a new meter clears that omission only if it's in service from the next day" {
   (first_day, omissions) = each(("2025-01-01", "[]"), ("2025-04-01", site_a_omitted))
-  with_old_data(ended_meter, () => {
-    (analyst, manager) = (person("ann", "analyst"), person("max", "site_manager", ["a"]))
-    new_meter = json.object().put("meter", "y").put("site", "a").put("supply", "grid")
-    _ = add(analyst, "/meters", new_meter.put("first_day", first_day).finish())
-    _ = add(
-      manager,
-      "/bills",
-      `{"meter":"y","first_day":"2025-04-01","last_day":"2025-12-31","kwh":5500}`,
-    )
-    expect_omissions(analyst, omissions)
+  with_server(() => {
+    team = open_site_a([
+      year_on_x(2023, 7300),
+      ended_in_2024("x"),
+      :meter(Meter { meter: "y", site: "a", supply: "grid", first_day: day(first_day) }),
+      bill("2025-04-01", "2025-12-31", 5500, on: "y"),
+    ])
+
+    expect_omissions(team.analyst, omissions)
   })
 }
 
 // The estimated bill is record 7, and the one that makes up for it is 8.
 test "an estimated bill that readings displace is listed, and the year is still published" {
-  with_old_data(catch_up_bill, () => {
-    (analyst, manager) = (person("ann", "analyst"), person("max", "site_manager", ["a"]))
-    expect add(analyst, "/reports", `{"year":2025}`) == 2
-    expect analyst.get("/reports/2").json_at("statement.emissions.total.kg") == "9110.000"
-    expect analyst.get("/reports/2").json_at("statement.overruled_bills") == "[7]"
+  with_server(() => {
+    Team { analyst, manager } = open_site_a([
+      year_on_x(2023, 7300),
+      estimated_bill("2025-01-01", "2025-06-30", 1810, on: "x"),
+      bill("2025-07-01", "2025-12-31", 5490, on: "x"),
+      reading("2025-01-01", 0, on: "x"),
+      reading("2025-07-01", 3620, on: "x"),
+    ])
+
+    expect add(analyst, "/reports", `{"year":2025}`) == 1
+    expect analyst.get("/reports/1").json_at("statement.emissions.total.kg") == "9110.000"
+    expect analyst.get("/reports/1").json_at("statement.overruled_bills") == "[7]"
     expect manager.get("/years/2025/meters/x").json_at("discrepancies")
       == `[{"kind":"estimated_bill","records":[7],"stated_kwh":1810.000,"counted_kwh":3620.000}]`
 
@@ -667,8 +737,8 @@ test "an estimated bill that readings displace is listed, and the year is still 
 const gas_scope = `{"supply":"gas","scope":1}`
 
 test "once any supply has a scope, a meter without one is an omission, and stops a report" {
-  with_old_data(no_scopes, () => {
-    analyst = person("ann", "analyst")
+  with_server(() => {
+    analyst = open_with(grid_and_gas()).analyst
     paths = ["/years/2025", "/years/2025/since/2023"]
     for path in paths { expect not analyst.get(path).contains("scope") }
 
@@ -686,24 +756,19 @@ test "once any supply has a scope, a meter without one is an omission, and stops
     }
 
     expect not analyst.get(paths[1]).contains("emissions")
-    expect add(analyst, "/reports", `{"year":2025}`) == 2
+    expect add(analyst, "/reports", `{"year":2025}`) == 1
   })
 }
 
-// Gives the fourth release's company its scopes and a residual of 0.4. They're records 12 to 14.
-fn add_scopes(analyst: TestClient) {
-  for body in [grid_scope, gas_scope] { _ = add(analyst, "/supplies", body) }
-  _ = add(
-    analyst,
-    "/factors",
-    `{"supply":"grid","from":"2020-01-01","kg_per_kwh":0.2,"residual_kg_per_kwh":0.4}`,
-  )
+// The meters e and g each used 3,650 kWh in 2025. Grid's factor is record 5, its scope is 12, and
+// the next record is 14.
+fn open_with_scopes() -> Team {
+  open_with(grid_and_gas() + [supply("grid", 2), supply("gas", 1)])
 }
 
 test "a meter's market view has its market rates, and names the tariff that applies" {
-  with_old_data(no_scopes, () => {
-    analyst = person("ann", "analyst")
-    add_scopes(analyst)
+  with_server(() => {
+    analyst = open_with_scopes().analyst
     located = analyst.get("/years/2025/meters/e").body
     whole_year = `{"meter":"e","first_day":"2025-01-01","last_day":"2025-12-31","kg_per_kwh":0}`
     _ = add(analyst, "/tariffs", whole_year)
@@ -715,27 +780,26 @@ test "a meter's market view has its market rates, and names the tariff that appl
     expect view.json_at("months.11.days.30.kg") == "1.000"
     expect view.int_at("months.11.days.30.factor_record") == december
     expect analyst.get("/years/2025/meters/e?basis=location").body
-      == located.replace(`"revision":14`, `"revision":16`)
+      == located.replace(`"revision":13`, `"revision":15`)
 
-    _ = add(analyst, "/withdrawals", `{"record":16,"reason":"never signed"}`)
+    _ = add(analyst, "/withdrawals", `{"record":15,"reason":"never signed"}`)
     expect analyst.get("/years/2025").json_at("scopes.scope_2_market.emissions.total.kg") == "0.000"
-    expect analyst.get("/years/2025/meters/e?basis=market&revision=16").body == view.body
+    expect analyst.get("/years/2025/meters/e?basis=market&revision=15").body == view.body
   })
 }
 
 const first_half_tariff = green_tariff.replace("leeds-1", "e")
 
 test "a meter's market view has its rates after certificates" {
-  with_old_data(no_scopes, () => {
-    analyst = person("ann", "analyst")
-    add_scopes(analyst)
+  with_server(() => {
+    analyst = open_with_scopes().analyst
     _ = add(analyst, "/tariffs", first_half_tariff)
     _ = add(analyst, "/certificates", grid_certificate)
     july = analyst.get("/years/2025/meters/e?basis=market")
     expect july.json_at("months.6.days.0.kg_per_kwh") == "0.300000"
-    expect july.int_at("months.6.days.0.factor_record") == 14
+    expect july.int_at("months.6.days.0.factor_record") == 5
 
-    _ = add(analyst, "/withdrawals", `{"record":15,"reason":"never signed"}`)
+    _ = add(analyst, "/withdrawals", `{"record":14,"reason":"never signed"}`)
     _ = add(analyst, "/shares", `{"site":"a","from":"2020-01-01","percent":50}`)
     _ = add(analyst, "/certificates", grid_certificate.replace("460", "700"))
     expect analyst.get("/years/2025/meters/e?basis=market").json_at("months.0.days.0.kg_per_kwh")
@@ -747,7 +811,12 @@ test "reports from before and after the scopes are reproduced, whatever is poste
   with_old_data(no_scopes, () => {
     analyst = person("ann", "analyst")
     outdated = `{"is_reproduced":true,"is_current":false}`
-    add_scopes(analyst)
+    for body in [grid_scope, gas_scope] { _ = add(analyst, "/supplies", body) }
+    _ = add(
+      analyst,
+      "/factors",
+      `{"supply":"grid","from":"2020-01-01","kg_per_kwh":0.2,"residual_kg_per_kwh":0.4}`,
+    )
     expect analyst.get("/reports/1/verification").body == outdated
 
     _ = add(analyst, "/tariffs", first_half_tariff)
@@ -790,32 +859,15 @@ test "a site manager gets the market view of their own meters alone, and there's
 const whole_year_bill = `{"meter":"e","first_day":"2025-01-01","last_day":"2025-12-31","kwh":3650}`
 const market_view = "/years/2025/meters/e?basis=market"
 
-// Returns an analyst and the manager of the site a. Its meters e on grid and g on gas each used
-// 3,650 kWh in 2025. These are records 1 to 10, and grid's scope and factor are 5 and 7.
-fn open_site_a() -> (TestClient, TestClient) {
-  (analyst, manager) = (person("ann", "analyst"), person("max", "site_manager", ["a"]))
-  _ = add(analyst, "/sites", `{"site":"a","name":"Site a"}`)
-  _ = add(analyst, "/shares", `{"site":"a","from":"2020-01-01","percent":100}`)
-  _ = add(analyst, "/meters", `{"meter":"e","site":"a","supply":"grid"}`)
-  _ = add(analyst, "/meters", `{"meter":"g","site":"a","supply":"gas"}`)
-  add_scopes(analyst)
-  _ = add(analyst, "/factors", `{"supply":"gas","from":"2020-01-01","kg_per_kwh":0.18}`)
-  for name in [`"e"`, `"g"`] {
-    _ = add(manager, "/bills", whole_year_bill.replace(`"e"`, name))
-  }
-
-  (analyst, manager)
-}
-
 test "a site manager's market view has the residual, and the default is still location" {
   with_server(() => {
-    (_, manager) = open_site_a()
+    manager = open_with_scopes().manager
     view = manager.get(market_view)
     expect view.json_at("total.kg") == "1460.000"
     var days = 0
     for month in json.parse(view.body).at("months").items() {
       for day in month.at("days").items() {
-        expect day.at("kg_per_kwh").json() == "0.400000" and day.at("factor_record").int() == 7
+        expect day.at("kg_per_kwh").json() == "0.400000" and day.at("factor_record").int() == 5
         days += 1
       }
     }
@@ -829,7 +881,7 @@ test "a site manager's market view has the residual, and the default is still lo
 
 test "a site manager sees what a tariff does, as an analyst does, and on the company's share" {
   with_server(() => {
-    (analyst, manager) = open_site_a()
+    Team { analyst, manager } = open_with_scopes()
     tariff = add(analyst, "/tariffs", first_half_tariff)
     view = manager.get(market_view)
     expect view.json_at("total.kg") == "736.000"
@@ -846,26 +898,26 @@ test "a site manager sees what a tariff does, as an analyst does, and on the com
 
 test "a site manager's market view follows a later tariff, at each revision" {
   with_server(() => {
-    (analyst, manager) = open_site_a()
-    expect add(analyst, "/tariffs", first_half_tariff) == 11
+    Team { analyst, manager } = open_with_scopes()
+    expect add(analyst, "/tariffs", first_half_tariff) == 14
     _ = add(analyst, "/tariffs", first_half_tariff.replace("01-01", "06-01").replace(":0", ":0.1"))
     expect manager.get(market_view).json_at("months.5.total.kg") == "30.000"
     expect manager.get(market_view).json_at("total.kg") == "766.000"
-    expect manager.get("{market_view}&revision=11").json_at("total.kg") == "736.000"
+    expect manager.get("{market_view}&revision=14").json_at("total.kg") == "736.000"
 
-    _ = add(analyst, "/withdrawals", `{"record":12,"reason":"never signed"}`)
+    _ = add(analyst, "/withdrawals", `{"record":15,"reason":"never signed"}`)
     expect manager.get(market_view).json_at("total.kg") == "736.000"
   })
 }
 
 test "outside scope 2, a site manager's market view is the location view" {
   with_server(() => {
-    (analyst, manager) = open_site_a()
+    Team { analyst, manager } = open_with_scopes()
     gas = manager.get("/years/2025/meters/g?basis=market")
     expect gas.json_at("total.kg") == "657.000"
     expect gas.body == manager.get("/years/2025/meters/g").body
 
-    _ = add(analyst, "/withdrawals", `{"record":5,"reason":"not settled"}`)
+    _ = add(analyst, "/withdrawals", `{"record":12,"reason":"not settled"}`)
     expect manager.get(market_view).json_at("total.kg") == "730.000"
     expect manager.get(market_view).body == manager.get("/years/2025/meters/e").body
   })
@@ -873,7 +925,7 @@ test "outside scope 2, a site manager's market view is the location view" {
 
 test "rates that certificates lower are shown only to a site manager who has every site" {
   with_server(() => {
-    (analyst, manager) = open_site_a()
+    Team { analyst, manager } = open_with_scopes()
     _ = add(analyst, "/certificates", grid_certificate.replace("460", "1825"))
     alone = analyst.get(market_view).body
     expect manager.get(market_view).body == alone
@@ -882,7 +934,7 @@ test "rates that certificates lower are shown only to a site manager who has eve
     _ = add(analyst, "/sites", `{"site":"b","name":"Site b"}`)
     expect manager.get(market_view).status() == 403
     expect manager.get(market_view).text_at("error") == "not_allowed"
-    expect manager.get("{market_view}&revision=11").body == alone
+    expect manager.get("{market_view}&revision=14").body == alone
 
     // From this rate, a's manager could work out b's bill.
     both = person("bo", "site_manager", ["a", "b"])
@@ -899,7 +951,7 @@ test "rates that certificates lower are shown only to a site manager who has eve
 
 test "certificates that can't lower a meter's rates don't close its market view" {
   (path, body) = each(
-    ("/withdrawals", `{"record":12,"reason":"sold on"}`),
+    ("/withdrawals", `{"record":15,"reason":"sold on"}`),
     ("/certificates", grid_certificate.replace("2025", "2024")),
     ("/certificates", grid_certificate.replace("grid", "gas")),
     ("/certificates", grid_certificate.replace("460", "0")),
@@ -910,13 +962,13 @@ test "certificates that can't lower a meter's rates don't close its market view"
   )
 
   with_server(() => {
-    (analyst, manager) = open_site_a()
+    Team { analyst, manager } = open_with_scopes()
     _ = add(analyst, "/sites", `{"site":"b","name":"Site b"}`)
-    expect add(analyst, "/certificates", grid_certificate) == 12
+    expect add(analyst, "/certificates", grid_certificate) == 15
     _ = add(analyst, path, body)
     expect manager.get(market_view).status() == 200
     expect manager.get(market_view).body == analyst.get(market_view).body
-    expect manager.get("{market_view}&revision=12").status() == 403
+    expect manager.get("{market_view}&revision=15").status() == 403
   })
 }
 
@@ -962,9 +1014,8 @@ test "whatever fails while people post and publish at once, each is saved once a
 }
 
 test "a report that races with a tariff and a certificate has the figures of its own revision" {
-  with_old_data(no_scopes, () => {
-    analyst = person("ann", "analyst")
-    add_scopes(analyst)
+  with_server(() => {
+    analyst = open_with_scopes().analyst
     posts: List<Post> = [
       (analyst, "/reports", `{"year":2025}`),
       (analyst, "/tariffs", first_half_tariff),
@@ -973,7 +1024,7 @@ test "a report that races with a tariff and a certificate has the figures of its
 
     statuses = simulate(only: [], () => tasks.map_index(3, at => send_with_key(posts[at]).status()))
     expect statuses == [201, 201, 201]
-    report = analyst.get("/reports/2")
+    report = analyst.get("/reports/1")
     expect report.json_at("statement")
       == analyst.get("/years/2025?revision={report.int_at("revision")}").body
   })
@@ -1001,7 +1052,7 @@ test "verifications that race with a correction are reproduced, and no longer cu
 
 test "a site manager's market view that races with a new site is from before it, or refused" {
   with_server(() => {
-    (analyst, manager) = open_site_a()
+    Team { analyst, manager } = open_with_scopes()
     _ = add(analyst, "/certificates", grid_certificate)
     before = analyst.get(market_view).body
     replies = simulate(only: [], () => tasks.map_index(2, at => {

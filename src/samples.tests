@@ -1,7 +1,8 @@
 // Short ways to write facts in a test.
 import time
 import ./facts {
-  Bill, Certificate, Fact, Factor, Meter, Reading, Share, Site, Supply, Tariff, Withdrawal,
+  Baseline, Bill, Certificate, Fact, Factor, Meter, Reading, Share, Site, Supply, Tariff,
+  Withdrawal,
 }
 import ./ledger { Ledger }
 import ./meter_days { History }
@@ -78,4 +79,25 @@ pub fn timeline_of(evidence: List<Fact>) -> Timeline {
   ledger = Ledger.current(state)
   found = ledger.meter("m") else panic("it was posted")
   History(ledger, found.fact, [], []).timeline
+}
+
+pub fn billed_alike(name: Str) -> List<Fact> {
+  [2023, 2025].map(year => bill("{year}-01-01", "{year}-12-31", 3650, on: name))
+}
+
+// The site a has the meters e on grid and g on gas, which have no scopes. These are records 1
+// to 11.
+pub fn grid_and_gas() -> List<Fact> {
+  from = day("2020-01-01")
+  set_up: List<Fact> = [
+    site("a"),
+    share("a", "2020-01-01", 100),
+    meter("e", "a"),
+    :meter(Meter { meter: "g", site: "a", supply: "gas" }),
+    :factor(Factor { supply: "grid", from, kg_per_kwh: 0.2, residual_kg_per_kwh: 0.4 }),
+    :factor(Factor { supply: "gas", from, kg_per_kwh: 0.18 }),
+    :baseline(Baseline { year: 2023 }),
+  ]
+
+  set_up + billed_alike("e") + billed_alike("g")
 }

@@ -3,34 +3,14 @@ import ./emissions { Causes }
 import ./facts { Baseline, Fact, Factor, Meter }
 import ./model
 import ./samples {
-  bill, certificate, day, factor, meter, share, site, state_with, supply, tariff, withdrawal,
+  bill, billed_alike, certificate, grid_and_gas, day, factor, meter, share, site, state_with,
+  supply, tariff, withdrawal,
 }
 import ./statement { Statement }
 import ./values { Kg, Kwh }
 
-fn billed_alike(name: Str) -> List<Fact> {
-  [2023, 2025].map(year => bill("{year}-01-01", "{year}-12-31", 3650, on: name))
-}
-
-// The site a has the meters e on grid and g on gas, which have no scopes. These are records 1
-// to 11.
-fn site_a() -> List<Fact> {
-  from = day("2020-01-01")
-  set_up: List<Fact> = [
-    site("a"),
-    share("a", "2020-01-01", 100),
-    meter("e", "a"),
-    :meter(Meter { meter: "g", site: "a", supply: "gas" }),
-    :factor(Factor { supply: "grid", from, kg_per_kwh: 0.2, residual_kg_per_kwh: 0.4 }),
-    :factor(Factor { supply: "gas", from, kg_per_kwh: 0.18 }),
-    :baseline(Baseline { year: 2023 }),
-  ]
-
-  set_up + billed_alike("e") + billed_alike("g")
-}
-
 fn statement_with(posted: List<Fact>, year: Year = 2025) -> Statement {
-  state = state_with(site_a() + posted)
+  state = state_with(grid_and_gas() + posted)
   Statement(Ledger.current(state), year)
 }
 
