@@ -9,9 +9,11 @@ import server/scenarios { Reply, TestClient, anonymous, as_user, kill, power_los
 import server/two_worlds
 import ./facts { Baseline, Fact, Kind, Meter }
 import ./samples {
-  bill, day, estimated_bill, factor, grid_and_gas, meter, reading, share, site, supply,
+  bill, day, estimated_bill, factor, grid_and_gas, meter, reading, share, site, state_with, supply,
 }
 
+import ./ledger { Ledger }
+import ./statement { Statement }
 import ./values { PostedKwh }
 
 with scenarios
@@ -415,19 +417,82 @@ test "a published report outlasts every kind of correction, and a power cut" {
   })
 }
 
-// The first release saved these, after publishing 2025 against a baseline of 2023. In one, half of
-// a site was sold and the baseline has a yearly bill. In the other, all of it was, and both years
-// have seasonal bills.
-const unmeasured_sale = embed "old_data/unmeasured_sale/"
-const measured_sale = embed "old_data/measured_sale/"
+// What today's rules make of an old report. An incomplete one has omissions as well.
+type Verdict = current | outdated | incomplete
 
-fn with_old_data(saved: [(Str, [u8])], scene: fn()) {
+// The folders in old_data. An earlier release saved each after publishing 2025, against a baseline
+// of 2023. `hash` is that of the report's statement.
+table OldData              | today: Verdict | hash: Str {
+  // The first method. Half of a site was sold, and the baseline has a yearly bill. Or all of it
+  // was, and both years have seasonal bills.
+  unmeasured_sale          | :outdated      | "e8015397d6523c0f8baf8fb54166572c83f5b2a13d1917bf3118f03031209455"
+  measured_sale            | :current       | "5c76eb60b5efd135f6c1938b6ca2f51ab669f2e10410633922ec301e05134825"
+
+  // The second. January has no bill, and was filled from one that runs on past a sale in 2026.
+  later_sale               | :outdated      | "d66e15e264f912cdddceee1060872d2faf74e5c14774c2aaa56392ea83f204a9"
+
+  // The third. Each has the site leeds and its meter x, and is named after what else it has.
+  moved_use                | :outdated      | "3603074d1d38ef94710606d9af4aab8ed7d5a7554cf357b4f8c81760fee0ab6c"
+  bought_back              | :outdated      | "d456c88aa9c0ccc6c2e797d278bad2db6ff1c123d049be9bc1897069fa6b48ae"
+  unmeasured_purchase      | :outdated      | "a4c1dbc0e75217dc2a52c3c582cda912b37b62d852474180e7ffaaed21554ab1"
+  measured_purchase        | :current       | "b839640253a7ea3bc662413961a48d14fe8bfb968ed4a1bea81771fe8fe64046"
+  touching_bills           | :outdated      | "17322af00d72b26aeaabd5afee5d04714a55312d74ab5f4c530e8dbe47289d9e"
+  site_without_meters      | :incomplete    | "1d0c32072c24b80d9c153013bc7d6bdd4580d597c80f7495ce8766a9a72ae89f"
+  overruled_readings       | :outdated      | "9beb47062cf8b477946e07b42547fd6c0a487220b1263cc4d6b76f688ffa7fff"
+
+  // The fourth. The site a has the meters e on grid and g on gas, which used 3,650 kWh each year.
+  no_scopes                | :current       | "9d248d97ae5a2c3bbc619456afbc39c4603e395cc19e13ff64b456fbdb58b151"
+
+  // The rest have the site a and its meter x.
+  gap_before_partial_sale  | :outdated      | "d96f29097c1a50bacee2be05bbca03f12ac6e0ed6a5d005950bb88371b108a71"
+  gap_in_baseline          | :current       | "deff9ef8df2dc6fc88b61d6bb2682812ef60a923997d6eb1e9de86feae47cde5"
+  bill_across_partial_sale | :outdated      | "7e88a45289ce9edd0f99dcf78f6b62d1285966f9ec4110f6abf16f1d2d73e6cd"
+  gap_measured_after_sale  | :outdated      | "7923356fc664533dee9711724842fbd6200848f536e172552bd2deb7e74b8b5a"
+  ended_meter              | :incomplete    | "50af957b2cfc4b395fbe172327c52af754bdc44e227ad3f5a38555de1756fe87"
+  catch_up_bill            | :outdated      | "d34c59d31c7ca70f6834875d959d65202e0dc4fdfdcdcf6a138bdf0a90e4e8eb"
+}
+
+const old_files = embed "old_data/"
+
+fn with_old_data(saved: OldData, scene: fn()) {
+  files = old_files.filter_map(((path, bytes)) => (try path.strip_prefix("{saved.name}/"), bytes))
   settings = ["ADMIN_TOKENS=root:{admin_token}", "DATA=."]
-  scenarios.run(main, settings: settings, files: saved, scene)
+  scenarios.run(main, settings: settings, files: files, scene)
+}
+
+test "an old report reads as it did, is reproduced, and is current only if today's rules agree" {
+  saved = each(OldData.all)
+  with_old_data(saved, () => {
+    auditor = person("aud", "auditor")
+    expect codec.hex(sha256.sha256(auditor.get("/reports/1").json_at("statement"))) == saved.hash
+    verification = auditor.get("/reports/1/verification")
+    expect verification.json_at("is_reproduced") == "true"
+    expect verification.json_at("is_current") == "{saved.today is :current}"
+  })
+}
+
+test "old data is shown and published as the same facts would be if they were posted today" {
+  saved = each(OldData.all)
+  with_old_data(saved, () => {
+    analyst = person("ann", "analyst")
+    shown = analyst.get("/years/2025")
+    posted = List.filled_by(
+      shown.int_at("revision"),
+      at => json.decode<Fact>(analyst.get("/records/{at + 1}").body),
+    )
+    afresh = state_with(posted)
+    expect shown.body == json.encode(Statement(Ledger.current(afresh), 2025))
+
+    published = analyst.post("/reports", `{"year":2025}`)
+    expect published.status() == if saved.today is :incomplete { 409 } else { 201 }
+    if saved.today is :incomplete { return }
+    expect analyst.get("/reports/2").json_at("statement") == shown.body
+    expect analyst.get("/reports/2/verification").body == `{"is_reproduced":true,"is_current":true}`
+  })
 }
 
 test "the first release's report of an unmeasured sale keeps its figures, and is reproduced" {
-  with_old_data(unmeasured_sale, () => {
+  with_old_data(:unmeasured_sale, () => {
     analyst = person("ann", "analyst")
     expect analyst.get("/reports/1").json_at("statement.baseline.change.total")
       == `{"from_kg":7300.000,"recalculated_kg":6380.000,"to_kg":5690.000,"causes":`
@@ -437,7 +502,7 @@ test "the first release's report of an unmeasured sale keeps its figures, and is
 }
 
 test "today's rule for a sale is used at every revision, and in a new report" {
-  with_old_data(unmeasured_sale, () => {
+  with_old_data(:unmeasured_sale, () => {
     analyst = person("ann", "analyst")
     expect analyst.get("/reports/1/verification").body
       == `{"is_reproduced":true,"is_current":false}`
@@ -458,19 +523,8 @@ test "today's rule for a sale is used at every revision, and in a new report" {
   })
 }
 
-test "the first release's report of a measured sale is reproduced, and is current" {
-  with_old_data(measured_sale, () => {
-    expect person("aud", "auditor").get("/reports/1/verification").body
-      == `{"is_reproduced":true,"is_current":true}`
-  })
-}
-
-// The second release saved this, after publishing 2025. January has no bill, and was filled from
-// one that runs on past a sale in February 2026.
-const later_sale = embed "old_data/later_sale/"
-
 test "the second release's report keeps its figures, and is reproduced" {
-  with_old_data(later_sale, () => {
+  with_old_data(:later_sale, () => {
     auditor = person("aud", "auditor")
     expect auditor.get("/reports/1").json_at("statement.baseline.change.total")
       == `{"from_kg":3650.000,"recalculated_kg":3650.000,"to_kg":3495.000,"causes":`
@@ -480,7 +534,7 @@ test "the second release's report keeps its figures, and is reproduced" {
 }
 
 test "the second release's report isn't current if it has a saving from use after a sale" {
-  with_old_data(later_sale, () => {
+  with_old_data(:later_sale, () => {
     analyst = person("ann", "analyst")
     expect analyst.get("/reports/1/verification").json_at("is_current") == "false"
     expect add(analyst, "/reports", `{"year":2025}`) == 2
@@ -491,51 +545,6 @@ test "the second release's report isn't current if it has a saving from use afte
       == `{"from_kg":3650.000,"recalculated_kg":3495.000,"to_kg":3495.000,"causes":`
         + `{"bought_kg":0.000,"sold_kg":-155.000,"energy_use_kg":0.000,"factors_kg":0.000}}`
     expect analyst.get("/reports/2/verification").body == `{"is_reproduced":true,"is_current":true}`
-  })
-}
-
-// The third release saved these, after publishing 2025 against a baseline of 2023. Each has the
-// site leeds and its meter x, and is named after what else it has.
-const moved_use = embed "old_data/moved_use/"
-const bought_back = embed "old_data/bought_back/"
-const unmeasured_purchase = embed "old_data/unmeasured_purchase/"
-const measured_purchase = embed "old_data/measured_purchase/"
-const touching_bills = embed "old_data/touching_bills/"
-const site_without_meters = embed "old_data/site_without_meters/"
-const overruled_readings = embed "old_data/overruled_readings/"
-
-test "the third release's reports read as they did, and are reproduced" {
-  (saved, hash) = each(
-    (moved_use, "3603074d1d38ef94710606d9af4aab8ed7d5a7554cf357b4f8c81760fee0ab6c"),
-    (bought_back, "d456c88aa9c0ccc6c2e797d278bad2db6ff1c123d049be9bc1897069fa6b48ae"),
-    (unmeasured_purchase, "a4c1dbc0e75217dc2a52c3c582cda912b37b62d852474180e7ffaaed21554ab1"),
-    (measured_purchase, "b839640253a7ea3bc662413961a48d14fe8bfb968ed4a1bea81771fe8fe64046"),
-    (touching_bills, "17322af00d72b26aeaabd5afee5d04714a55312d74ab5f4c530e8dbe47289d9e"),
-    (site_without_meters, "1d0c32072c24b80d9c153013bc7d6bdd4580d597c80f7495ce8766a9a72ae89f"),
-    (overruled_readings, "9beb47062cf8b477946e07b42547fd6c0a487220b1263cc4d6b76f688ffa7fff"),
-  )
-
-  with_old_data(saved, () => {
-    auditor = person("aud", "auditor")
-    expect codec.hex(sha256.sha256(auditor.get("/reports/1").json_at("statement"))) == hash
-    expect auditor.get("/reports/1/verification").json_at("is_reproduced") == "true"
-  })
-}
-
-test "a report of the third release is current only if today's rules change nothing in it" {
-  (saved, is_current) = each(
-    (moved_use, false),
-    (bought_back, false),
-    (unmeasured_purchase, false),
-    (measured_purchase, true),
-    (touching_bills, false),
-    (site_without_meters, false),
-    (overruled_readings, false),
-  )
-
-  with_old_data(saved, () => {
-    expect person("aud", "auditor").get("/reports/1/verification").json_at("is_current")
-      == "{is_current}"
   })
 }
 
@@ -593,62 +602,6 @@ test "a statement lists readings that bills overrule, and is still published" {
     expect analyst.get("/reports/1/verification").body == `{"is_reproduced":true,"is_current":true}`
     expect analyst.get("/years/2025/meters/x").json_at("discrepancies")
       == listed.replace(`"meter":"x"`, `"kind":"readings"`)
-  })
-}
-
-// The fourth release saved this, after publishing 2025 against a baseline of 2023. The site a has
-// the meters e on grid and g on gas, and each used 3,650 kWh in both years. They're records 1
-// to 11.
-const no_scopes = embed "old_data/no_scopes/"
-
-test "the fourth release's report reads as it did, and is reproduced and current" {
-  with_old_data(no_scopes, () => {
-    auditor = person("aud", "auditor")
-    expect codec.hex(sha256.sha256(auditor.get("/reports/1").json_at("statement")))
-      == "9d248d97ae5a2c3bbc619456afbc39c4603e395cc19e13ff64b456fbdb58b151"
-    expect auditor.get("/reports/1/verification").body == `{"is_reproduced":true,"is_current":true}`
-  })
-}
-
-// The fourth method published 2025 in each of these, against a baseline of 2023. Each has the site
-// a and its meter x, and is named after what else it has.
-const gap_before_partial_sale = embed "old_data/gap_before_partial_sale/"
-const gap_in_baseline = embed "old_data/gap_in_baseline/"
-const bill_across_partial_sale = embed "old_data/bill_across_partial_sale/"
-const gap_measured_after_sale = embed "old_data/gap_measured_after_sale/"
-const ended_meter = embed "old_data/ended_meter/"
-const catch_up_bill = embed "old_data/catch_up_bill/"
-
-test "the fourth method's reports read as they did, and are reproduced" {
-  (saved, hash) = each(
-    (gap_before_partial_sale, "d96f29097c1a50bacee2be05bbca03f12ac6e0ed6a5d005950bb88371b108a71"),
-    (gap_in_baseline, "deff9ef8df2dc6fc88b61d6bb2682812ef60a923997d6eb1e9de86feae47cde5"),
-    (bill_across_partial_sale, "7e88a45289ce9edd0f99dcf78f6b62d1285966f9ec4110f6abf16f1d2d73e6cd"),
-    (gap_measured_after_sale, "7923356fc664533dee9711724842fbd6200848f536e172552bd2deb7e74b8b5a"),
-    (ended_meter, "50af957b2cfc4b395fbe172327c52af754bdc44e227ad3f5a38555de1756fe87"),
-    (catch_up_bill, "d34c59d31c7ca70f6834875d959d65202e0dc4fdfdcdcf6a138bdf0a90e4e8eb"),
-  )
-
-  with_old_data(saved, () => {
-    auditor = person("aud", "auditor")
-    expect codec.hex(sha256.sha256(auditor.get("/reports/1").json_at("statement"))) == hash
-    expect auditor.get("/reports/1/verification").json_at("is_reproduced") == "true"
-  })
-}
-
-test "a report of the fourth method is current only if today's rules change nothing in it" {
-  (saved, is_current) = each(
-    (gap_before_partial_sale, false),
-    (gap_in_baseline, true),
-    (bill_across_partial_sale, false),
-    (gap_measured_after_sale, false),
-    (ended_meter, false),
-    (catch_up_bill, false),
-  )
-
-  with_old_data(saved, () => {
-    expect person("aud", "auditor").get("/reports/1/verification").json_at("is_current")
-      == "{is_current}"
   })
 }
 
@@ -808,7 +761,7 @@ test "a meter's market view has its rates after certificates" {
 }
 
 test "reports from before and after the scopes are reproduced, whatever is posted later" {
-  with_old_data(no_scopes, () => {
+  with_old_data(:no_scopes, () => {
     analyst = person("ann", "analyst")
     outdated = `{"is_reproduced":true,"is_current":false}`
     for body in [grid_scope, gas_scope] { _ = add(analyst, "/supplies", body) }
