@@ -2,8 +2,10 @@
 import server/scenarios { TestClient }
 import /src/facts { Meter }
 import /src/main { with_server }
-import /src/samples { bill, day, grid_and_gas, share, site }
-import ./office { add, ended_in_2024, gas_scope, grid_scope, open_site_a, open_with, year_on_x }
+import /src/samples { bill, day, grid_and_gas, meter, share, site, supply, withdrawal }
+import ./office {
+  add, ended_in_2024, gas_scope, grid_scope, open_site_a, open_with, Team, year_on_x,
+}
 
 with scenarios
 
@@ -82,5 +84,48 @@ test "once any supply has a scope, a meter without one is an omission, and stops
 
     expect not analyst.get(paths[1]).contains("emissions")
     expect add(analyst, "/reports", `{"year":2025}`) == 1
+  })
+}
+
+test "a comparison first lists what's missing latest in the year, and a statement its own year's" {
+  of_2023 = `{"meter":"x","year":2023,"missing":"factor"}`
+  of_2025 = of_2023.replace("2023", "2025")
+  with_server(() => {
+    team = open_site_a([
+      withdrawal(4),  // the factor
+      bill("2023-01-01", "2023-06-30", 3620, on: "x"),
+      bill("2023-07-01", "2023-12-31", 0, on: "x"),
+      year_on_x(2025, 7300),
+    ])
+
+    analyst = team.analyst
+    expect analyst.get("/years/2025/since/2023").json_at("omissions") == "[{of_2025},{of_2023}]"
+
+    team.post(bill("2023-07-01", "2023-12-31", 3680, on: "x"))
+    expect analyst.get("/years/2025/since/2023").json_at("omissions") == "[{of_2023},{of_2025}]"
+    expect analyst.get("/years/2025").json_at("omissions") == "[{of_2025},{of_2023}]"
+  })
+}
+
+test "what meters lack comes first, then sites that lack a meter, and last meters with no scope" {
+  no_share = `{"meter":"y","year":2025,"missing":"share"}`
+  no_evidence = `{"meter":"z","year":2023,"missing":"evidence"}`
+  rest = `{"site":"a","year":2025,"missing":"meter"},{"site":"b","year":2025,"missing":"meter"},`
+    + `{"meter":"x","year":2025,"missing":"scope"},{"meter":"z","year":2025,"missing":"scope"},`
+    + `{"meter":"y","year":2025,"missing":"scope"}`
+  with_server(() => {
+    Team { analyst, .. } = open_site_a([
+      year_on_x(2023, 7300),
+      ended_in_2024("x"),
+      ended_in_2024("z"),
+      site("b"),
+      site("c"),
+      meter("y", "c"),
+      supply("steam", 2),
+    ])
+
+    expect analyst.get("/years/2025").json_at("omissions") == "[{no_share},{no_evidence},{rest}]"
+    expect analyst.get("/years/2025/since/2023").json_at("omissions")
+      == "[{no_evidence},{no_share},{rest}]"
   })
 }

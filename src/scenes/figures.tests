@@ -1,7 +1,9 @@
 // What the routes show of a year, and of a meter's.
 import server/scenarios
 import /src/main { with_server }
-import /src/samples { bill, estimated_bill, reading, share }
+import /src/samples {
+  bill, certificate, estimated_bill, reading, share, supply, tariff, withdrawal,
+}
 import ./office {
   add, add_real_readings, Office, office_with_figures, open_site_a, person, Team, year_on_x,
 }
@@ -136,5 +138,96 @@ test "an estimated bill that readings displace is listed, and the year is still 
     _ = add(manager, "/readings", `{"meter":"x","date":"2026-01-01","kwh":7300}`)
     expect analyst.get("/years/2025").json_at("emissions.total.kg") == "7300.000"
     expect analyst.get("/years/2025").json_at("overruled_bills") == "[8,7]"
+  })
+}
+
+test "a change since a year that isn't the baseline has that year's own certificates" {
+  with_server(() => {
+    Team { analyst, .. } = open_site_a([
+      supply("grid", 2),
+      year_on_x(2023, 7300),
+      year_on_x(2024, 7320),
+      year_on_x(2025, 5475),
+      certificate("c1", 2023, 7300),
+      certificate("c2", 2024, 1830),
+      certificate("c3", 2025, 2190),
+    ])
+
+    compared = analyst.get("/years/2025/since/2024")
+    expect compared.json_at("change.total")
+      == `{"from_kg":7320.000,"recalculated_kg":7320.000,"to_kg":5475.000,"causes":`
+        + `{"bought_kg":0.000,"sold_kg":0.000,"energy_use_kg":-1845.000,"factors_kg":0.000}}`
+    expect compared.json_at("scopes.scope_2_market.change.total")
+      == `{"from_kg":5490.000,"recalculated_kg":5490.000,"to_kg":3285.000,"causes":`
+        + `{"bought_kg":0.000,"sold_kg":0.000,"energy_use_kg":-1383.750,"factors_kg":-821.250}}`
+  })
+}
+
+test "of the later sales that a bill reaches, the one that leaves the least limits a saving" {
+  with_server(() => {
+    team = open_site_a([
+      year_on_x(2023, 7300),
+      bill("2025-01-01", "2026-06-30", 5460, on: "x"),
+      share("a", "2026-02-01", 60),
+      share("a", "2026-03-01", 100),
+      share("a", "2026-06-30", 80),
+      share("a", "2026-07-01", 0),
+    ])
+
+    expect team.analyst.get("/years/2025").json_at("baseline.change.total.causes")
+      == `{"bought_kg":0.000,"sold_kg":-1460.000,"energy_use_kg":-2190.000,"factors_kg":0.000}`
+
+    team.post(withdrawal(8))  // the share of 60
+    expect team.analyst.get("/years/2025").json_at("baseline.change.total.causes")
+      == `{"bought_kg":0.000,"sold_kg":-730.000,"energy_use_kg":-2920.000,"factors_kg":0.000}`
+  })
+}
+
+// README.md gives the next three as limits.
+test "a sale and a buy-back between the two years can show a saving under a long bill" {
+  with_server(() => {
+    Team { analyst, .. } = open_site_a([
+      share("a", "2024-01-01", 0),
+      share("a", "2025-01-01", 100),
+      bill("2023-01-01", "2023-09-30", 5460, on: "x"),
+      bill("2023-10-01", "2024-03-31", 7320, on: "x"),
+      year_on_x(2025, 7300),
+    ])
+
+    expect analyst.get("/years/2025").json_at("baseline.change.total")
+      == `{"from_kg":9140.000,"recalculated_kg":9140.000,"to_kg":7300.000,"causes":`
+        + `{"bought_kg":0.000,"sold_kg":0.000,"energy_use_kg":-1840.000,"factors_kg":0.000}}`
+  })
+}
+
+test "a bill that's dated from read to read loses a day if readings follow it" {
+  with_server(() => {
+    Team { analyst, .. } = open_site_a([
+      year_on_x(2023, 7300),
+      bill("2025-01-01", "2025-02-01", 620, on: "x"),
+      reading("2025-02-01", 620, on: "x"),
+      reading("2026-01-01", 7300, on: "x"),
+    ])
+
+    year = analyst.get("/years/2025")
+    expect year.json_at("emissions.total.kg") == "7280.625"
+    expect year.json_at("overruled_bills") == "[]" and year.json_at("overruled_readings") == "[]"
+  })
+}
+
+test "a query name that a route doesn't know is ignored" {
+  with_server(() => {
+    Team { analyst, .. } = open_site_a([
+      supply("grid", 2),
+      year_on_x(2023, 7300),
+      year_on_x(2025, 7300),
+      tariff("2025-01-01", "2025-12-31", 0, on: "x"),
+    ])
+
+    plain = analyst.get("/years/2025")
+    expect plain.json_at("emissions.total.kg") == "7300.000"
+    for query in ["basis=market", "revison=1"] {
+      expect analyst.get("/years/2025?{query}").body == plain.body
+    }
   })
 }

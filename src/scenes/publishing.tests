@@ -1,7 +1,7 @@
 // Publishing a report, and verifying it later.
 import server/scenarios { power_loss, start }
 import /src/main { with_server }
-import ./office { add, add_real_readings, Office, office_with_figures }
+import ./office { add, add_real_readings, Office, office_with_figures, open_site_a, year_on_x }
 
 with scenarios
 
@@ -54,5 +54,22 @@ test "a published report outlasts every kind of correction, and a power cut" {
     expect auditor.get("/reports/1/verification").body
       == `{"is_reproduced":true,"is_current":false}`
     expect auditor.get("/reports").int_at("reports.size") == 2
+  })
+}
+
+test "how much of a report's baseline was estimated shows only in that year, at its revision" {
+  with_server(() => {
+    team = open_site_a([year_on_x(2021, 14_600), year_on_x(2025, 7300)])
+    analyst = team.analyst
+    expect add(analyst, "/reports", `{"year":2025}`) == 1
+    report = analyst.get("/reports/1")
+    expect report.json_at("statement.emissions.total.estimated_percent") == "0.00"
+    expect report.json_at("statement.baseline.change.total.causes.energy_use_kg") == "-7300.000"
+
+    team.post(year_on_x(2023, 7300))
+    estimated = "emissions.total.estimated_percent"
+    expect analyst.get("/years/2023").json_at(estimated) == "0.00"
+    expect analyst.get("/years/2023?revision={report.int_at("revision")}").json_at(estimated)
+      == "100.00"
   })
 }

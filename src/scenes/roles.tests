@@ -165,3 +165,7 @@ test "whatever a list is filtered by, a site manager gets just their own part of
     expect found_by_subject == 18  // All but the baseline, which has no subject.
   })
 }
+
+test "the health check needs no key" {
+  with_server(() => { expect anonymous().get("/healthz").status() == 200 })
+}
