@@ -1,4 +1,5 @@
 import time { Date }
+import ./comparison { Comparison }
 import ./facts { Fact }
 import ./ledger { Ledger }
 import ./samples { bill, day, estimated_bill, factor, meter, reading, share, site, state_with }
@@ -6,10 +7,9 @@ import ./values { Kwh, OwnedPercent, Percent, PostedKwh }
 
 fn change_of(from: Year, to: Year, posted: List<Fact>) -> Change {
   state = state_with([site("leeds"), meter("m", "leeds")] + posted)
-  var omissions = Set<Omission>()
-  change = between(Survey(Ledger.current(state)), from, to, edit omissions)
-  expect omissions.is_empty()
-  change.total
+  compared = Comparison(Ledger.current(state), from, to)
+  expect compared.omissions.is_empty()
+  compared.change.total
 }
 
 // 10 kWh a day until June, and then 20. That's 1,810 and 3,680 in a short year.
@@ -84,9 +84,8 @@ test "a bought site needs a factor for the baseline year" {
     [site("leeds"), meter("m", "leeds"), share("leeds", "2025-01-01", 100), factor("2025-01-01", 1)]
       + seasonal_bills(2025)
   )
-  var omissions = Set<Omission>()
-  _ = between(Survey(Ledger.current(state)), 2023, 2025, edit omissions)
-  expect omissions.keys() == [Omission { meter: "m", year: 2023, missing: :factor }]
+  expect Comparison(Ledger.current(state), 2023, 2025).omissions
+    == [Omission { meter: "m", year: 2023, missing: :factor }]
 }
 
 test "an empty building's bills after its sale don't fill a gap before it" {

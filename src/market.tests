@@ -1,14 +1,13 @@
 // Compares market-based figures with the slow model, on drawn companies. The model takes only each
 // day's energy from the program.
 import ./certificates
-import ./changes
 import ./companies
-import ./company { Breakdown, Omission }
+import ./company { Breakdown }
+import ./comparison { Comparison }
 import ./facts { Fact }
 import ./meter_days { History, MeterDay, Totals }
 import ./model
 import ./samples { day, state_with }
-import ./scopes
 import ./statement { Statement }
 import ./survey { Survey }
 import ./values { Rate, Year }
@@ -127,14 +126,11 @@ test "a market-based change is what the company's would be with market rates for
   (since, found) = (statement.baseline else return, statement.scopes else return)
 
   twin = state_with(rates_as_factors(posted, ledger, [since.year, year]))
-  var omissions = Set<Omission>()
-  expected = by_meter(
-    changes.between(Survey(Ledger.current(twin)), since.year, year, edit omissions)
-  ).filter(((name, _)) => meters_in(2, posted).any(meter => meter.meter == name))
+  expected = by_meter(Comparison(Ledger.current(twin), since.year, year).change)
+    .filter(((name, _)) => meters_in(2, posted).any(meter => meter.meter == name))
   expect found.scope_2_market.change.map(change => by_meter(change)) == expected
 
-  compared =
-    scopes.of_change(Survey(ledger), since.year, year, since.change) else panic("it has scopes")
+  compared = Comparison(ledger, since.year, year).scopes else panic("it has scopes")
   expect found.scope_1.change == compared.scope_1.change
   expect found.scope_2_location.change == compared.scope_2_location.change
   expect found.scope_2_market.change == compared.scope_2_market.change

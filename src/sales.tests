@@ -3,6 +3,7 @@
 import time { Date }
 import ./changes { Change }
 import ./company { Omission }
+import ./comparison { Comparison }
 import ./emissions { Causes, Terms }
 import ./facts { Bill, Fact, Meter, Reading }
 import ./ledger { Ledger }
@@ -238,7 +239,7 @@ fn agrees_with_model(from: Year, to: Year, first_day: Date?, posted: List<Fact>)
       == whole_site.map(history => model(setup + posted, history, whole_site, from, to, method))
   }
 
-  changes.between(Survey(ledger), from, to, edit omissions).total.causes
+  Comparison(ledger, from, to).change.total.causes
 }
 
 test "the causes agree with the model" (years: Years, in_service_from: When?, posts: Posts) {
@@ -514,8 +515,7 @@ fn change_shown(from: Year, to: Year, posted: List<Fact>, kg_per_kwh: KgPerKwh =
     factor("2020-01-01", kg_per_kwh),
   ]
   state = state_with(setup + posted)
-  var omissions = Set<Omission>()
-  changes.between(Survey(Ledger.current(state)), from, to, edit omissions).total
+  Comparison(Ledger.current(state), from, to).change.total
 }
 
 fn saving_shown(from: Year, to: Year, posted: List<Fact>) -> Kg {

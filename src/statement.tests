@@ -3,14 +3,15 @@ import sha256
 import sim
 import time { Date }
 import ./companies
+import ./comparison { Comparison }
 import ./facts { Fact }
 import ./meter_days { History }
 import ./model
-import ./values { Kg, Kwh, Percent }
 import ./samples {
   bill, day, estimated_bill, factor, meter, reading, share, site, state_with, withdrawal,
 }
 import ./state { State }
+import ./values { Kg, Kwh, Percent }
 
 fn statement_of(year: Year, posted: List<Fact>, method: Method = current_method) -> Statement {
   state = state_with([site("leeds"), meter("m", "leeds")] + posted)
@@ -282,9 +283,8 @@ test "each site that may be owned is counted, or is listed after the other omiss
   years: List<Year> = [statement.baseline?.year else year, year]
   check_sites(posted, years, statement.emissions, statement.omissions)
 
-  var omissions = Set<Omission>()
-  change = changes.between(Survey(ledger), 2023, year, edit omissions)
-  check_sites(posted, [2023, year], change, omissions.keys())
+  compared = Comparison(ledger, 2023, year)
+  check_sites(posted, [2023, year], compared.change, compared.omissions)
 }
 
 // The days on which the site is owned, and every one of its meters counts as 0 for want of service.

@@ -7,14 +7,12 @@ import server/http { Request, SignedIn }
 import server/verbs { Verbs }
 import /src/access { Person }
 import /src/certificates
-import /src/changes { Change }
-import /src/company { Breakdown, Omission }
+import /src/comparison { Comparison }
 import /src/estimates { Estimate }
 import /src/facts { Meter, Sourced }
 import /src/ledger { Ledger }
 import /src/market { Market }
 import /src/meter_days { History, MeterDay, Totals }
-import /src/scopes { ScopeChanges }
 import /src/state { database, State }
 import /src/statement { Statement }
 import /src/survey { Survey }
@@ -41,39 +39,17 @@ fn show_year(caller: SignedIn<Text>, request: Request, year: Year, as_of: AsOf) 
   })
 }
 
-data ChangeReply is Json {
-  year: Year,
-  from: Year,
-  revision: RecordId,
-  change: Breakdown<Change>,
-  omissions: List<Omission>,
-  scopes: ScopeChanges?,
-}
-
 fn show_change(
   caller: SignedIn<Text>,
   request: Request,
   year: Year,
   from: Year,
   as_of: AsOf,
-) -> ChangeReply {
+) -> Comparison {
   database.read(request, state => {
     access.person(state, caller).permit_company_figures()
     error.check(from < year, "A year is compared with an earlier one.", code: "ends_before_start")
-    ledger = as_of.ledger(state).in_bulk()
-    var survey = Survey(ledger), omissions = Set<Omission>()
-    survey.take_in([from, year], _ => {})
-    change = changes.between(survey, from, year, edit omissions)
-    scopes.note_meters_without_scope(edit omissions, ledger, change, year)
-    by_scope = scopes.of_change(survey, from, year, change)
-    ChangeReply {
-      year,
-      from,
-      revision: ledger.revision,
-      change,
-      omissions: omissions.keys(),
-      scopes: by_scope,
-    }
+    Comparison(as_of.ledger(state).in_bulk(), from, year)
   })
 }
 

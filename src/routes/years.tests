@@ -8,14 +8,11 @@ import /src/values { Method }
 
 // All that the routes show of 2025, and what each method would publish.
 fn figures(ledger: Ledger) -> List<Text> {
-  var omissions = Set<Omission>()
-  change = changes.between(Survey(ledger), 2024, 2025, edit omissions)
   market = Market(ledger, certificates.covers(Survey(ledger), 2025))
   Method.all.map(method => json.encode(Statement(ledger, 2025, method)))
     + ledger.meters().map(found => json.encode(meter_reply(ledger, found, 2025)))
     + ledger.meters().map(found => json.encode(meter_reply(ledger, found, 2025, market)))
-    + [json.encode(scopes.of_change(Survey(ledger), 2024, 2025, change))]
-    + [json.encode(change), json.encode(omissions.keys())]
+    + [json.encode(Comparison(ledger, 2024, 2025))]
 }
 
 test "a revision gives the same figures whatever is posted, corrected or withdrawn later" (
