@@ -1,13 +1,15 @@
 import time { Date }
-import ./comparison { Comparison }
 import ./facts { Fact }
 import ./ledger { Ledger }
-import ./samples { bill, day, estimated_bill, factor, meter, reading, share, site, state_with }
+import ./samples {
+  bill, comparison_of, day, days_in, estimated_bill, factor, leeds_with, meter, owned_since_2020,
+  QuartersKept, reading, share, site,
+}
 import ./values { Kwh, OwnedPercent, Percent, PostedKwh }
 
+// The change in a company that has no omissions.
 fn change_of(from: Year, to: Year, posted: List<Fact>) -> Change {
-  state = state_with([site("leeds"), meter("m", "leeds")] + posted)
-  compared = Comparison(Ledger.current(state), from, to)
+  compared = comparison_of(from, to, posted)
   expect compared.omissions.is_empty()
   compared.change.total
 }
@@ -16,8 +18,6 @@ fn change_of(from: Year, to: Year, posted: List<Fact>) -> Change {
 fn seasonal_bills(year: Year) -> List<Fact> {
   [bill("{year}-01-01", "{year}-06-30", 1810), bill("{year}-07-01", "{year}-12-31", 3680)]
 }
-
-fn owned_since_2020() -> List<Fact> { [share("leeds", "2020-01-01", 100), factor("2020-01-01", 1)] }
 
 test "a sale takes the same months out of the baseline" {
   sale: List<Fact> = [
@@ -80,11 +80,8 @@ test "no dealing in a building whose use is unchanged shows as a gain" (
 }
 
 test "a bought site needs a factor for the baseline year" {
-  state = state_with(
-    [site("leeds"), meter("m", "leeds"), share("leeds", "2025-01-01", 100), factor("2025-01-01", 1)]
-      + seasonal_bills(2025)
-  )
-  expect Comparison(Ledger.current(state), 2023, 2025).omissions
+  bought = [share("leeds", "2025-01-01", 100), factor("2025-01-01", 1)] + seasonal_bills(2025)
+  expect comparison_of(2023, 2025, bought).omissions
     == [Omission { meter: "m", year: 2023, missing: :factor }]
 }
 
@@ -303,14 +300,14 @@ test "a measured purchase shows the whole saving after it" {
   ]).causes == Causes { bought_kg: 5050, energy_use_kg: -505 }
 }
 
-type Billing = actual | estimated | read | lost
+type PeriodEvidence = actual | estimated | read | lost
 type MonthCount = Int where 1 <= it <= 12
-type Periods = List<(MonthCount, Billing)> where 1 <= it.size <= 8
+type Periods = List<(MonthCount, PeriodEvidence)> where 1 <= it.size <= 8
 
 // The dates from 2023 to 2026, cut into `periods` over and over.
-fn billing_periods(periods: Periods) -> List<(List<Date>, Billing)> {
+fn billing_periods(periods: Periods) -> List<(List<Date>, PeriodEvidence)> {
   dates = day("2023-01-01").through(day("2026-12-31"))
-  var found = List<(List<Date>, Billing)>(), first = dates[0]
+  var found = List<(List<Date>, PeriodEvidence)>(), first = dates[0]
   while first.year <= 2026 {
     (months, billing) = periods[found.size % periods.size]
     next = first.plus_months(months) else panic("that's far from the end of the calendar")
@@ -346,11 +343,11 @@ fn true_evidence(periods: Periods, on: Str, kwh_on: fn(Date) -> Int) -> List<Fac
 // The change in use from 2023 to 2025, on `percent` of the site and at a factor of 4. A sale
 // decides what fills a gap, so this has the same days as the change that it's compared with.
 fn use_on_only(percent: OwnedPercent, posted: List<Fact>) -> Kg {
-  state = state_with([site("leeds"), meter("m", "leeds")] + posted)
+  state = leeds_with(posted)
   ledger = Ledger.current(state)
   wh = ledger.meters().sum(found => {
-    history = History(ledger, found.fact, ledger.shares("leeds"), [])
-    history.days(2025).sum(line => line.kwh.units) - history.days(2023).sum(line => line.kwh.units)
+    days_in(ledger, found.fact.meter, 2025).sum(line => line.kwh.units)
+      - days_in(ledger, found.fact.meter, 2023).sum(line => line.kwh.units)
   })
 
   Kg.units(wh * 4 * percent.units / 10_000)
@@ -358,7 +355,6 @@ fn use_on_only(percent: OwnedPercent, posted: List<Fact>) -> Kg {
 
 type MonthsToSale = Int where 0 <= it <= 14
 type DayOfMonth = Int where 1 <= it <= 31
-type QuartersKept = Int where 0 <= it <= 3
 
 // The building uses the same on each date of every year, and stands empty once it's wholly sold. So
 // any gain comes from how it was billed, and the part that's sold mustn't add to it.
@@ -411,11 +407,9 @@ test "what's used after any sale changes no day before it, if an earlier year ha
   before_sale = [0, 500].map(later_kwh => {
     evidence =
       true_evidence(periods, "m", date => if date < sale { 20 } else { later_kwh }) + [at_sale]
-    state = state_with([site("leeds"), meter("m", "leeds")] + deals + evidence)
-    ledger = Ledger.current(state)
-    history = History(ledger, ledger.meters()[0].fact, ledger.shares("leeds"), [])
+    state = leeds_with(deals + evidence)
     [2023, 2024, 2025, 2026]
-      .flat_map(year => history.days(year))
+      .flat_map(year => days_in(Ledger.current(state), "m", year))
       .filter(line => line.date < sale)
       .map(line => line.kwh)
   })

@@ -7,6 +7,10 @@ import ./facts { Baseline, Bill, Fact, Factor, Meter, Reading, Share, Site, Supp
 import ./samples { certificate, day, share, site, withdrawal }
 import ./values { Kwh, Percent, Rate, RecordId }
 
+// The years in which a drawn company may have evidence, and those of them that follow another.
+pub type DrawnYear = Int where 2023 <= it <= 2026
+pub type LaterYear = Int where 2024 <= it <= 2026
+
 const sites: List<Text> = ["york", "leeds", "bath"]
 const supplies: List<Text> = ["grid", "gas"]
 

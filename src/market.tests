@@ -1,28 +1,16 @@
 // Compares market-based figures with the slow model, on drawn companies. The model takes only each
 // day's energy from the program.
 import ./certificates
-import ./companies
+import ./companies { DrawnYear }
 import ./company { Breakdown }
 import ./comparison { Comparison }
 import ./facts { Fact }
-import ./meter_days { History, MeterDay, Totals }
+import ./meter_days { MeterDay, Totals }
 import ./model
-import ./samples { day, state_with }
+import ./samples { day, days_in, state_with }
 import ./statement { Statement }
 import ./survey { Survey }
 import ./values { Rate, Year }
-
-type DrawnYear = Int where 2023 <= it <= 2026
-
-fn days_of(
-  ledger: Ledger,
-  meter: Meter,
-  year: Year,
-  market: read Market? = none,
-) -> List<MeterDay> {
-  (shares, factors) = (ledger.shares(meter.site), ledger.factors(meter.supply))
-  History(ledger, meter, shares, factors, market: market).days(year)
-}
 
 fn market_of(ledger: Ledger, year: Year) -> Market {
   Market(ledger, certificates.covers(Survey(ledger), year))
@@ -31,7 +19,7 @@ fn market_of(ledger: Ledger, year: Year) -> Market {
 fn eligible_wh(posted: [Fact], ledger: Ledger, supply: Str, year: Year) -> Int {
   facts = model.standing(posted)
   model.meters(posted).filter(meter => meter.supply == supply).sum(meter => {
-    days_of(ledger, meter, year)
+    days_in(ledger, meter.meter, year)
       .filter(line => model.priced(facts, meter, line.date).is_eligible)
       .sum(line => (line.kwh.units * line.percent.units + 5_000) / 10_000)
   })
@@ -42,7 +30,7 @@ fn modeled_days(posted: [Fact], ledger: Ledger, meter: Meter, year: Year) -> Lis
   facts = model.standing(posted)
   (_, certified) = model.certified(facts, meter.supply, year)
   eligible = eligible_wh(posted, ledger, meter.supply, year)
-  days_of(ledger, meter, year).map(line => {
+  days_in(ledger, meter.meter, year).map(line => {
     priced = model.priced(facts, meter, line.date)
     kg_per_kwh = Rate.units(model.after_certificates(priced, certified, eligible))
     repriced = MeterDay { ..line, kg_per_kwh, factor_record: priced.record }
@@ -68,7 +56,7 @@ test "market rates, each scope's meters and the certificates agree with the mode
   state = state_with(posted)
   ledger = Ledger.current(state)
   for meter in model.meters(posted) {
-    expect days_of(ledger, meter, year, market_of(ledger, year))
+    expect days_in(ledger, meter.meter, year, market_of(ledger, year))
       == modeled_days(posted, ledger, meter, year)
   }
 
@@ -77,8 +65,8 @@ test "market rates, each scope's meters and the certificates agree with the mode
     == model.standing(posted).any(((_, fact)) => fact is :supply(_))
   found = statement.scopes else return
   for (scope, figures) in [(1, found.scope_1), (2, found.scope_2_location)] {
-    expect by_meter(figures.emissions)
-      == meters_in(scope, posted).map(it => (copy it.meter, Totals.of(days_of(ledger, it, year))))
+    expect by_meter(figures.emissions) == meters_in(scope, posted)
+      .map(it => (copy it.meter, Totals.of(days_in(ledger, it.meter, year))))
   }
 
   expect by_meter(found.scope_2_market.emissions) == meters_in(2, posted).map(meter => {
@@ -147,8 +135,8 @@ test "certificates cover no more energy than they're for, and none that a tariff
   for supply in ["grid", "gas"] {
     var covered_microwatt_hours = i128(0)
     for meter in model.meters(posted).filter(meter => meter.supply == supply) {
-      uncovered = days_of(ledger, meter, year, Market(ledger, []))
-      for at, line in days_of(ledger, meter, year, market_of(ledger, year)) {
+      uncovered = days_in(ledger, meter.meter, year, Market(ledger, []))
+      for at, line in days_in(ledger, meter.meter, year, market_of(ledger, year)) {
         (full, rate) = (uncovered[at].kg_per_kwh.units, line.kg_per_kwh.units)
         if rate == full { continue }
         expect rate < full and ledger.fact(line.factor_record else 0) is some(:factor(_))
@@ -170,14 +158,14 @@ test "certificates may lower just the rates that the model says, and change no o
   ledger = Ledger.current(state)
   for meter in model.meters(posted) {
     for year in 2023..=2026 {
-      uncovered = days_of(ledger, meter, year, Market(ledger, []))
+      uncovered = days_in(ledger, meter.meter, year, Market(ledger, []))
       may_lower = model.certified(facts, meter.supply, year).1 > 0 and uncovered.any(line => {
         priced = model.priced(facts, meter, line.date)
         priced.is_eligible and priced.rate > 0
       })
 
       expect certificates.may_lower_rates(ledger, meter, year) == may_lower
-      expect may_lower or days_of(ledger, meter, year, market_of(ledger, year)) == uncovered
+      expect may_lower or days_in(ledger, meter.meter, year, market_of(ledger, year)) == uncovered
     }
   }
 }

@@ -1,13 +1,5 @@
-import ./facts { Fact }
-import ./samples { bill, day, estimated_bill, factor, meter, reading, share, site, state_with }
-
-// The facts get the ids 3, 4, 5 and so on.
-fn days_of(year: Year, posted: List<Fact>) -> List<MeterDay> {
-  state = state_with([site("leeds"), meter("m", "leeds")] + posted)
-  ledger = Ledger.current(state)
-  found = ledger.meter("m") else panic("it was posted")
-  History(ledger, found.fact, ledger.shares("leeds"), ledger.factors("grid")).days(year)
-}
+import ./facts
+import ./samples { bill, day, days_of, estimated_bill, factor, reading, share }
 
 test "a year has each of its days once" {
   year = each(1990..2100)

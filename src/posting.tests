@@ -1,10 +1,10 @@
 import ./samples {
-  add, bill, certificate, day, meter, reading, share, site, state_with, tariff, withdrawal,
+  add, bill, certificate, day, leeds_with, meter, reading, share, site, tariff, withdrawal,
 }
 
 // The code with which `fact` is refused after a site (record 1), its meter (2) and `earlier`.
 fn outcome(earlier: [Fact], fact: Fact) -> Text {
-  var state = state_with([site("leeds"), meter("m", "leeds")])
+  var state = leeds_with([])
   for posted in earlier { _ = add(edit state, posted) }
   _ = add(edit state, fact) catch e { return e.client_code() }
   "accepted"
@@ -82,7 +82,7 @@ test "a share needs its site" {
 
 test "a meter takes 20,000 bills, withdrawn or not, and that stops nothing else" {
   january = bill("2025-01-01", "2025-01-31", 5)
-  var state = state_with([site("leeds"), meter("m", "leeds"), meter("n", "leeds")])
+  var state = leeds_with([meter("n", "leeds")])
   for _ in 0..20_000 { _ = add(edit state, january) }
   _ = add(edit state, withdrawal(4))
   _ = add(edit state, reading("2025-01-01", 5))

@@ -1,16 +1,19 @@
 // Compares the causes of a change with a slow model of the rule for sales in NOTES.md. The model
 // works from dates and posted facts, and takes only each day's energy and records from the program.
 import time { Date }
-import ./changes { Change }
+import ./changes
 import ./company { Omission }
 import ./comparison { Comparison }
 import ./emissions { Causes, Terms }
 import ./facts { Bill, Fact, Meter, Reading }
 import ./ledger { Ledger }
 import ./model as slow { Period }
-import ./samples { bill, day, estimated_bill, factor, meter, reading, share, site, state_with }
+import ./samples {
+  bill, comparison_of, day, estimated_bill, factor, meter, owned_since_2020, QuartersKept, reading,
+  share, site, state_with,
+}
 import ./survey { Survey }
-import ./values { current_method, Kg, KgPerKwh, Kwh, Percent, RecordId, Year }
+import ./values { current_method, Kg, Kwh, Percent, RecordId, Year }
 
 fn day_before(date: Date) -> Date { Date.from_day_number(date.day_number() - 1) }
 
@@ -158,23 +161,23 @@ table Edge     | month: Int | day: Int {
 }
 
 type EvidenceYear = Int where 2022 <= it <= 2026
-type When = (EvidenceYear, Edge)
+type EdgeDate = (EvidenceYear, Edge)
 type Thirds = Int where 0 <= it <= 3
 
-fn date_of(when: When) -> Date {
+fn date_of(when: EdgeDate) -> Date {
   (year, edge) = when
   (Date.of(year, edge.month, 1) else panic("that's a month")).with_day(edge.day)
 }
 
-type Post =
-  | bill(When, When, u16)
-  | estimate(When, When, u16)
-  | reading(When)
-  | share(When, Thirds)
+type Event =
+  | bill(EdgeDate, EdgeDate, u16)
+  | estimate(EdgeDate, EdgeDate, u16)
+  | reading(EdgeDate)
+  | share(EdgeDate, Thirds)
   | read_at_sale(Edge, Thirds)
   | read_at_purchase(Edge, Thirds)
 
-type Posts = List<Post> where it.size <= 10
+type Events = List<Event> where it.size <= 10
 
 // The register rises faster every day, so no two years are alike.
 fn reading_on(date: Date) -> Fact {
@@ -182,13 +185,13 @@ fn reading_on(date: Date) -> Fact {
   reading("{date}", Kwh.units(7 * days * days))
 }
 
-fn facts_of(post: Post, from: Year, to: Year) -> List<Fact> {
-  match post {
+fn facts_of(event: Event, from: Year, to: Year) -> List<Fact> {
+  match event {
     :bill(one, other, kwh) | :estimate(one, other, kwh) => {
       (start, end) = (min(date_of(one), date_of(other)), max(date_of(one), date_of(other)))
       (first, last) = ("{start}", "{max(start, day_before(end))}")
       [
-        if post is :bill(..) {
+        if event is :bill(..) {
           bill(first, last, Kwh(kwh))
         } else {
           estimated_bill(first, last, Kwh(kwh))
@@ -198,11 +201,11 @@ fn facts_of(post: Post, from: Year, to: Year) -> List<Fact> {
     :reading(when) => [reading_on(date_of(when))]
     :share(when, thirds) => [share("leeds", "{date_of(when)}", Percent.units(3333 * thirds))]
     :read_at_sale(edge, thirds) => {
-      dates: List<When> = [(from, :new_year), (from, edge), (to, :new_year), (to, edge)]
+      dates: List<EdgeDate> = [(from, :new_year), (from, edge), (to, :new_year), (to, edge)]
       dates.map(when => reading_on(date_of(when))) + facts_of(:share((to, edge), thirds), from, to)
     }
     :read_at_purchase(edge, thirds) => {
-      dates: List<When> = [(from, edge), (from + 1, :new_year), (to, edge), (to + 1, :new_year)]
+      dates: List<EdgeDate> = [(from, edge), (from + 1, :new_year), (to, edge), (to + 1, :new_year)]
       dates.map(when => reading_on(date_of(when)))
         + facts_of(:share((to, :new_year), thirds), from, to)
         + facts_of(:share((to, edge), 3), from, to)
@@ -242,9 +245,9 @@ fn agrees_with_model(from: Year, to: Year, first_day: Date?, posted: List<Fact>)
   Comparison(ledger, from, to).change.total.causes
 }
 
-test "the causes agree with the model" (years: Years, in_service_from: When?, posts: Posts) {
+test "the causes agree with the model" (years: Years, in_service_from: EdgeDate?, events: Events) {
   (from, to) = years_of(years)
-  posted = posts.flat_map(post => facts_of(post, from, to))
+  posted = events.flat_map(event => facts_of(event, from, to))
   _ = agrees_with_model(from, to, in_service_from.map(when => date_of(when)), posted)
 }
 
@@ -257,16 +260,16 @@ fn on_y(posted: [Fact]) -> List<Fact> {
   })
 }
 
-type FewPosts = List<Post> where it.size <= 3
+type FewEvents = List<Event> where it.size <= 3
 
 test "the causes at a site with two meters agree with the model" (
   years: Years,
-  for_both: FewPosts,
-  for_each: (FewPosts, FewPosts),
+  for_both: FewEvents,
+  for_each: (FewEvents, FewEvents),
 ) {
   (from, to) = years_of(years)
-  of_m = (for_both + for_each.0).flat_map(post => facts_of(post, from, to))
-  of_y = (for_both + for_each.1).flat_map(post => facts_of(post, from, to))
+  of_m = (for_both + for_each.0).flat_map(event => facts_of(event, from, to))
+  of_y = (for_both + for_each.1).flat_map(event => facts_of(event, from, to))
   _ = agrees_with_model(from, to, none, of_m + [meter("y", "leeds")] + on_y(of_y))
 }
 
@@ -465,8 +468,8 @@ test "what isn't judged is put down to a sale if the share fell after the earlie
 }
 
 type Stated = actual | estimated | read
-type Billed = (Stated, When, When)
-type Billing = List<Billed> where it.size <= 8
+type BilledPeriod = (Stated, EdgeDate, EdgeDate)
+type BilledPeriods = List<BilledPeriod> where it.size <= 8
 
 // What was used from 2022 until `date`. The company's use has seasons and falls each year, so there
 // is a real saving for the buyer's use to spoil.
@@ -479,7 +482,7 @@ fn used_before(date: Date, sale: Date, buyers_daily_kwh: Int) -> Kwh {
 // Every bill and reading is true, though they may overlap and leave gaps. Of two bills that touch,
 // only one charges for the day that they share.
 fn sold_with(
-  billing: [Billed],
+  billing: [BilledPeriod],
   sale: Date,
   buyers_daily_kwh: Int,
   kept: OwnedPercent = 0,
@@ -507,22 +510,11 @@ fn sold_with(
   posted
 }
 
-fn change_shown(from: Year, to: Year, posted: List<Fact>, kg_per_kwh: KgPerKwh = 1) -> Change {
-  setup: List<Fact> = [
-    site("leeds"),
-    meter("m", "leeds"),
-    share("leeds", "2020-01-01", 100),
-    factor("2020-01-01", kg_per_kwh),
-  ]
-  state = state_with(setup + posted)
-  Comparison(Ledger.current(state), from, to).change.total
-}
-
 fn saving_shown(from: Year, to: Year, posted: List<Fact>) -> Kg {
-  max(-change_shown(from, to, posted).causes.energy_use_kg, 0)
+  max(-comparison_of(from, to, owned_since_2020() + posted).change.total.causes.energy_use_kg, 0)
 }
 
-fn ignores_the_buyer(from: Year, to: Year, billing: [Billed]) {
+fn ignores_the_buyer(from: Year, to: Year, billing: [BilledPeriod]) {
   for sale_year in to..=2026 {
     for edge in Edge.all {
       sale = date_of((sale_year, edge))
@@ -535,18 +527,16 @@ fn ignores_the_buyer(from: Year, to: Year, billing: [Billed]) {
 // This one knows nothing of the rule, so it would notice a mistake that the model shares.
 test "a saving is the same whether a sold building is left empty or worked hard" (
   years: Years,
-  billing: Billing,
+  billing: BilledPeriods,
 ) {
   (from, to) = years_of(years)
   ignores_the_buyer(from, to, billing)
 }
 
-type QuartersKept = Int where 0 <= it <= 3
-
 // Nor does this one know the rule. A year depends on the buyer if its total changes with their use.
 test "where a year depends on use after a later sale, the part that's sold shows no saving" (
   years: Years,
-  billing: Billing,
+  billing: BilledPeriods,
   quarters: QuartersKept,
 ) {
   (from, to) = years_of(years)
@@ -554,7 +544,7 @@ test "where a year depends on use after a later sale, the part that's sold shows
     // At this factor, no quarter of a watt-hour is rounded.
     shown = [0, 500].map(kwh => {
       posted = sold_with(billing, date_of((to + 1, edge)), kwh, Percent(25 * quarters))
-      change_shown(from, to, posted, 4)
+      comparison_of(from, to, owned_since_2020(4) + posted).change.total
     })
 
     if (shown[0].from_kg, shown[0].to_kg) == (shown[1].from_kg, shown[1].to_kg) { continue }
@@ -576,7 +566,7 @@ test "evidence that crowds around a later sale agrees with the model, and ignore
   sold_on: Edge,
   later_shares: LaterShares,
 ) {
-  var billing: List<Billed> = [
+  var billing: List<BilledPeriod> = [
     (baseline.0, (2023, baseline.1), (2024, :new_year)),
     (later.0, (2025, later.1), (2026, later.2)),
   ]

@@ -1,15 +1,20 @@
-// Short ways to write facts in a test.
+// Short ways to write facts in a test, and the small companies that tests start from.
 import time
+import ./comparison { Comparison }
 import ./facts {
   Baseline, Bill, Certificate, Fact, Factor, Meter, Reading, Share, Site, Supply, Tariff,
   Withdrawal,
 }
 import ./ledger { Ledger }
-import ./meter_days { History }
+import ./market { Market }
+import ./meter_days { History, MeterDay }
 import ./posting
 import ./state { Record, State }
+import ./statement { Statement }
 import ./timeline { Timeline }
-import ./values { Day, KgPerKwh, OwnedPercent, PostedKwh, RecordId, Scope, Year }
+import ./values {
+  current_method, Day, KgPerKwh, Method, OwnedPercent, PostedKwh, RecordId, Scope, Year,
+}
 
 pub fn day(text: Str) -> Day { time.Date.read(text) else panic("that isn't a date") }
 
@@ -73,12 +78,53 @@ pub fn state_with(posted: [Fact]) -> State {
   state
 }
 
-// The evidence gets the ids 3, 4, 5 and so on.
+// The site leeds and its meter m, after which the facts get the ids 3, 4, 5 and so on.
+pub fn leeds_with(posted: List<Fact>) -> State {
+  state_with([site("leeds"), meter("m", "leeds")] + posted)
+}
+
+pub fn owned_since_2020(kg_per_kwh: KgPerKwh = 1) -> List<Fact> {
+  [share("leeds", "2020-01-01", 100), factor("2020-01-01", kg_per_kwh)]
+}
+
+// How much of leeds a drawn sale leaves.
+pub type QuartersKept = Int where 0 <= it <= 3
+
+pub fn statement_of(year: Year, posted: List<Fact>, method: Method = current_method) -> Statement {
+  state = leeds_with(posted)
+  Statement(Ledger.current(state), year, method)
+}
+
+pub fn comparison_of(from: Year, to: Year, posted: List<Fact>) -> Comparison {
+  state = leeds_with(posted)
+  Comparison(Ledger.current(state), from, to)
+}
+
 pub fn timeline_of(evidence: List<Fact>) -> Timeline {
-  state = state_with([site("leeds"), meter("m", "leeds")] + evidence)
+  state = leeds_with(evidence)
   ledger = Ledger.current(state)
-  found = ledger.meter("m") else panic("it was posted")
-  History(ledger, found.fact, [], []).timeline
+  History(ledger, meter_in(ledger, "m"), [], []).timeline
+}
+
+pub fn days_of(year: Year, posted: List<Fact>) -> List<MeterDay> {
+  state = leeds_with(posted)
+  days_in(Ledger.current(state), "m", year)
+}
+
+// Any company's meter, worked out from its own records and with no survey.
+pub fn days_in(
+  ledger: Ledger,
+  name: Str,
+  year: Year,
+  market: read Market? = none,
+) -> List<MeterDay> {
+  found = meter_in(ledger, name)
+  (shares, factors) = (ledger.shares(found.site), ledger.factors(found.supply))
+  History(ledger, found, shares, factors, market: market).days(year)
+}
+
+pub fn meter_in(ledger: Ledger, name: Str) -> Meter {
+  ledger.meter(name)?.fact else panic("the meter stands")
 }
 
 pub fn billed_alike(name: Str) -> List<Fact> {

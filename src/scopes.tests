@@ -1,9 +1,9 @@
-import ./companies
+import ./companies { LaterYear }
 import ./emissions { Causes }
-import ./facts { Baseline, Fact, Factor, Meter }
+import ./facts { Baseline, Fact }
 import ./model
 import ./samples {
-  bill, billed_alike, certificate, grid_and_gas, day, factor, meter, share, site, state_with,
+  bill, billed_alike, certificate, day, factor, grid_and_gas, meter, share, site, state_with,
   supply, tariff, withdrawal,
 }
 import ./statement { Statement }
@@ -177,8 +177,6 @@ test "certificates change no rate in a year with no eligible energy" {
   posted = [bill("2023-01-01", "2023-12-31", 0, on: "e"), certificate("c1", 2023, 100)]
   expect scopes_with(posted).scope_2_market.changed().causes == Causes { energy_use_kg: 1460 }
 }
-
-type LaterYear = Int where 2024 <= it <= 2026
 
 test "when every meter has a scope, scopes 1 and 2 add up to the company's figures" (
   seed: u32,

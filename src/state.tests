@@ -1,5 +1,5 @@
 // These tests break each rule on purpose, since no route does.
-import ./samples { bill, certificate, meter, site, state_with, supply, tariff, withdrawal }
+import ./samples { bill, certificate, leeds_with, site, supply, tariff, withdrawal }
 
 fn report(statement: Str) -> Report {
   Report { year: 2025, revision: 1, published_by: "ann", published_at: Moment.epoch(), statement }
@@ -8,7 +8,7 @@ fn report(statement: Str) -> Report {
 // Each key's id is its holder's name. Ann is an analyst, Aud an auditor, and the others manage
 // sites.
 fn is_allowed(make_edit: fn(edit State), by: Str = "ann") -> Bool {
-  var before = state_with([site("leeds"), meter("m", "leeds"), bill("2025-01-01", "2025-01-31", 1)])
+  var before = leeds_with([bill("2025-01-01", "2025-01-31", 1)])
   keys: List<(Text, Role, List<Name>)> = [
     ("ann", :analyst, []),
     ("aud", :auditor, []),

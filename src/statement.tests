@@ -2,21 +2,17 @@ import codec
 import sha256
 import sim
 import time { Date }
-import ./companies
+import ./companies { LaterYear }
 import ./comparison { Comparison }
 import ./facts { Fact }
 import ./meter_days { History }
 import ./model
 import ./samples {
-  bill, day, estimated_bill, factor, meter, reading, share, site, state_with, withdrawal,
+  bill, day, days_in, estimated_bill, factor, meter, meter_in, reading, share, site, state_with,
+  statement_of, withdrawal,
 }
 import ./state { State }
 import ./values { Kg, Kwh, Percent }
-
-fn statement_of(year: Year, posted: List<Fact>, method: Method = current_method) -> Statement {
-  state = state_with([site("leeds"), meter("m", "leeds")] + posted)
-  Statement(Ledger.current(state), year, method)
-}
 
 test "meters add up to their sites, and sites to the company" {
   emissions = statement_of(2025, [
@@ -160,8 +156,6 @@ fn by_part<T>(breakdown: Breakdown<T>, kg: fn(T) -> Kg) -> List<(Text, Kg)> {
   parts
 }
 
-type LaterYear = Int where 2024 <= it <= 2026
-
 test "a change runs from the baseline year's own totals to the later year's, at every level" (
   seed: u32,
   year: LaterYear,
@@ -182,10 +176,11 @@ test "a change runs from the baseline year's own totals to the later year's, at 
 
 type DealYear = Int where 2021 <= it <= 2026
 type DealDay = january_1 | january_2 | december_31
+type DealDate = (DealYear, DealDay)
 type FewDeals = List<(DealYear, DealDay, Bool)> where it.size <= 3
 type Fate = stands | is_renamed | is_withdrawn | loses_its_meter
 
-fn date_of(when: (DealYear, DealDay)) -> Date {
+fn date_of(when: DealDate) -> Date {
   (year, on) = when
   day(match on {
     :january_1 => "{year}-01-01"
@@ -291,10 +286,8 @@ test "each site that may be owned is counted, or is listed after the other omiss
 fn unmetered_days(posted: [Fact], years: [Year]) -> List<Date> {
   state = state_with(posted)
   ledger = Ledger.current(state)
-  by_meter = ledger.meters().map(found => {
-    history = History(ledger, found.fact, ledger.shares("leeds"), [])
-    years.flat_map(year => history.days(year))
-  })
+  by_meter =
+    ledger.meters().map(found => years.flat_map(year => days_in(ledger, found.fact.meter, year)))
 
   var dates = List<Date>()
   for at, line in by_meter[0] {
@@ -306,8 +299,7 @@ fn unmetered_days(posted: [Fact], years: [Year]) -> List<Date> {
   dates
 }
 
-type When = (DealYear, DealDay)
-data Service { first_day: When?, last_day: When?, billed_from: When? }
+data Service { first_day: DealDate?, last_day: DealDate?, billed_from: DealDate? }
 type Services = List<Service> where 1 <= it.size <= 3
 
 // This one doesn't know the rule. It asks which days would have counted if no meter had ended.
@@ -342,7 +334,7 @@ test "no complete year has an owned site that counts as 0 just because its meter
 
 // A drawn company with scopes, and one more site whose meter was read on this many days of 2021.
 // A bill covers the later years, so the readings change none of their figures.
-fn with_daily_readings(seed: Int, days: Int, deals: FewDeals, last_day: When?) -> State {
+fn with_daily_readings(seed: Int, days: Int, deals: FewDeals, last_day: DealDate?) -> State {
   smart = Meter {
     meter: "smart",
     site: "hull",
@@ -364,14 +356,14 @@ fn with_daily_readings(seed: Int, days: Int, deals: FewDeals, last_day: When?) -
 test "a statement goes through a meter's records once, and twice more to measure that year's deals" (
   seed: u32,
   deals: FewDeals,
-  last_day: When?,
+  last_day: DealDate?,
 ) {
   costs = [2, 200].map(days => {
     state = with_daily_readings(seed, days, deals, last_day)
     ledger = Ledger.current(state)
-    smart = ledger.meter("smart") else panic("it was posted")
+    smart = meter_in(ledger, "smart")
     (
-      sim.bytes_allocated(() => { _ = History(ledger, smart.fact, [], []) }),
+      sim.bytes_allocated(() => { _ = History(ledger, smart, [], []) }),
       sim.bytes_allocated(() => { _ = Statement(ledger, 2025) }),
     )
   })

@@ -1,11 +1,9 @@
 // No route can damage a report, so these tests do, to see that its verification would say so.
 import /src/facts { Baseline }
-import /src/samples { bill, factor, meter, share, site, state_with }
+import /src/samples { bill, factor, leeds_with, share }
 
 fn half_sold() -> State {
-  state_with([
-    site("leeds"),
-    meter("m", "leeds"),
+  leeds_with([
     factor("2020-01-01", 1),
     share("leeds", "2020-01-01", 100),
     :baseline(Baseline { year: 2023 }),

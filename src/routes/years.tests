@@ -1,8 +1,9 @@
-import /src/companies
+import /src/companies { DrawnYear }
 import /src/facts { Fact }
 import /src/model
 import /src/samples {
-  add, bill, day, estimated_bill, factor, meter, reading, share, site, state_with, withdrawal,
+  add, bill, day, estimated_bill, meter, owned_since_2020, reading, share, site, state_with,
+  withdrawal,
 }
 import /src/values { Method }
 
@@ -120,8 +121,6 @@ fn check_year(posted: [Fact], year: Year) {
   expect sums_in(emissions.total) == added(expected.map(it => it.2))
 }
 
-type DrawnYear = Int where 2023 <= it <= 2026
-
 test "a company's days, months and year agree with the model" (seed: u32, year: DrawnYear) {
   check_year(companies.drawn(seed), year)
 }
@@ -132,25 +131,20 @@ const winter: List<Text> = [
   "2024-02-29", "2024-03-10",
 ]
 
-type When = Int where 0 <= it <= 8
+type WinterDay = Int where 0 <= it <= 8
 
 // A reissue or a withdrawal counts back from the latest record.
-type Post =
-  | bill(When, When, u32)
-  | estimate(When, When, u32)
-  | reading(When)
+type WinterPost =
+  | bill(WinterDay, WinterDay, u32)
+  | estimate(WinterDay, WinterDay, u32)
+  | reading(WinterDay)
   | reissue(u8, u32)
   | withdraw(u8)
 
-type Posts = List<Post> where it.size <= 14
+type WinterPosts = List<WinterPost> where it.size <= 14
 
-fn winter_records(posts: Posts) -> List<Fact> {
-  var posted: List<Fact> = [
-    site("leeds"),
-    meter("m", "leeds"),
-    share("leeds", "2020-01-01", 100),
-    factor("2020-01-01", 1),
-  ]
+fn winter_records(posts: WinterPosts) -> List<Fact> {
+  var posted: List<Fact> = [site("leeds"), meter("m", "leeds")] + owned_since_2020()
   for post in posts {
     evidence =
       model.standing(posted).filter(((_, fact)) => fact is :bill(_) | :reading(_)).reversed()
@@ -173,13 +167,15 @@ fn winter_records(posts: Posts) -> List<Fact> {
 }
 
 test "crowded bills and readings agree with the model on both sides of the new year" (
-  posts: Posts,
+  posts: WinterPosts,
 ) {
   for year in [2023, 2024] { check_year(winter_records(posts), year) }
 }
 
 // This one knows nothing of the ranking, so it would notice a mistake that the model shares.
-test "a bill keeps its total or is reported, and nothing measured is estimated" (posts: Posts) {
+test "a bill keeps its total or is reported, and nothing measured is estimated" (
+  posts: WinterPosts,
+) {
   posted = winter_records(posts)
   state = state_with(posted)
   ledger = Ledger.current(state)
@@ -254,7 +250,7 @@ fn check_disclosed(posted: [Fact], year: Year) {
 test "a statement lists just the bills and readings that are overruled" (
   seed: u32,
   year: DrawnYear,
-  posts: Posts,
+  posts: WinterPosts,
 ) {
   check_disclosed(companies.drawn(seed), year)
   for winter_year in [2023, 2024] { check_disclosed(winter_records(posts), winter_year) }
