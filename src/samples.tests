@@ -1,5 +1,5 @@
 // Short ways to write facts in a test, and the small companies that tests start from.
-import time
+import time { Date }
 import ./comparison { Comparison }
 import ./facts {
   Baseline, Bill, Certificate, Fact, Factor, Meter, Reading, Share, Site, Supply, Tariff,
@@ -16,7 +16,9 @@ import ./values {
   current_method, Day, KgPerKwh, Method, OwnedPercent, PostedKwh, RecordId, Scope, Year,
 }
 
-pub fn day(text: Str) -> Day { time.Date.read(text) else panic("that isn't a date") }
+pub fn day(text: Str) -> Day { Date.read(text) else panic("that isn't a date") }
+
+pub fn day_before(date: Date) -> Date { Date.from_day_number(date.day_number() - 1) }
 
 pub fn site(name: Str) -> Fact { :site(Site { site: name, name: "Site {name}" }) }
 

@@ -1,154 +1,21 @@
-// Compares the causes of a change with a slow model of the rule for sales in NOTES.md. The model
-// works from dates and posted facts, and takes only each day's energy and records from the program.
+// Compares the causes of a change with deals_model.tests, and checks that no buyer's use shows as a
+// saving.
 import time { Date }
 import ./changes
 import ./company { Omission }
 import ./comparison { Comparison }
-import ./emissions { Causes, Terms }
+import ./deals_model
+import ./emissions { Causes }
 import ./facts { Bill, Fact, Meter, Reading }
 import ./ledger { Ledger }
-import ./model as slow { Period }
+import ./meter_days { History }
+import ./model as slow
 import ./samples {
-  bill, comparison_of, day, estimated_bill, factor, meter, owned_since_2020, QuartersKept, reading,
-  share, site, state_with,
+  bill, comparison_of, day, day_before, estimated_bill, factor, meter, owned_since_2020,
+  QuartersKept, reading, share, site, state_with,
 }
 import ./survey { Survey }
-import ./values { current_method, Kg, Kwh, Percent, RecordId, Year }
-
-fn day_before(date: Date) -> Date { Date.from_day_number(date.day_number() - 1) }
-
-// The first and last dates of the bill or the pair of readings that a day is taken from.
-fn period_of(periods: [Period], of_day: MeterDay) -> (Date, Date)? {
-  period = try periods.first_where(period => period.records == of_day.records)
-  (Date.from_day_number(period.first), Date.from_day_number(period.last))
-}
-
-// A sale is measured over the dates before it, and a purchase over the others.
-fn is_measured_in(periods: [Period], days: [MeterDay], deal: Date, is_sale: Bool) -> Bool {
-  dates = days
-    .map(each => each.date)
-    .filter(date => ((date.month, date.day) < (deal.month, deal.day)) == is_sale)
-  days.filter(each => dates.has(each.date)).all(each => match each.source {
-    :out_of_service => true
-    :bill | :readings =>
-      period_of(periods, each) is some((first, last)) and dates.has(first) and dates.has(last)
-    :estimated_bill | :seasonal_estimate | :no_evidence => false
-  })
-}
-
-fn share_on(history: History, date: Date) -> OwnedPercent {
-  history.shares.last_where(each => each.fact.from <= date)?.fact.percent else 0
-}
-
-// The terms of a date, where a year with no 29 February uses nothing on it.
-fn terms_on(days: [MeterDay], date: Date) -> Terms {
-  latest = days.last_where(each => (each.date.month, each.date.day) <= (date.month, date.day))
-    else panic("every year has a 1 January")
-  Terms { ..latest.terms(), kwh: if latest.date.day == date.day { latest.kwh } else { 0 } }
-}
-
-// The bills and pairs of readings that the two years' days are taken or estimated from, and all
-// that take a day from one of those that's actual.
-fn periods_behind(
-  posted: [Fact],
-  history: History,
-  from: Year,
-  to: Year,
-  method: Method,
-) -> List<Period> {
-  periods = slow.periods_of(posted, history.meter.meter, method)
-  (used, samples) = (slow.usage(periods), slow.samples(posted, history.meter, method))
-  var behind = Set<List<RecordId>>()
-  for month in history.months(from) + history.months(to) {
-    for each in month.days { behind.add(each.records) }
-    estimate = month.estimate else continue
-    sampled = samples.for_gap_in(month.month)
-    expect sampled.size == estimate.sampled_days
-    behind.extend(sampled.filter_map(number => used.get(number)?.records))
-  }
-
-  loop {
-    (found, count) = (periods.filter(period => behind.has(period.records)), behind.size)
-    for period in found.filter(period => period.source is not :estimated_bill) {
-      for number in period.first..=period.last {
-        behind.add(used.get(number)?.records else panic("the period covers it"))
-      }
-    }
-
-    if behind.size == count { return found }
-  }
-}
-
-fn model(
-  posted: [Fact],
-  history: History,
-  whole_site: [History],
-  from: Year,
-  to: Year,
-  method: Method,
-) -> Causes {
-  // The second and third releases judged each meter alone, and only by its sales.
-  is_by_site = method is not :kept_share | :horizons
-  witnesses = whole_site.filter(each => is_by_site or each.meter == history.meter)
-
-  (earlier, later) = (history.days(from), history.days(to))
-  dated = history.shares.map(each => each.fact.from)
-  falls = dated.filter(date => share_on(history, date) < share_on(history, day_before(date)))
-  rises = dated.filter(date => share_on(history, date) > share_on(history, day_before(date)))
-  sales = falls.filter(date => day("{to}-01-02") <= date <= day("{to}-12-31"))
-  purchases = rises.filter(date => is_by_site and day("{to}-01-02") <= date <= day("{to}-12-31"))
-  are_all_measured = (sales + purchases).all(deal => witnesses.all(witness => {
-    periods = slow.periods_of(posted, witness.meter.meter, method)
-    [from, to].all(year => is_measured_in(periods, witness.days(year), deal, sales.has(deal)))
-  }))
-
-  counts_any_fall = method is not :kept_share | :horizons | :fourth_release
-  later_sales = falls.filter(fall => {
-    if fall.year <= to or (share_on(history, fall) > 0 and not counts_any_fall) { return false }
-    witnesses.any(witness => {
-      if method is :kept_share {
-        periods = slow.periods_of(posted, witness.meter.meter, method)
-        later.any(each => period_of(periods, each) is some((first, last)) and first <= fall <= last)
-      } else {
-        periods_behind(posted, witness, from, to, method)
-          .any(period => fall.day_number() <= period.last)
-      }
-    })
-  })
-
-  lowest = later.map(each => share_on(history, each.date)).min() else panic("a year has days")
-  var causes = Causes {}
-  for date in day("2020-01-01").through(day("2020-12-31")) {
-    (before, after) = (terms_on(earlier, date), terms_on(later, date))
-    var kept = after.percent
-    for sale in later_sales { kept = min(kept, share_on(history, sale)) }
-    if is_by_site and not are_all_measured { kept = min(kept, lowest) }
-    for sale in sales {
-      if not are_all_measured and (date.month, date.day) < (sale.month, sale.day) {
-        kept = min(kept, share_on(history, sale))
-      }
-    }
-
-    ownership = Terms { ..before, percent: after.percent }.kg() - before.kg()
-    at_old_factor = Terms { ..after, kg_per_kwh: before.kg_per_kwh }.kg()
-    causes.bought_kg += max(ownership, 0)
-    causes.factors_kg += after.kg() - at_old_factor
-    causes.energy_use_kg += Terms { ..before, kwh: after.kwh, percent: kept }.kg()
-      - Terms { ..before, percent: kept }.kg()
-  }
-
-  rest =
-    later.sum(each => each.kg) - earlier.sum(each => each.kg) - causes.bought_kg - causes.factors_kg
-  has_fallen = falls.any(date => day("{from}-01-02") <= date <= day("{to}-12-31"))
-  if is_by_site and later_sales.is_empty() and not has_fallen {
-    causes.bought_kg += rest - causes.energy_use_kg
-  } else {
-    causes.sold_kg = min(rest - causes.energy_use_kg, 0)
-    causes.energy_use_kg = rest - causes.sold_kg
-  }
-
-  causes
-}
+import ./values { current_method, Kg, Kwh, Method, Percent, Year }
 
 // With so few dates, evidence often starts or ends on a sale, or a day away from it.
 table Edge     | month: Int | day: Int {
@@ -238,8 +105,9 @@ fn agrees_with_model(from: Year, to: Year, first_day: Date?, posted: List<Fact>)
   for method in [Method.kept_share, :horizons, :fourth_release, current_method] {
     whole_site = ledger.meters().map(found => History(ledger, found.fact, shares, factors, method))
     parts = changes.between(Survey(ledger, method), from, to, edit omissions).sites[0].meters
-    expect parts.map(part => part.figures.value.causes)
-      == whole_site.map(history => model(setup + posted, history, whole_site, from, to, method))
+    expect parts.map(part => part.figures.value.causes) == whole_site.map(
+      history => deals_model.causes_of(setup + posted, history, whole_site, from, to, method)
+    )
   }
 
   Comparison(ledger, from, to).change.total.causes
