@@ -5,19 +5,19 @@
 import time { Date }
 import ./company { MeteredSite }
 import ./meter_days { MeterDay }
-import ./ownership { Deal, DealKind, is_deal, share_on }
+import ./ownership { Deal, DealKind, is_deal, is_deal_in, share_on }
 import ./sales
 import ./timeline { Timeline }
-import ./values { Day, OwnedPercent, Year }
+import ./values { OwnedPercent, Year }
 
 // Energy use is judged on no more than `percent`, and the rest of its change is put down to `rest`.
 pub data Judgement { percent: OwnedPercent, rest: DealKind }
 
 pub fn judge(site: MeteredSite, from: Year, to: Year) -> Judgement {
   // No part of the site is judged that's sold later, if either year depends on the time after that.
-  claim every at in 1..site.shares.size {
-    if is_later_sale(at, site, from, to) {
-      result.percent <= site.shares[at].fact.percent and result.rest is :sale
+  claim every sale: Deal {
+    if is_later_sale(sale, site, from, to) {
+      result.percent <= sale.percent and result.rest is :sale
     }
   }
 
@@ -28,32 +28,33 @@ pub fn judge(site: MeteredSite, from: Year, to: Year) -> Judgement {
   }
 
   claim (if is_measured { result.percent == 100 } else { is_lowest(result.percent, site, to) })
-    or any at in 1..site.shares.size {
-      is_later_sale(at, site, from, to) and result.percent == site.shares[at].fact.percent
+    or any sale: Deal {
+      is_later_sale(sale, site, from, to) and result.percent == sale.percent
     }
 
-  claim (result.rest is :sale)
-    == ((any at in 1..site.shares.size { is_later_sale(at, site, from, to) })
-      or any date: Day { is_deal(Deal { kind: :sale, date }, site.shares, from, to) })
+  claim (result.rest is :sale) == any sale: Deal {
+    is_later_sale(sale, site, from, to)
+      or (sale.kind is :sale and is_deal_in(sale, site.shares, from, to))
+  }
 
   lowest = ownership.held_in(site.shares, to).min() else panic("a year has a 1 January")
   percent = if measures_its_deals(site, from, to) { 100 } else { lowest }
-  if kept_after_later_sales(site, from, to) is some(kept) {
+  if later_sales(site, from, to).map(sale => sale.percent).min() is some(kept) {
     return Judgement { percent: min(percent, kept), rest: :sale }
   }
 
-  has_fallen = ownership.deals(site.shares, from, to).any(deal => deal.kind is :sale)
-  Judgement { percent, rest: if has_fallen { :sale } else { :purchase } }
+  has_sale = ownership.deals_in(site.shares, from, to).any(deal => deal.kind is :sale)
+  Judgement { percent, rest: if has_sale { :sale } else { :purchase } }
 }
 
-// The share at this position is a fall after both years, and a day of one of them depends on what's
-// used from then on. The fourth method counted only a fall to 0.
-spec fn is_later_sale(at: Int, site: MeteredSite, from: Year, to: Year) -> Bool {
-  if not ownership.is_fall(site.shares, at) { return false }
-  share = site.shares[at].fact
-  share.from.year > to
-    and (share.percent == 0 or site.survey.method is not :fourth_release)
-    and depends_on(site, from, to, share.from)
+// It's a sale after both years, and a day of one of them depends on what's used from then on. The
+// fourth method counted only a whole sale.
+spec fn is_later_sale(deal: Deal, site: MeteredSite, from: Year, to: Year) -> Bool {
+  is_deal(deal, site.shares)
+    and deal.kind is :sale
+    and deal.date.year > to
+    and (deal.percent == 0 or site.survey.method is not :fourth_release)
+    and depends_on(site, from, to, deal.date)
 }
 
 spec fn depends_on(site: MeteredSite, from: Year, to: Year, date: Date) -> Bool {
@@ -68,26 +69,14 @@ spec fn is_lowest(percent: OwnedPercent, site: MeteredSite, year: Year) -> Bool 
   }) and (any date: Date { date.year == year and percent == share_on(site.shares, date) })
 }
 
-// The lowest share that's left by a later sale on which either year depends.
-fn kept_after_later_sales(site: MeteredSite, from: Year, to: Year) -> OwnedPercent? {
-  claim every at in 1..site.shares.size {
-    if is_later_sale(at, site, from, to) {
-      result is some(kept) and kept <= site.shares[at].fact.percent
-    }
-  }
-
-  claim if result is some(kept) {
-    any at in 1..site.shares.size {
-      is_later_sale(at, site, from, to) and kept == site.shares[at].fact.percent
-    }
-  }
+// The sales after both years on which either of them depends.
+fn later_sales(site: MeteredSite, from: Year, to: Year) -> List<Deal> {
+  claim every deal: Deal { result.has(deal) == is_later_sale(deal, site, from, to) }
 
   horizon = horizon_of(site, from, to)
-  ownership.falls(site.shares)
-    .filter(fall => fall.date.year > to and fall.date.day_number() < horizon)
-    .filter(fall => fall.percent == 0 or site.survey.method is not :fourth_release)
-    .map(fall => fall.percent)
-    .min()
+  ownership.deals(site.shares)
+    .filter(deal => deal.kind is :sale and deal.date.year > to and deal.date.day_number() < horizon)
+    .filter(sale => sale.is_whole_sale() or site.survey.method is not :fourth_release)
 }
 
 // The latest horizon of any of the site's days in either year.
@@ -112,14 +101,14 @@ pub fn measures_its_deals(site: MeteredSite, from: Year, to: Year) -> Bool {
   claim result == every meter in site.meters {
     history = site.history(meter)
     every deal: Deal {
-      if is_deal(deal, site.shares, to, to) {
+      if is_deal_in(deal, site.shares, to, to) {
         is_measured(deal, history.timeline, history.days(from))
           and is_measured(deal, history.timeline, history.days(to))
       }
     }
   }
 
-  deals = ownership.deals(site.shares, to, to)
+  deals = ownership.deals_in(site.shares, to, to)
   deals.is_empty() or site.meters.all(meter => {
     history = site.history(meter)
     measures(history.timeline, history.days(from), deals)

@@ -208,7 +208,7 @@ test "bills dated from read to read measure a deal on one of their dates" {
   expect shows_use(2023, 2025, posted)
 }
 
-test "a later fall counts only if evidence that the year uses covers its date" {
+test "a later sale counts only if evidence that the year uses covers its date" {
   baseline: List<Fact> = [bill("2023-01-01", "2023-12-31", 7300)]
   billed = baseline
     + [estimated_bill("2025-10-01", "2026-03-31", 182)]
@@ -226,7 +226,7 @@ test "a later fall counts only if evidence that the year uses covers its date" {
   expect not shows_use(2023, 2025, metered + [share("leeds", "2026-01-31", 0)])
   expect shows_use(2023, 2025, metered + [share("leeds", "2026-02-01", 0)])
 
-  // Posting 0 again, after a measured sale, isn't another fall.
+  // Posting 0 again, after a measured sale, isn't another sale.
   expect shows_use(
     2023,
     2025,

@@ -29,8 +29,8 @@ pub data Estimate {
 pub Estimate is Json { skip horizon }
 
 // Uses the best basis that any year offers, from the nearest such year, or the earlier of two.
-// Each basis is first tried without the days from `next_sale` on. Returns none only if no
-// comparable day has evidence.
+// Each basis is first tried without the days from `next_sale` on, be it whole or partial. Returns
+// none only if no comparable day has evidence.
 pub fn for_month(
   timeline: Timeline,
   month: YearMonth,

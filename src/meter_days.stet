@@ -6,7 +6,7 @@ import ./estimates { Estimate }
 import ./facts { are_in_order, Bill, Factor, Meter, Share, Sourced }
 import ./ledger { Ledger }
 import ./market { Contracts, Market }
-import ./ownership { Fall }
+import ./ownership { Deal }
 import ./timeline { Discrepancy, EvidenceKind, Timeline, was_measured }
 import ./touching
 import ./values {
@@ -97,8 +97,8 @@ pub type History {
   pub readonly timeline: Timeline,
   pub readonly shares: [Sourced<Share>],
   rates: Rates,
-  first_owned: Date?,
-  falls: List<Fall>,
+  deals: List<Deal>,
+  sales: List<Deal>,
 }
   claim are_in_order(@shares)
 
@@ -123,12 +123,17 @@ pub fn History.new(
   }
 
   timeline = Timeline(as_counted(ledger.bills(meter.meter), method), ledger.readings(meter.meter))
-  first_owned = shares.first_where(share => share.fact.percent > 0)?.fact.from
+  deals = ownership.deals(shares)
   rates = Rates { factors, contracts: market?.contracts(ledger, meter) }
 
   // The first four methods filled gaps without regard to partial sales.
-  falls = if method.is_before(:fifth_release) { [] } else { ownership.falls(shares) }
-  History { meter, timeline, shares, rates, first_owned, falls }
+  sales = if method.is_before(:fifth_release) {
+    []
+  } else {
+    deals.filter(deal => deal.kind is :sale)
+  }
+
+  History { meter, timeline, shares, rates, deals, sales }
 }
 
 fn as_counted(take bills: List<Sourced<Bill>>, method: Method) -> List<Sourced<Bill>> {
@@ -229,48 +234,22 @@ fn History.month(self, month: YearMonth) -> MeterMonth {
   MeterMonth { month, estimate, days }
 }
 
-// A building may stand empty once it's sold or closed. Filling earlier gaps from that time would
-// show the sale as a saving, so it's sampled only if there's nothing else. The time after a partial
-// sale is sampled only if it's a better match for the month than any before.
+// A building may stand empty once it's wholly sold or closed. Filling earlier gaps from that time
+// would show the sale as a saving, so it's sampled only if there's nothing else. The time after a
+// partial sale is sampled only if it's a better match for the month than any before.
 fn History.estimate(self, month: YearMonth) -> Estimate? {
-  next_sale = @falls.get(@falls.partition_point(fall => fall.date <= month.first_day()))?.date
+  next_sale = @sales.get(@sales.partition_point(sale => sale.date <= month.first_day()))?.date
   estimates.for_month(
     @timeline,
     month,
-    date => @is_in_service(date) and not @is_sold(date),
+    date => @is_in_service(date) and not @is_wholly_sold(date),
     next_sale,
   ) else estimates.for_month(@timeline, month, _ => true)
 }
 
-fn History.is_sold(self, date: Date) -> Bool {
-  was_owned = @first_owned is some(first) and first < date
-  was_owned and in_force(@shares, date, share => share.from)?.fact.percent == 0
-}
-
-// The first date after this one on which the site's share falls to 0.
-pub fn History.next_whole_sale(self, after: Date) -> Date? {
-  claim if result is some(date) {
-    after < date
-      and any at in 1..@shares.size { @is_whole_sale(at) and @shares[at].fact.from == date }
-  }
-
-  claim every at in 1..@shares.size {
-    if @is_whole_sale(at) and after < @shares[at].fact.from {
-      result is some(date) and date <= @shares[at].fact.from
-    }
-  }
-
-  next = @shares.partition_point(share => share.fact.from <= after)
-  for at in max(next, 1)..@shares.size {
-    share = @shares[at].fact
-    if share.percent == 0 and @shares[at - 1].fact.percent > 0 { return share.from }
-  }
-
-  none
-}
-
-pub spec fn History.is_whole_sale(self, at: Int) -> Bool {
-  1 <= at < @shares.size and @shares[at - 1].fact.percent > 0 and @shares[at].fact.percent == 0
+fn History.is_wholly_sold(self, date: Date) -> Bool {
+  latest = @deals.get(@deals.partition_point(deal => deal.date <= date) - 1) else return false
+  latest.is_whole_sale()
 }
 
 fn History.day(self, date: Date, estimate: Estimate?) -> MeterDay {

@@ -2,7 +2,9 @@
 // alone by that. Their reports are verified by this, so its answers mustn't change. deals.stet has
 // today's rule.
 import time { Date }
+import ./facts { are_in_order, Share, Sourced }
 import ./meter_days { History, MeterDay }
+import ./ownership { Deal, is_deal }
 import ./timeline { Timeline }
 import ./values { Method, OwnedPercent, Percent }
 
@@ -73,31 +75,30 @@ pub spec fn is_total_known(timeline: Timeline, days: [MeterDay]) -> Bool {
   }
 }
 
-// A day of either year has a horizon beyond a fall to 0 that comes after both.
+// A day of either year has a horizon beyond a whole sale that comes after both.
 spec fn sees_past_a_sale(history: History, earlier: [MeterDay], later: [MeterDay]) -> Bool {
-  later.last() is some(last) and any at in 1..history.shares.size {
-    sale = history.shares[at].fact.from
-    history.is_whole_sale(at)
-      and last.date < sale
-      and (earlier.any(day => is_beyond(day.horizon, sale))
-        or later.any(day => is_beyond(day.horizon, sale)))
+  later.last() is some(last) and any sale: Deal {
+    is_whole_sale_after(last.date, sale, history.shares)
+      and (earlier.any(day => is_beyond(day.horizon, sale.date))
+        or later.any(day => is_beyond(day.horizon, sale.date)))
   }
+}
+
+spec fn is_whole_sale_after(date: Date, deal: Deal, shares: [Sourced<Share>]) -> Bool {
+  is_deal(deal, shares) and deal.kind is :sale and deal.percent == 0 and date < deal.date
 }
 
 spec fn is_beyond(horizon: Int?, date: Date) -> Bool {
   horizon is some(day) and day > date.day_number()
 }
 
-// One of the days is taken from evidence that reaches a fall to 0 after the last of them.
+// One of the days is taken from evidence that reaches a whole sale after the last of them.
 spec fn is_billed_past_a_sale(history: History, days: [MeterDay]) -> Bool {
   any day in days {
-    history.timeline.usage_on(day.date.day_number()) is some(usage)
-      and any at in 1..history.shares.size {
-        history.is_whole_sale(at)
-          and days[days.size - 1].date.day_number()
-            < history.shares[at].fact.from.day_number()
-            < usage.evidence.end
-      }
+    history.timeline.usage_on(day.date.day_number()) is some(usage) and any sale: Deal {
+      is_whole_sale_after(days[days.size - 1].date, sale, history.shares)
+        and sale.date.day_number() < usage.evidence.end
+    }
   }
 }
 
@@ -153,21 +154,40 @@ pub fn are_measured(timeline: Timeline, days: [MeterDay]) -> Bool {
   })
 }
 
-// Whether either year's energy can be affected by what was used after a fall to 0 that comes after
-// both. A horizon that's beyond any such fall is beyond the first.
+// The date of the first whole sale after this one.
+fn next_whole_sale(shares: [Sourced<Share>], after: Date) -> Date? {
+  proved require are_in_order(shares)
+  claim if result is some(date) {
+    any sale: Deal {
+      is_whole_sale_after(after, sale, shares) and sale.date == date
+    }
+  }
+
+  claim every sale: Deal {
+    if is_whole_sale_after(after, sale, shares) { result is some(date) and date <= sale.date }
+  }
+
+  ownership.deals(shares)
+    .filter(deal => deal.is_whole_sale() and after < deal.date)
+    .map(sale => sale.date)
+    .min()
+}
+
+// Whether either year's energy can be affected by what was used after a whole sale that comes after
+// both. A horizon that's beyond any such sale is beyond the first.
 fn depends_on_later_sale(history: History, earlier: [MeterDay], later: [MeterDay]) -> Bool {
   claim result == sees_past_a_sale(history, earlier, later)
 
-  sale = history.next_whole_sale(after: later[later.size - 1].date) else return false
+  sale = next_whole_sale(history.shares, after: later[later.size - 1].date) else return false
   earlier.any(day => day.depends_on(sale)) or later.any(day => day.depends_on(sale))
 }
 
 // Reports that the second release published are verified by this, so it mustn't change. It says
-// whether any of a year's days is taken from evidence that covers a fall to 0 after that year.
+// whether any of a year's days is taken from evidence that covers a whole sale after that year.
 fn runs_into_later_sale(history: History, days: [MeterDay]) -> Bool {
   claim result == is_billed_past_a_sale(history, days)
 
-  sale = history.next_whole_sale(after: days[days.size - 1].date) else return false
+  sale = next_whole_sale(history.shares, after: days[days.size - 1].date) else return false
   days.any(day => {
     history.timeline.usage_on(day.date.day_number()) is some(usage)
       and sale.day_number() < usage.evidence.end
