@@ -1,6 +1,6 @@
 // Sets each supply's certificates against the energy that they may cover, over all of its sites.
 import ./company
-import ./facts { Meter }
+import ./facts { Certificate, Meter, Sourced }
 import ./ledger { Ledger }
 import ./market { Cover, Market }
 import ./meter_days { History }
@@ -9,8 +9,23 @@ import ./values { Kwh, Year }
 
 // One for each supply that has certificates for the year, in order of name.
 pub fn covers(survey: Survey, year: Year) -> List<Cover> {
-  by_supply = survey.ledger.certificates()
-    .filter(found => found.fact.year == year)
+  covers_from(held_in(survey.ledger, year), survey, year)
+}
+
+// The market for one supply's meters in one year. It reads no other supply's meters, and none at
+// all unless this one has certificates that count.
+pub fn market_of(ledger: Ledger, supply: Str, year: Year) -> Market {
+  held = held_in(ledger, year).filter(found => found.fact.supply == supply)
+  if held.is_empty() or ledger.scopes().get(supply) != 2 { return Market(ledger, []) }
+  Market(ledger, covers_from(held, Survey(ledger, [year], only_supply: supply), year))
+}
+
+fn held_in(ledger: Ledger, year: Year) -> List<Sourced<Certificate>> {
+  ledger.certificates().filter(found => found.fact.year == year)
+}
+
+fn covers_from(certificates: [Sourced<Certificate>], survey: Survey, year: Year) -> List<Cover> {
+  by_supply = certificates
     .sorted_by(found => (found.fact.supply, found.record))
     .group_by(found => found.fact.supply)
   if by_supply.is_empty() { return [] }

@@ -2,7 +2,7 @@
 import format { Flat }
 import json { Json }
 import time { Date }
-import ./facts { are_in_order, Factor, Meter, Share, Sourced }
+import ./facts { are_in_order, Meter, Share, Sourced }
 import ./market { Market }
 import ./meter_days { History, MeterDay, Rates, Totals }
 import ./ownership
@@ -79,28 +79,33 @@ pub type MeteredSite {
   pub readonly survey: read Survey,
   market: read Market?,
   pub readonly meters: [Meter],
-  pub readonly shares: [Sourced<Share>],
-  factors_by_supply: read Map<Text, List<Sourced<Factor>>>,
+  pub readonly shares: List<Sourced<Share>>,
 }
   claim are_in_order(@shares)
   claim every meter in @meters { @shares == @survey.ledger.shares(meter.site) }
 
+// With a `market`, its days are market-based.
+pub fn MeteredSite.new(survey: Survey, site: Str, market: read Market? = none) -> MeteredSite {
+  meters = survey.meters_by_site.get(site) else panic("the site has meters")
+  MeteredSite { survey, market, meters, shares: survey.ledger.shares(site) }
+}
+
 // This goes through all of the meter's records again, so use `days` wherever that will do. It's
 // made when it's asked for, since the histories of a large site wouldn't all fit in memory.
 pub fn MeteredSite.history(self, meter: Meter) -> History {
-  History(@survey.ledger, meter, @shares, @factors(meter), @survey.method, @market)
+  History(@survey.ledger, meter, @shares, @survey.factors(meter), @survey.method, @market)
 }
 
 pub fn MeteredSite.days(self, meter: Meter, year: Year) -> List<MeterDay> {
   proved require @meters.has(meter)
   claim every day in result { day.kg == day.terms().kg() }
 
-  rates = Rates { factors: @factors(meter), contracts: @market?.contracts(@survey.ledger, meter) }
-  @survey.days(meter, year, @shares, rates)
-}
+  rates = Rates {
+    factors: @survey.factors(meter),
+    contracts: @market?.contracts(@survey.ledger, meter),
+  }
 
-fn MeteredSite.factors(self, meter: Meter) -> [Sourced<Factor>] {
-  @factors_by_supply.get(meter.supply) else panic("the meter is one of the company's")
+  @survey.days(meter, year, @shares, rates)
 }
 
 // The company's part of the energy that certificates may cover. Outside scope 2 there's none.
@@ -140,24 +145,17 @@ pub fn add_up<T: Copy + Owned>(
     identical(site.figures.value, sum(site.meters.map(part => part.figures.value)))
   }
 
-  ledger = survey.ledger
-  all_meters = ledger.meters().map(found => found.fact).sorted_by(meter => meter.site)
-  var factors_by_supply = Map<Text, List<Sourced<Factor>>>()
-  for meter in all_meters {
-    _ = factors_by_supply.get_or_insert_by(meter.supply, () => ledger.factors(meter.supply))
-  }
-
   var sites = List<SitePart<T>>()
-  for site, meters in all_meters.group_by(meter => meter.site) {
-    shares = ledger.shares(site)
-    figures = figures_of(MeteredSite { survey, market, meters, shares, factors_by_supply })
+  for site, meters in survey.meters_by_site {
+    figures = figures_of(MeteredSite(survey, site, market))
     parts = List.filled_by(meters.size, at => MeterPart {
       meter: meters[at].meter,
       supply: meters[at].supply,
       figures: Flat(figures[at]),
     })
 
-    name = ledger.site(site)?.fact.name else panic("a site that has meters can't be withdrawn")
+    name =
+      survey.ledger.site(site)?.fact.name else panic("a site that has meters can't be withdrawn")
     site_total = sum(parts.map(part => part.figures.value))
     sites.push(SitePart { site, name, figures: Flat(site_total), meters: parts })
   }

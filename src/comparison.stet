@@ -18,8 +18,8 @@ pub data Comparison is Json {
 }
 
 pub fn Comparison.new(ledger: Ledger, from: Year, to: Year) -> Comparison {
-  var survey = Survey(ledger), omissions = Set<Omission>()
-  survey.take_in([from, to], _ => {})
+  survey = Survey(ledger, [from, to])
+  var omissions = Set<Omission>()
   change = changes.between(survey, from, to, edit omissions)
   scopes.note_meters_without_scope(edit omissions, ledger, change, to)
   Comparison {

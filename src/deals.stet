@@ -86,12 +86,7 @@ fn horizon_of(site: MeteredSite, from: Year, to: Year) -> Int {
   }
 
   site.meters
-      .map(
-        meter => max(
-          site.survey.horizon(meter, from, site.shares),
-          site.survey.horizon(meter, to, site.shares),
-        )
-      )
+      .map(meter => max(site.survey.horizon(meter, from), site.survey.horizon(meter, to)))
       .max()
     else panic("the site has meters")
 }

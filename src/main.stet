@@ -19,19 +19,19 @@ import server/config
 import server/http
 import server/saved_state
 import ./access
-import ./company
 import ./routes/keys
 import ./routes/records
 import ./routes/reports
 import ./routes/years
 import ./state { admin_role, database }
+import ./survey
 
-// No route works out the company's figures unless the caller's role allows it, or they may see
-// every site that's added up.
-claim before company.add_up(survey, _, _, _) inside saved_state.Database.read {
+// No route works out the company's figures, which all come from a survey, unless the caller's role
+// allows it, or they may see every site.
+claim before survey.Survey.new(ledger, _, _, _, _) inside saved_state.Database.read {
   access.Person.permit_company_figures returned _
     or access.Person.permit_publishing returned _
-    or access.Person.sees_every_site(_, survey.ledger) returned true
+    or access.Person.sees_every_site(_, ledger) returned true
 }
 
 fn add_routes(edit router: http.Router<Text>) {

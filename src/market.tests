@@ -13,7 +13,7 @@ import ./survey { Survey }
 import ./values { Rate, Year }
 
 fn market_of(ledger: Ledger, year: Year) -> Market {
-  Market(ledger, certificates.covers(Survey(ledger), year))
+  Market(ledger, certificates.covers(Survey(ledger, [year]), year))
 }
 
 fn eligible_wh(posted: [Fact], ledger: Ledger, supply: Str, year: Year) -> Int {
@@ -57,6 +57,8 @@ test "market rates, each scope's meters and the certificates agree with the mode
   ledger = Ledger.current(state)
   for meter in model.meters(posted) {
     expect days_in(ledger, meter.meter, year, market_of(ledger, year))
+      == modeled_days(posted, ledger, meter, year)
+    expect days_in(ledger, meter.meter, year, certificates.market_of(ledger, meter.supply, year))
       == modeled_days(posted, ledger, meter, year)
   }
 

@@ -58,9 +58,8 @@ pub fn Statement.new(ledger: Ledger, year: Year, method: Method = current_method
 
   chosen = baseline_before(ledger, year)
   years: List<Year> = if chosen is some(found) { [found.fact.year, year] } else { [year] }
-  var survey = Survey(ledger, method)
   var overruled_bills = List<RecordId>(), overruled_readings = List<OverruledReadings>()
-  survey.take_in(years, history => {
+  survey = Survey(ledger, years, method, visit: history => {
     discrepancies = history.discrepancies(year)
     overruled_bills.append(bills_among(discrepancies, method))
     overruled_readings.append(readings_among(discrepancies, history.meter.meter))

@@ -2,11 +2,11 @@
 // two bases, and going through a meter's records costs far more than any of them. A survey lasts
 // for one request, and its size doesn't depend on how many records there are.
 import time { Date }
-import ./facts { are_in_order, Meter, Share, Sourced }
+import ./facts { are_in_order, Factor, Meter, Share, Sourced }
 import ./ledger { Ledger }
 import ./meter_days { History, MeterDay, Rates, Source }
 import ./ownership
-import ./values { current_method, Method, PostedKwh, Year }
+import ./values { current_method, Method, Name, PostedKwh, Year }
 
 // A year of one meter. The lists are apart because that takes half the memory. `horizon` is the
 // latest of its days', if any has one, and otherwise comes before every date.
@@ -25,32 +25,59 @@ fn YearOfUse.of(days: [MeterDay]) -> YearOfUse {
   }
 }
 
+// `meters_by_site` is in the statement's order, which is by site and then by meter.
 pub type Survey {
   pub readonly ledger: Ledger,
   pub readonly method: Method,
-  known: Map<(Meter, Year), YearOfUse> = Map(),
+  pub readonly meters_by_site: Map<Name, List<Meter>>,
+  factors_by_supply: Map<Text, List<Sourced<Factor>>>,
+  known: Map<(Meter, Year), YearOfUse>,
 }
+  claim every site, meters in @meters_by_site {
+    every meter in meters { meter.site == site }
+  }
+
   // It has nothing but what the records give.
   claim every key, use in @known {
     use == YearOfUse.of(from_records(@ledger, @method, key.0, key.1, @ledger.shares(key.0.site)))
   }
 
-pub fn Survey.new(ledger: Ledger, method: Method = current_method) -> Survey {
-  Survey { ledger, method }
-}
-
 // Goes through each meter's records once, in the statement's order, and shows `visit` its history.
-// Any other year is worked out each time that it's asked for.
-pub fn Survey.take_in(edit self, years: [Year], visit: fn(History)) {
-  all_meters = @ledger.meters().map(found => found.fact).sorted_by(meter => meter.site)
-  for site, meters in all_meters.group_by(meter => meter.site) {
-    shares = @ledger.shares(site)
+// It can then be asked about these years and no others. With `only_supply`, it leaves out the
+// meters on any other.
+pub fn Survey.new(
+  ledger: Ledger,
+  years: [Year],
+  method: Method = current_method,
+  only_supply: Str? = none,
+  visit: fn(History) = ignore_history,
+) -> Survey {
+  in_bulk = ledger.in_bulk()
+  meters_by_site = in_bulk.meters()
+    .map(found => found.fact)
+    .filter(meter => only_supply is none or only_supply == meter.supply)
+    .sorted_by(meter => meter.site)
+    .group_by(meter => meter.site)
+
+  var factors_by_supply = Map<Text, List<Sourced<Factor>>>()
+  var known = Map<(Meter, Year), YearOfUse>()
+  for site, meters in meters_by_site {
+    shares = in_bulk.shares(site)
     for meter in meters {
-      history = History(@ledger, meter, shares, [], @method)
-      for year in years { @known[(meter, year)] = YearOfUse.of(history.days(year)) }
+      _ = factors_by_supply.get_or_insert_by(meter.supply, () => in_bulk.factors(meter.supply))
+      history = History(in_bulk, meter, shares, [], method)
+      for year in years { known[(meter, year)] = YearOfUse.of(history.days(year)) }
       visit(history)
     }
   }
+
+  Survey { ledger: in_bulk, method, meters_by_site, factors_by_supply, known }
+}
+
+pub fn ignore_history(_history: History) {}
+
+pub fn Survey.factors(self, meter: Meter) -> [Sourced<Factor>] {
+  @factors_by_supply.get(meter.supply) else panic("the meter was surveyed")
 }
 
 // A meter's days with no factors, on which their energy doesn't depend.
@@ -66,11 +93,11 @@ fn from_records(
   History(ledger, meter, shares, [], method).days(year)
 }
 
-fn Survey.use(self, meter: Meter, year: Year, shares: [Sourced<Share>]) -> YearOfUse {
-  proved require shares == @ledger.shares(meter.site)
-  claim result == YearOfUse.of(from_records(@ledger, @method, meter, year, shares))
+fn Survey.use(self, meter: Meter, year: Year) -> read YearOfUse {
+  claim result
+    == YearOfUse.of(from_records(@ledger, @method, meter, year, @ledger.shares(meter.site)))
 
-  @known.get((meter, year)) else YearOfUse.of(from_records(@ledger, @method, meter, year, shares))
+  @known.get((meter, year)) else panic("the meter and the year were surveyed")
 }
 
 // These name no records, and have no horizons.
@@ -92,7 +119,7 @@ pub fn Survey.days(
       and day.kg == day.terms().kg()
   }
 
-  use = @use(meter, year, shares)
+  use = @use(meter, year)
   dates = Date { year, month: 1, day: 1 }.through(Date { year, month: 12, day: 31 })
   List.filled_by(
     dates.size,
@@ -101,13 +128,12 @@ pub fn Survey.days(
 }
 
 // The latest horizon of any of the year's days.
-pub fn Survey.horizon(self, meter: Meter, year: Year, shares: [Sourced<Share>]) -> Int {
-  proved require shares == @ledger.shares(meter.site)
+pub fn Survey.horizon(self, meter: Meter, year: Year) -> Int {
   claim every date: Date {
     (date.day_number() < result) == @depends_on(meter, year, date)
   }
 
-  @use(meter, year, shares).horizon
+  @use(meter, year).horizon
 }
 
 // What was used from this date on can affect one of the year's days.

@@ -45,7 +45,7 @@ fn publish(caller: SignedIn<Text>, request: Request, new: NewReport) -> Response
   // arrives meanwhile is in a later revision.
   (revision, statement, is_complete) = database.read(request, state => {
     access.person(state, caller).permit_publishing()
-    draft = Statement(Ledger.current(state).in_bulk(), new.year)
+    draft = Statement(Ledger.current(state), new.year)
     (draft.revision, json.encode(draft), draft.omissions.is_empty())
   })
 
@@ -127,11 +127,11 @@ fn verify(caller: SignedIn<Text>, request: Request, id: Int) -> Verification {
 
 fn reproduces(state: State, report: Report) -> Bool {
   then = Ledger.at(state, report.revision) else panic("the revision never goes back")
-  json.encode(Statement(then.in_bulk(), report.year, report.method)) == report.statement
+  json.encode(Statement(then, report.year, report.method)) == report.statement
 }
 
 fn agrees_today(state: State, report: Report) -> Bool {
-  var current = Statement(Ledger.current(state).in_bulk(), report.year)
+  var current = Statement(Ledger.current(state), report.year)
   current.revision = report.revision
 
   // An earlier release's report lacks this list, which hides nothing if it's empty.

@@ -15,7 +15,6 @@ import /src/market { Market }
 import /src/meter_days { History, MeterDay, Totals }
 import /src/state { database, State }
 import /src/statement { Statement }
-import /src/survey { Survey }
 import /src/timeline { Discrepancy }
 import /src/values { Kwh, Name, RecordId, Year }
 
@@ -35,7 +34,7 @@ fn AsOf.ledger(self, state: State) -> Ledger {
 fn show_year(caller: SignedIn<Text>, request: Request, year: Year, as_of: AsOf) -> Statement {
   database.read(request, state => {
     access.person(state, caller).permit_company_figures()
-    Statement(as_of.ledger(state).in_bulk(), year)
+    Statement(as_of.ledger(state), year)
   })
 }
 
@@ -49,7 +48,7 @@ fn show_change(
   database.read(request, state => {
     access.person(state, caller).permit_company_figures()
     error.check(from < year, "A year is compared with an earlier one.", code: "ends_before_start")
-    Comparison(as_of.ledger(state).in_bulk(), from, year)
+    Comparison(as_of.ledger(state), from, year)
   })
 }
 
@@ -103,9 +102,7 @@ fn market_for(person: Person, ledger: Ledger, meter: Meter, year: Year) -> Marke
   claim fails
     == (not person.sees_every_site(ledger) and certificates.may_lower_rates(ledger, meter, year))
 
-  if person.sees_every_site(ledger) {
-    return Market(ledger, certificates.covers(Survey(ledger), year))
-  }
+  if person.sees_every_site(ledger) { return certificates.market_of(ledger, meter.supply, year) }
 
   if certificates.may_lower_rates(ledger, meter, year) {
     fail error.forbidden(

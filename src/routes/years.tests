@@ -5,11 +5,12 @@ import /src/samples {
   add, bill, day, estimated_bill, meter, owned_since_2020, reading, share, site, state_with,
   withdrawal,
 }
+import /src/survey { Survey }
 import /src/values { Method }
 
 // All that the routes show of 2025, and what each method would publish.
 fn figures(ledger: Ledger) -> List<Text> {
-  market = Market(ledger, certificates.covers(Survey(ledger), 2025))
+  market = Market(ledger, certificates.covers(Survey(ledger, [2025]), 2025))
   Method.all.map(method => json.encode(Statement(ledger, 2025, method)))
     + ledger.meters().map(found => json.encode(meter_reply(ledger, found, 2025)))
     + ledger.meters().map(found => json.encode(meter_reply(ledger, found, 2025, market)))
