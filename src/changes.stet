@@ -3,12 +3,12 @@
 // it.
 import json { Json }
 import time { Date }
-import ./company { Breakdown, MeteredSite, Omission }
+import ./company { Breakdown, MeteredSite }
 import ./deals { Judgement }
 import ./emissions { Causes, Terms }
 import ./facts { Meter }
 import ./market { Market }
-import ./meter_days { History, MeterDay }
+import ./meter_days { History, MeterDay, with_leap_day }
 import ./ownership { DealKind }
 import ./sales
 import ./survey { Survey }
@@ -56,7 +56,6 @@ pub fn between(
   survey: Survey,
   from: Year,
   to: Year,
-  edit omissions: Set<Omission>,
   market: read Market? = none,
 ) -> Breakdown<Change> {
   claim result.total == Change.sum(result.sites.map(site => site.figures.value))
@@ -64,16 +63,13 @@ pub fn between(
     site.figures.value == Change.sum(site.meters.map(part => part.figures.value))
   }
 
-  change =
-    company.add_up(survey, Change.sum, site => of_site(site, from, to, edit omissions), market)
-  company.note_sites_without_meters(edit omissions, survey, to, since: from)
-  change
+  company.add_up(survey, Change.sum, site => of_site(site, from, to), market)
 }
 
 // The first three releases judged each meter alone.
 type Rule = by_site(Judgement) | by_meter(Method)
 
-fn of_site(site: MeteredSite, from: Year, to: Year, edit omissions: Set<Omission>) -> List<Change> {
+fn of_site(site: MeteredSite, from: Year, to: Year) -> List<Change> {
   claim result.size == site.meters.size
 
   // Every meter is compared by the one judgement of its site.
@@ -102,17 +98,10 @@ fn of_site(site: MeteredSite, from: Year, to: Year, edit omissions: Set<Omission
     :by_site(deals.judge(site, from, to))
   }
 
-  site.meters.map(meter => of_meter(site, meter, from, to, edit omissions, rule))
+  site.meters.map(meter => of_meter(site, meter, from, to, rule))
 }
 
-fn of_meter(
-  site: MeteredSite,
-  meter: Meter,
-  from: Year,
-  to: Year,
-  edit omissions: Set<Omission>,
-  rule: Rule,
-) -> Change {
+fn of_meter(site: MeteredSite, meter: Meter, from: Year, to: Year, rule: Rule) -> Change {
   proved require site.meters.has(meter)
 
   // These are the totals that each year's own statement gives the meter.
@@ -132,23 +121,12 @@ fn of_meter(
       and result.to_kg.units == site.history(meter).days(to).sum(day => day.kg.units)
   }
 
-  name = meter.meter
-  if site.shares.is_empty() {
-    omissions.add(Omission { meter: name, year: to, missing: :share })
-  }
-
-  (earlier, later) = (with_leap_day(site.days(meter, from)), with_leap_day(site.days(meter, to)))
-  for at, before in reverse earlier {
-    after = later[at]
-    if before.percent > 0 or after.percent > 0 {
-      company.note_omissions(edit omissions, name, before)
-    }
-
-    if after.percent > 0 { company.note_omissions(edit omissions, name, after) }
-  }
-
   match rule {
-    :by_site(judgement) => compare_by(judgement, earlier, later)
+    :by_site(judgement) => compare_by(
+      judgement,
+      with_leap_day(site.days(meter, from)),
+      with_leap_day(site.days(meter, to)),
+    )
     :by_meter(method) => {
       // These methods need each day's records and horizon, which a survey doesn't keep.
       history = site.history(meter)
@@ -160,19 +138,6 @@ fn of_meter(
       )
     }
   }
-}
-
-// Lines up the dates of any two years, by giving a short one a 29 February on which nothing is
-// used.
-fn with_leap_day(take days: List<MeterDay>) -> List<MeterDay> {
-  claim result.sum(day => day.terms().kg().units) == (old days).sum(day => day.terms().kg().units)
-
-  february_28 = 58
-  if days.size == 365 {
-    days.insert(february_28 + 1, MeterDay { ..days[february_28], kwh: 0, kg: 0 })
-  }
-
-  days
 }
 
 fn compare_by(judgement: Judgement, earlier: [MeterDay], later: [MeterDay]) -> Change {

@@ -79,12 +79,6 @@ test "no dealing in a building whose use is unchanged shows as a gain" (
   expect causes.energy_use_kg == 0 and causes.factors_kg == 0
 }
 
-test "a bought site needs a factor for the baseline year" {
-  bought = [share("leeds", "2025-01-01", 100), factor("2025-01-01", 1)] + seasonal_bills(2025)
-  expect comparison_of(2023, 2025, bought).omissions
-    == [Omission { meter: "m", year: 2023, missing: :factor }]
-}
-
 test "an empty building's bills after its sale don't fill a gap before it" {
   sale: List<Fact> = [share("leeds", "2025-07-10", 0), bill("2025-07-10", "2026-06-30", 0)]
   expect change_of(2023, 2025, owned_since_2020() + seasonal_bills(2023) + sale).causes

@@ -1,11 +1,9 @@
 // Adds up figures over all of the company's meters, site by site.
 import format { Flat }
 import json { Json }
-import time { Date }
 import ./facts { are_in_order, Meter, Share, Sourced }
 import ./market { Market }
 import ./meter_days { History, MeterDay, Rates, Totals }
-import ./ownership
 import ./survey { Survey }
 import ./values { Kwh, Label, Name, Year }
 
@@ -116,22 +114,6 @@ pub fn MeteredSite.eligible_kwh(self, meter: Meter, year: Year) -> Kwh {
   Totals.of(@days(meter, year).filter(day => contracts.is_eligible(day.date, day.percent))).kwh
 }
 
-// Whether it's owned on a day of the year that's after one of its meters has ended, and on which
-// none of them is in service or has evidence.
-fn MeteredSite.outlasts_its_meters(self, year: Year) -> Bool {
-  first_end = @meters.filter_map(meter => meter.last_day).min() else return false
-  var idle_meters = Map<Date, Int>()
-  for meter in @meters {
-    for day in @days(meter, year) {
-      if day.source is :out_of_service and day.date > first_end and day.percent > 0 {
-        idle_meters.increment(day.date)
-      }
-    }
-  }
-
-  idle_meters.any((_, count) => count == @meters.size)
-}
-
 // `figures_of` gives a figure for each of a site's meters, in their order. With a `market`, the
 // days are market-based.
 pub fn add_up<T: Copy + Owned>(
@@ -161,55 +143,4 @@ pub fn add_up<T: Copy + Owned>(
   }
 
   Breakdown { total: sum(sites.map(site => site.figures.value)), sites }
-}
-
-// Something that a total needs and nobody has posted, so that it was counted as zero, or in no
-// scope. It names the site if that lacks a meter, and otherwise the meter.
-pub data Omission is Json { meter: Name? = none, site: Name? = none, year: Int, missing: Missing }
-pub type Missing = share | factor | evidence | meter | scope
-
-// Notes the sites that outlast their meters in this year, or in the one that it's compared with.
-// Those with no meters at all are noted too, unless their shares say that they weren't owned then.
-pub fn note_sites_without_meters(
-  edit omissions: Set<Omission>,
-  survey: Survey,
-  year: Year,
-  since: Year? = none,
-) {
-  (ledger, method) = (survey.ledger, survey.method)
-  if method.is_before(:fourth_release) { return }
-
-  years: List<Year> = if since is some(earlier) { [earlier, year] } else { [year] }
-  metered = add_up<Bool>(
-    survey,
-    parts => parts.has(true),
-    site => {
-      outlasts = method is not :fourth_release and years.any(each => site.outlasts_its_meters(each))
-      site.meters.map(_ => outlasts)
-    },
-  )
-
-  outlasts_its_meters = Map.of(metered.sites, part => (part.site, part.figures.value))
-  for found in ledger.sites() {
-    site = found.fact.site
-    if outlasts_its_meters.get(site) else may_be_owned(ledger.shares(site), years) {
-      omissions.add(Omission { site, year, missing: :meter })
-    }
-  }
-}
-
-fn may_be_owned(shares: [Sourced<Share>], years: [Year]) -> Bool {
-  proved require are_in_order(shares)
-
-  shares.is_empty()
-    or years.any(year => ownership.held_in(shares, year).any(percent => percent > 0))
-}
-
-// Notes what a day lacks, if its emissions are to be counted.
-pub fn note_omissions(edit omissions: Set<Omission>, meter: Name, day: MeterDay) {
-  year = day.date.year
-  if day.source is :no_evidence { omissions.add(Omission { meter, year, missing: :evidence }) }
-  if day.kwh > 0 and day.factor_record is none {
-    omissions.add(Omission { meter, year, missing: :factor })
-  }
 }

@@ -1,8 +1,9 @@
 // The change in emissions since any earlier year, as one revision of the ledger gives it.
 import json { Json }
 import ./changes { Change }
-import ./company { Breakdown, Omission }
+import ./company { Breakdown }
 import ./ledger { Ledger }
+import ./omissions { Omission }
 import ./scopes { ScopeChanges }
 import ./survey { Survey }
 import ./values { RecordId, Year }
@@ -19,15 +20,13 @@ pub data Comparison is Json {
 
 pub fn Comparison.new(ledger: Ledger, from: Year, to: Year) -> Comparison {
   survey = Survey(ledger, [from, to])
-  var omissions = Set<Omission>()
-  change = changes.between(survey, from, to, edit omissions)
-  scopes.note_meters_without_scope(edit omissions, ledger, change, to)
+  change = changes.between(survey, from, to)
   Comparison {
     year: to,
     from,
     revision: ledger.revision,
     change,
-    omissions: omissions.keys(),
+    omissions: omissions.of_comparison(survey, from, to),
     scopes: scopes.of_change(survey, from, to, change),
   }
 }

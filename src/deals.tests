@@ -2,7 +2,6 @@
 // saving.
 import time { Date }
 import ./changes
-import ./company { Omission }
 import ./comparison { Comparison }
 import ./deals_model
 import ./emissions { Causes }
@@ -101,11 +100,9 @@ fn agrees_with_model(from: Year, to: Year, first_day: Date?, posted: List<Fact>)
   state = state_with(setup + posted)
   ledger = Ledger.current(state)
   (shares, factors) = (ledger.shares("leeds"), ledger.factors("grid"))
-  var omissions = Set<Omission>()
   for method in [Method.kept_share, :horizons, :fourth_release, current_method] {
     whole_site = ledger.meters().map(found => History(ledger, found.fact, shares, factors, method))
-    parts =
-      changes.between(Survey(ledger, [from, to], method), from, to, edit omissions).sites[0].meters
+    parts = changes.between(Survey(ledger, [from, to], method), from, to).sites[0].meters
     expect parts.map(part => part.figures.value.causes) == whole_site.map(
       history => deals_model.causes_of(setup + posted, history, whole_site, from, to, method)
     )

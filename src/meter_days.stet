@@ -50,6 +50,19 @@ pub fn MeterDay.depends_on(self, date: Date) -> Bool {
   @horizon is some(horizon) and date.day_number() < horizon
 }
 
+// Lines up the dates of any two years, by giving a short one a 29 February on which nothing is
+// used.
+pub fn with_leap_day(take days: List<MeterDay>) -> List<MeterDay> {
+  claim result.sum(day => day.terms().kg().units) == (old days).sum(day => day.terms().kg().units)
+
+  february_28 = 58
+  if days.size == 365 {
+    days.insert(february_28 + 1, MeterDay { ..days[february_28], kwh: 0, kg: 0 })
+  }
+
+  days
+}
+
 // `estimate` is what filled the month's gaps, if it has any.
 pub data MeterMonth { month: YearMonth, estimate: Estimate?, days: List<MeterDay> }
 

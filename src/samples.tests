@@ -149,3 +149,24 @@ pub fn grid_and_gas() -> List<Fact> {
 
   set_up + billed_alike("e") + billed_alike("g")
 }
+
+// Drawn deals fall on the days at the edges of a year, where the rules change.
+pub type DealYear = Int where 2021 <= it <= 2026
+pub type DealDay = january_1 | january_2 | december_31
+pub type DealDate = (DealYear, DealDay)
+pub type FewDeals = List<(DealYear, DealDay, Bool)> where it.size <= 3
+
+pub fn date_of(when: DealDate) -> Date {
+  (year, on) = when
+  day(match on {
+    :january_1 => "{year}-01-01"
+    :january_2 => "{year}-01-02"
+    :december_31 => "{year}-12-31"
+  })
+}
+
+pub fn shares_of(name: Str, deals: FewDeals) -> List<Fact> {
+  deals.map(
+    ((year, on, is_owned)) => share(name, "{date_of((year, on))}", if is_owned { 0.01 } else { 0 })
+  )
+}

@@ -2,8 +2,7 @@
 import json { Json }
 import ./certificates
 import ./changes { Change }
-import ./company { Breakdown, MeterPart, Omission }
-import ./ledger { Ledger }
+import ./company { Breakdown, MeterPart }
 import ./market { Cover, Market }
 import ./meter_days { Totals }
 import ./statement { SinceBaseline }
@@ -106,10 +105,7 @@ fn changes_in(
     is_split(change, result.scope_1.change, result.scope_2_location.change)
   }
 
-  // A day that has a factor has a market rate, so these are all among the omissions of `change`.
-  var omissions = Set<Omission>()
-  market_based = changes.between(survey, from, to, edit omissions, market)
-
+  market_based = changes.between(survey, from, to, market)
   scopes = survey.ledger.scopes()
   proof scopes_add_up(scopes, change, it => it.causes.bought_kg.units)
   proof scopes_add_up(scopes, change, it => it.causes.sold_kg.units)
@@ -206,21 +202,5 @@ proof fn each_is_in_one<T>(
     parts.filter(part => scopes.get(part.supply) == 1).sum(amount)
         + parts.filter(part => scopes.get(part.supply) == 2).sum(amount)
       == parts.sum(amount)
-  }
-}
-
-pub fn note_meters_without_scope<T: Copy + Owned>(
-  edit omissions: Set<Omission>,
-  ledger: Ledger,
-  counted: Breakdown<T>,
-  year: Year,
-) {
-  scopes = ledger.scopes()
-  if scopes.is_empty() { return }
-
-  for part in counted.meters() {
-    if not scopes.has(part.supply) {
-      omissions.add(Omission { meter: part.meter, year, missing: :scope })
-    }
   }
 }

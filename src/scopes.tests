@@ -1,6 +1,7 @@
 import ./companies { LaterYear }
 import ./emissions { Causes }
 import ./facts { Baseline, Fact }
+import ./ledger { Ledger }
 import ./model
 import ./samples {
   bill, billed_alike, certificate, day, factor, grid_and_gas, meter, share, site, state_with,

@@ -1,10 +1,11 @@
 // A year's emissions, as one revision of the ledger gives them.
 import json { Json }
 import ./changes { Change }
-import ./company { Breakdown, MeteredSite, Omission }
+import ./company { Breakdown, MeteredSite }
 import ./facts { Baseline, Meter, Sourced }
 import ./ledger { Ledger }
 import ./meter_days { Totals }
+import ./omissions { Omission }
 import ./scopes { Scopes }
 import ./survey { Survey }
 import ./timeline { Discrepancy }
@@ -65,29 +66,22 @@ pub fn Statement.new(ledger: Ledger, year: Year, method: Method = current_method
     overruled_readings.append(readings_among(discrepancies, history.meter.meter))
   })
 
-  var omissions = Set<Omission>()
-  emissions = company_totals(survey, year, edit omissions)
+  emissions = company_totals(survey, year)
   proof company.total_is_of_meters(emissions, it => it.kg.units)
 
-  // A comparison lists the sites without meters for both of its years.
   baseline = chosen.map(found => SinceBaseline {
     year: found.fact.year,
     record: found.record,
-    change: changes.between(survey, found.fact.year, year, edit omissions),
+    change: changes.between(survey, found.fact.year, year),
   })
 
-  if baseline is none {
-    company.note_sites_without_meters(edit omissions, survey, year)
-  }
-
-  scopes.note_meters_without_scope(edit omissions, ledger, emissions, year)
   by_scope = scopes.of_year(survey, year, emissions, baseline)
   Statement {
     year,
     revision: ledger.revision,
     emissions,
     baseline,
-    omissions: omissions.keys(),
+    omissions: omissions.of_statement(survey, year, baseline?.year),
     overruled_bills,
     overruled_readings: if method.is_before(:fourth_release) { none } else { overruled_readings },
     scopes: by_scope,
@@ -116,7 +110,7 @@ fn readings_among(discrepancies: [Discrepancy], meter: Name) -> List<OverruledRe
     })
 }
 
-fn company_totals(survey: Survey, year: Year, edit omissions: Set<Omission>) -> Breakdown<Totals> {
+fn company_totals(survey: Survey, year: Year) -> Breakdown<Totals> {
   claim result.total.kg.units == result.sites.sum(site => site.figures.value.kg.units)
   claim every site in result.sites {
     site.figures.value.kg.units == site.meters.sum(part => part.figures.value.kg.units)
@@ -125,28 +119,13 @@ fn company_totals(survey: Survey, year: Year, edit omissions: Set<Omission>) -> 
   company.add_up(
     survey,
     Totals.sum,
-    site => site.meters.map(meter => meter_totals(site, meter, year, edit omissions)),
+    site => site.meters.map(meter => meter_totals(site, meter, year)),
   )
 }
 
-fn meter_totals(
-  site: MeteredSite,
-  meter: Meter,
-  year: Year,
-  edit omissions: Set<Omission>,
-) -> Totals {
+fn meter_totals(site: MeteredSite, meter: Meter, year: Year) -> Totals {
   proved require site.meters.has(meter)
   claim result.kg.units == site.days(meter, year).sum(day => day.kg.units)
 
-  name = meter.meter
-  if site.shares.is_empty() {
-    omissions.add(Omission { meter: name, year, missing: :share })
-  }
-
-  days = site.days(meter, year)
-  for day in days {
-    if day.percent > 0 { company.note_omissions(edit omissions, name, day) }
-  }
-
-  Totals.of(days)
+  Totals.of(site.days(meter, year))
 }

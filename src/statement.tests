@@ -1,15 +1,12 @@
 import codec
 import sha256
 import sim
-import time { Date }
 import ./companies { LaterYear }
-import ./comparison { Comparison }
 import ./facts { Fact }
 import ./meter_days { History }
-import ./model
 import ./samples {
-  bill, day, days_in, estimated_bill, factor, meter, meter_in, reading, share, site, state_with,
-  statement_of, withdrawal,
+  bill, date_of, day, DealDate, estimated_bill, factor, FewDeals, meter, meter_in, reading, share,
+  shares_of, site, state_with, statement_of,
 }
 import ./state { State }
 import ./values { Kg, Kwh, Percent }
@@ -32,19 +29,6 @@ test "meters add up to their sites, and sites to the company" {
   expect emissions.sites.map(part => part.site) == ["leeds", "york"]
   expect emissions.sites.map(part => part.figures.value.estimated_percent) == [0, 50]
   expect emissions.sites[1].meters.map(part => part.figures.value.kg) == [365, 365]
-}
-
-fn missing_from(posted: List<Fact>) -> List<company.Missing> {
-  statement_of(2025, posted).omissions.map(omission => omission.missing)
-}
-
-test "what can't be counted is listed, unless the site isn't owned" {
-  (owned, january) = (share("leeds", "2025-01-01", 100), bill("2025-01-01", "2025-01-31", 31))
-  expect missing_from([january]) == [:share]
-  expect missing_from([owned]) == [:evidence]
-  expect missing_from([owned, january, factor("2025-01-02", 1)]) == [:factor]
-  expect missing_from([owned, january, factor("2025-01-01", 1)]) == []
-  expect missing_from([share("leeds", "2026-01-01", 100)]) == []
 }
 
 test "a bill is listed if readings inside it come to more than its total" {
@@ -172,164 +156,6 @@ test "a change runs from the baseline year's own totals to the later year's, at 
   earlier = Statement(ledger, since.year, method)
   expect by_part(since.change, it => it.from_kg) == by_part(earlier.emissions, it => it.kg)
   expect by_part(since.change, it => it.to_kg) == by_part(later.emissions, it => it.kg)
-}
-
-type DealYear = Int where 2021 <= it <= 2026
-type DealDay = january_1 | january_2 | december_31
-type DealDate = (DealYear, DealDay)
-type FewDeals = List<(DealYear, DealDay, Bool)> where it.size <= 3
-type Fate = stands | is_renamed | is_withdrawn | loses_its_meter
-
-fn date_of(when: DealDate) -> Date {
-  (year, on) = when
-  day(match on {
-    :january_1 => "{year}-01-01"
-    :january_2 => "{year}-01-02"
-    :december_31 => "{year}-12-31"
-  })
-}
-
-fn shares_of(name: Str, deals: FewDeals) -> List<Fact> {
-  deals.map(
-    ((year, on, is_owned)) => share(name, "{date_of((year, on))}", if is_owned { 0.01 } else { 0 })
-  )
-}
-
-// A drawn company, with two more sites that have no meters.
-fn with_bare_sites(seed: Int, bare: [(Fate, FewDeals); 2]) -> List<Fact> {
-  var posted = companies.drawn(seed)
-  for at, (fate, deals) in bare {
-    name = ["wells", "derby"][at]
-    posted.push(site(name))
-    match fate {
-      :stands => {}
-      :is_renamed => posted.push(site(name))
-      :is_withdrawn => {
-        posted.push(withdrawal(posted.size))
-        continue
-      }
-      :loses_its_meter => posted.extend([meter(name, name), withdrawal(posted.size + 1)])
-    }
-
-    posted.extend(shares_of(name, deals))
-  }
-
-  posted
-}
-
-// The sites that stand, in order, but for those whose shares say that they weren't owned.
-fn sites_to_account_for(posted: [Fact], years: [Year]) -> List<Text> {
-  facts = model.standing(posted)
-  names = Set<Text>.of(facts.filter_map(((_, fact)) => if fact is :site(it) {
-    copy it.site
-  } else {
-    none
-  }))
-
-  dates = years.flat_map(year => day("{year}-01-01").through(day("{year}-12-31")))
-  names.keys().sorted().filter(name => {
-    probe = Meter { meter: "probe", site: name, supply: "none" }
-    not facts.any(((_, fact)) => fact is :share(it) and it.site == name)
-      or dates.any(date => model.share_and_factor(facts, probe, date).0 > 0)
-  })
-}
-
-// The sites that are owned on a day after one of their meters ended, on which none of them is in
-// service or has evidence.
-fn sites_past_their_meters(posted: [Fact], years: [Year]) -> List<Text> {
-  facts = model.standing(posted)
-  dates = years.flat_map(year => day("{year}-01-01").through(day("{year}-12-31")))
-  var found = List<Text>()
-  for name, meters in model.meters(posted).group_by(it => it.site) {
-    periods = meters.flat_map(it => model.periods_of(posted, it.meter))
-    is_past = dates.any(date => {
-      meters.any(it => it.last_day is some(last) and last < date)
-        and not meters.any(it => (it.first_day else date) <= date <= (it.last_day else date))
-        and not periods.any(period => period.first <= date.day_number() <= period.last)
-        and model.share_and_factor(facts, meters[0], date).0 > 0
-    })
-
-    if is_past { found.push(name) }
-  }
-
-  found
-}
-
-fn check_sites<T>(posted: [Fact], years: [Year], counted: Breakdown<T>, omissions: List<Omission>) {
-  (year, past) = (years[years.size - 1], sites_past_their_meters(posted, years))
-  left_out = sites_to_account_for(posted, years)
-    .filter(name => past.has(name) or not counted.sites.any(part => part.site == name))
-  listed = omissions.map(omission => json.encode(omission))
-  expect listed
-    == listed.filter(text => text.starts_with(`{"meter":`)) + left_out.map(name => {
-      json.object().put("site", name).put("year", year).put("missing", "meter").finish().text()
-    })
-}
-
-test "each site that may be owned is counted, or is listed after the other omissions" (
-  seed: u32,
-  bare: [(Fate, FewDeals); 2],
-  year: LaterYear,
-) {
-  posted = with_bare_sites(seed, bare)
-  state = state_with(posted)
-  ledger = Ledger.current(state)
-  statement = Statement(ledger, year)
-  years: List<Year> = [statement.baseline?.year else year, year]
-  check_sites(posted, years, statement.emissions, statement.omissions)
-
-  compared = Comparison(ledger, 2023, year)
-  check_sites(posted, [2023, year], compared.change, compared.omissions)
-}
-
-// The days on which the site is owned, and every one of its meters counts as 0 for want of service.
-fn unmetered_days(posted: [Fact], years: [Year]) -> List<Date> {
-  state = state_with(posted)
-  ledger = Ledger.current(state)
-  by_meter =
-    ledger.meters().map(found => years.flat_map(year => days_in(ledger, found.fact.meter, year)))
-
-  var dates = List<Date>()
-  for at, line in by_meter[0] {
-    if line.percent > 0 and by_meter.all(days => days[at].source is :out_of_service) {
-      dates.push(line.date)
-    }
-  }
-
-  dates
-}
-
-data Service { first_day: DealDate?, last_day: DealDate?, billed_from: DealDate? }
-type Services = List<Service> where 1 <= it.size <= 3
-
-// This one doesn't know the rule. It asks which days would have counted if no meter had ended.
-test "no complete year has an owned site that counts as 0 just because its meters have ended" (
-  services: Services,
-  deals: FewDeals,
-) {
-  var posted: List<Fact> = [
-    site("leeds"),
-    share("leeds", "2020-01-01", 100),
-    factor("2020-01-01", 1),
-    :baseline(Baseline { year: 2023 }),
-  ]
-
-  posted.extend(shares_of("leeds", deals))
-  var never_ended = List<Fact>()
-  for at, service in services {
-    last_day = service.last_day.map(when => date_of(when))
-    first_day = service.first_day.map(when => min(date_of(when), last_day else date_of(when)))
-    ended = Meter { meter: "m{at}", site: "leeds", supply: "grid", first_day, last_day }
-    never_ended.push(:meter(Meter { ..ended, last_day: none }))
-    posted.extend([Fact.meter(ended), bill("2020-01-01", "2020-12-31", 366, on: "m{at}")])
-    if service.billed_from is some(when) {
-      posted.push(bill("{date_of(when)}", "{when.0}-12-31", 0, on: "m{at}"))
-    }
-  }
-
-  state = state_with(posted)
-  expect Statement(Ledger.current(state), 2025).omissions.is_empty()
-    == (unmetered_days(posted, [2023, 2025]) == unmetered_days(posted + never_ended, [2023, 2025]))
 }
 
 // A drawn company with scopes, and one more site whose meter was read on this many days of 2021.
