@@ -9,10 +9,11 @@ import ./emissions { Causes, Terms }
 import ./facts { Meter }
 import ./market { Market }
 import ./meter_days { History, MeterDay, with_leap_day }
+import ./methods { Method }
 import ./ownership { DealKind }
 import ./sales
 import ./survey { Survey }
-import ./values { Kg, Method, OwnedPercent, Year }
+import ./values { Kg, OwnedPercent, Year }
 
 // `recalculated_kg` is the first year's emissions, had the company owned what it did in the second.
 // After an unmeasured deal, it also has the change in use of the part that wasn't judged.
@@ -73,7 +74,7 @@ fn of_site(site: MeteredSite, from: Year, to: Year) -> List<Change> {
   claim result.size == site.meters.size
 
   // Every meter is compared by the one judgement of its site.
-  spec is_by_site = site.survey.method is not :first_release | :kept_share | :horizons
+  spec is_by_site = site.survey.method is not :first_release | :second_release | :third_release
   claim if is_by_site {
     every at, meter in site.meters {
       follows(

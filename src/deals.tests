@@ -8,13 +8,14 @@ import ./emissions { Causes }
 import ./facts { Bill, Fact, Meter, Reading }
 import ./ledger { Ledger }
 import ./meter_days { History }
+import ./methods { current_method, Method }
 import ./model as slow
 import ./samples {
   bill, comparison_of, day, day_before, estimated_bill, factor, meter, owned_since_2020,
   QuartersKept, reading, share, site, state_with,
 }
 import ./survey { Survey }
-import ./values { current_method, Kg, Kwh, Method, Percent, Year }
+import ./values { Kg, Kwh, Percent, Year }
 
 // With so few dates, evidence often starts or ends on a sale, or a day away from it.
 table Edge     | month: Int | day: Int {
@@ -100,7 +101,7 @@ fn agrees_with_model(from: Year, to: Year, first_day: Date?, posted: List<Fact>)
   state = state_with(setup + posted)
   ledger = Ledger.current(state)
   (shares, factors) = (ledger.shares("leeds"), ledger.factors("grid"))
-  for method in [Method.kept_share, :horizons, :fourth_release, current_method] {
+  for method in [Method.second_release, :third_release, :fourth_release, current_method] {
     whole_site = ledger.meters().map(found => History(ledger, found.fact, shares, factors, method))
     parts = changes.between(Survey(ledger, [from, to], method), from, to).sites[0].meters
     expect parts.map(part => part.figures.value.causes) == whole_site.map(

@@ -4,9 +4,10 @@ import time { Date }
 import ./emissions { Causes, Terms }
 import ./facts { Fact }
 import ./meter_days { History, MeterDay }
+import ./methods { Method }
 import ./model as slow { Period }
 import ./samples { day, day_before }
-import ./values { Method, OwnedPercent, RecordId, Year }
+import ./values { OwnedPercent, RecordId, Year }
 
 // The first and last dates of the bill or the pair of readings that a day is taken from.
 fn period_of(periods: [Period], of_day: MeterDay) -> (Date, Date)? {
@@ -79,7 +80,7 @@ pub fn causes_of(
   method: Method,
 ) -> Causes {
   // The second and third releases judged each meter alone, and only by its sales.
-  is_by_site = method is not :kept_share | :horizons
+  is_by_site = method is not :second_release | :third_release
   witnesses = whole_site.filter(each => is_by_site or each.meter == history.meter)
 
   (earlier, later) = (history.days(from), history.days(to))
@@ -93,11 +94,11 @@ pub fn causes_of(
     [from, to].all(year => is_measured_in(periods, witness.days(year), deal, sales.has(deal)))
   }))
 
-  counts_any_fall = method is not :kept_share | :horizons | :fourth_release
+  counts_any_fall = method is not :second_release | :third_release | :fourth_release
   later_sales = falls.filter(fall => {
     if fall.year <= to or (share_on(history, fall) > 0 and not counts_any_fall) { return false }
     witnesses.any(witness => {
-      if method is :kept_share {
+      if method is :second_release {
         periods = slow.periods_of(posted, witness.meter.meter, method)
         later.any(each => period_of(periods, each) is some((first, last)) and first <= fall <= last)
       } else {

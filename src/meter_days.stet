@@ -6,12 +6,11 @@ import ./estimates { Estimate }
 import ./facts { are_in_order, Bill, Factor, Meter, Share, Sourced }
 import ./ledger { Ledger }
 import ./market { Contracts, Market }
+import ./methods { current_method, Method }
 import ./ownership { Deal }
 import ./timeline { Discrepancy, EvidenceKind, Timeline, was_measured }
 import ./touching
-import ./values {
-  current_method, Day, Kg, KgPerKwh, Kwh, Method, OwnedPercent, Percent, PostedKwh, RecordId, Year,
-}
+import ./values { Day, Kg, KgPerKwh, Kwh, OwnedPercent, Percent, PostedKwh, RecordId, Year }
 
 // Where a day's energy comes from.
 pub table Source    | is_estimate: Bool {
@@ -150,7 +149,7 @@ pub fn History.new(
 }
 
 fn as_counted(take bills: List<Sourced<Bill>>, method: Method) -> List<Sourced<Bill>> {
-  claim if method is :first_release | :kept_share | :horizons {
+  claim if method is :first_release | :second_release | :third_release {
     result == old bills
   } else {
     result == touching.shortened(old bills)

@@ -3,7 +3,8 @@
 import time { Date, YearMonth }
 import ./facts { Bill, Certificate, Fact, Factor, Meter, Reading }
 import ./meter_days { Source }
-import ./values { current_method, Method, RecordId }
+import ./methods { current_method, Method }
+import ./values { RecordId }
 
 // The facts that haven't been withdrawn, where the first one posted is record 1.
 pub fn standing(posted: [Fact]) -> List<(RecordId, Fact)> {
@@ -23,7 +24,9 @@ pub fn periods_of(posted: [Fact], meter: Str, method: Method = current_method) -
     if fact is :bill(it) and it.meter == meter { periods.push(billed(record, it)) }
   }
 
-  if method is not :first_release | :kept_share | :horizons { periods = shortened(periods) }
+  if method is not :first_release | :second_release | :third_release {
+    periods = shortened(periods)
+  }
 
   for first, (record, opening) in readings {
     next = readings.keys().filter(day => day > first).min() else continue
@@ -131,7 +134,7 @@ pub fn samples(posted: [Fact], meter: Meter, method: Method = current_method) ->
   }
 
   falls = dated.keys().filter(day => held(shares, day) < held(shares, day - 1))
-  had_no_such_rule = method is :first_release | :kept_share | :horizons | :fourth_release
+  had_no_such_rule = method is :first_release | :second_release | :third_release | :fourth_release
   Samples { by_month, falls: if had_no_such_rule { [] } else { falls } }
 }
 

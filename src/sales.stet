@@ -4,9 +4,10 @@
 import time { Date }
 import ./facts { are_in_order, Share, Sourced }
 import ./meter_days { History, MeterDay }
+import ./methods { Method }
 import ./ownership { Deal, is_deal }
 import ./timeline { Timeline }
-import ./values { Method, OwnedPercent, Percent }
+import ./values { OwnedPercent, Percent }
 
 // Gives a share for each of the later year's days. The two years' dates are lined up.
 pub fn judged_shares(
@@ -23,7 +24,7 @@ pub fn judged_shares(
 
   keeps_nothing = match method {
     :first_release => return as_in_first_release(earlier, later)
-    :kept_share => runs_into_later_sale(history, later)
+    :second_release => runs_into_later_sale(history, later)
     else => depends_on_later_sale(history, earlier, later)
   }
 
@@ -45,7 +46,7 @@ pub spec fn shares_to_judge(
 ) -> [OwnedPercent] {
   claim result.size == later.size
 
-  keeps_nothing = if method is :kept_share {
+  keeps_nothing = if method is :second_release {
     is_billed_past_a_sale(history, later)
   } else {
     sees_past_a_sale(history, earlier, later)

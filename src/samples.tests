@@ -8,13 +8,12 @@ import ./facts {
 import ./ledger { Ledger }
 import ./market { Market }
 import ./meter_days { History, MeterDay }
+import ./methods { current_method, Method }
 import ./posting
 import ./state { Record, State }
 import ./statement { Statement }
 import ./timeline { Timeline }
-import ./values {
-  current_method, Day, KgPerKwh, Method, OwnedPercent, PostedKwh, RecordId, Scope, Year,
-}
+import ./values { Day, KgPerKwh, OwnedPercent, PostedKwh, RecordId, Scope, Year }
 
 pub fn day(text: Str) -> Day { Date.read(text) else panic("that isn't a date") }
 

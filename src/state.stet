@@ -4,7 +4,8 @@ import server/saved_state { Tx }
 import server/store
 import ./access
 import ./facts { Fact }
-import ./values { Label, Method, Name, RecordId, Year }
+import ./methods { Method }
+import ./values { Label, Name, RecordId, Year }
 
 pub type Role = site_manager | analyst | auditor
 

@@ -5,11 +5,12 @@ import ./company { Breakdown, MeteredSite }
 import ./facts { Baseline, Meter, Sourced }
 import ./ledger { Ledger }
 import ./meter_days { Totals }
+import ./methods { current_method, Method }
 import ./omissions { Omission }
 import ./scopes { Scopes }
 import ./survey { Survey }
 import ./timeline { Discrepancy }
-import ./values { current_method, Kwh, Method, Name, RecordId, Year }
+import ./values { Kwh, Name, RecordId, Year }
 
 // `overruled_bills` are the bills whose days don't add up to them, because of better evidence, and
 // `overruled_readings` are such pairs of readings. The first three releases had no list of those,

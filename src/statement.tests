@@ -74,7 +74,8 @@ test "the same records and method give the same statement in every release" {
 
   expect codec.hex(sha256.sha256(json.encode(statement))) == match method {
     :first_release => "b514212dc9e3588aaf97d016225616afb02e1859c33a083d00e3f7872c197e04"
-    :kept_share | :horizons => "9a8befb0c0f2da93e25c495213673d108becb43c9eee767ceb2122c65c71cbbe"
+    :second_release | :third_release =>
+      "9a8befb0c0f2da93e25c495213673d108becb43c9eee767ceb2122c65c71cbbe"
     :fourth_release => "c40ada07ef540bf9ba90789e4c4aba0663c8b6ae38c1318f0c1981387b822a09"
     :fifth_release => "f509184198bf2af86805cfb9a70e2eaa200fb9ef43c81bda1d23cb118c72d45e"
   }
@@ -93,8 +94,8 @@ test "drawn companies give the same statements in every release" {
 
   expect codec.hex(sha256.sha256(hashes)) == match method {
     :first_release => "2306fd7e347bc175c0fc62fee78125789d5c35a32ec1846f8f5080574dbee26b"
-    :kept_share => "9810cb4e534a73c33b594e6f51dadcde002cb86f26603302f3dd39b4ede5e149"
-    :horizons => "02af6e376d3c8d0ae487ea4da842e66da02b158ca2f4ad36bfa33586c608ec4f"
+    :second_release => "9810cb4e534a73c33b594e6f51dadcde002cb86f26603302f3dd39b4ede5e149"
+    :third_release => "02af6e376d3c8d0ae487ea4da842e66da02b158ca2f4ad36bfa33586c608ec4f"
     :fourth_release => "be9b4274504baea11198e607ad73abedce5526cc6ef6731517932ae5d6384da4"
     :fifth_release => "438993f4d32e462475cf1c370e46647c7af4fd57672caf3a5ba31b921faf1eff"
   }

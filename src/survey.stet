@@ -5,8 +5,9 @@ import time { Date }
 import ./facts { are_in_order, Factor, Meter, Share, Sourced }
 import ./ledger { Ledger }
 import ./meter_days { History, MeterDay, Rates, Source }
+import ./methods { current_method, Method }
 import ./ownership
-import ./values { current_method, Method, Name, PostedKwh, Year }
+import ./values { Name, PostedKwh, Year }
 
 // A year of one meter. The lists are apart because that takes half the memory. `horizon` is the
 // latest of its days', if any has one, and otherwise comes before every date.

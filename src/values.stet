@@ -20,14 +20,6 @@ pub type Day = time.Date where 1990 <= it.year <= 2099, "must be a date from 199
 // A record's place in the ledger, counted from 1. The latest id is also the ledger's revision.
 pub type RecordId = Int
 
-// How a statement is worked out. A report is verified by the method that it was published with, so
-// a change that alters any statement needs a new case.
-pub type Method = first_release | kept_share | horizons | fourth_release | fifth_release
-pub const current_method = Method.fifth_release
-claim current_method is not :first_release | :kept_share | :horizons | :fourth_release
-
-pub fn Method.is_before(self, other: Method) -> Bool { Int(self) < Int(other) }
-
 pub type Kwh = Decimal(3)
 
 // What a bill or a meter's register may show.

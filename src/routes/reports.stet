@@ -8,9 +8,10 @@ import server/http { Request, Response, SignedIn }
 import server/verbs { Verbs }
 import /src/access
 import /src/ledger { Ledger }
+import /src/methods { current_method }
 import /src/state { database, Report, State }
 import /src/statement { Statement }
-import /src/values { current_method, Label, RecordId, Year }
+import /src/values { Label, RecordId, Year }
 
 pub fn add_routes(edit router: http.Router<Text>) {
   router.write("POST /reports", publish)

@@ -1,12 +1,12 @@
 import /src/companies { DrawnYear }
 import /src/facts { Fact }
+import /src/methods { Method }
 import /src/model
 import /src/samples {
   add, bill, day, estimated_bill, meter, owned_since_2020, reading, share, site, state_with,
   withdrawal,
 }
 import /src/survey { Survey }
-import /src/values { Method }
 
 // All that the routes show of 2025, and what each method would publish.
 fn figures(ledger: Ledger) -> List<Text> {
