@@ -3,7 +3,7 @@ import ./company
 import ./facts { Certificate, Meter, Sourced }
 import ./ledger { Ledger }
 import ./market { Cover, Market }
-import ./meter_days { History }
+import ./meter_days { Rates }
 import ./survey { Survey }
 import ./values { Kwh, Year }
 
@@ -64,6 +64,7 @@ pub fn may_lower_rates(ledger: Ledger, meter: Meter, year: Year) -> Bool {
 
   if not is_certified { return false }
 
-  (shares, factors) = (ledger.shares(meter.site), ledger.factors(meter.supply))
-  History(ledger, meter, shares, factors, market: Market(ledger, [])).has_rate_to_lower(year)
+  (factors, uncovered) = (ledger.factors(meter.supply), Market(ledger, []))
+  rates = Rates { factors, contracts: uncovered.contracts(ledger, meter) }
+  rates.has_one_to_lower(year, ledger.shares(meter.site))
 }

@@ -8,10 +8,10 @@ import ./deals { Judgement }
 import ./emissions { Causes, Terms }
 import ./facts { Meter }
 import ./market { Market }
-import ./meter_days { History, MeterDay, with_leap_day }
+import ./meter_days { MeterDay, with_leap_day }
 import ./methods { Method }
 import ./ownership { DealKind }
-import ./sales
+import ./sales { MeterEvidence }
 import ./survey { Survey }
 import ./values { Kg, OwnedPercent, Year }
 
@@ -118,26 +118,14 @@ fn of_meter(site: MeteredSite, meter: Meter, from: Year, to: Year, rule: Rule) -
   }
 
   claim if rule is :by_meter(_) {
-    result.from_kg.units == site.history(meter).days(from).sum(day => day.kg.units)
-      and result.to_kg.units == site.history(meter).days(to).sum(day => day.kg.units)
+    result.from_kg.units == site.days(meter, from).sum(day => day.kg.units)
+      and result.to_kg.units == site.days(meter, to).sum(day => day.kg.units)
   }
 
+  (earlier, later) = (with_leap_day(site.days(meter, from)), with_leap_day(site.days(meter, to)))
   match rule {
-    :by_site(judgement) => compare_by(
-      judgement,
-      with_leap_day(site.days(meter, from)),
-      with_leap_day(site.days(meter, to)),
-    )
-    :by_meter(method) => {
-      // These methods need each day's records and horizon, which a survey doesn't keep.
-      history = site.history(meter)
-      compare_meter(
-        history,
-        with_leap_day(history.days(from)),
-        with_leap_day(history.days(to)),
-        method,
-      )
-    }
+    :by_site(judgement) => compare_by(judgement, earlier, later)
+    :by_meter(method) => compare_meter(MeterEvidence(site, meter, from, to), earlier, later, method)
   }
 }
 
@@ -175,7 +163,7 @@ spec fn is_use_unchanged(earlier: [MeterDay], later: [MeterDay]) -> Bool {
 
 // Reports that the first three releases published are verified by this.
 fn compare_meter(
-  history: History,
+  known: MeterEvidence,
   earlier: [MeterDay],
   later: [MeterDay],
   method: Method,
@@ -186,7 +174,7 @@ fn compare_meter(
 
   // Energy use is the change on the shares that the rule for sales gives, and is above that only to
   // keep `sold_kg` at 0.
-  spec by_rule = use_over(earlier, later, sales.shares_to_judge(history, earlier, later, method))
+  spec by_rule = use_over(earlier, later, sales.shares_to_judge(known, earlier, later, method))
   spec use = result.causes.energy_use_kg.units
   claim if method is not :first_release {
     use == by_rule or (use > by_rule and result.causes.sold_kg == 0)
@@ -194,7 +182,7 @@ fn compare_meter(
 
   // A building that's gone by the year's end shows no saving, unless its sales were measured.
   claim if method is not :first_release and later[later.size - 1].percent == 0 and use < 0 {
-    sales.are_sales_measured(history.timeline, earlier, later)
+    sales.are_sales_measured(known.timeline, earlier, later)
   }
 
   // No dealing shows a saving in a building that used no less on any day.
@@ -202,13 +190,13 @@ fn compare_meter(
     any at in 0..later.size { later[at].kwh < earlier[at].kwh }
   }
 
-  judged = sales.judged_shares(history, earlier, later, method)
+  judged = sales.judged_shares(known, earlier, later, method)
 
   // Nothing is kept of a building that's gone, so none of its days is judged.
   spec on_judged = use_over(earlier, later, judged)
   prove if method is not :first_release
       and later[later.size - 1].percent == 0
-      and not sales.are_sales_measured(history.timeline, earlier, later) {
+      and not sales.are_sales_measured(known.timeline, earlier, later) {
     on_judged == 0
   } by {
     prove every at in 0..later.size { judged[at] == 0 }

@@ -2,9 +2,11 @@
 import format { Flat }
 import json { Json }
 import ./facts { are_in_order, Meter, Share, Sourced }
+import ./history { History }
 import ./market { Market }
-import ./meter_days { History, MeterDay, Rates, Totals }
+import ./meter_days { MeterDay, Rates }
 import ./survey { Survey }
+import ./totals { Totals }
 import ./values { Kwh, Label, Name, Year }
 
 pub data Breakdown<T> { total: T, sites: List<SitePart<T>> }
@@ -91,7 +93,7 @@ pub fn MeteredSite.new(survey: Survey, site: Str, market: read Market? = none) -
 // This goes through all of the meter's records again, so use `days` wherever that will do. It's
 // made when it's asked for, since the histories of a large site wouldn't all fit in memory.
 pub fn MeteredSite.history(self, meter: Meter) -> History {
-  History(@survey.ledger, meter, @shares, @survey.factors(meter), @survey.method, @market)
+  History(@survey.ledger, meter, @shares, @survey.method)
 }
 
 pub fn MeteredSite.days(self, meter: Meter, year: Year) -> List<MeterDay> {

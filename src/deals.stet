@@ -94,20 +94,20 @@ fn horizon_of(site: MeteredSite, from: Year, to: Year) -> Int {
 // This looks at the shares first, which spares most sites a pass over their meters' records.
 pub fn measures_its_deals(site: MeteredSite, from: Year, to: Year) -> Bool {
   claim result == every meter in site.meters {
-    history = site.history(meter)
+    timeline = site.history(meter).timeline
     every deal: Deal {
       if is_deal_in(deal, site.shares, to, to) {
-        is_measured(deal, history.timeline, history.days(from))
-          and is_measured(deal, history.timeline, history.days(to))
+        is_measured(deal, timeline, site.days(meter, from))
+          and is_measured(deal, timeline, site.days(meter, to))
       }
     }
   }
 
   deals = ownership.deals_in(site.shares, to, to)
   deals.is_empty() or site.meters.all(meter => {
-    history = site.history(meter)
-    measures(history.timeline, history.days(from), deals)
-      and measures(history.timeline, history.days(to), deals)
+    timeline = site.history(meter).timeline
+    measures(timeline, site.days(meter, from), deals)
+      and measures(timeline, site.days(meter, to), deals)
   })
 }
 

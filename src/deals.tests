@@ -6,8 +6,8 @@ import ./comparison { Comparison }
 import ./deals_model
 import ./emissions { Causes }
 import ./facts { Bill, Fact, Meter, Reading }
+import ./history { History }
 import ./ledger { Ledger }
-import ./meter_days { History }
 import ./methods { current_method, Method }
 import ./model as slow
 import ./samples {
@@ -100,12 +100,20 @@ fn agrees_with_model(from: Year, to: Year, first_day: Date?, posted: List<Fact>)
 
   state = state_with(setup + posted)
   ledger = Ledger.current(state)
-  (shares, factors) = (ledger.shares("leeds"), ledger.factors("grid"))
+  shares = ledger.shares("leeds")
   for method in [Method.second_release, :third_release, :fourth_release, current_method] {
-    whole_site = ledger.meters().map(found => History(ledger, found.fact, shares, factors, method))
+    whole_site = ledger.meters().map(found => History(ledger, found.fact, shares, method))
     parts = changes.between(Survey(ledger, [from, to], method), from, to).sites[0].meters
     expect parts.map(part => part.figures.value.causes) == whole_site.map(
-      history => deals_model.causes_of(setup + posted, history, whole_site, from, to, method)
+      history => deals_model.causes_of(
+        setup + posted,
+        ledger,
+        history,
+        whole_site,
+        from,
+        to,
+        method,
+      )
     )
   }
 

@@ -2,21 +2,23 @@
 // and posted facts, and takes only each day's energy and records from the program.
 import time { Date }
 import ./emissions { Causes, Terms }
-import ./facts { Fact }
-import ./meter_days { History, MeterDay }
+import ./facts { Fact, Share, Sourced }
+import ./history { DayOfUse, History }
+import ./ledger { Ledger }
+import ./meter_days { MeterDay, Rates }
 import ./methods { Method }
 import ./model as slow { Period }
 import ./samples { day, day_before }
 import ./values { OwnedPercent, RecordId, Year }
 
 // The first and last dates of the bill or the pair of readings that a day is taken from.
-fn period_of(periods: [Period], of_day: MeterDay) -> (Date, Date)? {
+fn period_of(periods: [Period], of_day: DayOfUse) -> (Date, Date)? {
   period = try periods.first_where(period => period.records == of_day.records)
   (Date.from_day_number(period.first), Date.from_day_number(period.last))
 }
 
 // A sale is measured over the dates before it, and a purchase over the others.
-fn is_measured_in(periods: [Period], days: [MeterDay], deal: Date, is_sale: Bool) -> Bool {
+fn is_measured_in(periods: [Period], days: [DayOfUse], deal: Date, is_sale: Bool) -> Bool {
   dates = days
     .map(each => each.date)
     .filter(date => ((date.month, date.day) < (deal.month, deal.day)) == is_sale)
@@ -28,8 +30,8 @@ fn is_measured_in(periods: [Period], days: [MeterDay], deal: Date, is_sale: Bool
   })
 }
 
-fn share_on(history: History, date: Date) -> OwnedPercent {
-  history.shares.last_where(each => each.fact.from <= date)?.fact.percent else 0
+fn share_on(shares: [Sourced<Share>], date: Date) -> OwnedPercent {
+  shares.last_where(each => each.fact.from <= date)?.fact.percent else 0
 }
 
 // The terms of a date, where a year with no 29 February uses nothing on it.
@@ -73,6 +75,7 @@ fn periods_behind(
 
 pub fn causes_of(
   posted: [Fact],
+  ledger: Ledger,
   history: History,
   whole_site: [History],
   from: Year,
@@ -83,10 +86,13 @@ pub fn causes_of(
   is_by_site = method is not :second_release | :third_release
   witnesses = whole_site.filter(each => is_by_site or each.meter == history.meter)
 
-  (earlier, later) = (history.days(from), history.days(to))
-  dated = history.shares.map(each => each.fact.from)
-  falls = dated.filter(date => share_on(history, date) < share_on(history, day_before(date)))
-  rises = dated.filter(date => share_on(history, date) > share_on(history, day_before(date)))
+  (shares, factors) = (ledger.shares(history.meter.site), ledger.factors(history.meter.supply))
+  rates = Rates { factors, contracts: none }
+  earlier = meter_days.priced(history.days(from), shares, rates)
+  later = meter_days.priced(history.days(to), shares, rates)
+  dated = shares.map(each => each.fact.from)
+  falls = dated.filter(date => share_on(shares, date) < share_on(shares, day_before(date)))
+  rises = dated.filter(date => share_on(shares, date) > share_on(shares, day_before(date)))
   sales = falls.filter(date => day("{to}-01-02") <= date <= day("{to}-12-31"))
   purchases = rises.filter(date => is_by_site and day("{to}-01-02") <= date <= day("{to}-12-31"))
   are_all_measured = (sales + purchases).all(deal => witnesses.all(witness => {
@@ -96,11 +102,12 @@ pub fn causes_of(
 
   counts_any_fall = method is not :second_release | :third_release | :fourth_release
   later_sales = falls.filter(fall => {
-    if fall.year <= to or (share_on(history, fall) > 0 and not counts_any_fall) { return false }
+    if fall.year <= to or (share_on(shares, fall) > 0 and not counts_any_fall) { return false }
     witnesses.any(witness => {
       if method is :second_release {
         periods = slow.periods_of(posted, witness.meter.meter, method)
-        later.any(each => period_of(periods, each) is some((first, last)) and first <= fall <= last)
+        history.days(to)
+          .any(each => period_of(periods, each) is some((first, last)) and first <= fall <= last)
       } else {
         periods_behind(posted, witness, from, to, method)
           .any(period => fall.day_number() <= period.last)
@@ -108,16 +115,16 @@ pub fn causes_of(
     })
   })
 
-  lowest = later.map(each => share_on(history, each.date)).min() else panic("a year has days")
+  lowest = later.map(each => share_on(shares, each.date)).min() else panic("a year has days")
   var causes = Causes {}
   for date in day("2020-01-01").through(day("2020-12-31")) {
     (before, after) = (terms_on(earlier, date), terms_on(later, date))
     var kept = after.percent
-    for sale in later_sales { kept = min(kept, share_on(history, sale)) }
+    for sale in later_sales { kept = min(kept, share_on(shares, sale)) }
     if is_by_site and not are_all_measured { kept = min(kept, lowest) }
     for sale in sales {
       if not are_all_measured and (date.month, date.day) < (sale.month, sale.day) {
-        kept = min(kept, share_on(history, sale))
+        kept = min(kept, share_on(shares, sale))
       }
     }
 

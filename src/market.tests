@@ -5,11 +5,12 @@ import ./companies { DrawnYear }
 import ./company { Breakdown }
 import ./comparison { Comparison }
 import ./facts { Fact }
-import ./meter_days { MeterDay, Totals }
+import ./meter_days { MeterDay }
 import ./model
 import ./samples { day, days_in, state_with }
 import ./statement { Statement }
 import ./survey { Survey }
+import ./totals { Totals }
 import ./values { Rate, Year }
 
 fn market_of(ledger: Ledger, year: Year) -> Market {

@@ -2,7 +2,7 @@
 // the program, and has to stay that way. Days are numbered as by `Date.day_number`.
 import time { Date, YearMonth }
 import ./facts { Bill, Certificate, Fact, Factor, Meter, Reading }
-import ./meter_days { Source }
+import ./history { Source }
 import ./methods { current_method, Method }
 import ./values { RecordId }
 

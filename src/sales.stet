@@ -2,35 +2,50 @@
 // alone by that. Their reports are verified by this, so its answers mustn't change. deals.stet has
 // today's rule.
 import time { Date }
-import ./facts { are_in_order, Share, Sourced }
-import ./meter_days { History, MeterDay }
+import ./company { MeteredSite }
+import ./facts { are_in_order, Meter, Share, Sourced }
+import ./meter_days { MeterDay }
 import ./methods { Method }
 import ./ownership { Deal, is_deal }
 import ./timeline { Timeline }
-import ./values { OwnedPercent, Percent }
+import ./values { OwnedPercent, Percent, Year }
+
+// What's known of one meter besides its days. `horizon` is the latest of any day's in the two
+// years.
+pub type MeterEvidence { pub readonly timeline: Timeline, shares: [Sourced<Share>], horizon: Int }
+  claim are_in_order(@shares)
+
+pub fn MeterEvidence.new(site: MeteredSite, meter: Meter, from: Year, to: Year) -> MeterEvidence {
+  claim identical(result.timeline, site.history(meter).timeline) and result.shares == site.shares
+  claim every date: Date {
+    (date.day_number() < result.horizon)
+      == (site.survey.depends_on(meter, from, date) or site.survey.depends_on(meter, to, date))
+  }
+
+  horizon = max(site.survey.horizon(meter, from), site.survey.horizon(meter, to))
+  MeterEvidence { timeline: site.history(meter).timeline, shares: site.shares, horizon }
+}
 
 // Gives a share for each of the later year's days. The two years' dates are lined up.
 pub fn judged_shares(
-  history: History,
+  known: MeterEvidence,
   earlier: [MeterDay],
   later: [MeterDay],
   method: Method,
 ) -> List<OwnedPercent> {
   require earlier.size == later.size and later.size > 0 and method.is_before(:fourth_release)
   claim result.size == later.size
-  claim if method is not :first_release {
-    result == shares_to_judge(history, earlier, later, method)
-  }
+  claim if method is not :first_release { result == shares_to_judge(known, earlier, later, method) }
 
   keeps_nothing = match method {
-    :first_release => return as_in_first_release(earlier, later)
-    :second_release => runs_into_later_sale(history, later)
-    else => depends_on_later_sale(history, earlier, later)
+    :first_release => return as_in_first_release(known.timeline, earlier, later)
+    :second_release => runs_into_later_sale(known, later)
+    else => depends_on_later_sale(known, later)
   }
 
   if keeps_nothing {
     later.map(_ => 0)
-  } else if has_unmeasured_sale(history.timeline, earlier, later) {
+  } else if has_unmeasured_sale(known.timeline, earlier, later) {
     kept_shares(later)
   } else {
     later.map(day => day.percent)
@@ -39,7 +54,7 @@ pub fn judged_shares(
 
 // The rule for sales as the second and third releases had it.
 pub spec fn shares_to_judge(
-  history: History,
+  known: MeterEvidence,
   earlier: [MeterDay],
   later: [MeterDay],
   method: Method,
@@ -47,13 +62,13 @@ pub spec fn shares_to_judge(
   claim result.size == later.size
 
   keeps_nothing = if method is :second_release {
-    is_billed_past_a_sale(history, later)
+    is_billed_past_a_sale(known, later)
   } else {
-    sees_past_a_sale(history, earlier, later)
+    sees_past_a_sale(known, later)
   }
 
   if keeps_nothing { return later.map(_ => Percent(0)) }
-  if are_sales_measured(history.timeline, earlier, later) { return later.map(day => day.percent) }
+  if are_sales_measured(known.timeline, earlier, later) { return later.map(day => day.percent) }
   range_list(0, later.size).map(at => lowest(later[at..]))
 }
 
@@ -77,11 +92,9 @@ pub spec fn is_total_known(timeline: Timeline, days: [MeterDay]) -> Bool {
 }
 
 // A day of either year has a horizon beyond a whole sale that comes after both.
-spec fn sees_past_a_sale(history: History, earlier: [MeterDay], later: [MeterDay]) -> Bool {
+spec fn sees_past_a_sale(known: MeterEvidence, later: [MeterDay]) -> Bool {
   later.last() is some(last) and any sale: Deal {
-    is_whole_sale_after(last.date, sale, history.shares)
-      and (earlier.any(day => is_beyond(day.horizon, sale.date))
-        or later.any(day => is_beyond(day.horizon, sale.date)))
+    is_whole_sale_after(last.date, sale, known.shares) and known.horizon > sale.date.day_number()
   }
 }
 
@@ -89,15 +102,11 @@ spec fn is_whole_sale_after(date: Date, deal: Deal, shares: [Sourced<Share>]) ->
   is_deal(deal, shares) and deal.kind is :sale and deal.percent == 0 and date < deal.date
 }
 
-spec fn is_beyond(horizon: Int?, date: Date) -> Bool {
-  horizon is some(day) and day > date.day_number()
-}
-
 // One of the days is taken from evidence that reaches a whole sale after the last of them.
-spec fn is_billed_past_a_sale(history: History, days: [MeterDay]) -> Bool {
+spec fn is_billed_past_a_sale(known: MeterEvidence, days: [MeterDay]) -> Bool {
   any day in days {
-    history.timeline.usage_on(day.date.day_number()) is some(usage) and any sale: Deal {
-      is_whole_sale_after(days[days.size - 1].date, sale, history.shares)
+    known.timeline.usage_on(day.date.day_number()) is some(usage) and any sale: Deal {
+      is_whole_sale_after(days[days.size - 1].date, sale, known.shares)
         and sale.date.day_number() < usage.evidence.end
     }
   }
@@ -176,21 +185,21 @@ fn next_whole_sale(shares: [Sourced<Share>], after: Date) -> Date? {
 
 // Whether either year's energy can be affected by what was used after a whole sale that comes after
 // both. A horizon that's beyond any such sale is beyond the first.
-fn depends_on_later_sale(history: History, earlier: [MeterDay], later: [MeterDay]) -> Bool {
-  claim result == sees_past_a_sale(history, earlier, later)
+fn depends_on_later_sale(known: MeterEvidence, later: [MeterDay]) -> Bool {
+  claim result == sees_past_a_sale(known, later)
 
-  sale = next_whole_sale(history.shares, after: later[later.size - 1].date) else return false
-  earlier.any(day => day.depends_on(sale)) or later.any(day => day.depends_on(sale))
+  sale = next_whole_sale(known.shares, after: later[later.size - 1].date) else return false
+  sale.day_number() < known.horizon
 }
 
 // Reports that the second release published are verified by this, so it mustn't change. It says
 // whether any of a year's days is taken from evidence that covers a whole sale after that year.
-fn runs_into_later_sale(history: History, days: [MeterDay]) -> Bool {
-  claim result == is_billed_past_a_sale(history, days)
+fn runs_into_later_sale(known: MeterEvidence, days: [MeterDay]) -> Bool {
+  claim result == is_billed_past_a_sale(known, days)
 
-  sale = next_whole_sale(history.shares, after: days[days.size - 1].date) else return false
+  sale = next_whole_sale(known.shares, after: days[days.size - 1].date) else return false
   days.any(day => {
-    history.timeline.usage_on(day.date.day_number()) is some(usage)
+    known.timeline.usage_on(day.date.day_number()) is some(usage)
       and sale.day_number() < usage.evidence.end
   })
 }
@@ -198,19 +207,25 @@ fn runs_into_later_sale(history: History, days: [MeterDay]) -> Bool {
 // Reports that the first release published are verified by this, so it mustn't change. It
 // disregards a fall in use on a day whose evidence, in either year, runs on to a day that isn't
 // owned.
-fn as_in_first_release(earlier: [MeterDay], later: [MeterDay]) -> List<OwnedPercent> {
+fn as_in_first_release(
+  timeline: Timeline,
+  earlier: [MeterDay],
+  later: [MeterDay],
+) -> List<OwnedPercent> {
   var judged = later.map(day => day.percent), next_unowned: Size? = none
   for at, after in reverse later {
     before = earlier[at]
     if after.percent == 0 { next_unowned = at }
     spans_sale = next_unowned is some(sale)
-      and (share_evidence(before, earlier[sale]) or share_evidence(after, later[sale]))
+      and (share_evidence(timeline, before, earlier[sale])
+        or share_evidence(timeline, after, later[sale]))
     if spans_sale and after.kwh < before.kwh { judged[at] = 0 }
   }
 
   judged
 }
 
-fn share_evidence(one: MeterDay, other: MeterDay) -> Bool {
-  not one.records.is_empty() and one.records == other.records
+fn share_evidence(timeline: Timeline, one: MeterDay, other: MeterDay) -> Bool {
+  usage = timeline.usage_on(one.date.day_number()) else return false
+  timeline.usage_on(other.date.day_number())?.evidence.records == usage.evidence.records
 }

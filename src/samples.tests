@@ -5,9 +5,10 @@ import ./facts {
   Baseline, Bill, Certificate, Fact, Factor, Meter, Reading, Share, Site, Supply, Tariff,
   Withdrawal,
 }
+import ./history { History }
 import ./ledger { Ledger }
 import ./market { Market }
-import ./meter_days { History, MeterDay }
+import ./meter_days { MeterDay, Rates }
 import ./methods { current_method, Method }
 import ./posting
 import ./state { Record, State }
@@ -104,7 +105,7 @@ pub fn comparison_of(from: Year, to: Year, posted: List<Fact>) -> Comparison {
 pub fn timeline_of(evidence: List<Fact>) -> Timeline {
   state = leeds_with(evidence)
   ledger = Ledger.current(state)
-  History(ledger, meter_in(ledger, "m"), [], []).timeline
+  History(ledger, meter_in(ledger, "m"), []).timeline
 }
 
 pub fn days_of(year: Year, posted: List<Fact>) -> List<MeterDay> {
@@ -121,7 +122,8 @@ pub fn days_in(
 ) -> List<MeterDay> {
   found = meter_in(ledger, name)
   (shares, factors) = (ledger.shares(found.site), ledger.factors(found.supply))
-  History(ledger, found, shares, factors, market: market).days(year)
+  rates = Rates { factors, contracts: market?.contracts(ledger, found) }
+  meter_days.priced(History(ledger, found, shares).days(year), shares, rates)
 }
 
 pub fn meter_in(ledger: Ledger, name: Str) -> Meter {

@@ -4,9 +4,9 @@ import ./certificates
 import ./changes { Change }
 import ./company { Breakdown, MeterPart }
 import ./market { Cover, Market }
-import ./meter_days { Totals }
 import ./statement { SinceBaseline }
 import ./survey { Survey }
+import ./totals { Totals }
 import ./values { Scope, Year }
 
 // A year's figures. Each scope has a `change` if the year follows a baseline.

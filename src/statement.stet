@@ -4,12 +4,12 @@ import ./changes { Change }
 import ./company { Breakdown, MeteredSite }
 import ./facts { Baseline, Meter, Sourced }
 import ./ledger { Ledger }
-import ./meter_days { Totals }
 import ./methods { current_method, Method }
 import ./omissions { Omission }
 import ./scopes { Scopes }
 import ./survey { Survey }
 import ./timeline { Discrepancy }
+import ./totals { Totals }
 import ./values { Kwh, Name, RecordId, Year }
 
 // `overruled_bills` are the bills whose days don't add up to them, because of better evidence, and

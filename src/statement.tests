@@ -3,7 +3,7 @@ import sha256
 import sim
 import ./companies { LaterYear }
 import ./facts { Fact }
-import ./meter_days { History }
+import ./history { History }
 import ./samples {
   bill, date_of, day, DealDate, estimated_bill, factor, FewDeals, meter, meter_in, reading, share,
   shares_of, site, state_with, statement_of,
@@ -190,7 +190,7 @@ test "a statement goes through a meter's records once, and twice more to measure
     ledger = Ledger.current(state)
     smart = meter_in(ledger, "smart")
     (
-      sim.bytes_allocated(() => { _ = History(ledger, smart, [], []) }),
+      sim.bytes_allocated(() => { _ = History(ledger, smart, []) }),
       sim.bytes_allocated(() => { _ = Statement(ledger, 2025) }),
     )
   })

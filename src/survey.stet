@@ -3,8 +3,9 @@
 // for one request, and its size doesn't depend on how many records there are.
 import time { Date }
 import ./facts { are_in_order, Factor, Meter, Share, Sourced }
+import ./history { DayOfUse, History, Source }
 import ./ledger { Ledger }
-import ./meter_days { History, MeterDay, Rates, Source }
+import ./meter_days { MeterDay, Rates }
 import ./methods { current_method, Method }
 import ./ownership
 import ./values { Name, PostedKwh, Year }
@@ -13,7 +14,7 @@ import ./values { Name, PostedKwh, Year }
 // latest of its days', if any has one, and otherwise comes before every date.
 data YearOfUse { kwh: List<PostedKwh>, sources: List<Source>, horizon: Int }
 
-fn YearOfUse.of(days: [MeterDay]) -> YearOfUse {
+fn YearOfUse.of(days: [DayOfUse]) -> YearOfUse {
   claim result.kwh == days.map(day => day.kwh) and result.sources == days.map(day => day.source)
   claim every date: Date {
     (date.day_number() < result.horizon) == days.any(day => day.depends_on(date))
@@ -66,7 +67,7 @@ pub fn Survey.new(
     shares = in_bulk.shares(site)
     for meter in meters {
       _ = factors_by_supply.get_or_insert_by(meter.supply, () => in_bulk.factors(meter.supply))
-      history = History(in_bulk, meter, shares, [], method)
+      history = History(in_bulk, meter, shares, method)
       for year in years { known[(meter, year)] = YearOfUse.of(history.days(year)) }
       visit(history)
     }
@@ -81,17 +82,16 @@ pub fn Survey.factors(self, meter: Meter) -> [Sourced<Factor>] {
   @factors_by_supply.get(meter.supply) else panic("the meter was surveyed")
 }
 
-// A meter's days with no factors, on which their energy doesn't depend.
 fn from_records(
   ledger: Ledger,
   method: Method,
   meter: Meter,
   year: Year,
   shares: [Sourced<Share>],
-) -> List<MeterDay> {
+) -> List<DayOfUse> {
   proved require are_in_order(shares)
 
-  History(ledger, meter, shares, [], method).days(year)
+  History(ledger, meter, shares, method).days(year)
 }
 
 fn Survey.use(self, meter: Meter, year: Year) -> read YearOfUse {
@@ -101,7 +101,6 @@ fn Survey.use(self, meter: Meter, year: Year) -> read YearOfUse {
   @known.get((meter, year)) else panic("the meter and the year were surveyed")
 }
 
-// These name no records, and have no horizons.
 pub fn Survey.days(
   self,
   meter: Meter,

@@ -2,7 +2,7 @@
 // earlier one.
 import error
 import json { Json }
-import time { YearMonth }
+import time { Date, YearMonth }
 import server/http { Request, SignedIn }
 import server/verbs { Verbs }
 import /src/access { Person }
@@ -10,13 +10,15 @@ import /src/certificates
 import /src/comparison { Comparison }
 import /src/estimates { Estimate }
 import /src/facts { Meter, Sourced }
+import /src/history { History, MonthOfUse, Source }
 import /src/ledger { Ledger }
 import /src/market { Market }
-import /src/meter_days { History, MeterDay, Totals }
+import /src/meter_days { MeterDay, Rates }
 import /src/state { database, State }
 import /src/statement { Statement }
 import /src/timeline { Discrepancy }
-import /src/values { Kwh, Name, RecordId, Year }
+import /src/totals { Totals }
+import /src/values { Kg, KgPerKwh, Kwh, Name, OwnedPercent, RecordId, Year }
 
 pub fn add_routes(edit router: http.Router<Text>) {
   router.read("GET /years/:year", show_year)
@@ -68,7 +70,20 @@ data MonthReply is Json {
   metered_kwh: Kwh,
   total: Totals,
   estimate: Estimate?,
-  days: List<MeterDay>,
+  days: List<DayReply>,
+}
+
+// A `MeterDay`, with the records that its energy is taken from.
+data DayReply is Json {
+  date: Date,
+  kwh: Kwh,
+  source: Source,
+  records: List<RecordId>,
+  kg_per_kwh: KgPerKwh,
+  factor_record: RecordId?,
+  percent: OwnedPercent,
+  share_record: RecordId?,
+  kg: Kg,
 }
 
 type Basis = location | market
@@ -121,20 +136,31 @@ fn meter_reply(
   market: read Market? = none,
 ) -> MeterReply {
   (shares, factors) = (ledger.shares(found.fact.site), ledger.factors(found.fact.supply))
-  history = History(ledger, found.fact, shares, factors, market: market)
+  rates = Rates { factors, contracts: market?.contracts(ledger, found.fact) }
+  history = History(ledger, found.fact, shares)
   MeterReply {
     meter: found.fact.meter,
     meter_record: found.record,
     year,
     revision: ledger.revision,
-    total: Totals.of(history.days(year)),
+    total: Totals.of(meter_days.priced(history.days(year), shares, rates)),
     discrepancies: history.discrepancies(year),
-    months: history.months(year).map(part => MonthReply {
-      month: part.month,
-      metered_kwh: part.days.sum(day => day.kwh),
-      total: Totals.of(part.days),
-      estimate: part.estimate,
-      days: part.days,
-    }),
+    months: history.months(year)
+      .map(used => month_reply(used, meter_days.priced(used.days, shares, rates))),
   }
+}
+
+fn month_reply(used: MonthOfUse, days: [MeterDay]) -> MonthReply {
+  MonthReply {
+    month: used.month,
+    metered_kwh: days.sum(day => day.kwh),
+    total: Totals.of(days),
+    estimate: used.estimate,
+    days: List.filled_by(days.size, at => day_reply(days[at], used.days[at].records)),
+  }
+}
+
+fn day_reply(day: MeterDay, take records: List<RecordId>) -> DayReply {
+  MeterDay { date, kwh, source, kg_per_kwh, factor_record, percent, share_record, kg } = day
+  DayReply { date, kwh, source, records, kg_per_kwh, factor_record, percent, share_record, kg }
 }
