@@ -9,9 +9,8 @@ import ./emissions { Causes, Terms }
 import ./facts { Meter }
 import ./market { Market }
 import ./meter_days { MeterDay, with_leap_day }
-import ./methods { Method }
+import ./methods { current_method }
 import ./ownership { DealKind }
-import ./sales { MeterEvidence }
 import ./survey { Survey }
 import ./values { Kg, OwnedPercent, Year }
 
@@ -64,69 +63,59 @@ pub fn between(
     site.figures.value == Change.sum(site.meters.map(part => part.figures.value))
   }
 
-  company.add_up(survey, Change.sum, site => of_site(site, from, to), market)
+  company.add_up(survey, Change.sum, site => {
+    if survey.method == current_method {
+      of_site(site, from, to)
+    } else {
+      methods.old_changes(site, from, to)
+    }
+  }, market)
 }
-
-// The first three releases judged each meter alone.
-type Rule = by_site(Judgement) | by_meter(Method)
 
 fn of_site(site: MeteredSite, from: Year, to: Year) -> List<Change> {
   claim result.size == site.meters.size
 
   // Every meter is compared by the one judgement of its site.
-  spec is_by_site = site.survey.method is not :first_release | :second_release | :third_release
-  claim if is_by_site {
-    every at, meter in site.meters {
-      follows(
-        result[at],
-        with_leap_day(site.days(meter, from)),
-        with_leap_day(site.days(meter, to)),
-        deals.judge(site, from, to),
-      )
-    }
+  claim every at, meter in site.meters {
+    follows(
+      result[at],
+      with_leap_day(site.days(meter, from)),
+      with_leap_day(site.days(meter, to)),
+      deals.judge(site, from, to),
+    )
   }
 
   // A site that's gone by the year's end shows no saving on any meter, unless all of its meters
   // measured its sales and purchases.
   spec is_gone = ownership.share_on(site.shares, Date { year: to, month: 12, day: 31 }) == 0
-  claim if is_by_site and is_gone and result.any(change => change.causes.energy_use_kg < 0) {
+  claim if is_gone and result.any(change => change.causes.energy_use_kg < 0) {
     deals.measures_its_deals(site, from, to)
   }
 
-  rule: Rule = if site.survey.method.is_before(:fourth_release) {
-    :by_meter(site.survey.method)
-  } else {
-    :by_site(deals.judge(site, from, to))
-  }
-
-  site.meters.map(meter => of_meter(site, meter, from, to, rule))
+  judgement = deals.judge(site, from, to)
+  site.meters.map(meter => of_meter(site, meter, from, to, judgement))
 }
 
-fn of_meter(site: MeteredSite, meter: Meter, from: Year, to: Year, rule: Rule) -> Change {
+pub fn of_meter(
+  site: MeteredSite,
+  meter: Meter,
+  from: Year,
+  to: Year,
+  judgement: Judgement,
+) -> Change {
   proved require site.meters.has(meter)
 
   // These are the totals that each year's own statement gives the meter.
-  claim if rule is :by_site(judgement) {
-    result.from_kg.units == site.days(meter, from).sum(day => day.kg.units)
-      and result.to_kg.units == site.days(meter, to).sum(day => day.kg.units)
-      and follows(
-        result,
-        with_leap_day(site.days(meter, from)),
-        with_leap_day(site.days(meter, to)),
-        judgement,
-      )
-  }
+  claim result.from_kg.units == site.days(meter, from).sum(day => day.kg.units)
+  claim result.to_kg.units == site.days(meter, to).sum(day => day.kg.units)
+  claim follows(
+    result,
+    with_leap_day(site.days(meter, from)),
+    with_leap_day(site.days(meter, to)),
+    judgement,
+  )
 
-  claim if rule is :by_meter(_) {
-    result.from_kg.units == site.days(meter, from).sum(day => day.kg.units)
-      and result.to_kg.units == site.days(meter, to).sum(day => day.kg.units)
-  }
-
-  (earlier, later) = (with_leap_day(site.days(meter, from)), with_leap_day(site.days(meter, to)))
-  match rule {
-    :by_site(judgement) => compare_by(judgement, earlier, later)
-    :by_meter(method) => compare_meter(MeterEvidence(site, meter, from, to), earlier, later, method)
-  }
+  compare_by(judgement, with_leap_day(site.days(meter, from)), with_leap_day(site.days(meter, to)))
 }
 
 fn compare_by(judgement: Judgement, earlier: [MeterDay], later: [MeterDay]) -> Change {
@@ -141,7 +130,7 @@ fn compare_by(judgement: Judgement, earlier: [MeterDay], later: [MeterDay]) -> C
 // Energy use is the change on the judged share, and is above that only to keep `sold_kg` at 0. So
 // it shows no saving where nothing is judged, or where no day used less. Whatever the rates and
 // shares, it's 0 if no day's use changed.
-spec fn follows(
+pub spec fn follows(
   change: Change,
   earlier: [MeterDay],
   later: [MeterDay],
@@ -161,51 +150,7 @@ spec fn is_use_unchanged(earlier: [MeterDay], later: [MeterDay]) -> Bool {
   earlier.size == later.size and every at in 0..later.size { later[at].kwh == earlier[at].kwh }
 }
 
-// Reports that the first three releases published are verified by this.
-fn compare_meter(
-  known: MeterEvidence,
-  earlier: [MeterDay],
-  later: [MeterDay],
-  method: Method,
-) -> Change {
-  require earlier.size == later.size and later.size > 0
-  claim result.from_kg.units == earlier.sum(day => day.terms().kg().units)
-  claim result.to_kg.units == later.sum(day => day.terms().kg().units)
-
-  // Energy use is the change on the shares that the rule for sales gives, and is above that only to
-  // keep `sold_kg` at 0.
-  spec by_rule = use_over(earlier, later, sales.shares_to_judge(known, earlier, later, method))
-  spec use = result.causes.energy_use_kg.units
-  claim if method is not :first_release {
-    use == by_rule or (use > by_rule and result.causes.sold_kg == 0)
-  }
-
-  // A building that's gone by the year's end shows no saving, unless its sales were measured.
-  claim if method is not :first_release and later[later.size - 1].percent == 0 and use < 0 {
-    sales.are_sales_measured(known.timeline, earlier, later)
-  }
-
-  // No dealing shows a saving in a building that used no less on any day.
-  claim if use < 0 {
-    any at in 0..later.size { later[at].kwh < earlier[at].kwh }
-  }
-
-  judged = sales.judged_shares(known, earlier, later, method)
-
-  // Nothing is kept of a building that's gone, so none of its days is judged.
-  spec on_judged = use_over(earlier, later, judged)
-  prove if method is not :first_release
-      and later[later.size - 1].percent == 0
-      and not sales.are_sales_measured(known.timeline, earlier, later) {
-    on_judged == 0
-  } by {
-    prove every at in 0..later.size { judged[at] == 0 }
-  }
-
-  compare_years(earlier, later, judged, :sale)
-}
-
-fn compare_years(
+pub fn compare_years(
   earlier: [MeterDay],
   later: [MeterDay],
   judged: [OwnedPercent],
@@ -269,7 +214,7 @@ fn compare(before: MeterDay, after: MeterDay, judged: OwnedPercent, rest: DealKi
   causes
 }
 
-spec fn use_over(earlier: [MeterDay], later: [MeterDay], judged: [OwnedPercent]) -> Int {
+pub spec fn use_over(earlier: [MeterDay], later: [MeterDay], judged: [OwnedPercent]) -> Int {
   require earlier.size == later.size and later.size == judged.size
 
   range_list(0, earlier.size).sum(at => use_on(earlier[at], later[at], judged[at]))

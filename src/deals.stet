@@ -6,7 +6,6 @@ import time { Date }
 import ./company { MeteredSite }
 import ./meter_days { MeterDay }
 import ./ownership { Deal, DealKind, is_deal, is_deal_in, share_on }
-import ./sales
 import ./timeline { Timeline }
 import ./values { OwnedPercent, Year }
 
@@ -37,23 +36,35 @@ pub fn judge(site: MeteredSite, from: Year, to: Year) -> Judgement {
       or (sale.kind is :sale and is_deal_in(sale, site.shares, from, to))
   }
 
-  lowest = ownership.held_in(site.shares, to).min() else panic("a year has a 1 January")
-  percent = if measures_its_deals(site, from, to) { 100 } else { lowest }
-  if later_sales(site, from, to).map(sale => sale.percent).min() is some(kept) {
-    return Judgement { percent: min(percent, kept), rest: :sale }
-  }
-
-  has_sale = ownership.deals_in(site.shares, from, to).any(deal => deal.kind is :sale)
-  Judgement { percent, rest: if has_sale { :sale } else { :purchase } }
+  judged = judge_without_later_sales(site, from, to)
+  kept = later_sales(site, from, to).map(sale => sale.percent).min() else return judged
+  Judgement { percent: min(judged.percent, kept), rest: :sale }
 }
 
-// It's a sale after both years, and a day of one of them depends on what's used from then on. The
-// fourth method counted only a whole sale.
-spec fn is_later_sale(deal: Deal, site: MeteredSite, from: Year, to: Year) -> Bool {
+pub fn judge_without_later_sales(site: MeteredSite, from: Year, to: Year) -> Judgement {
+  claim if measures_its_deals(site, from, to) {
+    result.percent == 100
+  } else {
+    is_lowest(result.percent, site, to)
+  }
+
+  claim (result.rest is :sale) == any sale: Deal {
+    sale.kind is :sale and is_deal_in(sale, site.shares, from, to)
+  }
+
+  lowest = ownership.held_in(site.shares, to).min() else panic("a year has a 1 January")
+  has_sale = ownership.deals_in(site.shares, from, to).any(deal => deal.kind is :sale)
+  Judgement {
+    percent: if measures_its_deals(site, from, to) { 100 } else { lowest },
+    rest: if has_sale { :sale } else { :purchase },
+  }
+}
+
+// It's a sale after both years, and a day of one of them depends on what's used from then on.
+pub spec fn is_later_sale(deal: Deal, site: MeteredSite, from: Year, to: Year) -> Bool {
   is_deal(deal, site.shares)
     and deal.kind is :sale
     and deal.date.year > to
-    and (deal.percent == 0 or site.survey.method is not :fourth_release)
     and depends_on(site, from, to, deal.date)
 }
 
@@ -70,13 +81,12 @@ spec fn is_lowest(percent: OwnedPercent, site: MeteredSite, year: Year) -> Bool 
 }
 
 // The sales after both years on which either of them depends.
-fn later_sales(site: MeteredSite, from: Year, to: Year) -> List<Deal> {
+pub fn later_sales(site: MeteredSite, from: Year, to: Year) -> List<Deal> {
   claim every deal: Deal { result.has(deal) == is_later_sale(deal, site, from, to) }
 
   horizon = horizon_of(site, from, to)
   ownership.deals(site.shares)
     .filter(deal => deal.kind is :sale and deal.date.year > to and deal.date.day_number() < horizon)
-    .filter(sale => sale.is_whole_sale() or site.survey.method is not :fourth_release)
 }
 
 // The latest horizon of any of the site's days in either year.
@@ -118,14 +128,37 @@ fn measures(timeline: Timeline, days: [MeterDay], deals: [Deal]) -> Bool {
 
   deals.all(deal => {
     cut = days.count(day => (day.date.month, day.date.day) < (deal.date.month, deal.date.day))
-    sales.are_measured(timeline, if deal.kind is :sale { days[..cut] } else { days[cut..] })
+    are_measured(timeline, if deal.kind is :sale { days[..cut] } else { days[cut..] })
   })
 }
 
 spec fn is_measured(deal: Deal, timeline: Timeline, days: [MeterDay]) -> Bool {
   cut = days.count(day => (day.date.month, day.date.day) < (deal.date.month, deal.date.day))
   match deal.kind {
-    :sale => sales.is_total_known(timeline, days[..cut])
-    :purchase => sales.is_total_known(timeline, days[cut..])
+    :sale => is_total_known(timeline, days[..cut])
+    :purchase => is_total_known(timeline, days[cut..])
+  }
+}
+
+// Whether the total of these consecutive days is known, without spreading or estimating anything.
+pub fn are_measured(timeline: Timeline, days: [MeterDay]) -> Bool {
+  claim result == is_total_known(timeline, days)
+
+  (start, end) = (days[0].date.day_number(), days[days.size - 1].date.day_number() + 1)
+  days.all(day => {
+    if day.source is :out_of_service { return true }
+    evidence = timeline.usage_on(day.date.day_number())?.evidence else return false
+    evidence.is_measured() and start <= evidence.start and evidence.end <= end
+  })
+}
+
+// Each day is out of service, or is taken from a measurement that lies wholly within these days.
+pub spec fn is_total_known(timeline: Timeline, days: [MeterDay]) -> Bool {
+  every day in days {
+    day.source is :out_of_service
+      or (timeline.usage_on(day.date.day_number()) is some(usage)
+        and usage.evidence.kind is :bill | :readings
+        and days[0].date.day_number() <= usage.evidence.start
+        and usage.evidence.end - 1 <= days[days.size - 1].date.day_number())
   }
 }

@@ -1,21 +1,75 @@
-// What one meter's evidence says of a sale, and how the first three releases judged each meter
-// alone by that. Their reports are verified by this, so its answers mustn't change. deals.stet has
+// How the first three methods judged a sale, on each meter alone. Their reports are verified by
+// this, so its answers mustn't change. methods.stet says how they differ, and deals.stet has
 // today's rule.
 import time { Date }
+import ./changes { Change, compare_years, use_over }
 import ./company { MeteredSite }
+import ./deals { are_measured, is_total_known }
 import ./facts { are_in_order, Meter, Share, Sourced }
-import ./meter_days { MeterDay }
+import ./meter_days { MeterDay, with_leap_day }
 import ./methods { Method }
 import ./ownership { Deal, is_deal }
 import ./timeline { Timeline }
 import ./values { OwnedPercent, Percent, Year }
 
+pub fn change_of(site: MeteredSite, meter: Meter, from: Year, to: Year) -> Change {
+  proved require site.meters.has(meter)
+  claim result.from_kg.units == site.days(meter, from).sum(day => day.kg.units)
+  claim result.to_kg.units == site.days(meter, to).sum(day => day.kg.units)
+
+  (earlier, later) = (with_leap_day(site.days(meter, from)), with_leap_day(site.days(meter, to)))
+  compare_meter(MeterEvidence(site, meter, from, to), earlier, later, site.survey.method)
+}
+
+fn compare_meter(
+  known: MeterEvidence,
+  earlier: [MeterDay],
+  later: [MeterDay],
+  method: Method,
+) -> Change {
+  require earlier.size == later.size and later.size > 0
+  claim result.from_kg.units == earlier.sum(day => day.terms().kg().units)
+  claim result.to_kg.units == later.sum(day => day.terms().kg().units)
+
+  // Energy use is the change on the shares that the rule for sales gives, and is above that only to
+  // keep `sold_kg` at 0.
+  spec by_rule = use_over(earlier, later, shares_to_judge(known, earlier, later, method))
+  spec use = result.causes.energy_use_kg.units
+  claim if method is not :first_release {
+    use == by_rule or (use > by_rule and result.causes.sold_kg == 0)
+  }
+
+  // A building that's gone by the year's end shows no saving, unless its sales were measured.
+  claim if method is not :first_release and later[later.size - 1].percent == 0 and use < 0 {
+    are_sales_measured(known.timeline, earlier, later)
+  }
+
+  // No dealing shows a saving in a building that used no less on any day.
+  claim if use < 0 {
+    any at in 0..later.size { later[at].kwh < earlier[at].kwh }
+  }
+
+  judged = judged_shares(known, earlier, later, method)
+
+  // Nothing is kept of a building that's gone, so none of its days is judged.
+  spec on_judged = use_over(earlier, later, judged)
+  prove if method is not :first_release
+      and later[later.size - 1].percent == 0
+      and not are_sales_measured(known.timeline, earlier, later) {
+    on_judged == 0
+  } by {
+    prove every at in 0..later.size { judged[at] == 0 }
+  }
+
+  compare_years(earlier, later, judged, :sale)
+}
+
 // What's known of one meter besides its days. `horizon` is the latest of any day's in the two
 // years.
-pub type MeterEvidence { pub readonly timeline: Timeline, shares: [Sourced<Share>], horizon: Int }
+type MeterEvidence { timeline: Timeline, shares: [Sourced<Share>], horizon: Int }
   claim are_in_order(@shares)
 
-pub fn MeterEvidence.new(site: MeteredSite, meter: Meter, from: Year, to: Year) -> MeterEvidence {
+fn MeterEvidence.new(site: MeteredSite, meter: Meter, from: Year, to: Year) -> MeterEvidence {
   claim identical(result.timeline, site.history(meter).timeline) and result.shares == site.shares
   claim every date: Date {
     (date.day_number() < result.horizon)
@@ -27,7 +81,7 @@ pub fn MeterEvidence.new(site: MeteredSite, meter: Meter, from: Year, to: Year) 
 }
 
 // Gives a share for each of the later year's days. The two years' dates are lined up.
-pub fn judged_shares(
+fn judged_shares(
   known: MeterEvidence,
   earlier: [MeterDay],
   later: [MeterDay],
@@ -53,7 +107,7 @@ pub fn judged_shares(
 }
 
 // The rule for sales as the second and third releases had it.
-pub spec fn shares_to_judge(
+spec fn shares_to_judge(
   known: MeterEvidence,
   earlier: [MeterDay],
   later: [MeterDay],
@@ -72,22 +126,11 @@ pub spec fn shares_to_judge(
   range_list(0, later.size).map(at => lowest(later[at..]))
 }
 
-pub spec fn are_sales_measured(timeline: Timeline, earlier: [MeterDay], later: [MeterDay]) -> Bool {
+spec fn are_sales_measured(timeline: Timeline, earlier: [MeterDay], later: [MeterDay]) -> Bool {
   every at in 1..min(earlier.size, later.size) {
     if later[at].percent < later[at - 1].percent {
       is_total_known(timeline, earlier[..at]) and is_total_known(timeline, later[..at])
     }
-  }
-}
-
-// Each day is out of service, or is taken from a measurement that lies wholly within these days.
-pub spec fn is_total_known(timeline: Timeline, days: [MeterDay]) -> Bool {
-  every day in days {
-    day.source is :out_of_service
-      or (timeline.usage_on(day.date.day_number()) is some(usage)
-        and usage.evidence.kind is :bill | :readings
-        and days[0].date.day_number() <= usage.evidence.start
-        and usage.evidence.end - 1 <= days[days.size - 1].date.day_number())
   }
 }
 
@@ -152,18 +195,6 @@ fn has_unmeasured_sale(timeline: Timeline, earlier: [MeterDay], later: [MeterDay
   false
 }
 
-// Whether the total of these consecutive days is known, without spreading or estimating anything.
-pub fn are_measured(timeline: Timeline, days: [MeterDay]) -> Bool {
-  claim result == is_total_known(timeline, days)
-
-  (start, end) = (days[0].date.day_number(), days[days.size - 1].date.day_number() + 1)
-  days.all(day => {
-    if day.source is :out_of_service { return true }
-    evidence = timeline.usage_on(day.date.day_number())?.evidence else return false
-    evidence.is_measured() and start <= evidence.start and evidence.end <= end
-  })
-}
-
 // The date of the first whole sale after this one.
 fn next_whole_sale(shares: [Sourced<Share>], after: Date) -> Date? {
   proved require are_in_order(shares)
@@ -192,8 +223,7 @@ fn depends_on_later_sale(known: MeterEvidence, later: [MeterDay]) -> Bool {
   sale.day_number() < known.horizon
 }
 
-// Reports that the second release published are verified by this, so it mustn't change. It says
-// whether any of a year's days is taken from evidence that covers a whole sale after that year.
+// Whether any of a year's days is taken from evidence that covers a whole sale after that year.
 fn runs_into_later_sale(known: MeterEvidence, days: [MeterDay]) -> Bool {
   claim result == is_billed_past_a_sale(known, days)
 
@@ -204,8 +234,7 @@ fn runs_into_later_sale(known: MeterEvidence, days: [MeterDay]) -> Bool {
   })
 }
 
-// Reports that the first release published are verified by this, so it mustn't change. It
-// disregards a fall in use on a day whose evidence, in either year, runs on to a day that isn't
+// Disregards a fall in use on a day whose evidence, in either year, runs on to a day that isn't
 // owned.
 fn as_in_first_release(
   timeline: Timeline,
