@@ -93,7 +93,7 @@ pub fn MeteredSite.new(survey: Survey, site: Str, market: read Market? = none) -
 // This goes through all of the meter's records again, so use `days` wherever that will do. It's
 // made when it's asked for, since the histories of a large site wouldn't all fit in memory.
 pub fn MeteredSite.history(self, meter: Meter) -> History {
-  History(@survey.ledger, meter, @shares, @survey.method)
+  survey.history_by(@survey.method, @survey.ledger, meter, @shares)
 }
 
 pub fn MeteredSite.days(self, meter: Meter, year: Year) -> List<MeterDay> {

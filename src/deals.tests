@@ -6,7 +6,6 @@ import ./comparison { Comparison }
 import ./deals_model
 import ./emissions { Causes }
 import ./facts { Bill, Fact, Meter, Reading }
-import ./history { History }
 import ./ledger { Ledger }
 import ./methods { current_method, Method }
 import ./model as slow
@@ -102,7 +101,7 @@ fn agrees_with_model(from: Year, to: Year, first_day: Date?, posted: List<Fact>)
   ledger = Ledger.current(state)
   shares = ledger.shares("leeds")
   for method in [Method.second_release, :third_release, :fourth_release, current_method] {
-    whole_site = ledger.meters().map(found => History(ledger, found.fact, shares, method))
+    whole_site = ledger.meters().map(found => survey.history_by(method, ledger, found.fact, shares))
     parts = changes.between(Survey(ledger, [from, to], method), from, to).sites[0].meters
     expect parts.map(part => part.figures.value.causes) == whole_site.map(
       history => deals_model.causes_of(

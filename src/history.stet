@@ -1,9 +1,8 @@
 // What a meter used on each day, with the records behind it. No factor or tariff affects that.
 import time { Date, YearMonth }
 import ./estimates { Estimate }
-import ./facts { are_in_order, Bill, Meter, Share, Sourced }
+import ./facts { are_in_order, Meter, Share, Sourced }
 import ./ledger { Ledger }
-import ./methods { current_method, Method }
 import ./ownership { Deal }
 import ./timeline { Discrepancy, EvidenceKind, Timeline, was_measured }
 import ./touching
@@ -41,16 +40,11 @@ pub data MonthOfUse { month: YearMonth, estimate: Estimate?, days: List<DayOfUse
 // may fill a gap. Both are in order of date.
 pub data History { meter: Meter, timeline: Timeline, deals: List<Deal>, sales: List<Deal> }
 
-pub fn History.new(
-  ledger: Ledger,
-  meter: Meter,
-  shares: [Sourced<Share>],
-  method: Method = current_method,
-) -> History {
+pub fn History.new(ledger: Ledger, meter: Meter, shares: [Sourced<Share>]) -> History {
   proved require are_in_order(shares)
   claim identical(
     result.timeline,
-    Timeline(as_counted(ledger.bills(meter.meter), method), ledger.readings(meter.meter)),
+    Timeline(touching.shortened(ledger.bills(meter.meter)), ledger.readings(meter.meter)),
   )
   claim result.meter == meter and result.deals == ownership.deals(shares)
   claim every day: Int {
@@ -59,27 +53,9 @@ pub fn History.new(
     }
   }
 
-  timeline = Timeline(as_counted(ledger.bills(meter.meter), method), ledger.readings(meter.meter))
+  timeline = Timeline(touching.shortened(ledger.bills(meter.meter)), ledger.readings(meter.meter))
   deals = ownership.deals(shares)
-
-  // The first four methods filled gaps without regard to partial sales.
-  sales = if method.is_before(:fifth_release) {
-    []
-  } else {
-    deals.filter(deal => deal.kind is :sale)
-  }
-
-  History { meter, timeline, deals, sales }
-}
-
-fn as_counted(take bills: List<Sourced<Bill>>, method: Method) -> List<Sourced<Bill>> {
-  claim if method is :first_release | :second_release | :third_release {
-    result == old bills
-  } else {
-    result == touching.shortened(old bills)
-  }
-
-  if method.is_before(:fourth_release) { bills } else { touching.shortened(bills) }
+  History { meter, timeline, sales: deals.filter(deal => deal.kind is :sale), deals }
 }
 
 pub fn History.days(self, year: Year) -> List<DayOfUse> {

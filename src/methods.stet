@@ -1,13 +1,23 @@
 // How the statements of earlier releases differ from today's. A report is verified by the method
 // that it was published with, so a change that alters any statement needs a new one.
+//
+// The other modules have only today's rules. Where a method is older, survey.stet, changes.stet and
+// statement.stet each make one call into this file.
 import time { Date }
 import server/store
 import ./changes { Change }
 import ./company { MeteredSite }
 import ./deals { Judgement }
+import ./facts { are_in_order, Meter, Share, Sourced }
 import ./first_methods
+import ./history { History }
+import ./ledger { Ledger }
 import ./meter_days { with_leap_day }
 import ./ownership { Deal }
+import ./statement { Statement }
+import ./survey { Survey }
+import ./timeline { Timeline, was_measured }
+import ./touching
 import ./values { Year }
 
 // Each has what it changed from the one before.
@@ -38,7 +48,38 @@ claim current_method is not :first_release | :second_release | :third_release | 
 
 pub fn Method.is_before(self, other: Method) -> Bool { Int(self) < Int(other) }
 
-// What an older method gives in place of `changes.of_site`.
+// What an older method has in place of `History.new`. None of them kept the time after a partial
+// sale out of an estimate, and the first three took bills as they were posted.
+pub fn old_history(
+  method: Method,
+  ledger: Ledger,
+  meter: Meter,
+  shares: [Sourced<Share>],
+) -> History {
+  proved require are_in_order(shares)
+  spec posted = ledger.bills(meter.meter)
+  claim identical(
+    result.timeline,
+    if method is :first_release | :second_release | :third_release {
+      Timeline(posted, ledger.readings(meter.meter))
+    } else {
+      Timeline(touching.shortened(posted), ledger.readings(meter.meter))
+    },
+  )
+  claim result.meter == meter and result.deals == ownership.deals(shares)
+  claim every day: Int {
+    if was_measured(day, posted, ledger.readings(meter.meter)) { result.timeline.measures(day) }
+  }
+
+  if not method.is_before(:fourth_release) {
+    return History { ..History(ledger, meter, shares), sales: [] }
+  }
+
+  timeline = Timeline(ledger.bills(meter.meter), ledger.readings(meter.meter))
+  History { meter, timeline, deals: ownership.deals(shares), sales: [] }
+}
+
+// What an older method has in place of `changes.of_site`.
 pub fn old_changes(site: MeteredSite, from: Year, to: Year) -> List<Change> {
   claim result.size == site.meters.size
 
@@ -84,5 +125,30 @@ fn judge_by_fourth(site: MeteredSite, from: Year, to: Year) -> Judgement {
     Judgement { percent: 0, rest: :sale }
   } else {
     deals.judge_without_later_sales(site, from, to)
+  }
+}
+
+// Takes out of a statement's lists what its method didn't list.
+pub fn keep_old_lists(edit statement: Statement, survey: Survey) {
+  if survey.method.is_before(:fifth_release) {
+    statement.overruled_bills.retain(
+      record => survey.ledger.fact(record) is some(:bill(bill)) and not bill.is_estimate
+    )
+    statement.omissions.retain(
+      omission => not (omission.site is some(site) and survey.meters_by_site.has(site))
+    )
+  }
+
+  if survey.method.is_before(:fourth_release) {
+    statement.overruled_readings = none
+    statement.omissions.retain(omission => omission.missing is not :meter)
+  }
+}
+
+// Readies one of today's statements to be compared with a report by this method. A list that the
+// report lacks hides nothing if it's empty.
+pub fn drop_empty_new_lists(edit statement: Statement, method: Method) {
+  if method.is_before(:fourth_release) and statement.overruled_readings is some([]) {
+    statement.overruled_readings = none
   }
 }

@@ -80,7 +80,6 @@ fn note_day(edit found: Set<Omission>, meter: Meter, day: MeterDay) {
 
 // The sites that lack a meter in any of `years`, each listed under the year that was asked for.
 fn sites_lacking_a_meter(survey: Survey, years: [Year], asked_for: Year) -> List<Omission> {
-  if survey.method.is_before(:fourth_release) { return [] }
   survey.ledger.sites()
     .filter(found => lacks_a_meter(survey, found.fact.site, years))
     .map(found => Omission { site: found.fact.site, year: asked_for, missing: :meter })
@@ -89,7 +88,7 @@ fn sites_lacking_a_meter(survey: Survey, years: [Year], asked_for: Year) -> List
 fn lacks_a_meter(survey: Survey, name: Name, years: [Year]) -> Bool {
   if not survey.meters_by_site.has(name) { return may_be_owned(survey.ledger.shares(name), years) }
   site = MeteredSite(survey, name)
-  survey.method is not :fourth_release and years.any(year => outlasts_its_meters(site, year))
+  years.any(year => outlasts_its_meters(site, year))
 }
 
 fn may_be_owned(shares: [Sourced<Share>], years: [Year]) -> Bool {

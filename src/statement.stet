@@ -13,8 +13,8 @@ import ./totals { Totals }
 import ./values { Kwh, Name, RecordId, Year }
 
 // `overruled_bills` are the bills whose days don't add up to them, because of better evidence, and
-// `overruled_readings` are such pairs of readings. The first three releases had no list of those,
-// and the first four listed no estimated bills. It has `scopes` only while some supply has one.
+// `overruled_readings` are such pairs of readings. Only an older method leaves that list out. It
+// has `scopes` only while some supply has one.
 pub data Statement is Json {
   year: Year,
   revision: RecordId,
@@ -63,7 +63,7 @@ pub fn Statement.new(ledger: Ledger, year: Year, method: Method = current_method
   var overruled_bills = List<RecordId>(), overruled_readings = List<OverruledReadings>()
   survey = Survey(ledger, years, method, visit: history => {
     discrepancies = history.discrepancies(year)
-    overruled_bills.append(bills_among(discrepancies, method))
+    overruled_bills.append(bills_among(discrepancies))
     overruled_readings.append(readings_among(discrepancies, history.meter.meter))
   })
 
@@ -77,16 +77,19 @@ pub fn Statement.new(ledger: Ledger, year: Year, method: Method = current_method
   })
 
   by_scope = scopes.of_year(survey, year, emissions, baseline)
-  Statement {
+  var statement = Statement {
     year,
     revision: ledger.revision,
     emissions,
     baseline,
     omissions: omissions.of_statement(survey, year, baseline?.year),
     overruled_bills,
-    overruled_readings: if method.is_before(:fourth_release) { none } else { overruled_readings },
+    overruled_readings,
     scopes: by_scope,
   }
+
+  if method != current_method { methods.keep_old_lists(edit statement, survey) }
+  statement
 }
 
 fn baseline_before(ledger: Ledger, year: Year) -> Sourced<Baseline>? {
@@ -94,10 +97,9 @@ fn baseline_before(ledger: Ledger, year: Year) -> Sourced<Baseline>? {
   if found.fact.year < year { found } else { none }
 }
 
-fn bills_among(discrepancies: [Discrepancy], method: Method) -> List<RecordId> {
-  lists_estimates = not method.is_before(:fifth_release)
+fn bills_among(discrepancies: [Discrepancy]) -> List<RecordId> {
   discrepancies
-    .filter(found => found.kind is :bill or (found.kind is :estimated_bill and lists_estimates))
+    .filter(found => found.kind is :bill | :estimated_bill)
     .flat_map(found => found.records)
 }
 

@@ -67,7 +67,7 @@ pub fn Survey.new(
     shares = in_bulk.shares(site)
     for meter in meters {
       _ = factors_by_supply.get_or_insert_by(meter.supply, () => in_bulk.factors(meter.supply))
-      history = History(in_bulk, meter, shares, method)
+      history = history_by(method, in_bulk, meter, shares)
       for year in years { known[(meter, year)] = YearOfUse.of(history.days(year)) }
       visit(history)
     }
@@ -91,7 +91,22 @@ fn from_records(
 ) -> List<DayOfUse> {
   proved require are_in_order(shares)
 
-  History(ledger, meter, shares, method).days(year)
+  history_by(method, ledger, meter, shares).days(year)
+}
+
+pub fn history_by(
+  method: Method,
+  ledger: Ledger,
+  meter: Meter,
+  shares: [Sourced<Share>],
+) -> History {
+  proved require are_in_order(shares)
+
+  if method == current_method {
+    History(ledger, meter, shares)
+  } else {
+    methods.old_history(method, ledger, meter, shares)
+  }
 }
 
 fn Survey.use(self, meter: Meter, year: Year) -> read YearOfUse {

@@ -134,11 +134,6 @@ fn reproduces(state: State, report: Report) -> Bool {
 fn agrees_today(state: State, report: Report) -> Bool {
   var current = Statement(Ledger.current(state), report.year)
   current.revision = report.revision
-
-  // An earlier release's report lacks this list, which hides nothing if it's empty.
-  if report.method.is_before(:fourth_release) and current.overruled_readings is some([]) {
-    current.overruled_readings = none
-  }
-
+  methods.drop_empty_new_lists(edit current, report.method)
   json.encode(current) == report.statement
 }
