@@ -16,66 +16,79 @@ pub type Missing = share | factor | evidence | meter | scope
 
 // Those of a year's totals, and of its change since the baseline if it has one.
 pub fn of_statement(survey: Survey, year: Year, baseline: Year?) -> List<Omission> {
-  var found = Set<Omission>()
-  for_each_meter(survey, (site, meter) => note_year(edit found, site, meter, year))
-  found.extend(
-    if baseline is some(from) {
-      of_comparison(survey, from, year)
-    } else {
-      sites_lacking_a_meter(survey, [year], year) + meters_lacking_a_scope(survey, year)
-    }
-  )
+  of_totals = of_meters(survey, (site, meter) => needs_of_year(site, meter, year))
+  rest = if baseline is some(from) {
+    of_comparison(survey, from, year)
+  } else {
+    sites_lacking_a_meter(survey, [year], year) + meters_lacking_a_scope(survey, year)
+  }
 
-  found.keys()
+  Set.of(of_totals + rest).keys()
 }
 
 pub fn of_comparison(survey: Survey, from: Year, to: Year) -> List<Omission> {
-  var found = Set<Omission>()
-  for_each_meter(survey, (site, meter) => note_change(edit found, site, meter, from, to))
-  found.keys() + sites_lacking_a_meter(survey, [from, to], to) + meters_lacking_a_scope(survey, to)
+  of_meters(survey, (site, meter) => needs_of_change(site, meter, from, to))
+    + sites_lacking_a_meter(survey, [from, to], to)
+    + meters_lacking_a_scope(survey, to)
 }
 
-fn for_each_meter(survey: Survey, visit: fn(MeteredSite, Meter)) {
-  for name, _ in survey.meters_by_site {
+// What a meter is missing, and for which year.
+type Needs = List<(Int, Missing)>
+
+fn of_meters(survey: Survey, needs_of: fn(MeteredSite, Meter) -> Needs) -> List<Omission> {
+  var found = List<Omission>()
+  for name, meters in survey.meters_by_site {
     site = MeteredSite(survey, name)
-    for meter in site.meters { visit(site, meter) }
+    for meter in meters {
+      for (year, missing) in needs_of(site, meter) {
+        found.push(Omission { meter: meter.meter, year, missing })
+      }
+    }
   }
+
+  found
 }
 
-fn note_year(edit found: Set<Omission>, site: MeteredSite, meter: Meter, year: Year) {
-  note_share(edit found, site, meter, year)
+fn needs_of_year(site: MeteredSite, meter: Meter, year: Year) -> Needs {
+  if site.shares.is_empty() { return [(year, :share)] }
+  if lacks_nothing(site.survey, meter, year) { return [] }
+
+  var needs: Needs = []
   for day in site.days(meter, year) {
-    if day.percent > 0 { note_day(edit found, meter, day) }
+    if day.percent > 0 { note_needs(edit needs, day) }
   }
+
+  needs
 }
 
-// The earlier year is recalculated at the later one's shares, so its day is needed if either is
-// owned. The dates go backward only because replies list what's missing latest in the year first.
-fn note_change(edit found: Set<Omission>, site: MeteredSite, meter: Meter, from: Year, to: Year) {
-  note_share(edit found, site, meter, to)
+// The earlier year is recalculated at the later one's shares, so its day counts if either is owned.
+fn needs_of_change(site: MeteredSite, meter: Meter, from: Year, to: Year) -> Needs {
+  if site.shares.is_empty() { return [(to, :share)] }
+  if lacks_nothing(site.survey, meter, from) and lacks_nothing(site.survey, meter, to) { return [] }
+
+  // No figure needs this to go backward. It does so that what's missing latest in the year is
+  // listed first, as it always has been.
+  var needs: Needs = []
   (earlier, later) = (with_leap_day(site.days(meter, from)), with_leap_day(site.days(meter, to)))
   for at, before in reverse earlier {
     after = later[at]
-    if before.percent > 0 or after.percent > 0 { note_day(edit found, meter, before) }
-    if after.percent > 0 { note_day(edit found, meter, after) }
+    if before.percent > 0 or after.percent > 0 { note_needs(edit needs, before) }
+    if after.percent > 0 { note_needs(edit needs, after) }
   }
+
+  needs
 }
 
-fn note_share(edit found: Set<Omission>, site: MeteredSite, meter: Meter, year: Year) {
-  if site.shares.is_empty() {
-    found.add(Omission { meter: meter.meter, year, missing: :share })
-  }
+// Most meters have evidence and a factor all year, which spares a pass over their days.
+fn lacks_nothing(survey: Survey, meter: Meter, year: Year) -> Bool {
+  first_factor = survey.factors(meter).first() else return false
+  first_factor.fact.from <= Date { year, month: 1, day: 1 }
+    and not survey.sources(meter, year).has(:no_evidence)
 }
 
-fn note_day(edit found: Set<Omission>, meter: Meter, day: MeterDay) {
-  (name, year) = (meter.meter, day.date.year)
-  if day.source is :no_evidence {
-    found.add(Omission { meter: name, year, missing: :evidence })
-  }
-
-  if day.kwh > 0 and day.factor_record is none {
-    found.add(Omission { meter: name, year, missing: :factor })
-  }
+fn note_needs(edit needs: Needs, day: MeterDay) {
+  if day.source is :no_evidence { needs.push_unique((day.date.year, :evidence)) }
+  if day.kwh > 0 and day.factor_record is none { needs.push_unique((day.date.year, :factor)) }
 }
 
 // The sites that lack a meter in any of `years`, each listed under the year that was asked for.

@@ -142,6 +142,8 @@ pub fn Survey.days(
   )
 }
 
+pub fn Survey.sources(self, meter: Meter, year: Year) -> [Source] { @use(meter, year).sources }
+
 // The latest horizon of any of the year's days.
 pub fn Survey.horizon(self, meter: Meter, year: Year) -> Int {
   claim every date: Date {
