@@ -37,9 +37,9 @@ type Needs = List<(Int, Missing)>
 
 fn of_meters(survey: Survey, needs_of: fn(MeteredSite, Meter) -> Needs) -> List<Omission> {
   var found = List<Omission>()
-  for name, meters in survey.meters_by_site {
+  for name, _ in survey.meters_by_site {
     site = MeteredSite(survey, name)
-    for meter in meters {
+    for meter in site.meters {
       for (year, missing) in needs_of(site, meter) {
         found.push(Omission { meter: meter.meter, year, missing })
       }
@@ -50,6 +50,8 @@ fn of_meters(survey: Survey, needs_of: fn(MeteredSite, Meter) -> Needs) -> List<
 }
 
 fn needs_of_year(site: MeteredSite, meter: Meter, year: Year) -> Needs {
+  proved require site.meters.has(meter)
+
   if site.shares.is_empty() { return [(year, :share)] }
   if lacks_nothing(site.survey, meter, year) { return [] }
 
@@ -63,6 +65,8 @@ fn needs_of_year(site: MeteredSite, meter: Meter, year: Year) -> Needs {
 
 // The earlier year is recalculated at the later one's shares, so its day counts if either is owned.
 fn needs_of_change(site: MeteredSite, meter: Meter, from: Year, to: Year) -> Needs {
+  proved require site.meters.has(meter)
+
   if site.shares.is_empty() { return [(to, :share)] }
   if lacks_nothing(site.survey, meter, from) and lacks_nothing(site.survey, meter, to) { return [] }
 

@@ -45,14 +45,14 @@ pub fn Statement.new(ledger: Ledger, year: Year, method: Method = current_method
 
   // When every meter has a scope, the two scopes add up to the company's kg and to each cause.
   claim if result.scopes is some(found)
-      and scopes.are_all_known(ledger.scopes(), result.emissions) {
+      and scopes.are_all_known(ledger.in_bulk().scopes(), result.emissions) {
     found.scope_1.emissions.total.kg.units + found.scope_2_location.emissions.total.kg.units
       == result.emissions.total.kg.units
   }
 
   claim if result.scopes is some(found)
       and result.baseline is some(since)
-      and scopes.are_all_known(ledger.scopes(), since.change) {
+      and scopes.are_all_known(ledger.in_bulk().scopes(), since.change) {
     found.scope_1.change is some(one)
       and found.scope_2_location.change is some(other)
       and scopes.is_split(since.change, one, other)

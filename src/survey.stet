@@ -32,8 +32,8 @@ pub type Survey {
   pub readonly ledger: Ledger,
   pub readonly method: Method,
   pub readonly meters_by_site: Map<Name, List<Meter>>,
-  factors_by_supply: Map<Text, List<Sourced<Factor>>>,
-  known: Map<(Meter, Year), YearOfUse>,
+  factors_by_supply: Map<Text, List<Sourced<Factor>>> = Map(),
+  known: Map<(Meter, Year), YearOfUse> = Map(),
 }
   claim every site, meters in @meters_by_site {
     every meter in meters { meter.site == site }
@@ -54,26 +54,38 @@ pub fn Survey.new(
   only_supply: Str? = none,
   visit: fn(History) = ignore_history,
 ) -> Survey {
+  claim identical(result.ledger, ledger.in_bulk()) and result.method == method
+
   in_bulk = ledger.in_bulk()
-  meters_by_site = in_bulk.meters()
+  meters_by_site = meters_of(in_bulk, only_supply)
+  var survey = Survey { ledger: in_bulk, method, meters_by_site }
+  for site, meters in meters_by_site {
+    shares = survey.ledger.shares(site)
+    for meter in meters { visit(survey.take_in(meter, shares, years)) }
+  }
+
+  survey
+}
+
+fn meters_of(ledger: Ledger, only_supply: Str?) -> Map<Name, List<Meter>> {
+  claim every site, meters in result {
+    every meter in meters { meter.site == site }
+  }
+
+  ledger.meters()
     .map(found => found.fact)
     .filter(meter => only_supply is none or only_supply == meter.supply)
     .sorted_by(meter => meter.site)
     .group_by(meter => meter.site)
+}
 
-  var factors_by_supply = Map<Text, List<Sourced<Factor>>>()
-  var known = Map<(Meter, Year), YearOfUse>()
-  for site, meters in meters_by_site {
-    shares = in_bulk.shares(site)
-    for meter in meters {
-      _ = factors_by_supply.get_or_insert_by(meter.supply, () => in_bulk.factors(meter.supply))
-      history = history_by(method, in_bulk, meter, shares)
-      for year in years { known[(meter, year)] = YearOfUse.of(history.days(year)) }
-      visit(history)
-    }
-  }
+fn Survey.take_in(edit self, meter: Meter, shares: [Sourced<Share>], years: [Year]) -> History {
+  proved require shares == @ledger.shares(meter.site)
 
-  Survey { ledger: in_bulk, method, meters_by_site, factors_by_supply, known }
+  _ = @factors_by_supply.get_or_insert_by(meter.supply, () => @ledger.factors(meter.supply))
+  history = history_by(@method, @ledger, meter, shares)
+  for year in years { @known[(meter, year)] = YearOfUse.of(history.days(year)) }
+  history
 }
 
 pub fn ignore_history(_history: History) {}
