@@ -91,26 +91,27 @@ pub fn causes_of(
   earlier = meter_days.priced(history.days(from), shares, rates)
   later = meter_days.priced(history.days(to), shares, rates)
   dated = shares.map(each => each.fact.from)
-  falls = dated.filter(date => share_on(shares, date) < share_on(shares, day_before(date)))
-  rises = dated.filter(date => share_on(shares, date) > share_on(shares, day_before(date)))
-  sales = falls.filter(date => day("{to}-01-02") <= date <= day("{to}-12-31"))
-  purchases = rises.filter(date => is_by_site and day("{to}-01-02") <= date <= day("{to}-12-31"))
-  are_all_measured = (sales + purchases).all(deal => witnesses.all(witness => {
+  sales = dated.filter(date => share_on(shares, date) < share_on(shares, day_before(date)))
+  purchases = dated.filter(date => share_on(shares, date) > share_on(shares, day_before(date)))
+  own_sales = sales.filter(date => day("{to}-01-02") <= date <= day("{to}-12-31"))
+  own_purchases =
+    purchases.filter(date => is_by_site and day("{to}-01-02") <= date <= day("{to}-12-31"))
+  are_all_measured = (own_sales + own_purchases).all(deal => witnesses.all(witness => {
     periods = slow.periods_of(posted, witness.meter.meter, method)
-    [from, to].all(year => is_measured_in(periods, witness.days(year), deal, sales.has(deal)))
+    [from, to].all(year => is_measured_in(periods, witness.days(year), deal, own_sales.has(deal)))
   }))
 
-  counts_any_fall = method is not :second_release | :third_release | :fourth_release
-  later_sales = falls.filter(fall => {
-    if fall.year <= to or (share_on(shares, fall) > 0 and not counts_any_fall) { return false }
+  counts_partial_sales = method is not :second_release | :third_release | :fourth_release
+  later_sales = sales.filter(sale => {
+    if sale.year <= to or (share_on(shares, sale) > 0 and not counts_partial_sales) { return false }
     witnesses.any(witness => {
       if method is :second_release {
         periods = slow.periods_of(posted, witness.meter.meter, method)
         history.days(to)
-          .any(each => period_of(periods, each) is some((first, last)) and first <= fall <= last)
+          .any(each => period_of(periods, each) is some((first, last)) and first <= sale <= last)
       } else {
         periods_behind(posted, witness, from, to, method)
-          .any(period => fall.day_number() <= period.last)
+          .any(period => sale.day_number() <= period.last)
       }
     })
   })
@@ -122,7 +123,7 @@ pub fn causes_of(
     var kept = after.percent
     for sale in later_sales { kept = min(kept, share_on(shares, sale)) }
     if is_by_site and not are_all_measured { kept = min(kept, lowest) }
-    for sale in sales {
+    for sale in own_sales {
       if not are_all_measured and (date.month, date.day) < (sale.month, sale.day) {
         kept = min(kept, share_on(shares, sale))
       }
@@ -138,8 +139,8 @@ pub fn causes_of(
 
   rest =
     later.sum(each => each.kg) - earlier.sum(each => each.kg) - causes.bought_kg - causes.factors_kg
-  has_fallen = falls.any(date => day("{from}-01-02") <= date <= day("{to}-12-31"))
-  if is_by_site and later_sales.is_empty() and not has_fallen {
+  has_sale = sales.any(date => day("{from}-01-02") <= date <= day("{to}-12-31"))
+  if is_by_site and later_sales.is_empty() and not has_sale {
     causes.bought_kg += rest - causes.energy_use_kg
   } else {
     causes.sold_kg = min(rest - causes.energy_use_kg, 0)

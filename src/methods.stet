@@ -2,7 +2,7 @@
 // that it was published with, so a change that alters any statement needs a new one.
 //
 // The other modules have only today's rules. Where a method is older, survey.stet, changes.stet and
-// statement.stet each make one call into this file.
+// statement.stet each make one call into this file, as does a report's verification.
 import time { Date }
 import server/store
 import ./changes { Change }

@@ -109,8 +109,8 @@ pub fn usage(periods: [Period]) -> Map<Int, Used> {
 // A day that has evidence. It's a last resort if it's after a whole sale, or out of service.
 data Candidate { day: Int, is_measured: Bool, is_last_resort: Bool }
 
-// What a meter's gaps may be filled from, by month, and the days on which its site's share falls.
-pub type Samples { by_month: Map<Int, List<Candidate>>, falls: List<Int> }
+// What a meter's gaps may be filled from, by month, and the days of its site's sales.
+pub type Samples { by_month: Map<Int, List<Candidate>>, sales: List<Int> }
 
 pub fn samples(posted: [Fact], meter: Meter, method: Method = current_method) -> Samples {
   var dated = Map<Int, Int>()
@@ -124,18 +124,19 @@ pub fn samples(posted: [Fact], meter: Meter, method: Method = current_method) ->
   var by_month = Map<Int, List<Candidate>>()
   for day, used in usage(periods_of(posted, meter.meter, method)) {
     date = Date.from_day_number(day)
-    is_sold = shares.any(((from, percent)) => from < day and percent > 0) and held(shares, day) == 0
+    is_wholly_sold =
+      shares.any(((from, percent)) => from < day and percent > 0) and held(shares, day) == 0
     in_service = (meter.first_day else date) <= date <= (meter.last_day else date)
     by_month.get_or_insert(12 * date.year + date.month, []).push(Candidate {
       day,
       is_measured: used.source is not :estimated_bill,
-      is_last_resort: is_sold or not in_service,
+      is_last_resort: is_wholly_sold or not in_service,
     })
   }
 
-  falls = dated.keys().filter(day => held(shares, day) < held(shares, day - 1))
+  sales = dated.keys().filter(day => held(shares, day) < held(shares, day - 1))
   had_no_such_rule = method is :first_release | :second_release | :third_release | :fourth_release
-  Samples { by_month, falls: if had_no_such_rule { [] } else { falls } }
+  Samples { by_month, sales: if had_no_such_rule { [] } else { sales } }
 }
 
 fn held(shares: [(Int, Int)], day: Int) -> Int {
@@ -144,18 +145,18 @@ fn held(shares: [(Int, Int)], day: Int) -> Int {
 
 // The days whose average fills this month's gaps.
 pub fn Samples.for_gap_in(self, month: YearMonth) -> List<Int> {
-  fall = @falls.filter(day => day > month.first_day().day_number()).min()
+  next_sale = @sales.filter(day => day > month.first_day().day_number()).min()
   steps = [(0, 14, false), (1, 14, false), (6, 1, false), (6, 1, true)]
   for is_last_resort in [false, true] {
     for (reach, fewest, takes_estimates) in steps {
-      for ends_at_fall in [not is_last_resort, false] {
+      for ends_at_sale in [not is_last_resort, false] {
         for distance in 0..=8 {
           for year in [month.year - distance, month.year + distance] {
             middle = 12 * year + month.month
             var days = List<Int>()
             for number in middle - reach..=middle + reach {
               for it in @by_month.get(number) else continue {
-                if ends_at_fall and fall is some(first) and it.day >= first { continue }
+                if ends_at_sale and next_sale is some(first) and it.day >= first { continue }
                 if (it.is_measured or takes_estimates)
                     and (is_last_resort or not it.is_last_resort) {
                   days.push(it.day)

@@ -1,6 +1,6 @@
 // What each meter used on each day of a few years. A statement needs that for several figures, on
 // two bases, and going through a meter's records costs far more than any of them. A survey lasts
-// for one request, and its size doesn't depend on how many records there are.
+// for one request, and its size doesn't depend on how many bills and readings there are.
 import time { Date }
 import ./facts { are_in_order, Factor, Meter, Share, Sourced }
 import ./history { DayOfUse, History, Source }
