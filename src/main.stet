@@ -4,14 +4,22 @@
 // People post `facts`, which `posting` checks and adds to a `ledger` that never forgets. Every
 // figure is a pure function of the ledger at one revision:
 // - `touching` shortens bills that share a day, `timeline` ranks a meter's evidence, `spreading`
-//   shares it among days and `estimates` fills gaps.
-// - `meter_days` gives each day its factor and share, and `emissions` does the arithmetic.
+//   shares it among days and `estimates` fills gaps. `history` has what that gives each day.
 // - `survey` keeps what each meter used for the length of a request, so its records are read once.
+// - `meter_days` gives each day its factor and share, and `emissions` does the arithmetic.
 // - `market` has the rates that stand in for factors in market-based figures, and `certificates`
 //   finds how much of a supply is covered.
-// - `changes` compares two years, on the share of a site that `deals` says can be judged.
-// - `company` adds up meters, `scopes` splits their figures, and `statement` is what gets
-//   published.
+// - `ownership` finds a site's sales and purchases. `changes` compares two years, on the share of
+//   the site that `deals` says can be judged.
+// - `totals` adds up days, `company` adds up meters and `scopes` splits their figures.
+// - `omissions` finds what nobody has posted.
+// - `statement` is what gets published, and `comparison` is the change since any earlier year.
+//
+// Those are today's rules. `methods` has how earlier releases differ, for verifying their reports,
+// with the first three's rule for sales in `first_methods`.
+//
+// `state` is what's stored, `access` says who may do what, and routes/ has the handlers. The tests
+// that run the whole server are in scenes/.
 import cores
 import settings
 import system
