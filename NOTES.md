@@ -74,7 +74,8 @@ Omissions, in the order that they're listed. The last two kinds have the year th
 - A site lacks a meter if it has no meters and no share. It also does if it's owned on a day of either
   year and has no meters, or that day is after the `last_day` of one, and none is in service or has
   evidence on it. These are listed once each, in order of site.
-- While any supply has a scope, each meter whose supply has none is an omission, owned or not.
+- While any supply has a scope, each meter whose supply has none is an omission, owned or not. These are
+  in the statement's order of meters.
 
 Deals, wherever two years are compared
 - A meter *measures* a sale if, in both years, each day from 1 January to the day before it is taken from
