@@ -2,10 +2,11 @@
 import tasks
 import server/scenarios { as_user, Reply }
 import /src/main { with_server }
+import /src/samples { supply }
 import ./office {
-  add, admin, ClientPost, first_half_tariff, green_tariff, grid_certificate, issue_key,
-  january_bill, listed, market_view, Office, office_with_figures, open_office, open_with_scopes,
-  Team,
+  add, admin, ClientPost, green_tariff, grid_certificate, issue_key, january_bill, listed,
+  market_view, Office, office_with_figures, open_office, open_site_a, open_with_scopes, Team,
+  year_on_x,
 }
 
 with scenarios
@@ -87,10 +88,10 @@ test "whatever fails while people post and publish at once, each is saved once a
 
 test "a report that races with a tariff and a certificate has the figures of its own revision" {
   with_server(() => {
-    analyst = open_with_scopes().analyst
+    analyst = open_site_a([supply("grid", 2), year_on_x(2023, 3650), year_on_x(2025, 3650)]).analyst
     posts: List<ClientPost> = [
       (analyst, "/reports", `{"year":2025}`),
-      (analyst, "/tariffs", first_half_tariff),
+      (analyst, "/tariffs", green_tariff.replace("leeds-1", "x")),
       (analyst, "/certificates", grid_certificate),
     ]
 
